@@ -1,0 +1,71 @@
+// Decides which carrier holds each yarn. A list of loaded yarns has one for each carrier, in order.
+
+import ./machine { YarnId, swaps_between }
+
+// Whether each yarn that's loaded in both rows is in the same carrier in both.
+pub fn keeps_carriers(before: [YarnId], after: [YarnId]) -> Bool {
+  every from in 0..before.size {
+    every to in 0..after.size { before[from] != after[to] or from == to }
+  }
+}
+
+pub fn has_no_repeats(yarns: [YarnId]) -> Bool {
+  every i in 0..yarns.size {
+    every j in 0..i { yarns[i] != yarns[j] }
+  }
+}
+
+// Returns how many carriers have a different yarn in the second row.
+pub fn changed_carriers(before: [YarnId], after: [YarnId]) -> Size {
+  require before.size == after.size
+  claim result == range_list(0, after.size).count(carrier => before[carrier] != after[carrier])
+
+  var changed: Size = 0
+  for carrier, yarn in after {
+    if before[carrier] != yarn { changed += 1 }
+  }
+
+  changed
+}
+
+// Loads the wanted yarns. Each new one takes the first carrier whose yarn is no longer wanted.
+pub fn reload(loaded: [YarnId], wanted: [YarnId]) -> List<YarnId> {
+  require loaded.size == wanted.size, has_no_repeats(loaded), has_no_repeats(wanted)
+
+  // Exactly the wanted yarns are loaded, and those that stay haven't moved.
+  claim result.size == loaded.size and has_no_repeats(result)
+  claim every yarn in wanted { result.has(yarn) }
+  claim keeps_carriers(loaded, result)
+
+  // The machine makes just the swaps that the schedule paid for.
+  claim changed_carriers(loaded, result) == swaps_between(loaded, wanted)
+
+  var next = copy loaded
+  for at, yarn in wanted {
+    invariant next.size == loaded.size and has_no_repeats(next)
+    invariant every done in 0..at { next.has(wanted[done]) }
+    invariant every carrier in 0..next.size {
+      next[carrier] == loaded[carrier]
+        or (not wanted.has(loaded[carrier])
+          and not loaded.has(next[carrier])
+          and wanted[..at].has(next[carrier]))
+    }
+
+    invariant range_list(0, loaded.size).count(carrier => loaded[carrier] != next[carrier])
+      == swaps_between(loaded, wanted[..at])
+
+    if loaded.has(yarn) { continue }
+    free =
+      next.find_where(held => not wanted.has(held)) else panic("each new yarn displaces an old one")
+    spec earlier = next
+    next[free] = yarn
+    proof count_differs_at(
+      range_list(0, loaded.size),
+      free,
+      carrier => loaded[carrier] != earlier[carrier],
+      carrier => loaded[carrier] != next[carrier],
+    )
+  }
+
+  next
+}

@@ -1,0 +1,24 @@
+test reload {
+  [7, 2, 5], [2, 5, 7] => [7, 2, 5]
+  [7, 2, 5], [1, 5, 7] => [7, 1, 5]
+  [7, 2, 5], [2, 8, 9] => [8, 2, 9]
+  [7], [3]             => [3]
+}
+
+test keeps_carriers {
+  [1, 2], [1, 3] => true
+  [1, 2], [3, 4] => true
+  [1, 2], [2, 1] => false
+  [1, 2], [3, 1] => false
+}
+
+fn three_of_five(number: Int) -> List<YarnId> {
+  [u16(number % 5), u16(number / 5 % 5), u16(number / 25)]
+}
+
+test "there's a free carrier for every change among five yarns" {
+  sets = List.filled_by(125, three_of_five).filter(yarns => has_no_repeats(yarns))
+  for loaded in sets {
+    for wanted in sets { expect reload(loaded, wanted).sorted() == wanted.sorted() }
+  }
+}
