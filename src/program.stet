@@ -1,0 +1,97 @@
+// A stitch program: what the machine has loaded for each row, and which carrier knits each stitch.
+
+import ./carriers { changed_carriers, has_no_repeats, keeps_carriers }
+import ./machine { CarrierCount, Extent, YarnId, max_count }
+import ./stock { Stock }
+
+pub type Proportion = u8 where it > 0
+
+// The proportions of one stitch. Most are wider than they are tall.
+pub data StitchShape { width: Proportion, height: Proportion }
+
+// What stays the same for a whole program.
+pub data Setup { width: Extent, stitch: StitchShape, carriers: CarrierCount, stock: Stock }
+
+// `loaded` has each carrier's yarn, and `stitches` has each stitch's carrier, from left to right.
+pub data Row { loaded: List<YarnId>, stitches: List<u8> }
+
+// The rows are in the order that they're knitted, from the bottom of the picture to its top.
+pub type Program { pub readonly setup: Setup, pub readonly rows: List<Row> }
+  claim 1 <= @rows.size <= max_count
+  claim every row in @rows { row.fits(@setup) }
+  claim every at in 1..@rows.size { keeps_carriers(@rows[at - 1].loaded, @rows[at].loaded) }
+
+// Returns none if the machine couldn't knit these rows.
+pub fn Program.of(take setup: Setup, take rows: List<Row>) -> Program? {
+  claim if result is some(program) { program.setup == old setup and program.rows == old rows }
+
+  if not (1 <= rows.size <= max_count) or not rows.all(row => row.fits(setup)) { return none }
+  for at in 1..rows.size {
+    if not keeps_carriers(rows[at - 1].loaded, rows[at].loaded) { return none }
+  }
+
+  Program { setup, rows }
+}
+
+// Whether each carrier has its own yarn from the stock, and each stitch has one of the carriers.
+pub fn Row.fits(self, setup: Setup) -> Bool {
+  @loaded.size == setup.carriers
+    and has_no_repeats(@loaded)
+    and @loaded.all(yarn => yarn < setup.stock.size)
+    and @stitches.size == setup.width
+    and @stitches.all(carrier => carrier < setup.carriers)
+}
+
+// Returns the yarn of each stitch.
+pub fn Row.yarns(self) -> List<YarnId> { @stitches.map(carrier => @loaded[carrier]) }
+
+pub proof fn stitches_use_loaded_yarns(program: Program, row: Row) {
+  require program.rows.has(row)
+  claim every carrier in row.stitches {
+    carrier < row.loaded.size and row.loaded[carrier] < program.setup.stock.size
+  }
+}
+
+// Any list of different yarns that are all seen in one row is no longer than the carriers.
+pub proof fn rows_keep_the_yarn_budget(program: Program, row: Row, seen: [YarnId]) {
+  require program.rows.has(row), has_no_repeats(seen)
+  require every yarn in seen { row.yarns().has(yarn) }
+  claim seen.size <= program.setup.carriers
+
+  pigeonhole(seen, yarn => yarn, row.loaded)
+}
+
+pub fn Program.stitch_count(self) -> Int {
+  claim result == @rows.sum(row => row.stitches.size)
+
+  @rows.size * @setup.width
+}
+
+// Threading the machine for the first row isn't counted.
+pub fn Program.swap_count(self) -> Int {
+  var swaps = 0
+  for at in 1..@rows.size {
+    swaps += changed_carriers(@rows[at - 1].loaded, @rows[at].loaded)
+  }
+
+  swaps
+}
+
+// Returns a count for each yarn in the stock.
+pub fn Program.stitches_by_yarn(self) -> List<Int> {
+  claim result.size == @setup.stock.size
+  claim result.sum() == @rows.sum(row => row.stitches.size)
+
+  var counts = List.filled(@setup.stock.size, 0)
+  for at, row in @rows {
+    invariant counts.sum() == @rows[..at].sum(done => done.stitches.size)
+
+    for column, carrier in row.stitches {
+      invariant counts.sum() == @rows[..at].sum(done => done.stitches.size) + column
+
+      counts[row.loaded[carrier]] += 1
+    }
+  }
+
+  counts
+}

@@ -1,0 +1,52 @@
+// Values that several modules' tests start from.
+
+import random
+import ./carriers { reload }
+import ./color { Rgb }
+import ./machine { CarrierCount, Extent }
+import ./program { Program, Row, Setup, StitchShape }
+import ./stock { Stock, Yarn }
+
+pub const square = StitchShape { width: 1, height: 1 }
+
+pub fn four_yarns() -> Stock { stock.parse("#000000 K\n#ffffff W\n#ff0000 R\n#0000ff B") }
+
+// From the bottom up, this knits KWK, then KRR after one swap, and then BBW after two more.
+pub fn small_program() -> Program {
+  setup = Setup {
+    width: 3,
+    stitch: StitchShape { width: 4, height: 3 },
+    carriers: 2,
+    stock: four_yarns(),
+  }
+
+  rows = [
+    Row { loaded: [0, 1], stitches: [0, 1, 0] },
+    Row { loaded: [0, 2], stitches: [0, 1, 1] },
+    Row { loaded: [3, 1], stitches: [0, 0, 1] },
+  ]
+
+  Program.of(setup, rows) else panic("the sample is valid")
+}
+
+pub fn random_color(edit rng: random.Rng) -> Rgb {
+  Rgb { red: u8(rng.below(256)), green: u8(rng.below(256)), blue: u8(rng.below(256)) }
+}
+
+pub fn random_stock(edit rng: random.Rng, size: Extent) -> Stock {
+  List.filled_by(size, number => Yarn { color: random_color(edit rng), name: "Yarn {number}" })
+}
+
+pub fn random_program(seed: u64, width: Extent, height: Extent, carriers: CarrierCount) -> Program {
+  var rng = random.new(seed)
+  setup = Setup { width, stitch: square, carriers, stock: random_stock(edit rng, carriers + 3) }
+  var yarns = List.filled_by(setup.stock.size, yarn => u16(yarn))
+  var loaded = copy yarns[..carriers], rows = List<Row>()
+  for _ in 0..height {
+    rng.shuffle(edit yarns)
+    loaded = reload(loaded, yarns[..carriers])
+    rows.push(Row { loaded, stitches: List.filled_by(width, _ => u8(rng.below(carriers))) })
+  }
+
+  Program.of(setup, rows) else panic("the sample is valid")
+}
