@@ -1,0 +1,240 @@
+// Reads PNG files of any color type and depth. Transparent parts are laid over white, and colors
+// are taken to be sRGB.
+
+import crc
+import cursor { Cursor }
+import gzip
+import ./color { Rgb }
+import ./picture { Picture, Side }
+
+const signature: [u8] = [0x89, 'P', 'N', 'G', '\r', '\n', 0x1a, '\n']
+
+pub table PngError | message: Str {
+  not_png          | "this isn't a PNG file"
+  truncated        | "the PNG is cut short"
+  bad_checksum     | "the PNG is damaged: a checksum is wrong"
+  bad_header       | "the PNG's header is invalid"
+  bad_chunk        | "the PNG has a chunk that's invalid or unknown"
+  bad_pixels       | "the PNG's pixel data is invalid"
+}
+
+pub PngError is Shown {
+  fn text(self) -> Text { @message }
+}
+
+table ColorType | code: u8 | channels: Int | min_depth: Int | max_depth: Int {
+  gray          | 0        | 1             | 1              | 16
+  rgb           | 2        | 3             | 8              | 16
+  indexed       | 3        | 1             | 1              | 8
+  gray_alpha    | 4        | 2             | 8              | 16
+  rgb_alpha     | 6        | 4             | 8              | 16
+}
+
+// The bits in one channel of a pixel.
+type Depth = Int where it is 1 | 2 | 4 | 8 | 16
+
+data Header { width: Side, height: Side, depth: Depth, color_type: ColorType, is_interlaced: Bool }
+
+data Chunks {
+  header: Header,
+  palette: List<Rgb> = [],
+  transparency: List<u8> = [],
+  compressed: List<u8> = [],
+}
+
+// A grid of pixels that are stored together. An interlaced file has seven.
+data Pass { left: Int, top: Int, step_x: Int, step_y: Int }
+
+const adam7 = [
+  Pass { left: 0, top: 0, step_x: 8, step_y: 8 },
+  Pass { left: 4, top: 0, step_x: 8, step_y: 8 },
+  Pass { left: 0, top: 4, step_x: 4, step_y: 8 },
+  Pass { left: 2, top: 0, step_x: 4, step_y: 4 },
+  Pass { left: 0, top: 2, step_x: 2, step_y: 4 },
+  Pass { left: 1, top: 0, step_x: 2, step_y: 2 },
+  Pass { left: 0, top: 1, step_x: 1, step_y: 2 },
+]
+
+pub fn decode(bytes: [u8]) -> Picture fails PngError {
+  body = bytes.strip_prefix(signature) else fail :not_png
+  chunks = read_chunks(body) catch cursor.Error(_) { fail :truncated }
+  header = chunks.header
+  size = header.filtered_size() else fail :bad_pixels
+  filtered = gzip.decompress(chunks.compressed, size, :zlib) catch _ { fail :bad_pixels }
+  if filtered.size != size { fail :bad_pixels }
+
+  var pixels = List.filled(header.width * header.height, white), at = 0
+  for pass in header.passes() {
+    line_size = header.line_size(pass)
+    var line = List.filled(line_size, u8(0)), above = List.filled(line_size, u8(0))
+    for y in pass.top..header.height by pass.step_y {
+      line.copy_from(filtered[at + 1..at + 1 + line_size])
+      unfilter(filtered[at], edit line, above, header.bits_per_pixel().ceil_div(8))
+      for column in 0..header.columns(pass) {
+        pixels[y * header.width + pass.left + column * pass.step_x] = chunks.pixel(line, column)
+      }
+
+      swap(edit line, edit above)
+      at += 1 + line_size
+    }
+  }
+
+  Picture { width: header.width, height: header.height, pixels }
+}
+
+fn read_chunks(body: [u8]) -> Chunks {
+  var input = cursor.new(body)
+  (first_kind, first_data) = read_chunk(edit input)
+  if first_kind != "IHDR".bytes or first_data.size != 13 { fail PngError.bad_header }
+
+  var chunks = Chunks { header: read_header(first_data) else fail PngError.bad_header }
+  loop {
+    (kind, contents) = read_chunk(edit input)
+    match kind {
+      "IEND" => return chunks
+      "IDAT" => chunks.compressed.extend(contents)
+      "tRNS" => chunks.transparency = contents
+      "PLTE" => for entry in contents.chunks(3) {
+        [red, green, blue] = entry else fail PngError.bad_chunk
+        chunks.palette.push(Rgb { red, green, blue })
+      }
+      // A capital first letter marks a chunk that the picture can't be shown without.
+      else => if kind[0] is 'A'..='Z' { fail PngError.bad_chunk }
+    }
+  }
+}
+
+// Returns the chunk's kind and its contents.
+fn read_chunk(edit input: Cursor) -> ([u8], [u8]) {
+  size = input.be32()
+  chunk = input.bytes(4 + Int(size))
+  if input.be32() != crc.crc32(0, chunk) { fail PngError.bad_checksum }
+  (chunk[..4], chunk[4..])
+}
+
+fn read_header(bytes: [u8]) -> Header? {
+  width = try Side.of(bytes.load_be32(0))
+  height = try Side.of(bytes.load_be32(4))
+  [bits, code, 0, 0, interlacing] = bytes[8..] else return none
+  depth = try Depth.of(bits)
+  color_type = try ColorType.all.first_where(it => it.code == code)
+  if depth < color_type.min_depth or depth > color_type.max_depth or interlacing > 1 { return none }
+  Header { width, height, depth, color_type, is_interlaced: interlacing == 1 }
+}
+
+fn Header.passes(self) -> List<Pass> {
+  if not @is_interlaced { return [Pass { left: 0, top: 0, step_x: 1, step_y: 1 }] }
+  adam7.filter(pass => pass.left < @width and pass.top < @height)
+}
+
+fn Header.bits_per_pixel(self) -> Int { @color_type.channels * @depth }
+fn Header.columns(self, pass: Pass) -> Int { (@width - pass.left).ceil_div(pass.step_x) }
+fn Header.lines(self, pass: Pass) -> Int { (@height - pass.top).ceil_div(pass.step_y) }
+fn Header.line_size(self, pass: Pass) -> Int { (@columns(pass) * @bits_per_pixel()).ceil_div(8) }
+
+// The size of all the lines, each with a byte for its filter, or none if no file could hold them.
+fn Header.filtered_size(self) -> Size? {
+  var total: Size = 0
+  for pass in @passes() {
+    size = try Size.of(try @lines(pass).checked_mul(1 + @line_size(pass)))
+    total = try Size.of(total + size)
+  }
+
+  total
+}
+
+// A filter stores each byte as its difference from a guess, made from the bytes above it and one
+// pixel (`stride` bytes) to its left.
+fn unfilter(filter: u8, edit line: [u8], above: [u8], stride: Size) {
+  require above.size == line.size, stride <= line.size
+
+  match filter {
+    0 => {}
+    1 => for i in stride..line.size { line[i] +%= line[i - stride] }
+    2 => for i in 0..line.size { line[i] +%= above[i] }
+    3 => {
+      for i in 0..stride { line[i] +%= above[i] / 2 }
+      for i in stride..line.size { line[i] +%= u8((Int(line[i - stride]) + above[i]) / 2) }
+    }
+    4 => {
+      for i in 0..stride { line[i] +%= above[i] }
+      for i in stride..line.size {
+        line[i] +%= paeth(line[i - stride], above[i], above[i - stride])
+      }
+    }
+    else => fail PngError.bad_pixels
+  }
+}
+
+fn paeth(left: u8, above: u8, corner: u8) -> u8 {
+  guess = Int(left) + above - corner
+  to_left = (guess - left).abs()
+  to_above = (guess - above).abs()
+  to_corner = (guess - corner).abs()
+  nearer_above = if to_above <= to_corner { above } else { corner }
+  if to_left <= min(to_above, to_corner) { left } else { nearer_above }
+}
+
+inline fn Chunks.pixel(self, line: [u8], column: Int) -> Rgb {
+  depth = @header.depth
+  first = column * @header.color_type.channels
+  match @header.color_type {
+    :gray | :rgb if @is_transparent_color(line, first) => white
+    :gray => gray_at(line, first, depth)
+    :rgb => rgb_at(line, first, depth)
+    :gray_alpha => over_white(gray_at(line, first, depth), level_at(line, first + 1, depth))
+    :rgb_alpha => over_white(rgb_at(line, first, depth), level_at(line, first + 3, depth))
+    :indexed => {
+      index = sample_at(line, first, depth)
+      color = @palette.get(index) else fail PngError.bad_pixels
+      over_white(color, @transparency.get(index) else 255)  // Unlisted colors are opaque.
+    }
+  }
+}
+
+// A picture with no alpha or palette may name one color as transparent, in 16 bits a channel.
+inline fn Chunks.is_transparent_color(self, line: [u8], first: Int) -> Bool {
+  not @transparency.is_empty() and every channel in 0..@header.color_type.channels {
+    @transparency.be16(2 * channel) == sample_at(line, first + channel, @header.depth)
+  }
+}
+
+inline fn gray_at(line: [u8], index: Int, depth: Depth) -> Rgb {
+  level = level_at(line, index, depth)
+  Rgb { red: level, green: level, blue: level }
+}
+
+inline fn rgb_at(line: [u8], index: Int, depth: Depth) -> Rgb {
+  Rgb {
+    red: level_at(line, index, depth),
+    green: level_at(line, index + 1, depth),
+    blue: level_at(line, index + 2, depth),
+  }
+}
+
+// Returns a sample, scaled to 8 bits.
+inline fn level_at(line: [u8], index: Int, depth: Depth) -> u8 {
+  match depth {
+    8 => line[index]
+    16 => line[2 * index]
+    else => u8(Int(sample_at(line, index, depth)) * 255 / ((1 << depth) - 1))
+  }
+}
+
+fn sample_at(line: [u8], index: Int, depth: Depth) -> u16 {
+  if depth == 16 { return line.load_be16(2 * index) }
+  bit = index * depth
+  (u16(line[bit / 8]) >> (8 - depth - bit % 8)) & ((u16(1) << depth) - 1)
+}
+
+const white = Rgb { red: 255, green: 255, blue: 255 }
+
+fn over_white(color: Rgb, alpha: u8) -> Rgb {
+  Rgb {
+    red: fade(color.red, alpha),
+    green: fade(color.green, alpha),
+    blue: fade(color.blue, alpha),
+  }
+}
+
+fn fade(level: u8, alpha: u8) -> u8 { u8(255 - ((255 - Int(level)) * alpha + 127) / 255) }
