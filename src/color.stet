@@ -19,8 +19,32 @@ const gray_yellowness = 66.0
 // A color in Oklab, where equal distances look about equally different.
 pub data Shade { lightness: Lightness, redness: Chroma, yellowness: Chroma }
 
-pub fn Rgb.shade(self) -> Shade {
-  (lightness, redness, yellowness) = colors.rgb(@red, @green, @blue).to_oklab()
+// Amounts of light from 0 to 1. Unlike sRGB's numbers, these can be averaged.
+pub data Light { red: F64 = 0.0, green: F64 = 0.0, blue: F64 = 0.0 }
+
+const light_of_level: List<F64> =
+  List.filled_by(256, level => colors.srgb_to_linear(F64(level) / 255.0))
+
+pub fn Rgb.light(self) -> Light {
+  Light { red: light_of_level[@red], green: light_of_level[@green], blue: light_of_level[@blue] }
+}
+
+pub fn Light.add(edit self, other: Light, share: F64) {
+  @red += other.red * share
+  @green += other.green * share
+  @blue += other.blue * share
+}
+
+pub fn Rgb.shade(self) -> Shade { @light().shade() }
+
+// The matrices are those of Oklab's definition, which goes by way of the eye's three kinds of cone.
+pub fn Light.shade(self) -> Shade {
+  long = (0.4122214708 * @red + 0.5363325363 * @green + 0.0514459929 * @blue).cbrt()
+  medium = (0.2119034982 * @red + 0.6806995451 * @green + 0.1073969566 * @blue).cbrt()
+  short = (0.0883024619 * @red + 0.2817188376 * @green + 0.6299787005 * @blue).cbrt()
+  lightness = 0.2104542553 * long + 0.7936177850 * medium - 0.0040720468 * short
+  redness = 1.9779984951 * long - 2.4285922050 * medium + 0.4505937099 * short
+  yellowness = 0.0259040371 * long + 0.7827717662 * medium - 0.8086757660 * short
   Shade {
     lightness: nearest_step(lightness, 0.0),
     redness: nearest_step(redness, gray_redness),
