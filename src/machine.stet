@@ -13,6 +13,9 @@ pub type Extent = Int where 1 <= it <= max_count
 // A yarn's position in the stock.
 pub type YarnId = u16
 
+// Different yarns in ascending order, so that equal sets are equal lists.
+pub type YarnSet = List<YarnId> where every i in 1..it.size { it[i - 1] < it[i] }
+
 // Returns the swaps that it takes to get from one set of yarns to another: one for each new yarn.
 pub fn swaps_between(before: [YarnId], after: [YarnId]) -> Size {
   after.count(yarn => not before.has(yarn))

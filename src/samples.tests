@@ -2,7 +2,8 @@
 
 import random
 import ./carriers { reload }
-import ./color { Rgb }
+import ./chart { Chart, Strip }
+import ./color { Rgb, Shade }
 import ./machine { CarrierCount, Extent }
 import ./program { Program, Row, Setup, StitchShape }
 import ./stock { Stock, Yarn }
@@ -10,6 +11,16 @@ import ./stock { Stock, Yarn }
 pub const square = StitchShape { width: 1, height: 1 }
 
 pub fn four_yarns() -> Stock { stock.parse("#000000 K\n#ffffff W\n#ff0000 R\n#0000ff B") }
+
+pub fn four_shades() -> List<Shade> { four_yarns().map(yarn => yarn.color.shade()) }
+
+// Makes a chart from a word for each row, such as "KWK KRR", whose letters name the four yarns.
+pub fn chart_of(text: Str) -> Chart {
+  shades = four_shades()
+  rows =
+    text.words().map(word => Strip.of(word.bytes.map(name => shades["KWRB".find(name) else never])))
+  Chart { width: rows[0].size(), stitch: square, rows }
+}
 
 // From the bottom up, this knits KWK, then KRR after one swap, and then BBW after two more.
 pub fn small_program() -> Program {
