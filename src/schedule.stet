@@ -1,14 +1,14 @@
 // Picks one candidate set of yarns for each row, by dynamic programming, so that color error and
 // swaps together cost as little as they can.
 
-import ./machine { YarnId, swaps_between }
+import ./machine { YarnSet, swaps_between }
 
 // What one swap costs, in points of color error. At the upper limit, swapping every carrier in
 // every row of the longest program still fits in an Int.
 pub type SwapCost = Int where 1 <= it <= 1_000_000_000_000
 
 // Yarns that could be loaded for a row, and that row's color error if they are.
-pub data Candidate { yarns: List<YarnId>, error: Size }
+pub data Candidate { yarns: YarnSet, error: Size }
 
 pub type Candidates = List<Candidate> where it.size > 0
 

@@ -1,0 +1,79 @@
+// Turns a chart into a stitch program.
+
+import parallel
+import ./bands
+import ./carriers { reload }
+import ./chart { Chart }
+import ./color { Shade, error_between }
+import ./machine { CarrierCount, YarnId, YarnSet }
+import ./program { Program, Row, Setup }
+import ./schedule { Candidate, Candidates, SwapCost }
+import ./scoring { Fit, nearest_carriers }
+import ./stock { Stock }
+
+// `cost` is the color error plus the price of the swaps.
+pub data Plan { program: Program, error: Int, cost: Int }
+
+pub fn plan(chart: Chart, stock: Stock, carriers: CarrierCount, swap_cost: SwapCost) -> Plan {
+  setup = Setup {
+    width: chart.width,
+    stitch: chart.stitch,
+    carriers: min(carriers, stock.size),
+    stock,
+  }
+
+  palette = stock.map(yarn => yarn.color.shade())
+  (sets, cost) = choose_sets(chart, palette, setup.carriers, swap_cost)
+
+  loads = assign_carriers(sets)
+  rows = parallel.filled_by(loads.size, row => Row {
+    loaded: loads[row],
+    stitches: nearest_carriers(chart.rows[row], palette, loads[row]),
+  })
+
+  program = Program.of(setup, rows) else panic("the planned rows can be knitted")
+  error = color_error(chart, palette, program)
+  if error + swap_cost * program.swap_count() != cost {
+    panic("a program costs what its schedule did")
+  }
+
+  Plan { program, error, cost }
+}
+
+// Returns the yarns for each row, and what that sequence costs.
+fn choose_sets(
+  chart: Chart,
+  palette: [Shade],
+  carriers: CarrierCount,
+  swap_cost: SwapCost,
+) -> (List<YarnSet>, Int) {
+  proposals = bands.propose(chart, palette, carriers)
+  candidates: List<Candidates> = parallel.filled_by(chart.rows.size, row => {
+    proposals[row].map(yarns => Candidate {
+      yarns,
+      error: Fit.of(chart.rows[row], palette, yarns).error(),
+    })
+  })
+
+  best = schedule.cheapest(candidates, swap_cost)
+  (List.filled_by(candidates.size, row => candidates[row][best.picks[row]].yarns), best.cost)
+}
+
+// Returns each row's yarns in the order of their carriers.
+fn assign_carriers(sets: [YarnSet]) -> List<List<YarnId>> {
+  var loads: List<List<YarnId>> = [sets[0]]
+  for row in 1..sets.size { loads.push(reload(loads[row - 1], sets[row])) }
+  loads
+}
+
+// Measures the program stitch by stitch, without using the scores that it was chosen by.
+fn color_error(chart: Chart, palette: [Shade], program: Program) -> Int {
+  var total = 0
+  for at, row in program.rows {
+    for column, yarn in row.yarns() {
+      total += error_between(chart.rows[at].at(column), palette[yarn])
+    }
+  }
+
+  total
+}

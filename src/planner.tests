@@ -1,0 +1,66 @@
+import random
+import ./chart { Strip }
+import ./samples { chart_of, four_yarns, random_color, random_stock, square }
+
+// Returns what's knitted, in the notation of `chart_of`, and the number of swaps.
+fn knitted(chart: Text, carriers: CarrierCount, swap_cost: SwapCost) -> (Text, Int) {
+  program = plan(chart_of(chart), four_yarns(), carriers, swap_cost).program
+  words = program.rows.map(row => row.yarns().map(yarn => program.setup.stock[yarn].name).join(""))
+  (words.join(" "), program.swap_count())
+}
+
+// White for red is 8,126 points, so one red stitch is worth two swaps at up to 4,063 each.
+test knitted {
+  "KWWW KKKR KWWW", 2, 4_062 => ("KWWW KKKR KWWW", 2)
+  "KWWW KKKR KWWW", 2, 4_064 => ("KWWW KKKW KWWW", 0)
+  "KWWW KKKR KWWW", 3, 1     => ("KWWW KKKR KWWW", 0)
+  "KW KK KK KK KW", 2, 1     => ("KW KK KK KK KW", 0)  // An idle yarn stays loaded.
+  "KW RB", 2, 1              => ("KW RB", 2)
+  "K W R B", 1, 1            => ("K W R B", 3)
+  "KWRB", 8, 1               => ("KWRB", 0)  // There are more carriers than yarns.
+}
+
+fn random_chart(edit rng: random.Rng) -> Chart {
+  width = 1 + rng.below(10)
+  rows = List.filled_by(
+    1 + rng.below(10),
+    _ => Strip.of(List.filled_by(width, _ => random_color(edit rng).shade())),
+  )
+  Chart { width, stitch: square, rows }
+}
+
+test "a plan keeps the budget, and costs what it says" (
+  seed: u64,
+  carriers: CarrierCount,
+  swap_cost: SwapCost,
+) {
+  var rng = random.new(seed)
+  chart = random_chart(edit rng)
+  stock_size = 1 + rng.below(14)
+  yarns = random_stock(edit rng, stock_size)
+  result = plan(chart, yarns, carriers, swap_cost)
+
+  var cost = 0
+  for at, row in result.program.rows {
+    expect Set.of(row.yarns()).size <= carriers
+    for column, yarn in row.yarns() {
+      errors =
+        row.loaded.map(held => error_between(chart.rows[at].at(column), yarns[held].color.shade()))
+      least = errors.min() else never
+      expect errors[row.loaded.find(yarn) else never] == least
+      cost += least
+    }
+
+    before = result.program.rows[max(at - 1, 0)]
+    cost += swap_cost * row.loaded.count(yarn => not before.loaded.has(yarn))
+  }
+
+  expect result.cost == cost
+}
+
+test "the highest price rules out swaps" (seed: u64, carriers: CarrierCount) {
+  var rng = random.new(seed)
+  chart = random_chart(edit rng)
+  expect plan(chart, random_stock(edit rng, 12), carriers, 1_000_000_000_000).program.swap_count()
+    == 0
+}
