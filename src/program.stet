@@ -9,6 +9,22 @@ pub type Proportion = u8 where it > 0
 // The proportions of one stitch. Most are wider than they are tall.
 pub data StitchShape { width: Proportion, height: Proportion }
 
+pub StitchShape is Shown {
+  fn text(self) -> Text { "{@width}:{@height}" }
+}
+
+pub StitchShape is FromText {
+  misfit = "must be two numbers from 1 to 255, as in 4:3"
+
+  fn read(text: Str) -> StitchShape? {
+    (width, some(height)) = text.cut(':') else return none
+    StitchShape {
+      width: try Proportion.of(try width.to_int()),
+      height: try Proportion.of(try height.to_int()),
+    }
+  }
+}
+
 // What stays the same for a whole program.
 pub data Setup { width: Extent, stitch: StitchShape, carriers: CarrierCount, stock: Stock }
 
