@@ -8,6 +8,7 @@ import ./machine { CarrierCount, Extent, max_count }
 import ./packing
 import ./planner
 import ./png
+import ./preview
 import ./program { StitchShape }
 import ./report
 import ./schedule { SwapCost }
@@ -20,6 +21,7 @@ type Command =
 data Knit {
   yarns: cli.File,  // the stock, with a line such as `#b3202c Holly red` for each yarn
   out: cli.File,  // where to write the packed program
+  preview: cli.File?,  // where to write a PNG of the knitted fabric
   width: Extent = 200,  // the stitches in a row
   stitch: StitchShape = StitchShape { width: 4, height: 3 },  // a stitch's width to its height
   carriers: CarrierCount = 4,  // the yarns that the machine can carry at once
@@ -56,6 +58,8 @@ fn run(command: Command) {
 
 fn knit(artwork: cli.File, options: Knit) -> Text {
   check_apart(options.out, [artwork, options.yarns])
+  if options.preview is some(file) { check_apart(file, [artwork, options.yarns, options.out]) }
+
   yarns = read_stock(options.yarns)
   plan = planner.plan(
     read_chart(artwork, options.width, options.stitch),
@@ -64,12 +68,13 @@ fn knit(artwork: cli.File, options: Knit) -> Text {
     options.swap_cost,
   )
 
-  // What the user is told comes from the packed bytes, since those are what the machine gets.
+  // The report and the preview come from the packed bytes, since those are what the machine gets.
   packed = packing.encode(plan.program)
   program = packing.decode(packed) catch _ { panic("a packed program can be read") }
   if program != plan.program { panic("a packed program reads back the same") }
 
   save(options.out, packed)
+  if options.preview is some(file) { save(file, png.encode(preview.draw(program))) }
   report.summary(program) + report.line("error", plan.error) + report.line("cost", plan.cost)
 }
 

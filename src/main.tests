@@ -45,6 +45,14 @@ test "knit writes a program, and reports its counts" with scenarios {
   })
 }
 
+test "the preview is drawn from the saved program" with scenarios {
+  with_tool(() => {
+    expect run_command("{knit_small} -o out --preview out.png").exit_code == 0
+    program = packing.decode(saved("out")) catch _ { panic("the program is damaged") }
+    expect saved("out.png") == png.encode(preview.draw(program))
+  })
+}
+
 test "bad input is refused, and nothing is written" with scenarios {
   with_tool(() => {
     write_file("typo", "#000000 Black\n#fff White\n")
@@ -74,6 +82,11 @@ test "an input is never overwritten" with scenarios {
       == refusal("./art.png: writing this would overwrite art.png")
     expect run_command("{knit_small} -o stock")
       == refusal("stock: writing this would overwrite stock")
+    for other in ["art.png", "stock", "out"] {
+      expect run_command("{knit_small} -o out --preview ./{other}")
+        == refusal("./{other}: writing this would overwrite {other}")
+    }
+
     expect saved("art.png") == artwork and saved("stock") == stock_text.bytes
   })
 }

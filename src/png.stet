@@ -1,5 +1,5 @@
-// Reads PNG files of any color type and depth. Transparent parts are laid over white, and colors
-// are taken to be sRGB.
+// Writes PNG files, and reads those of any color type and depth. Transparent parts are laid over
+// white, and colors are taken to be sRGB.
 
 import crc
 import cursor { Cursor }
@@ -54,6 +54,29 @@ const adam7 = [
   Pass { left: 1, top: 0, step_x: 2, step_y: 2 },
   Pass { left: 0, top: 1, step_x: 1, step_y: 2 },
 ]
+
+pub fn encode(picture: Picture) -> List<u8> {
+  var lines = List<u8>()
+  for y in 0..picture.height {
+    lines.push(0)  // Knitting repeats exactly, so it compresses well with no filter.
+    for pixel in picture.line(y) { lines.extend([pixel.red, pixel.green, pixel.blue]) }
+  }
+
+  size = concat([u32(picture.width).be_bytes(), u32(picture.height).be_bytes()])
+  var out = copy signature
+  put_chunk(edit out, "IHDR", size + [8, ColorType.rgb.code, 0, 0, 0])
+  compressed = gzip.compress(lines, :zlib)
+  for piece in compressed.chunks(1 << 20) { put_chunk(edit out, "IDAT", piece) }
+  put_chunk(edit out, "IEND", [])
+  out
+}
+
+fn put_chunk(edit out: List<u8>, kind: Str, contents: [u8]) {
+  out.put_be32(u32(contents.size))
+  out.extend(kind)
+  out.extend(contents)
+  out.put_be32(crc.crc32(crc.crc32(0, kind), contents))
+}
 
 pub fn decode(bytes: [u8]) -> Picture fails PngError {
   body = bytes.strip_prefix(signature) else fail :not_png

@@ -90,3 +90,11 @@ test "any pixel bytes decode in any valid format" (
   format = [u8(depth), color_type.code, u8(Int(is_interlaced))]
   expect decode(file(width, height, format, lines, chunk("PLTE", [u8(7); 768]))).width == width
 }
+
+type Colors = List<Rgb> where it.size > 0
+
+test "decoding undoes encoding" (width: SmallSide, height: SmallSide, colors: Colors) {
+  pixels = List.filled_by(width * height, i => colors[i % colors.size])
+  picture = Picture { width, height, pixels }
+  expect decode(encode(picture)) == picture
+}
