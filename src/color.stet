@@ -5,16 +5,18 @@ import colors
 // A color in sRGB.
 pub data Rgb { red: u8, green: u8, blue: u8 }
 
-// Oklab is rounded to 200 steps from black to white. A step is about a quarter of the smallest
-// difference that people notice, and the ranges let vector code work out an error in 16 bits.
-const steps = 200
-const max_chroma = 110
-pub type Lightness = u8 where it <= steps
-pub type Chroma = u8 where it <= max_chroma
+// Oklab is rounded to steps that are finer than people notice, but few enough for vector code to
+// work out an error in 16 bits. The two chroma axes count double. Plain Oklab cares too little
+// about hue for a choice among few yarns, and would knit an orange in a green of the same
+// lightness.
+const lightness_steps = 140
+const chroma_steps = 2 * lightness_steps
+pub type Lightness = u8 where it <= lightness_steps
+pub type Chroma = u8 where it <= 150
 
 // Where gray lies on the two chroma axes, which are shifted so that no sRGB color is negative.
-const gray_redness = 50.0
-const gray_yellowness = 66.0
+const gray_redness = 68
+const gray_yellowness = 90
 
 // A color in Oklab, where equal distances look about equally different.
 pub data Shade { lightness: Lightness, redness: Chroma, yellowness: Chroma }
@@ -46,14 +48,14 @@ pub fn Light.shade(self) -> Shade {
   redness = 1.9779984951 * long - 2.4285922050 * medium + 0.4505937099 * short
   yellowness = 0.0259040371 * long + 0.7827717662 * medium - 0.8086757660 * short
   Shade {
-    lightness: nearest_step(lightness, 0.0),
-    redness: nearest_step(redness, gray_redness),
-    yellowness: nearest_step(yellowness, gray_yellowness),
+    lightness: nearest_step(lightness, lightness_steps, 0),
+    redness: nearest_step(redness, chroma_steps, gray_redness),
+    yellowness: nearest_step(yellowness, chroma_steps, gray_yellowness),
   }
 }
 
-fn nearest_step(coordinate: F64, origin: F64) -> u8 {
-  u8((coordinate * F64(steps) + origin).round().to_int(0, steps) else panic("sRGB fits in a Shade"))
+fn nearest_step(coordinate: F64, steps: Int, origin: Int) -> u8 {
+  u8(origin + ((coordinate * F64(steps)).round().to_int() else panic("light is finite")))
 }
 
 // The color error of knitting one shade for another: the square of the distance between them.

@@ -25,7 +25,7 @@ data Knit {
   width: Extent = 200,  // the stitches in a row
   stitch: StitchShape = StitchShape { width: 4, height: 3 },  // a stitch's width to its height
   carriers: CarrierCount = 4,  // the yarns that the machine can carry at once
-  swap_cost: SwapCost = 20_000,  // the color error that a swap is worth; black for white is 40000
+  swap_cost: SwapCost = 10_000,  // the color error that a swap is worth; black for white is 19600
 }
 
 Command is cli.Cli

@@ -9,10 +9,10 @@ fn knitted(chart: Text, carriers: CarrierCount, swap_cost: SwapCost) -> (Text, I
   (words.join(" "), program.swap_count())
 }
 
-// White for red is 8,126 points, so one red stitch is worth two swaps at up to 4,063 each.
+// White for red is 7,898 points, so one red stitch is worth two swaps at up to 3,949 each.
 test knitted {
-  "KWWW KKKR KWWW", 2, 4_062 => ("KWWW KKKR KWWW", 2)
-  "KWWW KKKR KWWW", 2, 4_064 => ("KWWW KKKW KWWW", 0)
+  "KWWW KKKR KWWW", 2, 3_948 => ("KWWW KKKR KWWW", 2)
+  "KWWW KKKR KWWW", 2, 3_950 => ("KWWW KKKW KWWW", 0)
   "KWWW KKKR KWWW", 3, 1     => ("KWWW KKKR KWWW", 0)
   "KW KK KK KK KW", 2, 1     => ("KW KK KK KK KW", 0)  // An idle yarn stays loaded.
   "KW RB", 2, 1              => ("KW RB", 2)

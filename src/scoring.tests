@@ -32,12 +32,12 @@ test "the vector loops match a plain version" (seed: u64, width: Width, carriers
 }
 
 const lowest = Shade { lightness: 0, redness: 0, yellowness: 0 }
-const highest = Shade { lightness: 200, redness: 110, yellowness: 110 }
+const highest = Shade { lightness: 140, redness: 150, yellowness: 150 }
 
 test "the widest and worst row doesn't overflow" {
   strip = Strip.of(List.filled(65_535, lowest))
-  expect Fit.of(strip, [highest], [0]).error() == 65_535 * 64_200
-  expect Fit.of(strip, [highest], []).error_with(highest) == 65_535 * 64_200
+  expect Fit.of(strip, [highest], [0]).error() == 65_535 * 64_600
+  expect Fit.of(strip, [highest], []).error_with(highest) == 65_535 * 64_600
 }
 
 test "a tie goes to the same yarn, whichever carrier has it" {
