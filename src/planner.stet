@@ -2,14 +2,18 @@
 
 import parallel
 import ./bands
+import ./borrowing
 import ./carriers { reload }
-import ./chart { Chart }
+import ./chart { Chart, Strip }
 import ./color { Shade, error_between }
 import ./machine { CarrierCount, YarnId, YarnSet }
 import ./program { Program, Row, Setup }
 import ./schedule { Candidate, Candidates, SwapCost }
 import ./scoring { Fit, nearest_carriers }
 import ./stock { Stock }
+
+// Borrowing has usually stopped finding anything cheaper by this many rounds.
+const max_rounds = 8
 
 // `cost` is the color error plus the price of the swaps.
 pub data Plan { program: Program, error: Int, cost: Int }
@@ -48,15 +52,36 @@ fn choose_sets(
   swap_cost: SwapCost,
 ) -> (List<YarnSet>, Int) {
   proposals = bands.propose(chart, palette, carriers)
-  candidates: List<Candidates> = parallel.filled_by(chart.rows.size, row => {
-    proposals[row].map(yarns => Candidate {
-      yarns,
-      error: Fit.of(chart.rows[row], palette, yarns).error(),
-    })
+  var candidates: List<Candidates> = parallel.filled_by(chart.rows.size, row => {
+    proposals[row].map(yarns => scored(yarns, chart.rows[row], palette))
   })
 
-  best = schedule.cheapest(candidates, swap_cost)
-  (List.filled_by(candidates.size, row => candidates[row][best.picks[row]].yarns), best.cost)
+  // Candidates are only ever added, so the last schedule is the cheapest among all of them.
+  var best = schedule.cheapest(candidates, swap_cost)
+  for _ in 0..max_rounds {
+    sets = picked_sets(candidates, best.picks)
+    nearby = borrowing.nearby_yarns(sets)
+    candidates.parallel_each((row, edit offered) => {
+      for yarns in borrowing.variations(sets[row], nearby[row]) {
+        if offered.any(candidate => candidate.yarns == yarns) { continue }
+        offered.push(scored(yarns, chart.rows[row], palette))
+      }
+    })
+
+    cost_before = best.cost
+    best = schedule.cheapest(candidates, swap_cost)
+    if best.cost == cost_before { break }
+  }
+
+  (picked_sets(candidates, best.picks), best.cost)
+}
+
+fn scored(yarns: YarnSet, row: Strip, palette: [Shade]) -> Candidate {
+  Candidate { yarns, error: Fit.of(row, palette, yarns).error() }
+}
+
+fn picked_sets(candidates: [Candidates], picks: [Size]) -> List<YarnSet> {
+  List.filled_by(candidates.size, row => candidates[row][picks[row]].yarns)
 }
 
 // Returns each row's yarns in the order of their carriers.

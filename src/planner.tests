@@ -64,3 +64,34 @@ test "the highest price rules out swaps" (seed: u64, carriers: CarrierCount) {
   expect plan(chart, random_stock(edit rng, 12), carriers, 1_000_000_000_000).program.swap_count()
     == 0
 }
+
+// Returns the cost of the cheapest sequence when every set of three yarns is a candidate in every
+// row.
+fn cost_with_all_sets(chart: Chart, palette: [Shade], swap_cost: SwapCost) -> Int {
+  var sets = List<YarnSet>()
+  for high in 0..palette.size {
+    for middle in 0..high {
+      for low in 0..middle { sets.push([u16(low), u16(middle), u16(high)]) }
+    }
+  }
+
+  var candidates = List<Candidates>()
+  for row in chart.rows {
+    candidates.push(sets.map(yarns => scored(yarns, row, palette)))
+  }
+
+  schedule.cheapest(candidates, swap_cost).cost
+}
+
+test "the candidates are nearly as good as all possible sets" {
+  swap_cost = each(100, 1000, 5000)
+  var rng = random.new(1), planned = 0, ideal = 0
+  for _ in 0..30 {
+    chart = random_chart(edit rng)
+    yarns = random_stock(edit rng, 9)
+    planned += plan(chart, yarns, 3, swap_cost).cost
+    ideal += cost_with_all_sets(chart, yarns.map(yarn => yarn.color.shade()), swap_cost)
+  }
+
+  expect ideal <= planned <= ideal + ideal / 200
+}
