@@ -11,8 +11,8 @@ pub data Rgb { red: u8, green: u8, blue: u8 }
 // lightness.
 const lightness_steps = 140
 const chroma_steps = 2 * lightness_steps
-pub type Lightness = u8 where it <= lightness_steps
-pub type Chroma = u8 where it <= 150
+pub type Lightness = u16 where it <= lightness_steps
+pub type Chroma = u16 where it <= 150
 
 // Where gray lies on the two chroma axes, which are shifted so that no sRGB color is negative.
 const gray_redness = 68
@@ -54,8 +54,8 @@ pub fn Light.shade(self) -> Shade {
   }
 }
 
-fn nearest_step(coordinate: F64, steps: Int, origin: Int) -> u8 {
-  u8(origin + ((coordinate * F64(steps)).round().to_int() else panic("light is finite")))
+fn nearest_step(coordinate: F64, steps: Int, origin: Int) -> u16 {
+  u16(origin + ((coordinate * F64(steps)).round().to_int() else panic("light is finite")))
 }
 
 // The color error of knitting one shade for another: the square of the distance between them.
@@ -65,16 +65,20 @@ pub inline fn error_between(first: Shade, second: Shade) -> u16 {
       + squared(Int(first.redness) - second.redness)
       + squared(Int(first.yellowness) - second.yellowness)
 
+  // The claim shows that these sums don't wrap, so the vector loops needn't test for that.
   squared_gap(first.lightness, second.lightness)
-    + squared_gap(first.redness, second.redness)
-    + squared_gap(first.yellowness, second.yellowness)
+    +% squared_gap(first.redness, second.redness)
+    +% squared_gap(first.yellowness, second.yellowness)
 }
 
 spec fn squared(number: Int) -> Int { number * number }
 
+// A negative gap wraps around, but its square is the same in 16 bits, so its sign needs no test.
 inline fn squared_gap(first: u16, second: u16) -> u16 {
-  gap = max(first, second) - min(first, second)
-  gap * gap
+  claim if first < 256 and second < 256 { result == squared(Int(first) - second) }
+
+  gap = first -% second
+  gap *% gap
 }
 
 // Reads a color that's written as #rrggbb.

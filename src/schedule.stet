@@ -1,7 +1,7 @@
 // Picks one candidate set of yarns for each row, by dynamic programming, so that color error and
 // swaps together cost as little as they can.
 
-import ./machine { YarnSet, swaps_between }
+import ./machine { YarnSet, YarnVector, swaps_between }
 
 // What one swap costs, in points of color error. At the upper limit, swapping every carrier in
 // every row of the longest program still fits in an Int.
@@ -97,7 +97,7 @@ fn extend_routes(
 
 // Trying the cheapest route so far (the leader) first lets most others be ruled out by their cost
 // alone, without comparing their yarns.
-fn best_route(
+simd fn best_route(
   routes: [Route],
   from: [Candidate],
   target: Candidate,
@@ -107,15 +107,16 @@ fn best_route(
   require routes.size == from.size, leader < from.size
   claim is_best_route(result, routes, from, target, swap_cost)
 
+  wanted = YarnVector.of(target.yarns)
   var previous = leader
-  var cost = routes[leader].cost + swap_cost * swaps_between(from[leader].yarns, target.yarns)
+  var cost = routes[leader].cost + swap_cost * wanted.swaps_from(from[leader].yarns)
   for i, route in routes {
     invariant previous < from.size
     invariant cost == arrival(routes[previous], from[previous], target, swap_cost)
     invariant every j in 0..i { cost <= arrival(routes[j], from[j], target, swap_cost) }
 
     if route.cost >= cost { continue }
-    through = route.cost + swap_cost * swaps_between(from[i].yarns, target.yarns)
+    through = route.cost + swap_cost * wanted.swaps_from(from[i].yarns)
     if through < cost { (cost, previous) = (through, i) }
   }
 

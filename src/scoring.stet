@@ -6,6 +6,8 @@ import ./chart { Strip }
 import ./color { Shade, error_between }
 import ./machine { YarnId, max_carriers }
 
+const lanes = 16
+
 // How well some yarns knit a strip: each stitch's error with the nearest of them.
 pub type Fit { strip: read Strip, errors: List<u16> } where errors.size == strip.size()
 
@@ -28,10 +30,26 @@ pub simd fn Fit.error(self) -> u32 {
   total
 }
 
-// Returns what the error would be with one more yarn.
+// Returns what the error would be with one more yarn. As above, its sums can't wrap.
 pub simd fn Fit.error_with(self, shade: Shade) -> u32 {
+  // The lanes are spelled out because the plain loop compiles to shuffles, and is much slower.
+  var totals = [u32(0); lanes], at: Size = 0
+  while at + lanes <= @errors.size {
+    var lower = [u16(0); lanes]
+    for k in 0..lanes {
+      lower[k] = min(@errors[at + k], error_between(@strip.at(at + k), shade))
+    }
+
+    for k in 0..lanes { totals[k] +%= lower[k] }
+    at += lanes
+  }
+
   var total: u32 = 0
-  for i, error in @errors { total += min(error, error_between(@strip.at(i), shade)) }
+  for k in 0..lanes { total +%= totals[k] }
+  for i in at..@errors.size {
+    total +%= min(@errors[i], error_between(@strip.at(i), shade))
+  }
+
   total
 }
 
