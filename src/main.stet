@@ -9,7 +9,7 @@ import ./packing
 import ./planner
 import ./png
 import ./preview
-import ./program { StitchShape }
+import ./program { Program, StitchShape }
 import ./report
 import ./schedule { SwapCost }
 import ./stock { Stock }
@@ -17,6 +17,7 @@ import ./stock { Stock }
 // Reduces artwork to stocked yarns, with only a few in each row.
 type Command =
   | knit(artwork: cli.File, Knit)  // turn a PNG into a stitch program
+  | show(program: cli.File, Show)  // print a stitch program's counts and its swaps
 
 data Knit {
   yarns: cli.File,  // the stock, with a line such as `#b3202c Holly red` for each yarn
@@ -26,6 +27,10 @@ data Knit {
   stitch: StitchShape = StitchShape { width: 4, height: 3 },  // a stitch's width to its height
   carriers: CarrierCount = 4,  // the yarns that the machine can carry at once
   swap_cost: SwapCost = 10_000,  // the color error that a swap is worth; black for white is 19600
+}
+
+data Show {
+  preview: cli.File?,  // where to write a PNG of the knitted fabric
 }
 
 Command is cli.Cli
@@ -49,6 +54,7 @@ fn main() -> u8 {
 fn run(command: Command) {
   text = match command {
     :knit(artwork, options) => knit(artwork, options)
+    :show(source, options) => show(source, options)
   }
 
   io.with_stdout(add => add(text)) catch e {
@@ -74,9 +80,20 @@ fn knit(artwork: cli.File, options: Knit) -> Text {
   if program != plan.program { panic("a packed program reads back the same") }
 
   save(options.out, packed)
-  if options.preview is some(file) { save(file, png.encode(preview.draw(program))) }
+  if options.preview is some(file) { save_preview(file, program) }
   report.summary(program) + report.line("error", plan.error) + report.line("cost", plan.cost)
 }
+
+fn show(source: cli.File, options: Show) -> Text {
+  if options.preview is some(file) { check_apart(file, [source]) }
+
+  packed = read(source)
+  program = packing.decode(packed) catch e { fail bad_file(source, "{e}") }
+  if options.preview is some(file) { save_preview(file, program) }
+  report.summary(program) + "\n" + report.loading_sheet(program)
+}
+
+fn save_preview(file: cli.File, program: Program) { save(file, png.encode(preview.draw(program))) }
 
 fn read_stock(file: cli.File) -> Stock {
   bytes = read(file)

@@ -53,6 +53,33 @@ test "the preview is drawn from the saved program" with scenarios {
   })
 }
 
+test "show gives knit's counts and preview from the file alone, and lists the swaps"
+    with scenarios {
+  sheet = """
+    thread carrier 1: Black
+    thread carrier 2: White
+    row 2, carrier 2: White -> Red
+    row 3, carrier 1: Black -> White
+    row 3, carrier 2: Red -> Blue
+    """
+
+  with_tool(() => {
+    expect run_command("{knit_small} --swap-cost 5 -o out --preview first.png").exit_code == 0
+    expect run_command("show out --preview again.png")
+      == CommandResult { stdout: "{small_summary}\n{sheet}\n" }
+    expect saved("again.png") == saved("first.png")
+  })
+}
+
+test "show refuses a damaged program, and won't draw over a good one" with scenarios {
+  with_tool(() => {
+    expect run_command("{knit_small} -o out").exit_code == 0
+    write_file("cut", saved("out")[..40])
+    expect run_command("show cut") == refusal("cut: the program is damaged: its checksum is wrong")
+    expect run_command("show out --preview out") == refusal("out: writing this would overwrite out")
+  })
+}
+
 test "bad input is refused, and nothing is written" with scenarios {
   with_tool(() => {
     write_file("typo", "#000000 Black\n#fff White\n")

@@ -21,6 +21,25 @@ pub fn summary(program: Program) -> Text {
   text
 }
 
+// Lists each yarn that the operator loads, in order. Rows and carriers are numbered from 1.
+pub fn loading_sheet(program: Program) -> Text {
+  stock = program.setup.stock
+  var text = ""
+  for carrier, yarn in program.rows[0].loaded {
+    text.add("thread carrier {carrier + 1}: {stock[yarn].name}\n")
+  }
+
+  for at in 1..program.rows.size {
+    for carrier, yarn in program.rows[at].loaded {
+      before = program.rows[at - 1].loaded[carrier]
+      if yarn == before { continue }
+      text.add("row {at + 1}, carrier {carrier + 1}: {stock[before].name} -> {stock[yarn].name}\n")
+    }
+  }
+
+  text
+}
+
 const line_width = 20
 
 pub fn line(label: Str, number: Int) -> Text {
