@@ -1,0 +1,123 @@
+#!/usr/bin/env python3
+"""Knits the built program's output on a model of the machine that shares none of its code, and
+checks the report and the preview against what came out."""
+
+import collections
+import io
+import os
+import pathlib
+import random
+import struct
+import subprocess
+import zlib
+
+PROGRAM = os.environ["PROGRAM"]
+EXAMPLE = pathlib.Path(__file__).resolve().parent.parent / "example"
+
+
+def run_machine(packed, carrier_limit):
+    """Returns the rows of (color, name) from the bottom up, and the number of swaps."""
+    assert packed[-4:] == struct.pack("<I", zlib.crc32(packed[:-4]))
+    tape = io.BytesIO(packed[:-4])
+
+    def read(layout):
+        return struct.unpack(layout, tape.read(struct.calcsize(layout)))
+
+    signature, width, rows, _, _, carriers, yarn_count = read("<4sHHBBBH")
+    assert signature == b"KNT1" and carriers <= carrier_limit
+    stock = []
+    for _ in range(yarn_count):
+        color, name_size = read("<3sB")  # These tests' names are under 128 bytes.
+        stock.append((color, tape.read(name_size).decode()))
+
+    loaded = list(read(f"<{carriers}H"))
+    bits = max((carriers - 1).bit_length(), 1)
+    fabric, swaps = [], 0
+    for _ in range(rows):
+        before = set(loaded)
+        (mask,) = read("<B")
+        for carrier in range(8):
+            if mask >> carrier & 1:
+                (loaded[carrier],) = read("<H")
+                assert loaded[carrier] not in before, "a yarn that stays keeps its carrier"
+                swaps += 1
+
+        stitches = int.from_bytes(tape.read((width * bits + 7) // 8), "little")
+        fabric.append([stock[loaded[stitches >> i * bits & 2**bits - 1]] for i in range(width)])
+
+    assert tape.read() == b""
+    return fabric, swaps
+
+
+def read_preview(png):
+    """Returns the lines of an 8-bit RGB PNG that has no filters."""
+    width, height = struct.unpack_from(">II", png, 16)
+    at, compressed = 8, b""
+    while at < len(png):
+        size, kind = struct.unpack_from(">I4s", png, at)
+        if kind == b"IDAT":
+            compressed += png[at + 8 : at + 8 + size]
+        at += size + 12
+
+    lines, stride = zlib.decompress(compressed), 1 + 3 * width
+    return [lines[y * stride + 1 : (y + 1) * stride] for y in range(height)]
+
+
+def check_report(report, fabric, swaps):
+    lines = [line.split(None, 2) for line in report.splitlines()]
+    totals = {line[0]: int(line[1]) for line in lines if len(line) == 2}
+    by_yarn = {line[2]: int(line[0]) for line in lines if len(line) == 3}
+    assert (totals["width"], totals["rows"]) == (len(fabric[0]), len(fabric))
+    assert totals["swaps"] == swaps
+    assert totals["stitches"] == sum(map(len, fabric))
+    assert by_yarn == collections.Counter(name for row in fabric for _, name in row)
+
+
+def check_preview(lines, fabric):
+    """Looks at the middle of each stitch's left leg."""
+    zoom = len(lines[0]) // 3 // len(fabric[0])
+    for from_top, row in enumerate(reversed(fabric)):
+        line = lines[(2 * from_top + 1) * len(lines) // (2 * len(fabric))]
+        for column, (color, _) in enumerate(row):
+            x = column * zoom + zoom // 4
+            assert line[3 * x : 3 * x + 3] == color, (from_top, column)
+
+
+def check(yarns, width, stitch, carriers, artwork=EXAMPLE / "lighthouse.png"):
+    command = [PROGRAM, "knit", artwork, "--yarns", yarns, "--stitch", stitch]
+    command += f"--width {width} --carriers {carriers} -o out.knit --preview out.png".split()
+    report = subprocess.check_output(command, text=True)
+    fabric, swaps = run_machine(pathlib.Path("out.knit").read_bytes(), carriers)
+    check_report(report, fabric, swaps)
+    check_preview(read_preview(pathlib.Path("out.png").read_bytes()), fabric)
+
+
+def random_stock(size):
+    rng = random.Random(size)
+    path = pathlib.Path(f"stock{size}.txt")
+    path.write_text("".join(f"#{rng.getrandbits(24):06x} Yarn {i}\n" for i in range(size)))
+    return path
+
+
+def noise(width, height):
+    rng = random.Random(width)
+    lines = b"".join(b"\0" + rng.randbytes(3 * width) for _ in range(height))
+    header = struct.pack(">IIBBBBB", width, height, 8, 2, 0, 0, 0)
+    png = b"\x89PNG\r\n\x1a\n"
+    for chunk in [b"IHDR" + header, b"IDAT" + zlib.compress(lines), b"IEND"]:
+        png += struct.pack(">I", len(chunk) - 4) + chunk + struct.pack(">I", zlib.crc32(chunk))
+
+    path = pathlib.Path("noise.png")
+    path.write_bytes(png)
+    return path
+
+
+for carrier_count in range(1, 9):
+    check(EXAMPLE / "yarns.txt", 90 + carrier_count, "4:3", carrier_count)
+
+check(random_stock(300), 200, "4:3", 8)
+
+# The widest row, the most rows and the largest stock that a program can hold.
+check(EXAMPLE / "yarns.txt", 65535, "1:1", 5, noise(65535, 2))
+check(EXAMPLE / "yarns.txt", 6, "1:1", 3, noise(6, 65535))
+check(random_stock(65535), 6, "1:1", 3)
