@@ -63,16 +63,12 @@ fn run(command: Command) {
 }
 
 fn knit(artwork: cli.File, options: Knit) -> Text {
-  check_apart(options.out, [artwork, options.yarns])
-  if options.preview is some(file) { check_apart(file, [artwork, options.yarns, options.out]) }
-
   yarns = read_stock(options.yarns)
-  plan = planner.plan(
-    read_chart(artwork, options.width, options.stitch),
-    yarns,
-    options.carriers,
-    options.swap_cost,
-  )
+  wanted = read_chart(artwork, options.width, options.stitch)
+  check_apart(options.out, [artwork, options.yarns])
+  if options.preview is some(file) { check_apart(file, [artwork, options.yarns]) }
+
+  plan = planner.plan(wanted, yarns, options.carriers, options.swap_cost)
 
   // The report and the preview come from the packed bytes, since those are what the machine gets.
   packed = packing.encode(plan.program)
@@ -80,20 +76,22 @@ fn knit(artwork: cli.File, options: Knit) -> Text {
   if program != plan.program { panic("a packed program reads back the same") }
 
   save(options.out, packed)
-  if options.preview is some(file) { save_preview(file, program) }
+  if options.preview is some(file) { save_preview(file, program, options.out) }
   report.summary(program) + report.line("error", plan.error) + report.line("cost", plan.cost)
 }
 
 fn show(source: cli.File, options: Show) -> Text {
-  if options.preview is some(file) { check_apart(file, [source]) }
-
   packed = read(source)
   program = packing.decode(packed) catch e { fail bad_file(source, "{e}") }
-  if options.preview is some(file) { save_preview(file, program) }
+  if options.preview is some(file) { save_preview(file, program, source) }
   report.summary(program) + "\n" + report.loading_sheet(program)
 }
 
-fn save_preview(file: cli.File, program: Program) { save(file, png.encode(preview.draw(program))) }
+// The program's file has to exist by now, or a link to it wouldn't be noticed.
+fn save_preview(file: cli.File, program: Program, program_file: cli.File) {
+  check_apart(file, [program_file])
+  save(file, png.encode(preview.draw(program)))
+}
 
 fn read_stock(file: cli.File) -> Stock {
   bytes = read(file)
@@ -112,12 +110,11 @@ fn read_chart(file: cli.File, width: Extent, stitch: StitchShape) -> Chart {
   Chart.of(picture, width, rows, stitch)
 }
 
-// Fails if writing the output would replace one of the other files, which may not exist yet.
+// Fails if writing the output would replace one of the other files.
 fn check_apart(output: cli.File, others: [cli.File]) {
   for other in others {
-    is_same = (io.is_same_file(output.path(), other.path())
-        or io.is_within(output.path(), other.path())) catch e {
-      fail Failure.bad_input("{e.unquoted()}")
+    is_same = io.is_same_file(output.path(), other.path()) catch e {
+      fail Failure.write_failed("{e.unquoted()}")
     }
 
     if is_same {

@@ -84,6 +84,7 @@ test "bad input is refused, and nothing is written" with scenarios {
   with_tool(() => {
     write_file("typo", "#000000 Black\n#fff White\n")
     expect run_command("knit x --yarns stock -o out") == refusal("x: no such file or folder")
+    expect run_command("knit no/x --yarns stock -o out") == refusal("no/x: no such file or folder")
     expect run_command("knit stock --yarns stock -o out") == refusal("stock: this isn't a PNG file")
     expect run_command("knit art.png --yarns art.png -o out")
       == refusal("art.png: this isn't UTF-8 text")

@@ -29,5 +29,12 @@ ln -s stock link
 expect_exit 2 "$PROGRAM" knit "$artwork" --yarns stock -o link
 expect_text err 'would overwrite stock'
 
+ln -s new.knit dangling
+expect_exit 2 "$PROGRAM" knit "$artwork" --yarns stock -o new.knit --preview dangling
+expect_exit 0 "$PROGRAM" show new.knit
+
+expect_exit 2 "$PROGRAM" knit nowhere/art.png --yarns stock -o small.knit
+expect_text err 'no such file or folder'
+
 expect_exit 0 "$PROGRAM" --help
 expect_text out usage
