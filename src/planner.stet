@@ -19,6 +19,9 @@ const max_rounds = 8
 pub data Plan { program: Program, error: Int, cost: Int }
 
 pub fn plan(chart: Chart, stock: Stock, carriers: CarrierCount, swap_cost: SwapCost) -> Plan {
+  // So the rules that every Program keeps are about the user's machine and the user's stock.
+  claim result.program.setup.carriers <= carriers and result.program.setup.stock == stock
+
   setup = Setup {
     width: chart.width,
     stitch: chart.stitch,

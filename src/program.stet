@@ -85,6 +85,9 @@ pub fn Program.stitch_count(self) -> Int {
 
 // Threading the machine for the first row isn't counted.
 pub fn Program.swap_count(self) -> Int {
+  claim result
+    == range_list(1, @rows.size).sum(at => changed_carriers(@rows[at - 1].loaded, @rows[at].loaded))
+
   var swaps = 0
   for at in 1..@rows.size {
     swaps += changed_carriers(@rows[at - 1].loaded, @rows[at].loaded)
@@ -97,17 +100,31 @@ pub fn Program.swap_count(self) -> Int {
 pub fn Program.stitches_by_yarn(self) -> List<Int> {
   claim result.size == @setup.stock.size
   claim result.sum() == @rows.sum(row => row.stitches.size)
+  claim every yarn in 0..result.size {
+    result[yarn] == @rows.sum(row => stitches_in(yarn, row.loaded, row.stitches))
+  }
 
   var counts = List.filled(@setup.stock.size, 0)
   for at, row in @rows {
     invariant counts.sum() == @rows[..at].sum(done => done.stitches.size)
+    invariant every yarn in 0..counts.size {
+      counts[yarn] == @rows[..at].sum(done => stitches_in(yarn, done.loaded, done.stitches))
+    }
 
+    spec earlier = counts
     for column, carrier in row.stitches {
       invariant counts.sum() == @rows[..at].sum(done => done.stitches.size) + column
+      invariant every yarn in 0..counts.size {
+        counts[yarn] == earlier[yarn] + stitches_in(yarn, row.loaded, row.stitches[..column])
+      }
 
       counts[row.loaded[carrier]] += 1
     }
   }
 
   counts
+}
+
+pub spec fn stitches_in(yarn: Int, loaded: [YarnId], stitches: [u8]) -> Int {
+  stitches.count(carrier => carrier < loaded.size and loaded[carrier] == yarn)
 }
