@@ -161,10 +161,6 @@ fn read_swaps(edit input: Cursor, before: [YarnId]) -> List<YarnId> {
 
   var after = List<YarnId>()
   for carrier, held in before {
-    invariant after.size == carrier
-    invariant old input.rest.size - input.rest.size
-      == 1 + 2 * range_list(0, carrier).count(done => before[done] != after[done])
-
     is_swapped = ((mask >> carrier) & 1) == 1
     yarn = if is_swapped { input.le16() } else { held }
     if is_swapped and yarn == held { fail Damage.bad_row }

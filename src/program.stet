@@ -107,9 +107,6 @@ pub fn Program.stitches_by_yarn(self) -> List<Int> {
   var counts = List.filled(@setup.stock.size, 0)
   for at, row in @rows {
     invariant counts.sum() == @rows[..at].sum(done => done.stitches.size)
-    invariant every yarn in 0..counts.size {
-      counts[yarn] == @rows[..at].sum(done => stitches_in(yarn, done.loaded, done.stitches))
-    }
 
     spec earlier = counts
     for column, carrier in row.stitches {

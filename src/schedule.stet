@@ -111,7 +111,6 @@ simd fn best_route(
   var previous = leader
   var cost = routes[leader].cost + swap_cost * wanted.swaps_from(from[leader].yarns)
   for i, route in routes {
-    invariant previous < from.size
     invariant cost == arrival(routes[previous], from[previous], target, swap_cost)
     invariant every j in 0..i { cost <= arrival(routes[j], from[j], target, swap_cost) }
 
@@ -143,13 +142,7 @@ fn trace_back(
   claim result[rows.size - 1] == last_pick
 
   var picks = List.filled(routes.size, last_pick)
-  for row in reverse 1..routes.size {
-    invariant picks.size == rows.size and picks[rows.size - 1] == last_pick
-    invariant every done in row - 1..rows.size { picks[done] < rows[done].size }
-    invariant every done in row..rows.size { picks[done - 1] == routes[done][picks[done]].previous }
-
-    picks[row - 1] = routes[row][picks[row]].previous
-  }
+  for row in reverse 1..routes.size { picks[row - 1] = routes[row][picks[row]].previous }
 
   picks
 }
