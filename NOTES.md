@@ -14,3 +14,19 @@
 5. The reported stitch and swap counts are exactly those of the packed program.
 6. The preview shows what the packed program knits.
 7. A run never overwrites the files that it reads.
+
+## Other rules
+- The first row that's knitted is the bottom of the picture. Every row is stored from left to right.
+- Transparent artwork is laid over white. Colors are taken as sRGB, whatever profile the PNG has.
+- Every carrier always holds a yarn, even if it's idle. With fewer yarns in stock than carriers, the
+  program uses and reports one carrier for each yarn.
+- A swap is one carrier getting a new yarn, so two carriers that change together are two swaps. A
+  swap costs at least 1.
+- There's no dithering. If two loaded yarns are equally near a stitch, it gets the one that's earlier
+  in the stock. Colors too close to tell apart may count as equal.
+- Two yarns may share a color, but not a name. A program holds the whole stock, in the file's order.
+- The same input gives the same program, on any number of cores.
+- Each output is replaced whole or not at all. The program is saved first, so it stays if the
+  preview can't be written, or is refused for naming the program's own file.
+- A preview is at most about 2,000 pixels on its longer side, unless it needs more to show every
+  stitch. Stitches that are too small to draw as Vs are plain blocks.
