@@ -3,10 +3,10 @@
 // colors, and thick ones offer long stretches with no swaps.
 
 import parallel
-import ./chart { Chart, Strip }
-import ./color { Shade }
-import ./machine { CarrierCount, YarnId, YarnSet }
-import ./scoring { Fit }
+import ./chart { Chart }
+import ./machine { CarrierCount, YarnSet, max_count }
+import ./search { good_set }
+import ./strip { Strip }
 
 // A band of several rows is judged by this many of its stitches, at most.
 const sample_size = 512
@@ -14,14 +14,15 @@ const sample_size = 512
 data Band { start: Int, end: Int }
 
 // Returns each row's sets, which all fill every carrier.
-pub fn propose(chart: Chart, palette: [Shade], carriers: CarrierCount) -> List<List<YarnSet>> {
+pub fn propose(chart: Chart, palette: Strip, carriers: CarrierCount) -> List<List<YarnSet>> {
   require carriers <= palette.size
 
   bands = bands_over(chart.rows.size)
-  sets = parallel.map(
-    bands,
-    band => good_set(sample(chart.rows[band.start..band.end]), palette, carriers),
-  )
+  sets = parallel.map(bands, band => {
+    rows = chart.rows[band.start..band.end]
+    if rows.size == 1 { return good_set(rows[0], palette, carriers) }
+    good_set(sample(rows), palette, carriers)
+  })
 
   var proposals = List.filled(chart.rows.size, List<YarnSet>())
   for at, band in bands {
@@ -49,54 +50,24 @@ fn bands_over(rows: Size) -> List<Band> {
 // short period, so a sample can't fall into step with a repeating pattern.
 const golden_step = 40_503
 
+// Where a sampled stitch is in its band: `up` is in 512ths, and `across` is in 65,536ths.
+data Spot { up: u16, across: u16 }
+
+// They go from left to right, since the search is quickest if neighbors have similar shades.
+const spots: List<Spot> = List
+  .filled_by(sample_size, i => { Spot { up: u16(i), across: u16(i * golden_step % 65_536) } })
+  .sorted_by(spot => spot.across)
+
 fn sample(rows: [Strip]) -> Strip {
-  if rows.size == 1 { return rows[0] }
-  width = rows[0].size()
+  require 1 <= rows.size <= max_count
+
+  width = rows[0].size
   if rows.size * width <= sample_size {
-    return Strip.of(List.filled_by(rows.size * width, i => rows[i / width].at(i % width)))
+    return Strip.filled_by(rows.size * width, i => rows[i % rows.size].at(i / rows.size))
   }
 
-  Strip.of(List.filled_by(sample_size, i => {
-    column = i * golden_step % 65_536 * width / 65_536
-    rows[i * rows.size / sample_size].at(column)
-  }))
-}
-
-// Adds whichever yarn helps most until the carriers are full. Then replaces one yarn at a time,
-// until no replacement lowers the error.
-fn good_set(strip: Strip, palette: [Shade], carriers: CarrierCount) -> YarnSet {
-  var yarns = List<YarnId>()
-  for _ in 0..carriers { yarns.push(best_addition(strip, palette, yarns).yarn) }
-
-  // The yarns are in the order that they were last checked, and the newest needs no check.
-  var error = Fit.of(strip, palette, yarns).error(), settled = 1
-  while settled < carriers {
-    oldest = yarns.remove(0)
-    best = best_addition(strip, palette, yarns)
-    if best.error < error {
-      yarns.push(best.yarn)
-      (error, settled) = (best.error, 1)
-    } else {
-      yarns.push(oldest)
-      settled += 1
-    }
-  }
-
-  yarns.sorted()
-}
-
-data Addition { yarn: YarnId, error: u32 }
-
-fn best_addition(strip: Strip, palette: [Shade], yarns: [YarnId]) -> Addition {
-  fit = Fit.of(strip, palette, yarns)
-  var best: Addition? = none
-  for at, shade in palette {
-    yarn = YarnId(at)
-    if yarns.has(yarn) { continue }
-    error = fit.error_with(shade)
-    if best is some(leader) and leader.error <= error { continue }
-    best = Addition { yarn, error }
-  }
-
-  best else panic("the stock has a yarn for every carrier")
+  Strip.filled_by(sample_size, i => {
+    spot = spots[i]
+    rows[spot.up * rows.size / sample_size].at(spot.across * width / 65_536)
+  })
 }

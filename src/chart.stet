@@ -1,36 +1,15 @@
 // The artwork on the grid of stitches, before any yarns are chosen.
 
 import parallel
-import ./color { Chroma, Light, Lightness, Shade }
+import ./color { Light }
 import ./machine { Extent, max_count }
 import ./picture { Picture }
 import ./program { StitchShape }
-
-// The shades that some stitches should have. Each coordinate has its own list, for vector code.
-pub data Strip { lightness: List<Lightness>, redness: List<Chroma>, yellowness: List<Chroma> }
-  where 1 <= lightness.size <= max_count
-    and redness.size == lightness.size
-    and yellowness.size == lightness.size
+import ./strip { Strip }
 
 // The rows are in knitting order, from the bottom of the picture up.
 pub data Chart { width: Extent, stitch: StitchShape, rows: List<Strip> }
-  where 1 <= rows.size <= max_count and rows.all(row => row.size() == width)
-
-pub fn Strip.of(shades: [Shade]) -> Strip {
-  Strip {
-    lightness: shades.map(shade => shade.lightness),
-    redness: shades.map(shade => shade.redness),
-    yellowness: shades.map(shade => shade.yellowness),
-  }
-}
-
-pub inline fn Strip.size(self) -> Extent { @lightness.size }
-
-pub inline fn Strip.at(self, i: Int) -> Shade {
-  require 0 <= i < @size()
-
-  Shade { lightness: @lightness[i], redness: @redness[i], yellowness: @yellowness[i] }
-}
+  where 1 <= rows.size <= max_count and rows.all(row => row.size == width)
 
 // Returns the number of rows that best keeps the picture's proportions once it's knitted.
 pub fn rows_for(picture: Picture, width: Extent, stitch: StitchShape) -> Int {

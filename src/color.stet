@@ -11,8 +11,8 @@ pub data Rgb { red: u8, green: u8, blue: u8 }
 // lightness.
 const lightness_steps = 140
 const chroma_steps = 2 * lightness_steps
-pub type Lightness = u16 where it <= lightness_steps
-pub type Chroma = u16 where it <= 150
+pub type Lightness = u8 where it <= lightness_steps
+pub type Chroma = u8 where it <= 150
 
 // Where gray lies on the two chroma axes, which are shifted so that no sRGB color is negative.
 const gray_redness = 68
@@ -54,8 +54,8 @@ pub fn Light.shade(self) -> Shade {
   }
 }
 
-fn nearest_step(coordinate: F64, steps: Int, origin: Int) -> u16 {
-  u16(origin + ((coordinate * F64(steps)).round().to_int() else panic("light is finite")))
+fn nearest_step(coordinate: F64, steps: Int, origin: Int) -> u8 {
+  u8(origin + ((coordinate * F64(steps)).round().to_int() else panic("light is finite")))
 }
 
 // The color error of knitting one shade for another: the square of the distance between them.

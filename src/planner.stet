@@ -4,13 +4,14 @@ import parallel
 import ./bands
 import ./borrowing
 import ./carriers { reload }
-import ./chart { Chart, Strip }
-import ./color { Shade, error_between }
+import ./chart { Chart }
+import ./color { error_between }
 import ./machine { CarrierCount, YarnId, YarnSet }
 import ./program { Program, Row, Setup }
 import ./schedule { Candidate, Candidates, SwapCost }
-import ./scoring { Fit, nearest_carriers }
+import ./scoring { errors_of_sets, nearest_carriers }
 import ./stock { Stock }
+import ./strip { Strip }
 
 // Borrowing has usually stopped finding anything cheaper by this many rounds.
 const max_rounds = 8
@@ -29,7 +30,7 @@ pub fn plan(chart: Chart, stock: Stock, carriers: CarrierCount, swap_cost: SwapC
     stock,
   }
 
-  palette = stock.map(yarn => yarn.color.shade())
+  palette = Strip.of(stock.map(yarn => yarn.color.shade()))
   (sets, cost) = choose_sets(chart, palette, setup.carriers, swap_cost)
 
   loads = assign_carriers(sets)
@@ -50,14 +51,13 @@ pub fn plan(chart: Chart, stock: Stock, carriers: CarrierCount, swap_cost: SwapC
 // Returns the yarns for each row, and what that sequence costs.
 fn choose_sets(
   chart: Chart,
-  palette: [Shade],
+  palette: Strip,
   carriers: CarrierCount,
   swap_cost: SwapCost,
 ) -> (List<YarnSet>, Int) {
   proposals = bands.propose(chart, palette, carriers)
-  var candidates: List<Candidates> = parallel.filled_by(chart.rows.size, row => {
-    proposals[row].map(yarns => scored(yarns, chart.rows[row], palette))
-  })
+  var candidates: List<Candidates> =
+    parallel.filled_by(chart.rows.size, row => { scored(proposals[row], chart.rows[row], palette) })
 
   // Candidates are only ever added, so the last schedule is the cheapest among all of them.
   var best = schedule.cheapest(candidates, swap_cost)
@@ -65,10 +65,9 @@ fn choose_sets(
     sets = picked_sets(candidates, best.picks)
     nearby = borrowing.nearby_yarns(sets)
     candidates.parallel_each((row, edit offered) => {
-      for yarns in borrowing.variations(sets[row], nearby[row]) {
-        if offered.any(candidate => candidate.yarns == yarns) { continue }
-        offered.push(scored(yarns, chart.rows[row], palette))
-      }
+      fresh = borrowing.variations(sets[row], nearby[row])
+        .filter(yarns => not offered.any(candidate => candidate.yarns == yarns))
+      offered.append(scored(fresh, chart.rows[row], palette))
     })
 
     cost_before = best.cost
@@ -79,8 +78,9 @@ fn choose_sets(
   (picked_sets(candidates, best.picks), best.cost)
 }
 
-fn scored(yarns: YarnSet, row: Strip, palette: [Shade]) -> Candidate {
-  Candidate { yarns, error: Fit.of(row, palette, yarns).error() }
+fn scored(sets: [YarnSet], row: Strip, palette: Strip) -> List<Candidate> {
+  errors = errors_of_sets(row, palette, sets)
+  List.filled_by(sets.size, at => Candidate { yarns: sets[at], error: errors[at] })
 }
 
 fn picked_sets(candidates: [Candidates], picks: [Size]) -> List<YarnSet> {
@@ -95,11 +95,11 @@ fn assign_carriers(sets: [YarnSet]) -> List<List<YarnId>> {
 }
 
 // Measures the program stitch by stitch, without using the scores that it was chosen by.
-fn color_error(chart: Chart, palette: [Shade], program: Program) -> Int {
+fn color_error(chart: Chart, palette: Strip, program: Program) -> Int {
   var total = 0
   for at, row in program.rows {
     for column, yarn in row.yarns() {
-      total += error_between(chart.rows[at].at(column), palette[yarn])
+      total += error_between(chart.rows[at].at(column), palette.at(yarn))
     }
   }
 

@@ -1,5 +1,5 @@
 import random
-import ./chart { Strip }
+import ./color { Shade }
 import ./samples { chart_of, four_yarns, random_color, random_stock, square }
 
 // Returns what's knitted, in the notation of `chart_of`, and the number of swaps.
@@ -67,7 +67,7 @@ test "the highest price rules out swaps" (seed: u64, carriers: CarrierCount) {
 
 // Returns the cost of the cheapest sequence when every set of three yarns is a candidate in every
 // row.
-fn cost_with_all_sets(chart: Chart, palette: [Shade], swap_cost: SwapCost) -> Int {
+fn cost_with_all_sets(chart: Chart, palette: Strip, swap_cost: SwapCost) -> Int {
   var sets = List<YarnSet>()
   for high in 0..palette.size {
     for middle in 0..high {
@@ -76,9 +76,7 @@ fn cost_with_all_sets(chart: Chart, palette: [Shade], swap_cost: SwapCost) -> In
   }
 
   var candidates = List<Candidates>()
-  for row in chart.rows {
-    candidates.push(sets.map(yarns => scored(yarns, row, palette)))
-  }
+  for row in chart.rows { candidates.push(scored(sets, row, palette)) }
 
   schedule.cheapest(candidates, swap_cost).cost
 }
@@ -90,7 +88,7 @@ test "the candidates are nearly as good as all possible sets" {
     chart = random_chart(edit rng)
     yarns = random_stock(edit rng, 9)
     planned += plan(chart, yarns, 3, swap_cost).cost
-    ideal += cost_with_all_sets(chart, yarns.map(yarn => yarn.color.shade()), swap_cost)
+    ideal += cost_with_all_sets(chart, Strip.of(yarns.map(yarn => yarn.color.shade())), swap_cost)
   }
 
   expect ideal <= planned <= ideal + ideal / 200

@@ -2,11 +2,12 @@
 
 import random
 import ./carriers { reload }
-import ./chart { Chart, Strip }
+import ./chart { Chart }
 import ./color { Rgb, Shade }
 import ./machine { CarrierCount, Extent }
 import ./program { Program, Row, Setup, StitchShape }
 import ./stock { Stock, Yarn }
+import ./strip { Strip }
 
 pub const square = StitchShape { width: 1, height: 1 }
 
@@ -19,7 +20,7 @@ pub fn chart_of(text: Str) -> Chart {
   shades = four_shades()
   rows =
     text.words().map(word => Strip.of(word.bytes.map(name => shades["KWRB".find(name) else never])))
-  Chart { width: rows[0].size(), stitch: square, rows }
+  Chart { width: rows[0].size, stitch: square, rows }
 }
 
 // From the bottom up, this knits KWK, then KRR after one swap, and then BBW after two more.
@@ -60,4 +61,28 @@ pub fn random_program(seed: u64, width: Extent, height: Extent, carriers: Carrie
   }
 
   Program.of(setup, rows) else panic("the sample is valid")
+}
+
+// Makes shades that range from flat runs, through grainy gradients, to noise. A small `spread`
+// keeps them close together, which makes for ties.
+pub fn random_shades(edit rng: random.Rng, count: Size, spread: Int) -> List<Shade> {
+  run_length = 1 + rng.below(1 + rng.below(60))
+  grain = 1 + rng.below(2) * rng.below(5)
+  var middle = [rng.below(spread), rng.below(spread), rng.below(spread)]
+  List.filled_by(count, _ => {
+    if rng.below(run_length) == 0 {
+      step = if grain > 1 { 7 } else { spread }
+      for edit level in middle { level = (level + rng.below(step)) % spread }
+    }
+
+    Shade {
+      lightness: u8(middle[0] + rng.below(grain)),
+      redness: u8(middle[1] + rng.below(grain)),
+      yellowness: u8(middle[2] + rng.below(grain)),
+    }
+  })
+}
+
+pub fn random_palette(edit rng: random.Rng, count: Size, spread: Int) -> List<Shade> {
+  List.filled_by(count, _ => random_shades(edit rng, 1, spread)[0])
 }

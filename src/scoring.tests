@@ -1,12 +1,7 @@
 import random
 import ./machine { CarrierCount }
+import ./plain
 import ./samples { random_color }
-
-fn plain_error(first: Shade, second: Shade) -> Int {
-  (Int(first.lightness) - second.lightness).pow(2)
-    + (Int(first.redness) - second.redness).pow(2)
-    + (Int(first.yellowness) - second.yellowness).pow(2)
-}
 
 type Width = Int where 1 <= it <= 70
 
@@ -20,28 +15,39 @@ test "the vector loops match a plain version" (seed: u64, width: Width, carriers
 
   var expected_yarns = List<YarnId>(), expected_error = 0
   for stitch in stitches {
-    nearest = loaded.min_by(yarn => (plain_error(stitch, palette[yarn]), yarn)) else never
+    nearest = loaded.min_by(yarn => (plain.error(stitch, palette[yarn]), yarn)) else never
     expected_yarns.push(nearest)
-    expected_error += plain_error(stitch, palette[nearest])
+    expected_error += plain.error(stitch, palette[nearest])
   }
 
   strip = Strip.of(stitches)
-  expect nearest_carriers(strip, palette, loaded).map(carrier => loaded[carrier]) == expected_yarns
-  expect Fit.of(strip, palette, loaded).error() == expected_error
-  expect Fit.of(strip, palette, loaded[1..]).error_with(palette[loaded[0]]) == expected_error
+  yarns = Strip.of(palette)
+  expect nearest_carriers(strip, yarns, loaded).map(carrier => loaded[carrier]) == expected_yarns
+  expect errors_of_sets(strip, yarns, [loaded.sorted()]) == [u32(expected_error)]
+
+  var scorer = Scorer.new(strip, yarns, 0), fit = List.filled(strip.blocks.size, [u16(0); lanes])
+  scorer.fit(loaded[1..], edit fit)
+  expect total_of_lower(fit, scorer.errors_with(loaded[0])) == expected_error
+  expect total_of_lower(fit, fit) - gain(fit, scorer.errors_with(loaded[0])) == expected_error
 }
 
 const lowest = Shade { lightness: 0, redness: 0, yellowness: 0 }
-const highest = Shade { lightness: 140, redness: 150, yellowness: 150 }
+const farthest = Shade { lightness: 140, redness: 150, yellowness: 150 }
 
 test "the widest and worst row doesn't overflow" {
   strip = Strip.of(List.filled(65_535, lowest))
-  expect Fit.of(strip, [highest], [0]).error() == 65_535 * 64_600
-  expect Fit.of(strip, [highest], []).error_with(highest) == 65_535 * 64_600
+  expect errors_of_sets(strip, Strip.of([farthest]), [[0]]) == [65_535 * 64_600]
+
+  // These are more errors than a Scorer keeps.
+  var scorer = Scorer.new(strip, Strip.of([lowest] + List.filled(9, farthest)), 0)
+  var fit = List.filled(strip.blocks.size, [u16(0); lanes])
+  expect scorer.errors_with(0)[0][0] == 0
+  scorer.fit([1, 2, 3, 4, 5, 6, 7, 8, 9], edit fit)
+  expect gain(fit, scorer.errors_with(0)) == 65_535 * 64_600
 }
 
 test "a tie goes to the same yarn, whichever carrier has it" {
   strip = Strip.of([lowest])
-  expect nearest_carriers(strip, [highest, highest], [0, 1]) == [0]
-  expect nearest_carriers(strip, [highest, highest], [1, 0]) == [1]
+  expect nearest_carriers(strip, Strip.of([farthest, farthest]), [0, 1]) == [0]
+  expect nearest_carriers(strip, Strip.of([farthest, farthest]), [1, 0]) == [1]
 }

@@ -1,0 +1,36 @@
+import random
+import ./plain
+import ./samples { random_color, random_palette, random_shades }
+
+test "no single replacement improves a good set" (seed: u64, carriers: CarrierCount) {
+  var rng = random.new(seed)
+  stitches = List.filled_by(20, _ => random_color(edit rng).shade())
+  palette = List.filled_by(carriers + rng.below(6), _ => random_color(edit rng).shade())
+  chosen = good_set(Strip.of(stitches), Strip.of(palette), carriers)
+  expect chosen.size == carriers
+
+  error = plain.total_error(stitches, palette, chosen)
+  for at in 0..carriers {
+    for yarn in 0..palette.size {
+      other = chosen[..at] + [YarnId(yarn)] + chosen[at + 1..]
+      expect plain.total_error(stitches, palette, other) >= error
+    }
+  }
+}
+
+test "both searches find the set that trying every yarn does" (seed: u64, carriers: CarrierCount) {
+  var rng = random.new(seed)
+  spread = [2, 6, 40, 135][rng.below(4)]
+  width = 1 + rng.below([40, 200, 1200][rng.below(3)])
+  stock_size = carriers + rng.below(70)
+  stitches = random_shades(edit rng, width, spread)
+  palette = random_palette(edit rng, stock_size, spread)
+  expected = plain.good_set(stitches, palette, carriers)
+
+  strip = Strip.of(stitches)
+  yarns = Strip.of(palette)
+  expect good_set(strip, yarns, carriers) == expected
+
+  var bounded = BoundedSearch.new(strip, yarns)
+  expect search(carriers, (others, favorite) => bounded.best_addition(others, favorite)) == expected
+}

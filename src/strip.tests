@@ -1,0 +1,17 @@
+import random
+import ./samples { random_shades }
+
+test "runs spell out their strip, and no two in a row are alike" (seed: u64, extra: u8) {
+  var rng = random.new(seed)
+  shades = random_shades(edit rng, 1 + Int(extra), 3)
+  expected = shades.chunks_by(shade => shade).map(run => (run[0], run.size))
+  runs = Strip.of(shades).runs() else {
+    expect expected.size > shades.size / 3
+    return
+  }
+
+  expect expected == List.filled_by(
+    runs.shades.size,
+    run => (runs.shades.at(run), Int(runs.lengths[run / lanes][run % lanes])),
+  )
+}
