@@ -3,7 +3,7 @@
 // colors, and thick ones offer long stretches with no swaps.
 
 import parallel
-import ./chart { Chart }
+import ./chart { Chart, Shades }
 import ./machine { CarrierCount, YarnSet, max_count }
 import ./search { good_set }
 import ./strip { Strip }
@@ -21,7 +21,7 @@ pub fn propose(chart: Chart, palette: Strip, carriers: CarrierCount) -> List<Lis
   sets = parallel.map(bands, band => {
     rows = chart.rows[band.start..band.end]
     if rows.size == 1 { return good_set(rows[0], palette, carriers) }
-    good_set(sample(rows), palette, carriers)
+    good_set(Shades.of(sample(rows)), palette, carriers)
   })
 
   var proposals = List.filled(chart.rows.size, List<YarnSet>())
@@ -58,10 +58,10 @@ const spots: List<Spot> = List
   .filled_by(sample_size, i => { Spot { up: u16(i), across: u16(i * golden_step % 65_536) } })
   .sorted_by(spot => spot.across)
 
-fn sample(rows: [Strip]) -> Strip {
+fn sample(rows: [Shades]) -> Strip {
   require 1 <= rows.size <= max_count
 
-  width = rows[0].size
+  width = rows[0].size()
   if rows.size * width <= sample_size {
     return Strip.filled_by(rows.size * width, i => rows[i % rows.size].at(i / rows.size))
   }

@@ -15,5 +15,7 @@ test "a row is offered its own best set, and its neighbors'" {
 
 test "a sample sees both colors of fine stripes" {
   chart = chart_of(("KW".repeat(32) + " ").repeat(16))
-  expect 240 <= plain.shades_of(sample(chart.rows)).count(shade => shade.lightness == 0) <= 272
+  expect 240
+    <= plain.shades_of(:stitches(sample(chart.rows))).count(shade => shade.lightness == 0)
+    <= 272
 }

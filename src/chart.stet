@@ -1,15 +1,45 @@
 // The artwork on the grid of stitches, before any yarns are chosen.
 
 import parallel
-import ./color { Light }
+import ./color { Shade }
 import ./machine { Extent, max_count }
 import ./picture { Picture }
 import ./program { StitchShape }
+import ./runs { Runs }
+import ./scaling { Grid, Scaler }
 import ./strip { Strip }
 
+// The shades that some stitches should have.
+pub type Shades = stitches(Strip) | runs(Runs)
+
+pub fn Shades.of(take strip: Strip) -> Shades {
+  if Runs.in_strip(strip) is some(runs) { :runs(runs) } else { :stitches(strip) }
+}
+
+pub fn Shades.size(self) -> Extent {
+  match self {
+    :stitches(strip) => strip.size
+    :runs(runs) => runs.size
+  }
+}
+
+pub inline fn Shades.at(self, column: Int) -> Shade {
+  match self {
+    :stitches(strip) => strip.at(column)
+    :runs(runs) => runs.at(column)
+  }
+}
+
+pub inline fn Shades.with_stitches<T: Owned>(self, use: fn(Strip) -> T) -> T {
+  match self {
+    :stitches(strip) => use(strip)
+    :runs(runs) => use(runs.stitches())
+  }
+}
+
 // The rows are in knitting order, from the bottom of the picture up.
-pub data Chart { width: Extent, stitch: StitchShape, rows: List<Strip> }
-  where 1 <= rows.size <= max_count and rows.all(row => row.size == width)
+pub data Chart { width: Extent, stitch: StitchShape, rows: List<Shades> }
+  where 1 <= rows.size <= max_count and rows.all(row => row.size() == width)
 
 // Returns the number of rows that best keeps the picture's proportions once it's knitted.
 pub fn rows_for(picture: Picture, width: Extent, stitch: StitchShape) -> Int {
@@ -26,32 +56,21 @@ pub fn rows_for(picture: Picture, width: Extent, stitch: StitchShape) -> Int {
   max((2 * fabric_height + row_height) / (2 * row_height), 1)
 }
 
-// Gives each stitch the average light of the part of the picture that it covers.
 pub fn Chart.of(picture: Picture, width: Extent, height: Extent, stitch: StitchShape) -> Chart {
-  rows = parallel.filled_by(height, row => {
-    var columns = List.filled(picture.width, Light {})
-    for_each_covered(height - 1 - row, height, picture.height, (y, share) => {
-      for x, pixel in picture.line(y) { columns[x].add(pixel.light(), share) }
+  grid = Grid.new(picture.width, picture.height, width, height)
+  var rows = parallel
+    .filled_by(height.ceil_div(8), batch => {
+      var scaler = Scaler.new(grid)
+      List.filled_by(min(8, height - 8 * batch), i => {
+        lines = grid.lines_under(8 * batch + i)
+        scaler.row(
+          8 * batch + i,
+          List.filled_by(lines.end - lines.start, y => picture.line(lines.start + y)),
+        )
+      })
     })
+    .flatten()
 
-    Strip.of(List.filled_by(width, column => {
-      var light = Light {}
-      for_each_covered(column, width, picture.width, (x, share) => light.add(columns[x], share))
-      light.shade()
-    }))
-  })
-
+  rows.reverse()
   Chart { width, stitch, rows }
-}
-
-// Divides a line of pixels into equal cells. Visits each pixel that one cell touches, with the
-// share of that cell that it fills.
-inline fn for_each_covered(cell: Int, cells: Extent, pixels: Int, visit: fn(Int, F64)) {
-  // In these units a pixel is `cells` long, and a cell is `pixels` long.
-  start = cell * pixels
-  end = start + pixels
-  for pixel in start / cells..end.ceil_div(cells) {
-    overlap = min(end, (pixel + 1) * cells) - max(start, pixel * cells)
-    visit(pixel, F64(overlap) / F64(pixels))
-  }
 }

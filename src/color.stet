@@ -5,18 +5,27 @@ import colors
 // A color in sRGB.
 pub data Rgb { red: u8, green: u8, blue: u8 }
 
+// Reads a pixel from a line of red, green and blue bytes.
+pub inline fn Rgb.at(levels: [u8], x: Int) -> Rgb {
+  Rgb { red: levels[3 * x], green: levels[3 * x + 1], blue: levels[3 * x + 2] }
+}
+
+pub inline fn Rgb.put(self, edit levels: [u8], x: Int) {
+  (levels[3 * x], levels[3 * x + 1], levels[3 * x + 2]) = (@red, @green, @blue)
+}
+
 // Oklab is rounded to steps that are finer than people notice, but few enough for vector code to
 // work out an error in 16 bits. The two chroma axes count double. Plain Oklab cares too little
 // about hue for a choice among few yarns, and would knit an orange in a green of the same
 // lightness.
-const lightness_steps = 140
-const chroma_steps = 2 * lightness_steps
+pub const lightness_steps = 140
+pub const chroma_steps = 2 * lightness_steps
 pub type Lightness = u8 where it <= lightness_steps
 pub type Chroma = u8 where it <= 150
 
 // Where gray lies on the two chroma axes, which are shifted so that no sRGB color is negative.
-const gray_redness = 68
-const gray_yellowness = 90
+pub const gray_redness = 68
+pub const gray_yellowness = 90
 
 // A color in Oklab, where equal distances look about equally different.
 pub data Shade { lightness: Lightness, redness: Chroma, yellowness: Chroma }

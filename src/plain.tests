@@ -1,11 +1,39 @@
 // Slow, plain versions of the tuned code, for the tests to compare it with. They share none of its
 // loops, and have to give exactly the same answers, even in a tie.
 
-import ./color { Shade }
+import ./chart { Shades }
+import ./color { Light, Rgb, Shade }
 import ./machine { CarrierCount, YarnId }
-import ./strip { Strip }
+import ./picture { Picture }
 
-pub fn shades_of(strip: Strip) -> List<Shade> { List.filled_by(strip.size, i => strip.at(i)) }
+pub fn shades_of(row: Shades) -> List<Shade> { List.filled_by(row.size(), i => row.at(i)) }
+
+// Returns the rows of stitches, from the bottom up.
+pub fn chart(picture: Picture, width: Size, height: Size) -> List<List<Shade>> {
+  List.filled_by(height, row => {
+    var columns = List.filled(picture.width, Light {})
+    for_each_covered(height - 1 - row, height, picture.height, (y, share) => {
+      for x, edit column in columns { column.add(Rgb.at(picture.line(y), x).light(), share) }
+    })
+
+    List.filled_by(width, column => {
+      var light = Light {}
+      for_each_covered(column, width, picture.width, (x, share) => light.add(columns[x], share))
+      light.shade()
+    })
+  })
+}
+
+// Divides a line of pixels into equal cells. Visits each pixel that one cell touches, with the
+// share of that cell that it fills.
+fn for_each_covered(cell: Int, cells: Int, pixels: Int, visit: fn(Int, F64)) {
+  start = cell * pixels
+  end = start + pixels
+  for pixel in start / cells..end.ceil_div(cells) {
+    overlap = min(end, (pixel + 1) * cells) - max(start, pixel * cells)
+    visit(pixel, F64(overlap) / F64(pixels))
+  }
+}
 
 pub fn error(first: Shade, second: Shade) -> Int {
   (Int(first.lightness) - second.lightness).pow(2)

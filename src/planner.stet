@@ -4,7 +4,7 @@ import parallel
 import ./bands
 import ./borrowing
 import ./carriers { reload }
-import ./chart { Chart }
+import ./chart { Chart, Shades }
 import ./color { error_between }
 import ./machine { CarrierCount, YarnId, YarnSet }
 import ./program { Program, Row, Setup }
@@ -36,7 +36,7 @@ pub fn plan(chart: Chart, stock: Stock, carriers: CarrierCount, swap_cost: SwapC
   loads = assign_carriers(sets)
   rows = parallel.filled_by(loads.size, row => Row {
     loaded: loads[row],
-    stitches: nearest_carriers(chart.rows[row], palette, loads[row]),
+    stitches: chart.rows[row].with_stitches(strip => nearest_carriers(strip, palette, loads[row])),
   })
 
   program = Program.of(setup, rows) else panic("the planned rows can be knitted")
@@ -78,8 +78,8 @@ fn choose_sets(
   (picked_sets(candidates, best.picks), best.cost)
 }
 
-fn scored(sets: [YarnSet], row: Strip, palette: Strip) -> List<Candidate> {
-  errors = errors_of_sets(row, palette, sets)
+fn scored(sets: [YarnSet], row: Shades, palette: Strip) -> List<Candidate> {
+  errors = row.with_stitches(strip => errors_of_sets(strip, palette, sets))
   List.filled_by(sets.size, at => Candidate { yarns: sets[at], error: errors[at] })
 }
 

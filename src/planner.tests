@@ -1,6 +1,6 @@
 import random
 import ./color { Shade }
-import ./samples { chart_of, four_yarns, random_color, random_stock, square }
+import ./samples { chart_of, four_yarns, random_color, random_stock, row_of, square }
 
 // Returns what's knitted, in the notation of `chart_of`, and the number of swaps.
 fn knitted(chart: Text, carriers: CarrierCount, swap_cost: SwapCost) -> (Text, Int) {
@@ -24,7 +24,7 @@ fn random_chart(edit rng: random.Rng) -> Chart {
   width = 1 + rng.below(10)
   rows = List.filled_by(
     1 + rng.below(10),
-    _ => Strip.of(List.filled_by(width, _ => random_color(edit rng).shade())),
+    _ => row_of(List.filled_by(width, _ => random_color(edit rng).shade())),
   )
   Chart { width, stitch: square, rows }
 }

@@ -59,7 +59,7 @@ pub fn encode(picture: Picture) -> List<u8> {
   var lines = List<u8>()
   for y in 0..picture.height {
     lines.push(0)  // Knitting repeats exactly, so it compresses well with no filter.
-    for pixel in picture.line(y) { lines.extend([pixel.red, pixel.green, pixel.blue]) }
+    lines.extend(picture.line(y))
   }
 
   size = concat([u32(picture.width).be_bytes(), u32(picture.height).be_bytes()])
@@ -86,7 +86,7 @@ pub fn decode(bytes: [u8]) -> Picture fails PngError {
   filtered = gzip.decompress(chunks.compressed, size, :zlib) catch _ { fail :bad_pixels }
   if filtered.size != size { fail :bad_pixels }
 
-  var pixels = List.filled(header.width * header.height, white), at = 0
+  var levels = List.filled(3 * header.width * header.height, u8(0)), at = 0
   for pass in header.passes() {
     line_size = header.line_size(pass)
     var line = List.filled(line_size, u8(0)), above = List.filled(line_size, u8(0))
@@ -94,7 +94,8 @@ pub fn decode(bytes: [u8]) -> Picture fails PngError {
       line.copy_from(filtered[at + 1..at + 1 + line_size])
       unfilter(filtered[at], edit line, above, header.bits_per_pixel().ceil_div(8))
       for column in 0..header.columns(pass) {
-        pixels[y * header.width + pass.left + column * pass.step_x] = chunks.pixel(line, column)
+        chunks.pixel(line, column)
+          .put(edit levels, y * header.width + pass.left + column * pass.step_x)
       }
 
       swap(edit line, edit above)
@@ -102,7 +103,7 @@ pub fn decode(bytes: [u8]) -> Picture fails PngError {
     }
   }
 
-  Picture { width: header.width, height: header.height, pixels }
+  Picture { width: header.width, height: header.height, levels }
 }
 
 fn read_chunks(body: [u8]) -> Chunks {

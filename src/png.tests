@@ -1,3 +1,5 @@
+import ./samples { picture_of, pixels_of }
+
 fn chunk(kind: Str, contents: [u8]) -> List<u8> {
   body = concat([kind, contents])
   concat([u32(contents.size).be_bytes(), body, crc.crc32(0, body).be_bytes()])
@@ -17,8 +19,8 @@ fn file(width: u32, height: u32, format: [u8; 3], lines: [u8], extra: [u8] = [])
   ])
 }
 
-fn colors_in(bytes: [u8]) -> Text { decode(bytes).pixels.map(pixel => pixel.hex()).join(" ") }
-fn grays_in(bytes: [u8]) -> List<u8> { decode(bytes).pixels.map(pixel => pixel.green) }
+fn colors_in(bytes: [u8]) -> Text { pixels_of(decode(bytes)).map(pixel => pixel.hex()).join(" ") }
+fn grays_in(bytes: [u8]) -> List<u8> { pixels_of(decode(bytes)).map(pixel => pixel.green) }
 
 test "each color type and depth" {
   expect grays_in(file(3, 1, [1, 0, 0], [0, 0b101_00000])) == [255, 0, 255]
@@ -95,6 +97,6 @@ type Colors = List<Rgb> where it.size > 0
 
 test "decoding undoes encoding" (width: SmallSide, height: SmallSide, colors: Colors) {
   pixels = List.filled_by(width * height, i => colors[i % colors.size])
-  picture = Picture { width, height, pixels }
+  picture = picture_of(width, pixels)
   expect decode(encode(picture)) == picture
 }

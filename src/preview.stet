@@ -37,11 +37,11 @@ pub fn draw(program: Program) -> Picture {
     }
   })
 
-  var pixels = List.filled(width * height, Rgb { red: 0, green: 0, blue: 0 })
-  pixels.parallel_chunks(width, (start, edit line) => {
+  var levels = List.filled(3 * width * height, u8(0))
+  levels.parallel_chunks(3 * width, (start, edit line) => {
     for x, strand in strands {
       // The Vs leave notches along the top and bottom edges, which the nearest row fills.
-      from_top = (F64(start / width) + 0.5) / row_height + strand.lift
+      from_top = (F64(start / line.size) + 0.5) / row_height + strand.lift
       row = program.rows[row_count - 1 - from_top.to_int_clamped(0, row_count - 1)]
       brightness = if is_textured {
         strand.brightness * rounded(from_top - from_top.floor())
@@ -51,12 +51,12 @@ pub fn draw(program: Program) -> Picture {
 
       scale = (brightness * 256.0).to_int_clamped(0, 256)
       for column, carrier in row.stitches {
-        line[column * zoom + x] = dimmed(setup.stock[row.loaded[carrier]].color, scale)
+        dimmed(setup.stock[row.loaded[carrier]].color, scale).put(edit line, column * zoom + x)
       }
     }
   })
 
-  Picture { width, height, pixels }
+  Picture { width, height, levels }
 }
 
 // Large programs are drawn smaller, but never so small that a stitch would be lost.

@@ -2,9 +2,10 @@
 
 import random
 import ./carriers { reload }
-import ./chart { Chart }
+import ./chart { Chart, Shades }
 import ./color { Rgb, Shade }
 import ./machine { CarrierCount, Extent }
+import ./picture { Picture }
 import ./program { Program, Row, Setup, StitchShape }
 import ./stock { Stock, Yarn }
 import ./strip { Strip }
@@ -15,12 +16,23 @@ pub fn four_yarns() -> Stock { stock.parse("#000000 K\n#ffffff W\n#ff0000 R\n#00
 
 pub fn four_shades() -> List<Shade> { four_yarns().map(yarn => yarn.color.shade()) }
 
+pub fn row_of(shades: [Shade]) -> Shades { Shades.of(Strip.of(shades)) }
+
+pub fn picture_of(width: Size, pixels: [Rgb]) -> Picture {
+  levels = pixels.flat_map(pixel => [pixel.red, pixel.green, pixel.blue])
+  Picture { width, height: pixels.size / width, levels }
+}
+
+pub fn pixels_of(picture: Picture) -> List<Rgb> {
+  List.filled_by(picture.width * picture.height, i => Rgb.at(picture.levels, i))
+}
+
 // Makes a chart from a word for each row, such as "KWK KRR", whose letters name the four yarns.
 pub fn chart_of(text: Str) -> Chart {
   shades = four_shades()
   rows =
-    text.words().map(word => Strip.of(word.bytes.map(name => shades["KWRB".find(name) else never])))
-  Chart { width: rows[0].size, stitch: square, rows }
+    text.words().map(word => row_of(word.bytes.map(name => shades["KWRB".find(name) else never])))
+  Chart { width: rows[0].size(), stitch: square, rows }
 }
 
 // From the bottom up, this knits KWK, then KRR after one swap, and then BBW after two more.
@@ -85,4 +97,22 @@ pub fn random_shades(edit rng: random.Rng, count: Size, spread: Int) -> List<Sha
 
 pub fn random_palette(edit rng: random.Rng, count: Size, spread: Int) -> List<Shade> {
   List.filled_by(count, _ => random_shades(edit rng, 1, spread)[0])
+}
+
+// Paints a few slanted shapes on a flat color. Some of them have grain.
+pub fn random_picture(edit rng: random.Rng, width: Size, height: Size) -> Picture {
+  var pixels = List.filled(width * height, random_color(edit rng))
+  for _ in 0..rng.below(6) {
+    color = random_color(edit rng)
+    is_grainy = rng.below(4) == 0
+    (left, across, slant) = (rng.below(width), 1 + rng.below(width), rng.below(3))
+    top = rng.below(height)
+    for y in top..=top + rng.below(height - top) {
+      for x in left + slant * y..min(left + slant * y + across, width) {
+        pixels[y * width + x] = if is_grainy { random_color(edit rng) } else { color }
+      }
+    }
+  }
+
+  picture_of(width, pixels)
 }

@@ -1,24 +1,28 @@
 // Finds a good set of yarns for one strip of stitches.
 
 import masks
+import ./chart { Shades }
 import ./color { Shade, error_between }
 import ./machine { CarrierCount, YarnId, YarnSet }
+import ./runs { Runs }
 import ./scoring { Scorer, add_pairs, block_errors, gain, highest, lower, sum_of }
-import ./strip { Block, Lanes, Runs, Strip, lanes }
+import ./strip { Block, Lanes, Strip, lanes }
 
 // A table of runs has an error for each run in each yarn. This many take two megabytes.
 const max_table_size = 1 << 19
 
-pub fn good_set(strip: Strip, palette: Strip, carriers: CarrierCount) -> YarnSet {
+pub fn good_set(shades: Shades, palette: Strip, carriers: CarrierCount) -> YarnSet {
   require carriers <= palette.size
 
-  if strip.runs() is some(runs) and runs.shades.size * palette.size <= max_table_size {
+  if shades is :runs(runs) and runs.shades.size * palette.size <= max_table_size {
     var table = RunTable.of(runs, palette)
     return search(carriers, (yarns, favorite) => table.best_addition(yarns, favorite))
   }
 
-  var bounded = BoundedSearch.new(strip, palette)
-  search(carriers, (yarns, favorite) => bounded.best_addition(yarns, favorite))
+  shades.with_stitches(strip => {
+    var bounded = BoundedSearch.new(strip, palette)
+    search(carriers, (yarns, favorite) => bounded.best_addition(yarns, favorite))
+  })
 }
 
 // Adds whichever yarn helps most until the carriers are full. Then replaces one yarn at a time,

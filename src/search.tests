@@ -1,12 +1,12 @@
 import random
 import ./plain
-import ./samples { random_color, random_palette, random_shades }
+import ./samples { random_color, random_palette, random_shades, row_of }
 
 test "no single replacement improves a good set" (seed: u64, carriers: CarrierCount) {
   var rng = random.new(seed)
   stitches = List.filled_by(20, _ => random_color(edit rng).shade())
   palette = List.filled_by(carriers + rng.below(6), _ => random_color(edit rng).shade())
-  chosen = good_set(Strip.of(stitches), Strip.of(palette), carriers)
+  chosen = good_set(row_of(stitches), Strip.of(palette), carriers)
   expect chosen.size == carriers
 
   error = plain.total_error(stitches, palette, chosen)
@@ -29,7 +29,7 @@ test "both searches find the set that trying every yarn does" (seed: u64, carrie
 
   strip = Strip.of(stitches)
   yarns = Strip.of(palette)
-  expect good_set(strip, yarns, carriers) == expected
+  expect good_set(row_of(stitches), yarns, carriers) == expected
 
   var bounded = BoundedSearch.new(strip, yarns)
   expect search(carriers, (others, favorite) => bounded.best_addition(others, favorite)) == expected

@@ -1,6 +1,5 @@
 // A line of shades, laid out for vector code.
 
-import masks
 import ./color { Chroma, Lightness, Shade }
 import ./machine { Extent }
 
@@ -29,6 +28,15 @@ pub inline fn Block.set(edit self, lane: Int, shade: Shade) {
   @yellowness[lane] = shade.yellowness
 }
 
+// Gives a shade to one lane and all those after it.
+pub inline fn Block.fill_from(edit self, lane: u8, shade: Shade) {
+  for k in 0..lanes {
+    @lightness[k] = if u8(k) >= lane { shade.lightness } else { @lightness[k] }
+    @redness[k] = if u8(k) >= lane { shade.redness } else { @redness[k] }
+    @yellowness[k] = if u8(k) >= lane { shade.yellowness } else { @yellowness[k] }
+  }
+}
+
 // The last shade is repeated to fill the last block.
 pub type Strip { pub readonly size: Extent, pub readonly blocks: List<Block> }
   where blocks.size == (size + lanes - 1) / lanes
@@ -52,7 +60,7 @@ pub fn Strip.padded(size: Extent, take blocks: List<Block>) -> Strip {
   edit last = blocks[blocks.size - 1]
   last_lane = (size - 1) % lanes
   shade = last.at(last_lane)
-  for lane in last_lane + 1..lanes { last.set(lane, shade) }
+  last.fill_from(u8(last_lane), shade)
   Strip { size, blocks }
 }
 
@@ -61,40 +69,3 @@ pub inline fn Strip.at(self, i: Int) -> Shade {
 
   @blocks[i / lanes].at(i % lanes)
 }
-
-// A strip as runs of equal shades. Each run's length is in the same lane as its shade, and the
-// lengths past the last run are 0.
-pub data Runs { shades: Strip, lengths: List<Lanes> } where lengths.size == shades.blocks.size
-
-// Returns none unless there are few enough runs to be quicker to work on than the stitches.
-pub simd fn Strip.runs(self) -> Runs? {
-  most = min(@size / 3, max_runs)
-  var starts = [u16(0); max_runs + 1], count: Size = 0
-  for number, block in @blocks {
-    before = @blocks[max(number - 1, 0)]
-    var changes = masks.bitmask_x32(k => {
-      left = (k + lanes - 1) % lanes
-      (block.lightness[k] != block.lightness[left])
-        | (block.redness[k] != block.redness[left])
-        | (block.yellowness[k] != block.yellowness[left])
-    })
-
-    changes = (changes & ~1) | u32(Int(number == 0 or before.at(lanes - 1) != block.at(0)))
-    if count + changes.count_ones() > most { return none }
-    while changes != 0 {
-      starts[count] = u16(number * lanes + changes.trailing_zeros())
-      count += 1
-      changes &= changes - 1
-    }
-  }
-
-  starts[count] = u16(@size)
-  var lengths = List.filled(count.ceil_div(lanes), [u16(0); lanes])
-  for run in 0..count {
-    lengths[run / lanes][run % lanes] = starts[run + 1] - starts[run]
-  }
-
-  Runs { shades: Strip.filled_by(count, run => @at(starts[run])), lengths }
-}
-
-const max_runs = 128

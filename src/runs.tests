@@ -5,7 +5,7 @@ test "runs spell out their strip, and no two in a row are alike" (seed: u64, ext
   var rng = random.new(seed)
   shades = random_shades(edit rng, 1 + Int(extra), 3)
   expected = shades.chunks_by(shade => shade).map(run => (run[0], run.size))
-  runs = Strip.of(shades).runs() else {
+  runs = Runs.in_strip(Strip.of(shades)) else {
     expect expected.size > shades.size / 3
     return
   }
@@ -14,4 +14,6 @@ test "runs spell out their strip, and no two in a row are alike" (seed: u64, ext
     runs.shades.size,
     run => (runs.shades.at(run), Int(runs.lengths[run / lanes][run % lanes])),
   )
+  expect List.filled_by(shades.size, column => runs.at(column)) == shades
+  expect runs.stitches().blocks == Strip.of(shades).blocks
 }

@@ -1,0 +1,110 @@
+// Estimates shades in single precision, many at a time, and says which of them might have been
+// rounded to the wrong step. The others are certain to be what `Light.shade` gives.
+
+import arrays
+import masks
+import ./color { Rgb, chroma_steps, gray_redness, gray_yellowness }
+import ./color { lightness_steps }
+import ./strip { Block, lanes }
+
+// The most that one rounding can change a single-precision number by, as a share of it.
+const rounding = 1.0 / 16_777_216.0
+
+// The most that `cube_root` can be off by, in roundings. A test checks this.
+const root_error = 3
+
+// The light of each of sRGB's levels.
+pub const light_of: [F32; 256] =
+  arrays.filled_by(level => F32(Rgb { red: u8(level), green: 0, blue: 0 }.light().red))
+
+// Red, green and blue light, and a fourth number that fills out the vector and is ignored.
+pub type Lights = [F32; 4]
+
+// Returns how far off a cone's response can be, as a share of it, by the time that it's added into
+// a coordinate. A stitch's light is a sum down some lines, and then across some columns.
+//
+// Up to the cube root, every term is positive, so shares of error at most add up: one rounding for
+// each term, one for the level's light and each of two weights, and four in the first matrix. The
+// root divides that by three and adds its own, and the second matrix adds four more.
+pub fn uncertainty(lines: Size, columns: Size) -> F32 {
+  roundings = F64(lines + columns + 7) / 3.0 + F64(root_error + 4)
+  F32(1.01 * roundings * rounding)
+}
+
+// Returns the shades, and a bit for each one that's in doubt.
+pub inline fn shades_of(lights: [Lights], uncertainty: F32) -> (Block, u32) {
+  require lights.size == lanes
+
+  var steps = [[i32(0); lanes]; 3], margins = [F32(0); lanes]
+  for k in 0..lanes {
+    (red, green, blue) = (lights[k][0], lights[k][1], lights[k][2])
+    long = cube_root(dot(0.4122214708, red, 0.5363325363, green, 0.0514459929, blue))
+    medium = cube_root(dot(0.2119034982, red, 0.6806995451, green, 0.1073969566, blue))
+    short = cube_root(dot(0.0883024619, red, 0.2817188376, green, 0.6299787005, blue))
+    error = uncertainty * larger(larger(long, medium), short)
+    (lightness, first) = step_of(lightness_row, long, medium, short, error)
+    (redness, second) = step_of(redness_row, long, medium, short, error)
+    (yellowness, third) = step_of(yellowness_row, long, medium, short, error)
+    steps[0][k] = lightness
+    steps[1][k] = redness +% gray_redness
+    steps[2][k] = yellowness +% gray_yellowness
+    margins[k] = larger(larger(first, second), third)
+  }
+
+  // Every sRGB color is within a shade's range, which these only have to show the compiler.
+  var block = Block {}
+  for k in 0..lanes {
+    block.lightness[k] = min(u8.wrap(steps[0][k]), 140)
+    block.redness[k] = min(u8.wrap(steps[1][k]), 150)
+    block.yellowness[k] = min(u8.wrap(steps[2][k]), 150)
+  }
+
+  (block, masks.bitmask_x32(k => margins[k] > 0.499_99))
+}
+
+// A row of Oklab's second matrix, in steps, and the sum of its sizes.
+data Axis { long: F32, medium: F32, short: F32, reach: F32 }
+
+const lightness_row = axis(lightness_steps, 0.2104542553, 0.7936177850, -0.0040720468)
+const redness_row = axis(chroma_steps, 1.9779984951, -2.4285922050, 0.4505937099)
+const yellowness_row = axis(chroma_steps, 0.0259040371, 0.7827717662, -0.8086757660)
+
+fn axis(steps: Int, long: F64, medium: F64, short: F64) -> Axis {
+  Axis {
+    long: F32(F64(steps) * long),
+    medium: F32(F64(steps) * medium),
+    short: F32(F64(steps) * short),
+    reach: F32(F64(steps) * (long.abs() + medium.abs() + short.abs())),
+  }
+}
+
+// Returns the nearest step, and how far from it the true coordinate might be.
+inline fn step_of(axis: Axis, long: F32, medium: F32, short: F32, error: F32) -> (i32, F32) {
+  coordinate = dot(axis.long, long, axis.medium, medium, axis.short, short)
+  shifted = coordinate + whole_numbers
+  distance = (coordinate - (shifted - whole_numbers)).abs()
+  (i32.wrap(shifted.bits()), error.mul_add(axis.reach, distance))
+}
+
+// Floats near this one are whole numbers, which are in their low bits. So adding it rounds.
+const whole_numbers: F32 = 12_582_912.0
+
+inline fn dot(a: F32, x: F32, b: F32, y: F32, c: F32, z: F32) -> F32 {
+  a.mul_add(x, b.mul_add(y, c * z))
+}
+
+inline fn larger(first: F32, second: F32) -> F32 {
+  if first > second { first } else { second }
+}
+
+// Guesses one over the root by dividing the exponent by -3, and then takes two steps of a series.
+inline fn cube_root(x: F32) -> F32 {
+  third = (x.bits() >> 16) * 21_845
+  guess = F32.from_bits(0x54a2_fa8c -% third)
+  miss = (-(x * guess * guess)).mul_add(guess, 1.0)
+  inverse = (guess * miss).mul_add(miss.mul_add(2.0 / 9.0, 1.0 / 3.0), guess)
+
+  root = x * inverse * inverse
+  rest = (-root).mul_add(inverse, 1.0)
+  (root * rest).mul_add(rest.mul_add(5.0 / 9.0, 2.0 / 3.0), root)
+}
