@@ -5,6 +5,7 @@ import crc
 import cursor { Cursor }
 import gzip
 import ./color { Rgb }
+import ./filters
 import ./picture { Picture, Side }
 
 const signature: [u8] = [0x89, 'P', 'N', 'G', '\r', '\n', 0x1a, '\n']
@@ -83,24 +84,24 @@ pub fn decode(bytes: [u8]) -> Picture fails PngError {
   chunks = read_chunks(body) catch cursor.Error(_) { fail :truncated }
   header = chunks.header
   size = header.filtered_size() else fail :bad_pixels
-  filtered = gzip.decompress(chunks.compressed, size, :zlib) catch _ { fail :bad_pixels }
+  var filtered = gzip.decompress(chunks.compressed, size, :zlib) catch _ { fail :bad_pixels }
   if filtered.size != size { fail :bad_pixels }
 
   var levels = List.filled(3 * header.width * header.height, u8(0)), at = 0
   for pass in header.passes() {
     line_size = header.line_size(pass)
-    var line = List.filled(line_size, u8(0)), above = List.filled(line_size, u8(0))
-    for y in pass.top..header.height by pass.step_y {
-      line.copy_from(filtered[at + 1..at + 1 + line_size])
-      unfilter(filtered[at], edit line, above, header.bits_per_pixel().ceil_div(8))
-      for column in 0..header.columns(pass) {
-        chunks.pixel(line, column)
-          .put(edit levels, y * header.width + pass.left + column * pass.step_x)
+    edit lines = filtered[at..at + header.lines(pass) * (1 + line_size)]
+    header.unfilter(edit lines, List.filled(line_size, u8(0)))
+    var converted = List.filled(3 * header.columns(pass), u8(0))
+    for number in 0..header.lines(pass) {
+      chunks.convert(lines.chunk(number, 1 + line_size)[1..], edit converted)
+      edit line = levels.chunk(pass.top + number * pass.step_y, 3 * header.width)
+      for x in 0..converted.size / 3 {
+        Rgb.at(converted, x).put(edit line, pass.left + x * pass.step_x)
       }
-
-      swap(edit line, edit above)
-      at += 1 + line_size
     }
+
+    at += lines.size
   }
 
   Picture { width: header.width, height: header.height, levels }
@@ -167,36 +168,50 @@ fn Header.filtered_size(self) -> Size? {
   total
 }
 
-// A filter stores each byte as its difference from a guess, made from the bytes above it and one
-// pixel (`stride` bytes) to its left.
-fn unfilter(filter: u8, edit line: [u8], above: [u8], stride: Size) {
-  require above.size == line.size, stride <= line.size
-
-  match filter {
-    0 => {}
-    1 => for i in stride..line.size { line[i] +%= line[i - stride] }
-    2 => for i in 0..line.size { line[i] +%= above[i] }
-    3 => {
-      for i in 0..stride { line[i] +%= above[i] / 2 }
-      for i in stride..line.size { line[i] +%= u8((Int(line[i - stride]) + above[i]) / 2) }
-    }
-    4 => {
-      for i in 0..stride { line[i] +%= above[i] }
-      for i in stride..line.size {
-        line[i] +%= paeth(line[i - stride], above[i], above[i - stride])
-      }
-    }
-    else => fail PngError.bad_pixels
-  }
+fn Header.unfilter(self, edit lines: [u8], above: [u8]) fails PngError {
+  filters.unfilter(edit lines, above, @bits_per_pixel().ceil_div(8)) catch _ { fail :bad_pixels }
 }
 
-fn paeth(left: u8, above: u8, corner: u8) -> u8 {
-  guess = Int(left) + above - corner
-  to_left = (guess - left).abs()
-  to_above = (guess - above).abs()
-  to_corner = (guess - corner).abs()
-  nearer_above = if to_above <= to_corner { above } else { corner }
-  if to_left <= min(to_above, to_corner) { left } else { nearer_above }
+// Whether a line's bytes are red, green and blue as they stand.
+fn Chunks.is_plain(self) -> Bool {
+  @header.color_type is :rgb and @header.depth == 8 and @transparency.is_empty()
+}
+
+// Writes a line's pixels as red, green and blue bytes.
+simd fn Chunks.convert(self, line: [u8], edit levels: [u8]) fails PngError {
+  count = levels.size / 3
+  var done: Size = 0
+  if @is_plain() { return levels.copy_from(line) }
+  if @header.depth == 8 and @header.color_type is :rgb_alpha {
+    while done + 16 <= count {
+      fade_pixels(line[4 * done..4 * done + 64], edit levels[3 * done..3 * done + 48])
+      done += 16
+    }
+  } else if @header.depth == 8 and @header.color_type is :gray | :indexed and count > 256 {
+    var colors = [u32(0); 256]
+    for index in 0..=(line.max() else never) {
+      color = @pixel([u8(index)], 0)
+      colors[index] = u32(color.red) | (u32(color.green) << 8) | (u32(color.blue) << 16)
+    }
+
+    done = count - 1
+    for x, index in line[..done] { levels.store_le32(3 * x, colors[index]) }
+  }
+
+  for x in done..count { @pixel(line, x).put(edit levels, x) }
+}
+
+// Lays 16 pixels over white.
+inline fn fade_pixels(pixels: [u8], edit levels: [u8]) {
+  require pixels.size == 64, levels.size == 48
+
+  var given = [u8(0); 64], alphas = [u8(0); 64], faded = [u8(0); 64], packed = [u8(0); 64]
+  for k in 0..64 { given[k] = pixels[k] }
+  for k in 0..64 { alphas[k] = given[k | 3] }
+  for k in 0..64 { faded[k] = fade(given[k], alphas[k]) }
+  for k in 0..64 { packed[k] = faded[(k + k / 3) % 64] }
+  for k in 0..32 { levels[k] = packed[k] }
+  for k in 0..16 { levels[32 + k] = packed[32 + k] }
 }
 
 inline fn Chunks.pixel(self, line: [u8], column: Int) -> Rgb {
@@ -261,4 +276,4 @@ fn over_white(color: Rgb, alpha: u8) -> Rgb {
   }
 }
 
-fn fade(level: u8, alpha: u8) -> u8 { u8(255 - ((255 - Int(level)) * alpha + 127) / 255) }
+inline fn fade(level: u8, alpha: u8) -> u8 { 255 - u8((u16(255 - level) * u16(alpha) + 127) / 255) }

@@ -1,4 +1,5 @@
-import ./samples { picture_of, pixels_of }
+import random
+import ./samples { picture_of, pixels_of, random_color }
 
 fn chunk(kind: Str, contents: [u8]) -> List<u8> {
   body = concat([kind, contents])
@@ -99,4 +100,19 @@ test "decoding undoes encoding" (width: SmallSide, height: SmallSide, colors: Co
   pixels = List.filled_by(width * height, i => colors[i % colors.size])
   picture = picture_of(width, pixels)
   expect decode(encode(picture)) == picture
+}
+
+test "a line converts to what its pixels do one by one" (seed: u64, color_type: ColorType) {
+  var rng = random.new(seed)
+  width = 1 + rng.below(400)
+  chunks = Chunks {
+    header: Header { width, height: 1, depth: 8, color_type, is_interlaced: false },
+    palette: List.filled_by(256, _ => random_color(edit rng)),
+    transparency: List.filled_by(rng.below(3), i => u8(i * rng.below(256))),
+  }
+
+  line = List.filled_by(width * color_type.channels, _ => u8(rng.below(256)))
+  var levels = List.filled(3 * width, u8(0))
+  chunks.convert(line, edit levels)
+  for x in 0..width { expect Rgb.at(levels, x) == chunks.pixel(line, x) }
 }
