@@ -3,8 +3,8 @@
 // colors, and thick ones offer long stretches with no swaps.
 
 import parallel
-import ./chart { Chart, Shades }
-import ./machine { CarrierCount, YarnSet, max_count }
+import ./chart { Shades }
+import ./machine { CarrierCount, Extent, YarnSet, max_count }
 import ./search { good_set }
 import ./strip { Strip }
 
@@ -13,37 +13,73 @@ const sample_size = 512
 
 data Band { start: Int, end: Int }
 
-// Returns each row's sets, which all fill every carrier.
-pub fn propose(chart: Chart, palette: Strip, carriers: CarrierCount) -> List<List<YarnSet>> {
-  require carriers <= palette.size
-
-  bands = bands_over(chart.rows.size)
-  sets = parallel.map(bands, band => {
-    rows = chart.rows[band.start..band.end]
-    if rows.size == 1 { return good_set(rows[0], palette, carriers) }
-    good_set(Shades.of(sample(rows)), palette, carriers)
-  })
-
-  var proposals = List.filled(chart.rows.size, List<YarnSet>())
-  for at, band in bands {
-    for row in band.start..band.end { proposals[row].push_unique(sets[at]) }
-  }
-
-  proposals
+// The sets that have been found so far. A picture is read from the top, and a band's set can be
+// found as soon as its lowest row is known.
+pub type Proposals {
+  rows: Extent,
+  pub readonly carriers: CarrierCount,
+  levels: List<Level>,
+  known_rows: Size = 0,
 }
 
-// Bands of the same height overlap by half, so a motif that one of them cuts lies within another.
-fn bands_over(rows: Size) -> List<Band> {
-  var bands = List<Band>(), height = 1
-  while height < rows {
-    for start in 0..rows - height / 2 by height.ceil_div(2) {
-      bands.push(Band { start, end: min(start + height, rows) })
-    }
+// The bands of one height, and the sets of the top ones, from the top down. They overlap by half,
+// so a motif that one of them cuts lies within another.
+data Level { height: Size, count: Size, sets: List<YarnSet> = [] }
 
+fn Level.step(self) -> Size { @height.ceil_div(2) }
+
+fn Level.band(self, number: Size, rows: Extent) -> Band {
+  Band { start: number * @step(), end: min(number * @step() + @height, rows) }
+}
+
+pub fn Proposals.new(rows: Extent, carriers: CarrierCount) -> Proposals {
+  claim result.carriers == carriers
+
+  var levels = List<Level>(), height = 1
+  while height < rows {
+    levels.push(Level { height, count: (rows - height / 2).ceil_div(height.ceil_div(2)) })
     height *= 2
   }
 
-  bands + [Band { start: 0, end: rows }]
+  levels.push(Level { height, count: 1 })
+  Proposals { rows, carriers, levels }
+}
+
+pub fn Proposals.is_complete(self) -> Bool { @known_rows == @rows }
+
+// Finds the sets of the bands that lie within these rows, which go from the picture's top down.
+pub fn Proposals.advance(edit self, top_rows: [Shades], palette: Strip) {
+  require @carriers <= palette.size, top_rows.size <= @rows
+
+  var ready = List<(Size, Band)>()
+  for at, level in reverse @levels {
+    first = (@rows - top_rows.size).ceil_div(level.step())
+    for number in reverse first..level.count - level.sets.size {
+      ready.push((at, level.band(number, @rows)))
+    }
+  }
+
+  sets = parallel.map(ready, ((_, band)) => {
+    rows = top_rows[@rows - band.end..@rows - band.start]
+    if rows.size == 1 { return good_set(rows[0], palette, @carriers) }
+    good_set(Shades.of(sample(rows)), palette, @carriers)
+  })
+
+  for i, (at, _) in ready { @levels[at].sets.push(sets[i]) }
+  @known_rows = top_rows.size
+}
+
+// Returns a row's sets, which all fill every carrier. Those of thinner and lower bands come first.
+pub fn Proposals.for_row(self, row: Size) -> List<YarnSet> {
+  var sets = List<YarnSet>()
+  for level in @levels {
+    last = row / level.step()
+    for number in max(last - Int(level.height > 1), 0)..min(last + 1, level.count) {
+      sets.push_unique(level.sets[level.count - 1 - number])
+    }
+  }
+
+  sets
 }
 
 // The fractional part of the golden ratio, in 16 bits. Its multiples are spread evenly but with no
@@ -58,6 +94,7 @@ const spots: List<Spot> = List
   .filled_by(sample_size, i => { Spot { up: u16(i), across: u16(i * golden_step % 65_536) } })
   .sorted_by(spot => spot.across)
 
+// The rows go from the top down.
 fn sample(rows: [Shades]) -> Strip {
   require 1 <= rows.size <= max_count
 
@@ -68,6 +105,6 @@ fn sample(rows: [Shades]) -> Strip {
 
   Strip.filled_by(sample_size, i => {
     spot = spots[i]
-    rows[spot.up * rows.size / sample_size].at(spot.across * width / 65_536)
+    rows[rows.size - 1 - spot.up * rows.size / sample_size].at(spot.across * width / 65_536)
   })
 }

@@ -1,6 +1,11 @@
 import ./plain
 import ./samples { chart_of, four_shades }
 
+fn bands_over(rows: Extent) -> List<Band> {
+  Proposals.new(rows, 1).levels
+    .flat_map(level => List.filled_by(level.count, i => level.band(i, rows)))
+}
+
 test "bands double in height, overlap by half, and end with the whole picture" {
   expect bands_over(1) == [Band { start: 0, end: 1 }]
   expect bands_over(5).map(band => "{band.start}-{band.end}").join(" ")
@@ -8,9 +13,10 @@ test "bands double in height, overlap by half, and end with the whole picture" {
 }
 
 test "a row is offered its own best set, and its neighbors'" {
-  proposals =
-    propose(chart_of("KWKW KWKW KWKW KRKR KWKW KWKW KWKW KWKW"), Strip.of(four_shades()), 2)
-  expect proposals[3] == [[0, 2], [0, 1]]
+  var proposals = Proposals.new(8, 2)
+  chart = chart_of("KWKW KWKW KWKW KRKR KWKW KWKW KWKW KWKW")
+  proposals.advance(chart.rows.reversed(), Strip.of(four_shades()))
+  expect proposals.for_row(3) == [[0, 2], [0, 1]]
 }
 
 test "a sample sees both colors of fine stripes" {

@@ -1,12 +1,11 @@
 // The artwork on the grid of stitches, before any yarns are chosen.
 
-import parallel
 import ./color { Shade }
 import ./machine { Extent, max_count }
-import ./picture { Picture }
+import ./picture { Picture, Side }
 import ./program { StitchShape }
 import ./runs { Runs }
-import ./scaling { Grid, Scaler }
+import ./scaling { Grid }
 import ./strip { Strip }
 
 // The shades that some stitches should have.
@@ -42,35 +41,28 @@ pub data Chart { width: Extent, stitch: StitchShape, rows: List<Shades> }
   where 1 <= rows.size <= max_count and rows.all(row => row.size() == width)
 
 // Returns the number of rows that best keeps the picture's proportions once it's knitted.
-pub fn rows_for(picture: Picture, width: Extent, stitch: StitchShape) -> Int {
+pub fn rows_for(
+  picture_width: Side,
+  picture_height: Side,
+  width: Extent,
+  stitch: StitchShape,
+) -> Int {
   claim result >= 1
 
   // The fabric's height is right to within half a row, unless even one row is too tall.
   claim {
-    excess = result * stitch.height * picture.width - width * stitch.width * picture.height
-    2 * excess.abs() <= stitch.height * picture.width or (result == 1 and excess > 0)
+    excess = result * stitch.height * picture_width - width * stitch.width * picture_height
+    2 * excess.abs() <= stitch.height * picture_width or (result == 1 and excess > 0)
   }
 
-  fabric_height = width * stitch.width * picture.height
-  row_height = picture.width * stitch.height
+  fabric_height = width * stitch.width * picture_height
+  row_height = picture_width * stitch.height
   max((2 * fabric_height + row_height) / (2 * row_height), 1)
 }
 
 pub fn Chart.of(picture: Picture, width: Extent, height: Extent, stitch: StitchShape) -> Chart {
   grid = Grid.new(picture.width, picture.height, width, height)
-  var rows = parallel
-    .filled_by(height.ceil_div(8), batch => {
-      var scaler = Scaler.new(grid)
-      List.filled_by(min(8, height - 8 * batch), i => {
-        lines = grid.lines_under(8 * batch + i)
-        scaler.row(
-          8 * batch + i,
-          List.filled_by(lines.end - lines.start, y => picture.line(lines.start + y)),
-        )
-      })
-    })
-    .flatten()
-
+  var rows = grid.scale(0, height, y => picture.line(y))
   rows.reverse()
   Chart { width, stitch, rows }
 }

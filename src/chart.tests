@@ -15,10 +15,10 @@ fn blank(width: Extent, height: Extent, color: Rgb = gray(0)) -> Picture {
 }
 
 test "wide stitches need more rows" {
-  expect rows_for(blank(10, 10), 30, square) == 30
-  expect rows_for(blank(10, 10), 30, StitchShape { width: 4, height: 3 }) == 40
-  expect rows_for(blank(20, 10), 31, StitchShape { width: 1, height: 2 }) == 8
-  expect rows_for(blank(100, 1), 3, square) == 1
+  expect rows_for(10, 10, 30, square) == 30
+  expect rows_for(10, 10, 30, StitchShape { width: 4, height: 3 }) == 40
+  expect rows_for(20, 10, 31, StitchShape { width: 1, height: 2 }) == 8
+  expect rows_for(100, 1, 3, square) == 1
 }
 
 test "the first row is the bottom of the picture" {

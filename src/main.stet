@@ -13,6 +13,7 @@ import ./program { Program, StitchShape }
 import ./report
 import ./schedule { SwapCost }
 import ./stock { Stock }
+import ./survey { Request, Survey }
 
 // Reduces artwork to stocked yarns, with only a few in each row.
 type Command =
@@ -64,11 +65,18 @@ fn run(command: Command) {
 
 fn knit(artwork: cli.File, options: Knit) -> Text {
   yarns = read_stock(options.yarns)
-  wanted = read_chart(artwork, options.width, options.stitch)
+  request = Request {
+    width: options.width,
+    stitch: options.stitch,
+    stock: yarns,
+    carriers: options.carriers,
+  }
+
+  wanted = stream_artwork(artwork, request) else read_artwork(artwork, request)
   check_apart(options.out, [artwork, options.yarns])
   if options.preview is some(file) { check_apart(file, [artwork, options.yarns]) }
 
-  plan = planner.plan(wanted, yarns, options.carriers, options.swap_cost)
+  plan = planner.plan(wanted, yarns, options.swap_cost)
 
   // The report and the preview come from the packed bytes, since those are what the machine gets.
   packed = packing.encode(plan.program)
@@ -99,15 +107,39 @@ fn read_stock(file: cli.File) -> Stock {
   stock.parse(text) catch e { fail bad_file(file, "{e}") }
 }
 
-fn read_chart(file: cli.File, width: Extent, stitch: StitchShape) -> Chart {
+type OpenPng { file: io.File, file_size: Size }
+
+OpenPng is png.Source {
+  fn size(self) -> Size { @file_size }
+
+  fn read(self, at: Size, size: Size) -> List<u8> fails png.Unusual {
+    if at + size > @file_size { fail png.Unusual {} }
+    (@file.read_exact(at, size) catch _ { none }) else fail png.Unusual {}
+  }
+}
+
+// Returns none if anything is unusual or wrong, which `read_artwork` then deals with.
+fn stream_artwork(artwork: cli.File, request: Request) -> Survey? {
+  {
+    // Opening a pipe here would lose what's in it.
+    if (try io.stat(artwork.path())).kind is not :file { return none }
+    opened = io.open(artwork.path())
+    source = OpenPng { file_size: opened.size(), file: opened }
+    source.file.fail_if_changed(() => Survey.of_png(source, request))
+  } catch _ {
+    none
+  }
+}
+
+fn read_artwork(file: cli.File, request: Request) -> Survey {
   bytes = read(file)
   picture = png.decode(bytes) catch e { fail bad_file(file, "{e}") }
-  rows = chart.rows_for(picture, width, stitch)
+  rows = chart.rows_for(picture.width, picture.height, request.width, request.stitch)
   if rows > max_count {
     fail bad_file(file, "this needs {rows} rows, and a program holds {max_count}")
   }
 
-  Chart.of(picture, width, rows, stitch)
+  Survey.of(Chart.of(picture, request.width, rows, request.stitch), request.stock, request.carriers)
 }
 
 // Fails if writing the output would replace one of the other files.

@@ -1,17 +1,17 @@
 // Turns a chart into a stitch program.
 
 import parallel
-import ./bands
 import ./borrowing
 import ./carriers { reload }
 import ./chart { Chart, Shades }
 import ./color { error_between }
-import ./machine { CarrierCount, YarnId, YarnSet }
+import ./machine { YarnId, YarnSet }
 import ./program { Program, Row, Setup }
 import ./schedule { Candidate, Candidates, SwapCost }
 import ./scoring { errors_of_sets, nearest_carriers }
 import ./stock { Stock }
 import ./strip { Strip }
+import ./survey { Survey, palette_of }
 
 // Borrowing has usually stopped finding anything cheaper by this many rounds.
 const max_rounds = 8
@@ -19,19 +19,21 @@ const max_rounds = 8
 // `cost` is the color error plus the price of the swaps.
 pub data Plan { program: Program, error: Int, cost: Int }
 
-pub fn plan(chart: Chart, stock: Stock, carriers: CarrierCount, swap_cost: SwapCost) -> Plan {
+pub fn plan(survey: Survey, stock: Stock, swap_cost: SwapCost) -> Plan {
   // So the rules that every Program keeps are about the user's machine and the user's stock.
-  claim result.program.setup.carriers <= carriers and result.program.setup.stock == stock
+  claim result.program.setup.carriers == survey.proposals.carriers
+  claim result.program.setup.stock == stock
 
+  chart = survey.chart
   setup = Setup {
     width: chart.width,
     stitch: chart.stitch,
-    carriers: min(carriers, stock.size),
+    carriers: survey.proposals.carriers,
     stock,
   }
 
-  palette = Strip.of(stock.map(yarn => yarn.color.shade()))
-  (sets, cost) = choose_sets(chart, palette, setup.carriers, swap_cost)
+  palette = palette_of(stock)
+  (sets, cost) = choose_sets(survey, palette, swap_cost)
 
   loads = assign_carriers(sets)
   rows = parallel.filled_by(loads.size, row => Row {
@@ -49,15 +51,11 @@ pub fn plan(chart: Chart, stock: Stock, carriers: CarrierCount, swap_cost: SwapC
 }
 
 // Returns the yarns for each row, and what that sequence costs.
-fn choose_sets(
-  chart: Chart,
-  palette: Strip,
-  carriers: CarrierCount,
-  swap_cost: SwapCost,
-) -> (List<YarnSet>, Int) {
-  proposals = bands.propose(chart, palette, carriers)
-  var candidates: List<Candidates> =
-    parallel.filled_by(chart.rows.size, row => { scored(proposals[row], chart.rows[row], palette) })
+fn choose_sets(survey: Survey, palette: Strip, swap_cost: SwapCost) -> (List<YarnSet>, Int) {
+  chart = survey.chart
+  var candidates: List<Candidates> = parallel.filled_by(chart.rows.size, row => {
+    scored(survey.proposals.for_row(row), chart.rows[row], palette)
+  })
 
   // Candidates are only ever added, so the last schedule is the cheapest among all of them.
   var best = schedule.cheapest(candidates, swap_cost)

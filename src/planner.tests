@@ -1,10 +1,14 @@
 import random
-import ./color { Shade }
+import ./machine { CarrierCount }
 import ./samples { chart_of, four_yarns, random_color, random_stock, row_of, square }
+
+fn planned(chart: Chart, stock: Stock, carriers: CarrierCount, swap_cost: SwapCost) -> Plan {
+  plan(Survey.of(chart, stock, carriers), stock, swap_cost)
+}
 
 // Returns what's knitted, in the notation of `chart_of`, and the number of swaps.
 fn knitted(chart: Text, carriers: CarrierCount, swap_cost: SwapCost) -> (Text, Int) {
-  program = plan(chart_of(chart), four_yarns(), carriers, swap_cost).program
+  program = planned(chart_of(chart), four_yarns(), carriers, swap_cost).program
   words = program.rows.map(row => row.yarns().map(yarn => program.setup.stock[yarn].name).join(""))
   (words.join(" "), program.swap_count())
 }
@@ -38,7 +42,7 @@ test "a plan keeps the budget, and costs what it says" (
   chart = random_chart(edit rng)
   stock_size = 1 + rng.below(14)
   yarns = random_stock(edit rng, stock_size)
-  result = plan(chart, yarns, carriers, swap_cost)
+  result = planned(chart, yarns, carriers, swap_cost)
 
   var cost = 0
   for at, row in result.program.rows {
@@ -61,7 +65,8 @@ test "a plan keeps the budget, and costs what it says" (
 test "the highest price rules out swaps" (seed: u64, carriers: CarrierCount) {
   var rng = random.new(seed)
   chart = random_chart(edit rng)
-  expect plan(chart, random_stock(edit rng, 12), carriers, 1_000_000_000_000).program.swap_count()
+  expect planned(chart, random_stock(edit rng, 12), carriers, 1_000_000_000_000).program
+      .swap_count()
     == 0
 }
 
@@ -83,13 +88,13 @@ fn cost_with_all_sets(chart: Chart, palette: Strip, swap_cost: SwapCost) -> Int 
 
 test "the candidates are nearly as good as all possible sets" {
   swap_cost = each(100, 1000, 5000)
-  var rng = random.new(1), planned = 0, ideal = 0
+  var rng = random.new(1), total = 0, ideal = 0
   for _ in 0..30 {
     chart = random_chart(edit rng)
     yarns = random_stock(edit rng, 9)
-    planned += plan(chart, yarns, 3, swap_cost).cost
+    total += planned(chart, yarns, 3, swap_cost).cost
     ideal += cost_with_all_sets(chart, Strip.of(yarns.map(yarn => yarn.color.shade())), swap_cost)
   }
 
-  expect ideal <= planned <= ideal + ideal / 200
+  expect ideal <= total <= ideal + ideal / 200
 }

@@ -1,6 +1,8 @@
 // Writes PNG files, and reads those of any color type and depth. Transparent parts are laid over
 // white, and colors are taken to be sRGB.
 
+part png_stream
+
 import crc
 import cursor { Cursor }
 import gzip
@@ -45,6 +47,8 @@ data Chunks {
 
 // A grid of pixels that are stored together. An interlaced file has seven.
 data Pass { left: Int, top: Int, step_x: Int, step_y: Int }
+
+const every_pixel = Pass { left: 0, top: 0, step_x: 1, step_y: 1 }
 
 const adam7 = [
   Pass { left: 0, top: 0, step_x: 8, step_y: 8 },
@@ -109,23 +113,30 @@ pub fn decode(bytes: [u8]) -> Picture fails PngError {
 
 fn read_chunks(body: [u8]) -> Chunks {
   var input = cursor.new(body)
-  (first_kind, first_data) = read_chunk(edit input)
-  if first_kind != "IHDR".bytes or first_data.size != 13 { fail PngError.bad_header }
-
-  var chunks = Chunks { header: read_header(first_data) else fail PngError.bad_header }
+  var chunks = Chunks { header: read_first_chunk(edit input) }
   loop {
     (kind, contents) = read_chunk(edit input)
-    match kind {
-      "IEND" => return chunks
-      "IDAT" => chunks.compressed.extend(contents)
-      "tRNS" => chunks.transparency = contents
-      "PLTE" => for entry in contents.chunks(3) {
-        [red, green, blue] = entry else fail PngError.bad_chunk
-        chunks.palette.push(Rgb { red, green, blue })
-      }
-      // A capital first letter marks a chunk that the picture can't be shown without.
-      else => if kind[0] is 'A'..='Z' { fail PngError.bad_chunk }
+    if kind == "IEND".bytes { return chunks }
+    chunks.add(kind, contents)
+  }
+}
+
+fn read_first_chunk(edit input: Cursor) -> Header {
+  (kind, contents) = read_chunk(edit input)
+  if kind != "IHDR".bytes or contents.size != 13 { fail PngError.bad_header }
+  read_header(contents) else fail PngError.bad_header
+}
+
+fn Chunks.add(edit self, kind: [u8], contents: [u8]) {
+  match kind {
+    "IDAT" => @compressed.extend(contents)
+    "tRNS" => @transparency = contents
+    "PLTE" => for entry in contents.chunks(3) {
+      [red, green, blue] = entry else fail PngError.bad_chunk
+      @palette.push(Rgb { red, green, blue })
     }
+    // A capital first letter marks a chunk that the picture can't be shown without.
+    else => if kind[0] is 'A'..='Z' { fail PngError.bad_chunk }
   }
 }
 
@@ -148,7 +159,7 @@ fn read_header(bytes: [u8]) -> Header? {
 }
 
 fn Header.passes(self) -> List<Pass> {
-  if not @is_interlaced { return [Pass { left: 0, top: 0, step_x: 1, step_y: 1 }] }
+  if not @is_interlaced { return [every_pixel] }
   adam7.filter(pass => pass.left < @width and pass.top < @height)
 }
 

@@ -4,6 +4,7 @@
 // repeat its neighbor's isn't worked out at all.
 
 import masks
+import parallel
 import ./chart { Shades }
 import ./color { Light, Rgb, Shade }
 import ./estimate { Lights, light_of }
@@ -60,13 +61,27 @@ pub fn Grid.lines_under(self, row: Size) -> Range { covered(row, @rows, @picture
 // Returns how many rows lie wholly within the picture's first lines.
 pub fn Grid.rows_within(self, lines: Size) -> Size { lines * @rows / @picture_height }
 
+// Returns the rows from `start` to `end`. `line_at` gives a line's red, green and blue bytes.
+pub fn Grid.scale(self, start: Size, end: Size, line_at: pure fn(Size) -> [u8]) -> List<Shades> {
+  batch = ((end - start) / 16).clamp(2, 16)
+  batches = parallel.filled_by((end - start).ceil_div(batch), number => {
+    var scaler = Scaler.new(self)
+    first = start + number * batch
+    List.filled_by(min(batch, end - first), i => scaler.row(first + i, line_at))
+  })
+
+  var rows = List<Shades>()
+  for scaled in take batches { rows.append(scaled) }
+  rows
+}
+
 // One of the lines of pixels that a row covers, as red, green and blue bytes.
 data Line { levels: [u8], share: F64, weight: F32 }
 
 // Room to work in, which can be used for one row after another.
-pub type Scaler { grid: read Grid, columns: List<F32>, lights: List<Lights> }
+type Scaler { grid: read Grid, columns: List<F32>, lights: List<Lights> }
 
-pub fn Scaler.new(grid: Grid) -> Scaler {
+fn Scaler.new(grid: Grid) -> Scaler {
   Scaler {
     grid,
     columns: List.filled(3 * (grid.picture_width + grid.taps) + 1, F32(0)),
@@ -74,20 +89,19 @@ pub fn Scaler.new(grid: Grid) -> Scaler {
   }
 }
 
-// `pixels` are the lines that `lines_under` names.
-pub fn Scaler.row(edit self, row: Size, pixels: [[u8]]) -> Shades {
+fn Scaler.row(edit self, row: Size, line_at: fn(Size) -> [u8]) -> Shades {
   grid = @grid
-  top = grid.lines_under(row).start
+  range = grid.lines_under(row)
   var lines = List<Line>()
-  for y, levels in pixels {
-    exact = share(row, grid.rows, grid.picture_height, top + y)
-    lines.push(Line { levels, share: exact, weight: F32(exact) })
+  for y in range.start..range.end {
+    exact = share(row, grid.rows, grid.picture_height, y)
+    lines.push(Line { levels: line_at(y), share: exact, weight: F32(exact) })
   }
 
   if changing_stitches(grid, lines) is some(changing) {
     var columns = List<u16>()
-    for range in changing {
-      for column in range.start..range.end { columns.push(u16(column)) }
+    for stitches in changing {
+      for column in stitches.start..stitches.end { columns.push(u16(column)) }
     }
 
     @add_up(lines, changing)

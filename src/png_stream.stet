@@ -1,0 +1,191 @@
+// Reads a PNG in three stages, which can run at once and never hold much of it: a Reader checks the
+// file's chunks, an Inflater turns them into lines, and a Decoder turns those into pixels.
+//
+// They fail at anything unusual, and leave it to `decode` to read that file or say what's wrong.
+
+part of png
+
+pub data Unusual {}
+
+// Room for a line is made on the header's word, so a wider picture has to show its pixels first.
+const max_streamed_width = 1 << 18
+
+// Some of the file, and where its compressed pixels are in that.
+pub data Piece { bytes: List<u8>, parts: List<(Size, Size)> = [] }
+
+// Gives `size` bytes from a position in the file.
+pub trait Source {
+  size(self) -> Size
+  read(self, at: Size, size: Size) -> List<u8> fails Unusual
+}
+
+pub type Reader {
+  chunks: Chunks,
+  at: Size,
+  left: Size = 0,         // The bytes of the current IDAT chunk that are still to come.
+  checksum: u32? = none,  // That chunk's so far, or none between chunks.
+  pub readonly is_finished: Bool = false,
+}
+
+// Reads up to the first of the pixels.
+pub fn Reader.new(source: any Source) -> Reader {
+  start = source.read(0, signature.size + 25)
+  body = start.strip_prefix(signature) else fail Unusual {}
+  var input = cursor.new(body)
+  chunks = Chunks { header: read_first_chunk(edit input) catch _ { fail Unusual {} } }
+  if chunks.header.is_interlaced or chunks.header.width > max_streamed_width { fail Unusual {} }
+
+  var reader = Reader { chunks, at: start.size }
+  while source.read(reader.at + 4, 4) != "IDAT".bytes {
+    if reader.read_other_chunk(source) == "IEND".bytes { fail Unusual {} }
+  }
+
+  reader
+}
+
+pub fn Reader.width(self) -> Side { @chunks.header.width }
+pub fn Reader.height(self) -> Side { @chunks.header.height }
+
+// Reads about `size` more bytes.
+pub fn Reader.next(edit self, source: any Source, size: Size) -> Piece {
+  require size >= 12
+
+  var piece = Piece { bytes: source.read(@at, min(size, source.size() - @at)) }, used: Size = 0
+  loop {
+    rest = piece.bytes[used..]
+    if @checksum is some(checksum) {
+      taken = min(@left, rest.size)
+      sum = crc.crc32(checksum, rest[..taken])
+      piece.parts.push((used, used + taken))
+      (@checksum, @left, used) = (sum, @left - taken, used + taken)
+      if @left > 0 or rest.size < taken + 4 { break }
+      if rest.load_be32(taken) != sum { fail Unusual {} }
+      (@checksum, used) = (none, used + 4)
+    } else if rest.size < 8 {
+      break
+    } else if rest[4..8] == "IDAT".bytes {
+      (@checksum, @left, used) = (crc.crc32(0, "IDAT"), rest.load_be32(0), used + 8)
+    } else {
+      @at += used
+      @read_ending(source)
+      return piece
+    }
+  }
+
+  if used == 0 { fail Unusual {} }
+  @at += used
+  piece
+}
+
+fn Reader.read_ending(edit self, source: any Source) {
+  while not @is_finished {
+    kind = @read_other_chunk(source)
+    if kind[..] is "IDAT" | "PLTE" | "tRNS" { fail Unusual {} }
+    @is_finished = kind == "IEND".bytes
+  }
+}
+
+// Returns the chunk's kind.
+fn Reader.read_other_chunk(edit self, source: any Source) -> List<u8> {
+  bytes = source.read(@at, 12 + Int(source.read(@at, 4).load_be32(0)))
+  @at += bytes.size
+  var input = cursor.new(bytes)
+  (kind, contents) = read_chunk(edit input) catch _ { fail Unusual {} }
+  if kind != "IEND".bytes {
+    @chunks.add(kind, contents) catch _ { fail Unusual {} }
+  }
+
+  kind
+}
+
+// Lines are passed on in groups, which are all the same size apart from the last.
+pub type Inflater {
+  pub readonly group_lines: Size,
+  line_size: Size,
+  decompressor: gzip.Decompressor,
+  lines_left: Size,
+  unfinished: List<u8> = [],
+  pub readonly is_starved: Bool = false,  // Whether it last stopped for lack of a piece.
+}
+
+// A group has at least `group_size` bytes.
+pub fn Inflater.new(reader: Reader, group_size: Size) -> Inflater {
+  header = reader.chunks.header
+  line_size = 1 + header.line_size(every_pixel)
+  Inflater {
+    group_lines: group_size.ceil_div(line_size).round_up(filters.wave_lines),
+    line_size,
+    decompressor: gzip.Decompressor.new(:zlib, header.filtered_size() else fail Unusual {}),
+    lines_left: header.height,
+  }
+}
+
+pub fn Inflater.is_finished(self) -> Bool { @lines_left == 0 }
+
+// Returns groups of about `size` bytes in all, or fewer if the pieces run out.
+pub fn Inflater.next(edit self, edit pieces: Deque<Piece>, size: Size) -> List<List<u8>> {
+  var groups = List<List<u8>>(), total = 0
+  while total < size and @lines_left > 0 {
+    lines = min(@group_lines, @lines_left)
+    more = @read(lines * @line_size - @unfinished.size)
+    if more.is_empty() {
+      @is_starved = pieces.is_empty()
+      @push(pieces.pop_front() else break)
+      continue
+    }
+
+    if @unfinished.is_empty() { @unfinished = more } else { @unfinished.extend(more) }
+    if @unfinished.size == lines * @line_size {
+      total += @unfinished.size
+      groups.push(replace(edit @unfinished, []))
+      @lines_left -= lines
+    }
+  }
+
+  groups
+}
+
+// Fails unless the stream ends, with the right checksum, just after the last line.
+pub fn Inflater.check_ending(edit self, pieces: Deque<Piece>) {
+  for piece in pieces { @push(piece) }
+  if not @is_finished() or not @read(1).is_empty() { fail Unusual {} }
+  @decompressor.finish() catch _ { fail Unusual {} }
+}
+
+fn Inflater.push(edit self, piece: Piece) {
+  for (start, end) in piece.parts { @decompressor.push(piece.bytes[start..end]) }
+}
+
+fn Inflater.read(edit self, size: Size) -> List<u8> {
+  @decompressor.read(size) catch _ { fail Unusual {} }
+}
+
+pub type Decoder { chunks: Chunks, above: List<u8> }
+
+pub fn Decoder.new(reader: Reader) -> Decoder {
+  Decoder {
+    chunks: reader.chunks,
+    above: List.filled(reader.chunks.header.line_size(every_pixel), u8(0)),
+  }
+}
+
+// Turns the next groups into lines of red, green and blue bytes, each after one spare byte.
+pub fn Decoder.decode(edit self, edit groups: [List<u8>]) {
+  header = @chunks.header
+  for edit group in groups {
+    header.unfilter(edit group, @above) catch _ { fail Unusual {} }
+    @above.copy_from(group.last_items(@above.size))
+  }
+
+  if @chunks.is_plain() { return }
+  groups.parallel_each((_, edit group) => {
+    (size, converted_size) = (1 + @above.size, 1 + 3 * header.width)
+    var converted = List.filled(group.size / size * converted_size, u8(0))
+    for y in 0..group.size / size {
+      edit levels = converted.chunk(y, converted_size)[1..]
+      @chunks.convert(group.chunk(y, size)[1..], edit levels) catch _ { fail Unusual {} }
+    }
+
+    group = converted
+  })
+}

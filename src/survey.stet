@@ -1,0 +1,102 @@
+// All that the planner needs from the artwork: its chart, and a good set of yarns for each band.
+//
+// Inflating a PNG can't be shared between cores, so everything else is done while that goes on.
+
+import parallel
+import ./bands { Proposals }
+import ./chart { Chart, Shades, rows_for }
+import ./machine { CarrierCount, Extent, max_count }
+import ./png { Piece, Source, Unusual }
+import ./program { StitchShape }
+import ./scaling { Grid }
+import ./stock { Stock }
+import ./strip { Strip }
+
+pub data Survey { chart: Chart, proposals: Proposals }
+
+pub data Request { width: Extent, stitch: StitchShape, stock: read Stock, carriers: CarrierCount }
+
+// How many bytes the stages handle at a time. Tests make these small.
+pub data Pace { piece: Size = 1 << 19, group: Size = 1 << 17, step: Size = 1 << 20 }
+
+pub fn palette_of(stock: Stock) -> Strip { Strip.of(stock.map(yarn => yarn.color.shade())) }
+
+pub fn Survey.of(take chart: Chart, stock: Stock, carriers: CarrierCount) -> Survey {
+  claim result.proposals.carriers <= carriers
+
+  var proposals = Proposals.new(chart.rows.size, min(carriers, stock.size))
+  proposals.advance(chart.rows.reversed(), palette_of(stock))
+  Survey { chart, proposals }
+}
+
+// Fails unless the source is an ordinary PNG that fits in a program.
+pub fn Survey.of_png(source: any Source, request: Request, pace: Pace = Pace {}) -> Survey {
+  claim if succeeds { result.proposals.carriers <= request.carriers }
+
+  var reader = png.Reader.new(source)
+  height = rows_for(reader.width(), reader.height(), request.width, request.stitch)
+  if height > max_count { fail Unusual {} }
+
+  var inflater = png.Inflater.new(reader, pace.group), decoder = png.Decoder.new(reader)
+  grid = Grid.new(reader.width(), reader.height(), request.width, height)
+  var pieces = Deque<Piece>(), filtered = List<List<u8>>()
+  var window = Window { group_lines: inflater.group_lines, line_size: 1 + 3 * reader.width() }
+  palette = palette_of(request.stock)
+  var rows = List<Shades>(), proposals = Proposals.new(height, min(request.carriers, palette.size))
+
+  // In each step, each stage works on what the one before it made in the last step.
+  while not proposals.is_complete() or not reader.is_finished {
+    needs_piece = not reader.is_finished and (pieces.size < 2 or inflater.is_finished())
+    if pieces.is_empty() and reader.is_finished and inflater.is_starved { fail Unusual {} }
+
+    ((piece, (_, (scaled, _))), inflated) = parallel.both_complete(
+      () => {
+        next: Piece? = if needs_piece { reader.next(source, pace.piece) } else { none }
+        (
+          next,
+          parallel.both_complete(
+            () => decoder.decode(edit filtered),
+            () => parallel.both_complete(
+              () => grid.scale(rows.size, grid.rows_within(window.end), y => window.line(y)),
+              () => proposals.advance(rows, palette),
+            ),
+          ),
+        )
+      },
+      () => inflater.next(edit pieces, pace.step),
+    )
+
+    if take piece is some(bytes) { pieces.push_back(bytes) }
+    rows.append(scaled)
+    window.drop_before(grid.lines_under(rows.size).start)
+    window.add(replace(edit filtered, inflated))
+  }
+
+  inflater.check_ending(pieces)
+  rows.reverse()
+  Survey { chart: Chart { width: request.width, stitch: request.stitch, rows }, proposals }
+}
+
+// The decoded lines from `start` to `end`, which are all that are still needed.
+type Window {
+  group_lines: Size,
+  line_size: Size,
+  groups: List<List<u8>> = [],
+  start: Size = 0,
+  end: Size = 0,
+}
+
+fn Window.line(self, y: Size) -> [u8] {
+  @groups[(y - @start) / @group_lines].chunk(y % @group_lines, @line_size)[1..]
+}
+
+fn Window.add(edit self, take groups: List<List<u8>>) {
+  @end += groups.sum(group => group.size / @line_size)
+  @groups.append(groups)
+}
+
+fn Window.drop_before(edit self, y: Size) {
+  count = (y - @start) / @group_lines
+  @groups.remove_range(0, count)
+  @start += count * @group_lines
+}

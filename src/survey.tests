@@ -1,0 +1,108 @@
+import crc
+import gzip
+import random
+import ./samples { four_yarns, random_stock, square }
+
+type Stored { bytes: List<u8> }
+
+Stored is Source {
+  fn size(self) -> Size { @bytes.size }
+
+  fn read(self, at: Size, size: Size) -> List<u8> fails Unusual {
+    @bytes.slice(at, at + size) else fail Unusual {}
+  }
+}
+
+fn chunk(kind: Str, contents: [u8]) -> List<u8> {
+  body = concat([kind, contents])
+  concat([u32(contents.size).be_bytes(), body, crc.crc32(0, body).be_bytes()])
+}
+
+// `format` is the header's depth and color type.
+fn file(width: Size, height: Size, format: [u8; 2], chunks: [u8]) -> List<u8> {
+  header = concat([u32(width).be_bytes(), u32(height).be_bytes(), format, [0, 0, 0]])
+  concat([[0x89], "PNG\r\n\u{1a}\n", chunk("IHDR", header), chunks, chunk("IEND", [])])
+}
+
+fn random_file(edit rng: random.Rng) -> List<u8> {
+  (depth, color_type, bits) =
+    [(8, 2, 24), (8, 2, 24), (8, 6, 32), (8, 3, 8), (2, 0, 2), (16, 4, 32)][rng.below(6)]
+  (width, height) = (1 + rng.below(50), 1 + rng.below(70))
+  var lines = List<u8>()
+  for _ in 0..height {
+    lines.push(u8(rng.below(5)))
+    for _ in 0..(width * bits).ceil_div(8) {
+      lines.push(u8(Int(rng.below(9) == 0) * rng.below(256)))
+    }
+  }
+
+  var chunks = chunk("PLTE", List.filled_by(768, i => u8.wrap(i * i))) + chunk("tEXt", "before")
+  if rng.below(3) == 0 { chunks += chunk("tRNS", [0, 0, 0, 0, 0, 0]) }
+  compressed = gzip.compress(lines, :zlib)
+  for part in compressed.chunks(1 + rng.below(300)) { chunks += chunk("IDAT", part) }
+  file(
+    width,
+    height,
+    [u8(depth), u8(color_type)],
+    chunks + chunk("IDAT", []) + chunk("tEXt", "after"),
+  )
+}
+
+fn read_whole(bytes: [u8], request: Request) -> Survey {
+  picture = png.decode(bytes)
+  rows = rows_for(picture.width, picture.height, request.width, request.stitch)
+  Survey.of(Chart.of(picture, request.width, rows, request.stitch), request.stock, request.carriers)
+}
+
+test "streaming gives what reading the whole file does, at any pace" (seed: u64) {
+  var rng = random.new(seed)
+  bytes = random_file(edit rng)
+  stock = random_stock(edit rng, 5)
+  request = Request { width: 1 + rng.below(12), stitch: square, stock, carriers: 2 }
+  pace = Pace { piece: 12 + rng.below(500), group: 1 + rng.below(500), step: 1 + rng.below(5000) }
+  expect Survey.of_png(Stored { bytes }, request, pace) == read_whole(bytes, request)
+}
+
+fn streams(bytes: [u8]) -> Bool {
+  stock = four_yarns()
+  request = Request { width: 2, stitch: square, stock, carriers: 2 }
+  _ = Survey.of_png(Stored { bytes }, request, Pace { piece: each(12, 1000) }) catch _ {
+    return false
+  }
+
+  true
+}
+
+fn two_grays(pixels: [u8], after: [u8] = []) -> List<u8> {
+  file(1, 2, [8, 0], chunk("IDAT", pixels) + after)
+}
+
+test "streaming leaves a damaged or unusual file to the plain reader" {
+  good = gzip.compress([0, 7, 2, 7], :zlib)
+  expect streams(two_grays(good))
+  expect not streams(
+    each(
+      two_grays(good, chunk("tRNS", [0, 7])),
+      two_grays(good, chunk("NEWS", [])),
+      two_grays(good[..5], chunk("tEXt", []) + chunk("IDAT", good[5..])),
+      two_grays(good[..good.size - 1]),
+      two_grays(good[..good.size - 1] + [~good[good.size - 1]]),
+      two_grays(good + [0]),
+      two_grays(good + good),
+      two_grays(gzip.compress([0, 7, 2], :zlib)),
+      two_grays(gzip.compress([0, 7, 2, 7, 0], :zlib)),
+      two_grays(gzip.compress([0, 7, 5, 7], :zlib)),
+      file(1, 1, [8, 0], []),
+      file(0x7fff_ffff, 0x7fff_ffff, [16, 6], chunk("IDAT", good)),
+      file(1 << 18, 1 << 30, [16, 6], chunk("IDAT", good)),
+    )
+  )
+}
+
+test "streaming notices a cut or a changed byte anywhere" {
+  var bytes = two_grays(gzip.compress([0, 7, 2, 7], :zlib))
+  at = each(0..bytes.size)
+  expect not streams(bytes[..at])
+  bytes[at] ^= 1
+  expect not streams(bytes)
+}
