@@ -98,7 +98,7 @@ fn show(source: cli.File, options: Show) -> Text {
 // The program's file has to exist by now, or a link to it wouldn't be noticed.
 fn save_preview(file: cli.File, program: Program, program_file: cli.File) {
   check_apart(file, [program_file])
-  save(file, png.encode(preview.draw(program)))
+  save(file, preview.png_of(program))
 }
 
 fn read_stock(file: cli.File) -> Stock {

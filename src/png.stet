@@ -67,11 +67,19 @@ pub fn encode(picture: Picture) -> List<u8> {
     lines.extend(picture.line(y))
   }
 
-  size = concat([u32(picture.width).be_bytes(), u32(picture.height).be_bytes()])
+  file_of(picture.width, picture.height, [gzip.compress(lines, :zlib)])
+}
+
+// `compressed` is a zlib stream in pieces, of lines that have 8-bit red, green and blue.
+pub fn file_of(width: Side, height: Side, compressed: [List<u8>]) -> List<u8> {
   var out = copy signature
+  out.reserve(compressed.sum(piece => piece.size + 12) + 64)
+  size = concat([u32(width).be_bytes(), u32(height).be_bytes()])
   put_chunk(edit out, "IHDR", size + [8, ColorType.rgb.code, 0, 0, 0])
-  compressed = gzip.compress(lines, :zlib)
-  for piece in compressed.chunks(1 << 20) { put_chunk(edit out, "IDAT", piece) }
+  for piece in compressed {
+    for contents in piece.chunks(1 << 20) { put_chunk(edit out, "IDAT", contents) }
+  }
+
   put_chunk(edit out, "IEND", [])
   out
 }

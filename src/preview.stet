@@ -1,7 +1,9 @@
 // Draws the fabric that a program knits, in its true proportions.
 
+import ./blocks
 import ./color { Rgb }
 import ./picture { Picture }
+import ./png
 import ./program { Program, StitchShape }
 
 // These are in pixels. A zoom is the width of one stitch.
@@ -19,16 +21,41 @@ const shadow_depth = 0.3
 // What one column of pixels shows, within any stitch.
 data Strand { lift: F64, brightness: F64 }
 
+// The size of a preview, in pixels.
+data Layout { zoom: Size, height: Size, row_height: F64 }
+
+fn Layout.of(program: Program) -> Layout {
+  (stitch, row_count) = (program.setup.stitch, program.rows.size)
+  zoom = zoom_for(program.setup.width, row_count, stitch)
+  height = (row_count * zoom * stitch.height).ceil_div(stitch.width)
+  Layout { zoom, height, row_height: F64(height) / F64(row_count) }
+}
+
+// Stitches that are too small to show as Vs are drawn as plain blocks.
+fn Layout.is_textured(self) -> Bool {
+  @zoom >= min_textured_zoom and @row_height >= min_textured_row
+}
+
+// Returns a PNG of what `draw` shows.
+pub fn png_of(program: Program) -> List<u8> {
+  layout = Layout.of(program)
+  if layout.is_textured() { return png.encode(draw(program)) }
+
+  top = program.rows.size - 1
+  compressed = blocks.compress(program, layout.zoom, layout.height, y => {
+    top - ((F64(y) + 0.5) / layout.row_height).to_int_clamped(0, top)
+  })
+
+  png.file_of(program.setup.width * layout.zoom, layout.height, compressed)
+}
+
 pub fn draw(program: Program) -> Picture {
   setup = program.setup
   row_count = program.rows.size
-  zoom = zoom_for(setup.width, row_count, setup.stitch)
+  layout = Layout.of(program)
+  Layout { zoom, height, row_height } = layout
   width = setup.width * zoom
-  height = (row_count * zoom * setup.stitch.height).ceil_div(setup.stitch.width)
-  row_height = F64(height) / F64(row_count)
-
-  // Stitches that are too small to show as Vs are drawn as plain blocks.
-  is_textured = zoom >= min_textured_zoom and row_height >= min_textured_row
+  is_textured = layout.is_textured()
   strands = List.filled_by(zoom, x => {
     if is_textured {
       strand_at((F64(x) + 0.5) / F64(zoom))
