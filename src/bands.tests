@@ -1,3 +1,4 @@
+import ./machine { set_of }
 import ./plain
 import ./samples { chart_of, four_shades }
 
@@ -16,7 +17,7 @@ test "a row is offered its own best set, and its neighbors'" {
   var proposals = Proposals.new(8, 2)
   chart = chart_of("KWKW KWKW KWKW KRKR KWKW KWKW KWKW KWKW")
   proposals.advance(chart.rows.reversed(), Strip.of(four_shades()))
-  expect proposals.for_row(3) == [[0, 2], [0, 1]]
+  expect proposals.for_row(3) == [set_of([0, 2]), set_of([0, 1])]
 }
 
 test "a sample sees both colors of fine stripes" {

@@ -4,41 +4,92 @@
 // later, and a swap can only move by as far as the bands happen to allow. Letting each row borrow a
 // yarn from the rows around it supplies the sets that are missing.
 
-import ./machine { YarnId, YarnSet }
+import ./chart { Shades }
+import ./machine { YarnId, YarnSet, no_yarn, replaced, yarns_in }
+import ./schedule { Candidate }
+import ./scoring { errors_of_variations }
+import ./strip { Strip }
 
 // How many yarns a row may borrow from below it, and how many from above.
 const reach = 3
 
-// Returns the yarns that each row may borrow: those that left most recently, and those that arrive
-// soonest.
-pub fn nearby_yarns(sets: [YarnSet]) -> List<List<YarnId>> {
-  departed = recent_departures(sets)
-  arriving = recent_departures(sets.reversed()).reversed()
-  List.filled_by(
-    sets.size,
-    row => departed[row] + arriving[row].filter(yarn => not departed[row].has(yarn)),
-  )
-}
+// Yarns that have left, the latest first, and then `no_yarn`.
+type Departures = [YarnId; reach]
 
-fn recent_departures(sets: [YarnSet]) -> List<List<YarnId>> {
-  var departures = List.filled(sets.size, List<YarnId>())
+// A row's chosen set, the yarns that left most recently, and those that arrive soonest.
+pub data Surroundings { set: YarnSet, departed: Departures, arriving: Departures }
+
+pub fn surroundings(sets: [YarnSet]) -> List<Surroundings> {
+  nothing = [no_yarn; reach]
+  var rows = sets.map(set => Surroundings { set, departed: nothing, arriving: nothing })
   for row in 1..sets.size {
-    latest_first = sets[row - 1] + departures[row - 1]
-    departures[row] = latest_first.filter(yarn => not sets[row].has(yarn))
-    departures[row].truncate(reach)
+    rows[row].departed = departures(rows[row - 1].departed, sets[row - 1], sets[row])
   }
 
-  departures
+  for row in reverse 1..sets.size {
+    rows[row - 1].arriving = departures(rows[row].arriving, sets[row], sets[row - 1])
+  }
+
+  rows
 }
 
-// Returns every set in which one of the borrowed yarns replaces one of this set's.
-pub fn variations(set: YarnSet, borrowed: [YarnId]) -> List<YarnSet> {
-  var sets = List<YarnSet>()
-  for yarn in borrowed {
-    for replaced in set {
-      sets.push(set.map(held => if held == replaced { yarn } else { held }).sorted())
+inline fn departures(earlier: Departures, before: YarnSet, after: YarnSet) -> Departures {
+  if before == after { return earlier }
+  var latest = [no_yarn; reach], count = 0
+  for yarn in before[..] + earlier[..] {
+    if count < reach and yarn != no_yarn and not after.has(yarn) {
+      latest[count] = yarn
+      count += 1
     }
   }
 
-  sets
+  latest
+}
+
+fn Surroundings.nearby_yarns(self) -> List<YarnId> {
+  var yarns = List<YarnId>()
+  yarns.reserve(2 * reach)
+  for side in [@departed, @arriving] {
+    for yarn in side {
+      if yarn != no_yarn { yarns.push_unique(yarn) }
+    }
+  }
+
+  yarns
+}
+
+// Scores every set in which a nearby yarn replaces a chosen one, unless it's already offered.
+pub simd fn Surroundings.variations(
+  self,
+  offered: [Candidate],
+  row: Shades,
+  palette: Strip,
+) -> List<Candidate> {
+  held = yarns_in(@set)
+  var fresh = List<Candidate>(), places = List<Size>(), borrowed = List<YarnId>()
+  fresh.reserve(2 * reach * held.size)
+  places.reserve(2 * reach * held.size)
+  for yarn in @nearby_yarns() {
+    rivals = offered.filter(candidate => has_yarn(candidate.yarns, yarn))
+    count = fresh.size
+    for lane in 0..held.size {
+      yarns = replaced(@set, lane, yarn)
+      if rivals.any(candidate => candidate.yarns == yarns) { continue }
+      fresh.push(Candidate { yarns, error: 0 })
+      places.push(borrowed.size * held.size + lane)
+    }
+
+    if fresh.size > count { borrowed.push(yarn) }
+  }
+
+  if fresh.is_empty() { return fresh }
+  errors = errors_of_variations(row, palette, held, borrowed)
+  for at, edit candidate in fresh { candidate.error = errors[places[at]] }
+  fresh
+}
+
+inline fn has_yarn(set: YarnSet, yarn: YarnId) -> Bool {
+  var found: u16 = 0
+  for lane in 0..set.size { found |= u16(Int(set[lane] == yarn)) }
+  found != 0
 }

@@ -13,60 +13,68 @@ pub type Extent = Int where 1 <= it <= max_count
 // A yarn's position in the stock.
 pub type YarnId = u16
 
-// Different yarns in ascending order, so that equal sets are equal lists.
-pub type YarnSet = List<YarnId>
-  where it.size <= max_carriers and every i in 1..it.size { it[i - 1] < it[i] }
+// No stock is large enough to have this yarn.
+pub const no_yarn: YarnId = 65_535
+
+// Different yarns in ascending order, so that equal sets are equal arrays. `no_yarn` fills the
+// lanes of the carriers that the machine lacks, so those never count as swaps.
+pub type YarnSet = [YarnId; max_carriers]
+
+pub fn set_of(yarns: [YarnId]) -> YarnSet {
+  require yarns.size <= max_carriers
+
+  var set = [no_yarn; max_carriers]
+  for yarn in yarns { set = replaced(set, max_carriers - 1, yarn) }
+  set
+}
+
+pub inline fn yarns_in(set: read YarnSet) -> [YarnId] { set[..set.count(yarn => yarn != no_yarn)] }
+
+// Takes out the yarn in one lane, and puts a new one in its place in the order.
+pub inline fn replaced(set: YarnSet, lane: Size, yarn: YarnId) -> YarnSet {
+  var rest = set, merged = set
+  for k in 0..max_carriers {
+    next = if k + 1 < max_carriers { set[(k + 1) % max_carriers] } else { no_yarn }
+    rest[k] = if u16(k) < u16.wrap(lane) { set[k] } else { next }
+  }
+
+  for k in 0..max_carriers {
+    before = if k > 0 { rest[(k + max_carriers - 1) % max_carriers] } else { 0 }
+    merged[k] = max(before, min(rest[k], yarn))
+  }
+
+  merged
+}
 
 // The swaps that it takes to get from one set of yarns to another: one for each new yarn.
 pub spec fn swaps_between(before: [YarnId], after: [YarnId]) -> Int {
   after.count(yarn => not before.has(yarn))
 }
 
-// A set's yarns in one vector, for counting the swaps to it from many others. A lane of `is_used`
-// is 1 if it holds a yarn, and otherwise 0.
-pub type YarnVector {
-  pub readonly set: [YarnId],
-  yarns: [YarnId; max_carriers],
-  is_used: [u16; max_carriers],
-}
-  claim @set.size <= max_carriers and @yarns[..@set.size] == @set
-  claim every lane in 0..max_carriers { @is_used[lane] == Int(lane < @set.size) }
+pub inline fn count_swaps(before: YarnSet, after: YarnSet) -> u16 {
+  tested claim result == swaps_between(before, after)
 
-pub inline fn YarnVector.of(set: [YarnId]) -> YarnVector {
-  require set.size <= max_carriers
-  claim result.set == set
-
-  var yarns = [YarnId(0); max_carriers], is_used = [u16(0); max_carriers]
-  for lane, yarn in set { (yarns[lane], is_used[lane]) = (yarn, 1) }
-  YarnVector { set, yarns, is_used }
-}
-
-pub inline fn YarnVector.swaps_from(self, before: [YarnId]) -> u16 {
-  claim result == swaps_between(before, @set)
-
-  var is_new = @is_used
-  for at, yarn in before {
-    invariant every lane in 0..max_carriers {
-      is_new[lane] == Int(lane < @set.size and not before[..at].has(@set[lane]))
-    }
-
+  var is_new = [u16(1); max_carriers]
+  for at in 0..max_carriers {
     for lane in 0..max_carriers {
-      is_new[lane] = if @yarns[lane] == yarn { 0 } else { is_new[lane] }
+      is_new[lane] = if after[lane] == before[at] { 0 } else { is_new[lane] }
     }
   }
 
   var swaps: u16 = 0
-  for lane in 0..max_carriers {
-    invariant swaps == swaps_between(before, @set[..min(lane, @set.size)])
-
-    swaps +%= is_new[lane]
-  }
-
+  for lane in 0..max_carriers { swaps +%= is_new[lane] }
   swaps
 }
 
 test "a swap is counted for each new yarn" {
-  expect YarnVector.of([0, 1, 2]).swaps_from([2, 0, 1]) == 0
-  expect YarnVector.of([2, 3, 4]).swaps_from([0, 2, 3]) == 1
-  expect YarnVector.of([0, 1, 2, 3, 4, 5, 6, 7]).swaps_from([8]) == 8
+  expect count_swaps(set_of([2, 0, 1]), set_of([0, 1, 2])) == 0
+  expect count_swaps(set_of([0, 2, 3]), set_of([2, 3, 4])) == 1
+  expect count_swaps(set_of([8]), set_of([0, 1, 2, 3, 4, 5, 6, 7])) == 8
+}
+
+test "a set keeps its yarns in order" {
+  set = set_of([9, 0, 4])
+  expect yarns_in(set) == [0, 4, 9]
+  expect replaced(set, 0, 7) == set_of([4, 7, 9])
+  expect replaced(set, 2, 1) == set_of([0, 1, 4])
 }

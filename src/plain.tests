@@ -82,3 +82,104 @@ fn best_addition(stitches: [Shade], palette: [Shade], yarns: [YarnId]) -> (Int, 
 
   additions.min() else panic("the stock has a yarn for every carrier")
 }
+
+type Yarns = List<YarnId>
+
+// Returns the yarns for each row, and what that sequence costs.
+pub fn choose_sets(
+  rows: [List<Shade>],
+  palette: [Shade],
+  carriers: CarrierCount,
+  swap_cost: Int,
+) -> (List<Yarns>, Int) {
+  // Each row's candidates, with their errors, in the order that they were offered.
+  var offered = List.filled(rows.size, Map<Yarns, Int>())
+  for (start, end) in bands_over(rows.size) {
+    set = good_set(sample(rows[start..end]), palette, carriers)
+    for row in start..end { offer(edit offered[row], set, rows[row], palette) }
+  }
+
+  var best = cheapest(offered, swap_cost)
+  for _ in 0..8 {
+    (sets, cost_before) = copy best
+    departed = departures(sets)
+    arriving = departures(sets.reversed()).reversed()
+    for row, set in sets {
+      for yarn in departed[row] + arriving[row] {
+        for replaced in set {
+          variation = set.map(held => if held == replaced { yarn } else { held }).sorted()
+          offer(edit offered[row], variation, rows[row], palette)
+        }
+      }
+    }
+
+    best = cheapest(offered, swap_cost)
+    if best.1 == cost_before { break }
+  }
+
+  best
+}
+
+fn offer(edit offered: Map<Yarns, Int>, set: Yarns, stitches: [Shade], palette: [Shade]) {
+  if not offered.has(set) { offered[set] = total_error(stitches, palette, set) }
+}
+
+fn bands_over(rows: Size) -> List<(Int, Int)> {
+  var bands = List<(Int, Int)>(), height = 1
+  while height < rows {
+    for start in 0..rows - height / 2 by height.ceil_div(2) {
+      bands.push((start, min(start + height, rows)))
+    }
+
+    height *= 2
+  }
+
+  bands + [(0, rows)]
+}
+
+fn sample(rows: [List<Shade>]) -> List<Shade> {
+  width = rows[0].size
+  if rows.size == 1 or rows.size * width <= 512 { return rows.flatten() }
+  List.filled_by(512, i => rows[i * rows.size / 512][i * 40_503 % 65_536 * width / 65_536])
+}
+
+fn departures(sets: [Yarns]) -> List<Yarns> {
+  var departed = List.filled(sets.size, List<YarnId>())
+  for row in 1..sets.size {
+    departed[row] = (sets[row - 1] + departed[row - 1]).filter(yarn => not sets[row].has(yarn))
+    departed[row].truncate(3)
+  }
+
+  departed
+}
+
+data Route { yarns: Yarns, cost: Int, previous: Int }
+
+// Keeps a route to every candidate. A tie goes to the cheapest earlier route, and then the first.
+fn cheapest(rows: [Map<Yarns, Int>], swap_cost: Int) -> (List<Yarns>, Int) {
+  var routes = List<List<Route>>()
+  routes.push(rows[0].map((yarns, cost) => Route { yarns, cost, previous: 0 }))
+  for row in 1..rows.size {
+    earlier = routes[row - 1]
+    leader = earlier.find_min_by(route => route.cost) else never
+    next = rows[row].map((yarns, own) => {
+      costs = earlier.map(
+        route => route.cost + swap_cost * yarns.count(yarn => not route.yarns.has(yarn))
+      )
+      least = costs.min() else never
+      previous = if costs[leader] == least { leader } else { costs.find(least) else never }
+      Route { yarns, cost: least + own, previous }
+    })
+
+    routes.push(next)
+  }
+
+  var pick = routes[rows.size - 1].find_min_by(route => route.cost) else never, sets = List<Yarns>()
+  cost = routes[rows.size - 1][pick].cost
+  for row in reverse routes {
+    sets.push(row[pick].yarns)
+    pick = row[pick].previous
+  }
+
+  (sets.reversed(), cost)
+}

@@ -1,14 +1,14 @@
 // Turns a chart into a stitch program.
 
 import parallel
-import ./borrowing
+import ./bands { Proposals }
+import ./borrowing { Surroundings }
 import ./carriers { reload }
 import ./chart { Chart, Shades }
-import ./color { error_between }
-import ./machine { YarnId, YarnSet }
+import ./machine { YarnId, YarnSet, yarns_in }
 import ./program { Program, Row, Setup }
-import ./schedule { Candidate, Candidates, SwapCost }
-import ./scoring { errors_of_sets, nearest_carriers }
+import ./schedule { Candidate, Stage, SwapCost }
+import ./scoring { error_of_stitches, errors_of_sets, nearest_carriers }
 import ./stock { Stock }
 import ./strip { Strip }
 import ./survey { Survey, palette_of }
@@ -16,33 +16,24 @@ import ./survey { Survey, palette_of }
 // Borrowing has usually stopped finding anything cheaper by this many rounds.
 const max_rounds = 8
 
+// The rows that a core schedules in one go.
+const batch_size = 64
+
 // `cost` is the color error plus the price of the swaps.
 pub data Plan { program: Program, error: Int, cost: Int }
 
-pub fn plan(survey: Survey, stock: Stock, swap_cost: SwapCost) -> Plan {
+pub fn plan(take survey: Survey, stock: Stock, swap_cost: SwapCost) -> Plan {
   // So the rules that every Program keeps are about the user's machine and the user's stock.
-  claim result.program.setup.carriers == survey.proposals.carriers
+  claim result.program.setup.carriers == old survey.proposals.carriers
   claim result.program.setup.stock == stock
 
-  chart = survey.chart
-  setup = Setup {
-    width: chart.width,
-    stitch: chart.stitch,
-    carriers: survey.proposals.carriers,
-    stock,
-  }
-
+  Survey { chart, proposals } = take survey
+  setup = Setup { width: chart.width, stitch: chart.stitch, carriers: proposals.carriers, stock }
   palette = palette_of(stock)
-  (sets, cost) = choose_sets(survey, palette, swap_cost)
-
-  loads = assign_carriers(sets)
-  rows = parallel.filled_by(loads.size, row => Row {
-    loaded: loads[row],
-    stitches: chart.rows[row].with_stitches(strip => nearest_carriers(strip, palette, loads[row])),
-  })
+  (sets, cost) = choose_sets(chart, proposals, palette, swap_cost)
+  (rows, error) = knit(take chart.rows, palette, assign_carriers(sets))
 
   program = Program.of(setup, rows) else panic("the planned rows can be knitted")
-  error = color_error(chart, palette, program)
   if error + swap_cost * program.swap_count() != cost {
     panic("a program costs what its schedule did")
   }
@@ -51,55 +42,99 @@ pub fn plan(survey: Survey, stock: Stock, swap_cost: SwapCost) -> Plan {
 }
 
 // Returns the yarns for each row, and what that sequence costs.
-fn choose_sets(survey: Survey, palette: Strip, swap_cost: SwapCost) -> (List<YarnSet>, Int) {
-  chart = survey.chart
-  var candidates: List<Candidates> = parallel.filled_by(chart.rows.size, row => {
-    scored(survey.proposals.for_row(row), chart.rows[row], palette)
-  })
+fn choose_sets(
+  chart: Chart,
+  proposals: Proposals,
+  palette: Strip,
+  swap_cost: SwapCost,
+) -> (List<YarnSet>, Int) {
+  var stages = first_stages(chart, proposals, palette, swap_cost)
+  var best = schedule.cheapest(edit stages), tried = List<Surroundings>()
 
   // Candidates are only ever added, so the last schedule is the cheapest among all of them.
-  var best = schedule.cheapest(candidates, swap_cost)
   for _ in 0..max_rounds {
-    sets = picked_sets(candidates, best.picks)
-    nearby = borrowing.nearby_yarns(sets)
-    candidates.parallel_each((row, edit offered) => {
-      fresh = borrowing.variations(sets[row], nearby[row])
-        .filter(yarns => not offered.any(candidate => candidate.yarns == yarns))
-      offered.append(scored(fresh, chart.rows[row], palette))
+    around = borrowing.surroundings(picked_sets(stages, best.picks))
+    stages.parallel_chunks(batch_size, (start, edit batch) => {
+      for at in 0..batch.size {
+        row = start + at
+        more: List<Candidate> = if tried.get(row) == around[row] {
+          []
+        } else {
+          around[row].variations(batch[at].candidates, chart.rows[row], palette)
+        }
+
+        batch.edit_item(at, (edit below, edit stage, edit _) => stage.offer(more, below.last()))
+      }
     })
 
     cost_before = best.cost
-    best = schedule.cheapest(candidates, swap_cost)
+    (best, tried) = (schedule.cheapest(edit stages), around)
     if best.cost == cost_before { break }
   }
 
-  (picked_sets(candidates, best.picks), best.cost)
+  (picked_sets(stages, best.picks), best.cost)
+}
+
+fn first_stages(
+  chart: Chart,
+  proposals: Proposals,
+  palette: Strip,
+  swap_cost: SwapCost,
+) -> List<Stage> {
+  batches = parallel.filled_by(chart.rows.size.ceil_div(batch_size), number => {
+    var batch = List<Stage>()
+    for at, row in chart.rows.chunk_up_to(number, batch_size) {
+      candidates = scored(proposals.for_row(number * batch_size + at), row, palette)
+      stage = Stage.new(candidates, swap_cost, batch.last())
+      batch.push(stage)
+    }
+
+    batch
+  })
+
+  var stages = List<Stage>()
+  stages.reserve(chart.rows.size)
+  for batch in take batches { stages.append(batch) }
+  stages
 }
 
 fn scored(sets: [YarnSet], row: Shades, palette: Strip) -> List<Candidate> {
-  errors = row.with_stitches(strip => errors_of_sets(strip, palette, sets))
+  errors = errors_of_sets(row, palette, sets)
   List.filled_by(sets.size, at => Candidate { yarns: sets[at], error: errors[at] })
 }
 
-fn picked_sets(candidates: [Candidates], picks: [Size]) -> List<YarnSet> {
-  List.filled_by(candidates.size, row => candidates[row][picks[row]].yarns)
+fn picked_sets(stages: [Stage], picks: [Size]) -> List<YarnSet> {
+  List.filled_by(stages.size, row => stages[row].candidates[picks[row]].yarns)
 }
 
 // Returns each row's yarns in the order of their carriers.
 fn assign_carriers(sets: [YarnSet]) -> List<List<YarnId>> {
-  var loads: List<List<YarnId>> = [sets[0]]
-  for row in 1..sets.size { loads.push(reload(loads[row - 1], sets[row])) }
+  var loads: List<List<YarnId>> = [yarns_in(sets[0])]
+  for row in 1..sets.size {
+    below = loads[row - 1]
+    loads.push(if sets[row] == sets[row - 1] { below } else { reload(below, yarns_in(sets[row])) })
+  }
+
   loads
 }
 
-// Measures the program stitch by stitch, without using the scores that it was chosen by.
-fn color_error(chart: Chart, palette: Strip, program: Program) -> Int {
-  var total = 0
-  for at, row in program.rows {
-    for column, yarn in row.yarns() {
-      total += error_between(chart.rows[at].at(column), palette.at(yarn))
-    }
-  }
+// Returns the rows and their color error. Each row's shades are freed as its stitches are made.
+fn knit(
+  take chart: List<Shades>,
+  palette: Strip,
+  take loads: List<List<YarnId>>,
+) -> (List<Row>, Int) {
+  var wanted = List<Shades?>(), rows = List<Row>(), errors = List.filled(loads.size, 0)
+  for shades in take chart { wanted.push(shades) }
+  for loaded in take loads { rows.push(Row { loaded, stitches: [] }) }
+  parallel.each_index(rows.size, at => {
+    edit row = rows[at]
+    shades = wanted[at].take() else panic("a row is knitted once")
+    errors[at] = shades.with_stitches(strip => {
+      row.stitches = nearest_carriers(strip, palette, row.loaded)
+      error_of_stitches(strip, palette, row.loaded, row.stitches)
+    })
+  })
 
-  total
+  (rows, errors.sum())
 }

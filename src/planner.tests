@@ -1,6 +1,10 @@
 import random
-import ./machine { CarrierCount }
-import ./samples { chart_of, four_yarns, random_color, random_stock, row_of, square }
+import ./color { error_between }
+import ./machine { CarrierCount, set_of }
+import ./plain
+import ./samples {
+  chart_of, four_yarns, random_color, random_picture, random_stock, row_of, square,
+}
 
 fn planned(chart: Chart, stock: Stock, carriers: CarrierCount, swap_cost: SwapCost) -> Plan {
   plan(Survey.of(chart, stock, carriers), stock, swap_cost)
@@ -76,14 +80,12 @@ fn cost_with_all_sets(chart: Chart, palette: Strip, swap_cost: SwapCost) -> Int 
   var sets = List<YarnSet>()
   for high in 0..palette.size {
     for middle in 0..high {
-      for low in 0..middle { sets.push([u16(low), u16(middle), u16(high)]) }
+      for low in 0..middle { sets.push(set_of([u16(low), u16(middle), u16(high)])) }
     }
   }
 
-  var candidates = List<Candidates>()
-  for row in chart.rows { candidates.push(scored(sets, row, palette)) }
-
-  schedule.cheapest(candidates, swap_cost).cost
+  var stages = chart.rows.map(row => Stage.new(scored(sets, row, palette), swap_cost, none))
+  schedule.cheapest(edit stages).cost
 }
 
 test "the candidates are nearly as good as all possible sets" {
@@ -97,4 +99,20 @@ test "the candidates are nearly as good as all possible sets" {
   }
 
   expect ideal <= total <= ideal + ideal / 200
+}
+
+test "the sets are exactly those of the plain planner" (seed: u64, carriers: CarrierCount) {
+  set_time_limit(120s)
+  var rng = random.new(seed)
+  (width, height) = [(4, 140), (12, 30), (70, 10)][rng.below(3)]
+  picture = random_picture(edit rng, 30, 20)
+  chart = Chart.of(picture, 1 + rng.below(width), 1 + rng.below(height), square)
+  var stock = random_stock(edit rng, carriers + 5)
+  stock[3].color = stock[0].color
+  swap_cost = 1 + rng.below([3, 1000, 30_000][rng.below(3)])
+
+  result = planned(chart, stock, carriers, swap_cost)
+  rows = chart.rows.map(row => plain.shades_of(row))
+  expect (result.program.rows.map(row => row.loaded.sorted()), result.cost)
+    == plain.choose_sets(rows, stock.map(yarn => yarn.color.shade()), carriers, swap_cost)
 }

@@ -1,16 +1,23 @@
-fn single_yarns(errors: [Size]) -> Candidates {
-  List.filled_by(errors.size, yarn => Candidate { yarns: [u16(yarn)], error: errors[yarn] })
+import ./machine { set_of }
+
+fn cheapest_of(rows: [Candidates], swap_cost: SwapCost) -> Schedule {
+  var stages = rows.map(row => Stage.new(row, swap_cost, none))
+  cheapest(edit stages)
+}
+
+fn single_yarns(errors: [u32]) -> Candidates {
+  List.filled_by(errors.size, yarn => Candidate { yarns: set_of([u16(yarn)]), error: errors[yarn] })
 }
 
 test "a stripe gets its own yarn only if that's worth the swap in and the swap out" {
   rows = [single_yarns([0, 500]), single_yarns([100, 0]), single_yarns([0, 500])]
-  expect cheapest(rows, 49) == Schedule { picks: [0, 1, 0], cost: 98 }
-  expect cheapest(rows, 51) == Schedule { picks: [0, 0, 0], cost: 100 }
-  expect cheapest(rows, 50).cost == 100
+  expect cheapest_of(rows, 49) == Schedule { picks: [0, 1, 0], cost: 98 }
+  expect cheapest_of(rows, 51) == Schedule { picks: [0, 0, 0], cost: 100 }
+  expect cheapest_of(rows, 50).cost == 100
 }
 
 test "loading the first row is free" {
-  expect cheapest([single_yarns([7, 3, 5])], 1000) == Schedule { picks: [1], cost: 3 }
+  expect cheapest_of([single_yarns([7, 3, 5])], 1000) == Schedule { picks: [1], cost: 3 }
 }
 
 // Small numbers make for shared yarns and for ties.
@@ -33,8 +40,11 @@ test "matches trying every sequence" (picture: SmallPicture, price: u8) {
   swap_cost = Int(price) + 1
   var rows = List<Candidates>()
   for row in picture {
-    rows.push(row.map(pair => Candidate { yarns: [pair.light, pair.dark + 3], error: pair.error }))
+    rows.push(row.map(pair => Candidate {
+      yarns: set_of([pair.light, pair.dark + 3]),
+      error: pair.error,
+    }))
   }
 
-  expect cheapest(rows, swap_cost).cost == cheapest_by_trying_all(picture, none, swap_cost)
+  expect cheapest_of(rows, swap_cost).cost == cheapest_by_trying_all(picture, none, swap_cost)
 }

@@ -3,9 +3,11 @@
 // A palette has the shade of each yarn in the stock. A strip has fewer than 2^16 stitches, so its
 // errors add up in 32 bits, and none of the sums here can wrap.
 
-import ./color { Shade, error_between }
-import ./machine { YarnId, YarnSet, max_carriers }
+import masks
+import ./color { Chroma, Lightness, Shade, error_between }
+import ./machine { YarnId, YarnSet, max_carriers, no_yarn, set_of }
 import ./strip { Block, Lanes, Strip, lanes }
+import ./chart { Shades }
 
 // The most blocks of errors that a Scorer keeps, apart from one yarn's. They take a megabyte.
 const max_kept_blocks = 16_384
@@ -41,10 +43,10 @@ simd fn Scorer.add(edit self, yarn: YarnId) {
   shade = @palette.at(yarn)
   for block in @strip.blocks { @errors.push(block_errors(block, shade)) }
 
-  last_lane = u16((@strip.size - 1) % lanes)
+  counts = @strip.last_counts()
   edit last = @errors[@errors.size - 1]
   for k in 0..lanes {
-    last[k] = if u16(k) <= last_lane { last[k] } else { 0 }
+    last[k] = if counts[k] == 0 { 0 } else { last[k] }
   }
 }
 
@@ -90,20 +92,6 @@ pub inline fn total_of_lower(first: [Lanes], second: [Lanes]) -> u32 {
   sum_of(totals)
 }
 
-// The same, for runs of stitches.
-pub inline fn weighted_total_of_lower(first: [Lanes], second: [Lanes], lengths: [Lanes]) -> u32 {
-  require first.size == lengths.size, second.size == lengths.size
-
-  var totals = [u32(0); lanes]
-  for i in 0..lengths.size {
-    for k in 0..lanes {
-      totals[k] +%= u32(min(first[i][k], second[i][k])) * u32(lengths[i][k])
-    }
-  }
-
-  sum_of(totals)
-}
-
 // Returns how much a fit's total would fall if it had a yarn with these errors as well.
 pub inline fn gain(fit: [Lanes], errors: [Lanes]) -> u32 {
   require errors.size == fit.size
@@ -124,12 +112,17 @@ pub inline fn gain(fit: [Lanes], errors: [Lanes]) -> u32 {
 }
 
 pub inline fn add_pairs(edit totals: [u32; lanes / 2], numbers: Lanes) {
+  pairs = pairs_of(numbers)
+  for k in 0..lanes / 2 { totals[k] +%= (pairs[k] & 0xffff) + (pairs[k] >> 16) }
+}
+
+inline fn pairs_of(numbers: Lanes) -> [u32; lanes / 2] {
   var pairs = [u32(0); lanes / 2]
   for k in 0..lanes / 2 {
     pairs[k] = u32(numbers[2 * k]) | (u32(numbers[2 * k + 1]) << 16)
   }
 
-  for k in 0..lanes / 2 { totals[k] +%= (pairs[k] & 0xffff) + (pairs[k] >> 16) }
+  pairs
 }
 
 pub inline fn sum_of<n>(totals: [u32; n]) -> u32 {
@@ -144,16 +137,173 @@ pub inline fn highest(numbers: Lanes) -> u16 {
   most
 }
 
+// ## Scoring a row's candidates
+
+// Numbers that are being added up, each lane of them for two lanes of a block.
+type Sums = [u32; lanes / 2]
+
+// Visits each block, with how many stitches each lane stands for, or none if that's one each.
+inline fn for_each_block(row: Shades, visit: fn(Block, Lanes?)) {
+  match row {
+    :runs(runs) => for at, block in runs.shades.blocks { visit(block, runs.lengths[at]) }
+    :stitches(strip) => {
+      last = strip.blocks.size - 1
+      for block in strip.blocks[..last] { visit(block, none) }
+      visit(strip.blocks[last], strip.last_counts())
+    }
+  }
+}
+
+inline fn add_counted(edit sums: Sums, numbers: Lanes, counts: Lanes?) {
+  each = counts else return add_pairs(edit sums, numbers)
+  (pairs, times) = (pairs_of(numbers), pairs_of(each))
+  for k in 0..lanes / 2 {
+    sums[k] +%= (pairs[k] & 0xffff) * (times[k] & 0xffff) +% (pairs[k] >> 16) * (times[k] >> 16)
+  }
+}
+
 // Returns a row's error with each of some sets of yarns.
-pub simd fn errors_of_sets(row: Strip, palette: Strip, sets: [YarnSet]) -> List<u32> {
-  var scorer = Scorer.new(row, palette, 16), fit = List.filled(row.blocks.size, [u16(0); lanes])
+pub simd fn errors_of_sets(row: Shades, palette: Strip, sets: [YarnSet]) -> List<u32> {
+  // The sets share most of their yarns, so each yarn's errors are only worked out once.
+  var yarns = List<YarnId>()
+  yarns.reserve(sets.size * max_carriers)
+  places = sets.map(set => {
+    var found = [u16(0); max_carriers]
+    for lane, yarn in set {
+      if yarn == no_yarn {
+        found[lane] = found[0]
+        continue
+      }
+
+      found[lane] = u16(yarns.find_unit_or_end(yarn))
+      if found[lane] == yarns.size { yarns.push(yarn) }
+    }
+
+    found
+  })
+
+  shades = yarns.map(yarn => palette.at(yarn))
+  var errors = List.filled(yarns.size, [u16(0); lanes])
+  var sums = List.filled(sets.size, [u32(0); lanes / 2])
+  for_each_block(row, (block, counts) => {
+    for at, shade in shades { errors[at] = block_errors(block, shade) }
+    for at, members in places {
+      var least = copy errors[members[0]]
+      for lane in 1..max_carriers {
+        other = errors[members[lane]]
+        for k in 0..lanes { least[k] = min(least[k], other[k]) }
+      }
+
+      add_counted(edit sums[at], least, counts)
+    }
+  })
+
+  sums.map(totals => sum_of(totals))
+}
+
+// Returns a row's error when the first borrowed yarn replaces each held one, then when the second
+// does, and so on.
+pub simd fn errors_of_variations(
+  row: Shades,
+  palette: Strip,
+  held: [YarnId],
+  borrowed: [YarnId],
+) -> List<u32> {
+  require 1 <= held.size <= max_carriers
+
+  held_shades = held.map(yarn => palette.at(yarn))
+  borrowed_shades = borrowed.map(yarn => palette.at(yarn))
+  var without = [[u16(0); lanes]; max_carriers], totals = [[u32(0); lanes / 2]; max_carriers]
+  var gains = List.filled(borrowed.size * held.size, [u32(0); lanes / 2])
+  for_each_block(row, (block, counts) => {
+    // Without its nearest yarn, a stitch gets the second nearest.
+    var first = [u16.max_value(); lanes], second = [u16.max_value(); lanes]
+    for lane in 0..held.size {
+      errors = block_errors(block, held_shades[lane])
+      for k in 0..lanes {
+        second[k] = min(second[k], max(first[k], errors[k]))
+        first[k] = min(first[k], errors[k])
+      }
+
+      without[lane] = errors
+    }
+
+    for lane in 0..held.size {
+      var errors = without[lane]
+      for k in 0..lanes {
+        errors[k] = if errors[k] == first[k] { second[k] } else { first[k] }
+      }
+
+      without[lane] = errors
+      add_counted(edit totals[lane], errors, counts)
+    }
+
+    for at, shade in borrowed_shades {
+      errors = block_errors(block, shade)
+      if masks.bitmask_x32(k => errors[k] < second[k]) == 0 { continue }
+      for lane, edit sums in gains.chunk(at, held.size) {
+        var gained = copy without[lane]
+        for k in 0..lanes { gained[k] = gained[k].saturating_sub(errors[k]) }
+        add_counted(edit sums, gained, counts)
+      }
+    }
+  })
+
   var errors = List<u32>()
-  for set in sets {
-    scorer.fit(set, edit fit)
-    errors.push(total_of_lower(fit, fit))
+  errors.reserve(gains.size)
+  for at in 0..borrowed.size {
+    for lane, gained in gains.chunk(at, held.size) {
+      var rest = copy totals[lane]
+      for k in 0..lanes / 2 { rest[k] -%= gained[k] }
+      errors.push(sum_of(rest))
+    }
   }
 
   errors
+}
+
+// ## Knitting a row
+
+// Measures a row stitch by stitch, without using the scores that it was chosen by.
+pub simd fn error_of_stitches(
+  strip: Strip,
+  palette: Strip,
+  loaded: [YarnId],
+  stitches: [u8],
+) -> u32 {
+  require loaded.size <= max_carriers, stitches.size == strip.size
+
+  var lightness = [Lightness(0); 16], redness = [Chroma(0); 16], yellowness = [Chroma(0); 16]
+  for carrier, yarn in loaded {
+    shade = palette.at(yarn)
+    (lightness[carrier], redness[carrier], yellowness[carrier]) =
+      (shade.lightness, shade.redness, shade.yellowness)
+  }
+
+  var sums = [u32(0); lanes / 2]
+  whole = strip.size / lanes
+  for at, block in strip.blocks[..whole] {
+    carriers = stitches[at * lanes..(at + 1) * lanes]
+    var knitted = Block {}, errors = [u16(0); lanes]
+    for k in 0..lanes {
+      carrier = carriers[k] & 15
+      knitted.set(k, Shade {
+        lightness: lightness[carrier],
+        redness: redness[carrier],
+        yellowness: yellowness[carrier],
+      })
+    }
+
+    for k in 0..lanes { errors[k] = error_between(block.at(k), knitted.at(k)) }
+    add_pairs(edit sums, errors)
+  }
+
+  var total = sum_of(sums)
+  for i in whole * lanes..strip.size {
+    total += error_between(strip.at(i), palette.at(loaded[stitches[i]]))
+  }
+
+  total
 }
 
 // Returns the carrier with the nearest yarn for each stitch. A tie goes to the yarn that's first in
@@ -161,7 +311,8 @@ pub simd fn errors_of_sets(row: Strip, palette: Strip, sets: [YarnSet]) -> List<
 pub simd fn nearest_carriers(strip: Strip, palette: Strip, loaded: [YarnId]) -> List<u8> {
   require 1 <= loaded.size <= max_carriers
 
-  carriers = List.filled_by(loaded.size, at => u8(at)).sorted_by(at => loaded[at])
+  in_order = set_of(loaded)
+  carriers = in_order[..loaded.size].map(yarn => u8(loaded.find(yarn) else panic("it's loaded")))
   shades = carriers.map(carrier => palette.at(loaded[carrier]))
   var stitches = List<u8>()
   stitches.reserve(strip.blocks.size * lanes)

@@ -23,7 +23,9 @@ test "the vector loops match a plain version" (seed: u64, width: Width, carriers
   strip = Strip.of(stitches)
   yarns = Strip.of(palette)
   expect nearest_carriers(strip, yarns, loaded).map(carrier => loaded[carrier]) == expected_yarns
-  expect errors_of_sets(strip, yarns, [loaded.sorted()]) == [u32(expected_error)]
+  expect errors_of_sets(:stitches(strip), yarns, [set_of(loaded)]) == [u32(expected_error)]
+  expect error_of_stitches(strip, yarns, loaded, nearest_carriers(strip, yarns, loaded))
+    == expected_error
 
   var scorer = Scorer.new(strip, yarns, 0), fit = List.filled(strip.blocks.size, [u16(0); lanes])
   scorer.fit(loaded[1..], edit fit)
@@ -36,7 +38,9 @@ const farthest = Shade { lightness: 140, redness: 150, yellowness: 150 }
 
 test "the widest and worst row doesn't overflow" {
   strip = Strip.of(List.filled(65_535, lowest))
-  expect errors_of_sets(strip, Strip.of([farthest]), [[0]]) == [65_535 * 64_600]
+  expect errors_of_sets(:stitches(strip), Strip.of([farthest]), [set_of([0])]) == [65_535 * 64_600]
+  expect errors_of_variations(Shades.of(strip), Strip.of([lowest, farthest]), [0], [1])
+    == [65_535 * 64_600]
 
   // These are more errors than a Scorer keeps.
   var scorer = Scorer.new(strip, Strip.of([lowest] + List.filled(9, farthest)), 0)

@@ -3,7 +3,7 @@
 import masks
 import ./chart { Shades }
 import ./color { Shade, error_between }
-import ./machine { CarrierCount, YarnId, YarnSet }
+import ./machine { CarrierCount, YarnId, YarnSet, set_of }
 import ./runs { Runs }
 import ./scoring { Scorer, add_pairs, block_errors, gain, highest, lower, sum_of }
 import ./strip { Block, Lanes, Strip, lanes }
@@ -46,7 +46,7 @@ inline fn search(carriers: CarrierCount, best_addition: fn([YarnId], YarnId) -> 
     settled = if best == oldest { settled + 1 } else { 1 }
   }
 
-  yarns.sorted()
+  set_of(yarns)
 }
 
 // ## Flat colors

@@ -1,4 +1,5 @@
 import random
+import ./machine { yarns_in }
 import ./plain
 import ./samples { random_color, random_palette, random_shades, row_of }
 
@@ -6,7 +7,8 @@ test "no single replacement improves a good set" (seed: u64, carriers: CarrierCo
   var rng = random.new(seed)
   stitches = List.filled_by(20, _ => random_color(edit rng).shade())
   palette = List.filled_by(carriers + rng.below(6), _ => random_color(edit rng).shade())
-  chosen = good_set(row_of(stitches), Strip.of(palette), carriers)
+  set = good_set(row_of(stitches), Strip.of(palette), carriers)
+  chosen = yarns_in(set)
   expect chosen.size == carriers
 
   error = plain.total_error(stitches, palette, chosen)
@@ -25,7 +27,7 @@ test "both searches find the set that trying every yarn does" (seed: u64, carrie
   stock_size = carriers + rng.below(70)
   stitches = random_shades(edit rng, width, spread)
   palette = random_palette(edit rng, stock_size, spread)
-  expected = plain.good_set(stitches, palette, carriers)
+  expected = set_of(plain.good_set(stitches, palette, carriers))
 
   strip = Strip.of(stitches)
   yarns = Strip.of(palette)

@@ -69,3 +69,14 @@ pub inline fn Strip.at(self, i: Int) -> Shade {
 
   @blocks[i / lanes].at(i % lanes)
 }
+
+// Returns 1 for each lane of the last block that's in the strip, and 0 for the padding.
+pub inline fn Strip.last_counts(self) -> Lanes {
+  last_lane = u16((@size - 1) % lanes)
+  var counts = [u16(0); lanes]
+  for k in 0..lanes {
+    counts[k] = if u16(k) <= last_lane { 1 } else { 0 }
+  }
+
+  counts
+}
