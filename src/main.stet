@@ -6,7 +6,7 @@ import system
 import ./chart { Chart }
 import ./machine { CarrierCount, Extent, max_count }
 import ./packing
-import ./planner
+import ./planner { Plan }
 import ./png
 import ./preview
 import ./program { Program, StitchShape }
@@ -76,16 +76,21 @@ fn knit(artwork: cli.File, options: Knit) -> Text {
   check_apart(options.out, [artwork, options.yarns])
   if options.preview is some(file) { check_apart(file, [artwork, options.yarns]) }
 
-  plan = planner.plan(wanted, yarns, options.swap_cost)
+  Plan { program: planned, error, cost } = planner.plan(wanted, yarns, options.swap_cost)
 
   // The report and the preview come from the packed bytes, since those are what the machine gets.
-  packed = packing.encode(plan.program)
-  program = packing.decode(packed) catch _ { panic("a packed program can be read") }
-  if program != plan.program { panic("a packed program reads back the same") }
+  packed = packing.encode(planned)
+  program = read_back(packed, planned)
 
   save(options.out, packed)
   if options.preview is some(file) { save_preview(file, program, options.out) }
-  report.summary(program) + report.line("error", plan.error) + report.line("cost", plan.cost)
+  report.summary(program) + report.line("error", error) + report.line("cost", cost)
+}
+
+fn read_back(packed: [u8], take planned: Program) -> Program {
+  program = packing.decode(packed) catch _ { panic("a packed program can be read") }
+  if program != planned { panic("a packed program reads back the same") }
+  program
 }
 
 fn show(source: cli.File, options: Show) -> Text {

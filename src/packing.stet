@@ -14,6 +14,7 @@
 
 import crc
 import cursor { Cursor }
+import parallel
 import ./carriers { changed_carriers }
 import ./color { Rgb }
 import ./machine { CarrierCount, Extent, YarnId, max_carriers }
@@ -41,12 +42,15 @@ pub Damage is Shown {
 pub fn encode(program: Program) -> List<u8> {
   var out = copy signature.bytes
   put_header(edit out, program.setup, program.rows.size)
+  bits = bits_per_stitch(program.setup.carriers)
+  most_in_a_row = 1 + 2 * program.setup.carriers + packed_size(program.setup.width, bits)
+  out.reserve((program.rows.size + 1) * most_in_a_row + 4)
 
   var loaded = program.rows[0].loaded[..]
   for yarn in loaded { out.put_le16(yarn) }
   for row in program.rows {
     put_swaps(edit out, loaded, row.loaded)
-    put_stitches(edit out, row.stitches, bits_per_stitch(program.setup.carriers))
+    put_stitches(edit out, row.stitches, bits)
     loaded = row.loaded[..]
   }
 
@@ -76,12 +80,49 @@ fn put_swaps(edit out: List<u8>, before: [YarnId], after: [YarnId]) {
 }
 
 // Eight stitches fill a whole number of bytes, so each group of them is packed in one word.
-fn put_stitches(edit out: List<u8>, stitches: [u8], bits: StitchBits) {
-  for group in stitches.chunks(8) {
-    var word: u32 = 0
-    for i, carrier in group { word |= u32(carrier) << (i * bits) }
-    out.extend(word.le_bytes()[..packed_size(group.size, bits)])
+simd fn put_stitches(edit out: List<u8>, stitches: [u8], bits: StitchBits) {
+  start = out.size
+  size = packed_size(stitches.size, bits)
+  out.grow_by(size + 4, 0)
+  match bits {
+    1 => pack(stitches, edit out[start..], 1)
+    2 => pack(stitches, edit out[start..], 2)
+    else => pack(stitches, edit out[start..], 3)
   }
+
+  out.truncate(start + size)
+}
+
+inline fn pack(stitches: [u8], edit packed: [u8], bits: StitchBits) {
+  require packed.size == packed_size(stitches.size, bits) + 4
+
+  groups = stitches.size / 8
+  for group in 0..groups {
+    packed.store_le32(group * bits, squeezed(stitches.load_le64(8 * group), bits))
+  }
+
+  packed.store_le32(groups * bits, squeezed(stitches[8 * groups..].load_le64_padded(), bits))
+}
+
+// Closes the gaps between eight stitches, by joining them in twos, then fours, and then all.
+inline fn squeezed(stitches: u64, bits: StitchBits) -> u32 {
+  twos = (stitches | (stitches >> (8 - bits))) & low_bits(2 * bits, 0x0001_0001_0001_0001)
+  fours = (twos | (twos >> (16 - 2 * bits))) & low_bits(4 * bits, 0x0000_0001_0000_0001)
+  u32.wrap(fours | (fours >> (32 - 4 * bits)))
+}
+
+inline fn spread(word: u32, bits: StitchBits) -> u64 {
+  all = u64(word) & low_bits(8 * bits, 1)
+  fours = (all | (all <<% (32 - 4 * bits))) & low_bits(4 * bits, 0x0000_0001_0000_0001)
+  twos = (fours | (fours <<% (16 - 2 * bits))) & low_bits(2 * bits, 0x0001_0001_0001_0001)
+  (twos | (twos <<% (8 - bits))) & low_bits(bits, 0x0101_0101_0101_0101)
+}
+
+// Sets `count` bits, from each bit of `starts` up.
+inline fn low_bits(count: Int, starts: u64) -> u64 {
+  require 0 <= count <= 24
+
+  (starts <<% count) -% starts
 }
 
 table bits_per_stitch(carriers: CarrierCount) -> StitchBits {
@@ -108,19 +149,25 @@ pub fn decode(bytes: [u8]) -> Program fails Damage {
   program
 }
 
+data PackedRow { loaded: List<YarnId>, stitches: [u8] }
+
 fn read_program(edit input: Cursor) -> Program {
   (setup, row_count) = read_header(edit input)
   threading = List.filled_by(setup.carriers, _ => input.le16())
 
-  var loaded = copy threading, rows = List<Row>()
+  bits = bits_per_stitch(setup.carriers)
+  var loaded = copy threading, packed = List<PackedRow>()
   for at in 0..row_count {
     loaded = read_swaps(edit input, loaded)
 
     // A swap before the first row would be missing from the count, which starts at that row.
     if at == 0 and loaded != threading { fail Damage.bad_row }
-    stitches = read_stitches(edit input, setup.width, bits_per_stitch(setup.carriers))
-    rows.push(Row { loaded, stitches })
+    packed.push(PackedRow { loaded, stitches: read_stitches(edit input, setup.width, bits) })
   }
+
+  rows = parallel.map(packed, row => {
+    Row { loaded: row.loaded, stitches: unpacked(row.stitches, setup.width, bits) }
+  })
 
   Program.of(setup, rows) else fail Damage.bad_row
 }
@@ -170,20 +217,35 @@ fn read_swaps(edit input: Cursor, before: [YarnId]) -> List<YarnId> {
   after
 }
 
-fn read_stitches(edit input: Cursor, count: Extent, bits: StitchBits) -> List<u8> {
-  var stitches = List.filled(count, u8(0))
-  mask = (u32(1) << bits) - 1
-  for start in 0..count by 8 {
-    edit group = stitches[start..min(start + 8, count)]
-    var word: u32 = 0
-    for i, byte in input.bytes(packed_size(group.size, bits)) { word |= u32(byte) << (8 * i) }
-    for edit carrier in group {
-      carrier = u8(word & mask)
-      word >>= bits
-    }
+// Returns a row's stitches, still packed.
+fn read_stitches(edit input: Cursor, count: Extent, bits: StitchBits) -> [u8] {
+  packed = input.bytes(packed_size(count, bits))
+  used = count * bits % 8
+  if used > 0 and (packed[packed.size - 1] >> used) != 0 { fail Damage.bad_row }
+  packed
+}
 
-    if word != 0 { fail Damage.bad_row }
+simd fn unpacked(packed: [u8], count: Extent, bits: StitchBits) -> List<u8> {
+  var stitches = List.filled(count.round_up(8), u8(0))
+  match bits {
+    1 => unpack(packed, edit stitches, 1)
+    2 => unpack(packed, edit stitches, 2)
+    else => unpack(packed, edit stitches, 3)
   }
 
+  stitches.truncate(count)
   stitches
+}
+
+inline fn unpack(packed: [u8], edit stitches: [u8], bits: StitchBits) {
+  groups = stitches.size / 8
+  whole = min(max(packed.size - 4, 0) / bits, groups)
+  for group in 0..whole {
+    stitches.store_le64(8 * group, spread(packed.load_le32(group * bits), bits))
+  }
+
+  for group in whole..groups {
+    rest = packed[min(group * bits, packed.size)..]
+    stitches.store_le64(8 * group, spread(u32.wrap(rest.load_le64_padded()), bits))
+  }
 }

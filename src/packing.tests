@@ -37,6 +37,7 @@ test "stitches are packed as they would be a bit at a time" (numbers: List<u8>, 
   var packed = List<u8>()
   put_stitches(edit packed, stitches, bits)
   expect packed == expected
+  if stitches.size > 0 { expect unpacked(packed, stitches.size, bits) == stitches }
 }
 
 test "any flipped bit is noticed" {

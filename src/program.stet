@@ -1,5 +1,6 @@
 // A stitch program: what the machine has loaded for each row, and which carrier knits each stitch.
 
+import masks
 import ./carriers { changed_carriers, has_no_repeats, keeps_carriers }
 import ./machine { CarrierCount, Extent, YarnId, max_count }
 import ./stock { Stock }
@@ -55,7 +56,15 @@ pub fn Row.fits(self, setup: Setup) -> Bool {
     and has_no_repeats(@loaded)
     and @loaded.all(yarn => yarn < setup.stock.size)
     and @stitches.size == setup.width
-    and @stitches.all(carrier => carrier < setup.carriers)
+    and are_below(@stitches, setup.carriers)
+}
+
+simd fn are_below(stitches: [u8], limit: CarrierCount) -> Bool {
+  claim result == stitches.all(carrier => carrier < limit)
+
+  var highest: u8 = 0
+  for carrier in stitches { highest = max(highest, carrier) }
+  highest < limit
 }
 
 // Returns the yarn of each stitch.
@@ -99,27 +108,27 @@ pub fn Program.swap_count(self) -> Int {
 // Returns a count for each yarn in the stock.
 pub fn Program.stitches_by_yarn(self) -> List<Int> {
   claim result.size == @setup.stock.size
-  claim result.sum() == @rows.sum(row => row.stitches.size)
-  claim every yarn in 0..result.size {
+  tested claim result.sum() == @rows.sum(row => row.stitches.size)
+  tested claim every yarn in 0..result.size {
     result[yarn] == @rows.sum(row => stitches_in(yarn, row.loaded, row.stitches))
   }
 
   var counts = List.filled(@setup.stock.size, 0)
-  for at, row in @rows {
-    invariant counts.sum() == @rows[..at].sum(done => done.stitches.size)
-
-    spec earlier = counts
-    for column, carrier in row.stitches {
-      invariant counts.sum() == @rows[..at].sum(done => done.stitches.size) + column
-      invariant every yarn in 0..counts.size {
-        counts[yarn] == earlier[yarn] + stitches_in(yarn, row.loaded, row.stitches[..column])
-      }
-
-      counts[row.loaded[carrier]] += 1
-    }
+  for row in @rows {
+    for carrier, yarn in row.loaded { counts[yarn] += stitches_by(u8(carrier), row.stitches) }
   }
 
   counts
+}
+
+simd fn stitches_by(carrier: u8, stitches: [u8]) -> Size {
+  var count: Size = 0, at: Size = 0
+  while at + 64 <= stitches.size {
+    count += masks.bitmask_x64(k => stitches[at + k] == carrier).count_ones()
+    at += 64
+  }
+
+  count + stitches[at..].count(it => it == carrier)
 }
 
 pub spec fn stitches_in(yarn: Int, loaded: [YarnId], stitches: [u8]) -> Int {

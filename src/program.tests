@@ -35,3 +35,12 @@ test "rows that the machine couldn't knit are refused" {
   expect Program.of(setup, [first, second]) is none
   expect Program.of(setup, []) is none
 }
+
+test "long rows are counted as they would be a stitch at a time" (
+  seed: u64,
+  carriers: CarrierCount,
+) {
+  program = random_program(seed, 150, 3, carriers)
+  yarns = program.rows.flat_map(row => row.yarns())
+  for yarn, count in program.stitches_by_yarn() { expect count == yarns.count(it => it == yarn) }
+}
