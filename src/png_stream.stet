@@ -10,9 +10,6 @@ pub data Unusual {}
 // Room for a line is made on the header's word, so a wider picture has to show its pixels first.
 const max_streamed_width = 1 << 18
 
-// Some of the file, and where its compressed pixels are in that.
-pub data Piece { bytes: List<u8>, parts: List<(Size, Size)> = [] }
-
 // Gives `size` bytes from a position in the file.
 pub trait Source {
   size(self) -> Size
@@ -24,7 +21,7 @@ pub type Reader {
   at: Size,
   left: Size = 0,         // The bytes of the current IDAT chunk that are still to come.
   checksum: u32? = none,  // That chunk's so far, or none between chunks.
-  pub readonly is_finished: Bool = false,
+  is_finished: Bool = false,
 }
 
 // Reads up to the first of the pixels.
@@ -46,17 +43,20 @@ pub fn Reader.new(source: any Source) -> Reader {
 pub fn Reader.width(self) -> Side { @chunks.header.width }
 pub fn Reader.height(self) -> Side { @chunks.header.height }
 
-// Reads about `size` more bytes.
-pub fn Reader.next(edit self, source: any Source, size: Size) -> Piece {
+// Reads about `size` more bytes, and passes on the compressed pixels in them. Returns false if the
+// file had already ended.
+pub fn Reader.next(edit self, source: any Source, size: Size, add: fn([u8])) -> Bool {
   require size >= 12
 
-  var piece = Piece { bytes: source.read(@at, min(size, source.size() - @at)) }, used: Size = 0
+  if @is_finished { return false }
+  piece = source.read(@at, min(size, source.size() - @at))
+  var used: Size = 0
   loop {
-    rest = piece.bytes[used..]
+    rest = piece[used..]
     if @checksum is some(checksum) {
       taken = min(@left, rest.size)
       sum = crc.crc32(checksum, rest[..taken])
-      piece.parts.push((used, used + taken))
+      add(rest[..taken])
       (@checksum, @left, used) = (sum, @left - taken, used + taken)
       if @left > 0 or rest.size < taken + 4 { break }
       if rest.load_be32(taken) != sum { fail Unusual {} }
@@ -68,13 +68,13 @@ pub fn Reader.next(edit self, source: any Source, size: Size) -> Piece {
     } else {
       @at += used
       @read_ending(source)
-      return piece
+      return true
     }
   }
 
   if used == 0 { fail Unusual {} }
   @at += used
-  piece
+  true
 }
 
 fn Reader.read_ending(edit self, source: any Source) {
@@ -104,8 +104,6 @@ pub type Inflater {
   line_size: Size,
   decompressor: gzip.Decompressor,
   lines_left: Size,
-  unfinished: List<u8> = [],
-  pub readonly is_starved: Bool = false,  // Whether it last stopped for lack of a piece.
 }
 
 // A group has at least `group_size` bytes.
@@ -120,40 +118,36 @@ pub fn Inflater.new(reader: Reader, group_size: Size) -> Inflater {
   }
 }
 
-pub fn Inflater.is_finished(self) -> Bool { @lines_left == 0 }
-
-// Returns groups of about `size` bytes in all, or fewer if the pieces run out.
-pub fn Inflater.next(edit self, edit pieces: Deque<Piece>, size: Size) -> List<List<u8>> {
+// Returns groups of about `size` bytes in all. `refill` is as in `Reader.next`.
+pub fn Inflater.next(
+  edit self,
+  size: Size,
+  refill: fn(fn([u8])) -> Bool fails Unusual,
+) -> List<List<u8>> {
   var groups = List<List<u8>>(), total = 0
   while total < size and @lines_left > 0 {
     lines = min(@group_lines, @lines_left)
-    more = @read(lines * @line_size - @unfinished.size)
-    if more.is_empty() {
-      @is_starved = pieces.is_empty()
-      @push(pieces.pop_front() else break)
-      continue
+    var group = @read(lines * @line_size)
+    while group.size < lines * @line_size {
+      more = @read(lines * @line_size - group.size)
+      if more.is_empty() and not refill(bytes => @decompressor.push(bytes)) { fail Unusual {} }
+      group.extend(more)
     }
 
-    if @unfinished.is_empty() { @unfinished = more } else { @unfinished.extend(more) }
-    if @unfinished.size == lines * @line_size {
-      total += @unfinished.size
-      groups.push(replace(edit @unfinished, []))
-      @lines_left -= lines
-    }
+    total += group.size
+    groups.push(group)
+    @lines_left -= lines
+    if @lines_left == 0 { @check_ending(refill) }
   }
 
   groups
 }
 
 // Fails unless the stream ends, with the right checksum, just after the last line.
-pub fn Inflater.check_ending(edit self, pieces: Deque<Piece>) {
-  for piece in pieces { @push(piece) }
-  if not @is_finished() or not @read(1).is_empty() { fail Unusual {} }
+fn Inflater.check_ending(edit self, refill: fn(fn([u8])) -> Bool fails Unusual) {
+  while refill(bytes => @decompressor.push(bytes)) {}
+  if not @read(1).is_empty() { fail Unusual {} }
   @decompressor.finish() catch _ { fail Unusual {} }
-}
-
-fn Inflater.push(edit self, piece: Piece) {
-  for (start, end) in piece.parts { @decompressor.push(piece.bytes[start..end]) }
 }
 
 fn Inflater.read(edit self, size: Size) -> List<u8> {

@@ -6,7 +6,7 @@ import parallel
 import ./bands { Proposals }
 import ./chart { Chart, Shades, rows_for }
 import ./machine { CarrierCount, Extent, max_count }
-import ./png { Piece, Source, Unusual }
+import ./png { Source, Unusual }
 import ./program { StitchShape }
 import ./scaling { Grid }
 import ./stock { Stock }
@@ -17,7 +17,7 @@ pub data Survey { chart: Chart, proposals: Proposals }
 pub data Request { width: Extent, stitch: StitchShape, stock: read Stock, carriers: CarrierCount }
 
 // How many bytes the stages handle at a time. Tests make these small.
-pub data Pace { piece: Size = 1 << 19, group: Size = 1 << 17, step: Size = 1 << 20 }
+pub data Pace { piece: Size = 1 << 18, group: Size = 1 << 17, step: Size = 1 << 20 }
 
 pub fn palette_of(stock: Stock) -> Strip { Strip.of(stock.map(yarn => yarn.color.shade())) }
 
@@ -39,40 +39,29 @@ pub fn Survey.of_png(source: any Source, request: Request, pace: Pace = Pace {})
 
   var inflater = png.Inflater.new(reader, pace.group), decoder = png.Decoder.new(reader)
   grid = Grid.new(reader.width(), reader.height(), request.width, height)
-  var pieces = Deque<Piece>(), filtered = List<List<u8>>()
+  var filtered = List<List<u8>>()
   var window = Window { group_lines: inflater.group_lines, line_size: 1 + 3 * reader.width() }
   palette = palette_of(request.stock)
   var rows = List<Shades>(), proposals = Proposals.new(height, min(request.carriers, palette.size))
 
   // In each step, each stage works on what the one before it made in the last step.
-  while not proposals.is_complete() or not reader.is_finished {
-    needs_piece = not reader.is_finished and (pieces.size < 2 or inflater.is_finished())
-    if pieces.is_empty() and reader.is_finished and inflater.is_starved { fail Unusual {} }
-
-    ((piece, (_, (scaled, _))), inflated) = parallel.both_complete(
-      () => {
-        next: Piece? = if needs_piece { reader.next(source, pace.piece) } else { none }
-        (
-          next,
-          parallel.both_complete(
-            () => decoder.decode(edit filtered),
-            () => parallel.both_complete(
-              () => grid.scale(rows.size, grid.rows_within(window.end), y => window.line(y)),
-              () => proposals.advance(rows, palette),
-            ),
-          ),
-        )
-      },
-      () => inflater.next(edit pieces, pace.step),
+  while not proposals.is_complete() {
+    (inflated, (_, (scaled, _))) = parallel.both_complete(
+      () => inflater.next(pace.step, add => reader.next(source, pace.piece, add)),
+      () => parallel.both_complete(
+        () => decoder.decode(edit filtered),
+        () => parallel.both_complete(
+          () => grid.scale(rows.size, grid.rows_within(window.end), y => window.line(y)),
+          () => proposals.advance(rows, palette),
+        ),
+      ),
     )
 
-    if take piece is some(bytes) { pieces.push_back(bytes) }
     rows.append(scaled)
     window.drop_before(grid.lines_under(rows.size).start)
     window.add(replace(edit filtered, inflated))
   }
 
-  inflater.check_ending(pieces)
   rows.reverse()
   Survey { chart: Chart { width: request.width, stitch: request.stitch, rows }, proposals }
 }
