@@ -4,9 +4,10 @@
 
 import parallel
 import ./chart { Shades }
+import ./color { Shade }
 import ./machine { CarrierCount, Extent, YarnSet, max_count }
 import ./search { good_set }
-import ./strip { Strip }
+import ./strip { Block, Strip, lanes }
 
 // A band of several rows is judged by this many of its stitches, at most.
 const sample_size = 512
@@ -86,16 +87,20 @@ pub fn Proposals.for_row(self, row: Size) -> List<YarnSet> {
 // short period, so a sample can't fall into step with a repeating pattern.
 const golden_step = 40_503
 
-// Where a sampled stitch is in its band: `up` is in 512ths, and `across` is in 65,536ths.
-data Spot { up: u16, across: u16 }
+// A sampled stitch: how far across its row it is, in 65,536ths, and its place in the sample. The
+// places go from left to right, since the search is quickest if neighbors have similar shades.
+data Spot { across: u16, place: u16 where it < sample_size }
 
-// They go from left to right, since the search is quickest if neighbors have similar shades.
-const spots: List<Spot> = List
-  .filled_by(sample_size, i => { Spot { up: u16(i), across: u16(i * golden_step % 65_536) } })
-  .sorted_by(spot => spot.across)
+// These are spread evenly over a band's rows, from the bottom up.
+const spots: List<Spot> = List.filled_by(sample_size, i => {
+  across = i * golden_step % 65_536
+  place =
+    List.filled_by(sample_size, other => other * golden_step % 65_536).count(it => it < across)
+  Spot { across: u16(across), place: u16(place) }
+})
 
 // The rows go from the top down.
-fn sample(rows: [Shades]) -> Strip {
+simd fn sample(rows: [Shades]) -> Strip {
   require 1 <= rows.size <= max_count
 
   width = rows[0].size()
@@ -103,8 +108,30 @@ fn sample(rows: [Shades]) -> Strip {
     return Strip.filled_by(rows.size * width, i => rows[i % rows.size].at(i / rows.size))
   }
 
-  Strip.filled_by(sample_size, i => {
-    spot = spots[i]
-    rows[rows.size - 1 - spot.up * rows.size / sample_size].at(spot.across * width / 65_536)
-  })
+  var blocks = [Block {}; sample_size / lanes], start: Size = 0
+  while start < sample_size {
+    number = start * rows.size / sample_size
+    end = ((number + 1) * sample_size).ceil_div(rows.size)
+    match rows[rows.size - 1 - number] {
+      :stitches(strip) =>
+        copy_spots(spots[start..end], strip.size, column => strip.at(column), edit blocks)
+      :runs(runs) =>
+        copy_spots(spots[start..end], runs.size, column => runs.at(column), edit blocks)
+    }
+
+    start = end
+  }
+
+  Strip.padded(sample_size, blocks.list())
+}
+
+inline fn copy_spots(
+  chosen: [Spot],
+  width: Extent,
+  shade_at: fn(Size) -> Shade,
+  edit blocks: [Block; sample_size / lanes],
+) {
+  for spot in chosen {
+    blocks[spot.place / lanes].set(spot.place % lanes, shade_at(spot.across * width / 65_536))
+  }
 }

@@ -9,106 +9,10 @@ import ./machine { YarnId, YarnSet, max_carriers, no_yarn, set_of }
 import ./strip { Block, Lanes, Strip, lanes }
 import ./chart { Shades }
 
-// The most blocks of errors that a Scorer keeps, apart from one yarn's. They take a megabyte.
-const max_kept_blocks = 16_384
-
-// Works out each stitch's error with a yarn when it's first needed, and keeps it for the next time.
-pub type Scorer {
-  strip: read Strip,
-  palette: read Strip,
-  starts: List<u16>,  // For each yarn, 0 or else one more than where its errors start.
-  errors: List<Lanes>,
-}
-
-pub fn Scorer.new(strip: Strip, palette: Strip, expected_yarns: Size) -> Scorer {
-  var errors = List<Lanes>()
-  errors.reserve(min(expected_yarns * strip.blocks.size, max_kept_blocks))
-  Scorer { strip, palette, starts: List.filled(palette.size, u16(0)), errors }
-}
-
-// Returns each stitch's error if it's knitted in this yarn, and 0 for the strip's padding.
-pub inline fn Scorer.errors_with(edit self, yarn: YarnId) -> edit [Lanes] {
-  if @starts[yarn] == 0 { @add(yarn) }
-  start = Int(@starts[yarn]) - 1
-  @errors[start..start + @strip.blocks.size]
-}
-
-simd fn Scorer.add(edit self, yarn: YarnId) {
-  if @errors.size >= max_kept_blocks {
-    @errors.clear()
-    @starts.fill(0)
-  }
-
-  @starts[yarn] = u16(@errors.size + 1)
-  shade = @palette.at(yarn)
-  for block in @strip.blocks { @errors.push(block_errors(block, shade)) }
-
-  counts = @strip.last_counts()
-  edit last = @errors[@errors.size - 1]
-  for k in 0..lanes {
-    last[k] = if counts[k] == 0 { 0 } else { last[k] }
-  }
-}
-
-// Sets `fit` to each stitch's error with the nearest of some yarns.
-pub simd fn Scorer.fit(edit self, yarns: [YarnId], edit fit: [Lanes]) {
-  require fit.size == @strip.blocks.size
-
-  if yarns.is_empty() {
-    fit.fill([u16.max_value(); lanes])
-    return
-  }
-
-  first = @errors_with(yarns[0])
-  for i in 0..fit.size { fit[i] = first[i] }
-  for yarn in yarns[1..] { lower(edit fit, @errors_with(yarn)) }
-}
-
 pub inline fn block_errors(block: Block, shade: Shade) -> Lanes {
   var errors = [u16(0); lanes]
   for k in 0..lanes { errors[k] = error_between(block.at(k), shade) }
   errors
-}
-
-pub inline fn lower(edit fit: [Lanes], errors: [Lanes]) {
-  require errors.size == fit.size
-
-  for i in 0..fit.size {
-    for k in 0..lanes { fit[i][k] = min(fit[i][k], errors[i][k]) }
-  }
-}
-
-// Returns the total error if each stitch gets the lower of its two errors.
-pub inline fn total_of_lower(first: [Lanes], second: [Lanes]) -> u32 {
-  require first.size == second.size
-
-  var totals = [u32(0); lanes / 2]
-  for i in 0..first.size {
-    var least = [u16(0); lanes]
-    for k in 0..lanes { least[k] = min(first[i][k], second[i][k]) }
-    add_pairs(edit totals, least)
-  }
-
-  sum_of(totals)
-}
-
-// Returns how much a fit's total would fall if it had a yarn with these errors as well.
-pub inline fn gain(fit: [Lanes], errors: [Lanes]) -> u32 {
-  require errors.size == fit.size
-
-  // A lane's gains usually add up in 16 bits. If any lane fills up, they're added again in 32.
-  var gains = [u16(0); lanes]
-  for i in 0..fit.size {
-    for k in 0..lanes {
-      gains[k] = gains[k].saturating_add(fit[i][k].saturating_sub(errors[i][k]))
-    }
-  }
-
-  var totals = [u32(0); lanes / 2]
-  add_pairs(edit totals, gains)
-  total = sum_of(totals)
-  if total < 65_535 or highest(gains) < 65_535 { return total }
-  total_of_lower(fit, fit) - total_of_lower(fit, errors)
 }
 
 pub inline fn add_pairs(edit totals: [u32; lanes / 2], numbers: Lanes) {
@@ -129,12 +33,6 @@ pub inline fn sum_of<n>(totals: [u32; n]) -> u32 {
   var total: u32 = 0
   for k in 0..n { total +%= totals[k] }
   total
-}
-
-pub inline fn highest(numbers: Lanes) -> u16 {
-  var most: u16 = 0
-  for k in 0..lanes { most = max(most, numbers[k]) }
-  most
 }
 
 // ## Scoring a row's candidates

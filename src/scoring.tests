@@ -27,10 +27,13 @@ test "the vector loops match a plain version" (seed: u64, width: Width, carriers
   expect error_of_stitches(strip, yarns, loaded, nearest_carriers(strip, yarns, loaded))
     == expected_error
 
-  var scorer = Scorer.new(strip, yarns, 0), fit = List.filled(strip.blocks.size, [u16(0); lanes])
-  scorer.fit(loaded[1..], edit fit)
-  expect total_of_lower(fit, scorer.errors_with(loaded[0])) == expected_error
-  expect total_of_lower(fit, fit) - gain(fit, scorer.errors_with(loaded[0])) == expected_error
+  // One of the loaded yarns replaces one that isn't.
+  spare = YarnId(
+    List.filled_by(12, yarn => u16(yarn)).find_where(yarn => not loaded.has(yarn)) else never
+  )
+  for row in [Shades.of(strip), :stitches(strip)] {
+    expect errors_of_variations(row, yarns, [spare] + loaded[1..], loaded[..1])[0] == expected_error
+  }
 }
 
 const lowest = Shade { lightness: 0, redness: 0, yellowness: 0 }
@@ -41,13 +44,6 @@ test "the widest and worst row doesn't overflow" {
   expect errors_of_sets(:stitches(strip), Strip.of([farthest]), [set_of([0])]) == [65_535 * 64_600]
   expect errors_of_variations(Shades.of(strip), Strip.of([lowest, farthest]), [0], [1])
     == [65_535 * 64_600]
-
-  // These are more errors than a Scorer keeps.
-  var scorer = Scorer.new(strip, Strip.of([lowest] + List.filled(9, farthest)), 0)
-  var fit = List.filled(strip.blocks.size, [u16(0); lanes])
-  expect scorer.errors_with(0)[0][0] == 0
-  scorer.fit([1, 2, 3, 4, 5, 6, 7, 8, 9], edit fit)
-  expect gain(fit, scorer.errors_with(0)) == 65_535 * 64_600
 }
 
 test "a tie goes to the same yarn, whichever carrier has it" {

@@ -1,4 +1,5 @@
 import random
+import ./color { Shade }
 import ./machine { yarns_in }
 import ./plain
 import ./samples { random_color, random_palette, random_shades, row_of }
@@ -23,7 +24,7 @@ test "no single replacement improves a good set" (seed: u64, carriers: CarrierCo
 test "both searches find the set that trying every yarn does" (seed: u64, carriers: CarrierCount) {
   var rng = random.new(seed)
   spread = [2, 6, 40, 135][rng.below(4)]
-  width = 1 + rng.below([40, 200, 1200][rng.below(3)])
+  width = 1 + rng.below([40, 200, 2200][rng.below(3)])
   stock_size = carriers + rng.below(70)
   stitches = random_shades(edit rng, width, spread)
   palette = random_palette(edit rng, stock_size, spread)
@@ -33,6 +34,15 @@ test "both searches find the set that trying every yarn does" (seed: u64, carrie
   yarns = Strip.of(palette)
   expect good_set(row_of(stitches), yarns, carriers) == expected
 
-  var bounded = BoundedSearch.new(strip, yarns)
-  expect search(carriers, (others, favorite) => bounded.best_addition(others, favorite)) == expected
+  var by_boxes = BoxSearch.new(strip, yarns)
+  expect search(carriers, (others, favorite) => by_boxes.best_addition(others, favorite))
+    == expected
+}
+
+test "the widest and worst strip doesn't overflow" {
+  dark = Shade { lightness: 0, redness: 0, yellowness: 0 }
+  light = Shade { lightness: 140, redness: 150, yellowness: 150 }
+  strip = Strip.filled_by(65_535, i => if i < 32_000 { light } else { dark })
+  palette = Strip.of([Shade { ..dark, lightness: 1 }, dark, Shade { ..light, redness: 149 }, light])
+  expect good_set(each(Shades.of(strip), :stitches(strip)), palette, 2) == set_of([1, 3])
 }
