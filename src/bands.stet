@@ -2,12 +2,15 @@
 // good one for each band of 1, 2, 4… rows, up to the whole picture. Thin bands offer the best
 // colors, and thick ones offer long stretches with no swaps.
 
+import arrays
+import masks
 import parallel
 import ./chart { Shades }
 import ./color { Shade }
 import ./machine { CarrierCount, Extent, YarnSet, max_count }
-import ./search { good_set }
+import ./search { good_set, good_set_for_tally, suits_tallies }
 import ./strip { Block, Strip, lanes }
+import ./tally { Counter, Tally }
 
 // A band of several rows is judged by this many of its stitches, at most.
 const sample_size = 512
@@ -61,13 +64,21 @@ pub fn Proposals.advance(edit self, top_rows: [Shades], palette: Strip) {
   }
 
   sets = parallel.map(ready, ((_, band)) => {
-    rows = top_rows[@rows - band.end..@rows - band.start]
-    if rows.size == 1 { return good_set(rows[0], palette, @carriers) }
-    good_set(Shades.of(sample(rows)), palette, @carriers)
+    set_for(top_rows[@rows - band.end..@rows - band.start], palette, @carriers)
   })
 
   for i, (at, _) in ready { @levels[at].sets.push(sets[i]) }
   @known_rows = top_rows.size
+}
+
+// Here and below, a band's rows go from the top down.
+fn set_for(rows: [Shades], palette: Strip, carriers: CarrierCount) -> YarnSet {
+  if rows.size == 1 { return good_set(rows[0], palette, carriers) }
+  if suits_tallies(palette) and tally_of_sample(rows) is some(tally) {
+    return good_set_for_tally(tally, palette, carriers)
+  }
+
+  good_set(Shades.of(sample(rows)), palette, carriers)
 }
 
 // Returns a row's sets, which all fill every carrier. Those of thinner and lower bands come first.
@@ -87,19 +98,22 @@ pub fn Proposals.for_row(self, row: Size) -> List<YarnSet> {
 // short period, so a sample can't fall into step with a repeating pattern.
 const golden_step = 40_503
 
-// A sampled stitch: how far across its row it is, in 65,536ths, and its place in the sample. The
-// places go from left to right, since the search is quickest if neighbors have similar shades.
-data Spot { across: u16, place: u16 where it < sample_size }
+// How far across its row each sampled stitch is, in 65,536ths. They're spread evenly over a band's
+// rows, from the bottom up.
+const across: [u16; sample_size] = arrays.filled_by(spot => u16(spot * golden_step % 65_536))
 
-// These are spread evenly over a band's rows, from the bottom up.
-const spots: List<Spot> = List.filled_by(sample_size, i => {
-  across = i * golden_step % 65_536
-  place =
-    List.filled_by(sample_size, other => other * golden_step % 65_536).count(it => it < across)
-  Spot { across: u16(across), place: u16(place) }
-})
+// Where each goes in the sample. That's from left to right, since the search is quickest if
+// neighbors have similar shades.
+const places: [u16; sample_size] =
+  arrays.filled_by(spot => u16(across.count(it => it < across[spot])))
 
-// The rows go from the top down.
+// Returns each spot's column. There's room to read a whole vector from any of them.
+inline fn columns_in(width: Extent) -> [u16; sample_size + lanes] {
+  var columns = [u16(0); sample_size + lanes]
+  for spot in 0..sample_size { columns[spot] = u16((u32(across[spot]) * u32(width)) >> 16) }
+  columns
+}
+
 simd fn sample(rows: [Shades]) -> Strip {
   require 1 <= rows.size <= max_count
 
@@ -108,30 +122,85 @@ simd fn sample(rows: [Shades]) -> Strip {
     return Strip.filled_by(rows.size * width, i => rows[i % rows.size].at(i / rows.size))
   }
 
-  var blocks = [Block {}; sample_size / lanes], start: Size = 0
-  while start < sample_size {
-    number = start * rows.size / sample_size
-    end = ((number + 1) * sample_size).ceil_div(rows.size)
-    match rows[rows.size - 1 - number] {
-      :stitches(strip) =>
-        copy_spots(spots[start..end], strip.size, column => strip.at(column), edit blocks)
-      :runs(runs) =>
-        copy_spots(spots[start..end], runs.size, column => runs.at(column), edit blocks)
+  columns = columns_in(width)
+  var blocks = [Block {}; sample_size / lanes]
+  _ = all_sampled_rows(rows, (row, start, end) => {
+    match row {
+      :stitches(strip) => copy_spots(start, end, spot => strip.at(columns[spot]), edit blocks)
+      :runs(runs) => copy_spots(start, end, spot => runs.at(columns[spot]), edit blocks)
     }
 
-    start = end
-  }
+    true
+  })
 
   Strip.padded(sample_size, blocks.list())
 }
 
 inline fn copy_spots(
-  chosen: [Spot],
-  width: Extent,
+  start: Size,
+  end: Size,
   shade_at: fn(Size) -> Shade,
   edit blocks: [Block; sample_size / lanes],
 ) {
-  for spot in chosen {
-    blocks[spot.place / lanes].set(spot.place % lanes, shade_at(spot.across * width / 65_536))
+  require end <= sample_size
+
+  for spot in start..end {
+    blocks[places[spot] / lanes].set(places[spot] % lanes, shade_at(spot))
   }
+}
+
+// Counts the sample's shades, or returns none unless they're a few flat colors.
+simd fn tally_of_sample(rows: [Shades]) -> Tally? {
+  require 1 <= rows.size <= max_count
+
+  width = rows[0].size()
+  if rows.size * width <= sample_size or rows[0] is not :runs(_) { return none }
+  columns = columns_in(width)
+  var counter = Counter.new()
+  fits = all_sampled_rows(rows, (row, start, end) => {
+    if row is :runs(runs) and end - start > runs.tally.shades.size {
+      var run_end: u16 = 0, counted: u16 = 0
+      for run in 0..runs.tally.shades.size {
+        run_end += runs.tally.counts[run / lanes][run % lanes]
+        before = count_below(run_end, columns[start..], end - start)
+        if before == counted { continue }
+        if not counter.add(runs.tally.shades.at(run), before - counted) { return false }
+        counted = before
+      }
+    } else {
+      for column in columns[start..end] {
+        if not counter.add(row.at(column), 1) { return false }
+      }
+    }
+
+    true
+  })
+
+  if fits { counter.tally() } else { none }
+}
+
+// Counts those of the first `size` columns that are left of a limit.
+inline fn count_below(limit: u16, columns: [u16], size: Size) -> u16 {
+  require size + lanes <= columns.size
+
+  var count = 0
+  for at in 0..size by lanes {
+    below = masks.bitmask_x32(k => columns[at + k] < limit)
+    count += (below <<% max(at + lanes - size, 0)).count_ones()
+  }
+
+  u16(count)
+}
+
+// Visits each row that has spots, with the start and end of those, until a visit returns false.
+inline fn all_sampled_rows(rows: [Shades], visit: fn(Shades, Size, Size) -> Bool) -> Bool {
+  var start: Size = 0
+  while start < sample_size {
+    number = start * rows.size / sample_size
+    end = ((number + 1) * sample_size).ceil_div(rows.size)
+    if not visit(rows[rows.size - 1 - number], start, end) { return false }
+    start = end
+  }
+
+  true
 }

@@ -1,6 +1,7 @@
+import random
 import ./machine { set_of }
 import ./plain
-import ./samples { chart_of, four_shades }
+import ./samples { chart_of, four_shades, random_shades, row_of }
 
 fn bands_over(rows: Extent) -> List<Band> {
   Proposals.new(rows, 1).levels
@@ -25,4 +26,28 @@ test "a sample sees both colors of fine stripes" {
   expect 240
     <= plain.shades_of(:stitches(sample(chart.rows))).count(shade => shade.lightness == 0)
     <= 272
+}
+
+test "a sample, and its tally, have the plain sample's shades" (seed: u64) {
+  var rng = random.new(seed)
+  (width, height) = [(700, 4), (90, 40), (6, 700)][rng.below(3)]
+  (row_size, spread) = (1 + rng.below(width), [2, 135][rng.below(2)])
+  stitches = List.filled_by(2 + rng.below(height), _ => random_shades(edit rng, row_size, spread))
+  expected = counts_of(plain.sample(stitches))
+
+  rows = stitches.reversed().map(shades => row_of(shades))
+  expect counts_of(plain.shades_of(:stitches(sample(rows)))) == expected
+  tally = tally_of_sample(rows) else return
+  expect tally.shades.size == expected.size
+  for at in 0..expected.size {
+    expect expected.get(key_of(tally.shades.at(at))) == Int(tally.counts[at / lanes][at % lanes])
+  }
+}
+
+fn key_of(shade: Shade) -> (u8, u8, u8) { (shade.lightness, shade.redness, shade.yellowness) }
+
+fn counts_of(shades: [Shade]) -> Map<(u8, u8, u8), Int> {
+  var counts = Map<(u8, u8, u8), Int>()
+  for shade in shades { counts.increment(key_of(shade)) }
+  counts
 }

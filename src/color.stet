@@ -48,23 +48,33 @@ pub fn Light.add(edit self, other: Light, share: F64) {
 
 pub fn Rgb.shade(self) -> Shade { @light().shade() }
 
-// The matrices are those of Oklab's definition, which goes by way of the eye's three kinds of cone.
 pub fn Light.shade(self) -> Shade {
+  [lightness, redness, yellowness] = @steps()
+  Shade {
+    lightness: nearest_step(lightness, 0),
+    redness: nearest_step(redness, gray_redness),
+    yellowness: nearest_step(yellowness, gray_yellowness),
+  }
+}
+
+// Whether the shade would be the same if its coordinates were off by this part of a step.
+pub fn Light.is_clear_by(self, margin: F64) -> Bool {
+  @steps().all(steps => (steps - steps.round()).abs() < 0.5 - margin)
+}
+
+// The matrices are those of Oklab's definition, which goes by way of the eye's three kinds of cone.
+fn Light.steps(self) -> [F64; 3] {
   long = (0.4122214708 * @red + 0.5363325363 * @green + 0.0514459929 * @blue).cbrt()
   medium = (0.2119034982 * @red + 0.6806995451 * @green + 0.1073969566 * @blue).cbrt()
   short = (0.0883024619 * @red + 0.2817188376 * @green + 0.6299787005 * @blue).cbrt()
   lightness = 0.2104542553 * long + 0.7936177850 * medium - 0.0040720468 * short
   redness = 1.9779984951 * long - 2.4285922050 * medium + 0.4505937099 * short
   yellowness = 0.0259040371 * long + 0.7827717662 * medium - 0.8086757660 * short
-  Shade {
-    lightness: nearest_step(lightness, lightness_steps, 0),
-    redness: nearest_step(redness, chroma_steps, gray_redness),
-    yellowness: nearest_step(yellowness, chroma_steps, gray_yellowness),
-  }
+  [lightness * F64(lightness_steps), redness * F64(chroma_steps), yellowness * F64(chroma_steps)]
 }
 
-fn nearest_step(coordinate: F64, steps: Int, origin: Int) -> u8 {
-  u8(origin + ((coordinate * F64(steps)).round().to_int() else panic("light is finite")))
+fn nearest_step(steps: F64, origin: Int) -> u8 {
+  u8(origin + (steps.round().to_int() else panic("light is finite")))
 }
 
 // The color error of knitting one shade for another: the square of the distance between them.

@@ -137,7 +137,7 @@ fn bands_over(rows: Size) -> List<(Int, Int)> {
   bands + [(0, rows)]
 }
 
-fn sample(rows: [List<Shade>]) -> List<Shade> {
+pub fn sample(rows: [List<Shade>]) -> List<Shade> {
   width = rows[0].size
   if rows.size == 1 or rows.size * width <= 512 { return rows.flatten() }
   List.filled_by(512, i => rows[i * rows.size / 512][i * 40_503 % 65_536 * width / 65_536])

@@ -3,27 +3,21 @@
 import masks
 import ./color { Shade }
 import ./machine { Extent }
-import ./strip { Block, Lanes, Strip, lanes }
-
-// With more runs than this, it's quicker to work on the stitches.
-pub const max_runs = 192
+import ./strip { Block, Strip, lanes }
+import ./tally { Tally, max_shades }
 
 // For a block of stitches: a bit for each that starts a run, and how many runs start before it.
 data Starts { bits: u32 = 0, earlier: u32 = 0 }
 
-// Each run's length is in the same lane as its shade, and the lengths past the last run are 0.
-pub type Runs {
-  pub readonly size: Extent,
-  pub readonly shades: Strip,
-  pub readonly lengths: List<Lanes>,
-  starts: List<Starts>,
-} where lengths.size == shades.blocks.size and starts.size == (size + lanes - 1) / lanes
+// The tally has each run's shade and length, from left to right.
+pub type Runs { pub readonly size: Extent, pub readonly tally: Tally, starts: List<Starts> }
+  where starts.size == (size + lanes - 1) / lanes
 
 // Each shade goes on from its column until the next one's. Equal neighbors become one run.
 pub simd fn Runs.of(size: Extent, shades: [Block], columns: [u16]) -> Runs {
-  require 1 <= columns.size <= min(max_runs, shades.size * lanes), columns[0] == 0
+  require 1 <= columns.size <= min(max_shades, shades.size * lanes), columns[0] == 0
 
-  var kept = [Block {}; max_runs / lanes], firsts = [u16(0); max_runs + 1], count: Size = 0
+  var kept = [Block {}; max_shades / lanes], firsts = [u16(0); max_shades + 1], count: Size = 0
   for number in 0..columns.size.ceil_div(lanes) {
     var changes = changes_in(shades, number)
     while changes != 0 {
@@ -48,12 +42,13 @@ pub simd fn Runs.of(size: Extent, shades: [Block], columns: [u16]) -> Runs {
     starts[i].earlier = starts[i - 1].earlier + u32(starts[i - 1].bits.count_ones())
   }
 
-  Runs { size, shades: Strip.padded(count, copy kept[..lengths.size]), lengths, starts }
+  tally = Tally { shades: Strip.padded(count, copy kept[..lengths.size]), counts: lengths }
+  Runs { size, tally, starts }
 }
 
 // Returns none unless there are few enough runs to be worth having.
 pub simd fn Runs.in_strip(strip: Strip) -> Runs? {
-  var shades = [Block {}; max_runs / lanes], columns = [u16(0); max_runs], count: Size = 0
+  var shades = [Block {}; max_shades / lanes], columns = [u16(0); max_shades], count: Size = 0
   for number, block in strip.blocks {
     var changes = changes_in(strip.blocks, number)
     if count + changes.count_ones() > most_runs(strip.size) { return none }
@@ -69,7 +64,7 @@ pub simd fn Runs.in_strip(strip: Strip) -> Runs? {
   Runs.of(strip.size, shades, columns[..count])
 }
 
-pub fn most_runs(stitches: Extent) -> Size { min(stitches / 3, max_runs) }
+pub fn most_runs(stitches: Extent) -> Size { min(stitches / 3, max_shades) }
 
 // Returns a bit for each shade of a block that differs from the one before it, or has none.
 inline fn changes_in(blocks: [Block], number: Size) -> u32 {
@@ -89,17 +84,18 @@ pub inline fn Runs.at(self, column: Int) -> Shade {
   require 0 <= column < @size
 
   starts = @starts[column / lanes]
-  @shades.at(starts.earlier + (starts.bits <<% (lanes - 1 - column % lanes)).count_ones() - 1)
+  started = (starts.bits <<% (lanes - 1 - column % lanes)).count_ones()
+  @tally.shades.at(starts.earlier + started - 1)
 }
 
 pub simd fn Runs.stitches(self) -> Strip {
-  var blocks = List<Block>(), shade = @shades.at(0), run: Size = 0
+  var blocks = List<Block>(), shade = @tally.shades.at(0), run: Size = 0
   blocks.reserve(@starts.size)
   for starts in @starts {
     var block = Block {}, bits = starts.bits
     block.fill_from(0, shade)
     while bits != 0 {
-      shade = @shades.at(run)
+      shade = @tally.shades.at(run)
       block.fill_from(u8(bits.trailing_zeros()), shade)
       bits &= bits - 1
       run += 1

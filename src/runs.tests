@@ -11,8 +11,8 @@ test "runs spell out their strip, and no two in a row are alike" (seed: u64, ext
   }
 
   expect expected == List.filled_by(
-    runs.shades.size,
-    run => (runs.shades.at(run), Int(runs.lengths[run / lanes][run % lanes])),
+    runs.tally.shades.size,
+    run => (runs.tally.shades.at(run), Int(runs.tally.counts[run / lanes][run % lanes])),
   )
   expect List.filled_by(shades.size, column => runs.at(column)) == shades
   expect runs.stitches().blocks == Strip.of(shades).blocks

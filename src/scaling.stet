@@ -6,7 +6,7 @@
 import masks
 import parallel
 import ./chart { Shades }
-import ./color { Light, Rgb, Shade }
+import ./color { Light, Rgb }
 import ./estimate { Lights, light_of }
 import ./machine { Extent }
 import ./picture { Side }
@@ -98,35 +98,37 @@ fn Scaler.row(edit self, row: Size, line_at: fn(Size) -> [u8]) -> Shades {
     lines.push(Line { levels: line_at(y), share: exact, weight: F32(exact) })
   }
 
-  if changing_stitches(grid, lines) is some(changing) {
-    var columns = List<u16>()
-    for stitches in changing {
-      for column in stitches.start..stitches.end { columns.push(u16(column)) }
-    }
-
-    @add_up(lines, changing)
-    (shades, doubts) = @estimate(lines.size, columns.size)
-
-    // An estimate that's certain holds for the whole run, but an exact shade is for one stitch.
-    ends = columns[1..] + [u16(grid.width)]
-    if doubts.all(at => ends[at] - columns[at] == 1) {
-      var settled = shades
-      for at in doubts {
-        settled[at / lanes].set(at % lanes, exact_shade(grid, lines, columns[at]))
-      }
-
-      return :runs(Runs.of(grid.width, settled, columns))
-    }
-  }
-
+  if @flat_row(lines) is some(runs) { return :runs(runs) }
   @add_up(lines, [Range { start: 0, end: grid.width }])
   (estimated, doubts) = @estimate(lines.size, grid.width)
   var blocks = estimated
   for at in doubts {
-    blocks[at / lanes].set(at % lanes, exact_shade(grid, lines, at))
+    blocks[at / lanes].set(at % lanes, exact_light(grid, lines, at).shade())
   }
 
   Shades.of(Strip.padded(grid.width, blocks))
+}
+
+// Works out only the first stitch of each run, or returns none if the row isn't flat enough.
+fn Scaler.flat_row(edit self, lines: [Line]) -> Runs? {
+  changing = try changing_stitches(@grid, lines)
+  var columns = List<u16>()
+  columns.reserve(most_runs(@grid.width))
+  for stitches in changing {
+    for column in stitches.start..stitches.end { columns.push(u16(column)) }
+  }
+
+  @add_up(lines, changing)
+  (estimated, doubts) = @estimate(lines.size, columns.size)
+  var blocks = estimated
+  for at in doubts {
+    // The rest of its run differs by double precision's rounding, which is far within this margin.
+    light = exact_light(@grid, lines, columns[at])
+    if not light.is_clear_by(F64(estimate.uncertainty(lines.size, @grid.taps))) { return none }
+    blocks[at / lanes].set(at % lanes, light.shade())
+  }
+
+  Runs.of(@grid.width, blocks, columns)
 }
 
 // Returns the stitches that may differ from the ones to their left, or none if there are many.
@@ -134,7 +136,9 @@ simd fn changing_stitches(grid: Grid, lines: [Line]) -> List<Range>? {
   size = 3 * grid.picture_width
   if size < tile + 3 { return none }
 
-  var ranges: List<Range> = [Range { start: 0, end: 1 }], count = 1
+  var ranges = List<Range>(), count = 1
+  ranges.reserve(most_runs(grid.width))
+  ranges.push(Range { start: 0, end: 1 })
   for start in 3..size by tile {
     at = min(start, size - tile)
     var differences = [u8(0); tile]
@@ -246,7 +250,7 @@ simd fn Scaler.estimate(self, lines: Size, count: Size) -> (List<Block>, List<Si
   (blocks, doubts)
 }
 
-fn exact_shade(grid: Grid, lines: [Line], stitch: Size) -> Shade {
+fn exact_light(grid: Grid, lines: [Line], stitch: Size) -> Light {
   range = covered(stitch, grid.width, grid.picture_width)
   var light = Light {}
   for x in range.start..range.end {
@@ -255,5 +259,5 @@ fn exact_shade(grid: Grid, lines: [Line], stitch: Size) -> Shade {
     light.add(column, share(stitch, grid.width, grid.picture_width, x))
   }
 
-  light.shade()
+  light
 }

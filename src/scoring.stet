@@ -43,7 +43,7 @@ type Sums = [u32; lanes / 2]
 // Visits each block, with how many stitches each lane stands for, or none if that's one each.
 inline fn for_each_block(row: Shades, visit: fn(Block, Lanes?)) {
   match row {
-    :runs(runs) => for at, block in runs.shades.blocks { visit(block, runs.lengths[at]) }
+    :runs(runs) => for at, block in runs.tally.shades.blocks { visit(block, runs.tally.counts[at]) }
     :stitches(strip) => {
       last = strip.blocks.size - 1
       for block in strip.blocks[..last] { visit(block, none) }

@@ -3,24 +3,31 @@
 import ./box_search { BoxSearch }
 import ./chart { Shades }
 import ./machine { CarrierCount, YarnId, YarnSet, set_of }
-import ./run_search { RunSearch }
 import ./strip { Strip }
+import ./tally { Tally }
+import ./tally_search { TallySearch }
 
-// A RunSearch keeps an error for each run in each yarn. This many take two megabytes.
-const max_table_size = 1 << 19
+// A TallySearch keeps an error for each shade in each yarn, so it doesn't suit a huge stock.
+pub fn suits_tallies(palette: Strip) -> Bool { palette.size <= 2048 }
 
 pub fn good_set(shades: Shades, palette: Strip, carriers: CarrierCount) -> YarnSet {
   require carriers <= palette.size
 
-  if shades is :runs(runs) and runs.shades.size * palette.size <= max_table_size {
-    var by_runs = RunSearch.new(runs, palette)
-    return search(carriers, (yarns, favorite) => by_runs.best_addition(yarns, favorite))
+  if shades is :runs(runs) and suits_tallies(palette) {
+    return good_set_for_tally(runs.tally, palette, carriers)
   }
 
   shades.with_stitches(strip => {
     var by_boxes = BoxSearch.new(strip, palette)
     search(carriers, (yarns, favorite) => by_boxes.best_addition(yarns, favorite))
   })
+}
+
+pub fn good_set_for_tally(tally: Tally, palette: Strip, carriers: CarrierCount) -> YarnSet {
+  require carriers <= palette.size
+
+  var by_tally = TallySearch.new(tally, palette)
+  search(carriers, (yarns, favorite) => by_tally.best_addition(yarns, favorite))
 }
 
 // Adds whichever yarn helps most until the carriers are full. Then replaces one yarn at a time,
