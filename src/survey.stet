@@ -17,7 +17,7 @@ pub data Survey { chart: Chart, proposals: Proposals }
 pub data Request { width: Extent, stitch: StitchShape, stock: read Stock, carriers: CarrierCount }
 
 // How many bytes the stages handle at a time. Tests make these small.
-pub data Pace { piece: Size = 1 << 18, group: Size = 1 << 17, step: Size = 1 << 20 }
+pub data Pace { piece: Size = 1 << 18, group: Size = 1 << 17, step: Size = 1 << 19 }
 
 pub fn palette_of(stock: Stock) -> Strip { Strip.of(stock.map(yarn => yarn.color.shade())) }
 
