@@ -10,12 +10,72 @@ import ./strip { Block, lanes }
 // The most that one rounding can change a single-precision number by, as a share of it.
 const rounding = 1.0 / 16_777_216.0
 
-// The most that `cube_root` can be off by, in roundings. A test checks this.
+// These bounds are in roundings, and the tests check them.
+const curve_error = 18
 const root_error = 3
 
-// The light of each of sRGB's levels.
-pub const light_of: [F32; 256] =
-  arrays.filled_by(level => F32(Rgb { red: u8(level), green: 0, blue: 0 }.light().red))
+// ## From sRGB to light
+// Wide vectors can look up 16 numbers in one instruction, but not 256. So sRGB's curve is cut into
+// 16 pieces, each with its own polynomial. The first is its straight part, up to level 10.
+
+const degree = 4
+
+// The coefficients of each power, for each piece.
+const curve: [[F32; 16]; degree + 1] = fitted_curve()
+
+// With narrower vectors, it's quicker to look up each level by itself.
+const curve_table: [F32; 256] = arrays.filled_by(level => curve_at(u8(level)))
+
+pub inline fn light_of(level: u8) -> F32 {
+  tested claim identical(result, curve_at(level))
+
+  if has_avx512() { curve_at(level) } else { curve_table[level] }
+}
+
+inline fn curve_at(level: u8) -> F32 {
+  piece = Int(min((u32(level) + 5) >> 4, 15))
+  x = F32(i32(level))
+  curve[4][piece]
+    .mul_add(x, curve[3][piece])
+    .mul_add(x, curve[2][piece])
+    .mul_add(x, curve[1][piece])
+    .mul_add(x, curve[0][piece])
+}
+
+fn fitted_curve() -> [[F32; 16]; degree + 1] {
+  var fitted = [[F32(0); 16]; degree + 1]
+  fitted[1][0] = F32(exact_light(1))
+  for piece in 1..16 {
+    offsets = if piece < 15 { [0, 3, 7, 12, 15] } else { [0, 4, 10, 16, 20] }
+    levels = offsets.map(offset => 16 * piece - 5 + offset)
+    for power, coefficient in polynomial_through(levels) { fitted[power][piece] = F32(coefficient) }
+  }
+
+  fitted
+}
+
+// This is Lagrange's formula, multiplied out.
+fn polynomial_through(levels: [Int]) -> [F64; degree + 1] {
+  var sum = [0.0; degree + 1]
+  for level in levels {
+    var term = [0.0; degree + 1]
+    term[0] = exact_light(level)
+    for other in levels.filter(it => it != level) {
+      for power in reverse 0..=degree {
+        lower = if power > 0 { term[power - 1] } else { 0.0 }
+        term[power] = (lower - F64(other) * term[power]) / F64(level - other)
+      }
+    }
+
+    for power in 0..=degree { sum[power] += term[power] }
+  }
+
+  sum
+}
+
+fn exact_light(level: Int) -> F64 { Rgb { red: u8(level), green: 0, blue: 0 }.light().red }
+
+// ## From light to shades
 
 // Red, green and blue light, and a fourth number that fills out the vector and is ignored.
 pub type Lights = [F32; 4]
@@ -23,11 +83,11 @@ pub type Lights = [F32; 4]
 // Returns how far off a cone's response can be, as a share of it, by the time that it's added into
 // a coordinate. A stitch's light is a sum down some lines, and then across some columns.
 //
-// Up to the cube root, every term is positive, so shares of error at most add up: one rounding for
-// each term, one for the level's light and each of two weights, and four in the first matrix. The
-// root divides that by three and adds its own, and the second matrix adds four more.
+// Up to the cube root, every term is positive, so shares of error at most add up: the curve's, one
+// rounding for each term and for each of two weights, and four in the first matrix. The root
+// divides that by three and adds its own, and the second matrix adds four more.
 pub fn uncertainty(lines: Size, columns: Size) -> F32 {
-  roundings = F64(lines + columns + 7) / 3.0 + F64(root_error + 4)
+  roundings = F64(curve_error + lines + columns + 6) / 3.0 + F64(root_error + 4)
   F32(1.01 * roundings * rounding)
 }
 

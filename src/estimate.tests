@@ -5,6 +5,13 @@ fn roundings_off(estimate: F32, exact: F64) -> F64 {
   (F64(estimate) / exact - 1.0).abs() / rounding
 }
 
+test "the curve is within its bound at every level" {
+  expect light_of(0) == 0.0
+  for level in 1..=255 {
+    expect roundings_off(light_of(u8(level)), exact_light(level)) <= F64(curve_error)
+  }
+}
+
 // The guess repeats every three octaves, apart from a drift that's largest for the dimmest light.
 test "the cube root is within its bound" {
   expect cube_root(0.0) == 0.0
@@ -21,7 +28,7 @@ test "a shade that isn't in doubt is exact, and few are in doubt" {
     colors = List.filled_by(lanes, _ => random_color(edit rng))
     var lights = [[F32(0); 4]; lanes]
     for k, color in colors {
-      lights[k] = [light_of[color.red], light_of[color.green], light_of[color.blue], 0.0]
+      lights[k] = [light_of(color.red), light_of(color.green), light_of(color.blue), 0.0]
     }
 
     (block, doubtful) = shades_of(lights, uncertainty(1, 1))

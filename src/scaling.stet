@@ -30,7 +30,7 @@ pub type Grid {
 pub fn Grid.new(picture_width: Side, picture_height: Side, width: Extent, rows: Extent) -> Grid {
   ranges = List.filled_by(width, stitch => covered(stitch, width, picture_width))
   widest = ranges.map(range => range.end - range.start).max() else never
-  taps = if widest <= 2 { 2 } else { widest.round_up(4) }
+  taps = widest.round_up(2)
   var weights = List.filled(width * taps, F32(0))
   for stitch, range in ranges {
     for x in range.start..range.end {
@@ -63,7 +63,7 @@ pub fn Grid.rows_within(self, lines: Size) -> Size { lines * @rows / @picture_he
 
 // Returns the rows from `start` to `end`. `line_at` gives a line's red, green and blue bytes.
 pub fn Grid.scale(self, start: Size, end: Size, line_at: pure fn(Size) -> [u8]) -> List<Shades> {
-  batch = ((end - start) / 16).clamp(2, 16)
+  batch = ((end - start) / 8).clamp(2, 16)
   batches = parallel.filled_by((end - start).ceil_div(batch), number => {
     var scaler = Scaler.new(self)
     first = start + number * batch
@@ -177,6 +177,7 @@ simd fn Scaler.add_up(edit self, lines: [Line], stitches: [Range]) {
     match taps {
       2 => add_across(@columns, firsts, weights, 2, edit lights)
       4 => add_across(@columns, firsts, weights, 4, edit lights)
+      6 => add_across(@columns, firsts, weights, 6, edit lights)
       else => add_across(@columns, firsts, weights, taps, edit lights)
     }
 
@@ -185,21 +186,27 @@ simd fn Scaler.add_up(edit self, lines: [Line], stitches: [Range]) {
 }
 
 simd fn add_down(lines: [Line], start: Size, end: Size, edit columns: [F32]) {
-  var at = start
-  while at + 12 <= end {
-    var sums = [F32(0); 12]
-    for line in lines {
-      levels = line.levels[at..at + 12]
-      for k in 0..12 { sums[k] = light_of[levels[k]].mul_add(line.weight, sums[k]) }
+  size = lines[0].levels.size
+  if size < 32 {
+    for i in start..end {
+      columns[i] = lines.sum(line => light_of(line.levels[i]) * line.weight)
     }
 
-    edit out = columns[at..at + 12]
-    for k in 0..12 { out[k] = sums[k] }
-    at += 12
+    return
   }
 
-  for i in at..end {
-    columns[i] = lines.sum(line => light_of[line.levels[i]] * line.weight)
+  for next in start..end by 32 {
+    at = min(next, size - 32)
+    var sums = [F32(0); 32]
+    for line in lines {
+      levels = line.levels[at..at + 32]
+      var lights = [F32(0); 32]
+      for k in 0..32 { lights[k] = light_of(levels[k]) }
+      for k in 0..32 { sums[k] = lights[k].mul_add(line.weight, sums[k]) }
+    }
+
+    edit out = columns[at..at + 32]
+    for k in 0..32 { out[k] = sums[k] }
   }
 }
 
