@@ -23,7 +23,11 @@ pub type BoxSearch {
   ceilings: List<Gains>,
   cache: Cache,
   fit: List<Lanes>,  // Each stitch's error with the nearest chosen yarn, and 0 for the padding.
-  fitted: Size = 0,  // How many yarns the fit has.
+  fitted: List<YarnId> = [],  // The yarns that the fit has.
+
+  // The yarns that were added first, and the ceilings with none of them, then one, and so on.
+  first_yarns: List<YarnId> = [],
+  first_ceilings: List<Gains>,
 }
 
 pub simd fn BoxSearch.new(strip: Strip, palette: Strip) -> BoxSearch {
@@ -45,57 +49,75 @@ pub simd fn BoxSearch.new(strip: Strip, palette: Strip) -> BoxSearch {
   cache.errors.reserve(min(min(palette.size, 96) * strip.blocks.size, max_kept_blocks))
   fit = List.filled(strip.blocks.size, [u16.max_value(); lanes])
   ceilings = List.filled(palette.blocks.size, [u32.max_value(); lanes])
-  BoxSearch { strip, palette, stretch_size, stretches, distances, ceilings, cache, fit }
+  BoxSearch {
+    strip,
+    palette,
+    stretch_size,
+    stretches,
+    distances,
+    ceilings,
+    cache,
+    fit,
+    first_ceilings: ceilings,
+  }
 }
 
 inline fn distance(shade: Shade, low: Shade, high: Shade) -> u16 {
   error_between(shade, lower_corner(upper_corner(shade, low), high))
 }
 
-// The calls have to go as in `search`: each has the last one's yarns and one more, or as many.
 pub simd fn BoxSearch.best_addition(edit self, yarns: [YarnId], favorite: YarnId) -> YarnId {
   if yarns.is_empty() { return best_single_yarn(@strip, @palette) }
   @refit(yarns)
+
+  // A yarn's gain can only fall as others are added, so ceilings that were found with some of these
+  // yarns still hold.
+  blocks = @ceilings.size
+  known = @first_yarns.find_where(yarn => not yarns.has(yarn)) else @first_yarns.size
+  @ceilings.copy_from(@first_ceilings.chunk(known, blocks))
   @lower_ceilings()
 
-  // Trying the highest ceiling first rules out the most others.
-  var best = favorite, best_gain = @try_yarn(favorite)
-  var highest = [u32(0); lanes], most: u32 = 0
-  for ceilings in @ceilings {
-    for k in 0..lanes { highest[k] = max(highest[k], ceilings[k]) }
-  }
-
-  for k in 0..lanes { most = max(most, highest[k]) }
-  for is_first in [true, false] {
-    for block in 0..@ceilings.size {
-      needed = if is_first { most } else { max(best_gain, 1) }
-      var hopeful = masks.bitmask_x32(k => @ceilings[block][k] >= needed)
-      while hopeful != 0 {
-        lane = hopeful.trailing_zeros()
-        hopeful &= hopeful - 1
-        yarn = YarnId(block * lanes + lane)
-        wins_ties = best != favorite and yarn < best
-        if yarn >= @palette.size or @ceilings[block][lane] < best_gain + u32(Int(not wins_ties)) {
-          continue
-        }
-
-        gain = @try_yarn(yarn)
-        if gain > best_gain or (gain == best_gain and wins_ties) {
-          (best, best_gain) = (yarn, gain)
-        }
-      }
-    }
+  best = @try_yarns(favorite)
+  if known == @first_yarns.size and known + 1 == yarns.size {
+    @first_yarns = yarns
+    @first_ceilings.extend(@ceilings)
   }
 
   best
 }
 
-inline fn BoxSearch.refit(edit self, yarns: [YarnId]) {
-  // A yarn's gain can only fall as others are added, so the ceilings hold until one is taken away.
-  is_growing = yarns.size > @fitted
-  if not is_growing { @ceilings.fill([u32.max_value(); lanes]) }
-  @fitted = yarns.size
+// Trying the highest ceilings first rules out the most others, so the bar is lowered by steps.
+inline fn BoxSearch.try_yarns(edit self, favorite: YarnId) -> YarnId {
+  var best = favorite, best_gain = @try_yarn(favorite)
+  var highest = [u32(0); lanes], bar: u32 = 0
+  for ceilings in @ceilings {
+    for k in 0..lanes { highest[k] = max(highest[k], ceilings[k]) }
+  }
 
+  for k in 0..lanes { bar = max(bar, highest[k]) }
+  loop {
+    bar = max(bar / 4 * 3, best_gain)
+    for block in 0..@ceilings.size {
+      var hopeful = masks.bitmask_x32(k => @ceilings[block][k] >= max(bar, 1))
+      while hopeful != 0 {
+        lane = hopeful.trailing_zeros()
+        hopeful &= hopeful - 1
+        yarn = YarnId(block * lanes + lane)
+        to_win = best_gain + u32(Int(best == favorite or yarn >= best))
+        if yarn >= @palette.size or @ceilings[block][lane] < to_win { continue }
+        gain = @try_yarn(yarn)
+        if gain >= to_win { (best, best_gain) = (yarn, gain) }
+      }
+    }
+
+    if bar <= best_gain { return best }
+  }
+}
+
+inline fn BoxSearch.refit(edit self, yarns: [YarnId]) {
+  is_growing = yarns[..yarns.size - 1] == @fitted
+  @fitted.clear()
+  @fitted.extend(yarns)
   @cache.make_room(yarns.size)
   var starts = [Size(0); max_carriers]
   added = if is_growing { yarns.last_items(1) } else { yarns }
