@@ -2,6 +2,7 @@
 
 import cli
 import io
+import parallel
 import system
 import ./chart { Chart }
 import ./machine { CarrierCount, Extent, max_count }
@@ -89,7 +90,12 @@ fn knit(artwork: cli.File, options: Knit) -> Text {
 
 fn read_back(packed: [u8], take planned: Program) -> Program {
   program = packing.decode(packed) catch _ { panic("a packed program can be read") }
-  if program != planned { panic("a packed program reads back the same") }
+  is_same = program.setup == planned.setup
+    and program.rows.size == planned.rows.size
+    and parallel
+      .filled_by(program.rows.size, at => program.rows[at] == planned.rows[at])
+      .all(it => it)
+  if not is_same { panic("a packed program reads back the same") }
   program
 }
 

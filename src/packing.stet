@@ -42,17 +42,23 @@ pub Damage is Shown {
 pub fn encode(program: Program) -> List<u8> {
   var out = copy signature.bytes
   put_header(edit out, program.setup, program.rows.size)
-  bits = bits_per_stitch(program.setup.carriers)
-  most_in_a_row = 1 + 2 * program.setup.carriers + packed_size(program.setup.width, bits)
-  out.reserve((program.rows.size + 1) * most_in_a_row + 4)
+  rows = program.rows[..]
+  for yarn in rows[0].loaded { out.put_le16(yarn) }
 
-  var loaded = program.rows[0].loaded[..]
-  for yarn in loaded { out.put_le16(yarn) }
-  for row in program.rows {
-    put_swaps(edit out, loaded, row.loaded)
-    put_stitches(edit out, row.stitches, bits)
-    loaded = row.loaded[..]
+  // Each row's size is known from its swaps, so the rows can all be packed at once.
+  bits = bits_per_stitch(program.setup.carriers)
+  var starts: List<Int> = [out.size]
+  for at, row in rows {
+    swaps = changed_carriers(rows[max(at - 1, 0)].loaded, row.loaded)
+    starts.push(starts[at] + 1 + 2 * swaps + packed_size(row.stitches.size, bits))
   }
+
+  out.reserve(starts[rows.size] + 4 - out.size)
+  out.grow_to(starts[rows.size], 0)
+  parallel.parts(edit out, starts, (at, edit bytes) => {
+    used = put_swaps(edit bytes, rows[max(at - 1, 0)].loaded, rows[at].loaded)
+    put_stitches(edit bytes[used..], rows[at].stitches, bits)
+  })
 
   out.put_le32(crc.crc32(0, out))
   out
@@ -69,39 +75,41 @@ fn put_header(edit out: List<u8>, setup: Setup, row_count: Extent) {
   }
 }
 
-fn put_swaps(edit out: List<u8>, before: [YarnId], after: [YarnId]) {
-  mask_at = out.size
-  out.push(0)
+// Returns how many bytes that took.
+fn put_swaps(edit out: [u8], before: [YarnId], after: [YarnId]) -> Size {
+  var used: Size = 1
   for carrier, yarn in after {
     if before[carrier] == yarn { continue }
-    out[mask_at] |= u8(1) << carrier
-    out.put_le16(yarn)
+    out[0] |= u8(1) << carrier
+    out.store_le16(used, yarn)
+    used += 2
   }
+
+  used
 }
 
-// Eight stitches fill a whole number of bytes, so each group of them is packed in one word.
-simd fn put_stitches(edit out: List<u8>, stitches: [u8], bits: StitchBits) {
-  start = out.size
-  size = packed_size(stitches.size, bits)
-  out.grow_by(size + 4, 0)
+fn put_stitches(edit out: [u8], stitches: [u8], bits: StitchBits) {
   match bits {
-    1 => pack(stitches, edit out[start..], 1)
-    2 => pack(stitches, edit out[start..], 2)
-    else => pack(stitches, edit out[start..], 3)
+    1 => pack(stitches, edit out, 1)
+    2 => pack(stitches, edit out, 2)
+    else => pack(stitches, edit out, 3)
   }
-
-  out.truncate(start + size)
 }
 
+// Eight stitches fill a whole number of bytes, so each group of them is packed in one word. Until
+// the row's end is near, all of that word is stored, and the next one overwrites what's spare.
 inline fn pack(stitches: [u8], edit packed: [u8], bits: StitchBits) {
-  require packed.size == packed_size(stitches.size, bits) + 4
+  require packed.size == packed_size(stitches.size, bits)
 
-  groups = stitches.size / 8
-  for group in 0..groups {
+  whole = max(packed.size - 4, 0) / bits
+  for group in 0..whole {
     packed.store_le32(group * bits, squeezed(stitches.load_le64(8 * group), bits))
   }
 
-  packed.store_le32(groups * bits, squeezed(stitches[8 * groups..].load_le64_padded(), bits))
+  for group in whole..stitches.size.ceil_div(8) {
+    word = squeezed(stitches[8 * group..].load_le64_padded(), bits)
+    for i, edit byte in packed.chunk_up_to(group, bits) { byte = u8.wrap(word >> (8 * i)) }
+  }
 }
 
 // Closes the gaps between eight stitches, by joining them in twos, then fours, and then all.
@@ -225,7 +233,7 @@ fn read_stitches(edit input: Cursor, count: Extent, bits: StitchBits) -> [u8] {
   packed
 }
 
-simd fn unpacked(packed: [u8], count: Extent, bits: StitchBits) -> List<u8> {
+fn unpacked(packed: [u8], count: Extent, bits: StitchBits) -> List<u8> {
   var stitches = List.filled(count.round_up(8), u8(0))
   match bits {
     1 => unpack(packed, edit stitches, 1)

@@ -34,7 +34,7 @@ test "stitches are packed as they would be a bit at a time" (numbers: List<u8>, 
     expected[bit / 8] |= ((stitches[bit / bits] >> (bit % bits)) & 1) << (bit % 8)
   }
 
-  var packed = List<u8>()
+  var packed = List.filled(expected.size, u8(0))
   put_stitches(edit packed, stitches, bits)
   expect packed == expected
   if stitches.size > 0 { expect unpacked(packed, stitches.size, bits) == stitches }
