@@ -2,7 +2,6 @@
 // good one for each band of 1, 2, 4… rows, up to the whole picture. Thin bands offer the best
 // colors, and thick ones offer long stretches with no swaps.
 
-import arrays
 import masks
 import parallel
 import ./chart { Shades }
@@ -100,12 +99,17 @@ const golden_step = 40_503
 
 // How far across its row each sampled stitch is, in 65,536ths. They're spread evenly over a band's
 // rows, from the bottom up.
-const across: [u16; sample_size] = arrays.filled_by(spot => u16(spot * golden_step % 65_536))
+const across: [u16; sample_size] = by_spot(spot => spot * golden_step % 65_536)
 
 // Where each goes in the sample. That's from left to right, since the search is quickest if
 // neighbors have similar shades.
-const places: [u16; sample_size] =
-  arrays.filled_by(spot => u16(across.count(it => it < across[spot])))
+const places: [u16; sample_size] = by_spot(spot => across.count(it => it < across[spot]))
+
+fn by_spot(number: fn(Int) -> Int) -> [u16; sample_size] {
+  var numbers = [u16(0); sample_size]
+  for spot in 0..sample_size { numbers[spot] = u16(number(spot)) }
+  numbers
+}
 
 // Returns each spot's column. There's room to read a whole vector from any of them.
 inline fn columns_in(width: Extent) -> [u16; sample_size + lanes] {

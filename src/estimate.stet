@@ -1,7 +1,6 @@
 // Estimates shades in single precision, many at a time, and says which of them might have been
 // rounded to the wrong step. The others are certain to be what `Light.shade` gives.
 
-import arrays
 import masks
 import ./color { Rgb, chroma_steps, gray_redness, gray_yellowness }
 import ./color { lightness_steps }
@@ -24,10 +23,18 @@ const degree = 4
 const curve: [[F32; 16]; degree + 1] = fitted_curve()
 
 // With narrower vectors, it's quicker to look up each level by itself.
-const curve_table: [F32; 256] = arrays.filled_by(level => curve_at(u8(level)))
+const curve_table: [F32; 256] = tabulated_curve()
+
+fn tabulated_curve() -> [F32; 256] {
+  var table = [F32(0); 256]
+  for level in 0..256 { table[level] = curve_at(u8(level)) }
+  table
+}
 
 pub inline fn light_of(level: u8) -> F32 {
-  tested claim identical(result, curve_at(level))
+  claim identical(result, curve_at(level))
+  claim never panics
+  claim terminates
 
   if has_avx512() { curve_at(level) } else { curve_table[level] }
 }

@@ -17,13 +17,14 @@ pub type YarnId = u16
 pub const no_yarn: YarnId = 65_535
 
 // Different yarns in ascending order, so that equal sets are equal arrays. `no_yarn` fills the
-// lanes of the carriers that the machine lacks, so those never count as swaps.
+// lanes of the carriers that the machine lacks.
 pub type YarnSet = [YarnId; max_carriers]
+  where every lane in 1..max_carriers { it[lane - 1] < it[lane] or it[lane] == no_yarn }
 
 pub fn set_of(yarns: [YarnId]) -> YarnSet {
   require yarns.size <= max_carriers
 
-  var set = [no_yarn; max_carriers]
+  var set: YarnSet = [no_yarn; max_carriers]
   for yarn in yarns { set = replaced(set, max_carriers - 1, yarn) }
   set
 }
@@ -32,7 +33,7 @@ pub inline fn yarns_in(set: read YarnSet) -> [YarnId] { set[..set.count(yarn => 
 
 // Takes out the yarn in one lane, and puts a new one in its place in the order.
 pub inline fn replaced(set: YarnSet, lane: Size, yarn: YarnId) -> YarnSet {
-  var rest = set, merged = set
+  var rest = [no_yarn; max_carriers], merged = [no_yarn; max_carriers]
   for k in 0..max_carriers {
     next = if k + 1 < max_carriers { set[(k + 1) % max_carriers] } else { no_yarn }
     rest[k] = if u16(k) < u16.wrap(lane) { set[k] } else { next }
@@ -51,10 +52,33 @@ pub spec fn swaps_between(before: [YarnId], after: [YarnId]) -> Int {
   after.count(yarn => not before.has(yarn))
 }
 
-pub inline fn count_swaps(before: YarnSet, after: YarnSet) -> u16 {
-  tested claim result == swaps_between(before, after)
+// The same, for two sets.
+pub spec fn swaps_to(before: YarnSet, after: YarnSet) -> Int {
+  after.count(yarn => yarn != no_yarn and not before.has(yarn))
+}
 
-  var is_new = [u16(1); max_carriers]
+// Going by way of a third set never saves a swap.
+pub proof fn detours_save_nothing(first: YarnSet, middle: YarnSet, last: YarnSet) {
+  claim swaps_to(first, last) <= swaps_to(first, middle) + swaps_to(middle, last)
+
+  kept = last.filter(yarn => yarn != no_yarn and not first.has(yarn) and middle.has(yarn))
+  loaded = middle.filter(yarn => yarn != no_yarn and not first.has(yarn))
+  prove every j in 0..max_carriers {
+    every i in 0..j { last[i] < last[j] or last[j] == no_yarn }
+  }
+
+  pigeonhole(kept, yarn => yarn, loaded)
+  prove swaps_to(first, last) <= kept.size + swaps_to(middle, last)
+}
+
+pub inline fn count_swaps(before: YarnSet, after: YarnSet) -> u16 {
+  claim result == swaps_to(before, after)
+
+  var is_new = [u16(0); max_carriers]
+  for lane in 0..max_carriers {
+    is_new[lane] = if after[lane] == no_yarn { 0 } else { 1 }
+  }
+
   for at in 0..max_carriers {
     for lane in 0..max_carriers {
       is_new[lane] = if after[lane] == before[at] { 0 } else { is_new[lane] }

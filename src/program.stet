@@ -1,8 +1,7 @@
 // A stitch program: what the machine has loaded for each row, and which carrier knits each stitch.
 
-import masks
 import ./carriers { changed_carriers, has_no_repeats, keeps_carriers }
-import ./machine { CarrierCount, Extent, YarnId, max_count }
+import ./machine { CarrierCount, Extent, YarnId, max_carriers, max_count }
 import ./stock { Stock }
 
 pub type Proportion = u8 where it > 0
@@ -108,27 +107,80 @@ pub fn Program.swap_count(self) -> Int {
 // Returns a count for each yarn in the stock.
 pub fn Program.stitches_by_yarn(self) -> List<Int> {
   claim result.size == @setup.stock.size
-  tested claim result.sum() == @rows.sum(row => row.stitches.size)
-  tested claim every yarn in 0..result.size {
+  claim result.sum() == @rows.sum(row => row.stitches.size)
+  claim every yarn in 0..result.size {
     result[yarn] == @rows.sum(row => stitches_in(yarn, row.loaded, row.stitches))
   }
 
   var counts = List.filled(@setup.stock.size, 0)
-  for row in @rows {
-    for carrier, yarn in row.loaded { counts[yarn] += stitches_by(u8(carrier), row.stitches) }
+  for at, row in @rows {
+    invariant counts.size == @setup.stock.size
+    invariant counts.sum() == @rows[..at].sum(done => done.stitches.size)
+    invariant every yarn in 0..counts.size {
+      counts[yarn] == @rows[..at].sum(done => stitches_in(yarn, done.loaded, done.stitches))
+    }
+
+    row.add_counts(edit counts)
   }
 
   counts
 }
 
-simd fn stitches_by(carrier: u8, stitches: [u8]) -> Size {
-  var count: Size = 0, at: Size = 0
-  while at + 64 <= stitches.size {
-    count += masks.bitmask_x64(k => stitches[at + k] == carrier).count_ones()
-    at += 64
+fn Row.add_counts(self, edit counts: [Int]) {
+  require @loaded.size <= max_carriers
+  proved require every yarn in @loaded { yarn < counts.size }
+  proved require every carrier in @stitches { carrier < @loaded.size }
+  claim counts.sum() == (old counts).sum() + @stitches.size
+  claim every yarn in 0..counts.size {
+    counts[yarn] == (old counts)[yarn] + stitches_in(yarn, @loaded, @stitches)
   }
 
-  count + stitches[at..].count(it => it == carrier)
+  for carrier, held in @loaded {
+    invariant counts.sum() == (old counts).sum() + @stitches.count(it => it < carrier)
+    invariant every yarn in 0..counts.size {
+      counts[yarn] == (old counts)[yarn] + stitches_in(yarn, @loaded[..carrier], @stitches)
+    }
+
+    counts[held] += stitches_by(u8(carrier), @stitches)
+    proof one_more_carrier(@loaded, carrier, @stitches)
+  }
+}
+
+proof fn one_more_carrier(loaded: [YarnId], carrier: Size, stitches: [u8]) {
+  require carrier < loaded.size
+  claim stitches.count(it => it < carrier + 1)
+    == stitches.count(it => it < carrier) + stitches.count(it => it == carrier)
+  claim every yarn: Int {
+    stitches_in(yarn, loaded[..carrier + 1], stitches)
+      == stitches_in(yarn, loaded[..carrier], stitches)
+        + if loaded[carrier] == yarn { stitches.count(it => it == carrier) } else { 0 }
+  }
+
+  if stitches.size > 0 {
+    one_more_carrier(loaded, carrier, stitches[..stitches.size - 1])
+  }
+}
+
+// Counting in a byte, a piece at a time, lets a vector hold the most counts.
+simd fn stitches_by(carrier: u8, stitches: [u8]) -> Size {
+  claim result == stitches.count(it => it == carrier)
+
+  var count: Size = 0, at: Size = 0
+  while at < stitches.size {
+    invariant at <= stitches.size and count == stitches[..at].count(it => it == carrier)
+
+    end = min(at + 128, stitches.size)
+    var found: u8 = 0
+    for i in at..end {
+      invariant found <= i - at and count + found == stitches[..i].count(it => it == carrier)
+
+      found +%= u8(Int(stitches[i] == carrier))
+    }
+
+    (count, at) = (count + found, end)
+  }
+
+  count
 }
 
 pub spec fn stitches_in(yarn: Int, loaded: [YarnId], stitches: [u8]) -> Int {

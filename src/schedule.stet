@@ -6,7 +6,7 @@
 // over the cheapest, so a change to one row is usually forgotten a few rows later. That lets each
 // core work on its own rows, and a later round skip the rows that it hasn't touched.
 
-import ./machine { YarnSet, count_swaps, swaps_between }
+import ./machine { YarnSet, count_swaps, detours_save_nothing, swaps_to }
 
 // What one swap costs, in points of color error. At the upper limit, swapping every carrier in
 // every row of the longest program still fits in an Int.
@@ -48,25 +48,24 @@ pub spec fn cost_of(rows: [Stage], picks: [Size], count: Int) -> Int {
   if count == 1 { return last.error }
   before = rows[count - 2].candidates[picks[count - 2]]
   cost_of(rows, picks, count - 1)
-    + rows[count - 1].swap_cost * swaps_between(before.yarns, last.yarns)
+    + rows[count - 1].swap_cost * swaps_to(before.yarns, last.yarns)
     + last.error
 }
 
 // `below` is only a guess at the row before, which saves work if it's right.
 pub fn Stage.new(take candidates: Candidates, swap_cost: SwapCost, below: read Stage?) -> Stage {
+  claim result.candidates == old candidates and result.swap_cost == swap_cost
+
   earlier: List<Route> = if below is some(stage) { stage.routes } else { [] }
   Stage.after(earlier, candidates, swap_cost)
 }
 
 pub fn Stage.offer(edit self, more: [Candidate], below: read Stage?) {
+  claim @candidates == old @candidates + more and @swap_cost == old @swap_cost
+
   earlier = if below is some(stage) { stage.routes[..] } else { @earlier[..] }
   if more.is_empty() and earlier == @earlier { return }
   self = Stage.after(earlier, @candidates + more, @swap_cost)
-}
-
-fn Stage.follow(edit self, take earlier: List<Route>) {
-  (routes, rise) = find_routes(earlier, @candidates, @swap_cost)
-  (@earlier, @routes, @rise) = (earlier, routes, rise)
 }
 
 fn Stage.after(
@@ -74,35 +73,80 @@ fn Stage.after(
   take candidates: Candidates,
   swap_cost: SwapCost,
 ) -> Stage {
+  claim result.earlier == old earlier
+  claim result.candidates == old candidates and result.swap_cost == swap_cost
+
   (routes, rise) = find_routes(earlier, candidates, swap_cost)
   Stage { candidates, swap_cost, earlier, routes, rise }
 }
 
 pub fn cheapest(edit rows: [Stage]) -> Schedule {
-  require rows.size > 0
+  require rows.size > 0, have_one_swap_cost(rows)
 
-  tested claim is_sequence(rows, result.picks)
-  tested claim result.cost == cost_of(rows, result.picks, rows.size)
+  claim have_same_candidates(rows, old rows)
+  claim is_sequence(rows, result.picks)
+  claim result.cost == cost_of(rows, result.picks, rows.size)
 
   // No other sequence of these candidates is cheaper.
-  tested claim every other: List<Size> {
+  claim every other: List<Size> {
     if is_sequence(rows, other) { result.cost <= cost_of(rows, other, rows.size) }
   }
 
-  var cost = 0
-  for row in 0..rows.size {
-    earlier = if row == 0 { rows[0].routes[..0] } else { rows[row - 1].routes[..] }
-    if rows[row].earlier != earlier { rows[row].follow(earlier) }
+  link(edit rows)
+  schedule = trace_back(rows)
+  prove every other: List<Size> {
+    if is_sequence(rows, other) { schedule.cost <= cost_of(rows, other, rows.size) }
+  } by {
+    routes_are_cheapest(rows, other, rows.size - 1)
+  }
 
+  schedule
+}
+
+pub fn have_one_swap_cost(rows: [Stage]) -> Bool {
+  every row in 1..rows.size { rows[row].swap_cost == rows[row - 1].swap_cost }
+}
+
+// Redoes each row whose guess at the row before was wrong.
+fn link(edit rows: [Stage]) {
+  claim are_linked(rows, rows.size) and have_same_candidates(rows, old rows)
+
+  for row in 0..rows.size {
+    invariant are_linked(rows, row) and have_same_candidates(rows, old rows)
+
+    earlier = if row == 0 { rows[0].routes[..0] } else { rows[row - 1].routes[..] }
+    if rows[row].earlier != earlier {
+      rows[row] = Stage.after(earlier, copy rows[row].candidates, rows[row].swap_cost)
+    }
+  }
+}
+
+fn trace_back(rows: [Stage]) -> Schedule {
+  require rows.size > 0
+  proved require are_linked(rows, rows.size)
+  claim is_sequence(rows, result.picks)
+  claim result.cost == least_cost(rows, rows.size)
+  claim result.cost == cost_of(rows, result.picks, rows.size)
+
+  var picks = List.filled(rows.size, Size(0)), at: Size = 0, cost = 0
+  spec var path = picks
+  for row in reverse 0..rows.size {
+    invariant picks.size == rows.size and path.size == rows.size
+    invariant cost == least_cost(rows, rows.size) - least_cost(rows, row)
+    invariant follows_routes(rows, picks, path, row)
+    invariant if row == rows.size {
+      at == 0
+    } else {
+      at == rows[row].routes[path[row]].previous and path[rows.size - 1] == 0
+    }
+
+    route = rows[row].routes[at]
+    spec path[row] = at
+    (picks[row], at) = (route.pick, route.previous)
     cost += rows[row].rise
   }
 
-  var picks = List.filled(rows.size, Size(0)), at: Size = 0
-  for row in reverse 0..rows.size {
-    route = rows[row].routes[at]
-    (picks[row], at) = (route.pick, route.previous)
-  }
-
+  proof following_routes_costs(rows, picks, path, rows.size - 1)
   Schedule { picks, cost }
 }
 
@@ -114,13 +158,16 @@ simd fn find_routes(
   swap_cost: SwapCost,
 ) -> (List<Route>, Int) {
   require candidates.size > 0
-  tested claim are_best_routes(result.0, result.1, earlier, candidates, swap_cost)
+  claim are_best_routes(result.0, result.1, earlier, candidates, swap_cost)
 
   var costs = List<(Int, Size)>(), leader: Size = 0
   costs.reserve(candidates.size)
   for at, candidate in candidates {
-    (least, previous) = best_arrival(earlier, candidate.yarns, swap_cost)
-    costs.push((least + candidate.error, previous))
+    invariant costs.size == at and leader < max(at, 1)
+    invariant every i in 0..at { is_best_way(costs[i], earlier, candidates[i], swap_cost) }
+    invariant every i in 0..at { costs[leader].0 <= costs[i].0 }
+
+    costs.push(best_way(earlier, candidate, swap_cost))
     if costs[at].0 < costs[leader].0 { leader = at }
   }
 
@@ -128,24 +175,39 @@ simd fn find_routes(
   leading = candidates[leader].yarns
   var routes: List<Route> = [Route { yarns: leading, pick: leader, extra: 0, previous: from }]
   for pick, (cost, previous) in costs {
+    invariant routes.size > 0 and routes[0].extra == 0 and routes[0].yarns == leading
+    invariant every route in routes { is_route(route, rise, earlier, candidates, swap_cost) }
+    invariant every i in 0..pick {
+      can_reach(routes, candidates[i].yarns, costs[i].0 - rise, swap_cost)
+    }
+
     yarns = candidates[pick].yarns
     if cost - rise < swap_cost * count_swaps(leading, yarns) {
+      prove swaps_to(yarns, yarns) == 0
       routes.push(Route { yarns, pick, extra: cost - rise, previous })
+      prove routes[routes.size - 1].yarns == yarns
     }
   }
 
   (routes, rise)
 }
 
-// Returns the least cost of getting to some yarns, and the first route that gives it.
-inline fn best_arrival(earlier: [Route], yarns: YarnSet, swap_cost: SwapCost) -> (Int, Size) {
+// Returns the least cost of knitting up to and including a candidate, and the first earlier route
+// that gives it.
+inline fn best_way(earlier: [Route], candidate: Candidate, swap_cost: SwapCost) -> (Int, Size) {
+  claim is_best_way(result, earlier, candidate, swap_cost)
+
   var least = 0, previous: Size = 0
   for at, route in earlier {
-    cost = route.extra + swap_cost * count_swaps(route.yarns, yarns)
+    invariant previous < max(at, 1)
+    invariant at == 0 or least == arrival(earlier, previous, candidate.yarns, swap_cost)
+    invariant every i in 0..at { least <= arrival(earlier, i, candidate.yarns, swap_cost) }
+
+    cost = route.extra + swap_cost * count_swaps(route.yarns, candidate.yarns)
     if at == 0 or cost < least { (least, previous) = (cost, at) }
   }
 
-  (least, previous)
+  (least + candidate.error, previous)
 }
 
 // ## Why the result is the cheapest
@@ -153,7 +215,20 @@ inline fn best_arrival(earlier: [Route], yarns: YarnSet, swap_cost: SwapCost) ->
 // The cost of taking one of the earlier routes, and then swapping to some yarns.
 spec fn arrival(earlier: [Route], previous: Size, yarns: YarnSet, swap_cost: Int) -> Int {
   if previous >= earlier.size { return 0 }
-  earlier[previous].extra + swap_cost * swaps_between(earlier[previous].yarns, yarns)
+  earlier[previous].extra + swap_cost * swaps_to(earlier[previous].yarns, yarns)
+}
+
+spec fn is_best_way(
+  way: (Int, Size),
+  earlier: [Route],
+  candidate: Candidate,
+  swap_cost: Int,
+) -> Bool {
+  way.1 < max(earlier.size, 1)
+    and way.0 == arrival(earlier, way.1, candidate.yarns, swap_cost) + candidate.error
+    and every previous in 0..max(earlier.size, 1) {
+      way.0 <= arrival(earlier, previous, candidate.yarns, swap_cost) + candidate.error
+    }
 }
 
 // Whether a route really costs what it says.
@@ -174,7 +249,7 @@ spec fn is_route(
 
 // Whether one of the routes, with the swaps from it to some yarns, costs no more than `limit`.
 spec fn can_reach(routes: [Route], yarns: YarnSet, limit: Int, swap_cost: Int) -> Bool {
-  routes.any(route => route.extra + swap_cost * swaps_between(route.yarns, yarns) <= limit)
+  routes.any(route => route.extra + swap_cost * swaps_to(route.yarns, yarns) <= limit)
 }
 
 // Whether the routes are real, and are as good as any way to go on from the earlier ones.
@@ -194,4 +269,75 @@ spec fn are_best_routes(
         can_reach(routes, candidate.yarns, cost - rise, swap_cost)
       }
     }
+}
+
+pub spec fn have_same_candidates(these: [Stage], those: [Stage]) -> Bool {
+  these.size == those.size and every row in 0..these.size {
+    these[row].candidates == those[row].candidates and these[row].swap_cost == those[row].swap_cost
+  }
+}
+
+// Whether the first `count` rows each follow on from the routes of the row before.
+spec fn are_linked(rows: [Stage], count: Int) -> Bool {
+  count <= rows.size
+    and (count <= 0 or rows[0].earlier.size == 0)
+    and every row in 1..count { rows[row].earlier == rows[row - 1].routes }
+}
+
+// What the cheapest route through the first `count` rows costs.
+spec fn least_cost(rows: [Stage], count: Int) -> Int {
+  require count <= rows.size
+
+  if count <= 0 { 0 } else { least_cost(rows, count - 1) + rows[count - 1].rise }
+}
+
+// Whether the picks from row `start` on are those of a chain of routes, which `path` names.
+spec fn follows_routes(rows: [Stage], picks: [Size], path: [Size], start: Size) -> Bool {
+  picks.size == rows.size
+    and path.size == rows.size
+    and every row in start..rows.size {
+      path[row] < rows[row].routes.size and picks[row] == rows[row].routes[path[row]].pick
+    }
+    and every row in start + 1..rows.size { path[row - 1] == rows[row].routes[path[row]].previous }
+}
+
+proof fn following_routes_costs(rows: [Stage], picks: [Size], path: [Size], row: Int) {
+  require are_linked(rows, rows.size), 0 <= row < rows.size
+  require is_sequence(rows, picks), follows_routes(rows, picks, path, 0)
+  claim cost_of(rows, picks, row + 1)
+    == least_cost(rows, row + 1) + rows[row].routes[path[row]].extra
+
+  if row > 0 { following_routes_costs(rows, picks, path, row - 1) }
+}
+
+// However a sequence gets to a row's candidate, one of the kept routes and some swaps do as well.
+proof fn routes_are_cheapest(rows: [Stage], picks: [Size], row: Int) {
+  require are_linked(rows, rows.size), have_one_swap_cost(rows), 0 <= row < rows.size
+  claim if is_sequence(rows, picks) {
+    can_reach(
+      rows[row].routes,
+      rows[row].candidates[picks[row]].yarns,
+      cost_of(rows, picks, row + 1) - least_cost(rows, row + 1),
+      rows[row].swap_cost,
+    )
+  }
+
+  if not is_sequence(rows, picks) { return }
+  stage = rows[row]
+  last = stage.candidates[picks[row]]
+  if row == 0 {
+    prove arrival(stage.earlier, 0, last.yarns, stage.swap_cost) == 0
+    return
+  }
+
+  routes_are_cheapest(rows, picks, row - 1)
+  before = rows[row - 1].candidates[picks[row - 1]]
+  spare = cost_of(rows, picks, row) - least_cost(rows, row)
+  previous = stage.earlier.find_where(route => {
+    route.extra + stage.swap_cost * swaps_to(route.yarns, before.yarns) <= spare
+  }) else never
+
+  detours_save_nothing(stage.earlier[previous].yarns, before.yarns, last.yarns)
+  prove arrival(stage.earlier, previous, last.yarns, stage.swap_cost)
+    <= spare + stage.swap_cost * swaps_to(before.yarns, last.yarns)
 }
