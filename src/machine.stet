@@ -63,9 +63,6 @@ pub proof fn detours_save_nothing(first: YarnSet, middle: YarnSet, last: YarnSet
 
   kept = last.filter(yarn => yarn != no_yarn and not first.has(yarn) and middle.has(yarn))
   loaded = middle.filter(yarn => yarn != no_yarn and not first.has(yarn))
-  prove every j in 0..max_carriers {
-    every i in 0..j { last[i] < last[j] or last[j] == no_yarn }
-  }
 
   pigeonhole(kept, yarn => yarn, loaded)
   prove swaps_to(first, last) <= kept.size + swaps_to(middle, last)

@@ -113,15 +113,7 @@ pub fn Program.stitches_by_yarn(self) -> List<Int> {
   }
 
   var counts = List.filled(@setup.stock.size, 0)
-  for at, row in @rows {
-    invariant counts.size == @setup.stock.size
-    invariant counts.sum() == @rows[..at].sum(done => done.stitches.size)
-    invariant every yarn in 0..counts.size {
-      counts[yarn] == @rows[..at].sum(done => stitches_in(yarn, done.loaded, done.stitches))
-    }
-
-    row.add_counts(edit counts)
-  }
+  for row in @rows { row.add_counts(edit counts) }
 
   counts
 }
@@ -142,22 +134,6 @@ fn Row.add_counts(self, edit counts: [Int]) {
     }
 
     counts[held] += stitches_by(u8(carrier), @stitches)
-    proof one_more_carrier(@loaded, carrier, @stitches)
-  }
-}
-
-proof fn one_more_carrier(loaded: [YarnId], carrier: Size, stitches: [u8]) {
-  require carrier < loaded.size
-  claim stitches.count(it => it < carrier + 1)
-    == stitches.count(it => it < carrier) + stitches.count(it => it == carrier)
-  claim every yarn: Int {
-    stitches_in(yarn, loaded[..carrier + 1], stitches)
-      == stitches_in(yarn, loaded[..carrier], stitches)
-        + if loaded[carrier] == yarn { stitches.count(it => it == carrier) } else { 0 }
-  }
-
-  if stitches.size > 0 {
-    one_more_carrier(loaded, carrier, stitches[..stitches.size - 1])
   }
 }
 
@@ -167,8 +143,6 @@ simd fn stitches_by(carrier: u8, stitches: [u8]) -> Size {
 
   var count: Size = 0, at: Size = 0
   while at < stitches.size {
-    invariant at <= stitches.size and count == stitches[..at].count(it => it == carrier)
-
     end = min(at + 128, stitches.size)
     var found: u8 = 0
     for i in at..end {

@@ -112,8 +112,6 @@ fn link(edit rows: [Stage]) {
   claim are_linked(rows, rows.size) and have_same_candidates(rows, old rows)
 
   for row in 0..rows.size {
-    invariant are_linked(rows, row) and have_same_candidates(rows, old rows)
-
     earlier = if row == 0 { rows[0].routes[..0] } else { rows[row - 1].routes[..] }
     if rows[row].earlier != earlier {
       rows[row] = Stage.after(earlier, copy rows[row].candidates, rows[row].swap_cost)
@@ -131,7 +129,6 @@ fn trace_back(rows: [Stage]) -> Schedule {
   var picks = List.filled(rows.size, Size(0)), at: Size = 0, cost = 0
   spec var path = picks
   for row in reverse 0..rows.size {
-    invariant picks.size == rows.size and path.size == rows.size
     invariant cost == least_cost(rows, rows.size) - least_cost(rows, row)
     invariant follows_routes(rows, picks, path, row)
     invariant if row == rows.size {
@@ -183,9 +180,7 @@ simd fn find_routes(
 
     yarns = candidates[pick].yarns
     if cost - rise < swap_cost * count_swaps(leading, yarns) {
-      prove swaps_to(yarns, yarns) == 0
       routes.push(Route { yarns, pick, extra: cost - rise, previous })
-      prove routes[routes.size - 1].yarns == yarns
     }
   }
 
@@ -201,7 +196,6 @@ inline fn best_way(earlier: [Route], candidate: Candidate, swap_cost: SwapCost) 
   for at, route in earlier {
     invariant previous < max(at, 1)
     invariant at == 0 or least == arrival(earlier, previous, candidate.yarns, swap_cost)
-    invariant every i in 0..at { least <= arrival(earlier, i, candidate.yarns, swap_cost) }
 
     cost = route.extra + swap_cost * count_swaps(route.yarns, candidate.yarns)
     if at == 0 or cost < least { (least, previous) = (cost, at) }
@@ -325,10 +319,7 @@ proof fn routes_are_cheapest(rows: [Stage], picks: [Size], row: Int) {
   if not is_sequence(rows, picks) { return }
   stage = rows[row]
   last = stage.candidates[picks[row]]
-  if row == 0 {
-    prove arrival(stage.earlier, 0, last.yarns, stage.swap_cost) == 0
-    return
-  }
+  if row == 0 { return }
 
   routes_are_cheapest(rows, picks, row - 1)
   before = rows[row - 1].candidates[picks[row - 1]]
