@@ -6,7 +6,7 @@ import parallel
 import ./color { Rgb }
 import ./deflate { Adler, Part, max_distance, max_match }
 import ./machine { max_carriers }
-import ./program { Program, Row }
+import ./program { Program, Row, are_below }
 
 // The stitches that are compared at once.
 const tile = 64
@@ -165,6 +165,9 @@ inline fn shared_length(carriers: [u8], first: Size, second: Size) -> Size {
 
 // Works out the checksum of a line from each color's sum, and from where in a pixel its bytes are.
 simd fn checksum_of(stitches: [u8], colors: [Rgb], zoom: Size) -> Adler {
+  require are_below(stitches, colors.size)
+
+  // Vector code can look up 16 entries at once. The masks below change no carrier.
   var sums = [u32(0); 16], offsets = [u32(0); 16]
   for carrier, color in colors {
     sums[carrier] = u32(color.red) + color.green + color.blue

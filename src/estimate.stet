@@ -102,7 +102,7 @@ pub fn uncertainty(lines: Size, columns: Size) -> F32 {
 pub inline fn shades_of(lights: [Lights], uncertainty: F32) -> (Block, u32) {
   require lights.size == lanes
 
-  var steps = [[i32(0); lanes]; 3], margins = [F32(0); lanes]
+  var steps = [[u32(0); lanes]; 3], margins = [F32(0); lanes]
   for k in 0..lanes {
     (red, green, blue) = (lights[k][0], lights[k][1], lights[k][2])
     long = cube_root(dot(0.4122214708, red, 0.5363325363, green, 0.0514459929, blue))
@@ -118,12 +118,15 @@ pub inline fn shades_of(lights: [Lights], uncertainty: F32) -> (Block, u32) {
     margins[k] = larger(larger(first, second), third)
   }
 
-  // Every sRGB color is within a shade's range, which these only have to show the compiler.
+  // No sRGB color is outside a shade's range. Other light is left for `Light.shade` to refuse.
   var block = Block {}
   for k in 0..lanes {
-    block.lightness[k] = min(u8.wrap(steps[0][k]), 140)
-    block.redness[k] = min(u8.wrap(steps[1][k]), 150)
-    block.yellowness[k] = min(u8.wrap(steps[2][k]), 150)
+    (lightness, redness, yellowness) = (steps[0][k], steps[1][k], steps[2][k])
+    fits = lightness <= 140 and max(redness, yellowness) <= 150
+    block.lightness[k] = if lightness <= 140 { u8(lightness) } else { 0 }
+    block.redness[k] = if redness <= 150 { u8(redness) } else { 0 }
+    block.yellowness[k] = if yellowness <= 150 { u8(yellowness) } else { 0 }
+    margins[k] = if fits { margins[k] } else { 1.0 }
   }
 
   (block, masks.bitmask_x32(k => margins[k] > 0.499_99))
@@ -145,12 +148,13 @@ fn axis(steps: Int, long: F64, medium: F64, short: F64) -> Axis {
   }
 }
 
-// Returns the nearest step, and how far from it the true coordinate might be.
-inline fn step_of(axis: Axis, long: F32, medium: F32, short: F32, error: F32) -> (i32, F32) {
+// Returns the nearest step, which wraps around if it's negative, and how far from it the true
+// coordinate might be.
+inline fn step_of(axis: Axis, long: F32, medium: F32, short: F32, error: F32) -> (u32, F32) {
   coordinate = dot(axis.long, long, axis.medium, medium, axis.short, short)
   shifted = coordinate + whole_numbers
   distance = (coordinate - (shifted - whole_numbers)).abs()
-  (i32.wrap(shifted.bits()), error.mul_add(axis.reach, distance))
+  (shifted.bits() -% whole_numbers.bits(), error.mul_add(axis.reach, distance))
 }
 
 // Floats near this one are whole numbers, which are in their low bits. So adding it rounds.

@@ -40,3 +40,10 @@ test "a shade that isn't in doubt is exact, and few are in doubt" {
 
   expect 0 < doubts < 160
 }
+
+test "light that no shade can stand for is in doubt" {
+  var lights = [[F32(0); 4]; lanes]
+  lights[3] = [2.0, 2.0, 2.0, 0.0]
+  lights[20] = [0.0, 0.0, 3.0, 0.0]
+  expect shades_of(lights, uncertainty(1, 1)).1 == (1 << 3) | (1 << 20)
+}

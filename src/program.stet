@@ -58,7 +58,7 @@ pub fn Row.fits(self, setup: Setup) -> Bool {
     and are_below(@stitches, setup.carriers)
 }
 
-simd fn are_below(stitches: [u8], limit: CarrierCount) -> Bool {
+pub simd fn are_below(stitches: [u8], limit: CarrierCount) -> Bool {
   claim result == stitches.all(carrier => carrier < limit)
 
   var highest: u8 = 0

@@ -6,6 +6,7 @@
 import masks
 import ./color { Chroma, Lightness, Shade, error_between }
 import ./machine { YarnId, YarnSet, max_carriers, no_yarn, set_of }
+import ./program { are_below }
 import ./strip { Block, Lanes, Strip, lanes }
 import ./chart { Shades }
 
@@ -169,8 +170,9 @@ pub simd fn error_of_stitches(
   loaded: [YarnId],
   stitches: [u8],
 ) -> u32 {
-  require loaded.size <= max_carriers, stitches.size == strip.size
+  require stitches.size == strip.size, are_below(stitches, loaded.size)
 
+  // Vector code can look up 16 entries at once. The mask below changes no carrier.
   var lightness = [Lightness(0); 16], redness = [Chroma(0); 16], yellowness = [Chroma(0); 16]
   for carrier, yarn in loaded {
     shade = palette.at(yarn)
