@@ -30,7 +30,8 @@ def digest(report):
     at, stream = 8, zlib.decompressobj()
     while at < len(png):
         size, kind = struct.unpack_from(">I4s", png, at)
-        assert png[at + 8 + size :][:4] == struct.pack(">I", zlib.crc32(png[at + 4 : at + 8 + size]))
+        (checksum,) = struct.unpack_from(">I", png, at + 8 + size)
+        assert checksum == zlib.crc32(png[at + 4 : at + 8 + size])
         if kind == b"IDAT":
             for start in range(at + 8, at + 8 + size, 512):
                 answers.update(stream.decompress(png[start : min(start + 512, at + 8 + size)]))
@@ -42,13 +43,13 @@ def digest(report):
 
 def run(build, artwork, width, carriers):
     """Returns the seconds, the peak megabytes and the report."""
-    options = f"--yarns yarns.txt --width {width} --carriers {carriers} -o out.knit --preview out.png"
+    options = f"--yarns yarns.txt --width {width} --carriers {carriers}"
+    command = [build, "knit", artwork, *options.split(), "-o", "out.knit", "--preview", "out.png"]
+
+    # A child of Python's would count Python's own memory in its peak, so GNU time starts it.
     start = time.perf_counter()
-    child = subprocess.Popen([build, "knit", artwork, *options.split()], stdout=subprocess.PIPE)
-    report = child.stdout.read()
-    _, status, usage = os.wait4(child.pid, 0)
-    assert status == 0
-    return time.perf_counter() - start, usage.ru_maxrss / 1024, report
+    done = subprocess.run(["time", "-f%M", *command], capture_output=True, check=True)
+    return time.perf_counter() - start, int(done.stderr) / 1024, done.stdout
 
 
 rounds, builds = int(sys.argv[1]), sys.argv[2:]

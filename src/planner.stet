@@ -49,6 +49,8 @@ fn choose_sets(
   swap_cost: SwapCost,
 ) -> (List<YarnSet>, Int) {
   var stages = first_stages(chart, proposals, palette, swap_cost)
+
+  // allow(slow-guard): it's one comparison for each row
   var best = schedule.cheapest(edit stages), tried = List<Surroundings>()
 
   // Candidates are only ever added, so the last schedule is the cheapest among all of them.
@@ -68,6 +70,8 @@ fn choose_sets(
     })
 
     cost_before = best.cost
+
+    // allow(slow-guard): it's one comparison for each row
     (best, tried) = (schedule.cheapest(edit stages), around)
     if best.cost == cost_before { break }
   }
