@@ -121,3 +121,13 @@ check(random_stock(300), 200, "4:3", 8)
 check(EXAMPLE / "yarns.txt", 65535, "1:1", 5, noise(65535, 2))
 check(EXAMPLE / "yarns.txt", 6, "1:1", 3, noise(6, 65535))
 check(random_stock(65535), 6, "1:1", 3)
+
+# This file is streamed in many steps, with the stages on different cores. From a pipe it's read
+# whole, and the answers have to be the same.
+artwork, stock = noise(1500, 1000), random_stock(120)
+check(stock, 700, "4:3", 6, artwork)
+options = f"--yarns {stock} --width 700 --carriers 6 -o piped.knit --preview piped.png".split()
+subprocess.check_output([PROGRAM, "knit", "/dev/stdin", *options], input=artwork.read_bytes())
+for ending in ["knit", "png"]:
+    piped, streamed = (pathlib.Path(f"{name}.{ending}") for name in ["piped", "out"])
+    assert piped.read_bytes() == streamed.read_bytes()
