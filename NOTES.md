@@ -30,3 +30,4 @@
   preview can't be written, or is refused for naming the program's own file.
 - A preview is at most about 2,000 pixels on its longer side, unless it needs more to show every
   stitch. Stitches that are too small to draw as Vs are plain blocks.
+- A preview's pixels follow from its program. How its PNG is compressed may vary by version.

@@ -27,19 +27,39 @@ Black for white is 19,600 points, and a near miss is about 100. To knit pixel ar
 pixel, give its width and `--stitch 1:1`.
 
 ## How it works
-1. The artwork is averaged onto the grid of stitches (src/chart.stet).
-2. A good set of yarns is found for each band of 1, 2, 4… rows, and scored on each row of that band
-   (src/bands.stet, src/scoring.stet).
+1. The artwork is averaged onto the grid of stitches (src/chart.stet, src/scaling.stet). Shades are
+   estimated in single precision, and any that's in doubt is worked out exactly (src/estimate.stet).
+2. A good set of yarns is found for each band of 1, 2, 4… rows (src/bands.stet, src/search.stet),
+   and scored on each row of that band (src/scoring.stet).
 3. Dynamic programming picks the sequence with the least error plus swap cost (src/schedule.stet).
 4. Rows get more candidates by borrowing yarns from the rows around them, and the sequence is picked
    again, for up to eight rounds (src/borrowing.stet).
 5. Yarns get their carriers, and each stitch gets the nearest loaded yarn. The top of
    src/packing.stet describes the file.
+6. The preview is drawn (src/preview.stet). If its stitches are plain blocks, it's compressed
+   straight from them instead (src/blocks.stet).
+
+The averaging and the search run while the PNG is still being inflated, so the picture isn't held
+whole (src/survey.stet). An interlaced, piped or otherwise unusual file is read whole first.
 
 The candidates aren't all possible sets. On the example at 140 stitches and seven swap costs, the
-result was within 2% of the best over all 35,960 sets. On four cores the example takes 40 ms, and
-five million stitches from 256 yarns with 8 carriers take 1.3 s. A run needs about 8 bytes of memory
-for each stitch, and 6 for each pixel of its preview.
+result was within 2% of the best over all 35,960 sets.
+
+## Speed
+These are on four cores with AVX-512, for artwork of 3,000 by 4,000 pixels, 120 yarns and a preview.
+
+| Stitches in a row | Carriers | Photograph | Flat illustration | Memory |
+|-|-|-|-|-|
+| 300 | 4 | 60 ms | 19 ms | 12 MB |
+| 1,000 | 6 | 70 ms | 35 ms | 19 MB |
+| 3,000 | 8 | 220 ms | | 80 MB |
+
+Most of a small job from a photograph is inflating its PNG, which only one core can do. A large job
+needs about 5 bytes of memory for each stitch. A preview whose stitches are drawn as Vs needs 6 for
+each pixel, and is most of the example's 35 ms.
+
+bench/make_load.c writes such artwork. bench/time_load.py times builds on it, and checks that they
+give the same answers.
 
 ## What's sure
 **Proved**
@@ -60,5 +80,8 @@ for each stitch, and 6 for each pixel of its preview.
 **Only tested**
 - Reading PNGs, scaling, the scores and the quality of the candidates, and that inputs are never
   overwritten.
+- That the shortcuts in scaling, searching and scoring change no answer. They're compared with the
+  plain versions in src/plain.tests. The bound on an estimate's error is argued in a comment, and
+  its parts are tested.
 - That the bytes follow the documented format, and that the printed counts and the preview match
   them. test/machine.py checks this on its own model of the machine.
