@@ -53,6 +53,7 @@ pub fn Proposals.is_complete(self) -> Bool { @known_rows == @rows }
 // Finds the sets of the bands that lie within these rows, which go from the picture's top down.
 pub fn Proposals.advance(edit self, top_rows: [Shades], palette: Strip) {
   require @carriers <= palette.size, top_rows.size <= @rows
+  claim @carriers == old @carriers
 
   var ready = List<(Size, Band)>()
   for at, level in reverse @levels {

@@ -65,6 +65,16 @@ fn run(command: Command) {
 }
 
 fn knit(artwork: cli.File, options: Knit) -> Text {
+  // The bytes that are saved hold a program for the user's machine and the user's stock.
+  claim before save_program(_, packed) {
+    packing.decode(packed) returns program
+      and last read_stock returned yarns
+      and program.setup.stock == yarns
+      and program.setup.carriers == min(options.carriers, yarns.size)
+      and program.setup.width == options.width
+      and program.setup.stitch == options.stitch
+  }
+
   yarns = read_stock(options.yarns)
   request = Request {
     width: options.width,
@@ -81,22 +91,25 @@ fn knit(artwork: cli.File, options: Knit) -> Text {
 
   // The report and the preview come from the packed bytes, since those are what the machine gets.
   packed = packing.encode(planned)
-  program = read_back(packed, planned)
+  program = read_back(packed, planned) else panic("a packed program reads back the same")
 
-  save(options.out, packed)
+  save_program(options.out, packed)
   if options.preview is some(file) { save_preview(file, program, options.out) }
   report.summary(program) + report.line("error", error) + report.line("cost", cost)
 }
 
-fn read_back(packed: [u8], take planned: Program) -> Program {
-  program = packing.decode(packed) catch _ { panic("a packed program can be read") }
+// Returns none unless the bytes hold exactly the planned program.
+fn read_back(packed: [u8], take planned: Program) -> Program? {
+  claim (result is not none) == (packing.decode(packed) returns program and program == old planned)
+  claim if result is some(program) { program == old planned }
+
+  program = packing.decode(packed) catch _ { return none }
   is_same = program.setup == planned.setup
     and program.rows.size == planned.rows.size
     and parallel
       .filled_by(program.rows.size, at => program.rows[at] == planned.rows[at])
       .all(it => it)
-  if not is_same { panic("a packed program reads back the same") }
-  program
+  if is_same { program } else { none }
 }
 
 fn show(source: cli.File, options: Show) -> Text {
@@ -105,6 +118,8 @@ fn show(source: cli.File, options: Show) -> Text {
   if options.preview is some(file) { save_preview(file, program, source) }
   report.summary(program) + "\n" + report.loading_sheet(program)
 }
+
+fn save_program(file: cli.File, packed: [u8]) { save(file, packed) }
 
 // The program's file has to exist by now, or a link to it wouldn't be noticed.
 fn save_preview(file: cli.File, program: Program, program_file: cli.File) {
@@ -131,6 +146,8 @@ OpenPng is png.Source {
 
 // Returns none if anything is unusual or wrong, which `read_artwork` then deals with.
 fn stream_artwork(artwork: cli.File, request: Request) -> Survey? {
+  claim if result is some(survey) { survey.answers(request) }
+
   {
     // Opening a pipe here would lose what's in it.
     if (try io.stat(artwork.path())).kind is not :file { return none }
@@ -143,6 +160,8 @@ fn stream_artwork(artwork: cli.File, request: Request) -> Survey? {
 }
 
 fn read_artwork(file: cli.File, request: Request) -> Survey {
+  claim if succeeds { result.answers(request) }
+
   bytes = read(file)
   picture = png.decode(bytes) catch e { fail bad_file(file, "{e}") }
   rows = chart.rows_for(picture.width, picture.height, request.width, request.stitch)

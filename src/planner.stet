@@ -26,6 +26,8 @@ pub fn plan(take survey: Survey, stock: Stock, swap_cost: SwapCost) -> Plan {
   // So the rules that every Program keeps are about the user's machine and the user's stock.
   claim result.program.setup.carriers == old survey.proposals.carriers
   claim result.program.setup.stock == stock
+  claim result.program.setup.width == old survey.chart.width
+  claim result.program.setup.stitch == old survey.chart.stitch
 
   Survey { chart, proposals } = take survey
   setup = Setup { width: chart.width, stitch: chart.stitch, carriers: proposals.carriers, stock }

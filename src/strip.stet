@@ -30,6 +30,10 @@ pub inline fn Block.set(edit self, lane: Int, shade: Shade) {
 
 // Gives a shade to one lane and all those after it.
 pub inline fn Block.fill_from(edit self, lane: u8, shade: Shade) {
+  claim every k in 0..lanes {
+    @at(k) == if k >= lane { shade } else { (old self).at(k) }
+  }
+
   for k in 0..lanes {
     @lightness[k] = if u8(k) >= lane { shade.lightness } else { @lightness[k] }
     @redness[k] = if u8(k) >= lane { shade.redness } else { @redness[k] }
@@ -41,7 +45,11 @@ pub inline fn Block.fill_from(edit self, lane: u8, shade: Shade) {
 pub type Strip { pub readonly size: Extent, pub readonly blocks: List<Block> }
   where blocks.size == (size + lanes - 1) / lanes
 
-pub fn Strip.of(shades: [Shade]) -> Strip { Strip.filled_by(shades.size, i => shades[i]) }
+pub fn Strip.of(shades: [Shade]) -> Strip {
+  claim result.size == shades.size and every i, shade in shades { result.at(i) == shade }
+
+  Strip.filled_by(shades.size, i => shades[i])
+}
 
 pub inline fn Strip.filled_by(size: Extent, shade_at: fn(Size) -> Shade) -> Strip {
   var blocks = List.filled(size.ceil_div(lanes), Block {})
@@ -56,6 +64,8 @@ pub inline fn Strip.filled_by(size: Extent, shade_at: fn(Size) -> Shade) -> Stri
 
 pub fn Strip.padded(size: Extent, take blocks: List<Block>) -> Strip {
   require blocks.size == (size + lanes - 1) / lanes
+  claim result.size == size
+  claim every i in 0..size { result.at(i) == (old blocks)[i / lanes].at(i % lanes) }
 
   edit last = blocks[blocks.size - 1]
   last_lane = (size - 1) % lanes

@@ -19,10 +19,22 @@ pub data Request { width: Extent, stitch: StitchShape, stock: read Stock, carrie
 // How many bytes the stages handle at a time. Tests make these small.
 pub data Pace { piece: Size = 1 << 18, group: Size = 1 << 17, step: Size = 1 << 19 }
 
-pub fn palette_of(stock: Stock) -> Strip { Strip.of(stock.map(yarn => yarn.color.shade())) }
+pub fn palette_of(stock: Stock) -> Strip {
+  claim result.size == stock.size
+  claim every id, yarn in stock { result.at(id) == yarn.color.shade() }
+
+  Strip.of(stock.map(yarn => yarn.color.shade()))
+}
+
+// Whether a survey is for the stitches and the machine that were asked for.
+pub spec fn Survey.answers(self, request: Request) -> Bool {
+  @chart.width == request.width
+    and @chart.stitch == request.stitch
+    and @proposals.carriers == min(request.carriers, request.stock.size)
+}
 
 pub fn Survey.of(take chart: Chart, stock: Stock, carriers: CarrierCount) -> Survey {
-  claim result.proposals.carriers <= carriers
+  claim result.chart == old chart and result.proposals.carriers == min(carriers, stock.size)
 
   var proposals = Proposals.new(chart.rows.size, min(carriers, stock.size))
   proposals.advance(chart.rows.reversed(), palette_of(stock))
@@ -31,7 +43,7 @@ pub fn Survey.of(take chart: Chart, stock: Stock, carriers: CarrierCount) -> Sur
 
 // Fails unless the source is an ordinary PNG that fits in a program.
 pub fn Survey.of_png(source: any Source, request: Request, pace: Pace = Pace {}) -> Survey {
-  claim if succeeds { result.proposals.carriers <= request.carriers }
+  claim if succeeds { result.answers(request) }
 
   var reader = png.Reader.new(source)
   height = rows_for(reader.width(), reader.height(), request.width, request.stitch)
@@ -46,6 +58,8 @@ pub fn Survey.of_png(source: any Source, request: Request, pace: Pace = Pace {})
 
   // In each step, each stage works on what the one before it made in the last step.
   while not proposals.is_complete() {
+    invariant proposals.carriers == min(request.carriers, request.stock.size)
+
     (inflated, (_, (scaled, _))) = parallel.both_complete(
       () => inflater.next(pace.step, add => reader.next(source, pace.piece, add)),
       () => parallel.both_complete(
