@@ -35,6 +35,7 @@ pub fn reload(loaded: [YarnId], wanted: [YarnId]) -> List<YarnId> {
   // Exactly the wanted yarns are loaded, and those that stay haven't moved.
   claim result.size == loaded.size and has_no_repeats(result)
   claim every yarn in wanted { result.has(yarn) }
+  claim every yarn in result { wanted.has(yarn) }
   claim keeps_carriers(loaded, result)
 
   // The machine makes just the swaps that the schedule paid for.
@@ -65,6 +66,11 @@ pub fn reload(loaded: [YarnId], wanted: [YarnId]) -> List<YarnId> {
       carrier => loaded[carrier] != earlier[carrier],
       carrier => loaded[carrier] != next[carrier],
     )
+  }
+
+  // The wanted yarns fill every carrier, which leaves no room for another.
+  prove every held in next { wanted.has(held) } by {
+    if not wanted.has(held) { pigeonhole(wanted + [held], yarn => yarn, next) }
   }
 
   next

@@ -23,16 +23,37 @@ pub type YarnSet = [YarnId; max_carriers]
 
 pub fn set_of(yarns: [YarnId]) -> YarnSet {
   require yarns.size <= max_carriers
+  claim every yarn: YarnId { yarn == no_yarn or result.has(yarn) == yarns.has(yarn) }
+  claim every lane in yarns.size..max_carriers { result[lane] == no_yarn }
 
   var set: YarnSet = [no_yarn; max_carriers]
-  for yarn in yarns { set = replaced(set, max_carriers - 1, yarn) }
+  for at, yarn in yarns {
+    invariant every other: YarnId { other == no_yarn or set.has(other) == yarns[..at].has(other) }
+    invariant every lane in at..max_carriers { set[lane] == no_yarn }
+
+    set = replaced(set, max_carriers - 1, yarn)
+  }
+
   set
 }
 
-pub inline fn yarns_in(set: read YarnSet) -> [YarnId] { set[..set.count(yarn => yarn != no_yarn)] }
+pub inline fn yarns_in(set: read YarnSet) -> [YarnId] {
+  claim result.size <= max_carriers and result == set[..result.size]
+  claim every lane, yarn in set { (yarn != no_yarn) == (lane < result.size) }
+
+  set[..set.count(yarn => yarn != no_yarn)]
+}
 
 // Takes out the yarn in one lane, and puts a new one in its place in the order.
 pub inline fn replaced(set: YarnSet, lane: Size, yarn: YarnId) -> YarnSet {
+  proved require lane < max_carriers
+  claim every other: YarnId {
+    other == no_yarn
+      or result.has(other) == (other == yarn or (set.has(other) and other != set[lane]))
+  }
+
+  claim every k in 1..max_carriers { set[k - 1] != no_yarn or result[k] == no_yarn }
+
   var rest = [no_yarn; max_carriers], merged = [no_yarn; max_carriers]
   for k in 0..max_carriers {
     next = if k + 1 < max_carriers { set[(k + 1) % max_carriers] } else { no_yarn }
@@ -47,6 +68,11 @@ pub inline fn replaced(set: YarnSet, lane: Size, yarn: YarnId) -> YarnSet {
   merged
 }
 
+// Whether a list has just the yarns of a set, in any order.
+pub spec fn holds_set(loaded: [YarnId], set: YarnSet) -> Bool {
+  every yarn: YarnId { loaded.has(yarn) == (yarn != no_yarn and set.has(yarn)) }
+}
+
 // The swaps that it takes to get from one set of yarns to another: one for each new yarn.
 pub spec fn swaps_between(before: [YarnId], after: [YarnId]) -> Int {
   after.count(yarn => not before.has(yarn))
@@ -55,6 +81,12 @@ pub spec fn swaps_between(before: [YarnId], after: [YarnId]) -> Int {
 // The same, for two sets.
 pub spec fn swaps_to(before: YarnSet, after: YarnSet) -> Int {
   after.count(yarn => yarn != no_yarn and not before.has(yarn))
+}
+
+// The schedule pays for `swaps_to`, and reloading the carriers makes `swaps_between`.
+pub proof fn swap_counts_agree(before: YarnSet, after: YarnSet, loaded: [YarnId]) {
+  require holds_set(loaded, before)
+  claim swaps_between(loaded, yarns_in(after)) == swaps_to(before, after)
 }
 
 // Going by way of a third set never saves a swap.

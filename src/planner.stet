@@ -3,9 +3,9 @@
 import parallel
 import ./bands { Proposals }
 import ./borrowing { Surroundings }
-import ./carriers { reload }
+import ./carriers { changed_carriers, reload }
 import ./chart { Chart, Shades }
-import ./machine { YarnId, YarnSet, yarns_in }
+import ./machine { YarnId, YarnSet, holds_set, swap_counts_agree, swaps_to, yarns_in }
 import ./program { Program, Row, Setup }
 import ./schedule { Candidate, Stage, SwapCost }
 import ./scoring { error_of_stitches, errors_of_sets, nearest_carriers }
@@ -113,11 +113,26 @@ fn picked_sets(stages: [Stage], picks: [Size]) -> List<YarnSet> {
   List.filled_by(stages.size, row => stages[row].candidates[picks[row]].yarns)
 }
 
+// Whether each load has its row's set, and the carriers make just the swaps that were paid for.
+spec fn are_loads_for(loads: [List<YarnId>], sets: [YarnSet]) -> Bool {
+  loads.size <= sets.size
+    and every row in 0..loads.size { holds_set(loads[row], sets[row]) }
+    and every row in 1..loads.size {
+      loads[row].size == loads[row - 1].size
+        and changed_carriers(loads[row - 1], loads[row]) == swaps_to(sets[row - 1], sets[row])
+    }
+}
+
 // Returns each row's yarns in the order of their carriers.
 fn assign_carriers(sets: [YarnSet]) -> List<List<YarnId>> {
+  claim result.size == sets.size and are_loads_for(result, sets)
+
   var loads: List<List<YarnId>> = [yarns_in(sets[0])]
   for row in 1..sets.size {
+    invariant loads.size == row and are_loads_for(loads, sets)
+
     below = loads[row - 1]
+    proof swap_counts_agree(sets[row - 1], sets[row], below)
     loads.push(if sets[row] == sets[row - 1] { below } else { reload(below, yarns_in(sets[row])) })
   }
 
