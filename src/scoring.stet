@@ -5,12 +5,15 @@
 
 import masks
 import ./color { Chroma, Lightness, Shade, error_between }
+import ./fit { is_nearest, no_fit, yarn_error }
 import ./machine { YarnId, YarnSet, max_carriers, no_yarn, set_of }
 import ./program { are_below }
 import ./strip { Block, Lanes, Strip, lanes }
 import ./chart { Shades }
 
 pub inline fn block_errors(block: Block, shade: Shade) -> Lanes {
+  claim every k in 0..lanes { result[k] == error_between(block.at(k), shade) }
+
   var errors = [u16(0); lanes]
   for k in 0..lanes { errors[k] = error_between(block.at(k), shade) }
   errors
@@ -210,28 +213,86 @@ pub simd fn error_of_stitches(
 // the stock, so that a plain area doesn't depend on which carriers its yarns are in.
 pub simd fn nearest_carriers(strip: Strip, palette: Strip, loaded: [YarnId]) -> List<u8> {
   require 1 <= loaded.size <= max_carriers
+  claim result.size == strip.size
+  claim every column, carrier in result { is_nearest(carrier, strip.at(column), palette, loaded) }
 
-  in_order = set_of(loaded)
-  carriers = in_order[..loaded.size].map(yarn => u8(loaded.find(yarn) else panic("it's loaded")))
+  carriers = carriers_in_stock_order(loaded)
   shades = carriers.map(carrier => palette.at(loaded[carrier]))
   var stitches = List<u8>()
   stitches.reserve(strip.blocks.size * lanes)
-  for block in strip.blocks {
-    var least = [u16.max_value(); lanes], nearest = [u16(0); lanes]
-    for at, shade in shades {
-      errors = block_errors(block, shade)
-      carrier = u16(carriers[at])
-      for k in 0..lanes {
-        nearest[k] = if errors[k] < least[k] { carrier } else { nearest[k] }
-        least[k] = min(least[k], errors[k])
-      }
+  for number, block in strip.blocks {
+    invariant stitches.size == number * lanes
+    invariant every i, carrier in stitches {
+      is_nearest(carrier, strip.blocks[i / lanes].at(i % lanes), palette, loaded)
     }
 
-    var narrow = [u8(0); lanes]
-    for k in 0..lanes { narrow[k] = u8.wrap(nearest[k]) }
-    stitches.extend(narrow)
+    nearest = nearest_in_block(block, shades, carriers)
+    prove every k in 0..lanes { is_nearest(nearest[k], block.at(k), palette, loaded) }
+    stitches.extend(nearest)
   }
 
   stitches.truncate(strip.size)
   stitches
+}
+
+inline fn carriers_in_stock_order(loaded: [YarnId]) -> List<u8> {
+  require loaded.size <= max_carriers
+  claim result.size == loaded.size and every carrier in result { carrier < loaded.size }
+  claim every yarn in loaded {
+    yarn == no_yarn or result.any(carrier => loaded[carrier] == yarn)
+  }
+
+  claim every j in 0..result.size {
+    every i in 0..j { loaded[result[i]] <= loaded[result[j]] }
+  }
+
+  in_order = set_of(loaded)
+  carriers = in_order[..loaded.size].map(yarn => u8(loaded.find(yarn) else panic("it's loaded")))
+  prove every lane in 0..loaded.size { loaded[carriers[lane]] == in_order[lane] }
+  prove every yarn in loaded { yarn == no_yarn or in_order[..loaded.size].has(yarn) }
+  carriers
+}
+
+// Gives each stitch the carrier of the first shade that's nearest to it.
+inline fn nearest_in_block(block: Block, shades: [Shade], carriers: [u8]) -> [u8; lanes] {
+  require 1 <= shades.size == carriers.size
+  claim every k in 0..lanes { is_first_nearest(result[k], block.at(k), shades, carriers) }
+
+  var least = [u16.max_value(); lanes], nearest = [u16(0); lanes]
+  spec var places = [0; lanes]
+  for at, shade in shades {
+    invariant every k in 0..lanes {
+      if at == 0 {
+        least[k] == no_fit
+      } else {
+        is_first_least(places[k], block.at(k), shades[..at])
+          and nearest[k] == carriers[places[k]]
+          and least[k] == error_between(block.at(k), shades[places[k]])
+      }
+    }
+
+    errors = block_errors(block, shade)
+    carrier = u16(carriers[at])
+    for k in 0..lanes {
+      spec places[k] = if errors[k] < least[k] { at } else { places[k] }
+      nearest[k] = if errors[k] < least[k] { carrier } else { nearest[k] }
+      least[k] = min(least[k], errors[k])
+    }
+  }
+
+  var narrow = [u8(0); lanes]
+  for k in 0..lanes { narrow[k] = u8.wrap(nearest[k]) }
+  narrow
+}
+
+spec fn is_first_least(place: Int, shade: Shade, shades: [Shade]) -> Bool {
+  0 <= place < shades.size and every at, other in shades {
+    error_between(shade, shades[place]) + Int(at < place) <= error_between(shade, other)
+  }
+}
+
+spec fn is_first_nearest(carrier: u8, shade: Shade, shades: [Shade], carriers: [u8]) -> Bool {
+  any place in 0..carriers.size {
+    carriers[place] == carrier and is_first_least(place, shade, shades)
+  }
 }
