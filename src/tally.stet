@@ -9,6 +9,25 @@ pub const max_shades = 192
 // Each count is in the same lane as its shade, and the counts past the last shade are 0.
 pub data Tally { shades: Strip, counts: List<Lanes> } where counts.size == shades.blocks.size
 
+pub spec fn Tally.count(self, at: Int) -> Int {
+  claim result >= 0
+
+  if 0 <= at < @counts.size * lanes { @counts[at / lanes][at % lanes] } else { 0 }
+}
+
+pub spec fn Tally.stitches_before(self, at: Int) -> Int {
+  claim result >= 0
+
+  if at <= 0 { 0 } else { @stitches_before(at - 1) + @count(at - 1) }
+}
+
+pub proof fn later_shades_have_more_before(tally: Tally, earlier: Int, later: Int) {
+  about tally.stitches_before(earlier), tally.stitches_before(later)
+  claim if 0 <= earlier < later {
+    tally.stitches_before(earlier) + tally.count(earlier) <= tally.stitches_before(later)
+  }
+}
+
 // Counts stitches in any order. `slots` is a hash table of places in `keys`, each plus one.
 pub type Counter {
   size: Size where it <= max_shades = 0,
