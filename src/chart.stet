@@ -29,6 +29,14 @@ pub inline fn Shades.at(self, column: Int) -> Shade {
   }
 }
 
+// The shade that a column is knitted for. A column that's outside the row has the nearest one's.
+pub spec fn Shades.shade(self, column: Int) -> Shade {
+  match self {
+    :stitches(strip) => strip.at(column.clamp(0, strip.size - 1))
+    :runs(runs) => runs.shade(min(column, runs.size - 1))
+  }
+}
+
 pub inline fn Shades.with_stitches<T: Owned>(self, use: fn(Strip) -> T) -> T {
   match self {
     :stitches(strip) => use(strip)

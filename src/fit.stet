@@ -1,6 +1,7 @@
 // How well some yarns fit the artwork, worked out one stitch at a time. These are the terms that
 // the claims use. None of it runs, and it shares no loop with the vector code that it describes.
 
+import ./chart { Shades }
 import ./color { Shade, error_between }
 import ./machine { YarnId }
 import ./strip { Strip }
@@ -21,4 +22,26 @@ pub spec fn is_nearest(carrier: Int, shade: Shade, palette: Strip, loaded: [Yarn
     other_error = yarn_error(shade, palette, other)
     error < other_error or (error == other_error and loaded[carrier] <= other)
   }
+}
+
+// A stitch's error with the nearest of some yarns.
+pub spec fn least_error(shade: Shade, palette: Strip, yarns: [YarnId]) -> Int {
+  claim 0 <= result <= no_fit
+  claim every yarn in yarns { result <= yarn_error(shade, palette, yarn) }
+  claim result == no_fit or any yarn in yarns { result == yarn_error(shade, palette, yarn) }
+
+  last = yarns.last() else return no_fit
+  min(least_error(shade, palette, yarns[..yarns.size - 1]), yarn_error(shade, palette, last))
+}
+
+// A row's error if each stitch gets the nearest of some yarns.
+pub spec fn row_error(row: Shades, palette: Strip, yarns: [YarnId]) -> Int {
+  error_before(row.size(), row, palette, yarns)
+}
+
+pub spec fn error_before(column: Int, row: Shades, palette: Strip, yarns: [YarnId]) -> Int {
+  claim 0 <= result <= no_fit * max(column, 0)
+
+  if column <= 0 { return 0 }
+  error_before(column - 1, row, palette, yarns) + least_error(row.shade(column - 1), palette, yarns)
 }

@@ -3,11 +3,14 @@
 // A palette has the shade of each yarn in the stock. A strip has fewer than 2^16 stitches, so its
 // errors add up in 32 bits, and none of the sums here can wrap.
 
+part proofs/scoring
+
 import masks
 import ./color { Chroma, Lightness, Shade, error_between }
-import ./fit { is_nearest, no_fit, yarn_error }
+import ./fit { error_before, is_nearest, least_error, no_fit, row_error, yarn_error }
 import ./machine { YarnId, YarnSet, max_carriers, no_yarn, set_of }
 import ./program { are_below }
+import ./runs { Runs }
 import ./strip { Block, Lanes, Strip, lanes }
 import ./chart { Shades }
 
@@ -20,11 +23,22 @@ pub inline fn block_errors(block: Block, shade: Shade) -> Lanes {
 }
 
 pub inline fn add_pairs(edit totals: [u32; lanes / 2], numbers: Lanes) {
+  claim total_of(totals) == (total_of(old totals) + weighted_sum(numbers, none, lanes)) % modulus
+
   pairs = pairs_of(numbers)
-  for k in 0..lanes / 2 { totals[k] +%= (pairs[k] & 0xffff) + (pairs[k] >> 16) }
+  for k in 0..lanes / 2 {
+    invariant totals.sum() % modulus
+      == ((old totals).sum() + weighted_sum(numbers, none, 2 * k)) % modulus
+
+    totals[k] +%= (pairs[k] & 0xffff) + (pairs[k] >> 16)
+  }
 }
 
 inline fn pairs_of(numbers: Lanes) -> [u32; lanes / 2] {
+  claim every k, pair in result {
+    (pair & 0xffff) == numbers[2 * k] and (pair >> 16) == numbers[2 * k + 1]
+  }
+
   var pairs = [u32(0); lanes / 2]
   for k in 0..lanes / 2 {
     pairs[k] = u32(numbers[2 * k]) | (u32(numbers[2 * k + 1]) << 16)
@@ -34,8 +48,15 @@ inline fn pairs_of(numbers: Lanes) -> [u32; lanes / 2] {
 }
 
 pub inline fn sum_of<n>(totals: [u32; n]) -> u32 {
+  claim result == totals.sum() % (1 << 32)
+
   var total: u32 = 0
-  for k in 0..n { total +%= totals[k] }
+  for k in 0..n {
+    invariant total == totals[..k].sum() % modulus
+
+    total +%= totals[k]
+  }
+
   total
 }
 
@@ -44,63 +65,124 @@ pub inline fn sum_of<n>(totals: [u32; n]) -> u32 {
 // Numbers that are being added up, each lane of them for two lanes of a block.
 type Sums = [u32; lanes / 2]
 
-// Visits each block, with how many stitches each lane stands for, or none if that's one each.
-inline fn for_each_block(row: Shades, visit: fn(Block, Lanes?)) {
+// Visits each block, with its number, and how many stitches each lane stands for, or none if that's
+// one each.
+inline fn for_each_block(row: Shades, visit: fn(Int, Block, Lanes?)) {
   match row {
-    :runs(runs) => for at, block in runs.tally.shades.blocks { visit(block, runs.tally.counts[at]) }
+    :runs(runs) => for at, block in runs.tally.shades.blocks {
+      visit(at, block, runs.tally.counts[at])
+    }
     :stitches(strip) => {
       last = strip.blocks.size - 1
-      for block in strip.blocks[..last] { visit(block, none) }
-      visit(strip.blocks[last], strip.last_counts())
+      for at, block in strip.blocks[..last] { visit(at, block, none) }
+      visit(last, strip.blocks[last], strip.last_counts())
     }
   }
 }
 
 inline fn add_counted(edit sums: Sums, numbers: Lanes, counts: Lanes?) {
+  claim total_of(sums) == (total_of(old sums) + weighted_sum(numbers, counts, lanes)) % modulus
+
   each = counts else return add_pairs(edit sums, numbers)
   (pairs, times) = (pairs_of(numbers), pairs_of(each))
   for k in 0..lanes / 2 {
+    invariant sums.sum() % modulus
+      == ((old sums).sum() + weighted_sum(numbers, counts, 2 * k)) % modulus
+
     sums[k] +%= (pairs[k] & 0xffff) * (times[k] & 0xffff) +% (pairs[k] >> 16) * (times[k] >> 16)
   }
 }
 
+// Where each of a set's yarns is in a list of them. A lane with no yarn repeats the first.
+type Places = [u16; max_carriers]
+
 // Returns a row's error with each of some sets of yarns.
 pub simd fn errors_of_sets(row: Shades, palette: Strip, sets: [YarnSet]) -> List<u32> {
+  claim result.size == sets.size
+  claim every at, set in sets { result[at] == row_error(row, palette, set) }
+
   // The sets share most of their yarns, so each yarn's errors are only worked out once.
-  var yarns = List<YarnId>()
-  yarns.reserve(sets.size * max_carriers)
-  places = sets.map(set => {
-    var found = [u16(0); max_carriers]
-    for lane, yarn in set {
-      if yarn == no_yarn {
-        found[lane] = found[0]
-        continue
-      }
-
-      found[lane] = u16(yarns.find_unit_or_end(yarn))
-      if found[lane] == yarns.size { yarns.push(yarn) }
-    }
-
-    found
-  })
-
+  (yarns, places) = list_yarns(sets)
   shades = yarns.map(yarn => palette.at(yarn))
   var errors = List.filled(yarns.size, [u16(0); lanes])
   var sums = List.filled(sets.size, [u32(0); lanes / 2])
-  for_each_block(row, (block, counts) => {
+  for_each_block(row, (number, block, counts) => {
+    invariant every i, set in sets {
+      total_of(sums[i]) == error_of_lanes(number * lanes, row, palette, set) % modulus
+    }
+
+    prove is_block_of(row, number, block, counts)
     for at, shade in shades { errors[at] = block_errors(block, shade) }
+    prove are_yarn_errors(errors, block, palette, yarns)
     for at, members in places {
-      var least = copy errors[members[0]]
-      for lane in 1..max_carriers {
-        other = errors[members[lane]]
-        for k in 0..lanes { least[k] = min(least[k], other[k]) }
+      invariant every i, set in sets {
+        total_of(sums[i])
+          == error_of_lanes((number + Int(i < at)) * lanes, row, palette, set) % modulus
       }
 
+      least = least_at(members, errors)
+      proof the_least_is_the_nearest(least, members, errors, block, palette, yarns, sets[at])
+      proof a_block_adds_its_errors(row, number, block, counts, least, palette, sets[at])
       add_counted(edit sums[at], least, counts)
     }
   })
 
+  prove every at, set in sets { total_of(sums[at]) == row_error(row, palette, set) } by {
+    lanes_add_up_to_the_row(row, palette, set)
+  }
+
   sums.map(totals => sum_of(totals))
+}
+
+inline fn list_yarns(sets: [YarnSet]) -> (List<YarnId>, List<Places>) {
+  claim result.1.size == sets.size
+    and every at, set in sets { are_places(result.1[at], result.0, set) }
+
+  var yarns = List<YarnId>(), places = List<Places>()
+  yarns.reserve(sets.size * max_carriers)
+  places.reserve(sets.size)
+  for at, set in sets {
+    invariant places.size == at and every i in 0..at { are_places(places[i], yarns, sets[i]) }
+
+    places.push(find_or_add(set, edit yarns))
+  }
+
+  (yarns, places)
+}
+
+inline fn find_or_add(set: YarnSet, edit yarns: List<YarnId>) -> Places {
+  require set[0] != no_yarn
+  claim are_places(result, yarns, set) and (old yarns).is_prefix_of(yarns)
+
+  var found = [u16(0); max_carriers]
+  for lane, yarn in set {
+    invariant (old yarns).is_prefix_of(yarns)
+    invariant every i in 0..lane { is_place(found[i], yarns, set, i) }
+
+    if yarn == no_yarn {
+      found[lane] = found[0]
+      continue
+    }
+
+    found[lane] = u16(yarns.find_unit_or_end(yarn))
+    if found[lane] == yarns.size { yarns.push(yarn) }
+  }
+
+  found
+}
+
+inline fn least_at(places: Places, errors: [Lanes]) -> Lanes {
+  claim is_least_at(result, places, errors)
+
+  var least = copy errors[places[0]]
+  for lane in 1..max_carriers {
+    invariant is_least_at(least, places[..lane], errors)
+
+    other = errors[places[lane]]
+    for k in 0..lanes { least[k] = min(least[k], other[k]) }
+  }
+
+  least
 }
 
 // Returns a row's error when the first borrowed yarn replaces each held one, then when the second
@@ -117,7 +199,7 @@ pub simd fn errors_of_variations(
   borrowed_shades = borrowed.map(yarn => palette.at(yarn))
   var without = [[u16(0); lanes]; max_carriers], totals = [[u32(0); lanes / 2]; max_carriers]
   var gains = List.filled(borrowed.size * held.size, [u32(0); lanes / 2])
-  for_each_block(row, (block, counts) => {
+  for_each_block(row, (_, block, counts) => {
     // Without its nearest yarn, a stitch gets the second nearest.
     var first = [u16.max_value(); lanes], second = [u16.max_value(); lanes]
     for lane in 0..held.size {

@@ -82,6 +82,8 @@ pub inline fn Strip.at(self, i: Int) -> Shade {
 
 // Returns 1 for each lane of the last block that's in the strip, and 0 for the padding.
 pub inline fn Strip.last_counts(self) -> Lanes {
+  claim every k, count in result { count == Int((@blocks.size - 1) * lanes + k < @size) }
+
   last_lane = u16((@size - 1) % lanes)
   var counts = [u16(0); lanes]
   for k in 0..lanes {

@@ -1,0 +1,151 @@
+// Why adding up lanes gives a row's error. A lane holds a stitch, a whole run or padding, and its
+// weight is the number of stitches that it stands for.
+
+part of scoring
+
+const modulus = 1 << 32
+
+spec fn total_of(sums: Sums) -> Int {
+  opaque
+
+  claim 0 <= result < modulus
+
+  sums.sum() % modulus
+}
+
+spec fn blocks_of(row: Shades) -> [Block] {
+  match row {
+    :stitches(strip) => strip.blocks
+    :runs(runs) => runs.tally.shades.blocks
+  }
+}
+
+spec fn weight_of(row: Shades, lane: Int) -> Int {
+  match row {
+    :stitches(strip) => Int(lane < strip.size)
+    :runs(runs) => runs.tally.count(lane)
+  }
+}
+
+spec fn count_in(counts: Lanes?, k: Int) -> Int {
+  if counts is some(each) and 0 <= k < lanes { each[k] } else { 1 }
+}
+
+// Whether these are the shades and the weights of one of a row's blocks.
+spec fn is_block_of(row: Shades, number: Int, block: Block, counts: Lanes?) -> Bool {
+  0 <= number < blocks_of(row).size
+    and block == blocks_of(row)[number]
+    and every k in 0..lanes { count_in(counts, k) == weight_of(row, number * lanes + k) }
+}
+
+spec fn weighted_sum(numbers: Lanes, counts: Lanes?, size: Int) -> Int {
+  if size <= 0 or size > lanes { return 0 }
+  weighted_sum(numbers, counts, size - 1) + numbers[size - 1] * count_in(counts, size - 1)
+}
+
+spec fn error_of_lanes(count: Int, row: Shades, palette: Strip, yarns: [YarnId]) -> Int {
+  if count <= 0 or count > blocks_of(row).size * lanes { return 0 }
+  last = count - 1
+  error = least_error(blocks_of(row)[last / lanes].at(last % lanes), palette, yarns)
+  error_of_lanes(last, row, palette, yarns) + error * weight_of(row, last)
+}
+
+spec fn are_least_errors(errors: Lanes, block: Block, palette: Strip, yarns: [YarnId]) -> Bool {
+  every k in 0..lanes { errors[k] == least_error(block.at(k), palette, yarns) }
+}
+
+proof fn a_block_adds_its_errors(
+  row: Shades,
+  number: Int,
+  block: Block,
+  counts: Lanes?,
+  errors: Lanes,
+  palette: Strip,
+  yarns: [YarnId],
+) {
+  require is_block_of(row, number, block, counts), are_least_errors(errors, block, palette, yarns)
+  claim error_of_lanes((number + 1) * lanes, row, palette, yarns)
+    == error_of_lanes(number * lanes, row, palette, yarns) + weighted_sum(errors, counts, lanes)
+
+  prove every k in 0..lanes + 1 {
+    error_of_lanes(number * lanes + k, row, palette, yarns)
+      == error_of_lanes(number * lanes, row, palette, yarns) + weighted_sum(errors, counts, k)
+  }
+}
+
+proof fn lanes_add_up_to_the_row(row: Shades, palette: Strip, yarns: [YarnId]) {
+  claim error_of_lanes(blocks_of(row).size * lanes, row, palette, yarns)
+    == row_error(row, palette, yarns)
+  claim 0 <= row_error(row, palette, yarns) < modulus
+
+  match row {
+    :stitches(strip) => {
+      prove every count in 0..strip.blocks.size * lanes + 1 {
+        error_of_lanes(count, row, palette, yarns)
+          == error_before(min(count, strip.size), row, palette, yarns)
+      }
+    }
+    :runs(runs) => runs_add_up(runs.tally.counts.size * lanes, row, runs, palette, yarns)
+  }
+}
+
+proof fn runs_add_up(count: Int, row: Shades, runs: Runs, palette: Strip, yarns: [YarnId]) {
+  require row is :runs(own) and identical(own, runs), 0 <= count <= runs.tally.counts.size * lanes
+  claim error_of_lanes(count, row, palette, yarns) == error_before(
+    runs.tally.stitches_before(min(count, runs.tally.shades.size)),
+    row,
+    palette,
+    yarns,
+  )
+
+  if count == 0 { return }
+  run = count - 1
+  runs_add_up(run, row, runs, palette, yarns)
+  if run >= runs.tally.shades.size { return }
+
+  start = runs.tally.stitches_before(run)
+  error = least_error(runs.tally.shades.at(run), palette, yarns)
+  prove every length in 0..runs.tally.count(run) + 1 {
+    error_before(start + length, row, palette, yarns)
+      == error_before(start, row, palette, yarns) + error * length
+  }
+}
+
+// ## Sets that share their yarns
+
+spec fn is_place(place: u16, yarns: [YarnId], set: YarnSet, lane: Int) -> Bool {
+  0 <= lane < max_carriers
+    and place < yarns.size
+    and yarns[place] == if set[lane] == no_yarn { set[0] } else { set[lane] }
+}
+
+spec fn are_places(places: Places, yarns: [YarnId], set: YarnSet) -> Bool {
+  every lane in 0..max_carriers { is_place(places[lane], yarns, set, lane) }
+}
+
+spec fn are_yarn_errors(errors: [Lanes], block: Block, palette: Strip, yarns: [YarnId]) -> Bool {
+  yarns.size <= errors.size and every at, yarn in yarns {
+    every k in 0..lanes { errors[at][k] == yarn_error(block.at(k), palette, yarn) }
+  }
+}
+
+spec fn is_least_at(least: Lanes, places: [u16], errors: [Lanes]) -> Bool {
+  places.all(place => place < errors.size) and every k in 0..lanes {
+    places.all(place => least[k] <= errors[place][k])
+      and places.any(place => least[k] == errors[place][k])
+  }
+}
+
+proof fn the_least_is_the_nearest(
+  least: Lanes,
+  places: Places,
+  errors: [Lanes],
+  block: Block,
+  palette: Strip,
+  yarns: [YarnId],
+  set: YarnSet,
+) {
+  require is_least_at(least, places, errors), are_places(places, yarns, set)
+  require are_yarn_errors(errors, block, palette, yarns)
+  claim are_least_errors(least, block, palette, set)
+}
