@@ -5,7 +5,8 @@
 // yarn from the rows around it supplies the sets that are missing.
 
 import ./chart { Shades }
-import ./machine { YarnId, YarnSet, no_yarn, replaced, yarns_in }
+import ./fit { row_error, same_yarns_fit_alike }
+import ./machine { YarnId, YarnSet, holds_set, no_yarn, replaced, yarns_in }
 import ./schedule { Candidate }
 import ./scoring { errors_of_variations }
 import ./strip { Strip }
@@ -47,6 +48,8 @@ inline fn departures(earlier: Departures, before: YarnSet, after: YarnSet) -> De
 }
 
 fn Surroundings.nearby_yarns(self) -> List<YarnId> {
+  claim not result.has(no_yarn)
+
   var yarns = List<YarnId>()
   yarns.reserve(2 * reach)
   for side in [@departed, @arriving] {
@@ -58,6 +61,15 @@ fn Surroundings.nearby_yarns(self) -> List<YarnId> {
   yarns
 }
 
+// A set in which one of the borrowed yarns has replaced the held yarn in one lane.
+data Variation { yarns: YarnSet, borrowed: Size, lane: Size }
+
+spec fn Variation.is_of(self, held: [YarnId], borrowed: [YarnId]) -> Bool {
+  @lane < held.size
+    and @borrowed < borrowed.size
+    and holds_set(held.without(@lane) + [borrowed[@borrowed]], @yarns)
+}
+
 // Scores every set in which a nearby yarn replaces a chosen one, unless it's already offered.
 pub simd fn Surroundings.variations(
   self,
@@ -65,27 +77,38 @@ pub simd fn Surroundings.variations(
   row: Shades,
   palette: Strip,
 ) -> List<Candidate> {
+  claim every candidate in result { candidate.error == row_error(row, palette, candidate.yarns) }
+
   held = yarns_in(@set)
-  var fresh = List<Candidate>(), places = List<Size>(), borrowed = List<YarnId>()
+  var fresh = List<Variation>(), borrowed = List<YarnId>()
   fresh.reserve(2 * reach * held.size)
-  places.reserve(2 * reach * held.size)
   for yarn in @nearby_yarns() {
+    invariant every variation in fresh { variation.is_of(held, borrowed) }
+
     rivals = offered.filter(candidate => has_yarn(candidate.yarns, yarn))
     count = fresh.size
     for lane in 0..held.size {
+      invariant count <= fresh.size and every i in 0..count { fresh[i].borrowed < borrowed.size }
+      invariant every variation in fresh { variation.is_of(held, borrowed + [yarn]) }
+
       yarns = replaced(@set, lane, yarn)
       if rivals.any(candidate => candidate.yarns == yarns) { continue }
-      fresh.push(Candidate { yarns, error: 0 })
-      places.push(borrowed.size * held.size + lane)
+      prove holds_set(held.without(lane) + [yarn], yarns)
+      fresh.push(Variation { yarns, borrowed: borrowed.size, lane })
     }
 
     if fresh.size > count { borrowed.push(yarn) }
   }
 
-  if fresh.is_empty() { return fresh }
+  if fresh.is_empty() { return [] }
   errors = errors_of_variations(row, palette, held, borrowed)
-  for at, edit candidate in fresh { candidate.error = errors[places[at]] }
-  fresh
+  prove every it in fresh {
+    errors[it.borrowed][it.lane] == row_error(row, palette, it.yarns)
+  } by {
+    same_yarns_fit_alike(row, palette, held.without(it.lane) + [borrowed[it.borrowed]], it.yarns)
+  }
+
+  fresh.map(it => Candidate { yarns: it.yarns, error: errors[it.borrowed][it.lane] })
 }
 
 inline fn has_yarn(set: YarnSet, yarn: YarnId) -> Bool {

@@ -3,7 +3,7 @@
 
 import ./chart { Shades }
 import ./color { Shade, error_between }
-import ./machine { YarnId }
+import ./machine { YarnId, YarnSet, holds_set }
 import ./strip { Strip }
 
 // More than the error between any two shades.
@@ -44,4 +44,17 @@ pub spec fn error_before(column: Int, row: Shades, palette: Strip, yarns: [YarnI
 
   if column <= 0 { return 0 }
   error_before(column - 1, row, palette, yarns) + least_error(row.shade(column - 1), palette, yarns)
+}
+
+pub proof fn same_yarns_fit_alike(row: Shades, palette: Strip, yarns: [YarnId], set: YarnSet) {
+  require holds_set(yarns, set)
+  claim row_error(row, palette, yarns) == row_error(row, palette, set)
+
+  prove every shade: Shade {
+    least_error(shade, palette, yarns) == least_error(shade, palette, set)
+  }
+
+  prove every column in 0..row.size() + 1 {
+    error_before(column, row, palette, yarns) == error_before(column, row, palette, set)
+  }
 }

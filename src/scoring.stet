@@ -107,18 +107,13 @@ pub simd fn errors_of_sets(row: Shades, palette: Strip, sets: [YarnSet]) -> List
   var errors = List.filled(yarns.size, [u16(0); lanes])
   var sums = List.filled(sets.size, [u32(0); lanes / 2])
   for_each_block(row, (number, block, counts) => {
-    invariant every i, set in sets {
-      total_of(sums[i]) == error_of_lanes(number * lanes, row, palette, set) % modulus
-    }
+    invariant every i, set in sets { is_total(sums[i], number, row, palette, set) }
 
     prove is_block_of(row, number, block, counts)
     for at, shade in shades { errors[at] = block_errors(block, shade) }
     prove are_yarn_errors(errors, block, palette, yarns)
     for at, members in places {
-      invariant every i, set in sets {
-        total_of(sums[i])
-          == error_of_lanes((number + Int(i < at)) * lanes, row, palette, set) % modulus
-      }
+      invariant every i, set in sets { is_total(sums[i], number + Int(i < at), row, palette, set) }
 
       least = least_at(members, errors)
       proof the_least_is_the_nearest(least, members, errors, block, palette, yarns, sets[at])
@@ -185,65 +180,211 @@ inline fn least_at(places: Places, errors: [Lanes]) -> Lanes {
   least
 }
 
-// Returns a row's error when the first borrowed yarn replaces each held one, then when the second
-// does, and so on.
+// Returns a row's error when each borrowed yarn replaces each held one.
 pub simd fn errors_of_variations(
   row: Shades,
   palette: Strip,
   held: [YarnId],
   borrowed: [YarnId],
-) -> List<u32> {
+) -> List<[u32; max_carriers]> {
   require 1 <= held.size <= max_carriers
+  claim result.size == borrowed.size
+  claim every at, yarn in borrowed {
+    every lane in 0..held.size {
+      result[at][lane] == row_error(row, palette, held.without(lane) + [yarn])
+    }
+  }
 
+  // `totals` is the error without each held yarn, and `gains` is how far a borrowed one lowers
+  // that.
   held_shades = held.map(yarn => palette.at(yarn))
   borrowed_shades = borrowed.map(yarn => palette.at(yarn))
   var without = [[u16(0); lanes]; max_carriers], totals = [[u32(0); lanes / 2]; max_carriers]
-  var gains = List.filled(borrowed.size * held.size, [u32(0); lanes / 2])
-  for_each_block(row, (_, block, counts) => {
-    // Without its nearest yarn, a stitch gets the second nearest.
-    var first = [u16.max_value(); lanes], second = [u16.max_value(); lanes]
-    for lane in 0..held.size {
-      errors = block_errors(block, held_shades[lane])
-      for k in 0..lanes {
-        second[k] = min(second[k], max(first[k], errors[k]))
-        first[k] = min(first[k], errors[k])
-      }
-
-      without[lane] = errors
+  var gains = List.filled(borrowed.size, totals)
+  for_each_block(row, (number, block, counts) => {
+    invariant every lane in 0..held.size {
+      is_total(totals[lane], number, row, palette, held.without(lane))
     }
 
+    invariant every i, yarn in borrowed { are_gains(gains[i], number, row, palette, held, yarn) }
+
+    prove is_block_of(row, number, block, counts)
+    second = errors_without_each(block, held_shades, edit without, palette, held)
     for lane in 0..held.size {
-      var errors = without[lane]
-      for k in 0..lanes {
-        errors[k] = if errors[k] == first[k] { second[k] } else { first[k] }
+      invariant every i in 0..held.size {
+        is_total(totals[i], number + Int(i < lane), row, palette, held.without(i))
       }
 
-      without[lane] = errors
-      add_counted(edit totals[lane], errors, counts)
+      proof a_block_adds_its_errors(
+        row,
+        number,
+        block,
+        counts,
+        without[lane],
+        palette,
+        held.without(lane),
+      )
+      add_counted(edit totals[lane], without[lane], counts)
     }
 
     for at, shade in borrowed_shades {
+      invariant every i, yarn in borrowed {
+        are_gains(gains[i], number + Int(i < at), row, palette, held, yarn)
+      }
+
+      spec earlier = gains[at]
       errors = block_errors(block, shade)
-      if masks.bitmask_x32(k => errors[k] < second[k]) == 0 { continue }
-      for lane, edit sums in gains.chunk(at, held.size) {
-        var gained = copy without[lane]
-        for k in 0..lanes { gained[k] = gained[k].saturating_sub(errors[k]) }
-        add_counted(edit sums, gained, counts)
+      add_gains(edit gains[at], without[..held.size], second, errors, counts)
+      prove every lane in 0..held.size {
+        is_gain(gains[at][lane], number + 1, row, palette, held.without(lane), borrowed[at])
+      } by {
+        prove is_gain(earlier[lane], number, row, palette, held.without(lane), borrowed[at])
+        a_block_adds_its_gains(
+          row,
+          number,
+          block,
+          counts,
+          without[lane],
+          errors,
+          palette,
+          held.without(lane),
+          borrowed[at],
+        )
       }
     }
   })
 
-  var errors = List<u32>()
-  errors.reserve(gains.size)
-  for at in 0..borrowed.size {
-    for lane, gained in gains.chunk(at, held.size) {
-      var rest = copy totals[lane]
-      for k in 0..lanes / 2 { rest[k] -%= gained[k] }
-      errors.push(sum_of(rest))
+  prove every at, yarn in borrowed {
+    every lane in 0..held.size {
+      (total_of(totals[lane]) - total_of(gains[at][lane])).floor_mod(modulus)
+        == row_error(row, palette, held.without(lane) + [yarn])
     }
+  } by {
+    lanes_add_up_to_the_row(row, palette, held.without(lane) + [yarn])
   }
 
+  gains.map(gained => errors_after_gains(totals[..held.size], gained))
+}
+
+// Finds a block's errors without each of the held yarns, and returns its second least errors.
+inline fn errors_without_each(
+  block: Block,
+  shades: [Shade],
+  edit without: [Lanes; max_carriers],
+  _palette: Strip,
+  _held: [YarnId],
+) -> Lanes {
+  require shades.size <= max_carriers
+  proved require shades.size == _held.size
+  proved require every lane, yarn in _held {
+    yarn < _palette.size and shades[lane] == _palette.at(yarn)
+  }
+
+  claim every lane in 0.._held.size {
+    are_least_errors(without[lane], block, _palette, _held.without(lane))
+  }
+
+  claim every lane in 0.._held.size { are_at_most(without[lane], result) }
+
+  var first = [u16.max_value(); lanes], second = [u16.max_value(); lanes]
+  for lane in 0..shades.size {
+    invariant are_yarn_errors(without, block, _palette, _held[..lane])
+    invariant every k in 0..lanes {
+      are_two_least(first[k], second[k], block.at(k), _palette, _held[..lane])
+    }
+
+    errors = block_errors(block, shades[lane])
+    for k in 0..lanes {
+      second[k] = min(second[k], max(first[k], errors[k]))
+      first[k] = min(first[k], errors[k])
+    }
+
+    without[lane] = errors
+  }
+
+  // Without its nearest yarn, a stitch gets the second nearest.
+  spec own = without
+  for lane in 0..shades.size {
+    invariant every i in lane..shades.size { without[i] == own[i] }
+    invariant every i in 0..lane {
+      are_least_errors(without[i], block, _palette, _held.without(i))
+        and are_at_most(without[i], second)
+    }
+
+    var errors = without[lane]
+    for k in 0..lanes {
+      errors[k] = if errors[k] == first[k] { second[k] } else { first[k] }
+    }
+
+    prove every k in 0..lanes {
+      errors[k] == least_error(block.at(k), _palette, _held.without(lane))
+    } by {
+      the_second_least_stands_in(block.at(k), _palette, _held, lane)
+    }
+
+    without[lane] = errors
+  }
+
+  second
+}
+
+// Adds how far a borrowed yarn's errors are below those without each held yarn.
+inline fn add_gains(
+  edit gains: [Sums; max_carriers],
+  without: [Lanes],
+  second: Lanes,
+  errors: Lanes,
+  counts: Lanes?,
+) {
+  require without.size <= max_carriers
+  proved require every others in without { are_at_most(others, second) }
+  claim every lane, others in without {
+    has_gained(gains[lane], (old gains)[lane], others, errors, counts)
+  }
+
+  if masks.bitmask_x32(k => errors[k] < second[k]) == 0 {
+    prove are_at_most(second, errors)
+    return
+  }
+
+  for lane, others in without {
+    invariant every i in lane..without.size { gains[i] == (old gains)[i] }
+    invariant every i in 0..lane {
+      has_gained(gains[i], (old gains)[i], without[i], errors, counts)
+    }
+
+    var gained = copy others
+    for k in 0..lanes { gained[k] = gained[k].saturating_sub(errors[k]) }
+    prove every k in 0..lanes + 1 {
+      weighted_sum(gained, counts, k) == weighted_gain(others, errors, counts, k)
+    }
+
+    add_counted(edit gains[lane], gained, counts)
+  }
+}
+
+inline fn errors_after_gains(totals: [Sums], gains: [Sums; max_carriers]) -> [u32; max_carriers] {
+  require totals.size <= max_carriers
+  claim every lane, sums in totals {
+    result[lane] == (total_of(sums) - total_of(gains[lane])).floor_mod(modulus)
+  }
+
+  var errors = [u32(0); max_carriers]
+  for lane, sums in totals { errors[lane] = difference(sums, gains[lane]) }
   errors
+}
+
+inline fn difference(these: Sums, those: Sums) -> u32 {
+  claim result == (total_of(these) - total_of(those)).floor_mod(modulus)
+
+  var rest = copy these
+  for k in 0..lanes / 2 {
+    invariant (rest.sum() + those[..k].sum()) % modulus == these.sum() % modulus
+
+    rest[k] -%= those[k]
+  }
+
+  sum_of(rest)
 }
 
 // ## Knitting a row

@@ -32,7 +32,8 @@ test "the vector loops match a plain version" (seed: u64, width: Width, carriers
     List.filled_by(12, yarn => u16(yarn)).find_where(yarn => not loaded.has(yarn)) else never
   )
   for row in [Shades.of(strip), :stitches(strip)] {
-    expect errors_of_variations(row, yarns, [spare] + loaded[1..], loaded[..1])[0] == expected_error
+    expect errors_of_variations(row, yarns, [spare] + loaded[1..], loaded[..1])[0][0]
+      == expected_error
   }
 }
 
@@ -42,8 +43,8 @@ const farthest = Shade { lightness: 140, redness: 150, yellowness: 150 }
 test "the widest and worst row doesn't overflow" {
   strip = Strip.of(List.filled(65_535, lowest))
   expect errors_of_sets(:stitches(strip), Strip.of([farthest]), [set_of([0])]) == [65_535 * 64_600]
-  expect errors_of_variations(Shades.of(strip), Strip.of([lowest, farthest]), [0], [1])
-    == [65_535 * 64_600]
+  expect errors_of_variations(Shades.of(strip), Strip.of([lowest, farthest]), [0], [1])[0][0]
+    == 65_535 * 64_600
 }
 
 test "a tie goes to the same yarn, whichever carrier has it" {

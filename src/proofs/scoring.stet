@@ -44,10 +44,17 @@ spec fn weighted_sum(numbers: Lanes, counts: Lanes?, size: Int) -> Int {
 }
 
 spec fn error_of_lanes(count: Int, row: Shades, palette: Strip, yarns: [YarnId]) -> Int {
+  claim result >= 0
+
   if count <= 0 or count > blocks_of(row).size * lanes { return 0 }
   last = count - 1
   error = least_error(blocks_of(row)[last / lanes].at(last % lanes), palette, yarns)
   error_of_lanes(last, row, palette, yarns) + error * weight_of(row, last)
+}
+
+// Whether some sums hold the error of a row's first blocks.
+spec fn is_total(sums: Sums, blocks: Int, row: Shades, palette: Strip, yarns: [YarnId]) -> Bool {
+  total_of(sums) == error_of_lanes(blocks * lanes, row, palette, yarns) % modulus
 }
 
 spec fn are_least_errors(errors: Lanes, block: Block, palette: Strip, yarns: [YarnId]) -> Bool {
@@ -148,4 +155,132 @@ proof fn the_least_is_the_nearest(
   require is_least_at(least, places, errors), are_places(places, yarns, set)
   require are_yarn_errors(errors, block, palette, yarns)
   claim are_least_errors(least, block, palette, set)
+}
+
+// ## Replacing one yarn
+
+spec fn second_least_error(shade: Shade, palette: Strip, yarns: [YarnId]) -> Int {
+  claim result >= least_error(shade, palette, yarns)
+
+  last = yarns.last() else return no_fit
+  others = yarns[..yarns.size - 1]
+  worse = max(least_error(shade, palette, others), yarn_error(shade, palette, last))
+  min(second_least_error(shade, palette, others), worse)
+}
+
+spec fn are_two_least(
+  first: Int,
+  second: Int,
+  shade: Shade,
+  palette: Strip,
+  yarns: [YarnId],
+) -> Bool {
+  first == least_error(shade, palette, yarns)
+    and second == second_least_error(shade, palette, yarns)
+}
+
+proof fn the_second_least_stands_in(shade: Shade, palette: Strip, yarns: [YarnId], lane: Int) {
+  require 0 <= lane < yarns.size
+
+  spec least = least_error(shade, palette, yarns)
+  claim least_error(shade, palette, yarns.without(lane))
+    == if yarn_error(shade, palette, yarns[lane]) == least {
+      second_least_error(shade, palette, yarns)
+    } else {
+      least
+    }
+
+  others = yarns[..yarns.size - 1]
+  if lane < others.size {
+    the_second_least_stands_in(shade, palette, others, lane)
+    prove yarns.without(lane) == others.without(lane) + [yarns[others.size]]
+  } else {
+    prove yarns.without(lane) == others
+  }
+}
+
+spec fn are_at_most(these: Lanes, those: Lanes) -> Bool {
+  every k in 0..lanes { these[k] <= those[k] }
+}
+
+spec fn weighted_gain(before: Lanes, errors: Lanes, counts: Lanes?, size: Int) -> Int {
+  claim result >= 0 and (result == 0 or not are_at_most(before, errors))
+
+  if size <= 0 or size > lanes { return 0 }
+  gain = max(before[size - 1] - errors[size - 1], 0)
+  weighted_gain(before, errors, counts, size - 1) + gain * count_in(counts, size - 1)
+}
+
+spec fn has_gained(
+  sums: Sums,
+  earlier: Sums,
+  before: Lanes,
+  errors: Lanes,
+  counts: Lanes?,
+) -> Bool {
+  total_of(sums) == (total_of(earlier) + weighted_gain(before, errors, counts, lanes)) % modulus
+}
+
+// Whether some sums hold how far adding a yarn lowers the error of a row's first blocks.
+spec fn is_gain(
+  sums: Sums,
+  blocks: Int,
+  row: Shades,
+  palette: Strip,
+  yarns: [YarnId],
+  added: YarnId,
+) -> Bool {
+  (total_of(sums) + error_of_lanes(blocks * lanes, row, palette, yarns + [added])) % modulus
+    == error_of_lanes(blocks * lanes, row, palette, yarns) % modulus
+}
+
+spec fn are_gains(
+  gains: [Sums],
+  blocks: Int,
+  row: Shades,
+  palette: Strip,
+  held: [YarnId],
+  added: YarnId,
+) -> Bool {
+  held.size <= gains.size and every lane in 0..held.size {
+    is_gain(gains[lane], blocks, row, palette, held.without(lane), added)
+  }
+}
+
+proof fn a_block_adds_its_gains(
+  row: Shades,
+  number: Int,
+  block: Block,
+  counts: Lanes?,
+  before: Lanes,
+  errors: Lanes,
+  palette: Strip,
+  yarns: [YarnId],
+  added: YarnId,
+) {
+  require is_block_of(row, number, block, counts), are_least_errors(before, block, palette, yarns)
+  require every k in 0..lanes { errors[k] == yarn_error(block.at(k), palette, added) }
+  claim gain_of_lanes((number + 1) * lanes, row, palette, yarns, added)
+    == gain_of_lanes(number * lanes, row, palette, yarns, added)
+      + weighted_gain(before, errors, counts, lanes)
+
+  prove every k in 0..lanes {
+    least_error(block.at(k), palette, yarns + [added]) == min(before[k], errors[k])
+  }
+
+  prove every k in 0..lanes + 1 {
+    gain_of_lanes(number * lanes + k, row, palette, yarns, added)
+      == gain_of_lanes(number * lanes, row, palette, yarns, added)
+        + weighted_gain(before, errors, counts, k)
+  }
+}
+
+spec fn gain_of_lanes(
+  count: Int,
+  row: Shades,
+  palette: Strip,
+  yarns: [YarnId],
+  added: YarnId,
+) -> Int {
+  error_of_lanes(count, row, palette, yarns) - error_of_lanes(count, row, palette, yarns + [added])
 }
