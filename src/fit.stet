@@ -3,7 +3,7 @@
 
 import ./chart { Shades }
 import ./color { Shade, error_between }
-import ./machine { YarnId, YarnSet, holds_set }
+import ./machine { YarnId, YarnSet, holds_set, no_yarn }
 import ./strip { Strip }
 
 // More than the error between any two shades.
@@ -56,5 +56,45 @@ pub proof fn same_yarns_fit_alike(row: Shades, palette: Strip, yarns: [YarnId], 
 
   prove every column in 0..row.size() + 1 {
     error_before(column, row, palette, yarns) == error_before(column, row, palette, set)
+  }
+}
+
+// The error of the stitches before a column, each in the yarn that it's knitted with.
+pub spec fn knitted_error(
+  column: Int,
+  strip: Strip,
+  palette: Strip,
+  loaded: [YarnId],
+  stitches: [u8],
+) -> Int {
+  claim 0 <= result <= no_fit * max(column, 0)
+
+  if column <= 0 or column > min(strip.size, stitches.size) { return 0 }
+  yarn = loaded.get(stitches[column - 1]) else no_yarn
+  knitted_error(column - 1, strip, palette, loaded, stitches)
+    + yarn_error(strip.at(column - 1), palette, yarn)
+}
+
+pub spec fn are_nearest(stitches: [u8], row: Shades, palette: Strip, loaded: [YarnId]) -> Bool {
+  stitches.size == row.size() and every column, carrier in stitches {
+    is_nearest(carrier, row.shade(column), palette, loaded)
+  }
+}
+
+pub proof fn nearest_yarns_give_the_row_error(
+  stitches: [u8],
+  row: Shades,
+  strip: Strip,
+  palette: Strip,
+  loaded: [YarnId],
+) {
+  require are_nearest(stitches, row, palette, loaded), strip.size == row.size()
+  require every column in 0..strip.size { strip.at(column) == row.shade(column) }
+  claim knitted_error(strip.size, strip, palette, loaded, stitches)
+    == row_error(row, palette, loaded)
+
+  prove every column in 0..strip.size + 1 {
+    knitted_error(column, strip, palette, loaded, stitches)
+      == error_before(column, row, palette, loaded)
   }
 }

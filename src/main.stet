@@ -87,7 +87,7 @@ fn knit(artwork: cli.File, options: Knit) -> Text {
   check_apart(options.out, [artwork, options.yarns])
   if options.preview is some(file) { check_apart(file, [artwork, options.yarns]) }
 
-  Plan { program: planned, error, cost } = planner.plan(wanted, yarns, options.swap_cost)
+  Plan { program: planned, error, cost, .. } = planner.plan(wanted, yarns, options.swap_cost)
 
   // The report and the preview come from the packed bytes, since those are what the machine gets.
   packed = packing.encode(planned)

@@ -1,13 +1,16 @@
 // Turns a chart into a stitch program.
 
+part proofs/planner
+
 import parallel
 import ./bands { Proposals }
 import ./borrowing { Surroundings }
 import ./carriers { changed_carriers, reload }
 import ./chart { Chart, Shades }
+import ./fit { are_nearest, nearest_yarns_give_the_row_error, row_error, same_yarns_fit_alike }
 import ./machine { YarnId, YarnSet, holds_set, swap_counts_agree, swaps_to, yarns_in }
 import ./program { Program, Row, Setup }
-import ./schedule { Candidate, Stage, SwapCost }
+import ./schedule { Candidate, Stage, SwapCost, cost_of, is_sequence }
 import ./scoring { error_of_stitches, errors_of_sets, nearest_carriers }
 import ./stock { Stock }
 import ./strip { Strip }
@@ -19,8 +22,49 @@ const max_rounds = 8
 // The rows that a core schedules in one go.
 const batch_size = 64
 
-// `cost` is the color error plus the price of the swaps.
-pub data Plan { program: Program, error: Int, cost: Int }
+// `cost` is the color error plus the price of the swaps, and `offered` is each row's candidates.
+pub data Plan { program: Program, error: Int, cost: Int, offered: ProofOnly<List<Stage>> }
+
+// Whether each row's set is one of its candidates.
+pub spec fn are_offered(sets: [YarnSet], stages: [Stage]) -> Bool {
+  sets.size == stages.size
+    and every row, set in sets { stages[row].candidates.any(it => it.yarns == set) }
+}
+
+// What it costs to knit a chart with these sets, whatever their scores say.
+pub spec fn true_cost(sets: [YarnSet], chart: [Shades], palette: Strip, swap_cost: Int) -> Int {
+  require sets.size == chart.size
+
+  cost_before(sets.size, sets, chart, palette, swap_cost)
+}
+
+spec fn cost_before(
+  row: Int,
+  sets: [YarnSet],
+  chart: [Shades],
+  palette: Strip,
+  swap_cost: Int,
+) -> Int {
+  require row <= sets.size, row <= chart.size
+
+  if row <= 0 { return 0 }
+  swaps = if row == 1 { 0 } else { swaps_to(sets[row - 2], sets[row - 1]) }
+  cost_before(row - 1, sets, chart, palette, swap_cost)
+    + swap_cost * swaps
+    + row_error(chart[row - 1], palette, sets[row - 1])
+}
+
+// Whether every stitch has the loaded yarn that's nearest to its shade in the chart.
+pub spec fn are_knitted(rows: [Row], chart: [Shades], palette: Strip) -> Bool {
+  rows.size == chart.size
+    and every at, row in rows { are_nearest(row.stitches, chart[at], palette, row.loaded) }
+}
+
+pub spec fn fabric_error(rows: [Row], chart: [Shades], palette: Strip) -> Int {
+  require rows.size == chart.size
+
+  range_list(0, rows.size).sum(at => row_error(chart[at], palette, rows[at].loaded))
+}
 
 pub fn plan(take survey: Survey, stock: Stock, swap_cost: SwapCost) -> Plan {
   // So the rules that every Program keeps are about the user's machine and the user's stock.
@@ -29,27 +73,56 @@ pub fn plan(take survey: Survey, stock: Stock, swap_cost: SwapCost) -> Plan {
   claim result.program.setup.width == old survey.chart.width
   claim result.program.setup.stitch == old survey.chart.stitch
 
+  // Each stitch has its nearest loaded yarn, and `error` is what those stitches' errors come to.
+  spec charted = old survey.chart.rows
+  spec shades = palette_of(stock)
+  claim are_knitted(result.program.rows, charted, shades)
+  claim result.error == fabric_error(result.program.rows, charted, shades)
+  claim result.cost == result.error + swap_cost * result.program.swap_count()
+
+  // Each row has one of its candidates loaded, and no sequence of them is cheaper to knit.
+  claim result.offered.size == charted.size and every at, row in result.program.rows {
+    result.offered[at].candidates.any(it => holds_set(row.loaded, it.yarns))
+  }
+
+  claim every other: List<YarnSet> {
+    if are_offered(other, result.offered) {
+      result.cost <= true_cost(other, charted, shades, swap_cost)
+    }
+  }
+
   Survey { chart, proposals } = take survey
   setup = Setup { width: chart.width, stitch: chart.stitch, carriers: proposals.carriers, stock }
   palette = palette_of(stock)
-  (sets, cost) = choose_sets(chart, proposals, palette, swap_cost)
+  Choice { sets, cost, offered } = choose_sets(chart, proposals, palette, swap_cost)
   (rows, error) = knit(take chart.rows, palette, assign_carriers(sets))
 
   program = Program.of(setup, rows) else panic("the planned rows can be knitted")
+
+  // The proof doesn't rest on the check below, which is kept since it costs next to nothing.
+  prove cost == error + swap_cost * program.swap_count() by {
+    a_program_costs_what_its_sets_do(program.rows, sets, charted, palette, swap_cost, sets.size)
+  }
+
   if error + swap_cost * program.swap_count() != cost {
     panic("a program costs what its schedule did")
   }
 
-  Plan { program, error, cost }
+  Plan { program, error, cost, offered }
 }
 
-// Returns the yarns for each row, and what that sequence costs.
-fn choose_sets(
-  chart: Chart,
-  proposals: Proposals,
-  palette: Strip,
-  swap_cost: SwapCost,
-) -> (List<YarnSet>, Int) {
+// The yarns for each row, what that sequence costs, and the candidates that it was chosen from.
+data Choice { sets: List<YarnSet>, cost: Int, offered: ProofOnly<List<Stage>> }
+
+fn choose_sets(chart: Chart, proposals: Proposals, palette: Strip, swap_cost: SwapCost) -> Choice {
+  claim result.sets.size == chart.rows.size and are_offered(result.sets, result.offered)
+  claim result.cost == true_cost(result.sets, chart.rows, palette, swap_cost)
+  claim every other: List<YarnSet> {
+    if are_offered(other, result.offered) {
+      result.cost <= true_cost(other, chart.rows, palette, swap_cost)
+    }
+  }
+
   var stages = first_stages(chart, proposals, palette, swap_cost)
 
   // allow(slow-guard): it's one comparison for each row
@@ -57,28 +130,72 @@ fn choose_sets(
 
   // Candidates are only ever added, so the last schedule is the cheapest among all of them.
   for _ in 0..max_rounds {
+    invariant stages.size == chart.rows.size
+      and are_scored(stages, 0, chart.rows, palette, swap_cost)
+    invariant schedule.is_cheapest(best, stages)
+
     around = borrowing.surroundings(picked_sets(stages, best.picks))
-    stages.parallel_chunks(batch_size, (start, edit batch) => {
-      for at in 0..batch.size {
-        row = start + at
-        more: List<Candidate> = if tried.get(row) == around[row] {
-          []
-        } else {
-          around[row].variations(batch[at].candidates, chart.rows[row], palette)
-        }
-
-        batch.edit_item(at, (edit below, edit stage, edit _) => stage.offer(more, below.last()))
-      }
-    })
-
-    cost_before = best.cost
+    offer_variations(edit stages, around, tried, chart, palette)
+    last_cost = best.cost
 
     // allow(slow-guard): it's one comparison for each row
     (best, tried) = (schedule.cheapest(edit stages), around)
-    if best.cost == cost_before { break }
+    if best.cost == last_cost { break }
   }
 
-  (picked_sets(stages, best.picks), best.cost)
+  prove every other: List<YarnSet> {
+    if are_offered(other, stages) {
+      best.cost <= true_cost(other, chart.rows, palette, swap_cost)
+    }
+  } by {
+    scores_add_up_to_the_true_cost(
+      other,
+      stages,
+      picks_of(other, stages),
+      chart.rows,
+      palette,
+      swap_cost,
+    )
+  }
+
+  sets = picked_sets(stages, best.picks)
+  proof scores_add_up_to_the_true_cost(sets, stages, best.picks, chart.rows, palette, swap_cost)
+  Choice { sets, cost: best.cost, offered: proof_only(stages) }
+}
+
+// Lets each row borrow from its surroundings, unless it has already tried the same ones.
+fn offer_variations(
+  edit stages: [Stage],
+  around: [Surroundings],
+  tried: [Surroundings],
+  chart: Chart,
+  palette: Strip,
+) {
+  require stages.size == chart.rows.size
+  claim every row, stage in stages {
+    adds_true_scores(stage, (old stages)[row], chart.rows[row], palette)
+  }
+
+  stages.parallel_chunks(batch_size, (start, edit batch) => {
+    invariant every row, stage in stages {
+      adds_true_scores(stage, (old stages)[row], chart.rows[row], palette)
+    }
+
+    for at in 0..batch.size {
+      invariant every i, stage in batch {
+        adds_true_scores(stage, (old stages)[start + i], chart.rows[start + i], palette)
+      }
+
+      row = start + at
+      more: List<Candidate> = if tried.get(row) == around[row] {
+        []
+      } else {
+        around[row].variations(batch[at].candidates, chart.rows[row], palette)
+      }
+
+      batch.edit_item(at, (edit below, edit stage, edit _) => stage.offer(more, below.last()))
+    }
+  })
 }
 
 fn first_stages(
@@ -87,29 +204,59 @@ fn first_stages(
   palette: Strip,
   swap_cost: SwapCost,
 ) -> List<Stage> {
-  batches = parallel.filled_by(chart.rows.size.ceil_div(batch_size), number => {
-    var batch = List<Stage>()
-    for at, row in chart.rows.chunk_up_to(number, batch_size) {
-      candidates = scored(proposals.for_row(number * batch_size + at), row, palette)
-      stage = Stage.new(candidates, swap_cost, batch.last())
-      batch.push(stage)
-    }
+  claim result.size == chart.rows.size and are_scored(result, 0, chart.rows, palette, swap_cost)
 
-    batch
+  batches = parallel.filled_by(chart.rows.size.ceil_div(batch_size), number => {
+    first_batch(number * batch_size, chart, proposals, palette, swap_cost)
   })
 
   var stages = List<Stage>()
   stages.reserve(chart.rows.size)
-  for batch in take batches { stages.append(batch) }
+  for number, batch in take batches {
+    invariant stages.size == min(number * batch_size, chart.rows.size)
+    invariant are_scored(stages, 0, chart.rows, palette, swap_cost)
+
+    stages.append(batch)
+  }
+
   stages
 }
 
+fn first_batch(
+  start: Size,
+  chart: Chart,
+  proposals: Proposals,
+  palette: Strip,
+  swap_cost: SwapCost,
+) -> List<Stage> {
+  require start < chart.rows.size
+  claim result.size == min(batch_size, chart.rows.size - start)
+  claim are_scored(result, start, chart.rows, palette, swap_cost)
+
+  var batch = List<Stage>()
+  for row in start..min(start + batch_size, chart.rows.size) {
+    invariant batch.size == row - start and are_scored(batch, start, chart.rows, palette, swap_cost)
+
+    candidates = scored(proposals.for_row(row), chart.rows[row], palette)
+    stage = Stage.new(candidates, swap_cost, batch.last())
+    batch.push(stage)
+  }
+
+  batch
+}
+
 fn scored(sets: [YarnSet], row: Shades, palette: Strip) -> List<Candidate> {
+  claim result.map(candidate => candidate.yarns) == sets
+  claim every candidate in result { candidate.error == row_error(row, palette, candidate.yarns) }
+
   errors = errors_of_sets(row, palette, sets)
   List.filled_by(sets.size, at => Candidate { yarns: sets[at], error: errors[at] })
 }
 
 fn picked_sets(stages: [Stage], picks: [Size]) -> List<YarnSet> {
+  proved require is_sequence(stages, picks)
+  claim are_picked(result, stages, picks)
+
   List.filled_by(stages.size, row => stages[row].candidates[picks[row]].yarns)
 }
 
@@ -145,17 +292,37 @@ fn knit(
   palette: Strip,
   take loads: List<List<YarnId>>,
 ) -> (List<Row>, Int) {
+  proved require chart.size == loads.size
+  claim result.0.map(row => row.loaded) == old loads and are_knitted(result.0, old chart, palette)
+  claim result.1 == fabric_error(result.0, old chart, palette)
+
+  spec (charted, assigned) = (chart, loads)
   var wanted = List<Shades?>(), rows = List<Row>(), errors = List.filled(loads.size, 0)
   for shades in take chart { wanted.push(shades) }
   for loaded in take loads { rows.push(Row { loaded, stitches: [] }) }
   parallel.each_index(rows.size, at => {
-    edit row = rows[at]
+    invariant every i in 0..rows.size { rows[i].loaded == assigned[i] }
+    invariant every i in at..rows.size { wanted[i] is some(it) and identical(it, charted[i]) }
+    invariant every i in 0..at {
+      are_nearest(rows[i].stitches, charted[i], palette, assigned[i])
+        and errors[i] == row_error(charted[i], palette, assigned[i])
+    }
+
     shades = wanted[at].take() else panic("a row is knitted once")
-    errors[at] = shades.with_stitches(strip => {
-      row.stitches = nearest_carriers(strip, palette, row.loaded)
-      error_of_stitches(strip, palette, row.loaded, row.stitches)
-    })
+    errors[at] = knit_row(edit rows[at], shades, palette)
   })
 
   (rows, errors.sum())
+}
+
+// Fills in a row's stitches, and returns their error.
+fn knit_row(edit row: Row, shades: Shades, palette: Strip) -> Int {
+  claim row.loaded == old row.loaded and are_nearest(row.stitches, shades, palette, row.loaded)
+  claim result == row_error(shades, palette, row.loaded)
+
+  shades.with_stitches(strip => {
+    row.stitches = nearest_carriers(strip, palette, row.loaded)
+    proof nearest_yarns_give_the_row_error(row.stitches, shades, strip, palette, row.loaded)
+    error_of_stitches(strip, palette, row.loaded, row.stitches)
+  })
 }

@@ -52,6 +52,15 @@ pub spec fn cost_of(rows: [Stage], picks: [Size], count: Int) -> Int {
     + last.error
 }
 
+// Whether a schedule costs what it says, and no other sequence of these candidates is cheaper.
+pub spec fn is_cheapest(schedule: Schedule, rows: [Stage]) -> Bool {
+  is_sequence(rows, schedule.picks)
+    and schedule.cost == cost_of(rows, schedule.picks, rows.size)
+    and every other: List<Size> {
+      if is_sequence(rows, other) { schedule.cost <= cost_of(rows, other, rows.size) }
+    }
+}
+
 // `below` is only a guess at the row before, which saves work if it's right.
 pub fn Stage.new(take candidates: Candidates, swap_cost: SwapCost, below: read Stage?) -> Stage {
   claim result.candidates == old candidates and result.swap_cost == swap_cost
@@ -84,13 +93,7 @@ pub fn cheapest(edit rows: [Stage]) -> Schedule {
   require rows.size > 0, have_one_swap_cost(rows)
 
   claim have_same_candidates(rows, old rows)
-  claim is_sequence(rows, result.picks)
-  claim result.cost == cost_of(rows, result.picks, rows.size)
-
-  // No other sequence of these candidates is cheaper.
-  claim every other: List<Size> {
-    if is_sequence(rows, other) { result.cost <= cost_of(rows, other, rows.size) }
-  }
+  claim is_cheapest(result, rows)
 
   link(edit rows)
   schedule = trace_back(rows)

@@ -7,7 +7,7 @@ part proofs/scoring
 
 import masks
 import ./color { Chroma, Lightness, Shade, error_between }
-import ./fit { error_before, is_nearest, least_error, no_fit, row_error, yarn_error }
+import ./fit { error_before, is_nearest, knitted_error, least_error, no_fit, row_error, yarn_error }
 import ./machine { YarnId, YarnSet, max_carriers, no_yarn, set_of }
 import ./program { are_below }
 import ./runs { Runs }
@@ -397,10 +397,17 @@ pub simd fn error_of_stitches(
   stitches: [u8],
 ) -> u32 {
   require stitches.size == strip.size, are_below(stitches, loaded.size)
+  claim result == knitted_error(strip.size, strip, palette, loaded, stitches)
 
   // Vector code can look up 16 entries at once. The mask below changes no carrier.
   var lightness = [Lightness(0); 16], redness = [Chroma(0); 16], yellowness = [Chroma(0); 16]
   for carrier, yarn in loaded {
+    invariant every i in 0..carrier {
+      loaded[i] < palette.size
+        and palette.at(loaded[i])
+          == Shade { lightness: lightness[i], redness: redness[i], yellowness: yellowness[i] }
+    }
+
     shade = palette.at(yarn)
     (lightness[carrier], redness[carrier], yellowness[carrier]) =
       (shade.lightness, shade.redness, shade.yellowness)
@@ -409,6 +416,8 @@ pub simd fn error_of_stitches(
   var sums = [u32(0); lanes / 2]
   whole = strip.size / lanes
   for at, block in strip.blocks[..whole] {
+    invariant total_of(sums) == knitted_error(at * lanes, strip, palette, loaded, stitches)
+
     carriers = stitches[at * lanes..(at + 1) * lanes]
     var knitted = Block {}, errors = [u16(0); lanes]
     for k in 0..lanes {
@@ -421,11 +430,22 @@ pub simd fn error_of_stitches(
     }
 
     for k in 0..lanes { errors[k] = error_between(block.at(k), knitted.at(k)) }
+    prove every k in 0..lanes {
+      errors[k] == yarn_error(strip.at(at * lanes + k), palette, loaded[stitches[at * lanes + k]])
+    }
+
+    prove every k in 0..lanes + 1 {
+      knitted_error(at * lanes + k, strip, palette, loaded, stitches)
+        == total_of(sums) + weighted_sum(errors, none, k)
+    }
+
     add_pairs(edit sums, errors)
   }
 
   var total = sum_of(sums)
   for i in whole * lanes..strip.size {
+    invariant total == knitted_error(i, strip, palette, loaded, stitches)
+
     total += error_between(strip.at(i), palette.at(loaded[stitches[i]]))
   }
 
