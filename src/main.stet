@@ -53,7 +53,19 @@ fn main() -> u8 {
   0
 }
 
+spec fn reports(output: [u8], packed: [u8]) -> Bool {
+  packing.decode(packed) returns program and report.summary_of(program).is_prefix_of(output)
+}
+
 fn run(command: Command) {
+  // What's printed begins with the counts of the program that was saved, or that was read.
+  claim if succeeds {
+    io.printed() is some(output) and match command {
+      :knit(_, _) => last save_program(_, packed) returned _ and reports(output, packed)
+      :show(source, _) => last read(source) returned packed and reports(output, packed)
+    }
+  }
+
   text = match command {
     :knit(artwork, options) => knit(artwork, options)
     :show(source, options) => show(source, options)
@@ -73,6 +85,19 @@ fn knit(artwork: cli.File, options: Knit) -> Text {
       and program.setup.carriers == min(options.carriers, yarns.size)
       and program.setup.width == options.width
       and program.setup.stitch == options.stitch
+  }
+
+  // It's the one that was planned at the user's price, and the report is of just those bytes.
+  claim if succeeds {
+    last planner.plan(_, _, price) returned plan
+      and price == options.swap_cost
+      and last save_program(_, packed) returned _
+      and packing.decode(packed) returns program
+      and program == plan.program
+      and result.bytes
+        == report.summary_of(program)
+          + report.line_of("error", plan.error)
+          + report.line_of("cost", plan.cost)
   }
 
   yarns = read_stock(options.yarns)
@@ -113,6 +138,10 @@ fn read_back(packed: [u8], take planned: Program) -> Program? {
 }
 
 fn show(source: cli.File, options: Show) -> Text {
+  claim if succeeds {
+    last read(source) returned packed and reports(result.bytes, packed)
+  }
+
   packed = read(source)
   program = packing.decode(packed) catch e { fail bad_file(source, "{e}") }
   if options.preview is some(file) { save_preview(file, program, source) }

@@ -1,9 +1,44 @@
 // What the command prints about a program.
 
-import ./program { Program }
+import ./carriers { changed_carriers }
+import ./program { Program, stitches_in }
+import ./stock { Yarn }
+
+// What a summary has to say, with each count taken straight from the rows.
+pub spec fn summary_of(program: Program) -> [u8] {
+  rows = program.rows
+  swaps = range_list(1, rows.size).sum(at => changed_carriers(rows[at - 1].loaded, rows[at].loaded))
+  line_of("width", program.setup.width)
+    + line_of("rows", rows.size)
+    + line_of("carriers", program.setup.carriers)
+    + line_of("swaps", swaps)
+    + line_of("stitches", rows.sum(row => row.stitches.size))
+    + yarn_lines_before(program.setup.stock.size, program)
+}
+
+spec fn yarn_lines_before(id: Int, program: Program) -> [u8] {
+  yarn = program.setup.stock.get(id - 1) else return []
+  count = program.rows.sum(row => stitches_in(id - 1, row.loaded, row.stitches))
+  yarn_lines_before(id - 1, program) + if count > 0 { yarn_line_of(yarn, count) } else { [] }
+}
+
+spec fn yarn_line_of(yarn: Yarn, count: Int) -> [u8] {
+  right_aligned(count, line_width) + "  {yarn.color.hex()} {yarn.name}\n".bytes
+}
+
+pub spec fn line_of(label: Str, number: Int) -> [u8] {
+  label.bytes + [' '] + right_aligned(number, line_width - label.size - 1) + ['\n']
+}
+
+spec fn right_aligned(number: Int, width: Int) -> [u8] {
+  digits = signed_decimal(number)
+  repeated_byte(' ', max(width - digits.size, 0)) + digits
+}
 
 // Lists the program's size and counts, and the stitches in each yarn that it uses.
 pub fn summary(program: Program) -> Text {
+  claim result.bytes == summary_of(program)
+
   setup = program.setup
   var text = line("width", setup.width)
     + line("rows", program.rows.size)
@@ -11,14 +46,20 @@ pub fn summary(program: Program) -> Text {
     + line("swaps", program.swap_count())
     + line("stitches", program.stitch_count())
 
+  spec totals = text.bytes
   for id, count in program.stitches_by_yarn() {
-    yarn = setup.stock[id]
-    if count > 0 {
-      text.add("{"{count}".pad_start(line_width)}  {yarn.color.hex()} {yarn.name}\n")
-    }
+    invariant text.bytes == totals + yarn_lines_before(id, program)
+
+    if count > 0 { text.add(yarn_line(setup.stock[id], count)) }
   }
 
   text
+}
+
+fn yarn_line(yarn: Yarn, count: Int) -> Text {
+  claim result.bytes == yarn_line_of(yarn, count)
+
+  padded(count, line_width) + "  {yarn.color.hex()} {yarn.name}\n"
 }
 
 // Lists each yarn that the operator loads, in order. Rows and carriers are numbered from 1.
@@ -43,5 +84,13 @@ pub fn loading_sheet(program: Program) -> Text {
 const line_width = 20
 
 pub fn line(label: Str, number: Int) -> Text {
-  "{label} {"{number}".pad_start(line_width - label.size - 1)}\n"
+  claim result.bytes == line_of(label, number)
+
+  "{label} {padded(number, line_width - label.size - 1)}\n"
+}
+
+fn padded(number: Int, width: Int) -> Text {
+  claim result.bytes == right_aligned(number, width)
+
+  "{number}".pad_start(width)
 }
