@@ -41,6 +41,14 @@ Knit is cli.Cli { out as "-o --out", stitch as "--stitch W:H" }
 // The ways that a run can fail, each with its message for the user.
 type Failure = bad_input(Text) | write_failed(Text)
 
+// Nothing is saved until it has been found to be none of the files that this run has read.
+claim before io.save(output, _, _) {
+  every io.read(input, _) returned _ { io.is_same_file(output, input) returned false }
+    and every io.open(input) returned _ { io.is_same_file(output, input) returned false }
+}
+
+claim never uses files except [io.save, io.is_same_file, io.read, stream_artwork]
+
 fn main() -> u8 {
   command = cli.read<Command>("yarnfit") catch e { return cli.report(e) }
   run(command) catch failure {
@@ -175,6 +183,7 @@ OpenPng is png.Source {
 
 // Returns none if anything is unusual or wrong, which `read_artwork` then deals with.
 fn stream_artwork(artwork: cli.File, request: Request) -> Survey? {
+  claim never uses files except [files.read]
   claim if result is some(survey) { survey.answers(request) }
 
   {
@@ -203,6 +212,10 @@ fn read_artwork(file: cli.File, request: Request) -> Survey {
 
 // Fails if writing the output would replace one of the other files.
 fn check_apart(output: cli.File, others: [cli.File]) {
+  claim if succeeds {
+    every other in others { io.is_same_file(output.path(), other.path()) returned false }
+  }
+
   for other in others {
     is_same = io.is_same_file(output.path(), other.path()) catch e {
       fail Failure.write_failed("{e.unquoted()}")
