@@ -46,7 +46,9 @@ data Chunks {
 }
 
 // A grid of pixels that are stored together. An interlaced file has seven.
-data Pass { left: Int, top: Int, step_x: Int, step_y: Int }
+data Pass { left: Size, top: Size, step_x: Step, step_y: Step } where left < step_x and top < step_y
+
+type Step = Int where it is 1 | 2 | 4 | 8
 
 const every_pixel = Pass { left: 0, top: 0, step_x: 1, step_y: 1 }
 
@@ -92,6 +94,8 @@ fn put_chunk(edit out: List<u8>, kind: Str, contents: [u8]) {
 }
 
 pub fn decode(bytes: [u8]) -> Picture fails PngError {
+  claim never panics
+
   body = bytes.strip_prefix(signature) else fail :not_png
   chunks = read_chunks(body) catch cursor.Error(_) { fail :truncated }
   header = chunks.header
@@ -100,23 +104,33 @@ pub fn decode(bytes: [u8]) -> Picture fails PngError {
   if filtered.size != size { fail :bad_pixels }
 
   var levels = List.filled(3 * header.width * header.height, u8(0)), at = 0
-  for pass in header.passes() {
-    line_size = header.line_size(pass)
-    edit lines = filtered[at..at + header.lines(pass) * (1 + line_size)]
-    header.unfilter(edit lines, List.filled(line_size, u8(0)))
-    var converted = List.filled(3 * header.columns(pass), u8(0))
-    for number in 0..header.lines(pass) {
-      chunks.convert(lines.chunk(number, 1 + line_size)[1..], edit converted)
-      edit line = levels.chunk(pass.top + number * pass.step_y, 3 * header.width)
-      for x in 0..converted.size / 3 {
-        Rgb.at(converted, x).put(edit line, pass.left + x * pass.step_x)
-      }
-    }
+  for number, pass in header.passes() {
+    invariant at == header.size_of(header.passes()[..number])
 
-    at += lines.size
+    end = at + header.lines(pass) * (1 + header.line_size(pass))
+    chunks.read_pass(pass, edit filtered[at..end], edit levels)
+    at = end
   }
 
   Picture { width: header.width, height: header.height, levels }
+}
+
+// Puts one pass's pixels in their places in the picture.
+fn Chunks.read_pass(self, pass: Pass, edit lines: [u8], edit levels: [u8]) {
+  require @header.has(pass), levels.size == 3 * @header.width * @header.height
+  require lines.size == @header.lines(pass) * (1 + @header.line_size(pass))
+  claim never panics
+
+  line_size = @header.line_size(pass)
+  @header.unfilter(edit lines, List.filled(line_size, u8(0)))
+  var converted = List.filled(3 * @header.columns(pass), u8(0))
+  for number in 0..@header.lines(pass) {
+    @convert(lines.chunk(number, 1 + line_size)[1..], edit converted)
+    edit line = levels.chunk(pass.top + number * pass.step_y, 3 * @header.width)
+    for x in 0..converted.size / 3 {
+      Rgb.at(converted, x).put(edit line, pass.left + x * pass.step_x)
+    }
+  }
 }
 
 fn read_chunks(body: [u8]) -> Chunks {
@@ -167,24 +181,56 @@ fn read_header(bytes: [u8]) -> Header? {
 }
 
 fn Header.passes(self) -> List<Pass> {
+  claim result.all(pass => @has(pass))
+  claim result.first() is some(pass) and pass.left == 0 and pass.top == 0
+
   if not @is_interlaced { return [every_pixel] }
-  adam7.filter(pass => pass.left < @width and pass.top < @height)
+  adam7.filter(pass => @has(pass))
 }
 
-fn Header.bits_per_pixel(self) -> Int { @color_type.channels * @depth }
+fn Header.has(self, pass: Pass) -> Bool { pass.left < @width and pass.top < @height }
+
+fn Header.bits_per_pixel(self) -> Int {
+  claim 1 <= result <= 64
+
+  @color_type.channels * @depth
+}
+
 fn Header.columns(self, pass: Pass) -> Int { (@width - pass.left).ceil_div(pass.step_x) }
 fn Header.lines(self, pass: Pass) -> Int { (@height - pass.top).ceil_div(pass.step_y) }
 fn Header.line_size(self, pass: Pass) -> Int { (@columns(pass) * @bits_per_pixel()).ceil_div(8) }
 
+spec fn Header.size_of(self, passes: [Pass]) -> Int {
+  passes.sum(pass => @lines(pass) * (1 + @line_size(pass)))
+}
+
 // The size of all the lines, each with a byte for its filter, or none if no file could hold them.
 fn Header.filtered_size(self) -> Size? {
+  claim if result is some(size) {
+    size == @size_of(@passes()) and @width * @height <= 512 * size
+  }
+
   var total: Size = 0
-  for pass in @passes() {
+  for number, pass in @passes() {
+    invariant total == @size_of(@passes()[..number])
+    invariant number == 0 or @width * @height <= 512 * total
+
+    proof if number == 0 { the_first_pass_limits_the_picture(self, pass) }
     size = try Size.of(try @lines(pass).checked_mul(1 + @line_size(pass)))
     total = try Size.of(total + size)
   }
 
   total
+}
+
+// It has at least one pixel in 64, and a byte holds at most eight.
+proof fn the_first_pass_limits_the_picture(header: Header, pass: Pass) {
+  require pass.left == 0, pass.top == 0
+  claim header.width * header.height <= 512 * (header.lines(pass) * (1 + header.line_size(pass)))
+
+  prove header.height <= 8 * header.lines(pass)
+  prove header.width <= 8 * header.columns(pass)
+  prove header.columns(pass) <= 8 * header.line_size(pass)
 }
 
 fn Header.unfilter(self, edit lines: [u8], above: [u8]) fails PngError {
@@ -198,6 +244,10 @@ fn Chunks.is_plain(self) -> Bool {
 
 // Writes a line's pixels as red, green and blue bytes.
 simd fn Chunks.convert(self, line: [u8], edit levels: [u8]) fails PngError {
+  require levels.size % 3 == 0, levels.size / 3 <= @header.width
+  require line.size == (levels.size / 3 * @header.bits_per_pixel()).ceil_div(8)
+  claim never panics
+
   count = levels.size / 3
   var done: Size = 0
   if @is_plain() { return levels.copy_from(line) }

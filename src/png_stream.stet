@@ -14,6 +14,7 @@ const max_streamed_width = 1 << 18
 pub trait Source {
   size(self) -> Size
   read(self, at: Size, size: Size) -> List<u8> fails Unusual
+    claim if succeeds { result.size == size and at + size <= @size() }
 }
 
 pub type Reader {
@@ -23,9 +24,12 @@ pub type Reader {
   checksum: u32? = none,  // That chunk's so far, or none between chunks.
   is_finished: Bool = false,
 }
+  claim not @chunks.header.is_interlaced
 
 // Reads up to the first of the pixels.
 pub fn Reader.new(source: any Source) -> Reader {
+  claim never panics
+
   start = source.read(0, signature.size + 25)
   body = start.strip_prefix(signature) else fail Unusual {}
   var input = cursor.new(body)
@@ -33,22 +37,29 @@ pub fn Reader.new(source: any Source) -> Reader {
   if chunks.header.is_interlaced or chunks.header.width > max_streamed_width { fail Unusual {} }
 
   var reader = Reader { chunks, at: start.size }
-  while source.read(reader.at + 4, 4) != "IDAT".bytes {
+  while source.read(reader.at, 8)[4..] != "IDAT".bytes {
     if reader.read_other_chunk(source) == "IEND".bytes { fail Unusual {} }
   }
 
   reader
 }
 
+// The bytes in a line of the file, with its filter.
+pub spec fn Reader.line_size(self) -> Int { 1 + @chunks.header.line_size(every_pixel) }
+
 pub fn Reader.width(self) -> Side { @chunks.header.width }
 pub fn Reader.height(self) -> Side { @chunks.header.height }
 
+// There's room in a piece for one chunk's checksum, and the next one's size and kind.
+pub type PieceSize = Size where it >= 12
+
 // Reads about `size` more bytes, and passes on the compressed pixels in them. Returns false if the
 // file had already ended.
-pub fn Reader.next(edit self, source: any Source, size: Size, add: fn([u8])) -> Bool {
-  require size >= 12
+pub fn Reader.next(edit self, source: any Source, size: PieceSize, add: fn([u8])) -> Bool {
+  claim never panics
 
   if @is_finished { return false }
+  if @at > source.size() { fail Unusual {} }
   piece = source.read(@at, min(size, source.size() - @at))
   var used: Size = 0
   loop {
@@ -101,19 +112,31 @@ fn Reader.read_other_chunk(edit self, source: any Source) -> List<u8> {
 // Lines are passed on in groups, which are all the same size apart from the last.
 pub type Inflater {
   pub readonly group_lines: Size,
-  line_size: Size,
+  pub readonly line_size: Size,
   decompressor: gzip.Decompressor,
   lines_left: Size,
+}
+  claim @group_lines > 0 and @line_size > 0 and @lines_left * @line_size <= 1 << 56
+
+pub spec fn are_whole_lines(groups: [List<u8>], line_size: Int) -> Bool {
+  line_size > 0
+    and every group in groups { group.size >= line_size and group.size % line_size == 0 }
 }
 
 // A group has at least `group_size` bytes.
 pub fn Inflater.new(reader: Reader, group_size: Size) -> Inflater {
+  require group_size > 0
+  claim if succeeds { result.line_size == reader.line_size() }
+  claim never panics
+
   header = reader.chunks.header
   line_size = 1 + header.line_size(every_pixel)
+  size = header.filtered_size() else fail Unusual {}
+  prove header.passes() == [every_pixel]
   Inflater {
     group_lines: group_size.ceil_div(line_size).round_up(filters.wave_lines),
     line_size,
-    decompressor: gzip.Decompressor.new(:zlib, header.filtered_size() else fail Unusual {}),
+    decompressor: gzip.Decompressor.new(:zlib, size),
     lines_left: header.height,
   }
 }
@@ -124,6 +147,10 @@ pub fn Inflater.next(
   size: Size,
   refill: fn(fn([u8])) -> Bool fails Unusual,
 ) -> List<List<u8>> {
+  claim @line_size == old @line_size
+  claim if succeeds { are_whole_lines(result, @line_size) }
+  claim never panics
+
   var groups = List<List<u8>>(), total = 0
   while total < size and @lines_left > 0 {
     lines = min(@group_lines, @lines_left)
@@ -155,8 +182,14 @@ fn Inflater.read(edit self, size: Size) -> List<u8> {
 }
 
 pub type Decoder { chunks: Chunks, above: List<u8> }
+  claim @above.size == @chunks.header.line_size(every_pixel)
+
+pub spec fn Decoder.line_size(self) -> Int { 1 + @above.size }
 
 pub fn Decoder.new(reader: Reader) -> Decoder {
+  claim result.line_size() == reader.line_size()
+  claim never panics
+
   Decoder {
     chunks: reader.chunks,
     above: List.filled(reader.chunks.header.line_size(every_pixel), u8(0)),
@@ -165,6 +198,9 @@ pub fn Decoder.new(reader: Reader) -> Decoder {
 
 // Turns the next groups into lines of red, green and blue bytes, each after one spare byte.
 pub fn Decoder.decode(edit self, edit groups: [List<u8>]) {
+  proved require are_whole_lines(groups, @line_size())
+  claim never panics
+
   header = @chunks.header
   for edit group in groups {
     header.unfilter(edit group, @above) catch _ { fail Unusual {} }

@@ -17,7 +17,7 @@ pub data Survey { chart: Chart, proposals: Proposals }
 pub data Request { width: Extent, stitch: StitchShape, stock: read Stock, carriers: CarrierCount }
 
 // How many bytes the stages handle at a time. Tests make these small.
-pub data Pace { piece: Size = 1 << 18, group: Size = 1 << 17, step: Size = 1 << 19 }
+pub data Pace { piece: png.PieceSize = 1 << 18, group: Size = 1 << 17, step: Size = 1 << 19 }
 
 pub fn palette_of(stock: Stock) -> Strip {
   claim result.size == stock.size
@@ -59,6 +59,8 @@ pub fn Survey.of_png(source: any Source, request: Request, pace: Pace = Pace {})
   // In each step, each stage works on what the one before it made in the last step.
   while not proposals.is_complete() {
     invariant proposals.carriers == min(request.carriers, request.stock.size)
+    invariant inflater.line_size == decoder.line_size()
+    invariant png.are_whole_lines(filtered, inflater.line_size)
 
     (inflated, (_, (scaled, _))) = parallel.both_complete(
       () => inflater.next(pace.step, add => reader.next(source, pace.piece, add)),
