@@ -12,6 +12,8 @@
 //                 each stitch's carrier, in 1 to 3 bits, lowest first, and zeros to fill the byte
 //   4 bytes       the CRC-32 of all the rest
 
+part packing_format, proofs/packing
+
 import crc
 import cursor { Cursor }
 import parallel
@@ -89,6 +91,9 @@ fn put_swaps(edit out: [u8], before: [YarnId], after: [YarnId]) -> Size {
 }
 
 fn put_stitches(edit out: [u8], stitches: [u8], bits: StitchBits) {
+  proved require fit_in(stitches, bits)
+  claim out == stitch_bytes(stitches, bits)
+
   match bits {
     1 => pack(stitches, edit out, 1)
     2 => pack(stitches, edit out, 2)
@@ -100,14 +105,26 @@ fn put_stitches(edit out: [u8], stitches: [u8], bits: StitchBits) {
 // the row's end is near, all of that word is stored, and the next one overwrites what's spare.
 inline fn pack(stitches: [u8], edit packed: [u8], bits: StitchBits) {
   require packed.size == packed_size(stitches.size, bits)
+  proved require fit_in(stitches, bits)
+  claim packed == stitch_bytes(stitches, bits)
 
   whole = max(packed.size - 4, 0) / bits
   for group in 0..whole {
-    packed.store_le32(group * bits, squeezed(stitches.load_le64(8 * group), bits))
+    invariant every at in 0..group * bits { packed[at] == stitch_byte(stitches, at, bits) }
+
+    eight = stitches.load_le64(8 * group)
+    proof squeezing_packs_a_group(eight, stitches, group, bits)
+    packed.store_le32(group * bits, squeezed(eight, bits))
   }
 
   for group in whole..stitches.size.ceil_div(8) {
-    word = squeezed(stitches[8 * group..].load_le64_padded(), bits)
+    invariant every at in 0..min(group * bits, packed.size) {
+      packed[at] == stitch_byte(stitches, at, bits)
+    }
+
+    eight = stitches[8 * group..].load_le64_padded()
+    proof squeezing_packs_a_group(eight, stitches, group, bits)
+    word = squeezed(eight, bits)
     for i, edit byte in packed.chunk_up_to(group, bits) { byte = u8.wrap(word >> (8 * i)) }
   }
 }
@@ -234,6 +251,10 @@ fn read_stitches(edit input: Cursor, count: Extent, bits: StitchBits) -> [u8] {
 }
 
 fn unpacked(packed: [u8], count: Extent, bits: StitchBits) -> List<u8> {
+  claim every row: List<u8> {
+    if row.size == count and is_packing_of(packed, row, bits) { result == row }
+  }
+
   var stitches = List.filled(count.round_up(8), u8(0))
   match bits {
     1 => unpack(packed, edit stitches, 1)
@@ -246,14 +267,23 @@ fn unpacked(packed: [u8], count: Extent, bits: StitchBits) -> List<u8> {
 }
 
 inline fn unpack(packed: [u8], edit stitches: [u8], bits: StitchBits) {
+  claim are_unpacked(stitches, stitches.size / 8, packed, bits)
+
   groups = stitches.size / 8
   whole = min(max(packed.size - 4, 0) / bits, groups)
   for group in 0..whole {
-    stitches.store_le64(8 * group, spread(packed.load_le32(group * bits), bits))
+    invariant are_unpacked(stitches, group, packed, bits)
+
+    word = packed.load_le32(group * bits)
+    proof a_word_unpacks_to_its_group(word, packed, group, bits)
+    stitches.store_le64(8 * group, spread(word, bits))
   }
 
   for group in whole..groups {
-    rest = packed[min(group * bits, packed.size)..]
-    stitches.store_le64(8 * group, spread(u32.wrap(rest.load_le64_padded()), bits))
+    invariant are_unpacked(stitches, group, packed, bits)
+
+    word = u32.wrap(packed[min(group * bits, packed.size)..].load_le64_padded())
+    proof a_word_unpacks_to_its_group(word, packed, group, bits)
+    stitches.store_le64(8 * group, spread(word, bits))
   }
 }
