@@ -16,6 +16,7 @@ part packing_format, proofs/packing
 
 import crc
 import cursor { Cursor }
+import leb128
 import parallel
 import ./carriers { changed_carriers }
 import ./color { Rgb }
@@ -42,51 +43,99 @@ pub Damage is Shown {
 // ## Writing
 
 pub fn encode(program: Program) -> List<u8> {
+  claim result == file_bytes(program)
+
   var out = copy signature.bytes
   put_header(edit out, program.setup, program.rows.size)
-  rows = program.rows[..]
-  for yarn in rows[0].loaded { out.put_le16(yarn) }
-
-  // Each row's size is known from its swaps, so the rows can all be packed at once.
-  bits = bits_per_stitch(program.setup.carriers)
-  var starts: List<Int> = [out.size]
-  for at, row in rows {
-    swaps = changed_carriers(rows[max(at - 1, 0)].loaded, row.loaded)
-    starts.push(starts[at] + 1 + 2 * swaps + packed_size(row.stitches.size, bits))
-  }
-
-  out.reserve(starts[rows.size] + 4 - out.size)
-  out.grow_to(starts[rows.size], 0)
-  parallel.parts(edit out, starts, (at, edit bytes) => {
-    used = put_swaps(edit bytes, rows[max(at - 1, 0)].loaded, rows[at].loaded)
-    put_stitches(edit bytes[used..], rows[at].stitches, bits)
-  })
-
+  put_threading(edit out, program.rows[0].loaded)
+  put_rows(edit out, program)
   out.put_le32(crc.crc32(0, out))
   out
 }
 
 fn put_header(edit out: List<u8>, setup: Setup, row_count: Extent) {
+  claim out == old out + header_bytes(setup, row_count)
+
   out.put_le16(u16(setup.width))
   out.put_le16(u16(row_count))
   out.extend([setup.stitch.width, setup.stitch.height, u8(setup.carriers)])
   out.put_le16(u16(setup.stock.size))
-  for yarn in setup.stock {
+  spec numbers = out
+  for id, yarn in setup.stock {
+    invariant out == numbers + setup.stock[..id].flat_map(yarn_bytes)
+
     out.extend([yarn.color.red, yarn.color.green, yarn.color.blue])
     cursor.put_length_prefixed(edit out, yarn.name)
   }
 }
 
+fn put_threading(edit out: List<u8>, loaded: [YarnId]) {
+  claim out == old out + loaded.flat_map(yarn => two_bytes(yarn))
+
+  for yarn in loaded { out.put_le16(yarn) }
+}
+
+// Each row's size is known from its swaps, so the rows can all be packed at once.
+fn put_rows(edit out: List<u8>, program: Program) {
+  claim out == old out + rows_bytes(program, 0, program.rows.size)
+
+  starts = row_starts(program, out.size)
+  end = starts[program.rows.size]
+  out.reserve(end + 4 - out.size)
+  out.grow_to(end, 0)
+  parallel.parts(edit out, starts, (at, edit bytes) => {
+    invariant out.size == end and starts[at] <= end
+    invariant out[..starts[at]] == old out + rows_bytes(program, 0, at)
+
+    put_row(edit bytes, program, at)
+  })
+}
+
+// Returns where each row starts, and then where the last one ends.
+fn row_starts(program: Program, first: Size) -> List<Int> {
+  claim result.size == program.rows.size + 1
+  claim every at, start in result { start == first + rows_bytes(program, 0, at).size }
+
+  rows = program.rows[..]
+  bits = bits_per_stitch(program.setup.carriers)
+  var starts: List<Int> = [first]
+  for at, row in rows {
+    invariant starts.size == at + 1
+    invariant every i, start in starts { start == first + rows_bytes(program, 0, i).size }
+
+    swaps = changed_carriers(rows[max(at - 1, 0)].loaded, row.loaded)
+    proof each_swap_takes_two_bytes(rows[max(at - 1, 0)].loaded, row.loaded, row.loaded.size)
+    starts.push(starts[at] + 1 + 2 * swaps + packed_size(row.stitches.size, bits))
+  }
+
+  starts
+}
+
+fn put_row(edit out: [u8], program: Program, at: Size) {
+  claim out == row_bytes(program, at)
+
+  row = program.rows[at]
+  used = put_swaps(edit out, program.rows[max(at - 1, 0)].loaded, row.loaded)
+  put_stitches(edit out[used..], row.stitches, bits_per_stitch(program.setup.carriers))
+}
+
 // Returns how many bytes that took.
 fn put_swaps(edit out: [u8], before: [YarnId], after: [YarnId]) -> Size {
-  var used: Size = 1
+  claim result <= out.size and out[..result] == swap_bytes(before, after)
+
+  var mask: u8 = 0, used: Size = 1
   for carrier, yarn in after {
+    invariant mask == swap_mask(before, after, carrier) and used >= 1
+    invariant out.is_empty()
+      or (used <= out.size and out[1..used] == new_yarns(before, after, 0, carrier))
+
     if before[carrier] == yarn { continue }
-    out[0] |= u8(1) << carrier
+    mask |= u8(1) << carrier
     out.store_le16(used, yarn)
     used += 2
   }
 
+  out[0] = mask
   used
 }
 

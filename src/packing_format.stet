@@ -3,6 +3,79 @@
 
 part of packing
 
+spec fn file_bytes(program: Program) -> List<u8> {
+  body = signature.bytes + program_bytes(program)
+  body + crc.crc32_of(0, body).le_bytes()
+}
+
+spec fn program_bytes(program: Program) -> List<u8> {
+  header_bytes(program.setup, program.rows.size)
+    + program.rows[0].loaded.flat_map(yarn => two_bytes(yarn))
+    + rows_bytes(program, 0, program.rows.size)
+}
+
+spec fn two_bytes(number: Int) -> List<u8> { [u8.wrap(number), u8.wrap(number >> 8)] }
+
+spec fn header_bytes(setup: Setup, row_count: Int) -> List<u8> {
+  two_bytes(setup.width)
+    + two_bytes(row_count)
+    + [setup.stitch.width, setup.stitch.height, u8(setup.carriers)]
+    + stock_bytes(setup.stock)
+}
+
+spec fn stock_bytes(stock: [Yarn]) -> List<u8> {
+  two_bytes(stock.size) + stock.flat_map(yarn_bytes)
+}
+
+spec fn yarn_bytes(yarn: Yarn) -> List<u8> {
+  [yarn.color.red, yarn.color.green, yarn.color.blue]
+    + leb128.encoding(yarn.name.size)
+    + yarn.name.bytes
+}
+
+spec fn rows_bytes(program: Program, start: Int, end: Int) -> List<u8> {
+  range_list(start, end).flat_map(at => row_bytes(program, at))
+}
+
+spec fn row_bytes(program: Program, at: Int) -> List<u8> {
+  row = program.rows.get(at) else return []
+  swap_bytes(program.rows[max(at - 1, 0)].loaded, row.loaded)
+    + stitch_bytes(row.stitches, bits_per_stitch(program.setup.carriers))
+}
+
+// ## A row's swaps
+
+spec fn swap_bytes(before: [YarnId], after: [YarnId]) -> List<u8> {
+  [swap_mask(before, after, after.size)] + new_yarns(before, after, 0, after.size)
+}
+
+spec fn has_new_yarn(carrier: Int, before: [YarnId], after: [YarnId]) -> Bool {
+  0 <= carrier < min(before.size, after.size) and before[carrier] != after[carrier]
+}
+
+// A bit for each of the first `count` carriers.
+spec fn swap_mask(before: [YarnId], after: [YarnId], count: Int) -> u8 {
+  claim every bit in 0..8 {
+    (((result >> bit) & 1) == 1) == (bit < count and has_new_yarn(bit, before, after))
+  }
+
+  if count <= 0 { return 0 }
+  lower = swap_mask(before, after, count - 1)
+  if count <= 8 and has_new_yarn(count - 1, before, after) {
+    lower | (u8(1) << (count - 1))
+  } else {
+    lower
+  }
+}
+
+spec fn new_yarns(before: [YarnId], after: [YarnId], start: Int, end: Int) -> List<u8> {
+  range_list(start, end).flat_map(carrier => new_yarn(carrier, before, after))
+}
+
+spec fn new_yarn(carrier: Int, before: [YarnId], after: [YarnId]) -> List<u8> {
+  if has_new_yarn(carrier, before, after) { two_bytes(after[carrier]) } else { [] }
+}
+
 // ## A row's stitches
 
 spec fn fit_in(stitches: [u8], bits: StitchBits) -> Bool {

@@ -121,3 +121,13 @@ spec fn are_unpacked(stitches: [u8], groups: Int, packed: [u8], bits: StitchBits
     }
   }
 }
+
+// ## Swaps
+
+proof fn each_swap_takes_two_bytes(before: [YarnId], after: [YarnId], count: Int) {
+  require before.size == after.size, 0 <= count <= after.size
+  claim new_yarns(before, after, 0, count).size
+    == 2 * range_list(0, count).count(carrier => before[carrier] != after[carrier])
+
+  if count > 0 { each_swap_takes_two_bytes(before, after, count - 1) }
+}
