@@ -22,7 +22,7 @@ import ./carriers { changed_carriers }
 import ./color { Rgb }
 import ./machine { CarrierCount, Extent, YarnId, max_carriers }
 import ./program { Program, Proportion, Row, Setup, StitchShape }
-import ./stock { Yarn, YarnName }
+import ./stock { Stock, Yarn, YarnName }
 
 const signature = "KNT1"
 
@@ -44,6 +44,7 @@ pub Damage is Shown {
 
 pub fn encode(program: Program) -> List<u8> {
   claim result == file_bytes(program)
+  claim never panics
 
   var out = copy signature.bytes
   put_header(edit out, program.setup, program.rows.size)
@@ -70,14 +71,15 @@ fn put_header(edit out: List<u8>, setup: Setup, row_count: Extent) {
 }
 
 fn put_threading(edit out: List<u8>, loaded: [YarnId]) {
-  claim out == old out + loaded.flat_map(yarn => two_bytes(yarn))
+  claim out == old out + threading_bytes(loaded)
 
   for yarn in loaded { out.put_le16(yarn) }
 }
 
 // Each row's size is known from its swaps, so the rows can all be packed at once.
 fn put_rows(edit out: List<u8>, program: Program) {
-  claim out == old out + rows_bytes(program, 0, program.rows.size)
+  claim never panics
+  claim out == old out + rows_bytes(program, program.rows.size)
 
   starts = row_starts(program, out.size)
   end = starts[program.rows.size]
@@ -85,7 +87,7 @@ fn put_rows(edit out: List<u8>, program: Program) {
   out.grow_to(end, 0)
   parallel.parts(edit out, starts, (at, edit bytes) => {
     invariant out.size == end and starts[at] <= end
-    invariant out[..starts[at]] == old out + rows_bytes(program, 0, at)
+    invariant out[..starts[at]] == old out + rows_bytes(program, at)
 
     put_row(edit bytes, program, at)
   })
@@ -93,15 +95,23 @@ fn put_rows(edit out: List<u8>, program: Program) {
 
 // Returns where each row starts, and then where the last one ends.
 fn row_starts(program: Program, first: Size) -> List<Int> {
+  claim never panics
+  claim every at in 1..result.size {
+    first <= result[at - 1] <= result[at] <= result[result.size - 1]
+  }
+
+  claim every at, start in result { start <= first + at * max_row_size }
   claim result.size == program.rows.size + 1
-  claim every at, start in result { start == first + rows_bytes(program, 0, at).size }
+  claim every at, start in result { start == first + rows_bytes(program, at).size }
 
   rows = program.rows[..]
   bits = bits_per_stitch(program.setup.carriers)
   var starts: List<Int> = [first]
   for at, row in rows {
     invariant starts.size == at + 1
-    invariant every i, start in starts { start == first + rows_bytes(program, 0, i).size }
+    invariant every i in 1..starts.size { first <= starts[i - 1] <= starts[i] <= starts[at] }
+    invariant every i, start in starts { start <= first + i * max_row_size }
+    invariant every i, start in starts { start == first + rows_bytes(program, i).size }
 
     swaps = changed_carriers(rows[max(at - 1, 0)].loaded, row.loaded)
     proof each_swap_takes_two_bytes(rows[max(at - 1, 0)].loaded, row.loaded, row.loaded.size)
@@ -112,6 +122,8 @@ fn row_starts(program: Program, first: Size) -> List<Int> {
 }
 
 fn put_row(edit out: [u8], program: Program, at: Size) {
+  proved require at < program.rows.size and out.size == row_bytes(program, at).size
+  claim never panics
   claim out == row_bytes(program, at)
 
   row = program.rows[at]
@@ -121,14 +133,17 @@ fn put_row(edit out: [u8], program: Program, at: Size) {
 
 // Returns how many bytes that took.
 fn put_swaps(edit out: [u8], before: [YarnId], after: [YarnId]) -> Size {
+  proved require before.size == after.size <= max_carriers
+  proved require swap_bytes(before, after).size <= out.size
+  claim never panics
   claim result <= out.size and out[..result] == swap_bytes(before, after)
 
   var mask: u8 = 0, used: Size = 1
   for carrier, yarn in after {
     invariant mask == swap_mask(before, after, carrier) and used >= 1
-    invariant out.is_empty()
-      or (used <= out.size and out[1..used] == new_yarns(before, after, 0, carrier))
+    invariant used <= out.size and out[1..used] == new_yarns(before, after, carrier)
 
+    proof new_yarns_split(before, after, carrier)
     if before[carrier] == yarn { continue }
     mask |= u8(1) << carrier
     out.store_le16(used, yarn)
@@ -211,6 +226,9 @@ fn packed_size(stitches: Size, bits: StitchBits) -> Size { (stitches * bits + 7)
 
 pub fn decode(bytes: [u8]) -> Program fails Damage {
   claim never panics
+  claim every program: Program {
+    if bytes == file_bytes(program) { succeeds and result == program }
+  }
 
   if not bytes.starts_with(signature) { fail :not_a_program }
   checksum_at = bytes.size - 4
@@ -218,49 +236,183 @@ pub fn decode(bytes: [u8]) -> Program fails Damage {
   if bytes.load_le32(checksum_at) != crc.crc32(0, bytes[..checksum_at]) { fail :bad_checksum }
 
   var input = cursor.new(bytes[signature.size..checksum_at])
-  program = read_program(edit input) catch cursor.Error(_) { fail :wrong_size }
+  decoded = read_program(edit input) catch cursor.Error(_) { fail :wrong_size }
   if not input.is_at_end() { fail :wrong_size }
-  program
+  decoded
 }
+
+pub proof fn decoding_undoes_encoding(program: Program) { claim decode(encode(program)) == program }
 
 data PackedRow { loaded: List<YarnId>, stitches: [u8] }
 
+// Each reader claims that if some value's bytes come next, it returns that value and passes them.
 fn read_program(edit input: Cursor) -> Program {
-  (setup, row_count) = read_header(edit input)
-  threading = List.filled_by(setup.carriers, _ => input.le16())
-
-  bits = bits_per_stitch(setup.carriers)
-  var loaded = copy threading, packed = List<PackedRow>()
-  for at in 0..row_count {
-    loaded = read_swaps(edit input, loaded)
-
-    // A swap before the first row would be missing from the count, which starts at that row.
-    if at == 0 and loaded != threading { fail Damage.bad_row }
-    packed.push(PackedRow { loaded, stitches: read_stitches(edit input, setup.width, bits) })
+  claim every program: Program {
+    if (old input.rest).starts_with(program_bytes(program)) {
+      succeeds and result == program and old input.rest == program_bytes(program) + input.rest
+    }
   }
 
-  rows = parallel.map(packed, row => {
+  (setup, row_count) = read_header(edit input)
+  threading = read_threading(edit input, setup.carriers)
+  packed = read_rows(edit input, setup, threading, row_count)
+  rows = unpack_rows(packed, setup)
+  Program.of(setup, rows) else fail Damage.bad_row
+}
+
+fn read_threading(edit input: Cursor, carriers: CarrierCount) -> List<YarnId> {
+  claim if succeeds { result.size == carriers }
+  claim every loaded: List<YarnId> {
+    if loaded.size == carriers and (old input.rest).starts_with(threading_bytes(loaded)) {
+      succeeds and result == loaded and old input.rest == threading_bytes(loaded) + input.rest
+    }
+  }
+
+  var found = List<YarnId>()
+  for carrier in 0..carriers {
+    invariant found.size == carrier and every loaded: List<YarnId> {
+      if loaded.size == carriers and (old input.rest).starts_with(threading_bytes(loaded)) {
+        found == loaded[..carrier] and old input.rest == threading_bytes(found) + input.rest
+      }
+    }
+
+    found.push(input.le16())
+  }
+
+  found
+}
+
+fn read_rows(
+  edit input: Cursor,
+  setup: Setup,
+  threading: [YarnId],
+  count: Extent,
+) -> List<PackedRow> {
+  require threading.size <= max_carriers
+  claim every program: Program {
+    if are_rows_next(program, old input.rest, setup, threading, count) {
+      succeeds
+        and result.size == count
+        and are_first_rows(result, program)
+        and old input.rest == rows_bytes(program, count) + input.rest
+    }
+  }
+
+  var loaded = copy threading, packed = List<PackedRow>()
+  for at in 0..count {
+    invariant packed.size == at and loaded.size == threading.size
+    invariant every program: Program {
+      if are_rows_next(program, old input.rest, setup, threading, count) {
+        are_first_rows(packed, program)
+          and loaded == program.rows[max(at - 1, 0)].loaded
+          and old input.rest == rows_bytes(program, at) + input.rest
+      }
+    }
+
+    prove every program: Program {
+      if are_rows_next(program, old input.rest, setup, threading, count) {
+        is_row_next(program, at, input.rest, setup, loaded)
+      }
+    } by {
+      rows_split(program, at)
+    }
+
+    row = read_row(edit input, setup, loaded, at)
+    loaded = row.loaded
+    packed.push(row)
+  }
+
+  packed
+}
+
+fn read_row(edit input: Cursor, setup: Setup, before: [YarnId], at: Size) -> PackedRow {
+  require before.size <= max_carriers
+  claim if succeeds { result.loaded.size == before.size }
+  claim every program: Program {
+    if is_row_next(program, at, old input.rest, setup, before) {
+      succeeds
+        and is_row(result, program, at)
+        and old input.rest == row_bytes(program, at) + input.rest
+    }
+  }
+
+  loaded = read_swaps(edit input, before)
+
+  // A swap before the first row would be missing from the count, which starts at that row.
+  if at == 0 and loaded != before { fail Damage.bad_row }
+  stitches = read_stitches(edit input, setup.width, bits_per_stitch(setup.carriers))
+  PackedRow { loaded, stitches }
+}
+
+fn unpack_rows(packed: [PackedRow], setup: Setup) -> List<Row> {
+  claim every program: Program {
+    if program.setup == setup
+        and packed.size == program.rows.size
+        and are_first_rows(packed, program) {
+      result == program.rows
+    }
+  }
+
+  bits = bits_per_stitch(setup.carriers)
+  parallel.map(packed, row => {
     Row { loaded: row.loaded, stitches: unpacked(row.stitches, setup.width, bits) }
   })
-
-  Program.of(setup, rows) else fail Damage.bad_row
 }
 
 // Returns the setup, and the number of rows.
 fn read_header(edit input: Cursor) -> (Setup, Extent) {
+  claim every program: Program {
+    header = header_bytes(program.setup, program.rows.size)
+    if (old input.rest).starts_with(header) {
+      succeeds
+        and result.0 == program.setup
+        and result.1 == program.rows.size
+        and old input.rest == header + input.rest
+    }
+  }
+
   width = Extent.of(input.le16()) else fail Damage.bad_header
   row_count = Extent.of(input.le16()) else fail Damage.bad_header
   stitch_width = Proportion.of(input.u8()) else fail Damage.bad_header
   stitch_height = Proportion.of(input.u8()) else fail Damage.bad_header
   carriers = CarrierCount.of(input.u8()) else fail Damage.bad_header
-  yarn_count = Extent.of(input.le16()) else fail Damage.bad_header
-  stock = List.filled_by(yarn_count, _ => read_yarn(edit input))
+  stock = read_stock(edit input)
 
   stitch = StitchShape { width: stitch_width, height: stitch_height }
   (Setup { width, stitch, carriers, stock }, row_count)
 }
 
+fn read_stock(edit input: Cursor) -> Stock {
+  claim every stock: Stock {
+    if (old input.rest).starts_with(stock_bytes(stock)) {
+      succeeds and result == stock and old input.rest == stock_bytes(stock) + input.rest
+    }
+  }
+
+  count = Extent.of(input.le16()) else fail Damage.bad_header
+  var found = List<Yarn>()
+  for id in 0..count {
+    invariant found.size == id and every stock: Stock {
+      if (old input.rest).starts_with(stock_bytes(stock)) {
+        count == stock.size
+          and found == stock[..id]
+          and old input.rest == two_bytes(count) + stock[..id].flat_map(yarn_bytes) + input.rest
+      }
+    }
+
+    found.push(read_yarn(edit input))
+  }
+
+  found
+}
+
 fn read_yarn(edit input: Cursor) -> Yarn {
+  claim every yarn: Yarn {
+    if (old input.rest).starts_with(yarn_bytes(yarn)) {
+      succeeds and result == yarn and old input.rest == yarn_bytes(yarn) + input.rest
+    }
+  }
+
   color = Rgb { red: input.u8(), green: input.u8(), blue: input.u8() }
   text = input.length_prefixed().utf8() else fail Damage.bad_header
   name = YarnName.of(text) else fail Damage.bad_header
@@ -277,11 +429,39 @@ fn read_swaps(edit input: Cursor, before: [YarnId]) -> List<YarnId> {
       and old input.rest.size - input.rest.size == 1 + 2 * changed_carriers(before, result)
   }
 
+  claim every next: List<YarnId> {
+    if are_swaps_next(before, next, old input.rest) {
+      succeeds and result == next and old input.rest == swap_bytes(before, next) + input.rest
+    }
+  }
+
   mask = u32(input.u8())
+  prove every next: List<YarnId> {
+    if are_swaps_next(before, next, old input.rest) { is_mask_of(mask, before, next) }
+  } by {
+    prove mask == swap_mask(before, next, next.size)
+    a_mask_has_its_swaps(before, next)
+  }
+
   if (mask >> before.size) != 0 { fail Damage.bad_row }
 
   var after = List<YarnId>()
   for carrier, held in before {
+    invariant after.size == carrier and every next: List<YarnId> {
+      if are_swaps_next(before, next, old input.rest) {
+        after == next[..carrier]
+          and old input.rest == [u8(mask)] + new_yarns(before, next, carrier) + input.rest
+      }
+    }
+
+    prove every next: List<YarnId> {
+      if are_swaps_next(before, next, old input.rest) {
+        input.rest.starts_with(new_yarn(carrier, before, next))
+      }
+    } by {
+      new_yarns_split(before, next, carrier)
+    }
+
     is_swapped = ((mask >> carrier) & 1) == 1
     yarn = if is_swapped { input.le16() } else { held }
     if is_swapped and yarn == held { fail Damage.bad_row }
@@ -293,6 +473,16 @@ fn read_swaps(edit input: Cursor, before: [YarnId]) -> List<YarnId> {
 
 // Returns a row's stitches, still packed.
 fn read_stitches(edit input: Cursor, count: Extent, bits: StitchBits) -> [u8] {
+  claim every row: List<u8> {
+    if row.size == count
+        and fit_in(row, bits)
+        and (old input.rest).starts_with(stitch_bytes(row, bits)) {
+      succeeds and result == stitch_bytes(row, bits) and old input.rest == result + input.rest
+    }
+  } by {
+    the_last_byte_is_filled_with_zeros(row, bits)
+  }
+
   packed = input.bytes(packed_size(count, bits))
   used = count * bits % 8
   if used > 0 and (packed[packed.size - 1] >> used) != 0 { fail Damage.bad_row }

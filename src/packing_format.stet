@@ -10,8 +10,8 @@ spec fn file_bytes(program: Program) -> List<u8> {
 
 spec fn program_bytes(program: Program) -> List<u8> {
   header_bytes(program.setup, program.rows.size)
-    + program.rows[0].loaded.flat_map(yarn => two_bytes(yarn))
-    + rows_bytes(program, 0, program.rows.size)
+    + threading_bytes(program.rows[0].loaded)
+    + rows_bytes(program, program.rows.size)
 }
 
 spec fn two_bytes(number: Int) -> List<u8> { [u8.wrap(number), u8.wrap(number >> 8)] }
@@ -33,8 +33,10 @@ spec fn yarn_bytes(yarn: Yarn) -> List<u8> {
     + yarn.name.bytes
 }
 
-spec fn rows_bytes(program: Program, start: Int, end: Int) -> List<u8> {
-  range_list(start, end).flat_map(at => row_bytes(program, at))
+spec fn threading_bytes(loaded: [YarnId]) -> List<u8> { loaded.flat_map(yarn => two_bytes(yarn)) }
+
+spec fn rows_bytes(program: Program, count: Int) -> List<u8> {
+  range_list(0, count).flat_map(at => row_bytes(program, at))
 }
 
 spec fn row_bytes(program: Program, at: Int) -> List<u8> {
@@ -46,7 +48,7 @@ spec fn row_bytes(program: Program, at: Int) -> List<u8> {
 // ## A row's swaps
 
 spec fn swap_bytes(before: [YarnId], after: [YarnId]) -> List<u8> {
-  [swap_mask(before, after, after.size)] + new_yarns(before, after, 0, after.size)
+  [swap_mask(before, after, after.size)] + new_yarns(before, after, after.size)
 }
 
 spec fn has_new_yarn(carrier: Int, before: [YarnId], after: [YarnId]) -> Bool {
@@ -68,8 +70,8 @@ spec fn swap_mask(before: [YarnId], after: [YarnId], count: Int) -> u8 {
   }
 }
 
-spec fn new_yarns(before: [YarnId], after: [YarnId], start: Int, end: Int) -> List<u8> {
-  range_list(start, end).flat_map(carrier => new_yarn(carrier, before, after))
+spec fn new_yarns(before: [YarnId], after: [YarnId], count: Int) -> List<u8> {
+  range_list(0, count).flat_map(carrier => new_yarn(carrier, before, after))
 }
 
 spec fn new_yarn(carrier: Int, before: [YarnId], after: [YarnId]) -> List<u8> {

@@ -41,6 +41,11 @@ pub type Program { pub readonly setup: Setup, pub readonly rows: List<Row> }
 pub fn Program.of(take setup: Setup, take rows: List<Row>) -> Program? {
   claim if result is some(program) { program.setup == old setup and program.rows == old rows }
 
+  // Nothing that the machine could knit is refused.
+  claim every valid: Program {
+    if valid.setup == old setup and valid.rows == old rows { result is not none }
+  }
+
   if not (1 <= rows.size <= max_count) or not rows.all(row => row.fits(setup)) { return none }
   for at in 1..rows.size {
     if not keeps_carriers(rows[at - 1].loaded, rows[at].loaded) { return none }

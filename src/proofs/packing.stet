@@ -96,6 +96,18 @@ proof fn bytes_past_the_row_are_zero(stitches: [u8], at: Int, bits: StitchBits) 
   prove every k in 0..8 { stitch_at(stitches, 8 * (at / bits) + k) < 1 << bits }
 }
 
+proof fn the_last_byte_is_filled_with_zeros(stitches: [u8], bits: StitchBits) {
+  require fit_in(stitches, bits)
+
+  spec used = stitches.size * bits
+  claim stitch_byte(stitches, used / 8, bits) >> (used % 8) == 0 by {
+    cases bits
+    cases stitches.size % 8
+  }
+
+  prove every k in 0..8 { stitch_at(stitches, 8 * (stitches.size / 8) + k) < 1 << bits }
+}
+
 proof fn a_word_unpacks_to_its_group(word: u32, packed: [u8], group: Size, bits: StitchBits) {
   require every i in 0..4 { byte_of(word, i) == (packed.get(group * bits + i) else 0) }
   claim every row: List<u8> {
@@ -126,8 +138,86 @@ spec fn are_unpacked(stitches: [u8], groups: Int, packed: [u8], bits: StitchBits
 
 proof fn each_swap_takes_two_bytes(before: [YarnId], after: [YarnId], count: Int) {
   require before.size == after.size, 0 <= count <= after.size
-  claim new_yarns(before, after, 0, count).size
+  claim new_yarns(before, after, count).size
     == 2 * range_list(0, count).count(carrier => before[carrier] != after[carrier])
 
   if count > 0 { each_swap_takes_two_bytes(before, after, count - 1) }
+}
+
+spec fn are_swaps_next(before: [YarnId], after: [YarnId], bytes: [u8]) -> Bool {
+  before.size == after.size and bytes.starts_with(swap_bytes(before, after))
+}
+
+spec fn is_mask_of(mask: u32, before: [YarnId], after: [YarnId]) -> Bool {
+  (mask >> before.size) == 0 and every carrier in 0..before.size {
+    (((mask >> carrier) & 1) == 1) == has_new_yarn(carrier, before, after)
+  }
+}
+
+proof fn a_mask_has_its_swaps(before: [YarnId], after: [YarnId]) {
+  require before.size == after.size <= max_carriers
+  claim is_mask_of(swap_mask(before, after, after.size), before, after) by { cases before.size }
+}
+
+proof fn new_yarns_split(before: [YarnId], after: [YarnId], carrier: Int) {
+  require 0 <= carrier < after.size
+  claim new_yarns(before, after, carrier + 1)
+    == new_yarns(before, after, carrier) + new_yarn(carrier, before, after)
+  claim new_yarns(before, after, carrier + 1).is_prefix_of(new_yarns(before, after, after.size))
+
+  prove every end in carrier + 1..after.size + 1 {
+    new_yarns(before, after, carrier + 1).is_prefix_of(new_yarns(before, after, end))
+  }
+}
+
+// ## Rows
+
+// No row comes near this, since a stitch takes less than a byte.
+const max_row_size = 1 << 16
+
+proof fn rows_split(program: Program, at: Int) {
+  require 0 <= at < program.rows.size
+  claim rows_bytes(program, at + 1) == rows_bytes(program, at) + row_bytes(program, at)
+  claim rows_bytes(program, at + 1).is_prefix_of(rows_bytes(program, program.rows.size))
+
+  prove every end in at + 1..program.rows.size + 1 {
+    rows_bytes(program, at + 1).is_prefix_of(rows_bytes(program, end))
+  }
+}
+
+// Whether these bytes start with the rows of a program that begins in this way.
+spec fn are_rows_next(
+  program: Program,
+  bytes: [u8],
+  setup: Setup,
+  threading: [YarnId],
+  count: Int,
+) -> Bool {
+  program.setup == setup
+    and program.rows.size == count
+    and program.rows[0].loaded == threading
+    and bytes.starts_with(rows_bytes(program, count))
+}
+
+spec fn is_row_next(
+  program: Program,
+  at: Int,
+  bytes: [u8],
+  setup: Setup,
+  before: [YarnId],
+) -> Bool {
+  program.setup == setup
+    and 0 <= at < program.rows.size
+    and program.rows[max(at - 1, 0)].loaded == before
+    and bytes.starts_with(row_bytes(program, at))
+}
+
+spec fn is_row(packed: PackedRow, program: Program, at: Int) -> Bool {
+  program.rows.get(at) is some(row)
+    and packed.loaded == row.loaded
+    and is_packing_of(packed.stitches, row.stitches, bits_per_stitch(program.setup.carriers))
+}
+
+spec fn are_first_rows(packed: [PackedRow], program: Program) -> Bool {
+  every at, row in packed { is_row(row, program, at) }
 }
