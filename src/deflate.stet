@@ -19,16 +19,48 @@ data Token {
   distance_extra: u16 = 0,
 }
 
-pub type Part { tokens: List<Token> = [] }
+// `bytes` is what the literals and matches so far stand for.
+pub type Part { tokens: List<Token> = [], pub readonly bytes: ProofOnly<List<u8>> = proof_only([]) }
 
-pub fn Part.new() -> Part { Part {} }
+pub fn Part.new() -> Part {
+  claim result.bytes.is_empty()
 
-pub inline fn Part.add_literal(edit self, byte: u8) { @tokens.push(Token { symbol: byte }) }
+  Part {}
+}
+
+pub inline fn Part.add_literal(edit self, byte: u8) {
+  claim @bytes == old @bytes + [byte]
+
+  @tokens.push(Token { symbol: byte })
+  @bytes = proof_only(@bytes + [byte])
+}
+
+// What an inflater makes of a match.
+pub spec fn with_match(bytes: [u8], length: Int, distance: Int) -> List<u8> {
+  if length <= 0 { return bytes }
+  before = with_match(bytes, length - 1, distance)
+  before + [before.get(before.size - distance) else 0]
+}
+
+pub spec fn is_match(bytes: [u8], start: Int, end: Int, distance: Int) -> Bool {
+  1 <= distance <= start <= end <= bytes.size
+    and every at in start..end { bytes[at] == bytes[at - distance] }
+}
+
+pub proof fn a_match_adds_its_bytes(bytes: [u8], start: Int, length: Int, distance: Int) {
+  require is_match(bytes, start, start + length, distance)
+  claim with_match(bytes[..start], length, distance) == bytes[..start + length]
+
+  if length > 0 { a_match_adds_its_bytes(bytes, start, length - 1, distance) }
+}
 
 // Repeats `length` bytes from earlier in this part.
 pub inline fn Part.add_match(edit self, length: Size, distance: Distance) {
   require length >= 3
+  proved require distance <= @bytes.size
+  claim @bytes == with_match(old @bytes, length, distance)
 
+  @bytes = proof_only(with_match(@bytes, length, distance))
   offset = u32(distance - 1)
   extra_bits = max(offset.bit_width() - 2, 0)
   symbol = u8(2 * extra_bits + (offset >> extra_bits))
