@@ -52,3 +52,10 @@ test "the shades are exactly those of the plain sums" (seed: u64, from: Small, t
   picture = random_picture(edit rng, picture_width, from)
   expect scaled(picture, width, to) == plain.chart(picture, width, to)
 }
+
+test "so are those of stitches that cover dozens of lines and columns" (seed: u64, to: Small) {
+  var rng = random.new(seed)
+  picture = random_picture(edit rng, 60 + rng.below(60), 40 + rng.below(60))
+  (width, height) = (to, 1 + rng.below(3))
+  expect scaled(picture, width, height) == plain.chart(picture, width, height)
+}

@@ -87,15 +87,19 @@ fn exact_light(level: Int) -> F64 { Rgb { red: u8(level), green: 0, blue: 0 }.li
 // Red, green and blue light, and a fourth number that fills out the vector and is ignored.
 pub type Lights = [F32; 4]
 
-// Returns how far off a cone's response can be, as a share of it, by the time that it's added into
-// a coordinate. A stitch's light is a sum down some lines, and then across some columns.
-//
-// Up to the cube root, every term is positive, so shares of error at most add up: the curve's, one
-// rounding for each term and for each of two weights, and four in the first matrix. The root
-// divides that by three and adds its own, and the second matrix adds four more.
+// Returns how far off a stitch's light can be, as a share of it. It's a sum down some lines, and
+// then across some columns. Every term is positive, so shares of error at most add up: the curve's,
+// and one rounding for each term and for each of two weights.
+pub fn light_error(lines: Size, columns: Size) -> F64 {
+  F64(curve_error + lines + columns + 2) * rounding
+}
+
+// The same for a cone's response, by the time that it's added into a coordinate. The first matrix
+// adds four roundings. The cube root divides the error by three and adds its own, and the second
+// matrix adds four more.
 pub fn uncertainty(lines: Size, columns: Size) -> F32 {
-  roundings = F64(curve_error + lines + columns + 6) / 3.0 + F64(root_error + 4)
-  F32(1.01 * roundings * rounding)
+  before_root = light_error(lines, columns) + 4.0 * rounding
+  F32(1.01 * (before_root / 3.0 + F64(root_error + 4) * rounding))
 }
 
 // Returns the shades, and a bit for each one that's in doubt.

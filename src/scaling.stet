@@ -78,6 +78,17 @@ pub fn Grid.scale(self, start: Size, end: Size, line_at: pure fn(Size) -> [u8]) 
 // One of the lines of pixels that a row covers, as red, green and blue bytes.
 data Line { levels: [u8], share: F64, weight: F32 }
 
+fn Grid.lines_of(self, row: Size, line_at: fn(Size) -> [u8]) -> List<Line> {
+  range = @lines_under(row)
+  var lines = List<Line>()
+  for y in range.start..range.end {
+    exact = share(row, @rows, @picture_height, y)
+    lines.push(Line { levels: line_at(y), share: exact, weight: F32(exact) })
+  }
+
+  lines
+}
+
 // Room to work in, which can be used for one row after another.
 type Scaler { grid: read Grid, columns: List<F32>, lights: List<Lights> }
 
@@ -91,13 +102,7 @@ fn Scaler.new(grid: Grid) -> Scaler {
 
 fn Scaler.row(edit self, row: Size, line_at: fn(Size) -> [u8]) -> Shades {
   grid = @grid
-  range = grid.lines_under(row)
-  var lines = List<Line>()
-  for y in range.start..range.end {
-    exact = share(row, grid.rows, grid.picture_height, y)
-    lines.push(Line { levels: line_at(y), share: exact, weight: F32(exact) })
-  }
-
+  lines = grid.lines_of(row, line_at)
   if @flat_row(lines) is some(runs) { return :runs(runs) }
   @add_up(lines, [Range { start: 0, end: grid.width }])
   (estimated, doubts) = @estimate(lines.size, grid.width)
