@@ -22,11 +22,11 @@ test "the light of a stitch of many pixels is within its bound" (seed: u64) {
   }
 }
 
-// About one color in 170 is this near to halfway between two shades.
-fn borderline_color(edit rng: random.Rng) -> Rgb {
+// Returns a color that's within `margin` steps of halfway between two shades.
+fn borderline_color(edit rng: random.Rng, margin: F64) -> Rgb {
   loop {
     color = random_color(edit rng)
-    if not color.light().is_clear_by(0.001) { return color }
+    if not color.light().is_clear_by(margin) { return color }
   }
 }
 
@@ -35,14 +35,24 @@ fn stripes(colors: [Rgb], stripe_width: Size, height: Size) -> Picture {
   Picture { width: line.height, height, levels: line.levels.repeat(height) }
 }
 
-// Adding the same number again and again rounds the same way each time, so the errors pile up. Wide
-// stripes are kept as runs, and narrow ones as stitches.
+// Adding the same number again and again rounds the same way each time, so the errors pile up.
 test "borderline colors get their exact shades, however many pixels a stitch covers" {
   var rng = random.new(1)
-  colors = List.filled_by(24, _ => borderline_color(edit rng))
-  (columns, lines) = each((15, 40), (1, 1500), (1500, 1))
-  stitches = each(1, 12)
-  picture = stripes(colors, stitches * columns, lines)
-  row = Chart.of(picture, colors.size * stitches, 1, square).rows[0]
-  expect plain.shades_of(row) == colors.flat_map(color => List.filled(stitches, color.shade()))
+  colors = List.filled_by(24, i => borderline_color(edit rng, 0.0003 * F64(i + 1)))
+  (columns, lines) = each((15, 40), (6, 12_000), (12_000, 1))
+  row = Chart.of(stripes(colors, columns, lines), colors.size, 1, square).rows[0]
+  expect plain.shades_of(row) == colors.map(color => color.shade())
+
+  // A flat row is estimated by other code. One doubt ends that, so each color gets a row to itself.
+  for color in colors {
+    flat = Chart.of(stripes([color], 4 * columns, lines), 4, 1, square).rows[0]
+    expect plain.shades_of(flat) == List.filled(4, color.shade())
+  }
+}
+
+test "a run that even double precision can't be sure of is worked out a stitch at a time" {
+  var rng = random.new(1)
+  colors = [borderline_color(edit rng, 0.000_01)]
+  picture = stripes(colors, 31, 600)
+  expect Chart.of(picture, 9, 1, square).rows.map(plain.shades_of) == plain.chart(picture, 9, 1)
 }
