@@ -108,6 +108,12 @@ fn knit(artwork: cli.File, options: Knit) -> Text {
           + report.line_of("cost", plan.cost)
   }
 
+  claim before save_preview(_, shown, _) {
+    last save_program(_, packed) returned _
+      and packing.decode(packed) returns saved
+      and saved == shown
+  }
+
   yarns = read_stock(options.yarns)
   request = Request {
     width: options.width,
@@ -150,6 +156,10 @@ fn show(source: cli.File, options: Show) -> Text {
     last read(source) returned packed and reports(result.bytes, packed)
   }
 
+  claim before save_preview(_, shown, _) {
+    last read(source) returned packed and packing.decode(packed) returns saved and saved == shown
+  }
+
   packed = read(source)
   program = packing.decode(packed) catch e { fail bad_file(source, "{e}") }
   if options.preview is some(file) { save_preview(file, program, source) }
@@ -160,6 +170,10 @@ fn save_program(file: cli.File, packed: [u8]) { save(file, packed) }
 
 // The program's file has to exist by now, or a link to it wouldn't be noticed.
 fn save_preview(file: cli.File, program: Program, program_file: cli.File) {
+  claim before save(_, bytes) {
+    last preview.png_of(program) returned drawn and bytes == drawn
+  }
+
   check_apart(file, [program_file])
   save(file, preview.png_of(program))
 }

@@ -77,3 +77,65 @@ test "so are huge stitches, lines too long to see the one above, and many parts"
   program = patterned_program(edit rng, width, height, stitch)
   expect png.decode(png_of(program)) == draw(program)
 }
+
+fn color_of(program: Program, from_top: Int, column: Int) -> Rgb {
+  row = program.rows[program.rows.size - 1 - from_top]
+  program.setup.stock[row.loaded[row.stitches[column]]].color
+}
+
+// The deepest shadow leaves just under half of a color.
+fn is_in_shadow(pixel: Rgb, color: Rgb) -> Bool {
+  any scale in 124..257 {
+    pixel.red == scale * color.red / 256
+      and pixel.green == scale * color.green / 256
+      and pixel.blue == scale * color.blue / 256
+  }
+}
+
+// This reads the saved PNG, and doesn't rely on `draw`. A V reaches into the rows next to its own.
+fn expect_every_stitch_shows(program: Program) {
+  picture = png.decode(png_of(program))
+  (rows, zoom) = (program.rows.size, picture.width / program.setup.width)
+  var seen = List.filled(rows * program.setup.width, false)
+  for y in 0..picture.height {
+    own = (2 * y + 1) * rows / (2 * picture.height)
+    for x in 0..picture.width {
+      (pixel, column) = (Rgb.at(picture.line(y), x), x / zoom)
+      if pixel == color_of(program, own, column) {
+        seen[own * program.setup.width + column] = true
+        continue
+      }
+
+      expect any row in max(own - 1, 0)..min(own + 2, rows) {
+        is_in_shadow(pixel, color_of(program, row, column))
+      }
+    }
+  }
+
+  expect seen.all(it => it)
+}
+
+type Small = u8 where 1 <= it <= 9
+
+test "as Vs or as blocks, each stitch shows in its own place and color, and nothing else does" (
+  seed: u64,
+  carriers: CarrierCount,
+  stitch_width: Small,
+  stitch_height: Small,
+) {
+  var rng = random.new(seed)
+  (width, height) = [(4, 5), (2, 500), (500, 2), (2, 2500)][rng.below(4)]
+  noise = random_program(seed, 1 + rng.below(width), 1 + rng.below(height), carriers)
+  setup = Setup {
+    ..noise.setup,
+    stitch: StitchShape { width: stitch_width, height: stitch_height },
+  }
+
+  expect_every_stitch_shows(Program.of(setup, noise.rows) else panic("the sample is valid"))
+}
+
+test "no row is lost when each has barely one line of pixels" {
+  var rng = random.new(1)
+  stitch = each(StitchShape { width: 254, height: 255 }, StitchShape { width: 255, height: 128 })
+  expect_every_stitch_shows(patterned_program(edit rng, 3, 4001, stitch))
+}

@@ -55,6 +55,8 @@ def read_preview(png):
     at, compressed = 8, b""
     while at < len(png):
         size, kind = struct.unpack_from(">I4s", png, at)
+        (checksum,) = struct.unpack_from(">I", png, at + 8 + size)
+        assert checksum == zlib.crc32(png[at + 4 : at + 8 + size])
         if kind == b"IDAT":
             compressed += png[at + 8 : at + 8 + size]
         at += size + 12
