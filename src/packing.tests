@@ -68,8 +68,11 @@ fn damage_from_changing(at: Size, byte: u8) -> Damage? {
 test damage_from_changing {
   4, 0       => :bad_header  // No stitches.
   6, 0       => :bad_header  // No rows.
+  8, 0       => :bad_header  // A stitch with no width.
   9, 0       => :bad_header  // A stitch with no height.
   10, 9      => :bad_header  // Too many carriers.
+  11, 0      => :bad_header  // No yarns.
+  17, 0xff   => :bad_header  // A name that isn't UTF-8.
   17, 0x1b   => :bad_header  // An escape in a name.
   37, 0b01   => :bad_row     // A swap before the first row.
   38, 0b1010 => :bad_row     // A stitch past the end of the row.

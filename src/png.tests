@@ -56,11 +56,13 @@ test "an interlaced picture that's too small for some passes" {
 
 test "invalid files are refused" {
   expect decode("GIF89a") fails :not_png
+  expect decode(signature + chunk("IEND", [])) fails :bad_header
   expect decode(file(0, 1, [8, 0, 0], [0])) fails :bad_header
   expect decode(file(1, 1, [4, 2, 0], [0, 0, 0])) fails :bad_header
   expect decode(file(1, 1, [8, 0, 0], [5, 0])) fails :bad_pixels
   expect decode(file(1, 1, [8, 0, 0], [0, 0, 0])) fails :bad_pixels
   expect decode(file(1, 1, [8, 3, 0], [0, 1], chunk("PLTE", [1, 2, 3]))) fails :bad_pixels
+  expect decode(file(1, 1, [8, 3, 0], [0, 0], chunk("PLTE", [1, 2, 3, 4]))) fails :bad_chunk
   expect decode(file(1, 1, [8, 0, 0], [0, 0], chunk("NEWS", []))) fails :bad_chunk
   expect decode(file(1, 1, [8, 0, 0], [0, 0], chunk("tEXt", []))) succeeds
 }

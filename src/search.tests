@@ -46,3 +46,14 @@ test "the widest and worst strip doesn't overflow" {
   palette = Strip.of([Shade { ..dark, lightness: 1 }, dark, Shade { ..light, redness: 149 }, light])
   expect good_set(each(Shades.of(strip), :stitches(strip)), palette, 2) == set_of([1, 3])
 }
+
+// With 2,048 blocks in a strip, there's only room to keep the errors of eight yarns.
+test "a search that has to forget its errors still finds the same set" {
+  set_time_limit(120s)
+  var rng = random.new(1)
+  palette = random_palette(edit rng, 12, 135)
+  stitches = List.filled_by(65_535, i => palette[i * i / 400_000 % palette.size])
+  carriers = each(3, 8)
+  expect good_set(:stitches(Strip.of(stitches)), Strip.of(palette), carriers)
+    == set_of(plain.good_set(stitches, palette, carriers))
+}

@@ -106,3 +106,29 @@ test "streaming notices a cut or a changed byte anywhere" {
   bytes[at] ^= 1
   expect not streams(bytes)
 }
+
+// Changed bytes seldom get past a checksum, so this damages a file before it's put together.
+test "a file with good checksums streams only if it reads whole, and to the same survey" (
+  seed: u64,
+) {
+  var rng = random.new(seed)
+  (color_type, channels) = [(0, 1), (2, 3), (3, 1), (4, 2), (6, 4)][rng.below(5)]
+  depth = [1, 2, 4, 8, 8, 8, 16][rng.below(7)]
+  (width, height) = (1 + rng.below([9, 300][rng.below(2)]), 1 + rng.below(40))
+  line_size = 1 + (width * channels * depth).ceil_div(8)
+  size = height * line_size + [0, 0, 0, 0, 1, -1, line_size, -line_size][rng.below(8)]
+  (filters, levels) = ([1, 5, 5, 6][rng.below(4)], 1 + rng.below(256))
+  lines =
+    List.filled_by(size, i => u8(rng.below(if i % line_size == 0 { filters } else { levels })))
+  chunks = chunk("PLTE", List.filled_by(3 * rng.below(400), i => u8.wrap(i)))
+    + chunk("tRNS", List.filled(rng.below(8), u8(0)))
+    + chunk("IDAT", gzip.compress(lines, :zlib))
+  bytes = file(width, height, [u8(depth), u8(color_type)], chunks)
+
+  stock = four_yarns()
+  request = Request { width: 1 + rng.below(12), stitch: square, stock, carriers: 2 }
+  pace = Pace { piece: 12 + rng.below(500), group: 1 + rng.below(500), step: 1 + rng.below(5000) }
+  streamed: Survey? = Survey.of_png(Stored { bytes }, request, pace) catch _ { none }
+  whole: Survey? = read_whole(bytes, request) catch _ { none }
+  expect streamed == whole
+}
