@@ -90,9 +90,6 @@ fn find_matches(program: Program, zoom: Size, rows: [Size]) -> Part {
 
   var part = Part.new()
   for y, number in rows {
-    invariant history.width == width and history.zoom == zoom and history.cells == cells
-    invariant part.bytes == bytes_of(cells[..y * (1 + width)], zoom)
-    invariant history.has_places_before(y * (1 + width) + 1)
     invariant are_written(
       history.carriers,
       history.horizon(y),
@@ -247,8 +244,6 @@ inline fn History.best_match(edit self, at: Size, byte: Size, line: Line) -> (Si
   var length = shared_length(@carriers, at - 1, at), distance = 3
   is_long = length >= line.longest
   while is_long and at + length < line.end and length % tile == 0 {
-    invariant are_same(@carriers, at - 1, at, length)
-
     more = shared_length(@carriers, at + length - 1, at + length)
     if more == 0 { break }
     length += more

@@ -53,10 +53,6 @@ pub proof fn same_yarns_fit_alike(row: Shades, palette: Strip, yarns: [YarnId], 
   prove every shade: Shade {
     least_error(shade, palette, yarns) == least_error(shade, palette, set)
   }
-
-  prove every column in 0..row.size() + 1 {
-    error_before(column, row, palette, yarns) == error_before(column, row, palette, set)
-  }
 }
 
 // The error of the stitches before a column, each in the yarn that it's knitted with.

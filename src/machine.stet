@@ -28,7 +28,6 @@ pub fn set_of(yarns: [YarnId]) -> YarnSet {
 
   var set: YarnSet = [no_yarn; max_carriers]
   for at, yarn in yarns {
-    invariant every other: YarnId { other == no_yarn or set.has(other) == yarns[..at].has(other) }
     invariant every lane in at..max_carriers { set[lane] == no_yarn }
 
     set = replaced(set, max_carriers - 1, yarn)

@@ -439,7 +439,6 @@ fn read_swaps(edit input: Cursor, before: [YarnId]) -> List<YarnId> {
   prove every next: List<YarnId> {
     if are_swaps_next(before, next, old input.rest) { is_mask_of(mask, before, next) }
   } by {
-    prove mask == swap_mask(before, next, next.size)
     a_mask_has_its_swaps(before, next)
   }
 

@@ -130,9 +130,10 @@ fn choose_sets(chart: Chart, proposals: Proposals, palette: Strip, swap_cost: Sw
 
   // Candidates are only ever added, so the last schedule is the cheapest among all of them.
   for _ in 0..max_rounds {
+    // Every score is its row's true error, and `best` is the cheapest by those scores.
     invariant stages.size == chart.rows.size
       and are_scored(stages, 0, chart.rows, palette, swap_cost)
-    invariant schedule.is_cheapest(best, stages)
+      and schedule.is_cheapest(best, stages)
 
     around = borrowing.surroundings(picked_sets(stages, best.picks))
     offer_variations(edit stages, around, tried, chart, palette)
@@ -177,15 +178,7 @@ fn offer_variations(
   }
 
   stages.parallel_chunks(batch_size, (start, edit batch) => {
-    invariant every row, stage in stages {
-      adds_true_scores(stage, (old stages)[row], chart.rows[row], palette)
-    }
-
     for at in 0..batch.size {
-      invariant every i, stage in batch {
-        adds_true_scores(stage, (old stages)[start + i], chart.rows[start + i], palette)
-      }
-
       row = start + at
       more: List<Candidate> = if tried.get(row) == around[row] {
         []
@@ -214,7 +207,6 @@ fn first_stages(
   stages.reserve(chart.rows.size)
   for number, batch in take batches {
     invariant stages.size == min(number * batch_size, chart.rows.size)
-    invariant are_scored(stages, 0, chart.rows, palette, swap_cost)
 
     stages.append(batch)
   }

@@ -229,7 +229,6 @@ proof fn the_first_pass_limits_the_picture(header: Header, pass: Pass) {
   claim header.width * header.height <= 512 * (header.lines(pass) * (1 + header.line_size(pass)))
 
   prove header.height <= 8 * header.lines(pass)
-  prove header.width <= 8 * header.columns(pass)
   prove header.columns(pass) <= 8 * header.line_size(pass)
 }
 

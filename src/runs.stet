@@ -110,10 +110,7 @@ inline fn starts_of(firsts: [u16], size: Extent) -> List<Starts> {
     bits = with_bit(bits, first % lanes)
   }
 
-  spec marked = starts
   for i in 1..starts.size {
-    invariant every at in 0..starts.size { starts[at].bits == marked[at].bits }
-
     starts[i].earlier = starts[i - 1].earlier + u32(starts[i - 1].bits.count_ones())
   }
 
@@ -221,17 +218,13 @@ inline fn Runs.block(self, number: Size, edit run: Size) -> Block {
     }
 
     proof next_mark_starts_next_run(self, run, left + done)
-    prove @tally.stitches_before(run) >= min(left + lanes, @size)
-      or has_bit(bits, @tally.stitches_before(run) - left)
     lane = take_lowest_bit(edit bits)
-    prove run < @tally.shades.size and left + lane == @tally.stitches_before(run)
     block.fill_from(lane, @tally.shades.at(run))
     run += 1
     spec done = lane + 1
   }
 
   proof next_mark_starts_next_run(self, run, left + done)
-  prove not has_bit(bits, @tally.stitches_before(run) - left)
   block
 }
 

@@ -109,9 +109,7 @@ pub simd fn errors_of_sets(row: Shades, palette: Strip, sets: [YarnSet]) -> List
   for_each_block(row, (number, block, counts) => {
     invariant every i, set in sets { is_total(sums[i], number, row, palette, set) }
 
-    prove is_block_of(row, number, block, counts)
     for at, shade in shades { errors[at] = block_errors(block, shade) }
-    prove are_yarn_errors(errors, block, palette, yarns)
     for at, members in places {
       invariant every i, set in sets { is_total(sums[i], number + Int(i < at), row, palette, set) }
 
@@ -136,11 +134,7 @@ inline fn list_yarns(sets: [YarnSet]) -> (List<YarnId>, List<Places>) {
   var yarns = List<YarnId>(), places = List<Places>()
   yarns.reserve(sets.size * max_carriers)
   places.reserve(sets.size)
-  for at, set in sets {
-    invariant places.size == at and every i in 0..at { are_places(places[i], yarns, sets[i]) }
-
-    places.push(find_or_add(set, edit yarns))
-  }
+  for set in sets { places.push(find_or_add(set, edit yarns)) }
 
   (yarns, places)
 }
@@ -151,9 +145,6 @@ inline fn find_or_add(set: YarnSet, edit yarns: List<YarnId>) -> Places {
 
   var found = [u16(0); max_carriers]
   for lane, yarn in set {
-    invariant (old yarns).is_prefix_of(yarns)
-    invariant every i in 0..lane { is_place(found[i], yarns, set, i) }
-
     if yarn == no_yarn {
       found[lane] = found[0]
       continue
@@ -171,8 +162,6 @@ inline fn least_at(places: Places, errors: [Lanes]) -> Lanes {
 
   var least = copy errors[places[0]]
   for lane in 1..max_carriers {
-    invariant is_least_at(least, places[..lane], errors)
-
     other = errors[places[lane]]
     for k in 0..lanes { least[k] = min(least[k], other[k]) }
   }
@@ -208,7 +197,6 @@ pub simd fn errors_of_variations(
 
     invariant every i, yarn in borrowed { are_gains(gains[i], number, row, palette, held, yarn) }
 
-    prove is_block_of(row, number, block, counts)
     second = errors_without_each(block, held_shades, edit without, palette, held)
     for lane in 0..held.size {
       invariant every i in 0..held.size {
@@ -303,9 +291,7 @@ inline fn errors_without_each(
   }
 
   // Without its nearest yarn, a stitch gets the second nearest.
-  spec own = without
   for lane in 0..shades.size {
-    invariant every i in lane..shades.size { without[i] == own[i] }
     invariant every i in 0..lane {
       are_least_errors(without[i], block, _palette, _held.without(i))
         and are_at_most(without[i], second)
@@ -342,17 +328,10 @@ inline fn add_gains(
     has_gained(gains[lane], (old gains)[lane], others, errors, counts)
   }
 
-  if masks.bitmask_x32(k => errors[k] < second[k]) == 0 {
-    prove are_at_most(second, errors)
-    return
-  }
+  // A yarn gains nothing unless it beats some stitch's second nearest.
+  if masks.bitmask_x32(k => errors[k] < second[k]) == 0 { return }
 
   for lane, others in without {
-    invariant every i in lane..without.size { gains[i] == (old gains)[i] }
-    invariant every i in 0..lane {
-      has_gained(gains[i], (old gains)[i], without[i], errors, counts)
-    }
-
     var gained = copy others
     for k in 0..lanes { gained[k] = gained[k].saturating_sub(errors[k]) }
     prove every k in 0..lanes + 1 {
@@ -470,7 +449,6 @@ pub simd fn nearest_carriers(strip: Strip, palette: Strip, loaded: [YarnId]) -> 
     }
 
     nearest = nearest_in_block(block, shades, carriers)
-    prove every k in 0..lanes { is_nearest(nearest[k], block.at(k), palette, loaded) }
     stitches.extend(nearest)
   }
 

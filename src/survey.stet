@@ -58,9 +58,9 @@ pub fn Survey.of_png(source: any Source, request: Request, pace: Pace = Pace {})
 
   // In each step, each stage works on what the one before it made in the last step.
   while not proposals.is_complete() {
-    invariant proposals.carriers == min(request.carriers, request.stock.size)
+    // The decoder only ever gets whole lines, which is why it can't panic.
     invariant inflater.line_size == decoder.line_size()
-    invariant png.are_whole_lines(filtered, inflater.line_size)
+      and png.are_whole_lines(filtered, inflater.line_size)
 
     (inflated, (_, (scaled, _))) = parallel.both_complete(
       () => inflater.next(pace.step, add => reader.next(source, pace.piece, add)),

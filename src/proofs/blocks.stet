@@ -29,7 +29,6 @@ proof fn a_cell_is_at_its_offset(cell: Int, cells: [Cell], zoom: Size) {
     bytes_of(cells, zoom)[at] == level_of(cells[cell], at - start)
   }
 
-  first_cells_give_first_bytes(cell, cells, zoom)
   first_cells_give_first_bytes(cell + 1, cells, zoom)
   prove bytes_of(cells[..cell + 1], zoom)
     == bytes_of(cells[..cell], zoom) + cell_bytes(cells[cell], zoom)
@@ -53,10 +52,7 @@ proof fn lines_are_evenly_spaced(cell: Int, cells: [Cell], zoom: Size, width: Si
 
   if cell > 0 {
     lines_are_evenly_spaced(cell - 1, cells, zoom, width)
-    prove (cell + width) % (1 + width) == (cell - 1) % (1 + width)
-    prove (cells[cell + width] is none) == (cells[cell - 1] is none)
   } else {
-    prove every x in 0..width + 1 { (cells[x] is none) == (x == 0) }
     prove every x in 0..width + 1 { offset_of(1 + x, cells, zoom) == 1 + x * (3 * zoom) }
   }
 }
@@ -94,8 +90,6 @@ proof fn each_row_has_its_line(program: Program, rows: [Size]) {
   if rows.size == 0 { return }
   last = rows.size - 1
   each_row_has_its_line(program, rows[..last])
-  prove cells == cells_of(program, rows[..last]) + line_of(program, rows[last])
-  prove every at in last * size..cells.size { at % size == at - last * size }
 }
 
 // ## Matches
@@ -130,7 +124,6 @@ proof fn same_stitches_can_be_repeated(
 
   if length == 0 { return }
   same_stitches_can_be_repeated(earlier, cell, length - 1, cells, zoom)
-  offsets_rise(earlier, cell, cells, zoom)
   a_cell_is_at_its_offset(earlier + length - 1, cells, zoom)
   a_cell_is_at_its_offset(cell + length - 1, cells, zoom)
 }
@@ -192,11 +185,9 @@ proof fn matches_stay_within_the_horizon(history: History, earlier: Int, at: Int
   (cells, zoom, width) = (history.cells, history.zoom, history.width)
   line_size = 1 + width * (3 * zoom)
   lines = max_distance.ceil_div(line_size)
-  prove 0 <= lines < y and lines * line_size >= max_distance
   a_line_starts_after_the_others(y, cells, zoom, width)
   a_line_starts_after_the_others(y - lines, cells, zoom, width)
   offsets_rise(earlier, history.horizon(y), cells, zoom)
-  offsets_rise(history.start_of(y), at, cells, zoom)
 }
 
 proof fn same_carriers_are_same_stitches(
@@ -211,9 +202,6 @@ proof fn same_carriers_are_same_stitches(
   require are_same(history.carriers, earlier, at, length)
   claim at + length <= history.start_of(y) + 1 + history.width
   claim are_same_stitches(earlier, at, length, history.cells)
-
-  rest = history.start_of(y) + 1 + history.width - at
-  prove length <= rest or history.carriers[earlier + rest] == history.carriers[at + rest]
 }
 
 spec fn are_same(carriers: [u8], first: Int, second: Int, length: Int) -> Bool {

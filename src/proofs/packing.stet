@@ -37,39 +37,29 @@ proof fn squeezing_joins_bytes(word: u64, bits: StitchBits) {
   require has_small_bytes(word, bits)
   claim squeezed(word, bits) == joined(word, bits) and spread(squeezed(word, bits), bits) == word
 
-  prove masked(word, bits) == word by { cases bits }
+  prove masked(word, bits) == word
   prove squeezed(masked(word, 1), 1) == joined(masked(word, 1), 1) by bits
   prove squeezed(masked(word, 2), 2) == joined(masked(word, 2), 2) by bits
   prove squeezed(masked(word, 3), 3) == joined(masked(word, 3), 3) by bits
-  prove spread(squeezed(masked(word, 1), 1), 1) == masked(word, 1) by bits
-  prove spread(squeezed(masked(word, 2), 2), 2) == masked(word, 2) by bits
-  prove spread(squeezed(masked(word, 3), 3), 3) == masked(word, 3) by bits
 }
 
 proof fn spreading_ignores_high_bytes(first: u32, second: u32, bits: StitchBits) {
   require every i in 0..bits { byte_of(first, i) == byte_of(second, i) }
   claim spread(first, bits) == spread(second, bits)
 
-  prove (u64(first) & low_bits(8 * bits, 1)) == (u64(second) & low_bits(8 * bits, 1)) by {
-    cases bits
-  }
+  prove (u64(first) & low_bits(8 * bits, 1)) == (u64(second) & low_bits(8 * bits, 1))
 }
 
 proof fn a_held_group_joins_up(word: u64, stitches: [u8], group: Int, bits: StitchBits) {
   require holds_group(word, stitches, group), fit_in(stitches, bits)
   claim has_small_bytes(word, bits)
-  claim joined(word, bits) == group_word(stitches, group, bits) by { cases bits }
-
-  prove every k in 0..8 {
-    ((word >> (8 * k)) & 255) == stitch_at(stitches, 8 * group + k)
-  }
+  claim joined(word, bits) == group_word(stitches, group, bits)
 }
 
 proof fn squeezing_packs_a_group(word: u64, stitches: [u8], group: Int, bits: StitchBits) {
   require holds_group(word, stitches, group), fit_in(stitches, bits)
   claim squeezed(word, bits) == group_word(stitches, group, bits)
 
-  a_held_group_joins_up(word, stitches, group, bits)
   squeezing_joins_bytes(word, bits)
 }
 
@@ -86,26 +76,18 @@ proof fn spreading_unpacks_a_group(word: u32, stitches: [u8], group: Size, bits:
   a_held_group_joins_up(eight, stitches, group, bits)
   squeezing_joins_bytes(eight, bits)
   spreading_ignores_high_bytes(word, squeezed(eight, bits), bits)
-  prove spread(word, bits) == eight
 }
 
 proof fn bytes_past_the_row_are_zero(stitches: [u8], at: Int, bits: StitchBits) {
   require fit_in(stitches, bits), 8 * at >= stitches.size * bits
-  claim stitch_byte(stitches, at, bits) == 0 by { cases bits }
-
-  prove every k in 0..8 { stitch_at(stitches, 8 * (at / bits) + k) < 1 << bits }
+  claim stitch_byte(stitches, at, bits) == 0
 }
 
 proof fn the_last_byte_is_filled_with_zeros(stitches: [u8], bits: StitchBits) {
   require fit_in(stitches, bits)
 
   spec used = stitches.size * bits
-  claim stitch_byte(stitches, used / 8, bits) >> (used % 8) == 0 by {
-    cases bits
-    cases stitches.size % 8
-  }
-
-  prove every k in 0..8 { stitch_at(stitches, 8 * (stitches.size / 8) + k) < 1 << bits }
+  claim stitch_byte(stitches, used / 8, bits) >> (used % 8) == 0
 }
 
 proof fn a_word_unpacks_to_its_group(word: u32, packed: [u8], group: Size, bits: StitchBits) {
@@ -117,8 +99,6 @@ proof fn a_word_unpacks_to_its_group(word: u32, packed: [u8], group: Size, bits:
       if group * bits + i >= packed.size {
         bytes_past_the_row_are_zero(row, group * bits + i, bits)
       }
-
-      cases bits
     }
 
     spreading_unpacks_a_group(word, row, group, bits)
@@ -156,7 +136,7 @@ spec fn is_mask_of(mask: u32, before: [YarnId], after: [YarnId]) -> Bool {
 
 proof fn a_mask_has_its_swaps(before: [YarnId], after: [YarnId]) {
   require before.size == after.size <= max_carriers
-  claim is_mask_of(swap_mask(before, after, after.size), before, after) by { cases before.size }
+  claim is_mask_of(swap_mask(before, after, after.size), before, after)
 }
 
 proof fn new_yarns_split(before: [YarnId], after: [YarnId], carrier: Int) {

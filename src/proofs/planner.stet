@@ -47,10 +47,6 @@ proof fn scores_add_up_to_the_true_cost(
   require are_picked(sets, stages, picks)
   require stages.size == chart.size, are_scored(stages, 0, chart, palette, swap_cost)
   claim cost_of(stages, picks, stages.size) == true_cost(sets, chart, palette, swap_cost)
-
-  prove every count in 0..stages.size + 1 {
-    cost_of(stages, picks, count) == cost_before(count, sets, chart, palette, swap_cost)
-  }
 }
 
 spec fn picks_of(sets: [YarnSet], stages: [Stage]) -> List<Size> {

@@ -191,12 +191,7 @@ proof fn the_second_least_stands_in(shade: Shade, palette: Strip, yarns: [YarnId
     }
 
   others = yarns[..yarns.size - 1]
-  if lane < others.size {
-    the_second_least_stands_in(shade, palette, others, lane)
-    prove yarns.without(lane) == others.without(lane) + [yarns[others.size]]
-  } else {
-    prove yarns.without(lane) == others
-  }
+  if lane < others.size { the_second_least_stands_in(shade, palette, others, lane) }
 }
 
 spec fn are_at_most(these: Lanes, those: Lanes) -> Bool {
@@ -263,10 +258,6 @@ proof fn a_block_adds_its_gains(
   claim gain_of_lanes((number + 1) * lanes, row, palette, yarns, added)
     == gain_of_lanes(number * lanes, row, palette, yarns, added)
       + weighted_gain(before, errors, counts, lanes)
-
-  prove every k in 0..lanes {
-    least_error(block.at(k), palette, yarns + [added]) == min(before[k], errors[k])
-  }
 
   prove every k in 0..lanes + 1 {
     gain_of_lanes(number * lanes + k, row, palette, yarns, added)
