@@ -166,7 +166,12 @@ fn show(source: cli.File, options: Show) -> Text {
   report.summary(program) + "\n" + report.loading_sheet(program)
 }
 
-fn save_program(file: cli.File, packed: [u8]) { save(file, packed) }
+// This has its own name so that claims can tell it from saving a preview.
+fn save_program(file: cli.File, packed: [u8]) {
+  claim if succeeds { save(file, packed) returned _ }
+
+  save(file, packed)
+}
 
 // The program's file has to exist by now, or a link to it wouldn't be noticed.
 fn save_preview(file: cli.File, program: Program, program_file: cli.File) {
@@ -242,10 +247,14 @@ fn check_apart(output: cli.File, others: [cli.File]) {
 }
 
 fn read(file: cli.File) -> List<u8> {
+  claim if succeeds { last io.read(file.path()) returned bytes and result == bytes }
+
   io.read(file.path()) catch e { fail Failure.bad_input("{e.unquoted()}") }
 }
 
 fn save(file: cli.File, bytes: [u8]) {
+  claim if succeeds { io.save(file.path(), bytes) returned _ }
+
   io.save(file.path(), bytes) catch e { fail Failure.write_failed("{e.unquoted()}") }
 }
 

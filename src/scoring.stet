@@ -255,6 +255,7 @@ pub simd fn errors_of_variations(
 }
 
 // Finds a block's errors without each of the held yarns, and returns its second least errors.
+// The last two parameters are only for the claims.
 inline fn errors_without_each(
   block: Block,
   shades: [Shade],
