@@ -62,26 +62,48 @@ bench/make_load.c writes such artwork. bench/time_load.py times builds on it, an
 give the same answers.
 
 ## What's sure
-**Proved**
-- Given the candidates and their scores, no sequence is cheaper than the one that's picked.
-- Reloading the carriers loads exactly the wanted yarns, moves none that stays, and makes one swap
-  for each new yarn.
-- The counts of a decoded program's stitches, swaps and stitches by yarn are right, and each swap
-  that's read from a file changes one carrier's yarn. Printing the counts is only tested.
-- No stock list or packed program can crash the code that parses it.
+The proofs start from the chart, which has the shade that each stitch should be. src/fit.stet says
+what a row's error is, a stitch at a time. Running out of memory isn't counted as a crash.
 
-**Checked on every run,** before anything is written
+**Proved**
+- A saved program has your stock, your width and your stitch, and has as many carriers as you gave,
+  or one for each yarn if that's fewer.
+- Each row has one of its candidate sets loaded, and no other sequence of them costs less. That's by
+  the rows' true errors, since every candidate's score is proved to be that. Which sets become
+  candidates is only tested.
+- Each stitch gets the nearest loaded yarn, and the one that's earlier in the stock in a tie.
+- Reloading the carriers loads exactly the wanted yarns, moves none that stays, and makes just the
+  swaps that the sequence paid for. The reported error and cost are those of the finished stitches
+  and swaps.
+- Every program packs to the format in src/packing_format.stet, and decodes to the same program.
+- The counts of stitches, swaps and stitches by yarn that `knit` and `show` print are those of the
+  bytes that were saved or read. `show`'s list of swaps is only tested.
+- The preview is made from those bytes too. If it's of plain blocks, the literals and matches that
+  it's compressed to spell exactly the colors of the rows that its lines show. Which row each line
+  shows, and turning the matches into a PNG, are only tested.
+- No stock list, packed program or PNG can crash the code that parses it. For a streamed PNG that's
+  reading its chunks, inflating them and turning them into pixels. Passing those pixels on to be
+  scaled is only tested.
+
+**Checked on every run,** before the file in question is written. It's proved that no run can skip
+these checks.
 - No row uses more yarns than there are carriers, every stitch uses a stocked yarn that's loaded at
-  that moment, and a yarn that stays keeps its carrier. It's proved that no program, planned or read
-  from a file, can skip this check.
-- The finished stitches and swaps cost exactly what the chosen sequence did.
-- The packed bytes decode to the planned program. The counts and the preview come from that copy.
+  that moment, and a yarn that stays keeps its carrier. That covers a program that's read, too.
+- An output isn't one of the files that the run has read. Another program could still move a file
+  there between the check and the save.
+
+A run also checks its cost and reads its packed bytes back, though both are proved.
 
 **Only tested**
-- Reading PNGs, scaling, the scores and the quality of the candidates, and that inputs are never
-  overwritten.
-- That the shortcuts in scaling, searching and scoring change no answer. They're compared with the
-  plain versions in src/plain.tests. The bound on an estimate's error is argued in a comment, and
-  its parts are tested.
-- That the bytes follow the documented format, and that the printed counts and the preview match
-  them. test/machine.py checks this on its own model of the machine.
+- That a PNG gives the right pixels, and the same ones whether it's streamed or read whole.
+- Scaling, the shades of colors, the search for candidates and their quality. Nor is it proved that
+  scaling, planning and drawing never crash. The shortcuts in scaling and searching are compared
+  with the plain versions in src/plain.tests.
+- The bound on an estimate's error, which is argued in a comment. The sums are tested against it on
+  stitches of hundreds of lines or columns, the rounding on light that's as far off as it allows,
+  and the two together on borderline colors, with up to 12,000 lines or columns to a stitch.
+- That both kinds of preview show every stitch in its place and its color.
+- That the output is the same on any number of cores (test/cores.sh), and that a file is replaced
+  whole or not at all.
+- That the format is the one that's described at the top of src/packing.stet. test/machine.py knits
+  the built program's output on its own model of the machine, and checks the report and the preview.
