@@ -69,7 +69,10 @@ fn run(command: Command) {
   // What's printed begins with the counts of the program that was saved, or that was read.
   claim if succeeds {
     io.printed() is some(output) and match command {
-      :knit(_, _) => last save_program(_, packed) returned _ and reports(output, packed)
+      :knit(_, _) => last save_program(_, packed) returned _
+        and reports(output, packed)
+        and last knit returned whole
+        and output == whole.bytes
       :show(source, _) => last read(source) returned packed and reports(output, packed)
     }
   }
