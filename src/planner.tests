@@ -116,3 +116,10 @@ test "the sets are exactly those of the plain planner" (seed: u64, carriers: Car
   expect (result.program.rows.map(row => row.loaded.sorted()), result.cost)
     == plain.choose_sets(rows, stock.map(yarn => yarn.color.shade()), carriers, swap_cost)
 }
+
+test "a small detail gets a carrier that nothing else needs" {
+  background = ("W".repeat(200) + " ").repeat(20)
+  chart = background + "W".repeat(100) + "R" + "W".repeat(99) + " " + background
+  program = planned(chart_of(chart), four_yarns(), 2, 10_000).program
+  expect (program.stitches_by_yarn(), program.swap_count()) == ([0, 8199, 1, 0], 0)
+}
