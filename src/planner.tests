@@ -1,5 +1,5 @@
 import random
-import ./color { error_between }
+import ./color { Shade, error_between }
 import ./machine { CarrierCount, set_of }
 import ./plain
 import ./samples {
@@ -122,4 +122,32 @@ test "a small detail gets a carrier that nothing else needs" {
   chart = background + "W".repeat(100) + "R" + "W".repeat(99) + " " + background
   program = planned(chart_of(chart), four_yarns(), 2, 10_000).program
   expect (program.stitches_by_yarn(), program.swap_count()) == ([0, 8199, 1, 0], 0)
+}
+
+// Paints a patch of each shade on the first, from one stitch up to most of the chart.
+fn patched_chart(edit rng: random.Rng, shades: [Shade], width: Size, height: Size) -> Chart {
+  var rows = List.filled(height, List.filled(width, shades[0]))
+  for shade in shades[1..] {
+    size = [2, 6, 100][rng.below(3)]
+    (left, bottom) = (rng.below(width), rng.below(height))
+    right = min(left + 1 + rng.below(size), width)
+    for edit row in rows[bottom..min(bottom + 1 + rng.below(size), height)] {
+      row[left..right].fill(shade)
+    }
+  }
+
+  Chart { width, stitch: square, rows: rows.map(row => row_of(row)) }
+}
+
+test "artwork in no more stocked colors than carriers is knitted exactly, with no swaps" (
+  seed: u64,
+  carriers: CarrierCount,
+  swap_cost: SwapCost,
+) {
+  var rng = random.new(seed)
+  var stock = random_stock(edit rng, 30)
+  stock[rng.below(30)].color = stock[0].color
+  shades = List.filled_by(carriers, _ => stock[rng.below(30)].color.shade())
+  chart = patched_chart(edit rng, shades, 1 + rng.below(120), 1 + rng.below(60))
+  expect planned(chart, stock, carriers, swap_cost).cost == 0
 }
