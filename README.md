@@ -30,7 +30,9 @@ pixel, give its width and `--stitch 1:1`.
 1. The artwork is averaged onto the grid of stitches (src/chart.stet, src/scaling.stet). Shades are
    estimated in single precision, and any that's in doubt is worked out exactly (src/estimate.stet).
 2. A good set of yarns is found for each band of 1, 2, 4… rows (src/bands.stet, src/search.stet),
-   and scored on each row of that band (src/scoring.stet).
+   and scored on each row of that band (src/scoring.stet). A band of several rows is judged by a
+   sample of 512 stitches. Carriers that the whole picture's sample doesn't need go to the details
+   that it missed (src/spares.stet).
 3. Dynamic programming picks the sequence with the least error plus swap cost (src/schedule.stet).
 4. Rows get more candidates by borrowing yarns from the rows around them, and the sequence is picked
    again, for up to eight rounds (src/borrowing.stet).
@@ -99,6 +101,8 @@ A run also checks its cost and reads its packed bytes back, though both are prov
 - Scaling, the shades of colors, the search for candidates and their quality. Nor is it proved that
   scaling, planning and drawing never crash. The shortcuts in scaling and searching are compared
   with the plain versions in src/plain.tests.
+- That artwork whose stitches have only stocked colors, and no more of them than there are carriers,
+  is knitted exactly and with no swaps.
 - The bound on an estimate's error, which is argued in a comment. The sums are tested against it on
   stitches of hundreds of lines or columns, the rounding on light that's as far off as it allows,
   and the two together on borderline colors, with up to 12,000 lines or columns to a stitch.

@@ -8,6 +8,7 @@ import ./chart { Shades }
 import ./color { Shade }
 import ./machine { CarrierCount, Extent, YarnSet, max_count }
 import ./search { good_set, good_set_for_tally, suits_tallies }
+import ./spares
 import ./strip { Block, Strip, lanes }
 import ./tally { Counter, Tally }
 
@@ -69,6 +70,14 @@ pub fn Proposals.advance(edit self, top_rows: [Shades], palette: Strip) {
 
   for i, (at, _) in ready { @levels[at].sets.push(sets[i]) }
   @known_rows = top_rows.size
+  if @is_complete() and @rows > 1 { @use_spare_carriers(top_rows, palette) }
+}
+
+// Only the whole picture's set is sure to be loaded without a swap.
+fn Proposals.use_spare_carriers(edit self, rows: [Shades], palette: Strip) {
+  whole = @levels.size - 1
+  (set, own_sets) = (@levels[whole].sets[0], @levels[0].sets[..])
+  @levels[whole].sets[0] = spares.put_to_use(set, :stitches(sample(rows)), rows, own_sets, palette)
 }
 
 // Here and below, a band's rows go from the top down.

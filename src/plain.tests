@@ -95,7 +95,8 @@ pub fn choose_sets(
   // Each row's candidates, with their errors, in the order that they were offered.
   var offered = List.filled(rows.size, Map<Yarns, Int>())
   for (start, end) in bands_over(rows.size) {
-    set = good_set(sample(rows[start..end]), palette, carriers)
+    var set = good_set(sample(rows[start..end]), palette, carriers)
+    if end - start == rows.size { set = with_spares_in_use(set, rows, palette) }
     for row in start..end { offer(edit offered[row], set, rows[row], palette) }
   }
 
@@ -118,6 +119,37 @@ pub fn choose_sets(
   }
 
   best
+}
+
+fn with_spares_in_use(set: Yarns, rows: [List<Shade>], palette: [Shade]) -> Yarns {
+  var yarns = needed(set, sample(rows), palette)
+  if yarns == set { return set }
+  wanted = rows.map(row => needed(good_set(row, palette, set.size), row, palette))
+  while yarns.size < set.size {
+    var gains = List.filled(palette.size, 0)
+    for at, row in rows {
+      for yarn in wanted[at].filter(it => not yarns.has(it)) {
+        gains[yarn] += total_error(row, palette, yarns) - total_error(row, palette, yarns + [yarn])
+      }
+    }
+
+    best = gains.find_max_by(gain => gain) else never
+    spare = set.first_where(yarn => not yarns.has(yarn)) else panic("a carrier is still free")
+    yarns.push(if gains[best] > 0 { YarnId(best) } else { spare })
+  }
+
+  yarns.sorted()
+}
+
+fn needed(set: Yarns, stitches: [Shade], palette: [Shade]) -> Yarns {
+  least = total_error(stitches, palette, set)
+  var yarns = copy set
+  for yarn in reverse set {
+    others = yarns.filter(it => it != yarn)
+    if total_error(stitches, palette, others) == least { yarns = others }
+  }
+
+  yarns
 }
 
 fn offer(edit offered: Map<Yarns, Int>, set: Yarns, stitches: [Shade], palette: [Shade]) {
