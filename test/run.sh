@@ -33,6 +33,9 @@ ln -s new.knit dangling
 expect_exit 2 "$PROGRAM" knit "$artwork" --yarns stock -o new.knit --preview dangling
 expect_exit 0 "$PROGRAM" show new.knit
 
+expect_exit 2 "$PROGRAM" knit "$artwork" --yarns stock -o /dev/stdout
+expect_text err 'the report is printed there'
+
 expect_exit 2 "$PROGRAM" knit nowhere/art.png --yarns stock -o small.knit
 expect_text err 'no such file or folder'
 
