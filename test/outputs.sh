@@ -1,0 +1,48 @@
+#!/bin/sh
+# Wherever the program and the report are sent, a run that succeeds has delivered both of them whole.
+set -eu
+
+artwork=$(dirname "$0")/small.png
+printf '#000000 Black\n#ffffff White\n' > stock
+ln -s printed link
+
+knit() {
+  code=0
+  "$PROGRAM" knit "$artwork" --yarns stock --width 9 -o "$1" 2> err || code=$?
+  echo "$code" > code
+}
+
+to_file() { knit "$1" > printed; }
+to_end() { knit "$1" >> printed; }
+to_pipe() { knit "$1" | cat > printed; }
+
+expect_code() {
+  [ "$(cat code)" = "$1" ] || { echo "$2: expected exit code $1, but got $(cat code err)"; exit 1; }
+}
+
+expect_refusal() {
+  : > printed
+  "$@"
+  expect_code 2 "$*"
+  cmp printed /dev/null
+}
+
+knit program > report
+for printing in to_file to_end to_pipe; do
+  rm -f printed apart
+  "$printing" apart
+  expect_code 0 "$printing apart"
+  cmp apart program
+  cmp printed report
+
+  for name in /dev/stdout /dev/fd/1; do expect_refusal "$printing" "$name"; done
+done
+
+for name in printed ./printed link; do
+  expect_refusal to_file "$name"
+  expect_refusal to_end "$name"
+done
+
+# Neither is wanted, so neither can be spoiled.
+knit /dev/null > /dev/null
+expect_code 0 "discarding both"
