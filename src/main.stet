@@ -127,6 +127,7 @@ fn knit(artwork: cli.File, options: Knit) -> Text {
 
   wanted = stream_artwork(artwork, request) else read_artwork(artwork, request)
   check_apart(options.out, [artwork, options.yarns])
+  check_apart_from_report(options.out)
   if options.preview is some(file) { check_apart(file, [artwork, options.yarns]) }
 
   Plan { program: planned, error, cost, .. } = planner.plan(wanted, yarns, options.swap_cost)
@@ -247,6 +248,20 @@ fn check_apart(output: cli.File, others: [cli.File]) {
       fail bad_file(output, "writing this would overwrite {other.text()}")
     }
   }
+}
+
+// Fails if the report would be printed into the program's file, which would spoil one or the other.
+fn check_apart_from_report(output: cli.File) {
+  is_shared = is_standard_output(output.path()) catch e {
+    fail Failure.write_failed("{e.unquoted()}")
+  }
+
+  if is_shared { fail bad_file(output, "the report is printed there") }
+}
+
+// /dev/null doesn't count, since it keeps nothing.
+fn is_standard_output(path: Path) -> Bool {
+  io.is_same_file(path, "/dev/stdout") and not io.is_same_file(path, "/dev/null")
 }
 
 fn read(file: cli.File) -> List<u8> {
