@@ -44,6 +44,10 @@ test "transparent parts are laid over white" {
   expect colors_in(file(2, 1, [8, 3, 0], [0, 0, 1], palette)) == "#ffffff #040506"
 }
 
+test "a transparent color's bits above the depth are ignored" {
+  expect grays_in(file(2, 1, [8, 0, 0], [0, 0, 8], chunk("tRNS", [0xff, 0]))) == [255, 8]
+}
+
 test "each filter" {
   lines: [u8] = [1, 10, 20, 250, 2, 1, 1, 1, 3, 5, 0, 0, 4, 40, 0, 1]
   expect grays_in(file(3, 4, [8, 0, 0], lines)) == [10, 30, 24, 11, 31, 25, 10, 20, 22, 50, 50, 51]
