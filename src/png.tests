@@ -100,6 +100,37 @@ test "any pixel bytes decode in any valid format" (
   expect decode(file(width, height, format, lines, chunk("PLTE", [u8(7); 768]))).width == width
 }
 
+// Writes samples a bit at a time, as a line with no filter.
+fn line_of(samples: [Int], depth: Depth) -> List<u8> {
+  var line = List.filled(1 + (samples.size * depth).ceil_div(8), u8(0))
+  for bit in 0..samples.size * depth {
+    line[1 + bit / 8] |= u8((samples[bit / depth] >> (depth - 1 - bit % depth)) & 1)
+      << (7 - bit % 8)
+  }
+
+  line
+}
+
+test "at any depth, just the pixels of the transparent color turn white" (seed: u64, depth: Depth) {
+  var rng = random.new(seed)
+  color_type: ColorType = if depth >= 8 and rng.below(2) == 0 { :rgb } else { :gray }
+  stored = List.filled_by(color_type.channels, _ => rng.below(65_536))
+  hidden = stored.map(number => number % (1 << depth))
+  pixels = List.filled_by(1 + rng.below(300), _ => {
+    hidden.map(sample => if rng.below(3) == 0 { sample ^ (1 << rng.below(depth)) } else { sample })
+  })
+
+  transparency = chunk("tRNS", stored.flat_map(number => u16(number).be_bytes().list()))
+  line = line_of(pixels.flatten(), depth)
+  picture = decode(file(u32(pixels.size), 1, [u8(depth), color_type.code, 0], line, transparency))
+  for at, level in picture.levels {
+    pixel = pixels[at / 3]
+    sample = pixel[at % pixel.size]
+    opaque = if depth == 16 { sample / 256 } else { sample * 255 / ((1 << depth) - 1) }
+    expect level == if pixel == hidden { 255 } else { opaque }
+  }
+}
+
 type Colors = List<Rgb> where it.size > 0
 
 test "decoding undoes encoding" (width: SmallSide, height: SmallSide, colors: Colors) {
