@@ -300,9 +300,12 @@ inline fn Chunks.pixel(self, line: [u8], column: Int) -> Rgb {
 }
 
 // A picture with no alpha or palette may name one color as transparent, in 16 bits a channel.
+// The bits above its depth don't count.
 inline fn Chunks.is_transparent_color(self, line: [u8], first: Int) -> Bool {
   not @transparency.is_empty() and every channel in 0..@header.color_type.channels {
-    @transparency.be16(2 * channel) == sample_at(line, first + channel, @header.depth)
+    @transparency.be16(2 * channel) is some(named)
+      and (named & (u16.max_value() >> (16 - @header.depth)))
+        == sample_at(line, first + channel, @header.depth)
   }
 }
 
