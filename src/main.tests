@@ -106,6 +106,15 @@ test "bad input is refused, and nothing is written" with scenarios {
   })
 }
 
+// It has no pixels, so reading them first would give a different message.
+test "artwork that needs too many rows is refused before its pixels are read" with scenarios {
+  with_tool(() => {
+    write_file("tall.png", png.file_of(1000, 1_000_000, []))
+    expect run_command("knit tall.png --yarns stock -o out")
+      == refusal("tall.png: this needs 266667 rows, and a program holds 65535")
+  })
+}
+
 test "an input is never overwritten" with scenarios {
   with_tool(() => {
     expect run_command("{knit_small} -o ./art.png")
