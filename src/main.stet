@@ -223,6 +223,12 @@ fn stream_artwork(artwork: cli.File, request: Request) -> Survey? {
 fn read_artwork(file: cli.File, request: Request) -> Survey {
   claim if succeeds { result.answers(request) }
 
+  // A picture can be thousands of times the size of its file, so it's only decoded if it will fit.
+  claim before png.decode(bytes) {
+    last png.sides_of(bytes) returned (width, height)
+      and chart.rows_for(width, height, request.width, request.stitch) <= max_count
+  }
+
   bytes = read(file)
   picture = png.decode(bytes) catch e { fail bad_file(file, "{e}") }
   rows = chart.rows_for(picture.width, picture.height, request.width, request.stitch)

@@ -93,6 +93,15 @@ fn put_chunk(edit out: List<u8>, kind: Str, contents: [u8]) {
   out.put_be32(crc.crc32(crc.crc32(0, kind), contents))
 }
 
+// Returns the width and height, without reading any pixels.
+pub fn sides_of(bytes: [u8]) -> (Side, Side) fails PngError {
+  claim never panics
+
+  var input = cursor.new(bytes.strip_prefix(signature) else fail :not_png)
+  header = read_first_chunk(edit input) catch cursor.Error(_) { fail :truncated }
+  (header.width, header.height)
+}
+
 pub fn decode(bytes: [u8]) -> Picture fails PngError {
   claim never panics
 
