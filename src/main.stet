@@ -230,12 +230,13 @@ fn read_artwork(file: cli.File, request: Request) -> Survey {
   }
 
   bytes = read(file)
-  picture = png.decode(bytes) catch e { fail bad_file(file, "{e}") }
-  rows = chart.rows_for(picture.width, picture.height, request.width, request.stitch)
+  (width, height) = png.sides_of(bytes) catch e { fail bad_file(file, "{e}") }
+  rows = chart.rows_for(width, height, request.width, request.stitch)
   if rows > max_count {
     fail bad_file(file, "this needs {rows} rows, and a program holds {max_count}")
   }
 
+  picture = png.decode(bytes) catch e { fail bad_file(file, "{e}") }
   Survey.of(Chart.of(picture, request.width, rows, request.stitch), request.stock, request.carriers)
 }
 
