@@ -117,6 +117,12 @@ fn knit(artwork: cli.File, options: Knit) -> Text {
       and saved == shown
   }
 
+  // Each file that the user asked for is written, and the preview is kept off the program's.
+  claim if succeeds { save_program(options.out, _) returned _ }
+  claim if succeeds and options.preview is some(file) {
+    save_preview(file, _, options.out) returned _
+  }
+
   yarns = read_stock(options.yarns)
   request = Request {
     width: options.width,
@@ -164,6 +170,8 @@ fn show(source: cli.File, options: Show) -> Text {
     last read(source) returned packed and packing.decode(packed) returns saved and saved == shown
   }
 
+  claim if succeeds and options.preview is some(file) { save_preview(file, _, source) returned _ }
+
   packed = read(source)
   program = packing.decode(packed) catch e { fail bad_file(source, "{e}") }
   if options.preview is some(file) { save_preview(file, program, source) }
@@ -182,6 +190,9 @@ fn save_preview(file: cli.File, program: Program, program_file: cli.File) {
   claim before save(_, bytes) {
     last preview.png_of(program) returned drawn and bytes == drawn
   }
+
+  claim before io.save(path, _, _) { io.is_same_file(path, program_file.path()) returned false }
+  claim if succeeds { save(file, _) returned _ }
 
   check_apart(file, [program_file])
   save(file, preview.png_of(program))
