@@ -16,7 +16,8 @@ EXAMPLE = pathlib.Path(__file__).resolve().parent.parent / "example"
 
 
 def run_machine(packed, carrier_limit):
-    """Returns the rows of (color, name) from the bottom up, and the number of swaps."""
+    """Returns the rows of (color, name) from the bottom up, the number of swaps, and a line for
+    each yarn that the operator loads."""
     assert packed[-4:] == struct.pack("<I", zlib.crc32(packed[:-4]))
     tape = io.BytesIO(packed[:-4])
 
@@ -33,20 +34,24 @@ def run_machine(packed, carrier_limit):
     loaded = list(read(f"<{carriers}H"))
     bits = max((carriers - 1).bit_length(), 1)
     fabric, swaps = [], 0
-    for _ in range(rows):
+    sheet = [f"thread carrier {at + 1}: {stock[yarn][1]}" for at, yarn in enumerate(loaded)]
+    for row in range(1, rows + 1):
         before = set(loaded)
         (mask,) = read("<B")
         for carrier in range(8):
             if mask >> carrier & 1:
+                old_name = stock[loaded[carrier]][1]
                 (loaded[carrier],) = read("<H")
                 assert loaded[carrier] not in before, "a yarn that stays keeps its carrier"
                 swaps += 1
+                new_name = stock[loaded[carrier]][1]
+                sheet.append(f"row {row}, carrier {carrier + 1}: {old_name} -> {new_name}")
 
         stitches = int.from_bytes(tape.read((width * bits + 7) // 8), "little")
         fabric.append([stock[loaded[stitches >> i * bits & 2**bits - 1]] for i in range(width)])
 
     assert tape.read() == b""
-    return fabric, swaps
+    return fabric, swaps, sheet
 
 
 def read_preview(png):
@@ -89,8 +94,11 @@ def check(yarns, width, stitch, carriers, artwork=EXAMPLE / "lighthouse.png"):
     command = [PROGRAM, "knit", artwork, "--yarns", yarns, "--stitch", stitch]
     command += f"--width {width} --carriers {carriers} -o out.knit --preview out.png".split()
     report = subprocess.check_output(command, text=True)
-    fabric, swaps = run_machine(pathlib.Path("out.knit").read_bytes(), carriers)
+    fabric, swaps, sheet = run_machine(pathlib.Path("out.knit").read_bytes(), carriers)
     check_report(report, fabric, swaps)
+    counts, listed = subprocess.check_output([PROGRAM, "show", "out.knit"], text=True).split("\n\n")
+    check_report(counts, fabric, swaps)
+    assert listed.splitlines() == sheet
     check_preview(read_preview(pathlib.Path("out.png").read_bytes()), fabric)
 
 
