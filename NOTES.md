@@ -5,6 +5,12 @@
   format with 16-bit numbers for the stitches in a row, the rows and the yarns in stock.
 - Does threading the machine before the first row count as swaps? Here it doesn't, since every
   program needs it, and knitting hasn't begun.
+- Should there be a limit on the artwork's pixels? There's none, so a small file can ask for all the
+  memory. A PNG of 110 kB and 30,000 pixels a side takes 2.7 GB if it's interlaced or piped, and
+  46 MB otherwise. A limit would make strangers' artwork safe, but could refuse a real scan.
+- When are two yarns' names the same? Here it's byte for byte, so names that differ only by a
+  no-break space, or by how an accent is encoded, are accepted and look alike to the operator. They
+  could be refused instead. Only a stock list is checked for repeats, and not a program that's read.
 
 ## Rules that must always hold
 1. No row uses more yarns than there are carriers.

@@ -12,7 +12,7 @@ the stop.
 `knit` writes the packed program and a preview that's decoded from it. It prints the swaps, the
 stitches in each yarn, the color error and the total cost. `show` reads a saved program, prints its
 counts and a list of its swaps, and takes `--preview` too. Both exit with 2 for bad input, and with 3
-if they can't write their output.
+if they can't write their output. A closed pipe ends them with 141, as it does other commands.
 
 | Option | Default | Meaning |
 |-|-|-|
@@ -42,10 +42,13 @@ pixel, give its width and `--stitch 1:1`.
    straight from them instead (src/blocks.stet).
 
 The averaging and the search run while the PNG is still being inflated, so the picture isn't held
-whole (src/survey.stet). An interlaced, piped or otherwise unusual file is read whole first.
+whole (src/survey.stet). It needs 3 bytes for each pixel under the rows that are being averaged. An
+interlaced, piped or otherwise unusual file is read whole first, and needs at least that for all of
+its pixels.
 
 The candidates aren't all possible sets. On the example at 140 stitches and seven swap costs, the
-result was within 2% of the best over all 35,960 sets.
+result was within 2% of the best over all 35,960 sets. When the artwork has more colors than
+there are carriers, a detail that a sample misses can lose its yarn to a smaller one that it hits.
 
 ## Speed
 These are on four cores with AVX-512, for artwork of 3,000 by 4,000 pixels, 120 yarns and a preview.
@@ -65,11 +68,13 @@ give the same answers.
 
 ## What's sure
 The proofs start from the chart, which has the shade that each stitch should be. src/fit.stet says
-what a row's error is, a stitch at a time. Running out of memory isn't counted as a crash.
+what a row's error is, a stitch at a time. They also take the stock and the options as they were
+parsed. Running out of memory isn't counted as a crash.
 
 **Proved**
 - A saved program has your stock, your width and your stitch, and has as many carriers as you gave,
-  or one for each yarn if that's fewer.
+  or one for each yarn if that's fewer. That it has the right number of rows is only tested.
+- A run that succeeds has saved the program, and any preview, under the names that you gave.
 - Each row has one of its candidate sets loaded, and no other sequence of them costs less. That's by
   the rows' true errors, since every candidate's score is proved to be that. Which sets become
   candidates is only tested.
@@ -91,12 +96,14 @@ what a row's error is, a stitch at a time. Running out of memory isn't counted a
 these checks.
 - No row uses more yarns than there are carriers, every stitch uses a stocked yarn that's loaded at
   that moment, and a yarn that stays keeps its carrier. That covers a program that's read, too.
-- An output isn't one of the files that the run has read. Another program could still move a file
-  there between the check and the save.
+- An output isn't one of the files that the run has read, and the preview isn't the program's file.
+  Another program could still move a file there between the check and the save.
 
 A run also checks its cost and reads its packed bytes back, though both are proved.
 
 **Only tested**
+- That a stock list gives the right colors and names.
+- That the program doesn't go where the report is printed (test/outputs.sh).
 - That a PNG gives the right pixels, and the same ones whether it's streamed or read whole.
 - Scaling, the shades of colors, the search for candidates and their quality. Nor is it proved that
   scaling, planning and drawing never crash. The shortcuts in scaling and searching are compared
@@ -110,4 +117,5 @@ A run also checks its cost and reads its packed bytes back, though both are prov
 - That the output is the same on any number of cores (test/cores.sh), and that a file is replaced
   whole or not at all.
 - That the format is the one that's described at the top of src/packing.stet. test/machine.py knits
-  the built program's output on its own model of the machine, and checks the report and the preview.
+  the built program's output on its own model of the machine, and checks the report, the preview and
+  `show`'s list of swaps.
