@@ -34,8 +34,8 @@
 - The same input gives the same program, on any number of cores.
 - Each output is replaced whole or not at all. The program is saved first, so it stays if the
   preview can't be written, or is refused for naming the program's own file.
-- The program can't go where the report is printed, unless that's /dev/null. A preview can, and the
-  report then follows its end.
+- The program can't go where the report is printed, unless that's /dev/null. A preview can, and
+  the report then follows its end.
 - A preview is at most about 2,000 pixels on its longer side, unless it needs more to show every
   stitch. Stitches that are too small to draw as Vs are plain blocks.
 - A preview's pixels follow from its program. How its PNG is compressed may vary by version.

@@ -73,7 +73,7 @@ pub fn Proposals.advance(edit self, top_rows: [Shades], palette: Strip) {
   if @is_complete() and @rows > 1 { @use_spare_carriers(top_rows, palette) }
 }
 
-// Only the whole picture's set is sure to be loaded without a swap.
+// Only the whole picture's set is sure to be loaded without a swap. A single row isn't sampled.
 fn Proposals.use_spare_carriers(edit self, rows: [Shades], palette: Strip) {
   whole = @levels.size - 1
   (set, own_sets) = (@levels[whole].sets[0], @levels[0].sets[..])

@@ -1,5 +1,5 @@
 #!/bin/sh
-# Wherever the program and the report are sent, a run that succeeds has delivered both of them whole.
+# Wherever the program and the report are sent, a run that succeeds has delivered both whole.
 set -eu
 
 artwork=$(dirname "$0")/small.png
