@@ -16,6 +16,7 @@ const small_summary = """
   rows               3
   carriers           2
   swaps              3
+  yarns              4
   stitches           9
                      3  #000000 Black
                      2  #ffffff White
@@ -70,6 +71,33 @@ test "show gives knit's counts and preview from the file alone, and lists the sw
     expect run_command("show out --preview again.png")
       == CommandResult { stdout: "{small_summary}\n{sheet}\n" }
     expect saved("again.png") == saved("first.png")
+  })
+}
+
+test "an idle yarn is counted, one that comes back counts once, and the rest don't" with scenarios {
+  packed = "KNT1\u{2}\0\u{3}\0\u{1}\u{1}\u{2}\u{4}\0"
+    + "\u{16}\u{16}\u{1a}\u{5}Black\u{1b}$G\u{4}Navy/k:\u{4}FernE).\u{4}Peat"
+    + "\0\0\u{1}\0\0\0\u{1}\u{2}\0\0\u{1}\0\0\0YHA["
+  printed = """
+    width              2
+    rows               3
+    carriers           2
+    swaps              2
+    yarns              3
+    stitches           6
+                       4  #16161a Black
+                       2  #2f6b3a Fern
+
+    thread carrier 1: Black
+    thread carrier 2: Navy
+    row 2, carrier 1: Black -> Fern
+    row 3, carrier 1: Fern -> Black
+
+    """
+
+  with_tool(() => {
+    write_file("p.knit", packed)
+    expect run_command("show p.knit") == CommandResult { stdout: printed }
   })
 }
 

@@ -109,6 +109,22 @@ pub fn Program.swap_count(self) -> Int {
   swaps
 }
 
+// Counts the different yarns that are ever on a carrier, knitted or idle.
+pub fn Program.yarn_count(self) -> Int {
+  claim result == yarns_loaded_in(@rows, @setup.stock.size)
+
+  var is_loaded = List.filled(@setup.stock.size, false)
+  for row in @rows {
+    for yarn in row.loaded { is_loaded[yarn] = true }
+  }
+
+  is_loaded.count(it => it)
+}
+
+pub spec fn yarns_loaded_in(rows: [Row], stock_size: Int) -> Int {
+  range_list(0, stock_size).count(yarn => rows.any(row => row.loaded.any(it => it == yarn)))
+}
+
 // Returns a count for each yarn in the stock.
 pub fn Program.stitches_by_yarn(self) -> List<Int> {
   claim result.size == @setup.stock.size

@@ -5,6 +5,7 @@ test "the counts, worked by hand" {
   expect program.rows[2].yarns() == [3, 3, 1]
   expect program.stitch_count() == 9
   expect program.swap_count() == 3
+  expect program.yarn_count() == 4
   expect program.stitches_by_yarn() == [3, 2, 2, 2]
 }
 

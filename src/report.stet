@@ -1,7 +1,7 @@
 // What the command prints about a program.
 
 import ./carriers { changed_carriers }
-import ./program { Program, stitches_in }
+import ./program { Program, stitches_in, yarns_loaded_in }
 import ./stock { Yarn }
 
 // What a summary has to say, with each count taken straight from the rows.
@@ -12,6 +12,7 @@ pub spec fn summary_of(program: Program) -> [u8] {
     + line_of("rows", rows.size)
     + line_of("carriers", program.setup.carriers)
     + line_of("swaps", swaps)
+    + line_of("yarns", yarns_loaded_in(rows, program.setup.stock.size))
     + line_of("stitches", rows.sum(row => row.stitches.size))
     + yarn_lines_before(program.setup.stock.size, program)
 }
@@ -44,6 +45,7 @@ pub fn summary(program: Program) -> Text {
     + line("rows", program.rows.size)
     + line("carriers", setup.carriers)
     + line("swaps", program.swap_count())
+    + line("yarns", program.yarn_count())
     + line("stitches", program.stitch_count())
 
   spec totals = text.bytes

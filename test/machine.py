@@ -70,12 +70,13 @@ def read_preview(png):
     return [lines[y * stride + 1 : (y + 1) * stride] for y in range(height)]
 
 
-def check_report(report, fabric, swaps):
+def check_report(report, fabric, swaps, sheet):
     lines = [line.split(None, 2) for line in report.splitlines()]
     totals = {line[0]: int(line[1]) for line in lines if len(line) == 2}
     by_yarn = {line[2]: int(line[0]) for line in lines if len(line) == 3}
     assert (totals["width"], totals["rows"]) == (len(fabric[0]), len(fabric))
     assert totals["swaps"] == swaps
+    assert totals["yarns"] == len({line.split(": ")[1].split(" -> ")[-1] for line in sheet})
     assert totals["stitches"] == sum(map(len, fabric))
     assert by_yarn == collections.Counter(name for row in fabric for _, name in row)
 
@@ -95,9 +96,9 @@ def check(yarns, width, stitch, carriers, artwork=EXAMPLE / "lighthouse.png"):
     command += f"--width {width} --carriers {carriers} -o out.knit --preview out.png".split()
     report = subprocess.check_output(command, text=True)
     fabric, swaps, sheet = run_machine(pathlib.Path("out.knit").read_bytes(), carriers)
-    check_report(report, fabric, swaps)
+    check_report(report, fabric, swaps, sheet)
     counts, listed = subprocess.check_output([PROGRAM, "show", "out.knit"], text=True).split("\n\n")
-    check_report(counts, fabric, swaps)
+    check_report(counts, fabric, swaps, sheet)
     assert listed.splitlines() == sheet
     check_preview(read_preview(pathlib.Path("out.png").read_bytes()), fabric)
 
