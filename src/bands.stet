@@ -6,7 +6,7 @@ import masks
 import parallel
 import ./chart { Shades }
 import ./color { Shade }
-import ./machine { CarrierCount, Extent, YarnSet, max_count }
+import ./machine { CarrierCount, Extent, YarnId, YarnSet, max_count }
 import ./search { good_set, good_set_for_tally, suits_tallies }
 import ./spares
 import ./strip { Block, Strip, lanes }
@@ -22,6 +22,7 @@ data Band { start: Int, end: Int }
 pub type Proposals {
   rows: Extent,
   pub readonly carriers: CarrierCount,
+  pub readonly kept: List<YarnId>,  // These are in every set.
   levels: List<Level>,
   known_rows: Size = 0,
 }
@@ -36,7 +37,7 @@ fn Level.band(self, number: Size, rows: Extent) -> Band {
   Band { start: number * @step(), end: min(number * @step() + @height, rows) }
 }
 
-pub fn Proposals.new(rows: Extent, carriers: CarrierCount) -> Proposals {
+pub fn Proposals.new(rows: Extent, carriers: CarrierCount, kept: [YarnId]) -> Proposals {
   claim result.carriers == carriers
 
   var levels = List<Level>(), height = 1
@@ -46,7 +47,7 @@ pub fn Proposals.new(rows: Extent, carriers: CarrierCount) -> Proposals {
   }
 
   levels.push(Level { height, count: 1 })
-  Proposals { rows, carriers, levels }
+  Proposals { rows, carriers, kept, levels }
 }
 
 pub fn Proposals.is_complete(self) -> Bool { @known_rows == @rows }
@@ -65,7 +66,7 @@ pub fn Proposals.advance(edit self, top_rows: [Shades], palette: Strip) {
   }
 
   sets = parallel.map(ready, ((_, band)) => {
-    set_for(top_rows[@rows - band.end..@rows - band.start], palette, @carriers)
+    set_for(top_rows[@rows - band.end..@rows - band.start], palette, @carriers, @kept)
   })
 
   for i, (at, _) in ready { @levels[at].sets.push(sets[i]) }
@@ -77,17 +78,18 @@ pub fn Proposals.advance(edit self, top_rows: [Shades], palette: Strip) {
 fn Proposals.use_spare_carriers(edit self, rows: [Shades], palette: Strip) {
   whole = @levels.size - 1
   (set, own_sets) = (@levels[whole].sets[0], @levels[0].sets[..])
-  @levels[whole].sets[0] = spares.put_to_use(set, :stitches(sample(rows)), rows, own_sets, palette)
+  @levels[whole].sets[0] =
+    spares.put_to_use(set, @kept, :stitches(sample(rows)), rows, own_sets, palette)
 }
 
 // Here and below, a band's rows go from the top down.
-fn set_for(rows: [Shades], palette: Strip, carriers: CarrierCount) -> YarnSet {
-  if rows.size == 1 { return good_set(rows[0], palette, carriers) }
+fn set_for(rows: [Shades], palette: Strip, carriers: CarrierCount, kept: [YarnId]) -> YarnSet {
+  if rows.size == 1 { return good_set(rows[0], palette, carriers, kept) }
   if suits_tallies(palette) and tally_of_sample(rows) is some(tally) {
-    return good_set_for_tally(tally, palette, carriers)
+    return good_set_for_tally(tally, palette, carriers, kept)
   }
 
-  good_set(Shades.of(sample(rows)), palette, carriers)
+  good_set(Shades.of(sample(rows)), palette, carriers, kept)
 }
 
 // Returns a row's sets, which all fill every carrier. Those of thinner and lower bands come first.

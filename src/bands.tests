@@ -4,7 +4,7 @@ import ./plain
 import ./samples { chart_of, four_shades, random_shades, row_of }
 
 fn bands_over(rows: Extent) -> List<Band> {
-  Proposals.new(rows, 1).levels
+  Proposals.new(rows, 1, []).levels
     .flat_map(level => List.filled_by(level.count, i => level.band(i, rows)))
 }
 
@@ -15,7 +15,7 @@ test "bands double in height, overlap by half, and end with the whole picture" {
 }
 
 test "a row is offered its own best set, and its neighbors'" {
-  var proposals = Proposals.new(8, 2)
+  var proposals = Proposals.new(8, 2, [])
   chart = chart_of("KWKW KWKW KWKW KRKR KWKW KWKW KWKW KWKW")
   proposals.advance(chart.rows.reversed(), Strip.of(four_shades()))
   expect proposals.for_row(3) == [set_of([0, 2]), set_of([0, 1])]

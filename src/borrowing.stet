@@ -70,10 +70,12 @@ spec fn Variation.is_of(self, held: [YarnId], borrowed: [YarnId]) -> Bool {
     and holds_set(held.without(@lane) + [borrowed[@borrowed]], @yarns)
 }
 
-// Scores every set in which a nearby yarn replaces a chosen one, unless it's already offered.
+// Scores every set in which a nearby yarn replaces one that isn't kept, unless it's already
+// offered.
 pub simd fn Surroundings.variations(
   self,
   offered: [Candidate],
+  kept: [YarnId],
   row: Shades,
   palette: Strip,
 ) -> List<Candidate> {
@@ -91,6 +93,7 @@ pub simd fn Surroundings.variations(
       invariant count <= fresh.size and every i in 0..count { fresh[i].borrowed < borrowed.size }
       invariant every variation in fresh { variation.is_of(held, borrowed + [yarn]) }
 
+      if kept.has(held[lane]) { continue }
       yarns = replaced(@set, lane, yarn)
       if rivals.any(candidate => candidate.yarns == yarns) { continue }
       prove holds_set(held.without(lane) + [yarn], yarns)

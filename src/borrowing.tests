@@ -11,11 +11,12 @@ test "a row borrows the nearest yarns that it lacks, from both directions" {
   expect surroundings(sets[..1])[0].nearby_yarns().is_empty()
 }
 
-test "a borrowed yarn may replace any other, unless that set is already offered" {
+test "a borrowed yarn may replace any that isn't kept, unless that set is already offered" {
   row = Surroundings { set: set_of([2, 5]), departed: [1, 9, no_yarn], arriving: [no_yarn; reach] }
   palette = four_shades().repeat(3)
-  all = row.variations([], row_of(palette), Strip.of(palette))
+  all = row.variations([], [], row_of(palette), Strip.of(palette))
   expect "{all.map(candidate => yarns_in(candidate.yarns).list())}"
     == "[[1, 5], [1, 2], [5, 9], [2, 9]]"
-  expect row.variations(all[..3], row_of(palette), Strip.of(palette)) == all[3..]
+  expect row.variations(all[..3], [], row_of(palette), Strip.of(palette)) == all[3..]
+  expect row.variations([], [5], row_of(palette), Strip.of(palette)) == [all[0], all[2]]
 }

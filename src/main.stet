@@ -5,7 +5,8 @@ import io
 import parallel
 import system
 import ./chart { Chart }
-import ./machine { CarrierCount, Extent, max_count }
+import ./limits { Limits }
+import ./machine { CarrierCount, Extent, YarnId, max_count }
 import ./packing
 import ./planner { Plan }
 import ./png
@@ -29,6 +30,7 @@ data Knit {
   stitch: StitchShape = StitchShape { width: 4, height: 3 },  // a stitch's width to its height
   carriers: CarrierCount = 4,  // the yarns that the machine can carry at once
   swap_cost: SwapCost = 10_000,  // the color error that a swap is worth; black for white is 19600
+  keep: List<Text>,  // a yarn that stays on a carrier from the first row to the last
 }
 
 data Show {
@@ -36,7 +38,10 @@ data Show {
 }
 
 Command is cli.Cli
-Knit is cli.Cli { out as "-o --out", stitch as "--stitch W:H" }
+
+Knit is cli.Cli {
+  out as "-o --out", stitch as "--stitch W:H", keep as "--keep NAME"
+}
 
 // The ways that a run can fail, each with its message for the user.
 type Failure = bad_input(Text) | write_failed(Text)
@@ -98,9 +103,13 @@ fn knit(artwork: cli.File, options: Knit) -> Text {
       and program.setup.stitch == options.stitch
   }
 
+  claim before save_program(_, packed) {
+    packing.decode(packed) returns program and is_within_limits(program, options)
+  }
+
   // It's the one that was planned at the user's price, and the report is of just those bytes.
   claim if succeeds {
-    last planner.plan(_, _, price) returned plan
+    last planner.plan(_, _, price, _) returned plan
       and price == options.swap_cost
       and last save_program(_, packed) returned _
       and packing.decode(packed) returns program
@@ -124,11 +133,13 @@ fn knit(artwork: cli.File, options: Knit) -> Text {
   }
 
   yarns = read_stock(options.yarns)
+  job = limits_of(options, yarns)
   request = Request {
     width: options.width,
     stitch: options.stitch,
     stock: yarns,
     carriers: options.carriers,
+    kept: job.kept,
   }
 
   wanted = stream_artwork(artwork, request) else read_artwork(artwork, request)
@@ -136,7 +147,7 @@ fn knit(artwork: cli.File, options: Knit) -> Text {
   check_apart_from_report(options.out)
   if options.preview is some(file) { check_apart(file, [artwork, options.yarns]) }
 
-  Plan { program: planned, error, cost, .. } = planner.plan(wanted, yarns, options.swap_cost)
+  Plan { program: planned, error, cost, .. } = planner.plan(wanted, yarns, options.swap_cost, job)
 
   // The report and the preview come from the packed bytes, since those are what the machine gets.
   packed = packing.encode(planned)
@@ -145,6 +156,37 @@ fn knit(artwork: cli.File, options: Knit) -> Text {
   save_program(options.out, packed)
   if options.preview is some(file) { save_preview(file, program, options.out) }
   report.summary(program) + report.line("error", error) + report.line("cost", cost)
+}
+
+// Whether a program is within the limits as the user gave them.
+spec fn is_within_limits(program: Program, options: Knit) -> Bool {
+  every row in program.rows { have_names(row.loaded, options.keep, program.setup.stock) }
+}
+
+// Whether the first yarns have these names, in order.
+spec fn have_names(yarns: [YarnId], names: [Text], stock: Stock) -> Bool {
+  names.size <= yarns.size and every at, name in names {
+    yarns[at] < stock.size and system.escaped_name(stock[yarns[at]].name) == name.bytes
+  }
+}
+
+fn limits_of(options: Knit, yarns: Stock) -> Limits {
+  claim if succeeds { have_names(result.kept, options.keep, yarns) }
+
+  var kept = List<YarnId>()
+  for name in options.keep {
+    // An argument comes with a few rare characters escaped, so the stock's names need that too.
+    id = yarns.find_where(yarn => system.decode_file_name(yarn.name) == name)
+      else fail bad_file(options.yarns, "--keep names {name}, which isn't in this stock")
+    if kept.has(YarnId(id)) { fail Failure.bad_input("--keep names {name} twice") }
+    kept.push(YarnId(id))
+  }
+
+  if kept.size > options.carriers {
+    fail Failure.bad_input("{kept.size} yarns are kept, but --carriers is {options.carriers}")
+  }
+
+  Limits { kept }
 }
 
 // Returns none unless the bytes hold exactly the planned program.
@@ -248,7 +290,8 @@ fn read_artwork(file: cli.File, request: Request) -> Survey {
   }
 
   picture = png.decode(bytes) catch e { fail bad_file(file, "{e}") }
-  Survey.of(Chart.of(picture, request.width, rows, request.stitch), request.stock, request.carriers)
+  charted = Chart.of(picture, request.width, rows, request.stitch)
+  Survey.of(charted, request.stock, request.carriers, request.kept)
 }
 
 // Fails if writing the output would replace one of the other files.

@@ -4,7 +4,8 @@ import server/scenarios {
   CommandResult, check_all_or_nothing, check_concurrent, read_file_bytes, run_command, write_file,
 }
 import ./program { Row, Setup }
-import ./samples { small_program }
+import ./color { Rgb }
+import ./samples { picture_of, small_program }
 
 // From the bottom up, its three lines are KWK, KRR and BBW.
 const artwork: [u8] = embed "../test/small.png"
@@ -107,6 +108,55 @@ test "show refuses a damaged program, and won't draw over a good one" with scena
     write_file("cut", saved("out")[..40])
     expect run_command("show cut") == refusal("cut: the program is damaged: its checksum is wrong")
     expect run_command("show out --preview out") == refusal("out: writing this would overwrite out")
+  })
+}
+
+// Knits the ticket's stripes, which are Black, Black, Black, White, White, Red and Black from the
+// bottom up, and returns the report's lines from the carriers on.
+fn knit_stripes(options: Str) -> Text {
+  write_file("four", "#000000 Black\n#ffffff White\n#ff0000 Red\n#0000ff Blue\n")
+  lines = ["#000000", "#ff0000", "#ffffff", "#ffffff", "#000000", "#000000", "#000000"]
+  pixels = lines.flat_map(line => List.filled(4, Rgb.parse(line) else panic("it's a color")))
+  write_file("stripes.png", png.encode(picture_of(4, pixels)))
+  result = run_command("knit stripes.png --yarns four -o out --width 4 --stitch 1:1 {options}")
+  expect result.exit_code == 0
+  expect result.stdout.starts_with("width              4\nrows               7\n")
+  result.stdout.lines()[2..].map(line => line.words().list().join(" ")).join(", ")
+}
+
+fn loading_sheet() -> Text {
+  (_, some(sheet)) = run_command("show out").stdout.cut_text("\n\n") else panic("it's shown")
+  sheet
+}
+
+test "a kept yarn holds a carrier, even if no stitch uses it" with scenarios {
+  with_tool(() => {
+    expect knit_stripes("--carriers 2 --keep Blue")
+      == "carriers 2, swaps 3, yarns 4, stitches 28, 16 #000000 Black, 8 #ffffff White, "
+        + "4 #ff0000 Red, error 0, cost 30000"
+  })
+}
+
+test "kept yarns take the first carriers, in the order given" with scenarios {
+  with_tool(() => {
+    _ = knit_stripes("--keep Red --keep Blue --keep White")
+    expect loading_sheet()
+      == "thread carrier 1: Red\nthread carrier 2: Blue\nthread carrier 3: White\n"
+        + "thread carrier 4: Black\n"
+  })
+}
+
+// The artwork is missing, so reading it first would give a different message.
+test "yarns that can't be kept are refused before the artwork is read" with scenarios {
+  (options, message) = each(
+    ("--keep Black --keep blue", "stock: --keep names blue, which isn't in this stock"),
+    ("--keep Red --keep Red", "--keep names Red twice"),
+    ("--carriers 2 --keep Red --keep Blue --keep Black", "3 yarns are kept, but --carriers is 2"),
+  )
+
+  with_tool(() => {
+    expect run_command("knit missing.png --yarns stock -o out {options}") == refusal(message)
+    expect read_file_bytes("out") is none
   })
 }
 

@@ -50,13 +50,18 @@ pub fn total_error(stitches: [Shade], palette: [Shade], yarns: [YarnId]) -> Int 
   fit(stitches, palette, yarns).sum()
 }
 
-pub fn good_set(stitches: [Shade], palette: [Shade], carriers: CarrierCount) -> List<YarnId> {
-  var yarns = List<YarnId>()
-  for _ in 0..carriers { yarns.push(best_addition(stitches, palette, yarns).1) }
+pub fn good_set(
+  stitches: [Shade],
+  palette: [Shade],
+  carriers: CarrierCount,
+  kept: [YarnId],
+) -> List<YarnId> {
+  var yarns = copy kept
+  while yarns.size < carriers { yarns.push(best_addition(stitches, palette, yarns).1) }
 
   var least = total_error(stitches, palette, yarns), settled = 1
-  while settled < carriers {
-    oldest = yarns.remove(0)
+  while kept.size + settled < carriers {
+    oldest = yarns.remove(kept.size)
     (total, best) = best_addition(stitches, palette, yarns)
     if total < least {
       yarns.push(best)
@@ -90,13 +95,14 @@ pub fn choose_sets(
   rows: [List<Shade>],
   palette: [Shade],
   carriers: CarrierCount,
+  kept: [YarnId],
   swap_cost: Int,
 ) -> (List<Yarns>, Int) {
   // Each row's candidates, with their errors, in the order that they were offered.
   var offered = List.filled(rows.size, Map<Yarns, Int>())
   for (start, end) in bands_over(rows.size) {
-    var set = good_set(sample(rows[start..end]), palette, carriers)
-    if end - start == rows.size { set = with_spares_in_use(set, rows, palette) }
+    var set = good_set(sample(rows[start..end]), palette, carriers, kept)
+    if end - start == rows.size { set = with_spares_in_use(set, kept, rows, palette) }
     for row in start..end { offer(edit offered[row], set, rows[row], palette) }
   }
 
@@ -107,7 +113,7 @@ pub fn choose_sets(
     arriving = departures(sets.reversed()).reversed()
     for row, set in sets {
       for yarn in departed[row] + arriving[row] {
-        for replaced in set {
+        for replaced in set.filter(it => not kept.has(it)) {
           variation = set.map(held => if held == replaced { yarn } else { held }).sorted()
           offer(edit offered[row], variation, rows[row], palette)
         }
@@ -121,10 +127,10 @@ pub fn choose_sets(
   best
 }
 
-fn with_spares_in_use(set: Yarns, rows: [List<Shade>], palette: [Shade]) -> Yarns {
-  var yarns = needed(set, sample(rows), palette)
+fn with_spares_in_use(set: Yarns, kept: [YarnId], rows: [List<Shade>], palette: [Shade]) -> Yarns {
+  var yarns = needed(set, kept, sample(rows), palette)
   if yarns == set { return set }
-  wanted = rows.map(row => needed(good_set(row, palette, set.size), row, palette))
+  wanted = rows.map(row => needed(good_set(row, palette, set.size, kept), kept, row, palette))
   while yarns.size < set.size {
     var gains = List.filled(palette.size, 0)
     for at, row in rows {
@@ -141,11 +147,11 @@ fn with_spares_in_use(set: Yarns, rows: [List<Shade>], palette: [Shade]) -> Yarn
   yarns.sorted()
 }
 
-fn needed(set: Yarns, stitches: [Shade], palette: [Shade]) -> Yarns {
+fn needed(set: Yarns, kept: [YarnId], stitches: [Shade], palette: [Shade]) -> Yarns {
   least = total_error(stitches, palette, set)
   var yarns = copy set
   for yarn in reverse set {
-    others = yarns.filter(it => it != yarn)
+    others = yarns.filter(it => it != yarn or kept.has(it))
     if total_error(stitches, palette, others) == least { yarns = others }
   }
 

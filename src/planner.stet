@@ -8,6 +8,7 @@ import ./borrowing { Surroundings }
 import ./carriers { changed_carriers, reload }
 import ./chart { Chart, Shades }
 import ./fit { are_nearest, nearest_yarns_give_the_row_error, row_error, same_yarns_fit_alike }
+import ./limits { Limits }
 import ./machine { YarnId, YarnSet, holds_set, swap_counts_agree, swaps_to, yarns_in }
 import ./program { Program, Row, Setup }
 import ./schedule { Candidate, Stage, SwapCost, cost_of, is_sequence }
@@ -66,12 +67,13 @@ pub spec fn fabric_error(rows: [Row], chart: [Shades], palette: Strip) -> Int {
   range_list(0, rows.size).sum(at => row_error(chart[at], palette, rows[at].loaded))
 }
 
-pub fn plan(take survey: Survey, stock: Stock, swap_cost: SwapCost) -> Plan {
+pub fn plan(take survey: Survey, stock: Stock, swap_cost: SwapCost, limits: Limits) -> Plan {
   // So the rules that every Program keeps are about the user's machine and the user's stock.
   claim result.program.setup.carriers == old survey.proposals.carriers
   claim result.program.setup.stock == stock
   claim result.program.setup.width == old survey.chart.width
   claim result.program.setup.stitch == old survey.chart.stitch
+  claim limits.are_met_by(result.program)
 
   // Each stitch has its nearest loaded yarn, and `error` is what those stitches' errors come to.
   spec charted = old survey.chart.rows
@@ -95,9 +97,10 @@ pub fn plan(take survey: Survey, stock: Stock, swap_cost: SwapCost) -> Plan {
   setup = Setup { width: chart.width, stitch: chart.stitch, carriers: proposals.carriers, stock }
   palette = palette_of(stock)
   Choice { sets, cost, offered } = choose_sets(chart, proposals, palette, swap_cost)
-  (rows, error) = knit(take chart.rows, palette, assign_carriers(sets))
+  (rows, error) = knit(take chart.rows, palette, assign_carriers(sets, limits.kept))
 
   program = Program.of(setup, rows) else panic("the planned rows can be knitted")
+  if not limits.are_met_by(program) { panic("the plan is within its limits") }
 
   // The proof doesn't rest on the check below, which is kept since it costs next to nothing.
   prove cost == error + swap_cost * program.swap_count() by {
@@ -136,7 +139,7 @@ fn choose_sets(chart: Chart, proposals: Proposals, palette: Strip, swap_cost: Sw
       and schedule.is_cheapest(best, stages)
 
     around = borrowing.surroundings(picked_sets(stages, best.picks))
-    offer_variations(edit stages, around, tried, chart, palette)
+    offer_variations(edit stages, around, tried, proposals.kept, chart, palette)
     last_cost = best.cost
 
     // allow(slow-guard): it's one comparison for each row
@@ -169,6 +172,7 @@ fn offer_variations(
   edit stages: [Stage],
   around: [Surroundings],
   tried: [Surroundings],
+  kept: [YarnId],
   chart: Chart,
   palette: Strip,
 ) {
@@ -183,7 +187,7 @@ fn offer_variations(
       more: List<Candidate> = if tried.get(row) == around[row] {
         []
       } else {
-        around[row].variations(batch[at].candidates, chart.rows[row], palette)
+        around[row].variations(batch[at].candidates, kept, chart.rows[row], palette)
       }
 
       batch.edit_item(at, (edit below, edit stage, edit _) => stage.offer(more, below.last()))
@@ -262,11 +266,13 @@ spec fn are_loads_for(loads: [List<YarnId>], sets: [YarnSet]) -> Bool {
     }
 }
 
-// Returns each row's yarns in the order of their carriers.
-fn assign_carriers(sets: [YarnSet]) -> List<List<YarnId>> {
+// Returns each row's yarns in the order of their carriers. The kept yarns come first.
+fn assign_carriers(sets: [YarnSet], kept: [YarnId]) -> List<List<YarnId>> {
   claim result.size == sets.size and are_loads_for(result, sets)
 
-  var loads: List<List<YarnId>> = [yarns_in(sets[0])]
+  var threaded = copy yarns_in(sets[0])
+  threaded.sort_by(yarn => kept.find(yarn) else kept.size)
+  var loads: List<List<YarnId>> = [threaded]
   for row in 1..sets.size {
     invariant loads.size == row and are_loads_for(loads, sets)
 

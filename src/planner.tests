@@ -3,11 +3,17 @@ import ./color { Shade, error_between }
 import ./machine { CarrierCount, set_of }
 import ./plain
 import ./samples {
-  chart_of, four_yarns, random_color, random_picture, random_stock, row_of, square,
+  chart_of, four_yarns, random_color, random_kept, random_picture, random_stock, row_of, square,
 }
 
-fn planned(chart: Chart, stock: Stock, carriers: CarrierCount, swap_cost: SwapCost) -> Plan {
-  plan(Survey.of(chart, stock, carriers), stock, swap_cost)
+fn planned(
+  chart: Chart,
+  stock: Stock,
+  carriers: CarrierCount,
+  swap_cost: SwapCost,
+  limits: Limits = Limits {},
+) -> Plan {
+  plan(Survey.of(chart, stock, carriers, limits.kept), stock, swap_cost, limits)
 }
 
 // Returns what's knitted, in the notation of `chart_of`, and the number of swaps.
@@ -111,10 +117,11 @@ test "the sets are exactly those of the plain planner" (seed: u64, carriers: Car
   stock[3].color = stock[0].color
   swap_cost = 1 + rng.below([3, 1000, 30_000][rng.below(3)])
 
-  result = planned(chart, stock, carriers, swap_cost)
+  kept = random_kept(edit rng, stock.size, carriers)
+  result = planned(chart, stock, carriers, swap_cost, Limits { kept })
   rows = chart.rows.map(row => plain.shades_of(row))
   expect (result.program.rows.map(row => row.loaded.sorted()), result.cost)
-    == plain.choose_sets(rows, stock.map(yarn => yarn.color.shade()), carriers, swap_cost)
+    == plain.choose_sets(rows, stock.map(yarn => yarn.color.shade()), carriers, kept, swap_cost)
 }
 
 test "a small detail gets a carrier that nothing else needs" {
@@ -147,7 +154,13 @@ test "artwork in no more stocked colors than carriers is knitted exactly, with n
   var rng = random.new(seed)
   var stock = random_stock(edit rng, 30)
   stock[rng.below(30)].color = stock[0].color
-  shades = List.filled_by(carriers, _ => stock[rng.below(30)].color.shade())
+  kept = random_kept(edit rng, 30, carriers)
+  var yarns = kept + List.filled_by(carriers - kept.size, _ => YarnId(rng.below(30)))
+
+  // Leaving some out makes for kept yarns that are idle.
+  rng.shuffle(edit yarns)
+  yarns.truncate(carriers - rng.below(kept.size.clamp(1, carriers)))
+  shades = yarns.map(yarn => stock[yarn].color.shade())
   chart = patched_chart(edit rng, shades, 1 + rng.below(120), 1 + rng.below(60))
-  expect planned(chart, stock, carriers, swap_cost).cost == 0
+  expect planned(chart, stock, carriers, swap_cost, Limits { kept }).cost == 0
 }

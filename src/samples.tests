@@ -4,7 +4,7 @@ import random
 import ./carriers { reload }
 import ./chart { Chart, Shades }
 import ./color { Rgb, Shade }
-import ./machine { CarrierCount, Extent }
+import ./machine { CarrierCount, Extent, YarnId }
 import ./picture { Picture }
 import ./program { Program, Row, Setup, StitchShape }
 import ./stock { Stock, Yarn }
@@ -59,6 +59,14 @@ pub fn random_color(edit rng: random.Rng) -> Rgb {
 
 pub fn random_stock(edit rng: random.Rng, size: Extent) -> Stock {
   List.filled_by(size, number => Yarn { color: random_color(edit rng), name: "Yarn {number}" })
+}
+
+// Half of the time, this keeps no yarns.
+pub fn random_kept(edit rng: random.Rng, stock_size: Size, carriers: Size) -> List<YarnId> {
+  var yarns = List.filled_by(stock_size, yarn => YarnId(yarn))
+  rng.shuffle(edit yarns)
+  yarns.truncate(rng.below(2) * (1 + rng.below(carriers)))
+  yarns
 }
 
 pub fn random_program(seed: u64, width: Extent, height: Extent, carriers: CarrierCount) -> Program {

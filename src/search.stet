@@ -1,4 +1,4 @@
-// Finds a good set of yarns for one strip of stitches.
+// Finds a good set of yarns for one strip of stitches. It always has the kept yarns.
 
 import ./box_search { BoxSearch }
 import ./chart { Shades }
@@ -10,24 +10,29 @@ import ./tally_search { TallySearch }
 // A TallySearch keeps an error for each shade in each yarn, so it doesn't suit a huge stock.
 pub fn suits_tallies(palette: Strip) -> Bool { palette.size <= 2048 }
 
-pub fn good_set(shades: Shades, palette: Strip, carriers: CarrierCount) -> YarnSet {
-  require carriers <= palette.size
+pub fn good_set(shades: Shades, palette: Strip, carriers: CarrierCount, kept: [YarnId]) -> YarnSet {
+  require kept.size <= carriers <= palette.size
 
   if shades is :runs(runs) and suits_tallies(palette) {
-    return good_set_for_tally(runs.tally, palette, carriers)
+    return good_set_for_tally(runs.tally, palette, carriers, kept)
   }
 
   shades.with_stitches(strip => {
     var by_boxes = BoxSearch.new(strip, palette)
-    search(carriers, (yarns, favorite) => by_boxes.best_addition(yarns, favorite))
+    search(carriers, kept, (yarns, favorite) => by_boxes.best_addition(yarns, favorite))
   })
 }
 
-pub fn good_set_for_tally(tally: Tally, palette: Strip, carriers: CarrierCount) -> YarnSet {
-  require carriers <= palette.size
+pub fn good_set_for_tally(
+  tally: Tally,
+  palette: Strip,
+  carriers: CarrierCount,
+  kept: [YarnId],
+) -> YarnSet {
+  require kept.size <= carriers <= palette.size
 
   var by_tally = TallySearch.new(tally, palette)
-  search(carriers, (yarns, favorite) => by_tally.best_addition(yarns, favorite))
+  search(carriers, kept, (yarns, favorite) => by_tally.best_addition(yarns, favorite))
 }
 
 // Adds whichever yarn helps most until the carriers are full. Then replaces one yarn at a time,
@@ -35,17 +40,21 @@ pub fn good_set_for_tally(tally: Tally, palette: Strip, carriers: CarrierCount) 
 //
 // `best_addition` returns the yarn that helps some others most. A tie goes to the favorite that
 // it's given, and otherwise to the first in the stock.
-inline fn search(carriers: CarrierCount, best_addition: fn([YarnId], YarnId) -> YarnId) -> YarnSet {
-  var yarns = List<YarnId>(), first_unused: YarnId = 0
-  for _ in 0..carriers {
+inline fn search(
+  carriers: CarrierCount,
+  kept: [YarnId],
+  best_addition: fn([YarnId], YarnId) -> YarnId,
+) -> YarnSet {
+  var yarns = copy kept, first_unused: YarnId = 0
+  for _ in kept.size..carriers {
     while yarns.has(first_unused) { first_unused += 1 }
     yarns.push(best_addition(yarns, first_unused))
   }
 
-  // The yarns are in the order that they were last checked, and the newest needs no check.
+  // The others are in the order that they were last checked, and the newest needs no check.
   var settled = 1
-  while settled < carriers {
-    oldest = yarns.remove(0)
+  while settled < carriers - kept.size {
+    oldest = yarns.remove(kept.size)
     best = best_addition(yarns, oldest)
     yarns.push(best)
     settled = if best == oldest { settled + 1 } else { 1 }

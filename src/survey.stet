@@ -5,7 +5,7 @@
 import parallel
 import ./bands { Proposals }
 import ./chart { Chart, Shades, rows_for }
-import ./machine { CarrierCount, Extent, max_count }
+import ./machine { CarrierCount, Extent, YarnId, max_count }
 import ./png { Source, Unusual }
 import ./program { StitchShape }
 import ./scaling { Grid }
@@ -14,7 +14,13 @@ import ./strip { Strip }
 
 pub data Survey { chart: Chart, proposals: Proposals }
 
-pub data Request { width: Extent, stitch: StitchShape, stock: read Stock, carriers: CarrierCount }
+pub data Request {
+  width: Extent,
+  stitch: StitchShape,
+  stock: read Stock,
+  carriers: CarrierCount,
+  kept: [YarnId],
+}
 
 // How many bytes the stages handle at a time. Tests make these small.
 pub data Pace { piece: png.PieceSize = 1 << 18, group: Size = 1 << 17, step: Size = 1 << 19 }
@@ -33,10 +39,15 @@ pub spec fn Survey.answers(self, request: Request) -> Bool {
     and @proposals.carriers == min(request.carriers, request.stock.size)
 }
 
-pub fn Survey.of(take chart: Chart, stock: Stock, carriers: CarrierCount) -> Survey {
+pub fn Survey.of(
+  take chart: Chart,
+  stock: Stock,
+  carriers: CarrierCount,
+  kept: [YarnId],
+) -> Survey {
   claim result.chart == old chart and result.proposals.carriers == min(carriers, stock.size)
 
-  var proposals = Proposals.new(chart.rows.size, min(carriers, stock.size))
+  var proposals = Proposals.new(chart.rows.size, min(carriers, stock.size), kept)
   proposals.advance(chart.rows.reversed(), palette_of(stock))
   Survey { chart, proposals }
 }
@@ -54,7 +65,8 @@ pub fn Survey.of_png(source: any Source, request: Request, pace: Pace = Pace {})
   var filtered = List<List<u8>>()
   var window = Window { group_lines: inflater.group_lines, line_size: 1 + 3 * reader.width() }
   palette = palette_of(request.stock)
-  var rows = List<Shades>(), proposals = Proposals.new(height, min(request.carriers, palette.size))
+  var rows = List<Shades>()
+  var proposals = Proposals.new(height, min(request.carriers, palette.size), request.kept)
 
   // In each step, each stage works on what the one before it made in the last step.
   while not proposals.is_complete() {

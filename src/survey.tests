@@ -1,7 +1,7 @@
 import crc
 import gzip
 import random
-import ./samples { four_yarns, random_stock, square }
+import ./samples { four_yarns, random_kept, random_stock, square }
 
 type Stored { bytes: List<u8> }
 
@@ -51,21 +51,23 @@ fn random_file(edit rng: random.Rng) -> List<u8> {
 fn read_whole(bytes: [u8], request: Request) -> Survey {
   picture = png.decode(bytes)
   rows = rows_for(picture.width, picture.height, request.width, request.stitch)
-  Survey.of(Chart.of(picture, request.width, rows, request.stitch), request.stock, request.carriers)
+  chart = Chart.of(picture, request.width, rows, request.stitch)
+  Survey.of(chart, request.stock, request.carriers, request.kept)
 }
 
 test "streaming gives what reading the whole file does, at any pace" (seed: u64) {
   var rng = random.new(seed)
   bytes = random_file(edit rng)
   stock = random_stock(edit rng, 5)
-  request = Request { width: 1 + rng.below(12), stitch: square, stock, carriers: 2 }
+  kept = random_kept(edit rng, stock.size, 2)
+  request = Request { width: 1 + rng.below(12), stitch: square, stock, carriers: 2, kept }
   pace = Pace { piece: 12 + rng.below(500), group: 1 + rng.below(500), step: 1 + rng.below(5000) }
   expect Survey.of_png(Stored { bytes }, request, pace) == read_whole(bytes, request)
 }
 
 fn streams(bytes: [u8]) -> Bool {
   stock = four_yarns()
-  request = Request { width: 2, stitch: square, stock, carriers: 2 }
+  request = Request { width: 2, stitch: square, stock, carriers: 2, kept: [] }
   _ = Survey.of_png(Stored { bytes }, request, Pace { piece: each(12, 1000) }) catch _ {
     return false
   }
@@ -126,7 +128,7 @@ test "a file with good checksums streams only if it reads whole, and to the same
   bytes = file(width, height, [u8(depth), u8(color_type)], chunks)
 
   stock = four_yarns()
-  request = Request { width: 1 + rng.below(12), stitch: square, stock, carriers: 2 }
+  request = Request { width: 1 + rng.below(12), stitch: square, stock, carriers: 2, kept: [] }
   pace = Pace { piece: 12 + rng.below(500), group: 1 + rng.below(500), step: 1 + rng.below(5000) }
   streamed: Survey? = Survey.of_png(Stored { bytes }, request, pace) catch _ { none }
   whole: Survey? = read_whole(bytes, request) catch _ { none }
