@@ -8,9 +8,11 @@
 
 import ./machine { YarnSet, count_swaps, detours_save_nothing, swaps_to }
 
-// What one swap costs, in points of color error. At the upper limit, swapping every carrier in
-// every row of the longest program still fits in an Int.
-pub type SwapCost = Int where 1 <= it <= 1_000_000_000_000
+// At this price, swapping every carrier in every row of the longest program still fits in an Int.
+pub const max_swap_cost = 1_000_000_000_000
+
+// What one swap costs, in points of color error.
+pub type SwapCost = Int where 1 <= it <= max_swap_cost
 
 // Yarns that could be loaded for a row, and that row's color error if they are.
 pub data Candidate { yarns: YarnSet, error: u32 }
@@ -104,6 +106,18 @@ pub fn cheapest(edit rows: [Stage]) -> Schedule {
   }
 
   schedule
+}
+
+// Returns the least cost of knitting up to and including each candidate of each row.
+pub simd fn floors(edit rows: [Stage]) -> List<List<Int>> {
+  link(edit rows)
+  var costs = List<List<Int>>(), below = 0
+  for stage in rows {
+    costs.push(stage.candidates.map(it => below + best_way(stage.earlier, it, stage.swap_cost).0))
+    below += stage.rise
+  }
+
+  costs
 }
 
 pub fn have_one_swap_cost(rows: [Stage]) -> Bool {
