@@ -13,7 +13,7 @@ import ./strip { Block, Strip, lanes }
 import ./tally { Counter, Tally }
 
 // A band of several rows is judged by this many of its stitches, at most.
-const sample_size = 512
+pub const sample_size = 512
 
 data Band { start: Int, end: Int }
 
@@ -111,7 +111,7 @@ const golden_step = 40_503
 
 // How far across its row each sampled stitch is, in 65,536ths. They're spread evenly over a band's
 // rows, from the bottom up.
-const across: [u16; sample_size] = by_spot(spot => spot * golden_step % 65_536)
+pub const across: [u16; sample_size] = by_spot(spot => spot * golden_step % 65_536)
 
 // Where each goes in the sample. That's from left to right, since the search is quickest if
 // neighbors have similar shades.

@@ -2,6 +2,10 @@ import ./samples { small_program }
 
 fn are_met(limits: Limits) -> Bool { limits.are_met_by(small_program()) }
 
+test "a limit may be reached, but not passed" {
+  expect are_met(Limits { max_swaps: 3 }) and not are_met(Limits { max_swaps: 2 })
+}
+
 // The program loads [0, 1], [0, 2] and [3, 1].
 test "a kept yarn has to be on its own carrier in every row" {
   expect are_met(Limits {})

@@ -5,7 +5,7 @@ import io
 import parallel
 import system
 import ./chart { Chart }
-import ./limits { Limits }
+import ./limits { Limits, SwapLimit, allows }
 import ./machine { CarrierCount, Extent, YarnId, max_count }
 import ./packing
 import ./planner { Plan }
@@ -30,6 +30,7 @@ data Knit {
   stitch: StitchShape = StitchShape { width: 4, height: 3 },  // a stitch's width to its height
   carriers: CarrierCount = 4,  // the yarns that the machine can carry at once
   swap_cost: SwapCost = 10_000,  // the color error that a swap is worth; black for white is 19600
+  max_swaps: SwapLimit?,  // the most swaps that the program may make
   keep: List<Text>,  // a yarn that stays on a carrier from the first row to the last
 }
 
@@ -160,7 +161,8 @@ fn knit(artwork: cli.File, options: Knit) -> Text {
 
 // Whether a program is within the limits as the user gave them.
 spec fn is_within_limits(program: Program, options: Knit) -> Bool {
-  every row in program.rows { have_names(row.loaded, options.keep, program.setup.stock) }
+  allows(options.max_swaps, program.swap_count())
+    and every row in program.rows { have_names(row.loaded, options.keep, program.setup.stock) }
 }
 
 // Whether the first yarns have these names, in order.
@@ -186,7 +188,7 @@ fn limits_of(options: Knit, yarns: Stock) -> Limits {
     fail Failure.bad_input("{kept.size} yarns are kept, but --carriers is {options.carriers}")
   }
 
-  Limits { kept }
+  Limits { max_swaps: options.max_swaps, kept }
 }
 
 // Returns none unless the bytes hold exactly the planned program.

@@ -137,6 +137,24 @@ test "a kept yarn holds a carrier, even if no stitch uses it" with scenarios {
   })
 }
 
+test "a limit on swaps is kept, by the yarn that does best over the rows that are left"
+    with scenarios {
+  with_tool(() => {
+    expect knit_stripes("--carriers 1 --max-swaps 1")
+      == "carriers 1, swaps 1, yarns 2, stitches 28, 12 #000000 Black, 16 #ffffff White, "
+        + "error 109992, cost 119992"
+  })
+}
+
+test "a limit that's out of range is refused by name, before the artwork is read" with scenarios {
+  (option, number) = each(("--max-swaps", -1), ("--max-swaps", 1001))
+  with_tool(() => {
+    result = run_command("knit missing.png --yarns stock -o out {option} {number}")
+    expect result.exit_code == 2 and result.stdout == "" and result.stderr.contains(option)
+    expect read_file_bytes("out") is none
+  })
+}
+
 test "kept yarns take the first carriers, in the order given" with scenarios {
   with_tool(() => {
     _ = knit_stripes("--keep Red --keep Blue --keep White")

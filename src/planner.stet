@@ -8,17 +8,22 @@ import ./borrowing { Surroundings }
 import ./carriers { changed_carriers, reload }
 import ./chart { Chart, Shades }
 import ./fit { are_nearest, nearest_yarns_give_the_row_error, row_error, same_yarns_fit_alike }
-import ./limits { Limits }
-import ./machine { YarnId, YarnSet, holds_set, swap_counts_agree, swaps_to, yarns_in }
+import ./limits { Limits, SwapLimit, allows }
+import ./machine { YarnId, YarnSet, count_swaps, holds_set, swap_counts_agree, swaps_to, yarns_in }
 import ./program { Program, Row, Setup }
+import ./rationing
 import ./schedule { Candidate, Stage, SwapCost, cost_of, is_sequence }
 import ./scoring { error_of_stitches, errors_of_sets, nearest_carriers }
+import ./stand_ins { Draft, Pool }
 import ./stock { Stock }
 import ./strip { Strip }
 import ./survey { Survey, palette_of }
 
 // Borrowing has usually stopped finding anything cheaper by this many rounds.
 const max_rounds = 8
+
+// Under a limit a round gains less, since a swap can only be added where another is given up.
+const max_limited_rounds = 24
 
 // The rows that a core schedules in one go.
 const batch_size = 64
@@ -55,6 +60,17 @@ spec fn cost_before(
     + row_error(chart[row - 1], palette, sets[row - 1])
 }
 
+// The swaps that it takes to load these sets, before some row.
+pub spec fn swaps_before(row: Int, sets: [YarnSet]) -> Int {
+  require row <= sets.size
+
+  if row <= 1 {
+    0
+  } else {
+    swaps_before(row - 1, sets) + swaps_to(sets[row - 2], sets[row - 1])
+  }
+}
+
 // Whether every stitch has the loaded yarn that's nearest to its shade in the chart.
 pub spec fn are_knitted(rows: [Row], chart: [Shades], palette: Strip) -> Bool {
   rows.size == chart.size
@@ -82,13 +98,15 @@ pub fn plan(take survey: Survey, stock: Stock, swap_cost: SwapCost, limits: Limi
   claim result.error == fabric_error(result.program.rows, charted, shades)
   claim result.cost == result.error + swap_cost * result.program.swap_count()
 
-  // Each row has one of its candidates loaded, and no sequence of them is cheaper to knit.
+  // Each row has one of its candidates loaded, and no sequence of them that's within the limit on
+  // swaps is cheaper to knit.
   claim result.offered.size == charted.size and every at, row in result.program.rows {
     result.offered[at].candidates.any(it => holds_set(row.loaded, it.yarns))
   }
 
   claim every other: List<YarnSet> {
-    if are_offered(other, result.offered) {
+    if are_offered(other, result.offered)
+        and allows(limits.max_swaps, swaps_before(other.size, other)) {
       result.cost <= true_cost(other, charted, shades, swap_cost)
     }
   }
@@ -96,7 +114,7 @@ pub fn plan(take survey: Survey, stock: Stock, swap_cost: SwapCost, limits: Limi
   Survey { chart, proposals } = take survey
   setup = Setup { width: chart.width, stitch: chart.stitch, carriers: proposals.carriers, stock }
   palette = palette_of(stock)
-  Choice { sets, cost, offered } = choose_sets(chart, proposals, palette, swap_cost)
+  Choice { sets, cost, offered } = choose_sets(Job { chart, palette, swap_cost, limits }, proposals)
   (rows, error) = knit(take chart.rows, palette, assign_carriers(sets, limits.kept))
 
   program = Program.of(setup, rows) else panic("the planned rows can be knitted")
@@ -117,54 +135,100 @@ pub fn plan(take survey: Survey, stock: Stock, swap_cost: SwapCost, limits: Limi
 // The yarns for each row, what that sequence costs, and the candidates that it was chosen from.
 data Choice { sets: List<YarnSet>, cost: Int, offered: ProofOnly<List<Stage>> }
 
-fn choose_sets(chart: Chart, proposals: Proposals, palette: Strip, swap_cost: SwapCost) -> Choice {
-  claim result.sets.size == chart.rows.size and are_offered(result.sets, result.offered)
-  claim result.cost == true_cost(result.sets, chart.rows, palette, swap_cost)
-  claim every other: List<YarnSet> {
-    if are_offered(other, result.offered) {
-      result.cost <= true_cost(other, chart.rows, palette, swap_cost)
-    }
-  }
+// All that a choice is made for.
+data Job { chart: read Chart, palette: read Strip, swap_cost: SwapCost, limits: read Limits }
 
-  var stages = first_stages(chart, proposals, palette, swap_cost)
+fn choose_sets(job: Job, proposals: Proposals) -> Choice {
+  claim is_best(result, job, job.limits.max_swaps)
 
-  // allow(slow-guard): it's one comparison for each row
-  var best = schedule.cheapest(edit stages), tried = List<Surroundings>()
+  Job { chart, palette, swap_cost, limits } = job
+  var stages = first_stages(chart, row => proposals.for_row(row), palette, swap_cost)
+
+  // A limit that isn't needed mustn't change the program, so it's first planned without one.
+  var best = pick(edit stages, none, job), tried = List<Surroundings>()
 
   // Candidates are only ever added, so the last schedule is the cheapest among all of them.
   for _ in 0..max_rounds {
     // Every score is its row's true error, and `best` is the cheapest by those scores.
     invariant stages.size == chart.rows.size
       and are_scored(stages, 0, chart.rows, palette, swap_cost)
-      and schedule.is_cheapest(best, stages)
+      and is_best(best, job, none)
 
-    around = borrowing.surroundings(picked_sets(stages, best.picks))
-    offer_variations(edit stages, around, tried, proposals.kept, chart, palette)
+    around = borrowing.surroundings(best.sets)
+    offer_variations(edit stages, around, tried, limits.kept, chart, palette)
     last_cost = best.cost
-
-    // allow(slow-guard): it's one comparison for each row
-    (best, tried) = (schedule.cheapest(edit stages), around)
+    (best, tried) = (pick(edit stages, none, job), around)
     if best.cost == last_cost { break }
   }
 
+  if limits.max_swaps is some(most) and swaps_along(best.sets) > most {
+    best = improved(pick(edit stages, most, job), Pool.whole(palette), job)
+  }
+
+  best
+}
+
+fn swaps_along(sets: [YarnSet]) -> Int {
+  var swaps = 0
+  for row in 1..sets.size { swaps += count_swaps(sets[row - 1], sets[row]) }
+  swaps
+}
+
+// Chooses among these candidates. The job is only for the claims.
+fn pick(edit stages: [Stage], max_swaps: SwapLimit?, _job: Job) -> Choice {
+  proved require stages.size == _job.chart.rows.size
+  proved require are_scored(stages, 0, _job.chart.rows, _job.palette, _job.swap_cost)
+  claim schedule.have_same_candidates(stages, old stages) and is_best(result, _job, max_swaps)
+
+  // allow(slow-guard): it's one comparison for each row
+  best = rationing.cheapest(edit stages, max_swaps)
+  spec (chart, palette, swap_cost) = (_job.chart.rows, _job.palette, _job.swap_cost)
   prove every other: List<YarnSet> {
-    if are_offered(other, stages) {
-      best.cost <= true_cost(other, chart.rows, palette, swap_cost)
+    if are_offered(other, stages) and allows(max_swaps, swaps_before(other.size, other)) {
+      best.cost <= true_cost(other, chart, palette, swap_cost)
     }
   } by {
     scores_add_up_to_the_true_cost(
       other,
       stages,
       picks_of(other, stages),
-      chart.rows,
+      chart,
       palette,
       swap_cost,
     )
   }
 
   sets = picked_sets(stages, best.picks)
-  proof scores_add_up_to_the_true_cost(sets, stages, best.picks, chart.rows, palette, swap_cost)
+  proof scores_add_up_to_the_true_cost(sets, stages, best.picks, chart, palette, swap_cost)
   Choice { sets, cost: best.cost, offered: proof_only(stages) }
+}
+
+// Chooses among variations on a choice, again and again, until that gains next to nothing.
+fn improved(take choice: Choice, pool: Pool, job: Job) -> Choice {
+  proved require is_best(choice, job, job.limits.max_swaps)
+  claim is_best(result, job, job.limits.max_swaps)
+
+  var best = choice
+  for _ in 0..max_limited_rounds {
+    invariant is_best(best, job, job.limits.max_swaps)
+
+    last_cost = best.cost
+    best = choose_near(best.sets, pool, job)
+    if last_cost - best.cost <= last_cost / 10_000 { break }
+  }
+
+  best
+}
+
+// The candidates are just these sets and variations on them, since rationing is slow with many.
+fn choose_near(sets: List<YarnSet>, pool: Pool, job: Job) -> Choice {
+  claim is_best(result, job, job.limits.max_swaps)
+
+  Job { chart, palette, swap_cost, limits } = job
+  near = Draft { sets, kept: limits.kept, chart, palette }.variations(pool)
+  var stages = first_stages(chart, row => near[row], palette, swap_cost)
+  offer_variations(edit stages, borrowing.surroundings(sets), [], limits.kept, chart, palette)
+  pick(edit stages, limits.max_swaps, job)
 }
 
 // Lets each row borrow from its surroundings, unless it has already tried the same ones.
@@ -197,14 +261,14 @@ fn offer_variations(
 
 fn first_stages(
   chart: Chart,
-  proposals: Proposals,
+  sets_for: pure fn(Size) -> List<YarnSet>,
   palette: Strip,
   swap_cost: SwapCost,
 ) -> List<Stage> {
   claim result.size == chart.rows.size and are_scored(result, 0, chart.rows, palette, swap_cost)
 
   batches = parallel.filled_by(chart.rows.size.ceil_div(batch_size), number => {
-    first_batch(number * batch_size, chart, proposals, palette, swap_cost)
+    first_batch(number * batch_size, chart, sets_for, palette, swap_cost)
   })
 
   var stages = List<Stage>()
@@ -221,7 +285,7 @@ fn first_stages(
 fn first_batch(
   start: Size,
   chart: Chart,
-  proposals: Proposals,
+  sets_for: pure fn(Size) -> List<YarnSet>,
   palette: Strip,
   swap_cost: SwapCost,
 ) -> List<Stage> {
@@ -233,7 +297,7 @@ fn first_batch(
   for row in start..min(start + batch_size, chart.rows.size) {
     invariant batch.size == row - start and are_scored(batch, start, chart.rows, palette, swap_cost)
 
-    candidates = scored(proposals.for_row(row), chart.rows[row], palette)
+    candidates = scored(sets_for(row), chart.rows[row], palette)
     stage = Stage.new(candidates, swap_cost, batch.last())
     batch.push(stage)
   }

@@ -82,7 +82,12 @@ test "the highest price rules out swaps" (seed: u64, carriers: CarrierCount) {
 
 // Returns the cost of the cheapest sequence when every set of three yarns is a candidate in every
 // row.
-fn cost_with_all_sets(chart: Chart, palette: Strip, swap_cost: SwapCost) -> Int {
+fn cost_with_all_sets(
+  chart: Chart,
+  palette: Strip,
+  swap_cost: SwapCost,
+  max_swaps: SwapLimit? = none,
+) -> Int {
   var sets = List<YarnSet>()
   for high in 0..palette.size {
     for middle in 0..high {
@@ -91,7 +96,7 @@ fn cost_with_all_sets(chart: Chart, palette: Strip, swap_cost: SwapCost) -> Int 
   }
 
   var stages = chart.rows.map(row => Stage.new(scored(sets, row, palette), swap_cost, none))
-  schedule.cheapest(edit stages).cost
+  rationing.cheapest(edit stages, max_swaps).cost
 }
 
 test "the candidates are nearly as good as all possible sets" {
@@ -163,4 +168,35 @@ test "artwork in no more stocked colors than carriers is knitted exactly, with n
   shades = yarns.map(yarn => stock[yarn].color.shade())
   chart = patched_chart(edit rng, shades, 1 + rng.below(120), 1 + rng.below(60))
   expect planned(chart, stock, carriers, swap_cost, Limits { kept }).cost == 0
+}
+
+test "a plan is within its limits, and is the one made without them if that is" (
+  seed: u64,
+  carriers: CarrierCount,
+) {
+  var rng = random.new(seed)
+  chart = random_chart(edit rng)
+  stock = random_stock(edit rng, carriers + 12)
+  swap_cost = 1 + rng.below([3, 1000, 30_000][rng.below(3)])
+  kept = random_kept(edit rng, stock.size, carriers)
+  free = planned(chart, stock, carriers, swap_cost, Limits { kept }).program
+
+  max_swaps = rng.below(free.swap_count() + 2)
+  program = planned(chart, stock, carriers, swap_cost, Limits { max_swaps, kept }).program
+  expect program.swap_count() <= max_swaps
+  for row in program.rows { expect row.loaded[..kept.size] == kept }
+  if free.swap_count() <= max_swaps { expect program == free }
+}
+
+test "within a limit on swaps, the candidates are nearly as good as all possible sets" {
+  max_swaps = each(0, 1, 2, 4)
+  var rng = random.new(1), total = 0, ideal = 0
+  for _ in 0..30 {
+    chart = random_chart(edit rng)
+    yarns = random_stock(edit rng, 9)
+    total += planned(chart, yarns, 3, 100, Limits { max_swaps }).cost
+    ideal += cost_with_all_sets(chart, palette_of(yarns), 100, max_swaps)
+  }
+
+  expect ideal <= total <= ideal + ideal / 100
 }

@@ -7,10 +7,9 @@
 // dropped if it would then pass a ceiling, even with the toll refunded for every swap that's
 // allowed. The ceiling starts low, and is raised until some sequence is under it.
 
+import ./limits { SwapLimit }
 import ./machine { YarnSet, count_swaps }
 import ./schedule { Candidate, Schedule, Stage, SwapCost, max_swap_cost }
-
-pub type SwapLimit = Int where 0 <= it <= 1000
 
 // Some set has to be a candidate in every row, so that any limit can be met.
 pub fn cheapest(edit rows: [Stage], max_swaps: SwapLimit?) -> Schedule {

@@ -30,6 +30,18 @@ spec fn adds_true_scores(stage: Stage, earlier: Stage, row: Shades, palette: Str
     }
 }
 
+// Whether a choice costs what it says, and no sequence of its candidates within a limit is cheaper.
+spec fn is_best(choice: Choice, job: Job, max_swaps: Int?) -> Bool {
+  choice.sets.size == job.chart.rows.size
+    and are_offered(choice.sets, choice.offered)
+    and choice.cost == true_cost(choice.sets, job.chart.rows, job.palette, job.swap_cost)
+    and every other: List<YarnSet> {
+      if are_offered(other, choice.offered) and allows(max_swaps, swaps_before(other.size, other)) {
+        choice.cost <= true_cost(other, job.chart.rows, job.palette, job.swap_cost)
+      }
+    }
+}
+
 spec fn are_picked(sets: [YarnSet], stages: [Stage], picks: [Size]) -> Bool {
   is_sequence(stages, picks)
     and sets.size == stages.size
