@@ -4,6 +4,7 @@ fn are_met(limits: Limits) -> Bool { limits.are_met_by(small_program()) }
 
 test "a limit may be reached, but not passed" {
   expect are_met(Limits { max_swaps: 3 }) and not are_met(Limits { max_swaps: 2 })
+  expect are_met(Limits { max_yarns: 4 }) and not are_met(Limits { max_yarns: 3 })
 }
 
 // The program loads [0, 1], [0, 2] and [3, 1].

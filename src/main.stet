@@ -31,6 +31,7 @@ data Knit {
   carriers: CarrierCount = 4,  // the yarns that the machine can carry at once
   swap_cost: SwapCost = 10_000,  // the color error that a swap is worth; black for white is 19600
   max_swaps: SwapLimit?,  // the most swaps that the program may make
+  max_yarns: Extent?,  // the most yarns that may ever be on a carrier
   keep: List<Text>,  // a yarn that stays on a carrier from the first row to the last
 }
 
@@ -99,7 +100,8 @@ fn knit(artwork: cli.File, options: Knit) -> Text {
     packing.decode(packed) returns program
       and last read_stock returned yarns
       and program.setup.stock == yarns
-      and program.setup.carriers == min(options.carriers, yarns.size)
+      and program.setup.carriers
+        == min(min(options.carriers, yarns.size), options.max_yarns else max_count)
       and program.setup.width == options.width
       and program.setup.stitch == options.stitch
   }
@@ -139,7 +141,7 @@ fn knit(artwork: cli.File, options: Knit) -> Text {
     width: options.width,
     stitch: options.stitch,
     stock: yarns,
-    carriers: options.carriers,
+    carriers: min(options.carriers, options.max_yarns else options.carriers),
     kept: job.kept,
   }
 
@@ -162,6 +164,7 @@ fn knit(artwork: cli.File, options: Knit) -> Text {
 // Whether a program is within the limits as the user gave them.
 spec fn is_within_limits(program: Program, options: Knit) -> Bool {
   allows(options.max_swaps, program.swap_count())
+    and allows(options.max_yarns, program.yarn_count())
     and every row in program.rows { have_names(row.loaded, options.keep, program.setup.stock) }
 }
 
@@ -188,7 +191,11 @@ fn limits_of(options: Knit, yarns: Stock) -> Limits {
     fail Failure.bad_input("{kept.size} yarns are kept, but --carriers is {options.carriers}")
   }
 
-  Limits { max_swaps: options.max_swaps, kept }
+  if options.max_yarns is some(most) and kept.size > most {
+    fail Failure.bad_input("{kept.size} yarns are kept, but --max-yarns is {most}")
+  }
+
+  Limits { max_swaps: options.max_swaps, max_yarns: options.max_yarns, kept }
 }
 
 // Returns none unless the bytes hold exactly the planned program.

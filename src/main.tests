@@ -146,8 +146,31 @@ test "a limit on swaps is kept, by the yarn that does best over the rows that ar
   })
 }
 
+test "with fewer yarns allowed than carriers, fewer carriers are used" with scenarios {
+  with_tool(() => {
+    expect knit_stripes("--carriers 4 --max-yarns 2")
+      == "carriers 2, swaps 0, yarns 2, stitches 28, 16 #000000 Black, 12 #ffffff White, "
+        + "error 31592, cost 31592"
+    program = packing.decode(saved("out")) catch _ { panic("the program is damaged") }
+    expect program.setup.stock.size == 4
+  })
+}
+
+test "the three limits work together" with scenarios {
+  with_tool(() => {
+    expect knit_stripes("--carriers 2 --keep Blue --max-yarns 3 --max-swaps 1")
+      == "carriers 2, swaps 1, yarns 3, stitches 28, 12 #000000 Black, 12 #ffffff White, "
+        + "4 #0000ff Blue, error 78068, cost 88068"
+    expect loading_sheet()
+      == "thread carrier 1: Blue\nthread carrier 2: Black\nrow 4, carrier 2: Black -> White\n"
+    program = packing.decode(saved("out")) catch _ { panic("the program is damaged") }
+    expect program.rows[6].yarns() == [3, 3, 3, 3]
+  })
+}
+
 test "a limit that's out of range is refused by name, before the artwork is read" with scenarios {
-  (option, number) = each(("--max-swaps", -1), ("--max-swaps", 1001))
+  (option, number) =
+    each(("--max-swaps", -1), ("--max-swaps", 1001), ("--max-yarns", 0), ("--max-yarns", 65_536))
   with_tool(() => {
     result = run_command("knit missing.png --yarns stock -o out {option} {number}")
     expect result.exit_code == 2 and result.stdout == "" and result.stderr.contains(option)
@@ -166,10 +189,13 @@ test "kept yarns take the first carriers, in the order given" with scenarios {
 
 // The artwork is missing, so reading it first would give a different message.
 test "yarns that can't be kept are refused before the artwork is read" with scenarios {
+  three = "--keep Red --keep Blue --keep Black"
   (options, message) = each(
     ("--keep Black --keep blue", "stock: --keep names blue, which isn't in this stock"),
     ("--keep Red --keep Red", "--keep names Red twice"),
-    ("--carriers 2 --keep Red --keep Blue --keep Black", "3 yarns are kept, but --carriers is 2"),
+    ("--carriers 2 --max-yarns 3 {three}", "3 yarns are kept, but --carriers is 2"),
+    ("--carriers 3 --max-yarns 2 {three}", "3 yarns are kept, but --max-yarns is 2"),
+    ("--carriers 2 --max-yarns 1 {three}", "3 yarns are kept, but --carriers is 2"),
   )
 
   with_tool(() => {

@@ -10,6 +10,7 @@ import ./chart { Chart, Shades }
 import ./fit { are_nearest, nearest_yarns_give_the_row_error, row_error, same_yarns_fit_alike }
 import ./limits { Limits, SwapLimit, allows }
 import ./machine { YarnId, YarnSet, count_swaps, holds_set, swap_counts_agree, swaps_to, yarns_in }
+import ./narrowing { better_yarns, fewer_yarns, yarns_along }
 import ./program { Program, Row, Setup }
 import ./rationing
 import ./schedule { Candidate, Stage, SwapCost, cost_of, is_sequence }
@@ -138,6 +139,10 @@ data Choice { sets: List<YarnSet>, cost: Int, offered: ProofOnly<List<Stage>> }
 // All that a choice is made for.
 data Job { chart: read Chart, palette: read Strip, swap_cost: SwapCost, limits: read Limits }
 
+fn Job.draft(self, sets: read List<YarnSet>) -> Draft {
+  Draft { sets, kept: @limits.kept, chart: @chart, palette: @palette }
+}
+
 fn choose_sets(job: Job, proposals: Proposals) -> Choice {
   claim is_best(result, job, job.limits.max_swaps)
 
@@ -161,8 +166,13 @@ fn choose_sets(job: Job, proposals: Proposals) -> Choice {
     if best.cost == last_cost { break }
   }
 
+  // Swaps come first, so that each yarn is judged by what it can do with those that are allowed.
   if limits.max_swaps is some(most) and swaps_along(best.sets) > most {
-    best = improved(pick(edit stages, most, job), Pool.whole(palette), job)
+    best = improved(pick(edit stages, most, job), :any_yarns, job)
+  }
+
+  if limits.max_yarns is some(most) and yarns_along(best.sets).size > most {
+    best = improved(narrowed(best, most, job), :no_more_yarns, job)
   }
 
   best
@@ -203,8 +213,23 @@ fn pick(edit stages: [Stage], max_swaps: SwapLimit?, _job: Job) -> Choice {
   Choice { sets, cost: best.cost, offered: proof_only(stages) }
 }
 
+// Gives up a few yarns at a time, and chooses again with the rest.
+fn narrowed(take choice: Choice, max_yarns: Size, job: Job) -> Choice {
+  proved require is_best(choice, job, job.limits.max_swaps)
+  claim is_best(result, job, job.limits.max_swaps)
+
+  var best = choice
+  while yarns_along(best.sets).size > max_yarns {
+    invariant is_best(best, job, job.limits.max_swaps)
+
+    best = choose_again(fewer_yarns(job.draft(best.sets), max_yarns), :no_more_yarns, job)
+  }
+
+  best
+}
+
 // Chooses among variations on a choice, again and again, until that gains next to nothing.
-fn improved(take choice: Choice, pool: Pool, job: Job) -> Choice {
+fn improved(take choice: Choice, scope: Scope, job: Job) -> Choice {
   proved require is_best(choice, job, job.limits.max_swaps)
   claim is_best(result, job, job.limits.max_swaps)
 
@@ -213,11 +238,26 @@ fn improved(take choice: Choice, pool: Pool, job: Job) -> Choice {
     invariant is_best(best, job, job.limits.max_swaps)
 
     last_cost = best.cost
-    best = choose_near(best.sets, pool, job)
+    best = choose_again(best.sets, scope, job)
     if last_cost - best.cost <= last_cost / 10_000 { break }
   }
 
   best
+}
+
+// Whether variations may add to a sequence's yarns, or only trade one for another.
+type Scope = any_yarns | no_more_yarns
+
+fn choose_again(sets: List<YarnSet>, scope: Scope, job: Job) -> Choice {
+  claim is_best(result, job, job.limits.max_swaps)
+
+  match scope {
+    :any_yarns => choose_near(sets, Pool.whole(job.palette), job)
+    :no_more_yarns => {
+      better = better_yarns(job.draft(sets))
+      choose_near(better, Pool.of(yarns_along(better), job.palette), job)
+    }
+  }
 }
 
 // The candidates are just these sets and variations on them, since rationing is slow with many.
@@ -225,7 +265,7 @@ fn choose_near(sets: List<YarnSet>, pool: Pool, job: Job) -> Choice {
   claim is_best(result, job, job.limits.max_swaps)
 
   Job { chart, palette, swap_cost, limits } = job
-  near = Draft { sets, kept: limits.kept, chart, palette }.variations(pool)
+  near = job.draft(sets).variations(pool)
   var stages = first_stages(chart, row => near[row], palette, swap_cost)
   offer_variations(edit stages, borrowing.surroundings(sets), [], limits.kept, chart, palette)
   pick(edit stages, limits.max_swaps, job)

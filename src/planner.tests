@@ -181,11 +181,14 @@ test "a plan is within its limits, and is the one made without them if that is" 
   kept = random_kept(edit rng, stock.size, carriers)
   free = planned(chart, stock, carriers, swap_cost, Limits { kept }).program
 
-  max_swaps = rng.below(free.swap_count() + 2)
-  program = planned(chart, stock, carriers, swap_cost, Limits { max_swaps, kept }).program
+  max_swaps = [1000, rng.below(free.swap_count() + 2)][rng.below(2)]
+  max_yarns = [65_535, carriers + rng.below(free.yarn_count() - carriers + 2)][rng.below(2)]
+  program =
+    planned(chart, stock, carriers, swap_cost, Limits { max_swaps, max_yarns, kept }).program
   expect program.swap_count() <= max_swaps
+  expect Set.of(program.rows.flat_map(row => row.loaded)).size <= max_yarns
   for row in program.rows { expect row.loaded[..kept.size] == kept }
-  if free.swap_count() <= max_swaps { expect program == free }
+  if free.swap_count() <= max_swaps and free.yarn_count() <= max_yarns { expect program == free }
 }
 
 test "within a limit on swaps, the candidates are nearly as good as all possible sets" {
@@ -199,4 +202,33 @@ test "within a limit on swaps, the candidates are nearly as good as all possible
   }
 
   expect ideal <= total <= ideal + ideal / 100
+}
+
+test "the chosen yarns are nearly as good as the best four of six" {
+  max_swaps = each(1, 1000)
+  var rng = random.new(1), total = 0, ideal = 0
+  for _ in 0..30 {
+    chart = random_chart(edit rng)
+    yarns = random_stock(edit rng, 6)
+    total += planned(chart, yarns, 3, 100, Limits { max_swaps, max_yarns: 4 }).cost
+    var least = Int.max_value()
+    for high in 0..6 {
+      for low in 0..high {
+        four = yarns[..low] + yarns[low + 1..high] + yarns[high + 1..]
+        least = min(least, cost_with_all_sets(chart, palette_of(four), 100, max_swaps))
+      }
+    }
+
+    ideal += least
+  }
+
+  expect ideal <= total <= ideal + ideal / 100
+}
+
+// Red gains more than blue, but only by being swapped in and out twice.
+test "the yarns are chosen with the limit on swaps in mind" {
+  chart = chart_of("K K R K K R K K B")
+  (max_swaps, expected) = each((4, [0, 2]), (1, [0, 3]))
+  program = planned(chart, four_yarns(), 1, 1, Limits { max_swaps, max_yarns: 2 }).program
+  expect Set.of(program.rows.map(row => Int(row.loaded[0]))) == Set.of(expected)
 }

@@ -4,7 +4,7 @@ import random
 import ./carriers { reload }
 import ./chart { Chart, Shades }
 import ./color { Rgb, Shade }
-import ./machine { CarrierCount, Extent, YarnId }
+import ./machine { CarrierCount, Extent, YarnId, YarnSet, set_of }
 import ./picture { Picture }
 import ./program { Program, Row, Setup, StitchShape }
 import ./stock { Stock, Yarn }
@@ -33,6 +33,11 @@ pub fn chart_of(text: Str) -> Chart {
   rows =
     text.words().map(word => row_of(word.bytes.map(name => shades["KWRB".find(name) else never])))
   Chart { width: rows[0].size(), stitch: square, rows }
+}
+
+// Makes a set from each word, in the same notation.
+pub fn sets_of(text: Str) -> List<YarnSet> {
+  text.words().map(word => set_of(word.bytes.map(name => YarnId("KWRB".find(name) else never))))
 }
 
 // From the bottom up, this knits KWK, then KRR after one swap, and then BBW after two more.

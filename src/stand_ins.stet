@@ -8,7 +8,7 @@ import ./bands { across, sample_size }
 import ./carriers { reload }
 import ./chart { Chart }
 import ./color { error_between }
-import ./machine { YarnId, YarnSet, replaced, yarns_in }
+import ./machine { YarnId, YarnSet, no_yarn, replaced, yarns_in }
 import ./scoring { block_errors }
 import ./strip { Strip, lanes }
 
@@ -25,6 +25,12 @@ pub fn Pool.whole(palette: Strip) -> Pool {
 
 // One of the yarns in a row's set.
 pub data Place { row: Size, yarn: YarnId }
+
+// Returns the set with another yarn in this place, or with none if it has that yarn already.
+pub fn Place.filled(self, set: YarnSet, yarn: YarnId) -> YarnSet {
+  lane = set.find(@yarn) else panic("a place is in its row's set")
+  replaced(set, lane, if set.has(yarn) { no_yarn } else { yarn })
+}
 
 // The places of one yarn, from when it's put on a carrier until it's taken off.
 pub type Stint = List<Place>
@@ -72,8 +78,7 @@ pub fn Draft.variations(self, pool: Pool) -> List<List<YarnSet>> {
     yarn = found[at] else continue
     for place in places {
       set = @sets[place.row]
-      lane = set.find(place.yarn) else panic("a place is in its row's set")
-      if not set.has(yarn) { offered[place.row].push_unique(replaced(set, lane, yarn)) }
+      if not set.has(yarn) { offered[place.row].push_unique(place.filled(set, yarn)) }
     }
   }
 

@@ -1,11 +1,7 @@
 import random
 import ./machine { set_of }
 import ./plain
-import ./samples { chart_of, four_shades, random_palette, row_of, square }
-
-fn sets_of(words: Str) -> List<YarnSet> {
-  words.words().map(word => set_of(word.bytes.map(name => YarnId("KWRB".find(name) else never))))
-}
+import ./samples { chart_of, four_shades, random_palette, row_of, sets_of, square }
 
 test "a stint lasts while its yarn stays, and a kept yarn has none" {
   (sets, chart) = (sets_of("KWR KWR KWB KRB"), chart_of("K K K K"))
