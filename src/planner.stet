@@ -115,7 +115,8 @@ pub fn plan(take survey: Survey, stock: Stock, swap_cost: SwapCost, limits: Limi
   Survey { chart, proposals } = take survey
   setup = Setup { width: chart.width, stitch: chart.stitch, carriers: proposals.carriers, stock }
   palette = palette_of(stock)
-  Choice { sets, cost, offered } = choose_sets(Job { chart, palette, swap_cost, limits }, proposals)
+  Choice { sets, cost, offered, .. } =
+    choose_sets(Job { chart, palette, swap_cost, limits }, proposals)
   (rows, error) = knit(take chart.rows, palette, assign_carriers(sets, limits.kept))
 
   program = Program.of(setup, rows) else panic("the planned rows can be knitted")
@@ -134,7 +135,8 @@ pub fn plan(take survey: Survey, stock: Stock, swap_cost: SwapCost, limits: Limi
 }
 
 // The yarns for each row, what that sequence costs, and the candidates that it was chosen from.
-data Choice { sets: List<YarnSet>, cost: Int, offered: ProofOnly<List<Stage>> }
+// `price` is the one that rationed its swaps, which is a good guess for the next choice.
+data Choice { sets: List<YarnSet>, cost: Int, price: SwapCost, offered: ProofOnly<List<Stage>> }
 
 // All that a choice is made for.
 data Job { chart: read Chart, palette: read Strip, swap_cost: SwapCost, limits: read Limits }
@@ -150,7 +152,7 @@ fn choose_sets(job: Job, proposals: Proposals) -> Choice {
   var stages = first_stages(chart, row => proposals.for_row(row), palette, swap_cost)
 
   // A limit that isn't needed mustn't change the program, so it's first planned without one.
-  var best = pick(edit stages, none, job), tried = List<Surroundings>()
+  var best = pick(edit stages, none, swap_cost, job), tried = List<Surroundings>()
 
   // Candidates are only ever added, so the last schedule is the cheapest among all of them.
   for _ in 0..max_rounds {
@@ -162,13 +164,14 @@ fn choose_sets(job: Job, proposals: Proposals) -> Choice {
     around = borrowing.surroundings(best.sets)
     offer_variations(edit stages, around, tried, limits.kept, chart, palette)
     last_cost = best.cost
-    (best, tried) = (pick(edit stages, none, job), around)
+    (best, tried) = (pick(edit stages, none, swap_cost, job), around)
     if best.cost == last_cost { break }
   }
 
   // Swaps come first, so that each yarn is judged by what it can do with those that are allowed.
   if limits.max_swaps is some(most) and swaps_along(best.sets) > most {
-    best = improved(pick(edit stages, most, job), :any_yarns, job)
+    first = choose_among(row => proposals.for_row(row), best.sets, swap_cost, job)
+    best = improved(first, :any_yarns, job)
   }
 
   if limits.max_yarns is some(most) and yarns_along(best.sets).size > most {
@@ -185,13 +188,15 @@ fn swaps_along(sets: [YarnSet]) -> Int {
 }
 
 // Chooses among these candidates. The job is only for the claims.
-fn pick(edit stages: [Stage], max_swaps: SwapLimit?, _job: Job) -> Choice {
+fn pick(edit stages: [Stage], max_swaps: SwapLimit?, guess: SwapCost, _job: Job) -> Choice {
   proved require stages.size == _job.chart.rows.size
   proved require are_scored(stages, 0, _job.chart.rows, _job.palette, _job.swap_cost)
   claim schedule.have_same_candidates(stages, old stages) and is_best(result, _job, max_swaps)
 
+  var price: SwapCost = guess
+
   // allow(slow-guard): it's one comparison for each row
-  best = rationing.cheapest(edit stages, max_swaps)
+  best = rationing.cheapest(edit stages, max_swaps, edit price)
   spec (chart, palette, swap_cost) = (_job.chart.rows, _job.palette, _job.swap_cost)
   prove every other: List<YarnSet> {
     if are_offered(other, stages) and allows(max_swaps, swaps_before(other.size, other)) {
@@ -210,7 +215,7 @@ fn pick(edit stages: [Stage], max_swaps: SwapLimit?, _job: Job) -> Choice {
 
   sets = picked_sets(stages, best.picks)
   proof scores_add_up_to_the_true_cost(sets, stages, best.picks, chart, palette, swap_cost)
-  Choice { sets, cost: best.cost, offered: proof_only(stages) }
+  Choice { sets, cost: best.cost, price, offered: proof_only(stages) }
 }
 
 // Gives up a few yarns at a time, and chooses again with the rest.
@@ -222,7 +227,8 @@ fn narrowed(take choice: Choice, max_yarns: Size, job: Job) -> Choice {
   while yarns_along(best.sets).size > max_yarns {
     invariant is_best(best, job, job.limits.max_swaps)
 
-    best = choose_again(fewer_yarns(job.draft(best.sets), max_yarns), :no_more_yarns, job)
+    best =
+      choose_again(fewer_yarns(job.draft(best.sets), max_yarns), best.price, :no_more_yarns, job)
   }
 
   best
@@ -238,7 +244,7 @@ fn improved(take choice: Choice, scope: Scope, job: Job) -> Choice {
     invariant is_best(best, job, job.limits.max_swaps)
 
     last_cost = best.cost
-    best = choose_again(best.sets, scope, job)
+    best = choose_again(best.sets, best.price, scope, job)
     if last_cost - best.cost <= last_cost / 10_000 { break }
   }
 
@@ -248,27 +254,33 @@ fn improved(take choice: Choice, scope: Scope, job: Job) -> Choice {
 // Whether variations may add to a sequence's yarns, or only trade one for another.
 type Scope = any_yarns | no_more_yarns
 
-fn choose_again(sets: List<YarnSet>, scope: Scope, job: Job) -> Choice {
+fn choose_again(sets: List<YarnSet>, guess: SwapCost, scope: Scope, job: Job) -> Choice {
   claim is_best(result, job, job.limits.max_swaps)
 
-  match scope {
-    :any_yarns => choose_near(sets, Pool.whole(job.palette), job)
-    :no_more_yarns => {
-      better = better_yarns(job.draft(sets))
-      choose_near(better, Pool.of(yarns_along(better), job.palette), job)
-    }
+  start = if scope is :any_yarns { copy sets } else { better_yarns(job.draft(sets)) }
+  pool = match scope {
+    :any_yarns => Pool.whole(job.palette)
+    :no_more_yarns => Pool.of(yarns_along(start), job.palette)
   }
+
+  near = job.draft(start).variations(pool)
+  choose_among(row => near[row], start, guess, job)
 }
 
-// The candidates are just these sets and variations on them, since rationing is slow with many.
-fn choose_near(sets: List<YarnSet>, pool: Pool, job: Job) -> Choice {
+// The candidates are the given ones, a sequence, and what each row can borrow from that sequence.
+// Earlier rounds' candidates aren't kept, since rationing is slow with many.
+fn choose_among(
+  sets_for: pure fn(Size) -> List<YarnSet>,
+  sets: [YarnSet],
+  guess: SwapCost,
+  job: Job,
+) -> Choice {
   claim is_best(result, job, job.limits.max_swaps)
 
   Job { chart, palette, swap_cost, limits } = job
-  near = job.draft(sets).variations(pool)
-  var stages = first_stages(chart, row => near[row], palette, swap_cost)
+  var stages = first_stages(chart, row => [sets[row]] + sets_for(row), palette, swap_cost)
   offer_variations(edit stages, borrowing.surroundings(sets), [], limits.kept, chart, palette)
-  pick(edit stages, limits.max_swaps, job)
+  pick(edit stages, limits.max_swaps, guess, job)
 }
 
 // Lets each row borrow from its surroundings, unless it has already tried the same ones.

@@ -96,7 +96,8 @@ fn cost_with_all_sets(
   }
 
   var stages = chart.rows.map(row => Stage.new(scored(sets, row, palette), swap_cost, none))
-  rationing.cheapest(edit stages, max_swaps).cost
+  var price: SwapCost = swap_cost
+  rationing.cheapest(edit stages, max_swaps, edit price).cost
 }
 
 test "the candidates are nearly as good as all possible sets" {

@@ -11,13 +11,14 @@ import ./limits { SwapLimit }
 import ./machine { YarnSet, count_swaps }
 import ./schedule { Candidate, Schedule, Stage, SwapCost, max_swap_cost }
 
-// Some set has to be a candidate in every row, so that any limit can be met.
-pub fn cheapest(edit rows: [Stage], max_swaps: SwapLimit?) -> Schedule {
+// Some set has to be a candidate in every row, so that any limit can be met. `price` is a guess at
+// the price with its toll, and is left as a guess for next time.
+pub fn cheapest(edit rows: [Stage], max_swaps: SwapLimit?, edit price: SwapCost) -> Schedule {
   free = schedule.cheapest(edit rows)
   limit = max_swaps else return free
   if swaps_of(rows, free.picks) <= limit { return free }
 
-  price = fair_price(rows, free, limit)
+  price = fair_price(rows, free, limit, price)
   var priced = at_price(rows, price)
   floors = schedule.floors(edit priced)
   toll = price - rows[0].swap_cost
@@ -52,24 +53,32 @@ fn Trial.of(rows: [Stage], best: Schedule) -> Trial {
 
 // Returns about the price at which the swaps fall to the limit. Any price that's at least the rows'
 // own gives the same cost in the end, but this one leaves the fewest routes.
-fn fair_price(rows: [Stage], free: Schedule, limit: SwapLimit) -> SwapCost {
+fn fair_price(rows: [Stage], free: Schedule, limit: SwapLimit, guess: SwapCost) -> SwapCost {
   var over = Trial.of(rows, free), under: Trial? = none
+  var price = max(guess, min(over.price + 1, max_swap_cost))
+
+  // How far the next price may be from the last, in 32nds. It starts small, for a good guess.
+  var stride = 1
   loop {
-    // Once the limit lies between two trials, try the price at which those two cost the same.
-    price = if under is some(it) {
-      (it.error - over.error) / (over.swaps - it.swaps)
-    } else {
-      min(over.price * (2 + over.swaps / (limit + 1)), max_swap_cost)
-    }
-
-    if price <= over.price { return over.price }
-    if under is some(it) and price >= it.price { return it.price }
-
     var priced = at_price(rows, price)
     best = schedule.cheapest(edit priced)
     trial = Trial.of(priced, best)
-    if trial.swaps == limit { return price }
     if trial.swaps > limit { over = trial } else { under = trial }
+
+    var aim = max_swap_cost
+    if under is some(it) {
+      // No price between the two could raise the floor by more than this.
+      nearer = if over.swaps - limit < limit - it.swaps { over } else { it }
+      if (it.price - over.price) * (nearer.swaps - limit).abs() <= price / 8 { return nearer.price }
+
+      // This is the price at which the two cost the same.
+      aim = (it.error - over.error) / (over.swaps - it.swaps)
+      if aim >= it.price { return it.price }
+    }
+
+    if aim <= over.price { return over.price }
+    price = aim.clamp(price * 32 / (32 + stride), price + (price * stride).ceil_div(32))
+    stride = min(4 * stride, 256)
   }
 }
 

@@ -1,13 +1,14 @@
 import random
 import ./machine { set_of }
 
-fn stages_of(rows: [List<Candidate>], swap_cost: SwapCost) -> List<Stage> {
-  rows.map(row => Stage.new(row, swap_cost, none))
-}
-
-fn cheapest_of(rows: [List<Candidate>], swap_cost: SwapCost, limit: SwapLimit) -> Schedule {
-  var stages = stages_of(rows, swap_cost)
-  cheapest(edit stages, limit)
+fn cheapest_of(
+  rows: [List<Candidate>],
+  swap_cost: SwapCost,
+  limit: SwapLimit,
+  guess: SwapCost = 1,
+) -> Schedule {
+  var stages = rows.map(row => Stage.new(row, swap_cost, none)), price: SwapCost = guess
+  cheapest(edit stages, limit, edit price)
 }
 
 fn single_yarns(errors: [u32]) -> List<Candidate> {
@@ -55,7 +56,7 @@ fn plain_cost(rows: [List<Candidate>], swap_cost: Int, limit: Int) -> Int {
   costs.values().min() else panic("one set is in every row")
 }
 
-test "matches keeping every route" (seed: u64) {
+test "matches keeping every route, whatever the guess at the price" (seed: u64, guess: SwapCost) {
   var rng = random.new(seed)
 
   // A small spread makes for ties.
@@ -66,7 +67,7 @@ test "matches keeping every route" (seed: u64) {
   })
 
   (swap_cost, limit) = (1 + rng.below(1 + spread / 4), rng.below(12))
-  best = cheapest_of(rows, swap_cost, limit)
+  best = cheapest_of(rows, swap_cost, limit, guess)
   expect best.cost == plain_cost(rows, swap_cost, limit)
 
   picked = List.filled_by(rows.size, row => rows[row][best.picks[row]])

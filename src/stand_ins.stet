@@ -55,7 +55,7 @@ pub fn Draft.stints(self) -> List<List<Stint>> {
   stints
 }
 
-// Returns each row's own set, and then those in which a stand-in has replaced one of its yarns.
+// Returns each row's sets in which a stand-in has replaced one of its yarns.
 //
 // A stint is offered the best for each of its halves, which may be worth one more swap, the best
 // for all of it, and the best for it and a neighbor together, which would save a swap.
@@ -73,7 +73,7 @@ pub fn Draft.variations(self, pool: Pool) -> List<List<YarnSet>> {
   }
 
   found = parallel.map(searches, ((judged, _)) => @best_stand_in(judged, pool))
-  var offered = @sets.map(set => List.filled(1, set))
+  var offered = List.filled(@sets.size, List<YarnSet>())
   for at, (_, places) in searches {
     yarn = found[at] else continue
     for place in places {

@@ -15,7 +15,7 @@ test "what's best for half of a stint is offered in all of it" {
   (sets, chart) = (sets_of("KR KR KR KR"), chart_of("KW KW KB KB"))
   palette = Strip.of(four_shades())
   for offered in Draft { sets, kept: [0], chart, palette }.variations(Pool.whole(palette)) {
-    expect offered == sets_of("KR KW KB")
+    expect offered == sets_of("KW KB")
   }
 }
 
