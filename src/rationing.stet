@@ -92,98 +92,144 @@ fn at_price(rows: [Stage], price: SwapCost) -> List<Stage> {
 
 data Terms { swap_cost: SwapCost, toll: Int, limit: SwapLimit, ceiling: Int }
 
-// New yarns from some row on, and the changes after that. Routes share these, and one that's
-// dropped frees its own, so they take little memory however many rows there are.
-data Change { row: Size, yarns: YarnSet, next: Frozen<Change>? }
+// More than any sequence within a limit can cost.
+const no_route = 1 << 60
 
-// A way to knit from one row to the last. Its cost has no tolls.
-data Route { swaps: Int, cost: Int, changes: Frozen<Change>? }
+// The least that it costs to knit from one candidate to the last row, with no tolls, in just
+// `fewest` swaps, then in one more, and so on. With their tolls, none of these is under `least`.
+data Front { pick: Size, yarns: YarnSet, fewest: Size, costs: List<Int>, least: Int }
 
-// The routes from one candidate, and the least that any of them costs with its tolls.
-data Front { yarns: YarnSet, routes: List<Route>, least: Int }
+// Every row's fronts could take gigabytes, so they're only kept for one row in this many. The rest
+// are worked out again when they're needed.
+const span = 256
 
 // Returns none if every sequence within the limit costs more than the ceiling.
 fn cheapest_under(rows: [Stage], floors: [List<Int>], terms: Terms) -> Schedule? {
-  last = rows.size - 1
-  var fronts = rows[last].candidates.map(it => {
-    routes: List<Route> = [Route { swaps: 0, cost: it.error, changes: none }]
-    Front { yarns: it.yarns, routes, least: it.error }
-  })
-
-  for row in reverse 0..last {
-    var next = List<Front>()
-    for pick, candidate in rows[row].candidates {
-      if front_from(candidate, row, floors[row][pick], fronts, terms) is some(it) { next.push(it) }
-    }
-
-    fronts = next
+  var fronts = List<Front>(), saved = List<List<Front>>()
+  for row in reverse 0..rows.size {
+    if row + 1 == rows.size or (row + 1) % span == 0 { saved.push(fronts) }
+    fronts = fronts_at(row, fronts, rows, floors, terms)
+    if fronts.is_empty() { return none }
   }
 
-  var best: Change? = none, cost = terms.ceiling + 1
-  for front in fronts {
-    for route in front.routes {
-      if route.cost < cost {
-        (best, cost) = (Change { row: 0, yarns: front.yarns, next: route.changes }, route.cost)
-      }
-    }
-  }
-
-  Schedule { picks: picks_for(try best, rows), cost }
+  cost = try fronts.flat_map(front => front.costs).min()
+  if cost > terms.ceiling { return none }
+  picks = trace_up(saved, rows, floors, terms)
+  error = List.filled_by(rows.size, row => Int(rows[row].candidates[picks[row]].error)).sum()
+  if error + terms.swap_cost * swaps_of(rows, picks) != cost { panic("a route costs what it says") }
+  Schedule { picks, cost }
 }
 
-// `floor` is the least that the rows up to and including this candidate can cost, with tolls.
-simd fn front_from(
-  candidate: Candidate,
+// Returns the fronts of those of a row's candidates that have any routes.
+simd fn fronts_at(
   row: Size,
-  floor: Int,
   above: [Front],
+  rows: [Stage],
+  floors: [List<Int>],
   terms: Terms,
-) -> Front? {
-  room = terms.ceiling + terms.toll * terms.limit - floor
-  var routes = List<Route>()
-  for front in above {
-    swaps = Int(count_swaps(candidate.yarns, front.yarns))
-    spare = room - (terms.swap_cost + terms.toll) * swaps
-    if front.least > spare { continue }
-    for route in front.routes {
-      if route.swaps + swaps > terms.limit or route.cost + terms.toll * route.swaps > spare {
-        continue
-      }
+) -> List<Front> {
+  var fronts = List<Front>()
+  for pick, candidate in rows[row].candidates {
+    // This is the most that the rows above can cost, with their tolls.
+    room = terms.ceiling + terms.toll * terms.limit - floors[row][pick]
+    (fewest, costs): (Size, List<Int>) = if row + 1 == rows.size {
+      (0, [0])
+    } else {
+      costs_above(candidate.yarns, above, room, terms)
+    }
 
-      routes.push(Route {
-        swaps: route.swaps + swaps,
-        cost: route.cost + terms.swap_cost * swaps + candidate.error,
-        changes: if front.yarns == candidate.yarns {
-          route.changes
-        } else {
-          Frozen.of(Change { row: row + 1, yarns: front.yarns, next: route.changes })
-        },
-      })
+    if trimmed(pick, candidate, fewest, costs, room, terms.toll) is some(it) { fronts.push(it) }
+  }
+
+  fronts
+}
+
+// Returns what it costs to go on from some yarns, in a least number of swaps and in each one after.
+inline fn costs_above(
+  yarns: YarnSet,
+  above: [Front],
+  room: Int,
+  terms: Terms,
+) -> (Size, List<Int>) {
+  var costs = List<Int>(), start: Size = terms.limit
+  for front in above { start = min(start, front.fewest) }
+  for front in above {
+    swaps = Int(count_swaps(yarns, front.yarns))
+    fewest = front.fewest + swaps
+    if fewest > terms.limit or front.least + (terms.swap_cost + terms.toll) * swaps > room {
+      continue
+    }
+
+    count = min(front.costs.size, terms.limit + 1 - fewest)
+    costs.grow_to(fewest - start + count, no_route)
+    lower(
+      edit costs[fewest - start..fewest - start + count],
+      front.costs[..count],
+      terms.swap_cost * swaps,
+    )
+  }
+
+  (start, costs)
+}
+
+inline fn lower(edit costs: [Int], others: [Int], extra: Int) {
+  require others.size == costs.size
+
+  for at in 0..costs.size { costs[at] = min(costs[at], others[at] + extra) }
+}
+
+// Drops the routes at each end that there's no room for, and adds the candidate's own error.
+inline fn trimmed(
+  pick: Size,
+  candidate: Candidate,
+  fewest: Size,
+  costs: [Int],
+  room: Int,
+  toll: Int,
+) -> Front? {
+  var start = costs.size, end: Size = 0, least = no_route
+  for at, cost in costs {
+    with_tolls = cost + toll * (fewest + at)
+    if with_tolls <= room {
+      (start, end, least) = (min(start, at), at + 1, min(least, with_tolls))
     }
   }
 
-  best = unbeaten(routes)
-  least = try best.map(route => route.cost + terms.toll * route.swaps).min()
-  Front { yarns: candidate.yarns, routes: best, least }
-}
-
-// Leaves out each route for which another is no dearer and makes no more swaps.
-fn unbeaten(take routes: List<Route>) -> List<Route> {
-  routes.sort_by(route => (route.swaps, route.cost))
-  var best = List<Route>()
-  for route in take routes {
-    if best.is_empty() or route.cost < best[best.size - 1].cost { best.push(route) }
+  if start >= end { return none }
+  Front {
+    pick,
+    yarns: candidate.yarns,
+    fewest: fewest + start,
+    costs: costs[start..end].map(cost => cost + candidate.error),
+    least: least + candidate.error,
   }
-
-  best
 }
 
-fn picks_for(first: Change, rows: [Stage]) -> List<Size> {
-  var picks = List<Size>(), change = copy first
-  for row, stage in rows {
-    if change.next is some(next) and next.row == row { change = copy next.value }
-    pick = stage.candidates.find_min_by(it => (it.yarns != change.yarns, it.error)) else never
-    picks.push(pick)
+// Goes up from the first row, and always takes the cheapest way on with the swaps that are left.
+fn trace_up(
+  take saved: List<List<Front>>,
+  rows: [Stage],
+  floors: [List<Int>],
+  terms: Terms,
+) -> List<Size> {
+  var picks = List<Size>(), loaded: YarnSet? = none, left: Int = terms.limit
+  for start in 0..rows.size by span {
+    var tables: List<List<Front>> = [saved.pop() else panic("each span's fronts were saved")]
+    for row in reverse start..min(start + span, rows.size) {
+      tables.push(fronts_at(row, tables[tables.size - 1], rows, floors, terms))
+    }
+
+    for fronts in reverse tables[1..] {
+      ways = fronts.filter_map(front => {
+        swaps = loaded.map(it => Int(count_swaps(it, front.yarns))) else 0
+        cost = try front.costs.first_items(max(left - swaps - front.fewest + 1, 0)).min()
+        (cost + terms.swap_cost * swaps, swaps, front.pick)
+      })
+
+      (_, swaps, pick) = ways.min() else panic("the cheapest route goes on")
+      (loaded, left) = (rows[picks.size].candidates[pick].yarns, left - swaps)
+      picks.push(pick)
+    }
   }
 
   picks

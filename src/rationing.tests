@@ -61,7 +61,7 @@ test "matches keeping every route, whatever the guess at the price" (seed: u64, 
 
   // A small spread makes for ties.
   spread = [2, 10, 100_000][rng.below(3)]
-  rows = List.filled_by(1 + rng.below(30), _ => {
+  rows = List.filled_by(1 + rng.below([30, 30, 30, 600][rng.below(4)]), _ => {
     sets = List.filled_by(rng.below(6), _ => set_of([u16(rng.below(3)), u16(3 + rng.below(3))]))
     (sets + [set_of([0, 3])]).map(yarns => Candidate { yarns, error: u32(rng.below(spread)) })
   })
