@@ -105,6 +105,8 @@ pub fn Proposals.for_row(self, row: Size) -> List<YarnSet> {
   sets
 }
 
+pub fn Proposals.for_whole_picture(self) -> YarnSet { @levels[@levels.size - 1].sets[0] }
+
 // The fractional part of the golden ratio, in 16 bits. Its multiples are spread evenly but with no
 // short period, so a sample can't fall into step with a repeating pattern.
 const golden_step = 40_503

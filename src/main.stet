@@ -170,9 +170,8 @@ spec fn is_within_limits(program: Program, options: Knit) -> Bool {
 
 // Whether the first yarns have these names, in order.
 spec fn have_names(yarns: [YarnId], names: [Text], stock: Stock) -> Bool {
-  names.size <= yarns.size and every at, name in names {
-    yarns[at] < stock.size and system.escaped_name(stock[yarns[at]].name) == name.bytes
-  }
+  names.size <= yarns.size
+    and every at, name in names { yarns[at] < stock.size and stock[yarns[at]].name == name }
 }
 
 fn limits_of(options: Knit, yarns: Stock) -> Limits {
@@ -180,8 +179,7 @@ fn limits_of(options: Knit, yarns: Stock) -> Limits {
 
   var kept = List<YarnId>()
   for name in options.keep {
-    // An argument comes with a few rare characters escaped, so the stock's names need that too.
-    id = yarns.find_where(yarn => system.decode_file_name(yarn.name) == name)
+    id = yarns.find_where(yarn => yarn.name == name)
       else fail bad_file(options.yarns, "--keep names {name}, which isn't in this stock")
     if kept.has(YarnId(id)) { fail Failure.bad_input("--keep names {name} twice") }
     kept.push(YarnId(id))

@@ -176,6 +176,11 @@ fn choose_sets(job: Job, proposals: Proposals) -> Choice {
 
   if limits.max_yarns is some(most) and yarns_along(best.sets).size > most {
     best = improved(narrowed(best, most, job), :no_more_yarns, job)
+
+    // With hardly more yarns than carriers, it can be better to start from no swaps at all.
+    steady = List.filled(chart.rows.size, proposals.for_whole_picture())
+    other = choose_again(steady, swap_cost, :no_more_yarns, job)
+    if other.cost < best.cost { best = other }
   }
 
   best

@@ -79,6 +79,7 @@ def check_report(report, fabric, swaps, sheet):
     assert totals["yarns"] == len({line.split(": ")[1].split(" -> ")[-1] for line in sheet})
     assert totals["stitches"] == sum(map(len, fabric))
     assert by_yarn == collections.Counter(name for row in fabric for _, name in row)
+    return totals
 
 
 def check_preview(lines, fabric):
@@ -91,16 +92,32 @@ def check_preview(lines, fabric):
             assert line[3 * x : 3 * x + 3] == color, (from_top, column)
 
 
-def check(yarns, width, stitch, carriers, artwork=EXAMPLE / "lighthouse.png"):
+def check_limits(totals, sheet, max_swaps, max_yarns, keep):
+    assert max_swaps is None or totals["swaps"] <= max_swaps
+    assert max_yarns is None or totals["yarns"] <= max_yarns
+    for carrier, name in enumerate(keep, 1):
+        own = [line for line in sheet if f"carrier {carrier}:" in line]
+        assert own == [f"thread carrier {carrier}: {name}"]
+
+
+def check(yarns, width, stitch, carriers, artwork=EXAMPLE / "lighthouse.png",
+          max_swaps=None, max_yarns=None, keep=(), swap_cost=10_000):
+    """Returns the cost."""
     command = [PROGRAM, "knit", artwork, "--yarns", yarns, "--stitch", stitch]
+    command += [f"--swap-cost={swap_cost}", *(f"--keep={name}" for name in keep)]
+    for option, limit in [("--max-swaps", max_swaps), ("--max-yarns", max_yarns)]:
+        command += [] if limit is None else [option, str(limit)]
+
     command += f"--width {width} --carriers {carriers} -o out.knit --preview out.png".split()
     report = subprocess.check_output(command, text=True)
     fabric, swaps, sheet = run_machine(pathlib.Path("out.knit").read_bytes(), carriers)
-    check_report(report, fabric, swaps, sheet)
+    totals = check_report(report, fabric, swaps, sheet)
+    check_limits(totals, sheet, max_swaps, max_yarns, keep)
     counts, listed = subprocess.check_output([PROGRAM, "show", "out.knit"], text=True).split("\n\n")
     check_report(counts, fabric, swaps, sheet)
     assert listed.splitlines() == sheet
     check_preview(read_preview(pathlib.Path("out.png").read_bytes()), fabric)
+    return totals["cost"]
 
 
 def random_stock(size):
@@ -110,9 +127,10 @@ def random_stock(size):
     return path
 
 
-def noise(width, height):
+def noise(width, height, period=None):
     rng = random.Random(width)
-    lines = b"".join(b"\0" + rng.randbytes(3 * width) for _ in range(height))
+    motif = [b"\0" + rng.randbytes(3 * width) for _ in range(period or height)]
+    lines = b"".join(motif[y % len(motif)] for y in range(height))
     header = struct.pack(">IIBBBBB", width, height, 8, 2, 0, 0, 0)
     png = b"\x89PNG\r\n\x1a\n"
     for chunk in [b"IHDR" + header, b"IDAT" + zlib.compress(lines), b"IEND"]:
@@ -128,10 +146,39 @@ for carrier_count in range(1, 9):
 
 check(random_stock(300), 200, "4:3", 8)
 
+# The costs that the owner asked for.
+lighthouse = (EXAMPLE / "yarns.txt", 200, "4:3", 4)
+assert check(*lighthouse, max_yarns=8) <= 12_000_000
+assert check(*lighthouse, max_swaps=8) <= 9_500_000
+assert check(*lighthouse, max_yarns=12, max_swaps=12) <= 8_300_000
+
+# Three yarns do as well as they do on three carriers that never swap.
+assert check(*lighthouse, max_yarns=3) <= check(*lighthouse[:3], 3, swap_cost=10**12)
+
+# Limits that are only just met change nothing.
+check(*lighthouse)
+unlimited = pathlib.Path("out.knit").read_bytes()
+check(*lighthouse, max_swaps=39, max_yarns=22)
+assert pathlib.Path("out.knit").read_bytes() == unlimited
+
+for carrier_count in range(1, 9):
+    kept = ["Mint", "Holly red", "Black", "Olive"][: (carrier_count + 1) // 2]
+    check(EXAMPLE / "yarns.txt", 90, "4:3", carrier_count, max_swaps=5, max_yarns=7, keep=kept)
+
+# Names are compared byte for byte, so these two accents are different yarns.
+odd_names = ["Caf\u00e9", "Cafe\u0301", "-x", "caf\u00e9"]
+pathlib.Path("odd.txt").write_bytes("".join(f"#000000 {name}\n" for name in odd_names).encode())
+check("odd.txt", 20, "1:1", 4, keep=odd_names[::-1])
+
 # The widest row, the most rows and the largest stock that a program can hold.
 check(EXAMPLE / "yarns.txt", 65535, "1:1", 5, noise(65535, 2))
 check(EXAMPLE / "yarns.txt", 6, "1:1", 3, noise(6, 65535))
 check(random_stock(65535), 6, "1:1", 3)
+
+# The same under limits. Rows that repeat have the most ways to spend their swaps.
+check(EXAMPLE / "yarns.txt", 65535, "1:1", 5, noise(65535, 2), max_swaps=0, max_yarns=4)
+check(EXAMPLE / "yarns.txt", 6, "1:1", 2, noise(6, 65535, 3), 1000, 4, swap_cost=1)
+check(random_stock(65535), 6, "1:1", 3, max_swaps=4, max_yarns=5, keep=["Yarn 65534"])
 
 # This file is streamed in many steps, with the stages on different cores. From a pipe it's read
 # whole, and the answers have to be the same.
