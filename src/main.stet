@@ -4,6 +4,7 @@ import cli
 import io
 import parallel
 import system
+import ./carriers { changed_carriers }
 import ./chart { Chart }
 import ./limits { Limits, SwapLimit, allows }
 import ./machine { CarrierCount, Extent, YarnId, max_count }
@@ -11,7 +12,7 @@ import ./packing
 import ./planner { Plan }
 import ./png
 import ./preview
-import ./program { Program, StitchShape }
+import ./program { Program, StitchShape, yarns_loaded_in }
 import ./report
 import ./schedule { SwapCost }
 import ./stock { Stock }
@@ -106,14 +107,17 @@ fn knit(artwork: cli.File, options: Knit) -> Text {
       and program.setup.stitch == options.stitch
   }
 
+  // That program keeps to the user's limits.
   claim before save_program(_, packed) {
     packing.decode(packed) returns program and is_within_limits(program, options)
   }
 
-  // It's the one that was planned at the user's price, and the report is of just those bytes.
+  // It's the one that was planned at the user's price and limit on swaps, and the report is of just
+  // those bytes.
   claim if succeeds {
-    last planner.plan(_, _, price, _) returned plan
+    last planner.plan(_, _, price, given) returned plan
       and price == options.swap_cost
+      and given.max_swaps == options.max_swaps
       and last save_program(_, packed) returned _
       and packing.decode(packed) returns program
       and program == plan.program
@@ -163,9 +167,11 @@ fn knit(artwork: cli.File, options: Knit) -> Text {
 
 // Whether a program is within the limits as the user gave them.
 spec fn is_within_limits(program: Program, options: Knit) -> Bool {
-  allows(options.max_swaps, program.swap_count())
-    and allows(options.max_yarns, program.yarn_count())
-    and every row in program.rows { have_names(row.loaded, options.keep, program.setup.stock) }
+  rows = program.rows
+  swaps = range_list(1, rows.size).sum(at => changed_carriers(rows[at - 1].loaded, rows[at].loaded))
+  allows(options.max_swaps, swaps)
+    and allows(options.max_yarns, yarns_loaded_in(rows, program.setup.stock.size))
+    and every row in rows { have_names(row.loaded, options.keep, program.setup.stock) }
 }
 
 // Whether the first yarns have these names, in order.

@@ -13,7 +13,7 @@ import ./machine { YarnId, YarnSet, count_swaps, holds_set, swap_counts_agree, s
 import ./narrowing { better_yarns, fewer_yarns, yarns_along }
 import ./program { Program, Row, Setup }
 import ./rationing
-import ./schedule { Candidate, Stage, SwapCost, cost_of, is_sequence }
+import ./schedule { Candidate, Stage, SwapCost, cost_of, is_sequence, swaps_in }
 import ./scoring { error_of_stitches, errors_of_sets, nearest_carriers }
 import ./stand_ins { Draft, Pool }
 import ./stock { Stock }
@@ -208,6 +208,7 @@ fn pick(edit stages: [Stage], max_swaps: SwapLimit?, guess: SwapCost, _job: Job)
       best.cost <= true_cost(other, chart, palette, swap_cost)
     }
   } by {
+    picks_swap_as_their_sets_do(other, stages, picks_of(other, stages))
     scores_add_up_to_the_true_cost(
       other,
       stages,

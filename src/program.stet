@@ -114,15 +114,34 @@ pub fn Program.yarn_count(self) -> Int {
   claim result == yarns_loaded_in(@rows, @setup.stock.size)
 
   var is_loaded = List.filled(@setup.stock.size, false)
-  for row in @rows {
-    for yarn in row.loaded { is_loaded[yarn] = true }
+  for at, row in @rows {
+    invariant every yarn, found in is_loaded { found == is_loaded_in(@rows[..at], yarn) }
+
+    for carrier, held in row.loaded {
+      invariant every yarn, found in is_loaded {
+        found == (is_loaded_in(@rows[..at], yarn) or row.loaded[..carrier].any(it => it == yarn))
+      }
+
+      is_loaded[held] = true
+    }
   }
 
-  is_loaded.count(it => it)
+  var count = 0
+  for yarn, found in is_loaded {
+    invariant count == yarns_loaded_in(@rows, yarn)
+
+    count += Int(found)
+  }
+
+  count
 }
 
 pub spec fn yarns_loaded_in(rows: [Row], stock_size: Int) -> Int {
-  range_list(0, stock_size).count(yarn => rows.any(row => row.loaded.any(it => it == yarn)))
+  range_list(0, stock_size).count(yarn => is_loaded_in(rows, yarn))
+}
+
+spec fn is_loaded_in(rows: [Row], yarn: Int) -> Bool {
+  rows.any(row => row.loaded.any(it => it == yarn))
 }
 
 // Returns a count for each yarn in the stock.

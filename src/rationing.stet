@@ -7,25 +7,64 @@
 // dropped if it would then pass a ceiling, even with the toll refunded for every swap that's
 // allowed. The ceiling starts low, and is raised until some sequence is under it.
 
-import ./limits { SwapLimit }
-import ./machine { YarnSet, count_swaps }
-import ./schedule { Candidate, Schedule, Stage, SwapCost, max_swap_cost }
+part proofs/rationing
 
-// Some set has to be a candidate in every row, so that any limit can be met. `price` is a guess at
-// the price with its toll, and is left as a guess for next time.
+import ./limits { SwapLimit, allows }
+import ./machine { YarnSet, count_swaps, swaps_to }
+import ./schedule {
+  Candidate, Schedule, Stage, SwapCost, cost_of, have_one_swap_cost, have_same_candidates,
+  is_sequence, max_swap_cost, swaps_in,
+}
+
+// Whether a schedule costs what it says, and no sequence within the limit is cheaper.
+pub spec fn is_cheapest_within(best: Schedule, rows: [Stage], max_swaps: Int?) -> Bool {
+  is_sequence(rows, best.picks)
+    and best.cost == cost_of(rows, best.picks, rows.size)
+    and every other: List<Size> {
+      if is_sequence(rows, other) and allows(max_swaps, swaps_in(rows, other, rows.size)) {
+        best.cost <= cost_of(rows, other, rows.size)
+      }
+    }
+}
+
+// Some sequence of the candidates has to be within the limit. `price` is a guess at what a swap
+// should cost with its toll, and is left as a guess for next time.
 pub fn cheapest(edit rows: [Stage], max_swaps: SwapLimit?, edit price: SwapCost) -> Schedule {
+  require rows.size > 0, have_one_swap_cost(rows)
+  claim have_same_candidates(rows, old rows) and is_cheapest_within(result, rows, max_swaps)
+
   free = schedule.cheapest(edit rows)
   limit = max_swaps else return free
   if swaps_of(rows, free.picks) <= limit { return free }
 
   price = fair_price(rows, free, limit, price)
+  cheapest_with_toll(rows, limit, price)
+}
+
+fn cheapest_with_toll(rows: [Stage], limit: SwapLimit, price: SwapCost) -> Schedule {
+  require rows.size > 0, have_one_swap_cost(rows), price >= rows[0].swap_cost
+  claim is_cheapest_within(result, rows, limit)
+
+  (swap_cost, toll) = (rows[0].swap_cost, price - rows[0].swap_cost)
+  prove every row in 0..rows.size { rows[row].swap_cost == swap_cost }
   var priced = at_price(rows, price)
   floors = schedule.floors(edit priced)
-  toll = price - rows[0].swap_cost
-  least = (floors[rows.size - 1].min() else never) - toll * limit
+  prove every picks: List<Size> {
+    if is_sequence(rows, picks) { is_above_floors(picks, floors, rows, toll) }
+  } by {
+    prove is_sequence(priced, picks)
+    prove every row in 0..rows.size {
+      floors[row][picks[row]]
+        <= cost_of(rows, picks, row + 1) + toll * swaps_in(rows, picks, row + 1)
+    } by {
+      tolls_add_up(rows, priced, picks, swap_cost, toll, row + 1)
+    }
+  }
+
+  least = (floors[rows.size - 1].min() else panic("a row has candidates")) - toll * limit
   var slack = toll / 64
   loop {
-    terms = Terms { swap_cost: rows[0].swap_cost, toll, limit, ceiling: least + slack }
+    terms = Terms { swap_cost, toll, limit, ceiling: least + slack }
     if cheapest_under(rows, floors, terms) is some(found) { return found }
     slack = 4 * slack + 1
   }
@@ -39,6 +78,26 @@ fn swaps_of(rows: [Stage], picks: [Size]) -> Int {
   }
 
   swaps
+}
+
+fn cost_along(rows: [Stage], picks: [Size]) -> Int {
+  require picks.size == rows.size, every row, pick in picks { pick < rows[row].candidates.size }
+  claim result == cost_of(rows, picks, rows.size)
+
+  var cost = 0
+  for row, stage in rows {
+    invariant cost == cost_of(rows, picks, row)
+
+    own = stage.candidates[picks[row]]
+    if row > 0 {
+      cost += stage.swap_cost
+        * count_swaps(rows[row - 1].candidates[picks[row - 1]].yarns, own.yarns)
+    }
+
+    cost += own.error
+  }
+
+  cost
 }
 
 // ## The toll
@@ -83,6 +142,10 @@ fn fair_price(rows: [Stage], free: Schedule, limit: SwapLimit, guess: SwapCost) 
 }
 
 fn at_price(rows: [Stage], price: SwapCost) -> List<Stage> {
+  claim result.size == rows.size and every row, stage in result {
+    stage.candidates == rows[row].candidates and stage.swap_cost == price
+  }
+
   var priced = List<Stage>()
   for row in rows { priced.push(Stage.new(row.candidates, price, priced.last())) }
   priced
@@ -105,8 +168,19 @@ const span = 256
 
 // Returns none if every sequence within the limit costs more than the ceiling.
 fn cheapest_under(rows: [Stage], floors: [List<Int>], terms: Terms) -> Schedule? {
+  proved require rows.size > 0 and terms.toll >= 0 and all_have_price(rows, terms.swap_cost)
+  proved require every picks: List<Size> {
+    if is_sequence(rows, picks) { is_above_floors(picks, floors, rows, terms.toll) }
+  }
+
+  claim if result is some(best) { is_cheapest_within(best, rows, terms.limit) }
+
   var fronts = List<Front>(), saved = List<List<Front>>()
   for row in reverse 0..rows.size {
+    invariant every picks: List<Size> {
+      if is_contender(picks, rows, terms) { is_covered(picks, row, fronts, rows, terms.toll) }
+    }
+
     if row + 1 == rows.size or (row + 1) % span == 0 { saved.push(fronts) }
     fronts = fronts_at(row, fronts, rows, floors, terms)
     if fronts.is_empty() { return none }
@@ -114,9 +188,13 @@ fn cheapest_under(rows: [Stage], floors: [List<Int>], terms: Terms) -> Schedule?
 
   cost = try fronts.flat_map(front => front.costs).min()
   if cost > terms.ceiling { return none }
+  prove every other: List<Size> {
+    if is_contender(other, rows, terms) { cost <= cost_of(rows, other, rows.size) }
+  }
+
+  // Only the bound above is proved, so the way back to it is checked.
   picks = trace_up(saved, rows, floors, terms)
-  error = List.filled_by(rows.size, row => Int(rows[row].candidates[picks[row]].error)).sum()
-  if error + terms.swap_cost * swaps_of(rows, picks) != cost { panic("a route costs what it says") }
+  if cost_along(rows, picks) != cost { panic("a route costs what it says") }
   Schedule { picks, cost }
 }
 
@@ -128,20 +206,77 @@ simd fn fronts_at(
   floors: [List<Int>],
   terms: Terms,
 ) -> List<Front> {
+  claim every picks: List<Size> {
+    if is_due(picks, row, above, rows, floors, terms) {
+      is_covered(picks, row, result, rows, terms.toll)
+    }
+  }
+
   var fronts = List<Front>()
-  for pick, candidate in rows[row].candidates {
-    // This is the most that the rows above can cost, with their tolls.
-    room = terms.ceiling + terms.toll * terms.limit - floors[row][pick]
-    (fewest, costs): (Size, List<Int>) = if row + 1 == rows.size {
-      (0, [0])
-    } else {
-      costs_above(candidate.yarns, above, room, terms)
+  for pick in 0..rows[row].candidates.size {
+    invariant every picks: List<Size> {
+      if is_due(picks, row, above, rows, floors, terms) and picks[row] < pick {
+        is_covered(picks, row, fronts, rows, terms.toll)
+      }
     }
 
-    if trimmed(pick, candidate, fewest, costs, room, terms.toll) is some(it) { fronts.push(it) }
+    if front_of(pick, row, above, rows, floors, terms) is some(front) { fronts.push(front) }
   }
 
   fronts
+}
+
+inline fn front_of(
+  pick: Size,
+  row: Size,
+  above: [Front],
+  rows: [Stage],
+  floors: [List<Int>],
+  terms: Terms,
+) -> Front? {
+  claim every picks: List<Size> {
+    if is_due(picks, row, above, rows, floors, terms) and picks[row] == pick {
+      result is some(front) and front.covers(picks, row, rows, terms.toll)
+    }
+  }
+
+  // This is the most that the rows above can cost, with their tolls.
+  room = terms.ceiling + terms.toll * terms.limit - floors[row][pick]
+  candidate = rows[row].candidates[pick]
+  (fewest, costs): (Size, List<Int>) = if row + 1 == rows.size {
+    (0, [0])
+  } else {
+    costs_above(candidate.yarns, above, room, terms)
+  }
+
+  front = trimmed(pick, candidate, fewest, costs, room, terms.toll)
+  prove every picks: List<Size> {
+    if is_due(picks, row, above, rows, floors, terms) and picks[row] == pick {
+      front is some(it) and it.covers(picks, row, rows, terms.toll)
+    }
+  } by {
+    swaps = swaps_in(rows, picks, rows.size) - swaps_in(rows, picks, row + 1)
+    cost = cost_of(rows, picks, rows.size) - cost_of(rows, picks, row + 1)
+    prove floors[row][pick]
+      <= cost_of(rows, picks, row + 1) + terms.toll * swaps_in(rows, picks, row + 1)
+    prove terms.toll * swaps_in(rows, picks, rows.size) <= terms.toll * terms.limit
+    prove cost + terms.toll * swaps <= room
+    if row + 1 < rows.size {
+      next = above.first_where(it => it.covers(picks, row + 1, rows, terms.toll)) else never
+      step = swaps_to(candidate.yarns, next.yarns)
+      prove swaps_in(rows, picks, row + 2) == swaps_in(rows, picks, row + 1) + step
+      prove cost_of(rows, picks, row + 2)
+        == cost_of(rows, picks, row + 1)
+          + terms.swap_cost * step
+          + rows[row + 1].candidates[picks[row + 1]].error
+      prove takes_in(fewest, costs, next, swaps - step - next.fewest, candidate.yarns, room, terms)
+    }
+
+    prove has_cost(fewest, costs, swaps, cost)
+    prove costs[swaps - fewest] + terms.toll * (fewest + (swaps - fewest)) <= room
+  }
+
+  front
 }
 
 // Returns what it costs to go on from some yarns, in a least number of swaps and in each one after.
@@ -151,9 +286,17 @@ inline fn costs_above(
   room: Int,
   terms: Terms,
 ) -> (Size, List<Int>) {
+  claim every front in above {
+    every at in 0..front.costs.size { takes_in(result.0, result.1, front, at, yarns, room, terms) }
+  }
+
   var costs = List<Int>(), start: Size = terms.limit
   for front in above { start = min(start, front.fewest) }
-  for front in above {
+  for number, front in above {
+    invariant every done in above[..number] {
+      every at in 0..done.costs.size { takes_in(start, costs, done, at, yarns, room, terms) }
+    }
+
     swaps = Int(count_swaps(yarns, front.yarns))
     fewest = front.fewest + swaps
     if fewest > terms.limit or front.least + (terms.swap_cost + terms.toll) * swaps > room {
@@ -174,6 +317,7 @@ inline fn costs_above(
 
 inline fn lower(edit costs: [Int], others: [Int], extra: Int) {
   require others.size == costs.size
+  claim every at, cost in costs { cost == min((old costs)[at], others[at] + extra) }
 
   for at in 0..costs.size { costs[at] = min(costs[at], others[at] + extra) }
 }
@@ -187,8 +331,23 @@ inline fn trimmed(
   room: Int,
   toll: Int,
 ) -> Front? {
+  claim if result is some(front) { front.yarns == candidate.yarns and front.has_least(toll) }
+  claim every at, cost in costs {
+    if cost + toll * (fewest + at) <= room {
+      result is some(front)
+        and has_cost(front.fewest, front.costs, fewest + at, cost + candidate.error)
+    }
+  }
+
   var start = costs.size, end: Size = 0, least = no_route
   for at, cost in costs {
+    invariant end <= at and (start >= end or least <= room)
+    invariant every i in 0..at {
+      if costs[i] + toll * (fewest + i) <= room {
+        start <= i < end and least <= costs[i] + toll * (fewest + i)
+      }
+    }
+
     with_tolls = cost + toll * (fewest + at)
     if with_tolls <= room {
       (start, end, least) = (min(start, at), at + 1, min(least, with_tolls))

@@ -54,6 +54,17 @@ pub spec fn cost_of(rows: [Stage], picks: [Size], count: Int) -> Int {
     + last.error
 }
 
+// The swaps between the first `count` rows.
+pub spec fn swaps_in(rows: [Stage], picks: [Size], count: Int) -> Int {
+  require is_sequence(rows, picks), count <= rows.size
+  claim result >= 0
+
+  if count <= 1 { return 0 }
+  before = rows[count - 2].candidates[picks[count - 2]]
+  swaps_in(rows, picks, count - 1)
+    + swaps_to(before.yarns, rows[count - 1].candidates[picks[count - 1]].yarns)
+}
+
 // Whether a schedule costs what it says, and no other sequence of these candidates is cheaper.
 pub spec fn is_cheapest(schedule: Schedule, rows: [Stage]) -> Bool {
   is_sequence(rows, schedule.picks)
@@ -110,11 +121,33 @@ pub fn cheapest(edit rows: [Stage]) -> Schedule {
 
 // Returns the least cost of knitting up to and including each candidate of each row.
 pub simd fn floors(edit rows: [Stage]) -> List<List<Int>> {
+  require have_one_swap_cost(rows)
+  claim have_same_candidates(rows, old rows) and result.size == rows.size
+  claim every row, stage in rows { result[row].size == stage.candidates.size }
+  claim every picks: List<Size> {
+    if is_sequence(rows, picks) {
+      every row, pick in picks { result[row][pick] <= cost_of(rows, picks, row + 1) }
+    }
+  }
+
   link(edit rows)
   var costs = List<List<Int>>(), below = 0
-  for stage in rows {
+  for row, stage in rows {
+    invariant costs.size == row and below == least_cost(rows, row)
+    invariant every i in 0..row { are_least_costs(costs[i], rows[i], least_cost(rows, i)) }
+
     costs.push(stage.candidates.map(it => below + best_way(stage.earlier, it, stage.swap_cost).0))
     below += stage.rise
+  }
+
+  prove every picks: List<Size> {
+    if is_sequence(rows, picks) {
+      every row, pick in picks { costs[row][pick] <= cost_of(rows, picks, row + 1) }
+    }
+  } by {
+    prove every row, pick in picks { costs[row][pick] <= cost_of(rows, picks, row + 1) } by {
+      no_way_is_under_its_least_cost(rows, picks, row, costs[row])
+    }
   }
 
   costs
@@ -337,6 +370,42 @@ proof fn routes_are_cheapest(rows: [Stage], picks: [Size], row: Int) {
   stage = rows[row]
   last = stage.candidates[picks[row]]
   if row == 0 { return }
+
+  routes_are_cheapest(rows, picks, row - 1)
+  before = rows[row - 1].candidates[picks[row - 1]]
+  spare = cost_of(rows, picks, row) - least_cost(rows, row)
+  previous = stage.earlier.find_where(route => {
+    route.extra + stage.swap_cost * swaps_to(route.yarns, before.yarns) <= spare
+  }) else never
+
+  detours_save_nothing(stage.earlier[previous].yarns, before.yarns, last.yarns)
+  prove arrival(stage.earlier, previous, last.yarns, stage.swap_cost)
+    <= spare + stage.swap_cost * swaps_to(before.yarns, last.yarns)
+}
+
+// Whether no earlier route gets to any of a row's candidates for less than these costs.
+spec fn are_least_costs(costs: [Int], stage: Stage, below: Int) -> Bool {
+  costs.size == stage.candidates.size and every pick, candidate in stage.candidates {
+    every previous in 0..max(stage.earlier.size, 1) {
+      costs[pick]
+        <= below
+          + arrival(stage.earlier, previous, candidate.yarns, stage.swap_cost)
+          + candidate.error
+    }
+  }
+}
+
+proof fn no_way_is_under_its_least_cost(rows: [Stage], picks: [Size], row: Int, costs: [Int]) {
+  require are_linked(rows, rows.size), have_one_swap_cost(rows), 0 <= row < rows.size
+  require is_sequence(rows, picks), are_least_costs(costs, rows[row], least_cost(rows, row))
+  claim costs[picks[row]] <= cost_of(rows, picks, row + 1)
+
+  stage = rows[row]
+  last = stage.candidates[picks[row]]
+  if row == 0 {
+    prove arrival(stage.earlier, 0, last.yarns, stage.swap_cost) == 0
+    return
+  }
 
   routes_are_cheapest(rows, picks, row - 1)
   before = rows[row - 1].candidates[picks[row - 1]]
