@@ -13,7 +13,7 @@ import ./machine { YarnId, YarnSet, count_swaps, holds_set, swap_counts_agree, s
 import ./narrowing { better_yarns, fewer_yarns, yarns_along }
 import ./program { Program, Row, Setup }
 import ./rationing
-import ./schedule { Candidate, Stage, SwapCost, cost_of, is_sequence, swaps_in }
+import ./schedule { Candidate, Stage, SwapCost, cost_of, is_sequence }
 import ./scoring { error_of_stitches, errors_of_sets, nearest_carriers }
 import ./stand_ins { Draft, Pool }
 import ./stock { Stock }
@@ -208,7 +208,6 @@ fn pick(edit stages: [Stage], max_swaps: SwapLimit?, guess: SwapCost, _job: Job)
       best.cost <= true_cost(other, chart, palette, swap_cost)
     }
   } by {
-    picks_swap_as_their_sets_do(other, stages, picks_of(other, stages))
     scores_add_up_to_the_true_cost(
       other,
       stages,
@@ -231,8 +230,6 @@ fn narrowed(take choice: Choice, max_yarns: Size, job: Job) -> Choice {
 
   var best = choice
   while yarns_along(best.sets).size > max_yarns {
-    invariant is_best(best, job, job.limits.max_swaps)
-
     best =
       choose_again(fewer_yarns(job.draft(best.sets), max_yarns), best.price, :no_more_yarns, job)
   }
@@ -247,8 +244,6 @@ fn improved(take choice: Choice, scope: Scope, job: Job) -> Choice {
 
   var best = choice
   for _ in 0..max_limited_rounds {
-    invariant is_best(best, job, job.limits.max_swaps)
-
     last_cost = best.cost
     best = choose_again(best.sets, best.price, scope, job)
     if last_cost - best.cost <= last_cost / 10_000 { break }

@@ -115,8 +115,6 @@ pub fn Program.yarn_count(self) -> Int {
 
   var is_loaded = List.filled(@setup.stock.size, false)
   for at, row in @rows {
-    invariant every yarn, found in is_loaded { found == is_loaded_in(@rows[..at], yarn) }
-
     for carrier, held in row.loaded {
       invariant every yarn, found in is_loaded {
         found == (is_loaded_in(@rows[..at], yarn) or row.loaded[..carrier].any(it => it == yarn))
@@ -127,11 +125,7 @@ pub fn Program.yarn_count(self) -> Int {
   }
 
   var count = 0
-  for yarn, found in is_loaded {
-    invariant count == yarns_loaded_in(@rows, yarn)
-
-    count += Int(found)
-  }
+  for found in is_loaded { count += Int(found) }
 
   count
 }

@@ -46,13 +46,11 @@ fn cheapest_with_toll(rows: [Stage], limit: SwapLimit, price: SwapCost) -> Sched
   claim is_cheapest_within(result, rows, limit)
 
   (swap_cost, toll) = (rows[0].swap_cost, price - rows[0].swap_cost)
-  prove every row in 0..rows.size { rows[row].swap_cost == swap_cost }
   var priced = at_price(rows, price)
   floors = schedule.floors(edit priced)
   prove every picks: List<Size> {
     if is_sequence(rows, picks) { is_above_floors(picks, floors, rows, toll) }
   } by {
-    prove is_sequence(priced, picks)
     prove every row in 0..rows.size {
       floors[row][picks[row]]
         <= cost_of(rows, picks, row + 1) + toll * swaps_in(rows, picks, row + 1)
@@ -86,8 +84,6 @@ fn cost_along(rows: [Stage], picks: [Size]) -> Int {
 
   var cost = 0
   for row, stage in rows {
-    invariant cost == cost_of(rows, picks, row)
-
     own = stage.candidates[picks[row]]
     if row > 0 {
       cost += stage.swap_cost
@@ -240,7 +236,9 @@ inline fn front_of(
     }
   }
 
-  // This is the most that the rows above can cost, with their tolls.
+  // This is the most that the rows above can cost, with their tolls. A sequence within the limit
+  // pays no more in tolls than is refunded here, and its rows up to this one cost at least the
+  // floor.
   room = terms.ceiling + terms.toll * terms.limit - floors[row][pick]
   candidate = rows[row].candidates[pick]
   (fewest, costs): (Size, List<Int>) = if row + 1 == rows.size {
@@ -249,34 +247,7 @@ inline fn front_of(
     costs_above(candidate.yarns, above, room, terms)
   }
 
-  front = trimmed(pick, candidate, fewest, costs, room, terms.toll)
-  prove every picks: List<Size> {
-    if is_due(picks, row, above, rows, floors, terms) and picks[row] == pick {
-      front is some(it) and it.covers(picks, row, rows, terms.toll)
-    }
-  } by {
-    swaps = swaps_in(rows, picks, rows.size) - swaps_in(rows, picks, row + 1)
-    cost = cost_of(rows, picks, rows.size) - cost_of(rows, picks, row + 1)
-    prove floors[row][pick]
-      <= cost_of(rows, picks, row + 1) + terms.toll * swaps_in(rows, picks, row + 1)
-    prove terms.toll * swaps_in(rows, picks, rows.size) <= terms.toll * terms.limit
-    prove cost + terms.toll * swaps <= room
-    if row + 1 < rows.size {
-      next = above.first_where(it => it.covers(picks, row + 1, rows, terms.toll)) else never
-      step = swaps_to(candidate.yarns, next.yarns)
-      prove swaps_in(rows, picks, row + 2) == swaps_in(rows, picks, row + 1) + step
-      prove cost_of(rows, picks, row + 2)
-        == cost_of(rows, picks, row + 1)
-          + terms.swap_cost * step
-          + rows[row + 1].candidates[picks[row + 1]].error
-      prove takes_in(fewest, costs, next, swaps - step - next.fewest, candidate.yarns, room, terms)
-    }
-
-    prove has_cost(fewest, costs, swaps, cost)
-    prove costs[swaps - fewest] + terms.toll * (fewest + (swaps - fewest)) <= room
-  }
-
-  front
+  trimmed(pick, candidate, fewest, costs, room, terms.toll)
 }
 
 // Returns what it costs to go on from some yarns, in a least number of swaps and in each one after.

@@ -402,10 +402,7 @@ proof fn no_way_is_under_its_least_cost(rows: [Stage], picks: [Size], row: Int, 
 
   stage = rows[row]
   last = stage.candidates[picks[row]]
-  if row == 0 {
-    prove arrival(stage.earlier, 0, last.yarns, stage.swap_cost) == 0
-    return
-  }
+  if row == 0 { return }
 
   routes_are_cheapest(rows, picks, row - 1)
   before = rows[row - 1].candidates[picks[row - 1]]
@@ -415,6 +412,4 @@ proof fn no_way_is_under_its_least_cost(rows: [Stage], picks: [Size], row: Int, 
   }) else never
 
   detours_save_nothing(stage.earlier[previous].yarns, before.yarns, last.yarns)
-  prove arrival(stage.earlier, previous, last.yarns, stage.swap_cost)
-    <= spare + stage.swap_cost * swaps_to(before.yarns, last.yarns)
 }

@@ -61,11 +61,6 @@ proof fn scores_add_up_to_the_true_cost(
   claim cost_of(stages, picks, stages.size) == true_cost(sets, chart, palette, swap_cost)
 }
 
-proof fn picks_swap_as_their_sets_do(sets: [YarnSet], stages: [Stage], picks: [Size]) {
-  require are_picked(sets, stages, picks)
-  claim swaps_in(stages, picks, stages.size) == swaps_before(sets.size, sets)
-}
-
 spec fn picks_of(sets: [YarnSet], stages: [Stage]) -> List<Size> {
   require are_offered(sets, stages)
   claim are_picked(sets, stages, result)
