@@ -2,7 +2,7 @@
 // swap.
 
 import parallel
-import ./machine { YarnId, YarnSet, no_yarn, replaced, set_of, yarns_in }
+import ./machine { YarnId, YarnSet, no_yarn, set_of, yarns_in }
 import ./scoring { errors_of_sets }
 import ./stand_ins { Draft, Place, Pool, Stint }
 
@@ -16,11 +16,9 @@ pub fn yarns_along(sets: [YarnSet]) -> List<YarnId> {
 // Does without some of the yarns that are missed least. What one is missed for depends on the
 // others, so this goes only part of the way down to `max_yarns`.
 pub fn fewer_yarns(draft: Draft, max_yarns: Size) -> List<YarnSet> {
-  yarns = yarns_along(draft.sets)
-
-  stints = draft.stints().flatten()
-  dropped =
-    least_missed(draft, stints, Pool.of(yarns, draft.palette), (yarns.size - max_yarns).ceil_div(4))
+  (yarns, stints) = (yarns_along(draft.sets), draft.stints().flatten())
+  count = (yarns.size - max_yarns).ceil_div(4)
+  dropped = least_missed(draft, stints, Pool.of(yarns, draft.palette), count)
   rest = Pool.of(yarns.filter(yarn => not dropped.has(yarn)), draft.palette)
   leaving = stints.filter(stint => dropped.has(stint[0].yarn))
   found =
@@ -45,13 +43,16 @@ pub fn fewer_yarns(draft: Draft, max_yarns: Size) -> List<YarnSet> {
   sets
 }
 
+// What it adds to the error to do without a yarn, and the stand-in for its longest stint.
+data Loss { error: Int = 0, rows: Size = 0, heir: YarnId = no_yarn }
+
+// Returns at least one yarn, and at most `count`.
 fn least_missed(draft: Draft, stints: [Stint], pool: Pool, count: Size) -> Set<YarnId> {
   trials = parallel.map(stints, stint => {
     other = draft.best_stand_in(stint, pool) else panic("there's more than one yarn")
     (other, added_error(draft, stint, other))
   })
 
-  // Each yarn's loss, and the stand-in for its longest stint.
   var losses = Map<YarnId, Loss>()
   for at, stint in stints {
     edit loss = losses.get_or_insert(stint[0].yarn, Loss {})
@@ -69,8 +70,6 @@ fn least_missed(draft: Draft, stints: [Stint], pool: Pool, count: Size) -> Set<Y
 
   dropped
 }
-
-data Loss { error: Int = 0, rows: Size = 0, heir: YarnId = no_yarn }
 
 // Replaces each yarn, wherever it's loaded, if one that isn't in use would do better there.
 pub fn better_yarns(draft: Draft) -> List<YarnSet> {

@@ -19,6 +19,14 @@ test "what's best for half of a stint is offered in all of it" {
   }
 }
 
+test "only the pool's yarns are offered, however well another would do" {
+  (sets, chart) = (sets_of("KR KR KR KR"), chart_of("KW KW KB KB"))
+  palette = Strip.of(four_shades())
+  draft = Draft { sets, kept: [0], chart, palette }
+  for offered in draft.variations(Pool.of([0, 2, 3], palette)) { expect offered == sets_of("KB") }
+  for offered in draft.variations(Pool.of([0, 2], palette)) { expect offered.is_empty() }
+}
+
 test "if every stitch is sampled, the stand-in is the best in the pool" (seed: u64) {
   var rng = random.new(seed)
   shades = random_palette(edit rng, 80, 135)
