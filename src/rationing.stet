@@ -9,6 +9,7 @@
 
 part proofs/rationing
 
+import parallel
 import ./limits { SwapLimit, allows }
 import ./machine { YarnSet, count_swaps, swaps_to }
 import ./schedule {
@@ -116,14 +117,17 @@ fn fair_price(rows: [Stage], free: Schedule, limit: SwapLimit, guess: SwapCost) 
   var stride = 1
   loop {
     var priced = at_price(rows, price)
+
+    // allow(slow-guard): it's one comparison for each row
     best = schedule.cheapest(edit priced)
     trial = Trial.of(priced, best)
     if trial.swaps > limit { over = trial } else { under = trial }
 
     var aim = max_swap_cost
     if under is some(it) {
-      // No price between the two could raise the floor by more than this.
       nearer = if over.swaps - limit < limit - it.swaps { over } else { it }
+
+      // It's near enough if no price between the two could raise the floor by much.
       if (it.price - over.price) * (nearer.swaps - limit).abs() <= price / 8 { return nearer.price }
 
       // This is the price at which the two cost the same.
@@ -137,10 +141,31 @@ fn fair_price(rows: [Stage], free: Schedule, limit: SwapLimit, guess: SwapCost) 
   }
 }
 
+// At a high price a wrong guess at the row before takes many rows to forget, so the cores get only
+// a few, long parts.
 fn at_price(rows: [Stage], price: SwapCost) -> List<Stage> {
-  claim result.size == rows.size and every row, stage in result {
-    stage.candidates == rows[row].candidates and stage.swap_cost == price
+  claim are_repriced(result, rows, price)
+
+  part_size = rows.size.ceil_div(4)
+  parts = parallel.filled_by(4, number => {
+    repriced(
+      rows[min(number * part_size, rows.size)..min((number + 1) * part_size, rows.size)],
+      price,
+    )
+  })
+
+  var priced = List<Stage>()
+  for number, part in take parts {
+    invariant are_repriced(priced, rows[..min(number * part_size, rows.size)], price)
+
+    priced.append(part)
   }
+
+  priced
+}
+
+fn repriced(rows: [Stage], price: SwapCost) -> List<Stage> {
+  claim are_repriced(result, rows, price)
 
   var priced = List<Stage>()
   for row in rows { priced.push(Stage.new(row.candidates, price, priced.last())) }

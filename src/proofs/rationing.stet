@@ -6,6 +6,12 @@ spec fn all_have_price(rows: [Stage], price: Int) -> Bool {
   every stage in rows { stage.swap_cost == price }
 }
 
+spec fn are_repriced(priced: [Stage], rows: [Stage], price: Int) -> Bool {
+  priced.size == rows.size and every row, stage in priced {
+    stage.candidates == rows[row].candidates and stage.swap_cost == price
+  }
+}
+
 // Whether a sequence is within the limit and under the ceiling.
 spec fn is_contender(picks: [Size], rows: [Stage], terms: Terms) -> Bool {
   is_sequence(rows, picks)
