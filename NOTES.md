@@ -30,6 +30,7 @@ None.
   the stock or is given twice, and so are more kept yarns than `--carriers` or `--max-yarns` allows.
   If both are too few, the message names `--carriers`.
 - There's no limit on the artwork's pixels.
+- The carriers after the kept yarns are first threaded in the stock's order.
 - There's no dithering. If two loaded yarns are equally near a stitch, it gets the one that's earlier
   in the stock. Colors too close to tell apart may count as equal.
 - Two yarns may share a color, but not a name. Names are compared byte for byte, by `--keep` too.

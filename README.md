@@ -9,10 +9,11 @@ the stop.
       --out tmp/lighthouse.knit --preview tmp/lighthouse.png
     tmp/yarnfit show tmp/lighthouse.knit
 
-`knit` writes the packed program and a preview that's decoded from it. It prints the swaps, the
-stitches in each yarn, the color error and the total cost. `show` reads a saved program, prints its
-counts and a list of its swaps, and takes `--preview` too. Both exit with 2 for bad input, and with 3
-if they can't write their output. A closed pipe ends them with 141, as it does other commands.
+`knit` writes the packed program and a preview that's decoded from it. It prints the swaps, how
+many yarns are ever on a carrier, the stitches in each yarn, the color error and the total cost.
+`show` reads a saved program, prints its counts and a list of its swaps, and takes `--preview` too.
+Both exit with 2 for bad input, and with 3 if they can't write their output. A closed pipe ends them
+with 141, as it does other commands.
 
 | Option | Default | Meaning |
 |-|-|-|
@@ -21,10 +22,23 @@ if they can't write their output. A closed pipe ends them with 141, as it does o
 | `--stitch W:H` | 4:3 | A stitch's width to its height. A gauge of 28 stitches by 36 rows is `36:28` |
 | `--carriers N` | 4 | Yarns that the machine carries at once, up to 8 |
 | `--swap-cost N` | 10000 | The color error that one swap is worth. Raise it for fewer swaps |
+| `--max-swaps N` | | The most swaps, from 0 to 1000. One that doesn't pay still isn't made |
+| `--max-yarns N` | | The most yarns that are ever on a carrier, knitted or idle, from 1 to 65535. They're chosen from the whole stock |
+| `--keep NAME` | | A yarn that stays on a carrier from the first row to the last. Repeat it for more. They take carriers 1, 2 and so on, and count toward `--max-yarns` |
 
 A stitch's error is its squared distance from the artwork in Oklab, with the two chroma axes doubled.
 Black for white is 19,600 points, and a near miss is about 100. To knit pixel art one stitch to a
 pixel, give its width and `--stitch 1:1`.
+
+The limits work alone or together. The yarns that they lead to are good, but may not be the best.
+The example costs:
+
+| Limits | Swaps | Yarns | Cost |
+|-|-|-|-|
+| None | 39 | 22 | 5,100,956 |
+| `--max-yarns 8` | 10 | 8 | 11,387,163 |
+| `--max-swaps 8` | 8 | 11 | 8,867,803 |
+| `--max-yarns 12 --max-swaps 12` | 12 | 12 | 8,073,047 |
 
 ## How it works
 1. The artwork is averaged onto the grid of stitches (src/chart.stet, src/scaling.stet). Shades are
@@ -36,9 +50,15 @@ pixel, give its width and `--stitch 1:1`.
 3. Dynamic programming picks the sequence with the least error plus swap cost (src/schedule.stet).
 4. Rows get more candidates by borrowing yarns from the rows around them, and the sequence is picked
    again, for up to eight rounds (src/borrowing.stet).
-5. Yarns get their carriers, and each stitch gets the nearest loaded yarn. The top of
+5. If that has too many swaps, the cheapest sequence within the limit is picked (src/rationing.stet).
+   It's picked again among variations on itself, in which other yarns stand in for its own
+   (src/stand_ins.stet), until that gains next to nothing.
+6. If it has too many yarns, those that are missed least are given up a few at a time, and the rest
+   are traded for better ones from the stock (src/narrowing.stet). Each time, the sequence is picked
+   again from sets of just the yarns that are left.
+7. Yarns get their carriers, and each stitch gets the nearest loaded yarn. The top of
    src/packing.stet describes the file.
-6. The preview is drawn (src/preview.stet). If its stitches are plain blocks, it's compressed
+8. The preview is drawn (src/preview.stet). If its stitches are plain blocks, it's compressed
    straight from them instead (src/blocks.stet).
 
 The averaging and the search run while the PNG is still being inflated, so the picture isn't held
@@ -63,6 +83,10 @@ Most of a small job from a photograph is inflating its PNG, which only one core 
 needs about 5 bytes of memory for each stitch. A preview whose stitches are drawn as Vs needs 6 for
 each pixel, and is most of the example's 35 ms.
 
+With `--max-yarns 16 --max-swaps 100`, those photographs take about 0.2 s at 1,000 stitches and 6
+carriers, and one that needs 400 swaps without them takes 2 s. The slowest job that was tried is
+65,535 rows of noise on 8 carriers, cut down to 1,000 swaps and 16 yarns, in a minute and 1 GB.
+
 bench/make_load.c writes such artwork. bench/time_load.py times builds on it, and checks that they
 give the same answers.
 
@@ -73,18 +97,20 @@ parsed. Running out of memory isn't counted as a crash.
 
 **Proved**
 - A saved program has your stock, your width and your stitch, and has as many carriers as you gave,
-  or one for each yarn if that's fewer. That it has the right number of rows is only tested.
+  or one for each yarn that the stock or `--max-yarns` has, if that's fewer. That it has the right
+  number of rows is only tested.
 - A run that succeeds has saved the program, and any preview, under the names that you gave.
-- Each row has one of its candidate sets loaded, and no other sequence of them costs less. That's by
-  the rows' true errors, since every candidate's score is proved to be that. Which sets become
-  candidates is only tested.
+- Each row has one of its candidate sets loaded, and no sequence of them that's within
+  `--max-swaps` costs less. That's by the rows' true errors, since every candidate's score is proved
+  to be that. Where the limit rules out the cheapest sequence, the least cost is proved, and that the
+  chosen one comes to just that is checked on every run. Which sets become candidates is only tested.
 - Each stitch gets the nearest loaded yarn, and the one that's earlier in the stock in a tie.
 - Reloading the carriers loads exactly the wanted yarns, moves none that stays, and makes just the
   swaps that the sequence paid for. The reported error and cost are those of the finished stitches
   and swaps.
 - Every program packs to the format in src/packing_format.stet, and decodes to the same program.
-- The counts of stitches, swaps and stitches by yarn that `knit` and `show` print are those of the
-  bytes that were saved or read. `show`'s list of swaps is only tested.
+- The counts of stitches, swaps, yarns and stitches by yarn that `knit` and `show` print are those of
+  the bytes that were saved or read. `show`'s list of swaps is only tested.
 - The preview is made from those bytes too. If it's of plain blocks, the literals and matches that
   it's compressed to spell exactly the colors of the rows that its lines show. Which row each line
   shows, and turning the matches into a PNG, are only tested.
@@ -96,6 +122,8 @@ parsed. Running out of memory isn't counted as a crash.
 these checks.
 - No row uses more yarns than there are carriers, every stitch uses a stocked yarn that's loaded at
   that moment, and a yarn that stays keeps its carrier. That covers a program that's read, too.
+- The program has no more swaps or yarns than you allowed, and each yarn that you named with `--keep`
+  is on its own carrier in every row.
 - An output isn't one of the files that the run has read, and the preview isn't the program's file.
   Another program could still move a file there between the check and the save.
 
@@ -108,8 +136,11 @@ A run also checks its cost and reads its packed bytes back, though both are prov
 - Scaling, the shades of colors, the search for candidates and their quality. Nor is it proved that
   scaling, planning and drawing never crash. The shortcuts in scaling and searching are compared
   with the plain versions in src/plain.tests.
-- That artwork whose stitches have only stocked colors, and no more of them than there are carriers,
-  is knitted exactly and with no swaps.
+- That artwork whose stitches have only stocked colors is knitted exactly and with no swaps, if those
+  and the kept yarns fit the carriers that are used.
+- That valid limits always give a program, that limits which are already met don't change it, and
+  that invalid ones are refused. So is the choice of yarns, and that the candidates then hold no
+  others. slow/time_limits.py checks the time that a large job takes under limits.
 - The bound on an estimate's error, which is argued in a comment. The sums are tested against it on
   stitches of hundreds of lines or columns, the rounding on light that's as far off as it allows,
   and the two together on borderline colors, with up to 12,000 lines or columns to a stitch.
