@@ -75,3 +75,22 @@ pub fn reload(loaded: [YarnId], wanted: [YarnId]) -> List<YarnId> {
 
   next
 }
+
+// Loads the wanted yarns that are missing, and leaves the other carriers alone. `wanted` has a yarn
+// for each carrier, and may repeat one. A missing yarn takes that carrier if its yarn is no longer
+// wanted, and otherwise the first such carrier.
+pub fn top_up(loaded: [YarnId], wanted: [YarnId]) -> List<YarnId> {
+  var next = copy loaded
+  for carrier, yarn in wanted {
+    if next.has(yarn) { continue }
+    free = if wanted.has(next[carrier]) {
+      next.find_where(held => not wanted.has(held)) else panic("each new yarn displaces an old one")
+    } else {
+      carrier
+    }
+
+    next[free] = yarn
+  }
+
+  next
+}
