@@ -13,6 +13,7 @@ import ./planner { Plan }
 import ./png
 import ./preview
 import ./program { Program, StitchShape, yarns_loaded_in }
+import ./recoloring { Change }
 import ./report
 import ./schedule { SwapCost }
 import ./stock { Stock }
@@ -20,8 +21,9 @@ import ./survey { Request, Survey }
 
 // Reduces artwork to stocked yarns, with only a few in each row.
 type Command =
-  | knit(artwork: cli.File, Knit)  // turn a PNG into a stitch program
-  | show(program: cli.File, Show)  // print a stitch program's counts and its swaps
+  | knit(artwork: cli.File, Knit)        // turn a PNG into a stitch program
+  | show(program: cli.File, Show)        // print a stitch program's counts and its swaps
+  | recolor(program: cli.File, Recolor)  // change one yarn in a stitch program
 
 data Knit {
   yarns: cli.File,  // the stock, with a line such as `#b3202c Holly red` for each yarn
@@ -40,11 +42,20 @@ data Show {
   preview: cli.File?,  // where to write a PNG of the knitted fabric
 }
 
+data Recolor {
+  from: Text,          // the yarn to take out
+  to: Text,            // the yarn from the program's stock to knit in its place
+  out: cli.File,       // where to write the new program
+  preview: cli.File?,  // where to write a PNG of the knitted fabric
+}
+
 Command is cli.Cli
 
 Knit is cli.Cli {
   out as "-o --out", stitch as "--stitch W:H", keep as "--keep NAME"
 }
+
+Recolor is cli.Cli { from as "--from NAME", to as "--to NAME", out as "-o --out" }
 
 // The ways that a run can fail, each with its message for the user.
 type Failure = bad_input(Text) | write_failed(Text)
@@ -82,12 +93,14 @@ fn run(command: Command) {
         and last knit returned whole
         and output == whole.bytes
       :show(source, _) => last read(source) returned packed and reports(output, packed)
+      :recolor(_, _) => last save_program(_, packed) returned _ and reports(output, packed)
     }
   }
 
   text = match command {
     :knit(artwork, options) => knit(artwork, options)
     :show(source, options) => show(source, options)
+    :recolor(source, options) => recolor(source, options)
   }
 
   io.with_stdout(add => add(text)) catch e {
@@ -227,10 +240,55 @@ fn show(source: cli.File, options: Show) -> Text {
 
   claim if succeeds and options.preview is some(file) { save_preview(file, _, source) returned _ }
 
-  packed = read(source)
-  program = packing.decode(packed) catch e { fail bad_file(source, "{e}") }
+  program = read_program(source)
   if options.preview is some(file) { save_preview(file, program, source) }
+  listing(program)
+}
+
+fn recolor(source: cli.File, options: Recolor) -> Text {
+  planned = read_recolored(source, options)
+  check_apart(options.out, [source])
+  check_apart_from_report(options.out)
+  if options.preview is some(file) { check_apart(file, [source]) }
+
+  packed = packing.encode(planned)
+  program = read_back(packed, planned) else panic("a packed program reads back the same")
+
+  save_program(options.out, packed)
+  if options.preview is some(file) { save_preview(file, program, options.out) }
+  listing(program)
+}
+
+// The original is dropped when this returns, which leaves room to read the new program back.
+fn read_recolored(source: cli.File, options: Recolor) -> Program {
+  original = read_program(source)
+  from = yarn_named(options.from, "--from", original.setup.stock, source)
+  to = yarn_named(options.to, "--to", original.setup.stock, source)
+  if from == to {
+    fail Failure.bad_input("--from and --to both name {options.from}")
+  }
+
+  recoloring.recolor(original, Change { from, to })
+}
+
+// Unlike a stock list, a program that's read may have two yarns with one name.
+fn yarn_named(name: Str, option: Str, yarns: Stock, source: cli.File) -> YarnId {
+  id = yarns.find_where(yarn => yarn.name == name)
+    else fail bad_file(source, "{option} names {name}, which isn't in this program's stock")
+  if yarns[id + 1..].any(yarn => yarn.name == name) {
+    fail bad_file(source, "{option} names {name}, which is in this program's stock more than once")
+  }
+
+  YarnId(id)
+}
+
+fn listing(program: Program) -> Text {
   report.summary(program) + "\n" + report.loading_sheet(program)
+}
+
+fn read_program(file: cli.File) -> Program {
+  packed = read(file)
+  packing.decode(packed) catch e { fail bad_file(file, "{e}") }
 }
 
 // This has its own name so that claims can tell it from saving a preview.

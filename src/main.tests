@@ -290,3 +290,175 @@ test "reading back refuses bytes that hold any other program" {
   other = Program.of(other_setup, other_rows) else panic("the other program is valid too")
   expect read_back(packing.encode(other), planned) is none
 }
+
+// Peat is threaded but idle, and Petrol and Dark olive are only in the stock.
+const approved = "KNT1\u{4}\0\u{4}\0\u{4}\u{3}\u{3}\u{6}\0"
+  + "\u{1b}$G\u{4}Navy/k:\u{4}Fernn\u{1a},\u{6}Claret\u{1d}_n\u{6}Petrol"
+  + "E)\u{1e}\u{4}PeatwtE\nDark olive"
+  + "\0\0\u{1}\0\u{4}\0\0\u{14}\0\u{5}\u{2}\u{2}\0T\u{2}\u{1}\0\u{10}v^ \u{11}"
+
+const approved_listing = """
+  width              4
+  rows               4
+  carriers           3
+  swaps              2
+  yarns              4
+  stitches          16
+                     8  #1b2447 Navy
+                     5  #2f6b3a Fern
+                     3  #6e1a2c Claret
+
+  thread carrier 1: Navy
+  thread carrier 2: Fern
+  thread carrier 3: Peat
+  row 3, carrier 2: Fern -> Claret
+  row 4, carrier 2: Claret -> Fern
+
+  """
+
+const fern_to_petrol = "recolor p.knit --from Fern --to Petrol"
+
+fn with_approved(scene: fn()) {
+  with_tool(() => {
+    write_file("p.knit", approved)
+    scene()
+  })
+}
+
+test "recolor changes one yarn, and prints and draws what show would" with scenarios {
+  printed = """
+    width              4
+    rows               4
+    carriers           3
+    swaps              2
+    yarns              4
+    stitches          16
+                       8  #1b2447 Navy
+                       3  #6e1a2c Claret
+                       5  #777445 Dark olive
+
+    thread carrier 1: Navy
+    thread carrier 2: Dark olive
+    thread carrier 3: Peat
+    row 3, carrier 2: Dark olive -> Claret
+    row 4, carrier 2: Claret -> Dark olive
+
+    """
+
+  with_approved(() => {
+    expect run_command("recolor p.knit --from Fern --to 'Dark olive' --out q.knit --preview q.png")
+      == CommandResult { stdout: printed }
+    expect run_command("show q.knit --preview shown.png") == CommandResult { stdout: printed }
+    expect saved("q.png") == saved("shown.png")
+  })
+}
+
+test "an idle yarn is changed too" with scenarios {
+  with_approved(() => {
+    expect run_command("recolor p.knit --from Peat --to Petrol -o q.knit")
+      == CommandResult { stdout: approved_listing.replace("Peat", "Petrol") }
+  })
+}
+
+test "changing a yarn that's never on a carrier writes the same program" with scenarios {
+  with_approved(() => {
+    expect run_command("recolor p.knit --from Petrol --to 'Dark olive' --out q.knit")
+      == CommandResult { stdout: approved_listing }
+    expect saved("q.knit") == approved.bytes
+  })
+}
+
+test "a yarn can be changed to one that's on another carrier" with scenarios {
+  printed = """
+    width              4
+    rows               4
+    carriers           3
+    swaps              0
+    yarns              3
+    stitches          16
+                      13  #1b2447 Navy
+                       3  #6e1a2c Claret
+
+    thread carrier 1: Navy
+    thread carrier 2: Claret
+    thread carrier 3: Peat
+
+    """
+
+  with_approved(() => {
+    expect run_command("recolor p.knit --from Fern --to Navy -o q.knit")
+      == CommandResult { stdout: printed }
+  })
+}
+
+test "recolor refuses names that aren't two of the program's yarns" with scenarios {
+  (from, to, message) = each(
+    ("Fern", "petrol", "p.knit: --to names petrol, which isn't in this program's stock"),
+    ("Moss", "Petrol", "p.knit: --from names Moss, which isn't in this program's stock"),
+    ("Petrol", "Petrol", "--from and --to both name Petrol"),
+  )
+
+  with_approved(() => {
+    expect run_command("recolor p.knit --from {from} --to {to} --out q.knit --preview q.png")
+      == refusal(message)
+    expect read_file_bytes("q.knit") is none and read_file_bytes("q.png") is none
+  })
+}
+
+test "recolor refuses a name that two of the program's yarns have, but not the others"
+    with scenarios {
+  sample = small_program()
+  setup = Setup { ..sample.setup, stock: sample.setup.stock + [sample.setup.stock[0]] }
+  problem = "names K, which is in this program's stock more than once"
+  with_tool(() => {
+    write_file("p", packing.encode(Program.of(setup, sample.rows) else panic("it's valid")))
+    expect run_command("recolor p --from K --to W -o q") == refusal("p: --from {problem}")
+    expect run_command("recolor p --from W --to K -o q") == refusal("p: --to {problem}")
+    expect read_file_bytes("q") is none
+    expect run_command("recolor p --from R --to W -o q").exit_code == 0
+  })
+}
+
+test "recolor refuses the files that show does, in the same words" with scenarios {
+  (file, problem) = each(
+    ("damaged", "the program is damaged: its checksum is wrong"),
+    ("stock", "this isn't a stitch program"),
+    ("missing", "no such file or folder"),
+  )
+
+  with_tool(() => {
+    write_file("damaged", approved.replace("\0\u{10}", "\u{1}\u{10}"))
+    expect run_command("show {file}") == refusal("{file}: {problem}")
+    expect run_command("recolor {file} --from Fern --to Petrol --out q.knit")
+      == refusal("{file}: {problem}")
+    expect read_file_bytes("q.knit") is none
+  })
+}
+
+test "recolor's outputs are refused as knit's are" with scenarios {
+  with_approved(() => {
+    for outputs in ["-o ./p.knit", "-o q.knit --preview ./p.knit"] {
+      expect run_command("{fern_to_petrol} {outputs}")
+        == refusal("./p.knit: writing this would overwrite p.knit")
+    }
+
+    expect saved("p.knit") == approved.bytes and read_file_bytes("q.knit") is none
+
+    // The program is saved first, so it stays if its preview is refused or can't be written.
+    expect run_command("{fern_to_petrol} -o q.knit --preview ./q.knit")
+      == refusal("./q.knit: writing this would overwrite q.knit")
+    for outputs in ["-o nowhere/q.knit", "-o r.knit --preview nowhere/r.png"] {
+      result = run_command("{fern_to_petrol} {outputs}")
+      expect result.exit_code == 3 and result.stdout == ""
+    }
+
+    expect run_command("show q.knit").exit_code == 0 and saved("r.knit") == saved("q.knit")
+  })
+}
+
+test "whatever fails, a recolored program is the old one or the new one" with scenarios {
+  with_approved(() => {
+    write_file("q.knit", approved)
+    check_all_or_nothing("{fern_to_petrol} -o q.knit")
+  })
+}

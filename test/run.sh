@@ -36,6 +36,13 @@ expect_exit 0 "$PROGRAM" show new.knit
 expect_exit 2 "$PROGRAM" knit "$artwork" --yarns stock -o /dev/stdout
 expect_text err 'the report is printed there'
 
+expect_exit 2 "$PROGRAM" recolor small.knit --from Red --to Blue -o /dev/stdout
+expect_text err 'the report is printed there'
+
+ln -s small.knit approved
+expect_exit 2 "$PROGRAM" recolor small.knit --from Red --to Blue -o approved
+expect_text err 'would overwrite small.knit'
+
 expect_exit 2 "$PROGRAM" knit nowhere/art.png --yarns stock -o small.knit
 expect_text err 'no such file or folder'
 
