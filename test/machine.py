@@ -4,6 +4,7 @@ checks the report and the preview against what came out."""
 
 import collections
 import io
+import itertools
 import os
 import pathlib
 import random
@@ -70,13 +71,18 @@ def read_preview(png):
     return [lines[y * stride + 1 : (y + 1) * stride] for y in range(height)]
 
 
+def yarns_in(sheet):
+    """Returns the names of the yarns that are ever on a carrier."""
+    return {line.split(": ")[1].split(" -> ")[-1] for line in sheet}
+
+
 def check_report(report, fabric, swaps, sheet):
     lines = [line.split(None, 2) for line in report.splitlines()]
     totals = {line[0]: int(line[1]) for line in lines if len(line) == 2}
     by_yarn = {line[2]: int(line[0]) for line in lines if len(line) == 3}
     assert (totals["width"], totals["rows"]) == (len(fabric[0]), len(fabric))
     assert totals["swaps"] == swaps
-    assert totals["yarns"] == len({line.split(": ")[1].split(" -> ")[-1] for line in sheet})
+    assert totals["yarns"] == len(yarns_in(sheet))
     assert totals["stitches"] == sum(map(len, fabric))
     assert by_yarn == collections.Counter(name for row in fabric for _, name in row)
     return totals
@@ -120,6 +126,34 @@ def check(yarns, width, stitch, carriers, artwork=EXAMPLE / "lighthouse.png",
     return totals["cost"]
 
 
+def check_recolor(old, new, keep=()):
+    """Changes a yarn in the program that `check` saved last."""
+    original = pathlib.Path("out.knit").read_bytes()
+    fabric, swaps, sheet = run_machine(original, 8)
+    command = [PROGRAM, "recolor", "out.knit", f"--from={old}", f"--to={new}"]
+    command += "-o new.knit --preview new.png".split()
+    report = subprocess.check_output(command, text=True)
+    packed = pathlib.Path("new.knit").read_bytes()
+    new_fabric, new_swaps, new_sheet = run_machine(packed, original[10])
+
+    names = [[new if name == old else name for _, name in row] for row in fabric]
+    assert [[name for _, name in row] for row in new_fabric] == names
+    assert packed[:10] == original[:10] and old not in yarns_in(new_sheet)
+    assert new in yarns_in(new_sheet) if old in yarns_in(sheet) else packed == original
+
+    counts, listed = report.split("\n\n")
+    totals = check_report(counts, new_fabric, new_swaps, new_sheet)
+    check_limits(totals, new_sheet, swaps, len(yarns_in(sheet)), keep)
+    assert listed.splitlines() == new_sheet
+    check_preview(read_preview(pathlib.Path("new.png").read_bytes()), new_fabric)
+
+
+def threaded():
+    """Returns the names of the yarns that the last program starts with."""
+    _, _, sheet = run_machine(pathlib.Path("out.knit").read_bytes(), 8)
+    return [line.split(": ")[1] for line in sheet if line.startswith("thread")]
+
+
 def random_stock(size):
     rng = random.Random(size)
     path = pathlib.Path(f"stock{size}.txt")
@@ -161,24 +195,36 @@ unlimited = pathlib.Path("out.knit").read_bytes()
 check(*lighthouse, max_swaps=39, max_yarns=22)
 assert pathlib.Path("out.knit").read_bytes() == unlimited
 
+# Fern has run out. It shares rows with some of these, and never meets others.
+for name in ["Navy", "Petrol", "Cornflower", "Snow", "Olive"]:
+    check_recolor("Fern", name)
+
 for carrier_count in range(1, 9):
     kept = ["Mint", "Holly red", "Black", "Olive"][: (carrier_count + 1) // 2]
     check(EXAMPLE / "yarns.txt", 90, "4:3", carrier_count, max_swaps=5, max_yarns=7, keep=kept)
+    check_recolor("Navy", kept[-1], kept)
 
 # Names are compared byte for byte, so these two accents are different yarns.
 odd_names = ["Caf\u00e9", "Cafe\u0301", "-x", "caf\u00e9"]
 pathlib.Path("odd.txt").write_bytes("".join(f"#000000 {name}\n" for name in odd_names).encode())
 check("odd.txt", 20, "1:1", 4, keep=odd_names[::-1])
 
+# The whole stock is loaded, so these have one carrier fewer.
+for pair in itertools.permutations(odd_names, 2):
+    check_recolor(*pair)
+
 # The widest row, the most rows and the largest stock that a program can hold.
 check(EXAMPLE / "yarns.txt", 65535, "1:1", 5, noise(65535, 2))
+check_recolor(*threaded()[:2])
 check(EXAMPLE / "yarns.txt", 6, "1:1", 3, noise(6, 65535))
+check_recolor(*threaded()[:2])
 check(random_stock(65535), 6, "1:1", 3)
 
 # The same under limits. Rows that repeat have the most ways to spend their swaps.
 check(EXAMPLE / "yarns.txt", 65535, "1:1", 5, noise(65535, 2), max_swaps=0, max_yarns=4)
 check(EXAMPLE / "yarns.txt", 6, "1:1", 2, noise(6, 65535, 3), 1000, 4, swap_cost=1)
 check(random_stock(65535), 6, "1:1", 3, max_swaps=4, max_yarns=5, keep=["Yarn 65534"])
+check_recolor(threaded()[1], "Yarn 65534", ["Yarn 65534"])
 
 # This file is streamed in many steps, with the stages on different cores. From a pipe it's read
 # whole, and the answers have to be the same.
