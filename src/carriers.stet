@@ -80,16 +80,58 @@ pub fn reload(loaded: [YarnId], wanted: [YarnId]) -> List<YarnId> {
 // for each carrier, and may repeat one. A missing yarn takes that carrier if its yarn is no longer
 // wanted, and otherwise the first such carrier.
 pub fn top_up(loaded: [YarnId], wanted: [YarnId]) -> List<YarnId> {
+  proved require has_no_repeats(loaded)
+  proved require wanted.size == loaded.size or every yarn in wanted { loaded.has(yarn) }
+  claim never panics
+  claim result.size == loaded.size and has_no_repeats(result) and keeps_carriers(loaded, result)
+  claim every yarn in wanted { result.has(yarn) }
+  claim every carrier, held in loaded {
+    result[carrier] == held or (not wanted.has(held) and wanted.has(result[carrier]))
+  }
+
+  claim changed_carriers(loaded, result) <= swaps_between(loaded, wanted)
+
+  // If the machine can go straight to the wanted list, it does.
+  spec is_reachable =
+    wanted.size == loaded.size and has_no_repeats(wanted) and keeps_carriers(loaded, wanted)
+  claim if is_reachable { result == wanted }
+
   var next = copy loaded
   for carrier, yarn in wanted {
+    invariant next.size == loaded.size and has_no_repeats(next)
+    invariant every done in 0..carrier { next.has(wanted[done]) }
+    invariant every at, held in loaded {
+      next[at] == held
+        or (not wanted.has(held) and not loaded.has(next[at]) and wanted[..carrier].has(next[at]))
+    }
+
+    invariant range_list(0, loaded.size).count(at => loaded[at] != next[at])
+      <= swaps_between(loaded, wanted[..carrier])
+    invariant if is_reachable {
+      every at, held in next {
+        held == if at < carrier { wanted[at] } else { loaded[at] }
+      }
+    }
+
     if next.has(yarn) { continue }
+    prove any held in next { not wanted.has(held) } by {
+      if every held in next { wanted.has(held) } { pigeonhole(next + [yarn], it => it, wanted) }
+    }
+
     free = if wanted.has(next[carrier]) {
       next.find_where(held => not wanted.has(held)) else panic("each new yarn displaces an old one")
     } else {
       carrier
     }
 
+    spec earlier = next
     next[free] = yarn
+    proof count_differs_at(
+      range_list(0, loaded.size),
+      free,
+      at => loaded[at] != earlier[at],
+      at => loaded[at] != next[at],
+    )
   }
 
   next

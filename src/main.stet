@@ -246,6 +246,28 @@ fn show(source: cli.File, options: Show) -> Text {
 }
 
 fn recolor(source: cli.File, options: Recolor) -> Text {
+  // The bytes that are saved hold the program that was read, with the named yarn changed.
+  claim before save_program(_, packed) {
+    last read(source) returned bytes
+      and packing.decode(bytes) returns original
+      and packing.decode(packed) returns program
+      and is_as_asked(program, original, options)
+  }
+
+  claim if succeeds {
+    last save_program(options.out, packed) returned _ and reports(result.bytes, packed)
+  }
+
+  claim before save_preview(_, shown, _) {
+    last save_program(_, packed) returned _
+      and packing.decode(packed) returns saved
+      and saved == shown
+  }
+
+  claim if succeeds and options.preview is some(file) {
+    save_preview(file, _, options.out) returned _
+  }
+
   planned = read_recolored(source, options)
   check_apart(options.out, [source])
   check_apart_from_report(options.out)
@@ -259,8 +281,22 @@ fn recolor(source: cli.File, options: Recolor) -> Text {
   listing(program)
 }
 
+spec fn is_as_asked(program: Program, original: Program, options: Recolor) -> Bool {
+  yarns = original.setup.stock
+  yarns.find_where(yarn => yarn.name == options.from) is some(from)
+    and yarns.find_where(yarn => yarn.name == options.to) is some(to)
+    and from != to
+    and recoloring.is_recoloring(program, original, Change { from: YarnId(from), to: YarnId(to) })
+}
+
 // The original is dropped when this returns, which leaves room to read the new program back.
 fn read_recolored(source: cli.File, options: Recolor) -> Program {
+  claim if succeeds {
+    last read(source) returned bytes
+      and packing.decode(bytes) returns original
+      and is_as_asked(result, original, options)
+  }
+
   original = read_program(source)
   from = yarn_named(options.from, "--from", original.setup.stock, source)
   to = yarn_named(options.to, "--to", original.setup.stock, source)

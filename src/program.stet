@@ -46,6 +46,15 @@ pub fn Program.of(take setup: Setup, take rows: List<Row>) -> Program? {
     if valid.setup == old setup and valid.rows == old rows { result is not none }
   }
 
+  // The same, for a caller that has only the rows.
+  claim if 1 <= old rows.size <= max_count
+      and (every row in old rows { row.fits(old setup) })
+      and (every at in 1..old rows.size {
+        keeps_carriers(old rows[at - 1].loaded, old rows[at].loaded)
+      }) {
+    result is not none
+  }
+
   if not (1 <= rows.size <= max_count) or not rows.all(row => row.fits(setup)) { return none }
   for at in 1..rows.size {
     if not keeps_carriers(rows[at - 1].loaded, rows[at].loaded) { return none }
@@ -134,7 +143,7 @@ pub spec fn yarns_loaded_in(rows: [Row], stock_size: Int) -> Int {
   range_list(0, stock_size).count(yarn => is_loaded_in(rows, yarn))
 }
 
-spec fn is_loaded_in(rows: [Row], yarn: Int) -> Bool {
+pub spec fn is_loaded_in(rows: [Row], yarn: Int) -> Bool {
   rows.any(row => row.loaded.any(it => it == yarn))
 }
 

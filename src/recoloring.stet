@@ -1,33 +1,154 @@
 // Changes one yarn in a finished program. The new yarn may be in the program already, and it can't
 // be on two carriers or move between them, so the carriers are dealt out again, a row at a time.
 
-import ./carriers { top_up }
-import ./machine { YarnId }
-import ./program { Program, Row, Setup }
+part proofs/recoloring
+
+import ./carriers { changed_carriers, has_no_repeats, keeps_carriers, top_up }
+import ./machine { YarnId, max_carriers, no_yarn, swaps_between }
+import ./program { Program, Row, Setup, is_loaded_in, yarns_loaded_in }
 
 pub data Change { from: YarnId, to: YarnId } where from != to
 
+// What the owner asks of a recolored program.
+pub spec fn is_recoloring(after: Program, before: Program, change: Change) -> Bool {
+  stock = before.setup.stock
+  after.setup.width == before.setup.width
+    and after.setup.stitch == before.setup.stitch
+    and after.setup.stock == stock
+    and after.rows.size == before.rows.size
+    and (every at, row in after.rows { is_recolored_row(row, before.rows[at], change) })
+    and swaps_in(after.rows) <= swaps_in(before.rows)
+    and yarns_loaded_in(after.rows, stock.size) <= yarns_loaded_in(before.rows, stock.size)
+    and (is_loaded_in(before.rows, change.from) or after == before)
+}
+
+// Each stitch is in the right yarn, and each yarn is loaded as it was, even if it's idle.
+spec fn is_recolored_row(after: Row, before: Row, change: Change) -> Bool {
+  after.stitches.size == before.stitches.size
+    and (every column in 0..before.stitches.size {
+      yarn_at(column, after) == recolored(yarn_at(column, before), change)
+    })
+    and (every yarn in before.loaded { after.loaded.has(recolored(yarn, change)) })
+    and not after.loaded.has(change.from)
+}
+
+spec fn recolored(yarn: YarnId, change: Change) -> YarnId {
+  if yarn == change.from { change.to } else { yarn }
+}
+
+spec fn yarn_at(column: Int, row: Row) -> YarnId {
+  carrier = row.stitches.get(column) else return no_yarn
+  row.loaded.get(carrier) else no_yarn
+}
+
+spec fn swaps_in(rows: [Row]) -> Int {
+  range_list(1, rows.size).sum(at => swaps_at(rows[at - 1].loaded, rows[at].loaded))
+}
+
+spec fn swaps_at(before: [YarnId], after: [YarnId]) -> Int {
+  range_list(0, after.size).count(carrier => before.get(carrier) != after[carrier])
+}
+
+// A carrier is only dropped if the stock has no yarn left for it.
+spec fn has_its_carriers(carriers: Int, setup: Setup) -> Bool {
+  min(setup.carriers, setup.stock.size - 1) <= carriers <= setup.carriers
+}
+
+spec fn never_leaves(yarn: YarnId, carrier: Int, rows: [Row]) -> Bool {
+  every row in rows { row.loaded.get(carrier) == yarn }
+}
+
 pub fn recolor(program: Program, change: Change) -> Program {
   require change.to < program.setup.stock.size
+  claim never panics
+  claim is_recoloring(result, program, change)
+  claim has_its_carriers(result.setup.carriers, program.setup)
+
+  // Any other yarn that may have been kept stays on its carrier, unless that carrier is dropped.
+  claim every carrier in 0..result.setup.carriers {
+    yarn = program.rows[0].loaded[carrier]
+    if yarn != change.from and never_leaves(yarn, carrier, program.rows) {
+      never_leaves(yarn, carrier, result.rows)
+    }
+  }
 
   var loaded = threading(program, change)
   setup = Setup { ..program.setup, carriers: loaded.size }
   var rows = List<Row>()
-  for row in program.rows {
+  spec first = loaded
+  for at, row in program.rows {
+    invariant rows.size == at and loaded == if at == 0 { first } else { rows[at - 1].loaded }
+    invariant loaded.size == first.size and has_no_repeats(loaded)
+    invariant first.size == program.setup.carriers or loaded == first
+    invariant every yarn in loaded { may_be_loaded(yarn, program, change) }
+    invariant every i, done in rows {
+      done.fits(setup) and is_recolored_row(done, program.rows[i], change)
+    }
+
+    invariant every done in rows {
+      every yarn in done.loaded { may_be_loaded(yarn, program, change) }
+    }
+
+    invariant every i in 1..at { keeps_carriers(rows[i - 1].loaded, rows[i].loaded) }
+    invariant every i in 1..at {
+      swaps_at(rows[i - 1].loaded, rows[i].loaded)
+        <= swaps_at(program.rows[i - 1].loaded, program.rows[i].loaded)
+    }
+
+    invariant is_loaded_in(program.rows, change.from) or rows == program.rows[..at]
+    invariant every carrier, yarn in first {
+      if yarn != change.from and never_leaves(yarn, carrier, program.rows) {
+        never_leaves(yarn, carrier, rows)
+      }
+    }
+
     wanted = change.applied_to(row.loaded)
+    spec earlier = loaded
     loaded = top_up(loaded, wanted)
-    rows.push(Row { loaded, stitches: moved_stitches(row.stitches, wanted, loaded) })
+    prove if at > 0 {
+      swaps_at(earlier, loaded) <= swaps_at(program.rows[at - 1].loaded, row.loaded)
+    } by {
+      only_a_swap_needs_a_swap(earlier, wanted, program.rows[at - 1].loaded, row.loaded, change)
+    }
+
+    stitches = moved_stitches(row.stitches, wanted, loaded)
+    prove if not is_loaded_in(program.rows, change.from) {
+      loaded == row.loaded and stitches == row.stitches
+    } by {
+      prove wanted == row.loaded
+      prove loaded == row.loaded
+    }
+
+    rows.push(Row { loaded, stitches })
   }
 
+  proof no_more_yarns(rows, program, change)
   Program.of(setup, rows) else panic("the machine can knit a recolored program")
 }
 
 fn Change.applied_to(self, yarns: [YarnId]) -> List<YarnId> {
+  claim result.size == yarns.size
+  claim every at, yarn in yarns { result[at] == recolored(yarn, self) }
+
   yarns.map(yarn => if yarn == @from { @to } else { yarn })
 }
 
 // Returns what's loaded for the first row. If that row had both yarns, one carrier is freed.
 fn threading(program: Program, change: Change) -> List<YarnId> {
+  proved require change.to < program.setup.stock.size
+  claim never panics
+  claim result.size >= 1 and has_its_carriers(result.size, program.setup) and has_no_repeats(result)
+  claim every yarn in result { may_be_loaded(yarn, program, change) }
+  claim result.size == program.setup.carriers or every row in program.rows {
+    every yarn in row.loaded { result.has(recolored(yarn, change)) }
+  }
+
+  claim is_loaded_in(program.rows, change.from) or result == program.rows[0].loaded
+  claim every carrier in 0..result.size {
+    yarn = program.rows[0].loaded[carrier]
+    if yarn != change.from and never_leaves(yarn, carrier, program.rows) { result[carrier] == yarn }
+  }
+
   first = program.rows[0].loaded
   var loaded = change.applied_to(first)
   old_carrier = first.find(change.from) else return loaded
@@ -48,6 +169,15 @@ fn threading(program: Program, change: Change) -> List<YarnId> {
 
 // Returns a yarn that the first row doesn't have. That of the first swap is best, as it saves one.
 fn spare_yarn(program: Program) -> YarnId? {
+  claim never panics
+  claim if result is some(yarn) {
+    yarn < program.setup.stock.size and not program.rows[0].loaded.has(yarn)
+  } else {
+    program.setup.stock.size <= program.setup.carriers and every row in program.rows {
+      every yarn in row.loaded { program.rows[0].loaded.has(yarn) }
+    }
+  }
+
   first = program.rows[0].loaded
   for row in program.rows {
     for yarn in row.loaded {
@@ -59,11 +189,20 @@ fn spare_yarn(program: Program) -> YarnId? {
     if not first.has(YarnId(id)) { return YarnId(id) }
   }
 
+  proof pigeonhole(range_list(0, program.setup.stock.size), id => id, first.map(yarn => Int(yarn)))
   none
 }
 
 // Gives each stitch the carrier that now has the yarn that's wanted for its old one.
 fn moved_stitches(stitches: [u8], wanted: [YarnId], loaded: [YarnId]) -> List<u8> {
+  proved require loaded.size <= max_carriers, every yarn in wanted { loaded.has(yarn) }
+  proved require every carrier in stitches { carrier < wanted.size }
+  claim never panics
+  claim result.size == stitches.size
+  claim every column, carrier in result {
+    carrier < loaded.size and loaded[carrier] == wanted[stitches[column]]
+  }
+
   carriers = wanted.map(yarn => u8(loaded.find(yarn) else panic("each wanted yarn is loaded")))
   stitches.map(carrier => carriers[carrier])
 }

@@ -1,0 +1,81 @@
+// Why a recolored program has no more swaps or yarns than the one that it came from.
+
+part of recoloring
+
+// A yarn can only be missing if the original program swapped it in for this row.
+proof fn only_a_swap_needs_a_swap(
+  loaded: [YarnId],
+  wanted: [YarnId],
+  before: [YarnId],
+  after: [YarnId],
+  change: Change,
+) {
+  require before.size == after.size == wanted.size
+  require every yarn in before { loaded.has(recolored(yarn, change)) }
+  require every at, yarn in after { wanted[at] == recolored(yarn, change) }
+  claim swaps_between(loaded, wanted) <= swaps_at(before, after)
+}
+
+// The one yarn that may be new to the program, in exchange for the old one.
+spec fn newcomer(program: Program, change: Change) -> YarnId {
+  if is_loaded_in(program.rows, change.to) { spare_yarn(program) else change.to } else { change.to }
+}
+
+spec fn may_be_loaded(yarn: YarnId, program: Program, change: Change) -> Bool {
+  yarn < program.setup.stock.size
+    and yarn != change.from
+    and (is_loaded_in(program.rows, yarn)
+      or (yarn == newcomer(program, change) and is_loaded_in(program.rows, change.from)))
+}
+
+proof fn no_more_yarns(rows: [Row], program: Program, change: Change) {
+  require every row in rows {
+    every yarn in row.loaded { may_be_loaded(yarn, program, change) }
+  }
+
+  claim yarns_loaded_in(rows, program.setup.stock.size)
+    <= yarns_loaded_in(program.rows, program.setup.stock.size)
+
+  ids = range_list(0, program.setup.stock.size)
+  (extra, from) = (Int(newcomer(program, change)), Int(change.from))
+  prove every yarn in ids {
+    if is_loaded_in(rows, yarn) {
+      yarn != from
+        and (is_loaded_in(program.rows, yarn)
+          or (yarn == extra and is_loaded_in(program.rows, from)))
+    }
+  }
+
+  if is_loaded_in(program.rows, from) {
+    trading_adds_none(
+      ids.size,
+      from,
+      extra,
+      yarn => is_loaded_in(program.rows, yarn),
+      yarn => is_loaded_in(rows, yarn),
+    )
+  } else {
+    prove ids.count(yarn => is_loaded_in(rows, yarn))
+      <= ids.count(yarn => is_loaded_in(program.rows, yarn))
+  }
+}
+
+proof fn trading_adds_none(
+  size: Int,
+  lost: Int,
+  gained: Int,
+  had: fn(Int) -> Bool,
+  has: fn(Int) -> Bool,
+) {
+  require 0 <= lost < size, had(lost), not has(lost)
+  require every id in 0..size { not has(id) or had(id) or id == gained }
+  claim range_list(0, size).count(has) <= range_list(0, size).count(had)
+
+  ids = range_list(0, size)
+  count_differs_at(ids, lost, had, id => had(id) and id != lost)
+  if 0 <= gained < size {
+    count_differs_at(ids, gained, has, id => has(id) and id != gained)
+  }
+
+  prove ids.count(id => has(id) and id != gained) <= ids.count(id => had(id) and id != lost)
+}
