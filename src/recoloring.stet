@@ -3,7 +3,7 @@
 
 part proofs/recoloring
 
-import ./carriers { changed_carriers, has_no_repeats, keeps_carriers, top_up }
+import ./carriers { has_no_repeats, keeps_carriers, top_up }
 import ./machine { YarnId, max_carriers, no_yarn, swaps_between }
 import ./program { Program, Row, Setup, is_loaded_in, yarns_loaded_in }
 
@@ -22,7 +22,7 @@ pub spec fn is_recoloring(after: Program, before: Program, change: Change) -> Bo
     and (is_loaded_in(before.rows, change.from) or after == before)
 }
 
-// Each stitch is in the right yarn, and each yarn is loaded as it was, even if it's idle.
+// Each stitch is in the right yarn, and an idle yarn is still loaded.
 spec fn is_recolored_row(after: Row, before: Row, change: Change) -> Bool {
   after.stitches.size == before.stitches.size
     and (every column in 0..before.stitches.size {

@@ -36,27 +36,14 @@ proof fn no_more_yarns(rows: [Row], program: Program, change: Change) {
   claim yarns_loaded_in(rows, program.setup.stock.size)
     <= yarns_loaded_in(program.rows, program.setup.stock.size)
 
-  ids = range_list(0, program.setup.stock.size)
-  (extra, from) = (Int(newcomer(program, change)), Int(change.from))
-  prove every yarn in ids {
-    if is_loaded_in(rows, yarn) {
-      yarn != from
-        and (is_loaded_in(program.rows, yarn)
-          or (yarn == extra and is_loaded_in(program.rows, from)))
-    }
-  }
-
-  if is_loaded_in(program.rows, from) {
+  if is_loaded_in(program.rows, change.from) {
     trading_adds_none(
-      ids.size,
-      from,
-      extra,
+      program.setup.stock.size,
+      change.from,
+      newcomer(program, change),
       yarn => is_loaded_in(program.rows, yarn),
       yarn => is_loaded_in(rows, yarn),
     )
-  } else {
-    prove ids.count(yarn => is_loaded_in(rows, yarn))
-      <= ids.count(yarn => is_loaded_in(program.rows, yarn))
   }
 }
 
@@ -71,11 +58,5 @@ proof fn trading_adds_none(
   require every id in 0..size { not has(id) or had(id) or id == gained }
   claim range_list(0, size).count(has) <= range_list(0, size).count(had)
 
-  ids = range_list(0, size)
-  count_differs_at(ids, lost, had, id => had(id) and id != lost)
-  if 0 <= gained < size {
-    count_differs_at(ids, gained, has, id => has(id) and id != gained)
-  }
-
-  prove ids.count(id => has(id) and id != gained) <= ids.count(id => had(id) and id != lost)
+  count_differs_at(range_list(0, size), lost, had, id => had(id) and id != lost)
 }
