@@ -8,14 +8,15 @@ the stop.
     tmp/yarnfit knit example/lighthouse.png --yarns example/yarns.txt \
       --out tmp/lighthouse.knit --preview tmp/lighthouse.png
     tmp/yarnfit show tmp/lighthouse.knit
+    tmp/yarnfit recolor tmp/lighthouse.knit --from Fern --to Olive --out tmp/olive.knit
 
 `knit` writes the packed program and a preview that's decoded from it. It prints the swaps, how
 many yarns are ever on a carrier, the stitches in each yarn, the color error and the total cost.
 `show` reads a saved program, prints its counts and a list of its swaps, and takes `--preview` too.
-Both exit with 2 for bad input, and with 3 if they can't write their output. A closed pipe ends them
-with 141, as it does other commands.
+`recolor` changes one yarn in a saved program. All three exit with 2 for bad input, and with 3 if
+they can't write their output. A closed pipe ends them with 141, as it does other commands.
 
-| Option | Default | Meaning |
+| `knit`'s option | Default | Meaning |
 |-|-|-|
 | `--yarns FILE` | | The stock, with a line such as `#b3202c Holly red` for each yarn |
 | `--width N` | 200 | Stitches in a row. The number of rows follows from the proportions |
@@ -39,6 +40,19 @@ The example costs:
 | `--max-yarns 8` | 10 | 8 | 11,387,163 |
 | `--max-swaps 8` | 8 | 11 | 8,867,803 |
 | `--max-yarns 12 --max-swaps 12` | 12 | 12 | 8,073,047 |
+
+## Changing one yarn
+    yarnfit recolor PROGRAM --from NAME --to NAME --out FILE [--preview FILE]
+
+Every stitch in the old yarn is knitted in the new one, and every other stitch keeps its yarn. The
+operator loads the new yarn instead of the old, even where it was idle. Nothing is planned again, so
+the artwork isn't needed. It prints and draws what `show` would for the new program, which can't be
+written over the old one.
+
+The new yarn is any other in the program's own stock, even one that it already uses. The two are then
+merged, which can save swaps and change which carrier a yarn is on, so load the machine from the new
+list. If every yarn in the stock was on a carrier at once, the new program has one carrier fewer.
+NOTES.md has the details, and src/recoloring.stet the code.
 
 ## How it works
 1. The artwork is averaged onto the grid of stitches (src/chart.stet, src/scaling.stet). Shades are
@@ -87,6 +101,9 @@ With `--max-yarns 16 --max-swaps 100`, those photographs take about 0.2 s at 1,0
 carriers, and one that needs 400 swaps without them takes 2 s. The slowest job that was tried is
 65,535 rows of noise on 8 carriers, cut down to 1,000 swaps and 16 yarns, in a minute and 1 GB.
 
+`recolor` takes 60 ms for 3,000 by 4,000 stitches. The largest program that the format holds, of
+65,535 by 65,535, takes 11 s and 10 GB.
+
 bench/make_load.c writes such artwork. bench/time_load.py times builds on it, and checks that they
 give the same answers.
 
@@ -96,21 +113,28 @@ what a row's error is, a stitch at a time. They also take the stock and the opti
 parsed. Running out of memory isn't counted as a crash.
 
 **Proved**
-- A saved program has your stock, your width and your stitch, and has as many carriers as you gave,
-  or one for each yarn that the stock or `--max-yarns` has, if that's fewer. That it has the right
-  number of rows is only tested.
+- A program that `knit` saves has your stock, your width and your stitch, and has as many carriers as
+  you gave, or one for each yarn that the stock or `--max-yarns` has, if that's fewer. That it has
+  the right number of rows is only tested.
 - A run that succeeds has saved the program, and any preview, under the names that you gave.
-- Each row has one of its candidate sets loaded, and no sequence of them that's within
+- `knit` loads one of each row's candidate sets, and no sequence of them that's within
   `--max-swaps` costs less. That's by the rows' true errors, since every candidate's score is proved
   to be that. Where the limit rules out the cheapest sequence, the least cost is proved, and that the
   chosen one comes to just that is checked on every run. Which sets become candidates is only tested.
-- Each stitch gets the nearest loaded yarn, and the one that's earlier in the stock in a tie.
+- `knit` gives each stitch the nearest loaded yarn, and the one that's earlier in the stock in a tie.
 - Reloading the carriers loads exactly the wanted yarns, moves none that stays, and makes just the
   swaps that the sequence paid for. The reported error and cost are those of the finished stitches
   and swaps.
+- The program that `recolor` saves knits the same picture as the one that it read, with only the
+  named yarn changed, and has the same width, rows, stitch and stock. It never has the old yarn on a
+  carrier, has the new one in every row that had the old, and has no more swaps or yarns. If the old
+  yarn was never on a carrier, it's the same program.
+- Any yarn of a program's stock can be changed to any other. A carrier is only dropped if the stock
+  has no yarn left for it. Any other yarn that never left its carrier, as a kept one doesn't, stays
+  on it, unless that's the carrier that's dropped. Which names are refused is only tested.
 - Every program packs to the format in src/packing_format.stet, and decodes to the same program.
-- The counts of stitches, swaps, yarns and stitches by yarn that `knit` and `show` print are those of
-  the bytes that were saved or read. `show`'s list of swaps is only tested.
+- The counts of stitches, swaps, yarns and stitches by yarn that each command prints are those of the
+  bytes that were saved, or that `show` read. The list of swaps is only tested.
 - The preview is made from those bytes too. If it's of plain blocks, the literals and matches that
   it's compressed to spell exactly the colors of the rows that its lines show. Which row each line
   shows, and turning the matches into a PNG, are only tested.
@@ -122,8 +146,8 @@ parsed. Running out of memory isn't counted as a crash.
 these checks.
 - No row uses more yarns than there are carriers, every stitch uses a stocked yarn that's loaded at
   that moment, and a yarn that stays keeps its carrier. That covers a program that's read, too.
-- The program has no more swaps or yarns than you allowed, and each yarn that you named with `--keep`
-  is on its own carrier in every row.
+- `knit`'s program has no more swaps or yarns than you allowed, and each yarn that you named with
+  `--keep` is on its own carrier in every row.
 - An output isn't one of the files that the run has read, and the preview isn't the program's file.
   Another program could still move a file there between the check and the save.
 
@@ -131,7 +155,9 @@ A run also checks its cost and reads its packed bytes back, though both are prov
 
 **Only tested**
 - That a stock list gives the right colors and names.
-- That the program doesn't go where the report is printed (test/outputs.sh).
+- That the program doesn't go where the report is printed (test/outputs.sh, test/run.sh).
+- That `recolor` moves nothing else where it's enough to put one yarn in the other's place, and
+  which carriers the yarns get where it isn't.
 - That a PNG gives the right pixels, and the same ones whether it's streamed or read whole.
 - Scaling, the shades of colors, the search for candidates and their quality. Nor is it proved that
   scaling, planning and drawing never crash. The shortcuts in scaling and searching are compared
@@ -149,4 +175,4 @@ A run also checks its cost and reads its packed bytes back, though both are prov
   whole or not at all.
 - That the format is the one that's described at the top of src/packing.stet. test/machine.py knits
   the built program's output on its own model of the machine, and checks the report, the preview and
-  `show`'s list of swaps.
+  the list of swaps.
