@@ -108,39 +108,43 @@ bench/make_load.c writes such artwork. bench/time_load.py times builds on it, an
 give the same answers.
 
 ## What's sure
-The proofs start from the chart, which has the shade that each stitch should be. src/fit.stet says
-what a row's error is, a stitch at a time. They also take the stock and the options as they were
-parsed. Running out of memory isn't counted as a crash.
+The proofs take it that the stock list and options were read correctly, and that the artwork gave the
+right color for each stitch. That's only tested. So is the search for each row's candidate sets of
+yarns: a program can be the cheapest among its candidates and still be a poor picture. Running out of
+memory isn't counted as a crash.
 
 **Proved**
-- A program that `knit` saves has your stock, your width and your stitch, and has as many carriers as
-  you gave, or one for each yarn that the stock or `--max-yarns` has, if that's fewer. That it has
-  the right number of rows is only tested.
 - A run that succeeds has saved the program, and any preview, under the names that you gave.
-- `knit` loads one of each row's candidate sets, and no sequence of them that's within
-  `--max-swaps` costs less. That's by the rows' true errors, since every candidate's score is proved
-  to be that. Where the limit rules out the cheapest sequence, the least cost is proved, and that the
-  chosen one comes to just that is checked on every run. Which sets become candidates is only tested.
-- `knit` gives each stitch the nearest loaded yarn, and the one that's earlier in the stock in a tie.
-- Reloading the carriers loads exactly the wanted yarns, moves none that stays, and makes just the
-  swaps that the sequence paid for. The reported error and cost are those of the finished stitches
-  and swaps.
-- The program that `recolor` saves knits the same picture as the one that it read, with only the
-  named yarn changed, and has the same width, rows, stitch and stock. It never has the old yarn on a
-  carrier, has the new one in every row that had the old, and has no more swaps or yarns. If the old
-  yarn was never on a carrier, it's the same program.
-- Any yarn of a program's stock can be changed to any other. A carrier is only dropped if the stock
-  has no yarn left for it. Any other yarn that never left its carrier, as a kept one doesn't, stays
-  on it, unless that's the carrier that's dropped. Which names are refused is only tested.
-- Every program packs to the format in src/packing_format.stet, and decodes to the same program.
-- The counts of stitches, swaps, yarns and stitches by yarn that each command prints are those of the
-  bytes that were saved, or that `show` read. The list of swaps is only tested.
-- The preview is made from those bytes too. If it's of plain blocks, the literals and matches that
-  it's compressed to spell exactly the colors of the rows that its lines show. Which row each line
-  shows, and turning the matches into a PNG, are only tested.
-- No stock list, packed program or PNG can crash the code that parses it. For a streamed PNG that's
-  reading its chunks, inflating them and turning them into pixels. Passing those pixels on to be
-  scaled is only tested.
+- Every program is packed in the format of src/packing_format.stet, and reads back the same.
+- The printed counts of stitches, swaps, yarns and stitches by yarn are those of the file that was
+  saved, or that `show` read. The list of swaps is only tested.
+- The preview is drawn from that file's program too. That it shows every stitch in its place and its
+  color is only tested, apart from one step in compressing a preview of plain blocks.
+- No stock list, packed program or PNG can crash the code that parses it. That there's no crash in
+  passing the pixels on, scaling, planning or drawing is only tested.
+
+For `knit`:
+- The program has your stock, your width and your stitch. It has as many carriers as you gave, unless
+  the stock or `--max-yarns` has fewer yarns, and then one for each. Its number of rows is only tested.
+- Each row loads one of its candidate sets, and no sequence of them within `--max-swaps` costs less.
+  If that limit rules out the cheapest sequence, the least cost within it is proved, and each run
+  checks that its sequence comes to just that.
+- Each stitch gets the nearest loaded yarn. A tie goes to the one that's earlier in the stock.
+- Changing from one row's set to the next moves no yarn that stays, and takes one swap for each new
+  yarn.
+- The reported error and cost are those of the finished stitches and swaps. src/fit.stet defines the
+  error.
+
+For `recolor`:
+- The saved program knits the same picture with only the named yarn changed, and has the same width,
+  rows, stitch and stock. If the old yarn was never on a carrier, it's the same program.
+- It never has the old yarn on a carrier, and has the new one in every row that had the old.
+- It has no more swaps or yarns than before. That's only a count: after a merge, the freed carrier may
+  get an idle yarn that the job didn't have.
+- Changing one yarn to another can't crash once the two names are accepted. Which names are accepted
+  is only tested.
+- A carrier is only dropped if the stock has no yarn left for it. Any other yarn that never left its
+  carrier, such as a kept one, stays on it unless that carrier is dropped.
 
 **Checked on every run,** before the file in question is written. It's proved that no run can skip
 these checks.
@@ -153,15 +157,14 @@ these checks.
 
 A run also checks its cost and reads its packed bytes back, though both are proved.
 
-**Only tested**
+**Only tested,** besides what's named above
 - That a stock list gives the right colors and names.
 - That the program doesn't go where the report is printed (test/outputs.sh, test/run.sh).
 - That `recolor` moves nothing else where it's enough to put one yarn in the other's place, and
   which carriers the yarns get where it isn't.
 - That a PNG gives the right pixels, and the same ones whether it's streamed or read whole.
-- Scaling, the shades of colors, the search for candidates and their quality. Nor is it proved that
-  scaling, planning and drawing never crash. The shortcuts in scaling and searching are compared
-  with the plain versions in src/plain.tests.
+- Scaling, the shades of colors, and the search for candidates. The shortcuts in scaling and
+  searching are compared with the plain versions in src/plain.tests.
 - That artwork whose stitches have only stocked colors is knitted exactly and with no swaps, if those
   and the kept yarns fit the carriers that are used.
 - That valid limits always give a program, that limits which are already met don't change it, and
@@ -170,7 +173,6 @@ A run also checks its cost and reads its packed bytes back, though both are prov
 - The bound on an estimate's error, which is argued in a comment. The sums are tested against it on
   stitches of hundreds of lines or columns, the rounding on light that's as far off as it allows,
   and the two together on borderline colors, with up to 12,000 lines or columns to a stitch.
-- That both kinds of preview show every stitch in its place and its color.
 - That the output is the same on any number of cores (test/cores.sh), and that a file is replaced
   whole or not at all.
 - That the format is the one that's described at the top of src/packing.stet. test/machine.py knits
