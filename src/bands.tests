@@ -28,6 +28,40 @@ test "a sample sees both colors of fine stripes" {
     <= 272
 }
 
+// The two remainders tell a stitch's place in any repeat of up to eight.
+fn numbered(at: Size) -> Shade {
+  Shade { lightness: u8(at % 56), redness: u8(at % 30), yellowness: 0 }
+}
+
+// Whether each place in each repeat has at least a third of its share of a sample.
+fn sees_every_repeat(rows: [Shades]) -> Bool {
+  shades = plain.shades_of(:stitches(sample(rows)))
+  for repeat in 2..=8 {
+    var counts = [0; 8]
+    for shade in shades {
+      counts[(if 56 % repeat == 0 { shade.lightness } else { shade.redness }) % repeat] += 1
+    }
+
+    if counts[..repeat].any(count => 3 * repeat * count < shades.size) { return false }
+  }
+
+  true
+}
+
+test "a sample sees every row of a small repeat, whatever the height" {
+  set_time_limit(120s)
+  rows = List.filled_by(4200, y => row_of(List.filled(64, numbered(y))))
+  for height in 8..=rows.size { expect sees_every_repeat(rows[..height]) }
+}
+
+test "a sample sees every column of a small repeat, whatever the width" {
+  set_time_limit(120s)
+  shades = List.filled_by(2400, x => numbered(x))
+  for width in 8..=shades.size {
+    expect sees_every_repeat(List.filled(2, row_of(shades[..width])))
+  }
+}
+
 test "a sample, and its tally, have the plain sample's shades" (seed: u64) {
   var rng = random.new(seed)
   (width, height) = [(700, 4), (90, 40), (6, 700)][rng.below(3)]

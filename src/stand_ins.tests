@@ -46,3 +46,16 @@ test "if every stitch is sampled, the stand-in is the best in the pool" (seed: u
 
   expect found == expected
 }
+
+test "a stand-in is found for fine stripes, whatever their size" {
+  set_time_limit(120s)
+  (palette, sets) = (Strip.of(four_shades()), List.filled(1100, set_of([0, 2])))
+  (pool, places) = (Pool.whole(palette), List.filled_by(sets.size, row => Place { row, yarn: 2 }))
+  level = chart_of("K W ".repeat(sets.size / 2))
+  for size in 2..=sets.size {
+    upright = chart_of(("KW".repeat(size)[..size] + " ").repeat(2))
+    for (chart, rows) in [(level, size), (upright, 2)] {
+      expect Draft { sets, kept: [], chart, palette }.best_stand_in(places[..rows], pool) == 1
+    }
+  }
+}

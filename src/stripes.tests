@@ -1,10 +1,12 @@
 // Stripes and checks in the example's yarns. A sample can fall into step with such a pattern, and
 // then see only a part of it.
 
+import random
 import ./chart { Chart }
 import ./color { Shade }
 import ./limits { Limits }
 import ./machine { CarrierCount, Extent }
+import ./plain
 import ./planner { Plan }
 import ./samples { row_of, square }
 import ./schedule { SwapCost }
@@ -53,8 +55,71 @@ test "stripes keep their pale stitches" {
     ("dpp", 699, 300, 3, 10_000, no_swaps, 68_851_500),
   )
 
-  plan = planned(tiled(tile, width, height, pales[..pale_count]), 4, swap_cost, limits)
+  chart = tiled(tile, width, height, pales[..pale_count])
+  expect most == 2 * least_error_without_swaps(chart, 4)
+
+  plan = planned(chart, 4, swap_cost, limits)
   expect plan.cost <= most and plan.program.swap_count() == 0
   threaded = plan.program.rows[0].loaded.map(yarn => plan.program.setup.stock[yarn].color.shade())
   expect threaded.any(shade => shade.lightness > 100)
+}
+
+// Returns the least error that so many yarns can give, for a chart of a few shades. Each yarn knits
+// one group of the shades, so this tries every way to divide them. A group has a bit for each.
+fn least_error_without_swaps(chart: Chart, carriers: CarrierCount) -> Int {
+  shades = shades_named(darks + pales)
+  stitches = chart.rows.flat_map(row => plain.shades_of(row))
+  counts = shades.map(shade => stitches.count(it => it == shade))
+  errors = example_stock().map(yarn => {
+    List.filled_by(shades.size, at => counts[at] * plain.error(shades[at], yarn.color.shade()))
+  })
+
+  with_one = List.filled_by(1 << shades.size, group => {
+    members = List.filled_by(shades.size, at => at).filter(at => ((group >> at) & 1) == 1)
+    errors.map(own => members.sum(at => own[at])).min() else never
+  })
+
+  var least = copy with_one
+  for _ in 1..carriers {
+    for group in reverse 0..least.size {
+      for some_of in 1..=group {
+        if (some_of & group) != some_of { continue }
+        least[group] = min(least[group], least[group - some_of] + with_one[some_of])
+      }
+    }
+  }
+
+  least[least.size - 1]
+}
+
+// Has a 1 for each row or column of a stripe. Most are thin, since those are the easiest to miss.
+fn random_repeat(edit rng: random.Rng) -> List<Int> {
+  var repeat = List.filled(2 + rng.below(7), 0)
+  for _ in 0..[1, 1, repeat.size][rng.below(3)] { repeat[rng.below(repeat.size)] = 1 }
+  repeat
+}
+
+// Makes stripes across, upright stripes, checks or dots, which repeat within eight stitches.
+fn random_tile(edit rng: random.Rng) -> Text {
+  (rows, columns) = (random_repeat(edit rng), random_repeat(edit rng))
+  (kind, letters) = (rng.below(4), [["d", "p"], ["p", "d"]][rng.below(2)])
+  rows.map(y => columns.map(x => letters[[y, x, y ^ x, y & x][kind]]).join("")).join(" ")
+}
+
+fn expect_within_twice_the_best(chart: Chart, carriers: CarrierCount) {
+  most = 2 * least_error_without_swaps(chart, carriers)
+  expect planned(chart, carriers, 1_000_000_000, Limits {}).cost <= most
+  expect planned(chart, carriers, 10_000, Limits { max_swaps: 0 }).cost <= most
+  expect planned(chart, carriers, 10_000, Limits { max_yarns: carriers }).cost <= most
+}
+
+test "a small repeat costs at most twice the best program without swaps" (
+  seed: u64,
+  carriers: CarrierCount,
+) {
+  set_time_limit(120s)
+  var rng = random.new(seed)
+  (width, height) = [(12, 24), (120, 120), (2000, 12), (12, 1100)][rng.below(4)]
+  chart = tiled(random_tile(edit rng), 1 + rng.below(width), 1 + rng.below(height))
+  expect_within_twice_the_best(chart, carriers)
 }
