@@ -4,6 +4,7 @@
 
 import masks
 import parallel
+import random
 import ./chart { Shades }
 import ./color { Shade }
 import ./machine { CarrierCount, Extent, YarnId, YarnSet, max_count }
@@ -107,13 +108,35 @@ pub fn Proposals.for_row(self, row: Size) -> List<YarnSet> {
 
 pub fn Proposals.for_whole_picture(self) -> YarnSet { @levels[@levels.size - 1].sets[0] }
 
-// The fractional part of the golden ratio, in 16 bits. Its multiples are spread evenly but with no
-// short period, so a sample can't fall into step with a repeating pattern.
-const golden_step = 40_503
+// A sample cuts its rows into equal slices from the bottom up, and again from left to right, and
+// has one spot in every slice of each kind. The rest is left to chance, with a fixed seed, since
+// any regular steps would fall in with some repeating pattern, at some size.
 
-// How far across its row each sampled stitch is, in 65,536ths. They're spread evenly over a band's
-// rows, from the bottom up.
-pub const across: [u16; sample_size] = by_spot(spot => spot * golden_step % 65_536)
+// How far up its slice of the rows each spot is, in 65,536ths.
+pub const rise: [u16; sample_size] = random_rises()
+
+// How far across its row each spot is, in 65,536ths.
+pub const across: [u16; sample_size] = random_crossings()
+
+fn random_rises() -> [u16; sample_size] {
+  var rng = random.new(1)
+  by_spot(_ => rng.below(65_536))
+}
+
+fn random_crossings() -> [u16; sample_size] {
+  slice = 65_536 / sample_size
+  var rng = random.new(2)
+  var numbers = by_spot(at => at * slice + rng.below(slice))
+  rng.shuffle(edit numbers)
+  numbers
+}
+
+// Which of so many rows a spot is in, from the bottom up.
+pub inline fn row_of_spot(spot: Size, rows: Size) -> Size {
+  require spot < sample_size
+
+  (((spot << 16) + rise[spot]) * rows / sample_size) >> 16
+}
 
 // Where each goes in the sample. That's from left to right, since the search is quickest if
 // neighbors have similar shades.
@@ -214,8 +237,11 @@ inline fn count_below(limit: u16, columns: [u16], size: Size) -> u16 {
 inline fn all_sampled_rows(rows: [Shades], visit: fn(Shades, Size, Size) -> Bool) -> Bool {
   var start: Size = 0
   while start < sample_size {
-    number = start * rows.size / sample_size
-    end = ((number + 1) * sample_size).ceil_div(rows.size)
+    number = row_of_spot(start, rows.size)
+
+    // The slice where the next row begins may have its spot in either.
+    var end = (number + 1) * sample_size / rows.size
+    if end < sample_size and row_of_spot(end, rows.size) == number { end += 1 }
     if not visit(rows[rows.size - 1 - number], start, end) { return false }
     start = end
   }

@@ -1,6 +1,7 @@
 // Slow, plain versions of the tuned code, for the tests to compare it with. They share none of its
 // loops, and have to give exactly the same answers, even in a tie.
 
+import ./bands { across, rise }
 import ./chart { Shades }
 import ./color { Light, Rgb, Shade }
 import ./machine { CarrierCount, YarnId }
@@ -178,7 +179,10 @@ fn bands_over(rows: Size) -> List<(Int, Int)> {
 pub fn sample(rows: [List<Shade>]) -> List<Shade> {
   width = rows[0].size
   if rows.size == 1 or rows.size * width <= 512 { return rows.flatten() }
-  List.filled_by(512, i => rows[i * rows.size / 512][i * 40_503 % 65_536 * width / 65_536])
+  List.filled_by(512, i => {
+    up = i * 65_536 + rise[i]
+    rows[up * rows.size / (512 * 65_536)][Int(across[i]) * width / 65_536]
+  })
 }
 
 fn departures(sets: [Yarns]) -> List<Yarns> {

@@ -4,7 +4,7 @@
 // come and go. So the best one for the job is often in none of the sets that borrowing draws on.
 
 import parallel
-import ./bands { across, sample_size }
+import ./bands { across, row_of_spot, sample_size }
 import ./carriers { reload }
 import ./chart { Chart }
 import ./color { error_between }
@@ -104,8 +104,12 @@ simd fn Draft.sampled_errors(self, places: [Place], shades: Strip) -> List<[u32;
   width = @chart.width
   count = min(places.size * width, sample_size)
   for spot in 0..count {
-    place = places[spot * places.size / count]
-    column = if count < sample_size { spot % width } else { (Int(across[spot]) * width) >> 16 }
+    (place, column) = if count < sample_size {
+      (places[spot / width], spot % width)
+    } else {
+      (places[row_of_spot(spot, places.size)], (Int(across[spot]) * width) >> 16)
+    }
+
     shade = @chart.rows[place.row].at(column)
     var fit = u16.max_value()
     for other in yarns_in(@sets[place.row]) {
