@@ -123,3 +123,8 @@ test "a small repeat costs at most twice the best program without swaps" (
   chart = tiled(random_tile(edit rng), 1 + rng.below(width), 1 + rng.below(height))
   expect_within_twice_the_best(chart, carriers)
 }
+
+test "the colors of sparse dots are weighed rightly" {
+  (width, height, carriers) = each((90, 56, 6), (120, 80, 6), (110, 88, 3))
+  expect_within_twice_the_best(tiled("dppppppp p p p p p p p", width, height), carriers)
+}
