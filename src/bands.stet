@@ -5,6 +5,7 @@
 import masks
 import parallel
 import random
+import ./census
 import ./chart { Shades }
 import ./color { Shade }
 import ./machine { CarrierCount, Extent, YarnId, YarnSet, max_count }
@@ -72,15 +73,19 @@ pub fn Proposals.advance(edit self, top_rows: [Shades], palette: Strip) {
 
   for i, (at, _) in ready { @levels[at].sets.push(sets[i]) }
   @known_rows = top_rows.size
-  if @is_complete() and @rows > 1 { @use_spare_carriers(top_rows, palette) }
+  if @is_complete() and @rows > 1 { @revise_whole_picture(top_rows, palette) }
 }
 
-// Only the whole picture's set is sure to be loaded without a swap. A single row isn't sampled.
-fn Proposals.use_spare_carriers(edit self, rows: [Shades], palette: Strip) {
+// Only the whole picture's set is sure to be loaded without a swap, so it isn't left to a sample
+// alone. A single row isn't sampled.
+fn Proposals.revise_whole_picture(edit self, rows: [Shades], palette: Strip) {
   whole = @levels.size - 1
   (set, own_sets) = (@levels[whole].sets[0], @levels[0].sets[..])
-  @levels[whole].sets[0] =
+  @levels[whole].sets[0] = if census.of(rows) is some(runs) {
+    good_set_for_tally(runs.tally, palette, @carriers, @kept)
+  } else {
     spares.put_to_use(set, @kept, :stitches(sample(rows)), rows, own_sets, palette)
+  }
 }
 
 // Here and below, a band's rows go from the top down.

@@ -103,7 +103,7 @@ pub fn choose_sets(
   var offered = List.filled(rows.size, Map<Yarns, Int>())
   for (start, end) in bands_over(rows.size) {
     var set = good_set(sample(rows[start..end]), palette, carriers, kept)
-    if end - start == rows.size { set = with_spares_in_use(set, kept, rows, palette) }
+    if end - start == rows.size { set = revised(set, kept, rows, palette) }
     for row in start..end { offer(edit offered[row], set, rows[row], palette) }
   }
 
@@ -126,6 +126,13 @@ pub fn choose_sets(
   }
 
   best
+}
+
+// This is only for pictures whose stitches would fit in one row.
+fn revised(set: Yarns, kept: [YarnId], rows: [List<Shade>], palette: [Shade]) -> Yarns {
+  stitches = rows.flatten()
+  if Set.of(stitches).size > 16 { return with_spares_in_use(set, kept, rows, palette) }
+  good_set(stitches, palette, set.size, kept)
 }
 
 fn with_spares_in_use(set: Yarns, kept: [YarnId], rows: [List<Shade>], palette: [Shade]) -> Yarns {

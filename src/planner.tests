@@ -3,7 +3,8 @@ import ./color { Shade, error_between }
 import ./machine { CarrierCount, set_of }
 import ./plain
 import ./samples {
-  chart_of, four_yarns, random_color, random_kept, random_picture, random_stock, row_of, square,
+  chart_of, four_shades, four_yarns, random_color, random_kept, random_picture, random_stock,
+  row_of, square,
 }
 
 fn planned(
@@ -135,6 +136,19 @@ test "a small detail gets a carrier that nothing else needs" {
   chart = background + "W".repeat(100) + "R" + "W".repeat(99) + " " + background
   program = planned(chart_of(chart), four_yarns(), 2, 10_000).program
   expect (program.stitches_by_yarn(), program.swap_count()) == ([0, 8199, 1, 0], 0)
+}
+
+// These reds are too many to count, and the sample misses them in most columns.
+test "so does a small detail of many shades" {
+  (shades, column) = (four_shades(), each(0..4))
+  var rows = List.filled(40, List.filled(2000, shades[1]))
+  for at in 0..20 {
+    rows[at][column] = Shade { ..shades[2], lightness: u8(80 + at) }
+  }
+
+  chart = Chart { width: 2000, stitch: square, rows: rows.map(row => row_of(row)) }
+  program = planned(chart, four_yarns(), 2, 1_000_000_000).program
+  expect program.stitches_by_yarn() == [0, 79_980, 20, 0]
 }
 
 // Paints a patch of each shade on the first, from one stitch up to most of the chart.
