@@ -128,3 +128,8 @@ test "the colors of sparse dots are weighed rightly" {
   (width, height, carriers) = each((90, 56, 6), (120, 80, 6), (110, 88, 3))
   expect_within_twice_the_best(tiled("dppppppp p p p p p p p", width, height), carriers)
 }
+
+// No one replacement improves on Petrol, Silver and Butter here, though more would halve the cost.
+test "a search doesn't settle for a yarn between two of the colors" {
+  expect_within_twice_the_best(tiled("p p p p p d p p", 50, 10), 3)
+}
