@@ -9,7 +9,7 @@ import ./census
 import ./chart { Shades }
 import ./color { Shade }
 import ./machine { CarrierCount, Extent, YarnId, YarnSet, max_count }
-import ./search { good_set, good_set_for_tally, suits_tallies }
+import ./search { better_set, good_set, good_set_for_tally, suits_tallies }
 import ./spares
 import ./strip { Block, Strip, lanes }
 import ./tally { Counter, Tally }
@@ -82,7 +82,7 @@ fn Proposals.revise_whole_picture(edit self, rows: [Shades], palette: Strip) {
   whole = @levels.size - 1
   (set, own_sets) = (@levels[whole].sets[0], @levels[0].sets[..])
   @levels[whole].sets[0] = if census.of(rows) is some(runs) {
-    good_set_for_tally(runs.tally, palette, @carriers, @kept)
+    better_set(runs, palette, @carriers, @kept)
   } else {
     spares.put_to_use(set, @kept, :stitches(sample(rows)), rows, own_sets, palette)
   }

@@ -130,9 +130,13 @@ pub fn choose_sets(
 
 // This is only for pictures whose stitches would fit in one row.
 fn revised(set: Yarns, kept: [YarnId], rows: [List<Shade>], palette: [Shade]) -> Yarns {
-  stitches = rows.flatten()
-  if Set.of(stitches).size > 16 { return with_spares_in_use(set, kept, rows, palette) }
-  good_set(stitches, palette, set.size, kept)
+  stitches = rows.reversed().flatten()
+  shades = Set.of(stitches).keys()
+  if rows.size == 1 or kept.size == set.size { return set }
+  if shades.size > 16 { return with_spares_in_use(set, kept, rows, palette) }
+  starts = [copy kept] + shades.map(shade => good_set([shade], palette, kept.size + 1, kept))
+  sets = starts.map(held => good_set(stitches, palette, set.size, held))
+  sets.min_by(yarns => total_error(stitches, palette, yarns)) else never
 }
 
 fn with_spares_in_use(set: Yarns, kept: [YarnId], rows: [List<Shade>], palette: [Shade]) -> Yarns {

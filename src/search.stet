@@ -1,8 +1,11 @@
 // Finds a good set of yarns for one strip of stitches. It always has the kept yarns.
 
+import parallel
 import ./box_search { BoxSearch }
 import ./chart { Shades }
-import ./machine { CarrierCount, YarnId, YarnSet, set_of }
+import ./machine { CarrierCount, YarnId, YarnSet, set_of, yarns_in }
+import ./runs { Runs }
+import ./scoring { errors_of_sets }
 import ./strip { Strip }
 import ./tally { Tally }
 import ./tally_search { TallySearch }
@@ -33,6 +36,22 @@ pub fn good_set_for_tally(
 
   var by_tally = TallySearch.new(tally, palette)
   search(carriers, kept, (yarns, favorite) => by_tally.best_addition(yarns, favorite))
+}
+
+// A search can settle for a yarn between two shades, if it would take two replacements at once to
+// do better. So this also searches with each shade's nearest yarn held, and returns the best set of
+// all. It's for a row of only a few runs.
+pub fn better_set(runs: Runs, palette: Strip, carriers: CarrierCount, kept: [YarnId]) -> YarnSet {
+  if kept.size == carriers { return set_of(kept) }
+  var starts: List<List<YarnId>> = [kept]
+  for at in 0..runs.tally.shades.size {
+    stitch = Strip.of([runs.tally.shades.at(at)])
+    starts.push(yarns_in(good_set(:stitches(stitch), palette, kept.size + 1, kept)))
+  }
+
+  sets = parallel.map(starts, held => good_set_for_tally(runs.tally, palette, carriers, held))
+  errors = errors_of_sets(:runs(runs), palette, sets)
+  sets[errors.find_min_by(error => error) else never]
 }
 
 // Adds whichever yarn helps most until the carriers are full. Then replaces one yarn at a time,
