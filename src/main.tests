@@ -462,3 +462,24 @@ test "whatever fails, a recolored program is the old one or the new one" with sc
     check_all_or_nothing("{fern_to_petrol} -o q.knit")
   })
 }
+
+// Fern, Navy and Peat are threaded, with no swaps. Olive and Claret are only in the stock.
+const steady = "KNT1\u{3}\0\u{2}\0\u{4}\u{3}\u{3}\u{5}\0"
+  + "/k:\u{4}Fern\u{1b}$G\u{4}NavyE)\u{1e}\u{4}PeatwtH\u{5}Oliven\u{1a},\u{6}Claret"
+  + "\0\0\u{1}\0\u{2}\0\0$\0\u{10}%IPO"
+
+test "a second --from, --to or --yarns is refused, and nothing is written" with scenarios {
+  (command, option) = each(
+    ("recolor p.knit --from Fern --to Olive --from Navy --to Claret", "--from"),
+    ("recolor p.knit --from Fern --to Olive --to Olive", "--to"),
+    ("knit art.png --yarns wool.txt --yarns cotton.txt", "--yarns"),
+  )
+
+  with_tool(() => {
+    write_file("p.knit", steady)
+    write_file("wool.txt", "#000000 Black\n#ffffff White\n")
+    write_file("cotton.txt", "#ff0000 Red\n#0000ff Blue\n")
+    expect run_command("{command} --out q.knit") == refusal("{option} can only be given once")
+    expect read_file_bytes("q.knit") is none
+  })
+}
