@@ -36,6 +36,9 @@
 - A limit that's out of range is refused before the artwork is read. So is a kept name that isn't in
   the stock or is given twice, and so are more kept yarns than `--carriers` or `--max-yarns` allows.
   If both are too few, the message names `--carriers`.
+- A repeated `--from`, `--to` or `--yarns` is refused before anything else is looked at, even with the
+  same value. The message names the first of those three that's repeated. Any other option but
+  `--keep` takes its last value.
 - There's no limit on the artwork's pixels.
 - The carriers after the kept yarns are first threaded in the stock's order.
 - There's no dithering. If two loaded yarns are equally near a stitch, it gets the one that's earlier

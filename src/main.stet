@@ -69,6 +69,7 @@ claim before io.save(output, _, _) {
 claim never uses files except [io.save, io.is_same_file, io.read, stream_artwork]
 
 fn main() -> u8 {
+  if repeated_option() is some(name) { return report_error(2, "{name} can only be given once") }
   command = cli.read<Command>("yarnfit") catch e { return cli.report(e) }
   run(command) catch failure {
     return match failure {
@@ -78,6 +79,18 @@ fn main() -> u8 {
   }
 
   0
+}
+
+// The parser keeps only an option's last value, but a user who repeats one of these means both. It
+// refuses a separate value that starts with two dashes, so before `--` such a word is an option.
+fn repeated_option() -> Text? {
+  words = Env.args()
+  options = words[..words.find_where(word => word == "--") else words.size]
+  for name in ["--from", "--to", "--yarns"] {
+    if options.count(word => word.cut('=').0 == name) > 1 { return name }
+  }
+
+  none
 }
 
 spec fn reports(output: [u8], packed: [u8]) -> Bool {
