@@ -469,6 +469,54 @@ const steady = "KNT1\u{3}\0\u{2}\0\u{4}\u{3}\u{3}\u{5}\0"
   + "/k:\u{4}Fern\u{1b}$G\u{4}NavyE)\u{1e}\u{4}PeatwtH\u{5}Oliven\u{1a},\u{6}Claret"
   + "\0\0\u{1}\0\u{2}\0\0$\0\u{10}%IPO"
 
+// Returns what recolor prints from the carriers on.
+fn recolored(arguments: Str) -> Text {
+  result = run_command("recolor {arguments}")
+  expect result.exit_code == 0
+  expect result.stdout.starts_with("width              3\nrows               2\n")
+  lines = result.stdout.lines()[2..].filter(line => not line.is_empty())
+  lines.map(line => line.words().list().join(" ")).join(", ")
+}
+
+test "a merge in a program with no swaps drops a carrier, and brings back no yarn" with scenarios {
+  with_tool(() => {
+    write_file("p.knit", steady)
+    expect recolored("p.knit --from Fern --to Olive --out q.knit")
+      == "carriers 3, swaps 0, yarns 3, stitches 6, 2 #1b2447 Navy, 1 #45291e Peat, "
+        + "3 #777448 Olive, thread carrier 1: Olive, thread carrier 2: Navy, thread carrier 3: Peat"
+    expect recolored("q.knit --from Olive --to Navy --out r.knit")
+      == "carriers 2, swaps 0, yarns 2, stitches 6, 5 #1b2447 Navy, 1 #45291e Peat, "
+        + "thread carrier 1: Peat, thread carrier 2: Navy"
+    expect recolored("p.knit --from Peat --to Fern --out q.knit")
+      == "carriers 2, swaps 0, yarns 2, stitches 6, 4 #2f6b3a Fern, 2 #1b2447 Navy, "
+        + "thread carrier 1: Fern, thread carrier 2: Navy"
+  })
+}
+
+test "a merge in a program with a swap threads that swap's yarn from the start" with scenarios {
+  packed = "KNT1\u{3}\0\u{2}\0\u{4}\u{3}\u{3}\u{5}\0"
+    + "/k:\u{4}Fern\u{1b}$G\u{4}NavyE)\u{1e}\u{4}Peatwt;\u{5}Oliven\u{1a},\u{6}Claret"
+    + "\0\0\u{1}\0\u{2}\0\0$\u{4}\u{4}\0\u{12}:]OB"
+  with_tool(() => {
+    write_file("p.knit", packed)
+    expect recolored("p.knit --from Fern --to Navy --out q.knit")
+      == "carriers 3, swaps 0, yarns 3, stitches 6, 4 #1b2447 Navy, 1 #45291e Peat, "
+        + "1 #6e1a2c Claret, thread carrier 1: Claret, thread carrier 2: Navy, thread carrier 3: Peat"
+  })
+}
+
+test "a name that two yarns that are never loaded share stays refused" with scenarios {
+  packed = "KNT1\u{3}\0\u{1}\0\u{4}\u{3}\u{3}\u{5}\0"
+    + "/k:\u{4}Fern\u{1b}$G\u{4}NavyE)\u{1e}\u{4}Peatwti\u{5}Oliven\u{1a},\u{5}Olive"
+    + "\0\0\u{1}\0\u{2}\0\0$\u{12}mTF"
+  with_tool(() => {
+    write_file("p.knit", packed)
+    expect run_command("recolor p.knit --from Fern --to Olive --out q.knit")
+      == refusal("p.knit: --to names Olive, which is in this program's stock more than once")
+    expect read_file_bytes("q.knit") is none
+  })
+}
+
 test "a second --from, --to or --yarns is refused, and nothing is written" with scenarios {
   (command, option) = each(
     ("recolor p.knit --from Fern --to Olive --from Navy --to Claret", "--from"),

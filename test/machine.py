@@ -148,9 +148,9 @@ def check_recolor(old, new, keep=()):
     check_preview(read_preview(pathlib.Path("new.png").read_bytes()), new_fabric)
 
 
-def threaded():
-    """Returns the names of the yarns that the last program starts with."""
-    _, _, sheet = run_machine(pathlib.Path("out.knit").read_bytes(), 8)
+def threaded(program="out.knit"):
+    """Returns the names of the yarns that a program starts with."""
+    _, _, sheet = run_machine(pathlib.Path(program).read_bytes(), 8)
     return [line.split(": ")[1] for line in sheet if line.startswith("thread")]
 
 
@@ -198,6 +198,12 @@ assert pathlib.Path("out.knit").read_bytes() == unlimited
 # Fern has run out. It shares rows with some of these, and never meets others.
 for name in ["Navy", "Petrol", "Cornflower", "Snow", "Olive"]:
     check_recolor("Fern", name)
+
+# With no swaps, there's no yarn for the carrier that a merge frees.
+check(*lighthouse, max_swaps=0)
+assert threaded() == ["Apricot", "Raspberry", "Aubergine", "Petrol"]
+check_recolor("Aubergine", "Petrol")
+assert threaded("new.knit") == ["Apricot", "Raspberry", "Petrol"]
 
 for carrier_count in range(1, 9):
     kept = ["Mint", "Holly red", "Black", "Olive"][: (carrier_count + 1) // 2]
