@@ -17,6 +17,9 @@ pub spec fn is_recoloring(after: Program, before: Program, change: Change) -> Bo
     and after.setup.stock == stock
     and after.rows.size == before.rows.size
     and (every at, row in after.rows { is_recolored_row(row, before.rows[at], change) })
+    and (every row in after.rows {
+      every yarn in row.loaded { yarn == change.to or is_loaded_in(before.rows, yarn) }
+    })
     and swaps_in(after.rows) <= swaps_in(before.rows)
     and yarns_loaded_in(after.rows, stock.size) <= yarns_loaded_in(before.rows, stock.size)
     and (is_loaded_in(before.rows, change.from) or after == before)

@@ -53,6 +53,10 @@ fn check_rules(before: Program, after: Program, change: Change) {
     }
 
     expect not row.loaded.has(change.from)
+    for yarn in row.loaded {
+      expect yarn == change.to or before.rows.any(any_row => any_row.loaded.has(yarn))
+    }
+
     for yarn in was.loaded {
       expect row.loaded.has(if yarn == change.from { change.to } else { yarn })
     }

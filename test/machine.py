@@ -139,6 +139,7 @@ def check_recolor(old, new, keep=()):
     names = [[new if name == old else name for _, name in row] for row in fabric]
     assert [[name for _, name in row] for row in new_fabric] == names
     assert packed[:10] == original[:10] and old not in yarns_in(new_sheet)
+    assert yarns_in(new_sheet) <= yarns_in(sheet) | {new}
     assert new in yarns_in(new_sheet) if old in yarns_in(sheet) else packed == original
 
     counts, listed = report.split("\n\n")
