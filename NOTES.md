@@ -1,11 +1,7 @@
 # Notes
 
 ## Open questions
-1. If `recolor` merges two yarns in a program that has no swaps, should the freed carrier be dropped?
-   For now it's threaded with an idle yarn from the stock, as `knit`'s spare carriers are, so that no
-   other yarn has to move. That can be a yarn that the job didn't use before.
-2. What should `recolor` do with a name that two of a program's yarns have? `knit` never writes such
-   a program, but `show` reads one. For now that name is refused with 2, since it could mean either.
+None.
 
 ## Rules that must always hold
 1. No row uses more yarns than there are carriers.
@@ -21,6 +17,7 @@
 10. A recolored program knits the same picture, stitch for stitch, with only the one yarn changed.
 11. A recolored program never has the old yarn on a carrier, and has no more swaps or yarns than the
     program that it came from.
+12. `recolor` loads no yarn but the new one and those that the old program loaded.
 
 ## Other rules
 - The first row that's knitted is the bottom of the picture. Every row is stored from left to right.
@@ -45,16 +42,15 @@
   in the stock. Colors too close to tell apart may count as equal.
 - Two yarns may share a color, but not a name. Names are compared byte for byte, by `--keep`,
   `--from` and `--to` too. A stock list is checked for repeats. A program that's read is only checked
-  for repeats of the two names that `recolor` is given.
+  for repeats of the two names that `recolor` is given, and such a name is refused with 2.
 - A program holds the whole stock, in the file's order, whatever `--max-yarns` is.
 - `recolor` puts the new yarn on just the carriers that had the old one, and moves nothing else,
   unless that would load it twice or move it between two rows. Then it stays where it is, and a yarn
   that was to replace it takes a free carrier. A swap that's no longer needed isn't made, so a yarn
   may stay on, idle, for longer.
 - If both yarns are threaded for the first row, the new one takes the old one's carrier, unless it
-  never leaves its own. The freed carrier gets the yarn of the first swap, or if there are no swaps,
-  the first in the stock that isn't loaded. If the whole stock is loaded, the program has one carrier
-  fewer, and the last carrier's yarn moves to the freed one.
+  never leaves its own. The freed carrier gets the yarn of the first swap. If there are no swaps, the
+  program has one carrier fewer, and the last carrier's yarn moves to the freed one.
 - A program doesn't say which yarns were kept. So `recolor` treats any yarn that never leaves its
   carrier as kept, and leaves it there, apart from the old yarn and that last carrier's.
 - The same input gives the same program, on any number of cores.

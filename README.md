@@ -51,8 +51,8 @@ written over the old one.
 
 The new yarn is any other in the program's own stock, even one that it already uses. The two are then
 merged, which can save swaps and change which carrier a yarn is on, so load the machine from the new
-list. If every yarn in the stock was on a carrier at once, the new program has one carrier fewer.
-NOTES.md has the details, and src/recoloring.stet the code.
+list. If the program has no swaps, a merge leaves it with one carrier fewer. A run changes one yarn,
+so a second `--from` or `--to` is refused. NOTES.md has the details, and src/recoloring.stet the code.
 
 ## How it works
 1. The artwork is averaged onto the grid of stitches (src/chart.stet, src/scaling.stet). Shades are
@@ -139,12 +139,13 @@ For `recolor`:
 - The saved program knits the same picture with only the named yarn changed, and has the same width,
   rows, stitch and stock. If the old yarn was never on a carrier, it's the same program.
 - It never has the old yarn on a carrier, and has the new one in every row that had the old.
-- It has no more swaps or yarns than before. That's only a count: after a merge, the freed carrier may
-  get an idle yarn that the job didn't have.
+- It has no more swaps or yarns than before, and loads no yarn but the new one and those that the old
+  program loaded.
 - Changing one yarn to another can't crash once the two names are accepted. Which names are accepted
   is only tested.
-- A carrier is only dropped if the stock has no yarn left for it. Any other yarn that never left its
-  carrier, such as a kept one, stays on it unless that carrier is dropped.
+- It has one carrier fewer if the old program had both yarns loaded and no swaps, and otherwise just
+  as many. Any other yarn that never left its carrier, such as a kept one, stays on it unless that
+  carrier is dropped.
 
 **Checked on every run,** before the file in question is written. It's proved that no run can skip
 these checks.

@@ -52,9 +52,15 @@ spec fn swaps_at(before: [YarnId], after: [YarnId]) -> Int {
   range_list(0, after.size).count(carrier => before.get(carrier) != after[carrier])
 }
 
-// A carrier is only dropped if the stock has no yarn left for it.
-spec fn has_its_carriers(carriers: Int, setup: Setup) -> Bool {
-  min(setup.carriers, setup.stock.size - 1) <= carriers <= setup.carriers
+// A carrier is dropped just if the two yarns are merged in a program that has no swaps.
+spec fn carriers_left(program: Program, change: Change) -> Int {
+  first = program.rows[0].loaded
+  is_merged = first.has(change.from) and first.has(change.to)
+  program.setup.carriers - Int(is_merged and has_no_swaps(program.rows))
+}
+
+spec fn has_no_swaps(rows: [Row]) -> Bool {
+  every row in rows { row.loaded == rows[0].loaded }
 }
 
 spec fn never_leaves(yarn: YarnId, carrier: Int, rows: [Row]) -> Bool {
@@ -65,7 +71,7 @@ pub fn recolor(program: Program, change: Change) -> Program {
   require change.to < program.setup.stock.size
   claim never panics
   claim is_recoloring(result, program, change)
-  claim has_its_carriers(result.setup.carriers, program.setup)
+  claim result.setup.carriers == carriers_left(program, change)
 
   // Any other yarn that may have been kept stays on its carrier, unless that carrier is dropped.
   claim every carrier in 0..result.setup.carriers {
@@ -140,7 +146,9 @@ fn Change.applied_to(self, yarns: [YarnId]) -> List<YarnId> {
 fn threading(program: Program, change: Change) -> List<YarnId> {
   proved require change.to < program.setup.stock.size
   claim never panics
-  claim result.size >= 1 and has_its_carriers(result.size, program.setup) and has_no_repeats(result)
+  claim result.size >= 1
+    and result.size == carriers_left(program, change)
+    and has_no_repeats(result)
   claim every yarn in result { may_be_loaded(yarn, program, change) }
   claim result.size == program.setup.carriers or every row in program.rows {
     every yarn in row.loaded { result.has(recolored(yarn, change)) }
@@ -160,8 +168,8 @@ fn threading(program: Program, change: Change) -> List<YarnId> {
   // A program doesn't say which yarns were kept, so any that never leaves its carrier may be one.
   may_be_kept = program.rows.all(row => row.loaded[new_carrier] == change.to)
   freed = if may_be_kept { old_carrier } else { new_carrier }
-  if spare_yarn(program) is some(spare) {
-    loaded[freed] = spare
+  if first_swapped_in(program) is some(yarn) {
+    loaded[freed] = yarn
   } else {
     // Kept yarns are on the first carriers, so the last one's yarn is the one to move.
     _ = loaded.swap_remove(freed)
@@ -170,29 +178,23 @@ fn threading(program: Program, change: Change) -> List<YarnId> {
   loaded
 }
 
-// Returns a yarn that the first row doesn't have. That of the first swap is best, as it saves one.
-fn spare_yarn(program: Program) -> YarnId? {
+// Threading this yarn from the start saves its swap.
+fn first_swapped_in(program: Program) -> YarnId? {
   claim never panics
+  claim (result is none) == has_no_swaps(program.rows)
   claim if result is some(yarn) {
-    yarn < program.setup.stock.size and not program.rows[0].loaded.has(yarn)
-  } else {
-    program.setup.stock.size <= program.setup.carriers and every row in program.rows {
-      every yarn in row.loaded { program.rows[0].loaded.has(yarn) }
-    }
+    is_loaded_in(program.rows, yarn) and not program.rows[0].loaded.has(yarn)
   }
 
   first = program.rows[0].loaded
-  for row in program.rows {
+  for at, row in program.rows {
+    invariant every i in 0..at { program.rows[i].loaded == first }
+
     for yarn in row.loaded {
       if not first.has(yarn) { return yarn }
     }
   }
 
-  for id in 0..program.setup.stock.size {
-    if not first.has(YarnId(id)) { return YarnId(id) }
-  }
-
-  proof pigeonhole(range_list(0, program.setup.stock.size), id => id, first.map(yarn => Int(yarn)))
   none
 }
 

@@ -33,17 +33,19 @@ test carriers_after {
   "KW BR BK", 'K', 'R'  => "RW RB RB"  // The new yarn would have moved.
   "KW KR KB", 'K', 'R'  => "RW RW RB"  // The two meet, so W stays on.
   "KW KR KW", 'K', 'R'  => "RW RW RW"
-  "KW RB", 'R', 'B'     => "KW BW"    // They arrive together.
-  "KW KR", 'K', 'W'     => "WR WR"    // They start together, and K may be kept.
-  "KW RW", 'K', 'W'     => "RW RW"    // W may be kept.
-  "KWR KWR", 'K', 'W'   => "BWR BWR"  // No swap has a yarn to spare.
-  "KWRB KWRB", 'K', 'W' => "BWR BWR"  // Nor has the stock.
+  "KW RB", 'R', 'B'     => "KW BW"  // They arrive together.
+  "KW KR", 'K', 'W'     => "WR WR"  // They start together, and K may be kept.
+  "KW RW", 'K', 'W'     => "RW RW"  // W may be kept.
+  "KWR KWR", 'K', 'W'   => "RW RW"  // No swap has a yarn to spare.
+  "KWRB KWRB", 'K', 'W' => "BWR BWR"
   "KWRB KWRB", 'B', 'K' => "KWR KWR"
 }
 
 fn check_rules(before: Program, after: Program, change: Change) {
   expect after.setup == Setup { ..before.setup, carriers: after.setup.carriers }
-  expect after.setup.carriers == min(before.setup.carriers, before.setup.stock.size - 1)
+  first = before.rows[0].loaded
+  is_dropped = before.swap_count() == 0 and first.has(change.from) and first.has(change.to)
+  expect after.setup.carriers == before.setup.carriers - Int(is_dropped)
   expect after.rows.size == before.rows.size
   expect after.swap_count() <= before.swap_count() and after.yarn_count() <= before.yarn_count()
   for at, row in after.rows {

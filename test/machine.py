@@ -216,7 +216,7 @@ odd_names = ["Caf\u00e9", "Cafe\u0301", "-x", "caf\u00e9"]
 pathlib.Path("odd.txt").write_bytes("".join(f"#000000 {name}\n" for name in odd_names).encode())
 check("odd.txt", 20, "1:1", 4, keep=odd_names[::-1])
 
-# The whole stock is loaded, so these have one carrier fewer.
+# There are no swaps, so these have one carrier fewer.
 for pair in itertools.permutations(odd_names, 2):
     check_recolor(*pair)
 

@@ -16,16 +16,11 @@ proof fn only_a_swap_needs_a_swap(
   claim swaps_between(loaded, wanted) <= swaps_at(before, after)
 }
 
-// The one yarn that may be new to the program, in exchange for the old one.
-spec fn newcomer(program: Program, change: Change) -> YarnId {
-  if is_loaded_in(program.rows, change.to) { spare_yarn(program) else change.to } else { change.to }
-}
-
 spec fn may_be_loaded(yarn: YarnId, program: Program, change: Change) -> Bool {
   yarn < program.setup.stock.size
     and yarn != change.from
     and (is_loaded_in(program.rows, yarn)
-      or (yarn == newcomer(program, change) and is_loaded_in(program.rows, change.from)))
+      or (yarn == change.to and is_loaded_in(program.rows, change.from)))
 }
 
 proof fn no_more_yarns(rows: [Row], program: Program, change: Change) {
@@ -40,7 +35,7 @@ proof fn no_more_yarns(rows: [Row], program: Program, change: Change) {
     trading_adds_none(
       program.setup.stock.size,
       change.from,
-      newcomer(program, change),
+      change.to,
       yarn => is_loaded_in(program.rows, yarn),
       yarn => is_loaded_in(rows, yarn),
     )
