@@ -188,6 +188,26 @@ test "kept yarns take the first carriers, in the order given" with scenarios {
   })
 }
 
+test "a kept yarn wins its stitches from another of its color" with scenarios {
+  (options, name) = each(
+    ("--keep 'Red cotton'", "Red cotton"),
+    ("", "Red wool"),
+    ("--keep 'Red cotton' --keep 'Red wool'", "Red wool"),
+  )
+
+  with_tool(() => {
+    write_file("reds", "#ff0000 Red wool\n#ff0000 Red cotton\n#ffffff White\n#000000 Black\n")
+    write_file("red.png", png.encode(picture_of(4, List.filled(16, Rgb {
+      red: 255,
+      green: 0,
+      blue: 0,
+    }))))
+
+    result = run_command("knit red.png --yarns reds --width 4 --stitch 1:1 -o out {options}")
+    expect result.exit_code == 0 and result.stdout.contains(" 16  #ff0000 {name}\n")
+  })
+}
+
 // The artwork is missing, so reading it first would give a different message.
 test "yarns that can't be kept are refused before the artwork is read" with scenarios {
   three = "--keep Red --keep Blue --keep Black"
