@@ -7,7 +7,9 @@ import ./bands { Proposals }
 import ./borrowing { Surroundings }
 import ./carriers { changed_carriers, reload }
 import ./chart { Chart, Shades }
-import ./fit { are_nearest, nearest_yarns_give_the_row_error, row_error, same_yarns_fit_alike }
+import ./fit {
+  are_nearest, nearest_yarns_give_the_row_error, row_error, same_yarns_fit_alike, yarn_error,
+}
 import ./limits { Limits, SwapLimit, allows }
 import ./machine { YarnId, YarnSet, count_swaps, holds_set, swap_counts_agree, swaps_to, yarns_in }
 import ./narrowing { better_yarns, fewer_yarns, yarns_along }
@@ -98,6 +100,16 @@ pub fn plan(take survey: Survey, stock: Stock, swap_cost: SwapCost, limits: Limi
   claim are_knitted(result.program.rows, charted, shades)
   claim result.error == fabric_error(result.program.rows, charted, shades)
   claim result.cost == result.error + swap_cost * result.program.swap_count()
+
+  // A kept yarn loses a stitch only to another kept yarn, or to one that's nearer.
+  claim every at, row in result.program.rows {
+    every column, carrier in row.stitches {
+      (shade, yarn) = (charted[at].shade(column), row.loaded[carrier])
+      limits.kept.has(yarn) or every kept in limits.kept {
+        yarn_error(shade, shades, yarn) < yarn_error(shade, shades, kept)
+      }
+    }
+  }
 
   // Each row has one of its candidates loaded, and no sequence of them that's within the limit on
   // swaps is cheaper to knit.

@@ -73,6 +73,23 @@ test "a plan keeps the budget, and costs what it says" (
   expect result.cost == cost
 }
 
+test "a tie goes to a kept yarn, and then to the first in the stock" (
+  seed: u64,
+  carriers: CarrierCount,
+) {
+  var rng = random.new(seed)
+  (chart, colors) = (random_chart(edit rng), List.filled_by(4, _ => random_color(edit rng)))
+  var stock = random_stock(edit rng, 10)
+  for edit yarn in stock { yarn.color = colors[rng.below(colors.size)] }
+  kept = random_kept(edit rng, stock.size, carriers)
+  for at, row in planned(chart, stock, carriers, 1000, Limits { kept }).program.rows {
+    for column, yarn in row.yarns() {
+      errors = stock.map(it => plain.error(chart.rows[at].at(column), it.color.shade()))
+      expect yarn == row.loaded.min_by(held => (errors[held], not kept.has(held), held))
+    }
+  }
+}
+
 test "the highest price rules out swaps" (seed: u64, carriers: CarrierCount) {
   var rng = random.new(seed)
   chart = random_chart(edit rng)
