@@ -18,6 +18,7 @@ None.
 11. A recolored program never has the old yarn on a carrier, and has no more swaps or yarns than the
     program that it came from.
 12. `recolor` loads no yarn but the new one and those that the old program loaded.
+13. `knit` gives a stitch to a yarn that isn't kept only if it's nearer than every kept one.
 
 ## Other rules
 - The first row that's knitted is the bottom of the picture. Every row is stored from left to right.
@@ -38,8 +39,9 @@ None.
   `--keep` takes its last value.
 - There's no limit on the artwork's pixels.
 - The carriers after the kept yarns are first threaded in the stock's order.
-- There's no dithering. If two loaded yarns are equally near a stitch, it gets the one that's earlier
-  in the stock. Colors too close to tell apart may count as equal.
+- There's no dithering. If two loaded yarns are equally near a stitch, a kept one wins. If both are
+  kept, or neither is, it gets the one that's earlier in the stock. Colors too close to tell apart may
+  count as equal.
 - Two yarns may share a color, but not a name. Names are compared byte for byte, by `--keep`,
   `--from` and `--to` too. A stock list is checked for repeats. A program that's read is only checked
   for repeats of the two names that `recolor` is given, and such a name is refused with 2.

@@ -129,7 +129,8 @@ For `knit`:
 - Each row loads one of its candidate sets, and no sequence of them within `--max-swaps` costs less.
   If that limit rules out the cheapest sequence, the least cost within it is proved, and each run
   checks that its sequence comes to just that.
-- Each stitch gets the nearest loaded yarn. A tie goes to the one that's earlier in the stock.
+- Each stitch gets the nearest loaded yarn. A tie goes to a kept yarn, and then to the one that's
+  earlier in the stock. So a yarn that isn't kept only gets a stitch if it's nearer than every kept one.
 - Changing from one row's set to the next moves no yarn that stays, and takes one swap for each new
   yarn.
 - The reported error and cost are those of the finished stitches and swaps. src/fit.stet defines the

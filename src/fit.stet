@@ -15,12 +15,23 @@ pub spec fn yarn_error(shade: Shade, palette: Strip, yarn: YarnId) -> Int {
   if yarn < palette.size { error_between(shade, palette.at(yarn)) } else { no_fit }
 }
 
-// Whether no loaded yarn is nearer than this carrier's, or is as near and earlier in the stock.
-pub spec fn is_nearest(carrier: Int, shade: Shade, palette: Strip, loaded: [YarnId]) -> Bool {
+// A tie goes to a kept yarn, and otherwise to the one that's earlier in the stock.
+pub spec fn wins_tie(yarn: YarnId, other: YarnId, kept: [YarnId]) -> Bool {
+  if kept.has(yarn) == kept.has(other) { yarn <= other } else { kept.has(yarn) }
+}
+
+// Whether this carrier's yarn is the nearest that's loaded, and wins any tie.
+pub spec fn is_nearest(
+  carrier: Int,
+  shade: Shade,
+  palette: Strip,
+  loaded: [YarnId],
+  kept: [YarnId],
+) -> Bool {
   0 <= carrier < loaded.size and every other in loaded {
     error = yarn_error(shade, palette, loaded[carrier])
     other_error = yarn_error(shade, palette, other)
-    error < other_error or (error == other_error and loaded[carrier] <= other)
+    error < other_error or (error == other_error and wins_tie(loaded[carrier], other, kept))
   }
 }
 
@@ -71,9 +82,15 @@ pub spec fn knitted_error(
     + yarn_error(strip.at(column - 1), palette, yarn)
 }
 
-pub spec fn are_nearest(stitches: [u8], row: Shades, palette: Strip, loaded: [YarnId]) -> Bool {
+pub spec fn are_nearest(
+  stitches: [u8],
+  row: Shades,
+  palette: Strip,
+  loaded: [YarnId],
+  kept: [YarnId],
+) -> Bool {
   stitches.size == row.size() and every column, carrier in stitches {
-    is_nearest(carrier, row.shade(column), palette, loaded)
+    is_nearest(carrier, row.shade(column), palette, loaded, kept)
   }
 }
 
@@ -83,8 +100,9 @@ pub proof fn nearest_yarns_give_the_row_error(
   strip: Strip,
   palette: Strip,
   loaded: [YarnId],
+  kept: [YarnId],
 ) {
-  require are_nearest(stitches, row, palette, loaded), strip.size == row.size()
+  require are_nearest(stitches, row, palette, loaded, kept), strip.size == row.size()
   require every column in 0..strip.size { strip.at(column) == row.shade(column) }
   claim knitted_error(strip.size, strip, palette, loaded, stitches)
     == row_error(row, palette, loaded)

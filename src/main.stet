@@ -138,8 +138,8 @@ fn knit(artwork: cli.File, options: Knit) -> Text {
     packing.decode(packed) returns program and is_within_limits(program, options)
   }
 
-  // It's the one that was planned at the user's price and limit on swaps, and the report is of just
-  // those bytes.
+  // It's the one that was planned with the user's price, limit on swaps and kept yarns, and the
+  // report is of just those bytes.
   claim if succeeds {
     last planner.plan(_, _, price, given) returned plan
       and price == options.swap_cost
@@ -147,6 +147,8 @@ fn knit(artwork: cli.File, options: Knit) -> Text {
       and last save_program(_, packed) returned _
       and packing.decode(packed) returns program
       and program == plan.program
+      and given.kept.size == options.keep.size
+      and have_names(given.kept, options.keep, program.setup.stock)
       and result.bytes
         == report.summary_of(program)
           + report.line_of("error", plan.error)
@@ -207,7 +209,9 @@ spec fn have_names(yarns: [YarnId], names: [Text], stock: Stock) -> Bool {
 }
 
 fn limits_of(options: Knit, yarns: Stock) -> Limits {
-  claim if succeeds { have_names(result.kept, options.keep, yarns) }
+  claim if succeeds {
+    result.kept.size == options.keep.size and have_names(result.kept, options.keep, yarns)
+  }
 
   var kept = List<YarnId>()
   for name in options.keep {

@@ -75,9 +75,10 @@ pub spec fn swaps_before(row: Int, sets: [YarnSet]) -> Int {
 }
 
 // Whether every stitch has the loaded yarn that's nearest to its shade in the chart.
-pub spec fn are_knitted(rows: [Row], chart: [Shades], palette: Strip) -> Bool {
-  rows.size == chart.size
-    and every at, row in rows { are_nearest(row.stitches, chart[at], palette, row.loaded) }
+pub spec fn are_knitted(rows: [Row], chart: [Shades], palette: Strip, kept: [YarnId]) -> Bool {
+  rows.size == chart.size and every at, row in rows {
+    are_nearest(row.stitches, chart[at], palette, row.loaded, kept)
+  }
 }
 
 pub spec fn fabric_error(rows: [Row], chart: [Shades], palette: Strip) -> Int {
@@ -97,7 +98,7 @@ pub fn plan(take survey: Survey, stock: Stock, swap_cost: SwapCost, limits: Limi
   // Each stitch has its nearest loaded yarn, and `error` is what those stitches' errors come to.
   spec charted = old survey.chart.rows
   spec shades = palette_of(stock)
-  claim are_knitted(result.program.rows, charted, shades)
+  claim are_knitted(result.program.rows, charted, shades, limits.kept)
   claim result.error == fabric_error(result.program.rows, charted, shades)
   claim result.cost == result.error + swap_cost * result.program.swap_count()
 
@@ -129,7 +130,7 @@ pub fn plan(take survey: Survey, stock: Stock, swap_cost: SwapCost, limits: Limi
   palette = palette_of(stock)
   Choice { sets, cost, offered, .. } =
     choose_sets(Job { chart, palette, swap_cost, limits }, proposals)
-  (rows, error) = knit(take chart.rows, palette, assign_carriers(sets, limits.kept))
+  (rows, error) = knit(take chart.rows, palette, assign_carriers(sets, limits.kept), limits.kept)
 
   program = Program.of(setup, rows) else panic("the planned rows can be knitted")
   if not limits.are_met_by(program) { panic("the plan is within its limits") }
@@ -418,9 +419,11 @@ fn knit(
   take chart: List<Shades>,
   palette: Strip,
   take loads: List<List<YarnId>>,
+  kept: [YarnId],
 ) -> (List<Row>, Int) {
   proved require chart.size == loads.size
-  claim result.0.map(row => row.loaded) == old loads and are_knitted(result.0, old chart, palette)
+  claim result.0.map(row => row.loaded) == old loads
+    and are_knitted(result.0, old chart, palette, kept)
   claim result.1 == fabric_error(result.0, old chart, palette)
 
   spec (charted, assigned) = (chart, loads)
@@ -431,25 +434,26 @@ fn knit(
     invariant every i in 0..rows.size { rows[i].loaded == assigned[i] }
     invariant every i in at..rows.size { wanted[i] is some(it) and identical(it, charted[i]) }
     invariant every i in 0..at {
-      are_nearest(rows[i].stitches, charted[i], palette, assigned[i])
+      are_nearest(rows[i].stitches, charted[i], palette, assigned[i], kept)
         and errors[i] == row_error(charted[i], palette, assigned[i])
     }
 
     shades = wanted[at].take() else panic("a row is knitted once")
-    errors[at] = knit_row(edit rows[at], shades, palette)
+    errors[at] = knit_row(edit rows[at], shades, palette, kept)
   })
 
   (rows, errors.sum())
 }
 
 // Fills in a row's stitches, and returns their error.
-fn knit_row(edit row: Row, shades: Shades, palette: Strip) -> Int {
-  claim row.loaded == old row.loaded and are_nearest(row.stitches, shades, palette, row.loaded)
+fn knit_row(edit row: Row, shades: Shades, palette: Strip, kept: [YarnId]) -> Int {
+  claim row.loaded == old row.loaded
+    and are_nearest(row.stitches, shades, palette, row.loaded, kept)
   claim result == row_error(shades, palette, row.loaded)
 
   shades.with_stitches(strip => {
-    row.stitches = nearest_carriers(strip, palette, row.loaded)
-    proof nearest_yarns_give_the_row_error(row.stitches, shades, strip, palette, row.loaded)
+    row.stitches = nearest_carriers(strip, palette, row.loaded, kept)
+    proof nearest_yarns_give_the_row_error(row.stitches, shades, strip, palette, row.loaded, kept)
     error_of_stitches(strip, palette, row.loaded, row.stitches)
   })
 }

@@ -7,8 +7,10 @@ part proofs/scoring
 
 import masks
 import ./color { Chroma, Lightness, Shade, error_between }
-import ./fit { error_before, is_nearest, knitted_error, least_error, no_fit, row_error, yarn_error }
-import ./machine { YarnId, YarnSet, max_carriers, no_yarn, set_of }
+import ./fit {
+  error_before, is_nearest, knitted_error, least_error, no_fit, row_error, wins_tie, yarn_error,
+}
+import ./machine { YarnId, YarnSet, max_carriers, no_yarn }
 import ./program { are_below }
 import ./runs { Runs }
 import ./strip { Block, Lanes, Strip, lanes }
@@ -432,21 +434,28 @@ pub simd fn error_of_stitches(
   total
 }
 
-// Returns the carrier with the nearest yarn for each stitch. A tie goes to the yarn that's first in
-// the stock, so that a plain area doesn't depend on which carriers its yarns are in.
-pub simd fn nearest_carriers(strip: Strip, palette: Strip, loaded: [YarnId]) -> List<u8> {
+// Returns the carrier with the nearest yarn for each stitch. A tie goes to a kept yarn, and then to
+// the first in the stock, so that a plain area doesn't depend on which carriers its yarns are in.
+pub simd fn nearest_carriers(
+  strip: Strip,
+  palette: Strip,
+  loaded: [YarnId],
+  kept: [YarnId],
+) -> List<u8> {
   require 1 <= loaded.size <= max_carriers
   claim result.size == strip.size
-  claim every column, carrier in result { is_nearest(carrier, strip.at(column), palette, loaded) }
+  claim every column, carrier in result {
+    is_nearest(carrier, strip.at(column), palette, loaded, kept)
+  }
 
-  carriers = carriers_in_stock_order(loaded)
+  carriers = carriers_in_tie_order(loaded, kept)
   shades = carriers.map(carrier => palette.at(loaded[carrier]))
   var stitches = List<u8>()
   stitches.reserve(strip.blocks.size * lanes)
   for number, block in strip.blocks {
     invariant stitches.size == number * lanes
     invariant every i, carrier in stitches {
-      is_nearest(carrier, strip.blocks[i / lanes].at(i % lanes), palette, loaded)
+      is_nearest(carrier, strip.blocks[i / lanes].at(i % lanes), palette, loaded, kept)
     }
 
     nearest = nearest_in_block(block, shades, carriers)
@@ -457,22 +466,16 @@ pub simd fn nearest_carriers(strip: Strip, palette: Strip, loaded: [YarnId]) -> 
   stitches
 }
 
-inline fn carriers_in_stock_order(loaded: [YarnId]) -> List<u8> {
+inline fn carriers_in_tie_order(loaded: [YarnId], kept: [YarnId]) -> List<u8> {
   require loaded.size <= max_carriers
   claim result.size == loaded.size and every carrier in result { carrier < loaded.size }
-  claim every yarn in loaded {
-    yarn == no_yarn or result.any(carrier => loaded[carrier] == yarn)
-  }
-
+  claim every yarn in loaded { result.any(carrier => loaded[carrier] == yarn) }
   claim every j in 0..result.size {
-    every i in 0..j { loaded[result[i]] <= loaded[result[j]] }
+    every i in 0..j { wins_tie(loaded[result[i]], loaded[result[j]], kept) }
   }
 
-  in_order = set_of(loaded)
-  carriers = in_order[..loaded.size].map(yarn => u8(loaded.find(yarn) else panic("it's loaded")))
-  prove every lane in 0..loaded.size { loaded[carriers[lane]] == in_order[lane] }
-  prove every yarn in loaded { yarn == no_yarn or in_order[..loaded.size].has(yarn) }
-  carriers
+  carriers = List.filled_by(loaded.size, carrier => u8(carrier))
+  carriers.sorted_by(carrier => (not kept.has(loaded[carrier]), loaded[carrier]))
 }
 
 // Gives each stitch the carrier of the first shade that's nearest to it.

@@ -1,5 +1,5 @@
 import random
-import ./machine { CarrierCount }
+import ./machine { CarrierCount, set_of }
 import ./plain
 import ./samples { random_color }
 
@@ -22,9 +22,10 @@ test "the vector loops match a plain version" (seed: u64, width: Width, carriers
 
   strip = Strip.of(stitches)
   yarns = Strip.of(palette)
-  expect nearest_carriers(strip, yarns, loaded).map(carrier => loaded[carrier]) == expected_yarns
+  expect nearest_carriers(strip, yarns, loaded, []).map(carrier => loaded[carrier])
+    == expected_yarns
   expect errors_of_sets(:stitches(strip), yarns, [set_of(loaded)]) == [u32(expected_error)]
-  expect error_of_stitches(strip, yarns, loaded, nearest_carriers(strip, yarns, loaded))
+  expect error_of_stitches(strip, yarns, loaded, nearest_carriers(strip, yarns, loaded, []))
     == expected_error
 
   // One of the loaded yarns replaces one that isn't.
@@ -49,6 +50,6 @@ test "the widest and worst row doesn't overflow" {
 
 test "a tie goes to the same yarn, whichever carrier has it" {
   strip = Strip.of([lowest])
-  expect nearest_carriers(strip, Strip.of([farthest, farthest]), [0, 1]) == [0]
-  expect nearest_carriers(strip, Strip.of([farthest, farthest]), [1, 0]) == [1]
+  expect nearest_carriers(strip, Strip.of([farthest, farthest]), [0, 1], []) == [0]
+  expect nearest_carriers(strip, Strip.of([farthest, farthest]), [1, 0], []) == [1]
 }
