@@ -46,3 +46,9 @@ done
 # Neither is wanted, so neither can be spoiled.
 knit /dev/null > /dev/null
 expect_code 0 "discarding both"
+
+# A preview can go where the report is printed, by the file's own name too.
+"$PROGRAM" show program --preview picture > listing
+echo hello > both
+"$PROGRAM" show program --preview ./both >> both
+{ echo hello; cat picture listing; } | cmp - both
