@@ -66,6 +66,9 @@ claim before io.save(output, _, _) {
     and every io.open(input) returned _ { io.is_same_file(output, input) returned false }
 }
 
+// Nor is anything saved over the file where the report is printed, which would lose the report.
+claim before io.save(output, _, _) { is_standard_output(output) returned false }
+
 claim never uses files except [io.save, io.is_same_file, io.read, stream_artwork]
 
 fn main() -> u8 {

@@ -52,3 +52,29 @@ expect_code 0 "discarding both"
 echo hello > both
 "$PROGRAM" show program --preview ./both >> both
 { echo hello; cat picture listing; } | cmp - both
+
+# Every command leaves the same there, by any of its names, and whatever it held before.
+knitting() { "$PROGRAM" knit "$artwork" --yarns stock --width 9 -o apart --preview "$1"; }
+showing() { "$PROGRAM" show program --preview "$1"; }
+recoloring() { "$PROGRAM" recolor program --from Black --to White -o apart --preview "$1"; }
+
+ln printed twin
+ln -s /dev/stdout outlet
+for command in knitting showing recoloring; do
+  "$command" picture > listing
+  cat picture listing > expected
+  for name in /dev/stdout /dev/fd/1 /dev/fd/3 outlet printed "$PWD/printed" link twin; do
+    echo "$command to $name"
+    "$command" "$name" > printed 3> printed
+    cmp expected printed
+    "$command" "$name" >> printed 3>> printed
+    cat expected expected | cmp - printed
+  done
+
+  "$command" /dev/stdout | cmp - expected
+  "$command" /dev/null | cmp - listing
+
+  code=0
+  "$command" /dev/stdout > /dev/full 2> err || code=$?
+  [ "$code" = 3 ]
+done
