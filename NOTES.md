@@ -19,6 +19,7 @@ None.
     program that it came from.
 12. `recolor` loads no yarn but the new one and those that the old program loaded.
 13. `knit` gives a stitch to a yarn that isn't kept only if it's nearer than every kept one.
+14. A run that succeeds has delivered its whole report, wherever the preview goes.
 
 ## Other rules
 - The first row that's knitted is the bottom of the picture. Every row is stored from left to right.
@@ -58,8 +59,9 @@ None.
 - The same input gives the same program, on any number of cores.
 - Each output is replaced whole or not at all. The program is saved first, so it stays if the
   preview can't be written, or is refused for naming the program's own file.
-- The program can't go where the report is printed, unless that's /dev/null. A preview can, and
-  the report then follows its end.
+- The program can't go where the report is printed, unless that's /dev/null. A preview can, by any
+  name of that file. It's then printed ahead of the report, so it doesn't replace what the file holds,
+  and a run that fails may leave a part of it.
 - A preview is at most about 2,000 pixels on its longer side, unless it needs more to show every
   stitch. Stitches that are too small to draw as Vs are plain blocks.
 - A preview's pixels follow from its program. How its PNG is compressed may vary by version.

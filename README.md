@@ -114,7 +114,8 @@ yarns: a program can be the cheapest among its candidates and still be a poor pi
 memory isn't counted as a crash.
 
 **Proved**
-- A run that succeeds has saved the program, and any preview, under the names that you gave.
+- A run that succeeds has saved the program under the name that you gave, and printed its whole report.
+  Any preview was saved under its name too, or printed first if that names the report's file.
 - Every program is packed in the format of src/packing_format.stet, and reads back the same.
 - The printed counts of stitches, swaps, yarns and stitches by yarn are those of the file that was
   saved, or that `show` read. The list of swaps is only tested.
@@ -156,12 +157,13 @@ these checks.
   `--keep` is on its own carrier in every row.
 - An output isn't one of the files that the run has read, and the preview isn't the program's file.
   Another program could still move a file there between the check and the save.
+- Nothing is saved over the file where the report is printed.
 
 A run also checks its cost and reads its packed bytes back, though both are proved.
 
 **Only tested,** besides what's named above
 - That a stock list gives the right colors and names.
-- That the program doesn't go where the report is printed (test/outputs.sh, test/run.sh).
+- That the report's file is recognized by each of its names (test/outputs.sh, test/run.sh).
 - That `recolor` moves nothing else where it's enough to put one yarn in the other's place, and
   which carriers the yarns get where it isn't.
 - That a PNG gives the right pixels, and the same ones whether it's streamed or read whole.

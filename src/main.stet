@@ -66,7 +66,13 @@ claim before io.save(output, _, _) {
     and every io.open(input) returned _ { io.is_same_file(output, input) returned false }
 }
 
-// Nor is anything saved over the file where the report is printed, which would lose the report.
+// The same goes for a preview that's printed.
+claim before print_preview(file, _) {
+  every io.read(input, _) returned _ { io.is_same_file(file.path(), input) returned false }
+    and every io.open(input) returned _ { io.is_same_file(file.path(), input) returned false }
+}
+
+// Nothing is saved over the file where the report is printed, which would lose the report.
 claim before io.save(output, _, _) { is_standard_output(output) returned false }
 
 claim never uses files except [io.save, io.is_same_file, io.read, stream_artwork]
@@ -101,9 +107,14 @@ spec fn reports(output: [u8], packed: [u8]) -> Bool {
 }
 
 fn run(command: Command) {
-  // What's printed begins with the counts of the program that was saved, or that was read.
+  // Nothing is printed but a preview that was asked for there, and then one report.
+  claim never uses Stdout except [print_preview, print_report]
+  claim before print_preview(_, _) { print_report never called }
+  claim print_report.calls.size <= 1
+
+  // The report begins with the counts of the program that was saved, or that was read.
   claim if succeeds {
-    io.printed() is some(output) and match command {
+    last print_report(output) returned _ and match command {
       :knit(_, _) => last save_program(_, packed) returned _
         and reports(output, packed)
         and last knit returned whole
@@ -118,6 +129,12 @@ fn run(command: Command) {
     :show(source, options) => show(source, options)
     :recolor(source, options) => recolor(source, options)
   }
+
+  print_report(text)
+}
+
+fn print_report(text: [u8]) {
+  claim if succeeds { io.printed() == text }
 
   io.with_stdout(add => add(text)) catch e {
     fail Failure.write_failed("the report is incomplete: {e}")
@@ -361,10 +378,26 @@ fn save_preview(file: cli.File, program: Program, program_file: cli.File) {
   }
 
   claim before io.save(path, _, _) { io.is_same_file(path, program_file.path()) returned false }
-  claim if succeeds { save(file, _) returned _ }
+  claim before print_preview(_, bytes) {
+    last preview.png_of(program) returned drawn
+      and bytes == drawn
+      and io.is_same_file(file.path(), program_file.path()) returned false
+      and is_standard_output(file.path()) returned true
+  }
+
+  claim if succeeds {
+    save(file, _) returned _ or print_preview(file, _) returned _
+  }
 
   check_apart(file, [program_file])
-  save(file, preview.png_of(program))
+  image = preview.png_of(program)
+  if is_standard_output(file.path()) { print_preview(file, image) } else { save(file, image) }
+}
+
+fn print_preview(file: cli.File, bytes: [u8]) {
+  claim if succeeds { io.printed() == bytes }
+
+  io.write_stdout(bytes) catch e { fail Failure.write_failed("{file.text()}: {e.reason}") }
 }
 
 fn read_stock(file: cli.File) -> Stock {
@@ -440,16 +473,14 @@ fn check_apart(output: cli.File, others: [cli.File]) {
 
 // Fails if the report would be printed into the program's file, which would spoil one or the other.
 fn check_apart_from_report(output: cli.File) {
-  is_shared = is_standard_output(output.path()) catch e {
-    fail Failure.write_failed("{e.unquoted()}")
-  }
-
-  if is_shared { fail bad_file(output, "the report is printed there") }
+  if is_standard_output(output.path()) { fail bad_file(output, "the report is printed there") }
 }
 
 // /dev/null doesn't count, since it keeps nothing.
 fn is_standard_output(path: Path) -> Bool {
-  io.is_same_file(path, "/dev/stdout") and not io.is_same_file(path, "/dev/null")
+  (io.is_same_file(path, "/dev/stdout") and not io.is_same_file(path, "/dev/null")) catch e {
+    fail Failure.write_failed("{e.unquoted()}")
+  }
 }
 
 fn read(file: cli.File) -> List<u8> {
