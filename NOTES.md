@@ -32,6 +32,9 @@ None.
   already meets them, that very program is written.
 - Artwork whose stitches have only stocked colors is knitted exactly and without swaps, if those and
   the kept yarns fit both the carriers and `--max-yarns`.
+- Stripes and checks in the example's Navy, Cobalt, Petrol, Aubergine, Snow, Butter and Blush, with
+  repeats of up to eight rows or stitches, cost at most twice the cheapest program without swaps. That
+  holds at any size, and on any number of carriers.
 - A limit that's out of range is refused before the artwork is read. So is a kept name that isn't in
   the stock or is given twice, and so are more kept yarns than `--carriers` or `--max-yarns` allows.
   If both are too few, the message names `--carriers`.

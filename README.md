@@ -18,7 +18,7 @@ they can't write their output. A closed pipe ends them with 141, as it does othe
 
 | `knit`'s option | Default | Meaning |
 |-|-|-|
-| `--yarns FILE` | | The stock, with a line such as `#b3202c Holly red` for each yarn |
+| `--yarns FILE` | | The stock, with a line such as `#b3202c Holly red` for each yarn. A second list is refused |
 | `--width N` | 200 | Stitches in a row. The number of rows follows from the proportions |
 | `--stitch W:H` | 4:3 | A stitch's width to its height. A gauge of 28 stitches by 36 rows is `36:28` |
 | `--carriers N` | 4 | Yarns that the machine carries at once, up to 8 |
@@ -38,8 +38,8 @@ The example costs:
 |-|-|-|-|
 | None | 39 | 22 | 5,100,956 |
 | `--max-yarns 8` | 10 | 8 | 11,387,163 |
-| `--max-swaps 8` | 8 | 11 | 8,867,803 |
-| `--max-yarns 12 --max-swaps 12` | 12 | 12 | 8,073,047 |
+| `--max-swaps 8` | 8 | 12 | 8,609,517 |
+| `--max-yarns 12 --max-swaps 12` | 12 | 12 | 7,856,109 |
 
 ## Changing one yarn
     yarnfit recolor PROGRAM --from NAME --to NAME --out FILE [--preview FILE]
@@ -59,8 +59,9 @@ so a second `--from` or `--to` is refused. NOTES.md has the details, and src/rec
    estimated in single precision, and any that's in doubt is worked out exactly (src/estimate.stet).
 2. A good set of yarns is found for each band of 1, 2, 4… rows (src/bands.stet, src/search.stet),
    and scored on each row of that band (src/scoring.stet). A band of several rows is judged by a
-   sample of 512 stitches. Carriers that the whole picture's sample doesn't need go to the details
-   that it missed (src/spares.stet).
+   scattered sample of 512 stitches. But if the whole picture has at most 16 shades, its own set is
+   found from a count of every stitch (src/census.stet). Otherwise, carriers that its sample doesn't
+   need go to the details that it missed (src/spares.stet).
 3. Dynamic programming picks the sequence with the least error plus swap cost (src/schedule.stet).
 4. Rows get more candidates by borrowing yarns from the rows around them, and the sequence is picked
    again, for up to eight rounds (src/borrowing.stet).
@@ -81,8 +82,8 @@ interlaced, piped or otherwise unusual file is read whole first, and needs at le
 its pixels.
 
 The candidates aren't all possible sets. On the example at 140 stitches and seven swap costs, the
-result was within 2% of the best over all 35,960 sets. When the artwork has more colors than
-there are carriers, a detail that a sample misses can lose its yarn to a smaller one that it hits.
+result was within 2% of the best over all 35,960 sets. When the artwork has more than 16
+shades, a detail that a sample misses can lose its yarn to a smaller one that it hits.
 
 ## Speed
 These are on four cores with AVX-512, for artwork of 3,000 by 4,000 pixels, 120 yarns and a preview.
@@ -171,6 +172,9 @@ A run also checks its cost and reads its packed bytes back, though both are prov
   searching are compared with the plain versions in src/plain.tests.
 - That artwork whose stitches have only stocked colors is knitted exactly and with no swaps, if those
   and the kept yarns fit the carriers that are used.
+- That stripes, checks and dots in seven of the example's colors, with repeats of up to eight, cost at
+  most twice the cheapest program without swaps (src/stripes.tests).
+- That a repeated `--from`, `--to` or `--yarns` is refused.
 - That valid limits always give a program, that limits which are already met don't change it, and
   that invalid ones are refused. So is the choice of yarns, and that the candidates then hold no
   others. slow/time_limits.py checks the time that a large job takes under limits.

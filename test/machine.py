@@ -183,9 +183,10 @@ check(random_stock(300), 200, "4:3", 8)
 
 # The costs that the owner asked for.
 lighthouse = (EXAMPLE / "yarns.txt", 200, "4:3", 4)
-assert check(*lighthouse, max_yarns=8) <= 12_000_000
-assert check(*lighthouse, max_swaps=8) <= 9_500_000
-assert check(*lighthouse, max_yarns=12, max_swaps=12) <= 8_300_000
+assert check(*lighthouse) <= 5_100_956 * 1.02
+assert check(*lighthouse, max_yarns=8) <= 11_387_163 * 1.02
+assert check(*lighthouse, max_swaps=8) <= 8_867_803 * 1.02
+assert check(*lighthouse, max_yarns=12, max_swaps=12) <= 8_073_047 * 1.02
 
 # Three yarns do as well as they do on three carriers that never swap.
 assert check(*lighthouse, max_yarns=3) <= check(*lighthouse[:3], 3, swap_cost=10**12)
