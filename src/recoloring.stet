@@ -187,9 +187,7 @@ fn first_swapped_in(program: Program) -> YarnId? {
   }
 
   first = program.rows[0].loaded
-  for at, row in program.rows {
-    invariant every i in 0..at { program.rows[i].loaded == first }
-
+  for row in program.rows {
     for yarn in row.loaded {
       if not first.has(yarn) { return yarn }
     }
