@@ -112,15 +112,22 @@ fn run(command: Command) {
   claim before print_preview(_, _) { print_report never called }
   claim print_report.calls.size <= 1
 
-  // The report begins with the counts of the program that was saved, or that was read.
+  // That report is whole, and begins with the counts of the program that was saved, or that was
+  // read.
   claim if succeeds {
     last print_report(output) returned _ and match command {
       :knit(_, _) => last save_program(_, packed) returned _
         and reports(output, packed)
         and last knit returned whole
         and output == whole.bytes
-      :show(source, _) => last read(source) returned packed and reports(output, packed)
-      :recolor(_, _) => last save_program(_, packed) returned _ and reports(output, packed)
+      :show(source, _) => last read(source) returned packed
+        and reports(output, packed)
+        and last show returned whole
+        and output == whole.bytes
+      :recolor(_, _) => last save_program(_, packed) returned _
+        and reports(output, packed)
+        and last recolor returned whole
+        and output == whole.bytes
     }
   }
 
