@@ -3,6 +3,7 @@
 checks the report and the preview against what came out."""
 
 import collections
+import dataclasses
 import io
 import itertools
 import os
@@ -10,10 +11,12 @@ import pathlib
 import random
 import struct
 import subprocess
+import tempfile
 import zlib
 
 PROGRAM = os.environ["PROGRAM"]
 EXAMPLE = pathlib.Path(__file__).resolve().parent.parent / "example"
+LIGHTHOUSE, YARNS = EXAMPLE / "lighthouse.png", EXAMPLE / "yarns.txt"
 
 
 def run_machine(packed, carrier_limit):
@@ -106,34 +109,65 @@ def check_limits(totals, sheet, max_swaps, max_yarns, keep):
         assert own == [f"thread carrier {carrier}: {name}"]
 
 
-def check(yarns, width, stitch, carriers, artwork=EXAMPLE / "lighthouse.png",
-          max_swaps=None, max_yarns=None, keep=(), swap_cost=10_000):
-    """Returns the cost."""
-    command = [PROGRAM, "knit", artwork, "--yarns", yarns, "--stitch", stitch]
-    command += [f"--swap-cost={swap_cost}", *(f"--keep={name}" for name in keep)]
+@dataclasses.dataclass
+class Saved:
+    """What a run left, in a folder of its own."""
+
+    folder: pathlib.Path
+    cost: int = None
+
+    @staticmethod
+    def new():
+        return Saved(pathlib.Path(tempfile.mkdtemp(dir=".")))
+
+    @property
+    def program(self):
+        return self.folder / "out.knit"
+
+    @property
+    def preview(self):
+        return self.folder / "out.png"
+
+    def options(self):
+        return ["-o", self.program, "--preview", self.preview]
+
+    def threaded(self):
+        """Returns the names of the yarns that the program starts with."""
+        _, _, sheet = run_machine(self.program.read_bytes(), 8)
+        return [line.split(": ")[1] for line in sheet if line.startswith("thread")]
+
+
+def knit(artwork=LIGHTHOUSE, yarns=YARNS, width=200, stitch="4:3", carriers=4,
+         max_swaps=None, max_yarns=None, keep=(), swap_cost=10_000):
+    """Runs `knit`, and `show` on its program, and checks both against the machine."""
+    saved = Saved.new()
+    command = [PROGRAM, "knit", artwork, "--yarns", yarns, "--stitch", stitch, *saved.options()]
+    command += f"--width {width} --carriers {carriers} --swap-cost={swap_cost}".split()
+    command += [f"--keep={name}" for name in keep]
     for option, limit in [("--max-swaps", max_swaps), ("--max-yarns", max_yarns)]:
         command += [] if limit is None else [option, str(limit)]
 
-    command += f"--width {width} --carriers {carriers} -o out.knit --preview out.png".split()
     report = subprocess.check_output(command, text=True)
-    fabric, swaps, sheet = run_machine(pathlib.Path("out.knit").read_bytes(), carriers)
+    fabric, swaps, sheet = run_machine(saved.program.read_bytes(), carriers)
     totals = check_report(report, fabric, swaps, sheet)
     check_limits(totals, sheet, max_swaps, max_yarns, keep)
-    counts, listed = subprocess.check_output([PROGRAM, "show", "out.knit"], text=True).split("\n\n")
+    shown = subprocess.check_output([PROGRAM, "show", saved.program], text=True)
+    counts, listed = shown.split("\n\n")
     check_report(counts, fabric, swaps, sheet)
     assert listed.splitlines() == sheet
-    check_preview(read_preview(pathlib.Path("out.png").read_bytes()), fabric)
-    return totals["cost"]
+    check_preview(read_preview(saved.preview.read_bytes()), fabric)
+    saved.cost = totals["cost"]
+    return saved
 
 
-def check_recolor(old, new, keep=()):
-    """Changes a yarn in the program that `check` saved last."""
-    original = pathlib.Path("out.knit").read_bytes()
+def recolor(source, old, new, keep=()):
+    """Runs `recolor` on a saved program, and checks it against the machine."""
+    saved = Saved.new()
+    original = source.program.read_bytes()
     fabric, swaps, sheet = run_machine(original, 8)
-    command = [PROGRAM, "recolor", "out.knit", f"--from={old}", f"--to={new}"]
-    command += "-o new.knit --preview new.png".split()
-    report = subprocess.check_output(command, text=True)
-    packed = pathlib.Path("new.knit").read_bytes()
+    command = [PROGRAM, "recolor", source.program, f"--from={old}", f"--to={new}"]
+    report = subprocess.check_output(command + saved.options(), text=True)
+    packed = saved.program.read_bytes()
     new_fabric, new_swaps, new_sheet = run_machine(packed, original[10])
 
     names = [[new if name == old else name for _, name in row] for row in fabric]
@@ -146,13 +180,8 @@ def check_recolor(old, new, keep=()):
     totals = check_report(counts, new_fabric, new_swaps, new_sheet)
     check_limits(totals, new_sheet, swaps, len(yarns_in(sheet)), keep)
     assert listed.splitlines() == new_sheet
-    check_preview(read_preview(pathlib.Path("new.png").read_bytes()), new_fabric)
-
-
-def threaded(program="out.knit"):
-    """Returns the names of the yarns that a program starts with."""
-    _, _, sheet = run_machine(pathlib.Path(program).read_bytes(), 8)
-    return [line.split(": ")[1] for line in sheet if line.startswith("thread")]
+    check_preview(read_preview(saved.preview.read_bytes()), new_fabric)
+    return saved
 
 
 def random_stock(size):
@@ -171,75 +200,101 @@ def noise(width, height, period=None):
     for chunk in [b"IHDR" + header, b"IDAT" + zlib.compress(lines), b"IEND"]:
         png += struct.pack(">I", len(chunk) - 4) + chunk + struct.pack(">I", zlib.crc32(chunk))
 
-    path = pathlib.Path("noise.png")
+    path = pathlib.Path(f"noise{width}x{height}x{period}.png")
     path.write_bytes(png)
     return path
 
 
-for carrier_count in range(1, 9):
-    check(EXAMPLE / "yarns.txt", 90 + carrier_count, "4:3", carrier_count)
+def test_every_number_of_carriers():
+    for carriers in range(1, 9):
+        knit(width=90 + carriers, carriers=carriers)
 
-check(random_stock(300), 200, "4:3", 8)
 
-# The costs that the owner asked for.
-lighthouse = (EXAMPLE / "yarns.txt", 200, "4:3", 4)
-assert check(*lighthouse) <= 5_100_956 * 1.02
-assert check(*lighthouse, max_yarns=8) <= 11_387_163 * 1.02
-assert check(*lighthouse, max_swaps=8) <= 8_867_803 * 1.02
-assert check(*lighthouse, max_yarns=12, max_swaps=12) <= 8_073_047 * 1.02
+def test_a_stock_whose_yarns_need_two_bytes():
+    knit(yarns=random_stock(300), carriers=8)
 
-# Three yarns do as well as they do on three carriers that never swap.
-assert check(*lighthouse, max_yarns=3) <= check(*lighthouse[:3], 3, swap_cost=10**12)
 
-# Limits that are only just met change nothing.
-check(*lighthouse)
-unlimited = pathlib.Path("out.knit").read_bytes()
-check(*lighthouse, max_swaps=39, max_yarns=22)
-assert pathlib.Path("out.knit").read_bytes() == unlimited
+def test_the_lighthouse_costs_what_it_did():
+    assert knit().cost <= 5_100_956 * 1.02
+    assert knit(max_yarns=8).cost <= 11_387_163 * 1.02
+    assert knit(max_swaps=8).cost <= 8_867_803 * 1.02
+    assert knit(max_yarns=12, max_swaps=12).cost <= 8_073_047 * 1.02
 
-# Fern has run out. It shares rows with some of these, and never meets others.
-for name in ["Navy", "Petrol", "Cornflower", "Snow", "Olive"]:
-    check_recolor("Fern", name)
 
-# With no swaps, there's no yarn for the carrier that a merge frees.
-check(*lighthouse, max_swaps=0)
-assert threaded() == ["Apricot", "Raspberry", "Aubergine", "Petrol"]
-check_recolor("Aubergine", "Petrol")
-assert threaded("new.knit") == ["Apricot", "Raspberry", "Petrol"]
+def test_three_yarns_do_as_well_as_three_carriers_that_never_swap():
+    assert knit(max_yarns=3).cost <= knit(carriers=3, swap_cost=10**12).cost
 
-for carrier_count in range(1, 9):
-    kept = ["Mint", "Holly red", "Black", "Olive"][: (carrier_count + 1) // 2]
-    check(EXAMPLE / "yarns.txt", 90, "4:3", carrier_count, max_swaps=5, max_yarns=7, keep=kept)
-    check_recolor("Navy", kept[-1], kept)
 
-# Names are compared byte for byte, so these two accents are different yarns.
-odd_names = ["Caf\u00e9", "Cafe\u0301", "-x", "caf\u00e9"]
-pathlib.Path("odd.txt").write_bytes("".join(f"#000000 {name}\n" for name in odd_names).encode())
-check("odd.txt", 20, "1:1", 4, keep=odd_names[::-1])
+def test_limits_that_are_only_just_met_change_nothing():
+    assert knit(max_swaps=39, max_yarns=22).program.read_bytes() == knit().program.read_bytes()
 
-# There are no swaps, so these have one carrier fewer.
-for pair in itertools.permutations(odd_names, 2):
-    check_recolor(*pair)
 
-# The widest row, the most rows and the largest stock that a program can hold.
-check(EXAMPLE / "yarns.txt", 65535, "1:1", 5, noise(65535, 2))
-check_recolor(*threaded()[:2])
-check(EXAMPLE / "yarns.txt", 6, "1:1", 3, noise(6, 65535))
-check_recolor(*threaded()[:2])
-check(random_stock(65535), 6, "1:1", 3)
+def test_changing_a_yarn_that_has_run_out():
+    """Fern shares rows with some of these, and never meets others."""
+    lighthouse = knit()
+    for name in ["Navy", "Petrol", "Cornflower", "Snow", "Olive"]:
+        recolor(lighthouse, "Fern", name)
 
-# The same under limits. Rows that repeat have the most ways to spend their swaps.
-check(EXAMPLE / "yarns.txt", 65535, "1:1", 5, noise(65535, 2), max_swaps=0, max_yarns=4)
-check(EXAMPLE / "yarns.txt", 6, "1:1", 2, noise(6, 65535, 3), 1000, 4, swap_cost=1)
-check(random_stock(65535), 6, "1:1", 3, max_swaps=4, max_yarns=5, keep=["Yarn 65534"])
-check_recolor(threaded()[1], "Yarn 65534", ["Yarn 65534"])
 
-# This file is streamed in many steps, with the stages on different cores. From a pipe it's read
-# whole, and the answers have to be the same.
-artwork, stock = noise(1500, 1000), random_stock(120)
-check(stock, 700, "4:3", 6, artwork)
-options = f"--yarns {stock} --width 700 --carriers 6 -o piped.knit --preview piped.png".split()
-subprocess.check_output([PROGRAM, "knit", "/dev/stdin", *options], input=artwork.read_bytes())
-for ending in ["knit", "png"]:
-    piped, streamed = (pathlib.Path(f"{name}.{ending}") for name in ["piped", "out"])
-    assert piped.read_bytes() == streamed.read_bytes()
+def test_a_merge_with_no_swaps_drops_a_carrier():
+    steady = knit(max_swaps=0)
+    assert steady.threaded() == ["Apricot", "Raspberry", "Aubergine", "Petrol"]
+    assert recolor(steady, "Aubergine", "Petrol").threaded() == ["Apricot", "Raspberry", "Petrol"]
+
+
+def test_kept_yarns_stay_under_limits_and_through_a_change():
+    for carriers in range(1, 9):
+        kept = ["Mint", "Holly red", "Black", "Olive"][: (carriers + 1) // 2]
+        limited = knit(width=90, carriers=carriers, max_swaps=5, max_yarns=7, keep=kept)
+        recolor(limited, "Navy", kept[-1], kept)
+
+
+def test_names_are_compared_byte_for_byte():
+    """The first two have the same accent, in different bytes."""
+    names = ["Caf\u00e9", "Cafe\u0301", "-x", "caf\u00e9"]
+    yarns = pathlib.Path("odd.txt")
+    yarns.write_bytes("".join(f"#000000 {name}\n" for name in names).encode())
+    all_kept = knit(yarns=yarns, width=20, stitch="1:1", keep=names[::-1])
+    for pair in itertools.permutations(names, 2):
+        recolor(all_kept, *pair)
+
+
+def test_the_widest_row():
+    job = dict(artwork=noise(65535, 2), width=65535, stitch="1:1", carriers=5)
+    widest = knit(**job)
+    recolor(widest, *widest.threaded()[:2])
+    knit(**job, max_swaps=0, max_yarns=4)
+
+
+def test_the_most_rows():
+    tallest = knit(noise(6, 65535), width=6, stitch="1:1", carriers=3)
+    recolor(tallest, *tallest.threaded()[:2])
+
+    # Rows that repeat have the most ways to spend their swaps.
+    repeats = noise(6, 65535, period=3)
+    knit(repeats, width=6, stitch="1:1", carriers=2, max_swaps=1000, max_yarns=4, swap_cost=1)
+
+
+def test_the_largest_stock():
+    job = dict(yarns=random_stock(65535), width=6, stitch="1:1", carriers=3)
+    knit(**job)
+    limited = knit(**job, max_swaps=4, max_yarns=5, keep=["Yarn 65534"])
+    recolor(limited, limited.threaded()[1], "Yarn 65534", ["Yarn 65534"])
+
+
+def test_piped_artwork_gives_what_streamed_artwork_does():
+    """The file is streamed in many steps, with the stages on different cores. From a pipe it's read
+    whole."""
+    artwork, stock = noise(1500, 1000), random_stock(120)
+    streamed, piped = knit(artwork, stock, width=700, carriers=6), Saved.new()
+    command = [PROGRAM, *f"knit /dev/stdin --yarns {stock} --width 700 --carriers 6".split()]
+    subprocess.check_output(command + piped.options(), input=artwork.read_bytes())
+    assert piped.program.read_bytes() == streamed.program.read_bytes()
+    assert piped.preview.read_bytes() == streamed.preview.read_bytes()
+
+
+if __name__ == "__main__":
+    for test_name, test in list(globals().items()):
+        if test_name.startswith("test_"):
+            print(test_name, flush=True)
+            test()
