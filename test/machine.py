@@ -4,6 +4,7 @@ checks the report and the preview against what came out."""
 
 import collections
 import dataclasses
+import hashlib
 import io
 import itertools
 import os
@@ -214,11 +215,28 @@ def test_a_stock_whose_yarns_need_two_bytes():
     knit(yarns=random_stock(300), carriers=8)
 
 
-def test_the_lighthouse_costs_what_it_did():
-    assert knit().cost <= 5_100_956 * 1.02
-    assert knit(max_yarns=8).cost <= 11_387_163 * 1.02
-    assert knit(max_swaps=8).cost <= 8_867_803 * 1.02
-    assert knit(max_yarns=12, max_swaps=12).cost <= 8_073_047 * 1.02
+def test_the_lighthouse_gives_the_programs_in_the_readme():
+    """Each has its cost and the start of its SHA-256. A change to the search may change them."""
+    for limits, cost, digest in [
+        ({}, 5_100_956, "1b48c8d5fd0b4c50"),
+        ({"max_yarns": 8}, 11_387_163, "94d99da415dc805e"),
+        ({"max_swaps": 8}, 8_609_517, "19dfd9c7b0d9345a"),
+        ({"max_yarns": 12, "max_swaps": 12}, 7_856_109, "8b3872c35ed5a204"),
+    ]:
+        saved = knit(**limits)
+        assert saved.cost == cost, limits
+        assert hashlib.sha256(saved.program.read_bytes()).hexdigest().startswith(digest), limits
+
+
+def test_the_last_width_wins():
+    programs = []
+    for widths in [[], ["--width", "50", "--width", "200"]]:
+        saved = Saved.new()
+        command = [PROGRAM, "knit", LIGHTHOUSE, "--yarns", YARNS, "-o", saved.program]
+        subprocess.check_output(command + widths)
+        programs.append(saved.program.read_bytes())
+
+    assert programs[0] == programs[1]
 
 
 def test_three_yarns_do_as_well_as_three_carriers_that_never_swap():
