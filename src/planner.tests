@@ -3,18 +3,8 @@ import ./color { Shade, error_between }
 import ./machine { CarrierCount, set_of }
 import ./plain
 import ./samples {
-  chart_of, four_shades, four_yarns, random_color, random_kept, random_picture, random_stock,
-  row_of, square,
-}
-
-fn planned(
-  chart: Chart,
-  stock: Stock,
-  carriers: CarrierCount,
-  swap_cost: SwapCost,
-  limits: Limits = Limits {},
-) -> Plan {
-  plan(Survey.of(chart, stock, carriers, limits.kept), stock, swap_cost, limits)
+  chart_of, cheapest_of, four_shades, four_yarns, planned, random_color, random_kept,
+  random_picture, random_stock, row_of, square,
 }
 
 // Returns what's knitted, in the notation of `chart_of`, and the number of swaps.
@@ -113,9 +103,12 @@ fn cost_with_all_sets(
     }
   }
 
-  var stages = chart.rows.map(row => Stage.new(scored(sets, row, palette), swap_cost, none))
-  var price: SwapCost = swap_cost
-  rationing.cheapest(edit stages, max_swaps, edit price).cost
+  cheapest_of(
+    chart.rows.map(row => scored(sets, row, palette)),
+    swap_cost,
+    max_swaps,
+    swap_cost,
+  ).cost
 }
 
 test "the candidates are nearly as good as all possible sets" {

@@ -1,83 +1,72 @@
 import random
+import ./png_samples { chunk, file }
 import ./samples { picture_of, pixels_of, random_color }
 
-fn chunk(kind: Str, contents: [u8]) -> List<u8> {
-  body = concat([kind, contents])
-  concat([u32(contents.size).be_bytes(), body, crc.crc32(0, body).be_bytes()])
-}
-
-// `format` is the header's depth, color type and interlacing, and `lines` include their filters.
-fn file(width: u32, height: u32, format: [u8; 3], lines: [u8], extra: [u8] = []) -> List<u8> {
-  header = concat([width.be_bytes(), height.be_bytes(), [format[0], format[1], 0, 0, format[2]]])
+// The `lines` include their filters, and are split over two chunks that follow the `extra` ones.
+fn png_of(width: Size, height: Size, format: [u8; 3], lines: [u8], extra: [u8] = []) -> List<u8> {
   pixels = gzip.compress(lines, :zlib)
-  concat([
-    signature,
-    chunk("IHDR", header),
-    extra,
-    chunk("IDAT", pixels[..3]),
-    chunk("IDAT", pixels[3..]),
-    chunk("IEND", []),
-  ])
+  file(width, height, format, extra + chunk("IDAT", pixels[..3]) + chunk("IDAT", pixels[3..]))
 }
 
 fn colors_in(bytes: [u8]) -> Text { pixels_of(decode(bytes)).map(pixel => pixel.hex()).join(" ") }
 fn grays_in(bytes: [u8]) -> List<u8> { pixels_of(decode(bytes)).map(pixel => pixel.green) }
 
 test "each color type and depth" {
-  expect grays_in(file(3, 1, [1, 0, 0], [0, 0b101_00000])) == [255, 0, 255]
-  expect grays_in(file(3, 1, [2, 0, 0], [0, 0b01_10_11_00])) == [85, 170, 255]
-  expect grays_in(file(3, 1, [4, 0, 0], [0, 0x1f, 0x20])) == [17, 255, 34]
-  expect colors_in(file(1, 1, [8, 2, 0], [0, 1, 2, 3])) == "#010203"
-  expect colors_in(file(1, 1, [16, 2, 0], [0, 1, 1, 2, 2, 3, 3])) == "#010203"
-  expect colors_in(file(2, 1, [4, 3, 0], [0, 0x10], chunk("PLTE", [1, 2, 3, 4, 5, 6])))
+  expect grays_in(png_of(3, 1, [1, 0, 0], [0, 0b101_00000])) == [255, 0, 255]
+  expect grays_in(png_of(3, 1, [2, 0, 0], [0, 0b01_10_11_00])) == [85, 170, 255]
+  expect grays_in(png_of(3, 1, [4, 0, 0], [0, 0x1f, 0x20])) == [17, 255, 34]
+  expect colors_in(png_of(1, 1, [8, 2, 0], [0, 1, 2, 3])) == "#010203"
+  expect colors_in(png_of(1, 1, [16, 2, 0], [0, 1, 1, 2, 2, 3, 3])) == "#010203"
+  expect colors_in(png_of(2, 1, [4, 3, 0], [0, 0x10], chunk("PLTE", [1, 2, 3, 4, 5, 6])))
     == "#040506 #010203"
 }
 
 test "transparent parts are laid over white" {
-  expect grays_in(file(3, 1, [8, 4, 0], [0, 9, 255, 0, 128, 9, 0])) == [9, 127, 255]
-  expect colors_in(file(1, 1, [8, 6, 0], [0, 255, 0, 0, 51])) == "#ffcccc"
-  expect grays_in(file(2, 1, [8, 0, 0], [0, 7, 8], chunk("tRNS", [0, 7]))) == [255, 8]
-  expect grays_in(file(2, 1, [8, 2, 0], [0, 1, 2, 3, 1, 2, 4], chunk("tRNS", [0, 1, 0, 2, 0, 3])))
+  expect grays_in(png_of(3, 1, [8, 4, 0], [0, 9, 255, 0, 128, 9, 0])) == [9, 127, 255]
+  expect colors_in(png_of(1, 1, [8, 6, 0], [0, 255, 0, 0, 51])) == "#ffcccc"
+  expect grays_in(png_of(2, 1, [8, 0, 0], [0, 7, 8], chunk("tRNS", [0, 7]))) == [255, 8]
+  expect grays_in(png_of(2, 1, [8, 2, 0], [0, 1, 2, 3, 1, 2, 4], chunk("tRNS", [0, 1, 0, 2, 0, 3])))
     == [255, 2]
 
   palette = chunk("PLTE", [1, 2, 3, 4, 5, 6]) + chunk("tRNS", [0])
-  expect colors_in(file(2, 1, [8, 3, 0], [0, 0, 1], palette)) == "#ffffff #040506"
+  expect colors_in(png_of(2, 1, [8, 3, 0], [0, 0, 1], palette)) == "#ffffff #040506"
 }
 
 test "a transparent color's bits above the depth are ignored" {
-  expect grays_in(file(2, 1, [8, 0, 0], [0, 0, 8], chunk("tRNS", [0xff, 0]))) == [255, 8]
+  expect grays_in(png_of(2, 1, [8, 0, 0], [0, 0, 8], chunk("tRNS", [0xff, 0]))) == [255, 8]
 }
 
 test "each filter" {
   lines: [u8] = [1, 10, 20, 250, 2, 1, 1, 1, 3, 5, 0, 0, 4, 40, 0, 1]
-  expect grays_in(file(3, 4, [8, 0, 0], lines)) == [10, 30, 24, 11, 31, 25, 10, 20, 22, 50, 50, 51]
+  expect grays_in(png_of(3, 4, [8, 0, 0], lines))
+    == [10, 30, 24, 11, 31, 25, 10, 20, 22, 50, 50, 51]
 }
 
 test "an interlaced picture that's too small for some passes" {
   lines: [u8] = [0, 1, 0, 3, 0, 7, 9, 0, 2, 0, 8, 0, 4, 5, 6]
-  expect grays_in(file(3, 3, [8, 0, 1], lines)) == [1, 2, 3, 4, 5, 6, 7, 8, 9]
+  expect grays_in(png_of(3, 3, [8, 0, 1], lines)) == [1, 2, 3, 4, 5, 6, 7, 8, 9]
 }
 
 test "invalid files are refused" {
   expect decode("GIF89a") fails :not_png
   expect decode(signature + chunk("IEND", [])) fails :bad_header
-  expect decode(file(0, 1, [8, 0, 0], [0])) fails :bad_header
-  expect decode(file(1, 1, [4, 2, 0], [0, 0, 0])) fails :bad_header
-  expect decode(file(1, 1, [8, 0, 0], [5, 0])) fails :bad_pixels
-  expect decode(file(1, 1, [8, 0, 0], [0, 0, 0])) fails :bad_pixels
-  expect decode(file(1, 1, [8, 3, 0], [0, 1], chunk("PLTE", [1, 2, 3]))) fails :bad_pixels
-  expect decode(file(1, 1, [8, 3, 0], [0, 0], chunk("PLTE", [1, 2, 3, 4]))) fails :bad_chunk
-  expect decode(file(1, 1, [8, 0, 0], [0, 0], chunk("NEWS", []))) fails :bad_chunk
-  expect decode(file(1, 1, [8, 0, 0], [0, 0], chunk("tEXt", []))) succeeds
+  expect decode(png_of(0, 1, [8, 0, 0], [0])) fails :bad_header
+  expect decode(png_of(1, 1, [4, 2, 0], [0, 0, 0])) fails :bad_header
+  expect decode(png_of(1, 1, [8, 0, 0], [5, 0])) fails :bad_pixels
+  expect decode(png_of(1, 1, [8, 0, 0], [0, 0, 0])) fails :bad_pixels
+  expect decode(png_of(1, 1, [8, 3, 0], [0, 1], chunk("PLTE", [1, 2, 3]))) fails :bad_pixels
+  expect decode(png_of(1, 1, [8, 3, 0], [0, 0], chunk("PLTE", [1, 2, 3, 4]))) fails :bad_chunk
+  expect decode(png_of(1, 1, [8, 0, 0], [0, 0], chunk("NEWS", []))) fails :bad_chunk
+  expect decode(png_of(1, 1, [8, 0, 0], [0, 0], chunk("tEXt", []))) succeeds
 }
 
 test "a header can't ask for more memory than its pixels fill" {
-  side = each(u32(1_000_000), u32(0x7fff_ffff))
-  expect decode(file(side, side, [16, 6, 0], [0, 0])) fails :bad_pixels
+  side = each(1_000_000, 0x7fff_ffff)
+  expect decode(png_of(side, side, [16, 6, 0], [0, 0])) fails :bad_pixels
 }
 
 test "a file that's cut short or damaged is refused" {
-  var bytes = file(1, 1, [8, 2, 0], [0, 1, 2, 3])
+  var bytes = png_of(1, 1, [8, 2, 0], [0, 1, 2, 3])
   for size in signature.size..bytes.size { expect decode(bytes[..size]) fails :truncated }
   bytes[20] ^= 1
   expect decode(bytes) fails :bad_checksum
@@ -97,7 +86,7 @@ test "any pixel bytes decode in any valid format" (
   header = Header { width, height, depth, color_type, is_interlaced }
   lines = List.filled_by(header.filtered_size() else never, i => u8((i * i + seed) % 5))
   format = [u8(depth), color_type.code, u8(Int(is_interlaced))]
-  expect decode(file(width, height, format, lines, chunk("PLTE", [u8(7); 768]))).width == width
+  expect decode(png_of(width, height, format, lines, chunk("PLTE", [u8(7); 768]))).width == width
 }
 
 // Writes samples a bit at a time, as a line with no filter.
@@ -122,7 +111,7 @@ test "at any depth, just the pixels of the transparent color turn white" (seed: 
 
   transparency = chunk("tRNS", stored.flat_map(number => u16(number).be_bytes().list()))
   line = line_of(pixels.flatten(), depth)
-  picture = decode(file(u32(pixels.size), 1, [u8(depth), color_type.code, 0], line, transparency))
+  picture = decode(png_of(pixels.size, 1, [u8(depth), color_type.code, 0], line, transparency))
   for at, level in picture.levels {
     pixel = pixels[at / 3]
     sample = pixel[at % pixel.size]

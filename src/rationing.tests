@@ -1,19 +1,6 @@
 import random
 import ./machine { set_of }
-
-fn cheapest_of(
-  rows: [List<Candidate>],
-  swap_cost: SwapCost,
-  limit: SwapLimit,
-  guess: SwapCost = 1,
-) -> Schedule {
-  var stages = rows.map(row => Stage.new(row, swap_cost, none)), price: SwapCost = guess
-  cheapest(edit stages, limit, edit price)
-}
-
-fn single_yarns(errors: [u32]) -> List<Candidate> {
-  List.filled_by(errors.size, yarn => Candidate { yarns: set_of([u16(yarn)]), error: errors[yarn] })
-}
+import ./samples { cheapest_of, single_yarns }
 
 // One swap saves 100 and two save 500, so no price makes one swap the cheapest.
 test "a count of swaps that no price gives is still found, if it pays" {

@@ -1,6 +1,6 @@
 import random
 import ./machine { CarrierCount }
-import ./samples { four_yarns, random_stock, square }
+import ./samples { four_yarns, random_program, square }
 
 // Makes a program from a word for each row, whose letters name the yarns on its carriers. Each row
 // has one stitch by each carrier.
@@ -82,30 +82,12 @@ fn check_rules(before: Program, after: Program, change: Change) {
   if Program.of(before.setup, plain) is some(expected) { expect after == expected }
 }
 
-// Has up to three more yarns than carriers, and anything from no swaps to several in a row.
-fn random_job(seed: u64, carriers: CarrierCount) -> Program {
-  var rng = random.new(seed)
-  stock = random_stock(edit rng, carriers + rng.below(4))
-  var yarns = List.filled_by(stock.size, yarn => YarnId(yarn)), rows = List<Row>()
-  rng.shuffle(edit yarns)
-  var loaded = copy yarns[..carriers]
-  rarity = 1 + rng.below(12)
-  for _ in 0..1 + rng.below(8) {
-    var absent = yarns.filter(yarn => not loaded.has(yarn))
-    rng.shuffle(edit absent)
-    for edit held in loaded {
-      if rng.below(rarity) == 0 { held = absent.pop() else held }
-    }
-
-    rows.push(Row { loaded, stitches: List.filled_by(5, _ => u8(rng.below(carriers))) })
-  }
-
-  Program.of(Setup { width: 5, stitch: square, carriers, stock }, rows)
-    else panic("the sample is valid")
-}
-
 test "any yarn can be changed to any other" (seed: u64, carriers: CarrierCount) {
-  before = random_job(seed, carriers)
+  var rng = random.new(seed)
+
+  // These have anything from no swaps to several in a row.
+  (height, spares, rarity) = (1 + rng.below(8), rng.below(4), 1 + rng.below(12))
+  before = random_program(seed, 5, height, carriers, spares, rarity)
   for from in 0..before.setup.stock.size {
     for to in 0..before.setup.stock.size {
       if from == to { continue }

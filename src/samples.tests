@@ -1,14 +1,18 @@
-// Values that several modules' tests start from.
+// Values that several modules' tests start from, and the helpers that they share.
 
 import random
-import ./carriers { reload }
 import ./chart { Chart, Shades }
 import ./color { Rgb, Shade }
+import ./limits { Limits, SwapLimit }
 import ./machine { CarrierCount, Extent, YarnId, YarnSet, set_of }
 import ./picture { Picture }
+import ./planner { Plan }
 import ./program { Program, Row, Setup, StitchShape }
+import ./rationing
+import ./schedule { Candidate, Schedule, Stage, SwapCost }
 import ./stock { Stock, Yarn }
 import ./strip { Strip }
+import ./survey { Survey }
 
 pub const square = StitchShape { width: 1, height: 1 }
 
@@ -38,6 +42,32 @@ pub fn chart_of(text: Str) -> Chart {
 // Makes a set from each word, in the same notation.
 pub fn sets_of(text: Str) -> List<YarnSet> {
   text.words().map(word => set_of(word.bytes.map(name => YarnId("KWRB".find(name) else never))))
+}
+
+// Makes a row's candidates, which are yarn 0 alone with the first error, then yarn 1, and so on.
+pub fn single_yarns(errors: [u32]) -> List<Candidate> {
+  List.filled_by(errors.size, yarn => Candidate { yarns: set_of([u16(yarn)]), error: errors[yarn] })
+}
+
+// With no limit, this is just what `schedule.cheapest` gives.
+pub fn cheapest_of(
+  rows: [List<Candidate>],
+  swap_cost: SwapCost,
+  limit: SwapLimit? = none,
+  guess: SwapCost = 1,
+) -> Schedule {
+  var stages = rows.map(row => Stage.new(row, swap_cost, none)), price: SwapCost = guess
+  rationing.cheapest(edit stages, limit, edit price)
+}
+
+pub fn planned(
+  chart: Chart,
+  stock: Stock,
+  carriers: CarrierCount,
+  swap_cost: SwapCost,
+  limits: Limits = Limits {},
+) -> Plan {
+  planner.plan(Survey.of(chart, stock, carriers, limits.kept), stock, swap_cost, limits)
 }
 
 // From the bottom up, this knits KWK, then KRR after one swap, and then BBW after two more.
@@ -74,18 +104,34 @@ pub fn random_kept(edit rng: random.Rng, stock_size: Size, carriers: Size) -> Li
   yarns
 }
 
-pub fn random_program(seed: u64, width: Extent, height: Extent, carriers: CarrierCount) -> Program {
+// The stock has some spare yarns beyond the carriers. Before each row, one carrier in `rarity` gets
+// a spare, for as long as those last.
+pub fn random_program(
+  seed: u64,
+  width: Extent,
+  height: Extent,
+  carriers: CarrierCount,
+  spares: Size = 3,
+  rarity: Size = 2,
+) -> Program {
   var rng = random.new(seed)
-  setup = Setup { width, stitch: square, carriers, stock: random_stock(edit rng, carriers + 3) }
-  var yarns = List.filled_by(setup.stock.size, yarn => u16(yarn))
-  var loaded = copy yarns[..carriers], rows = List<Row>()
+  stock = random_stock(edit rng, carriers + spares)
+  var yarns = List.filled_by(stock.size, yarn => YarnId(yarn)), rows = List<Row>()
+  rng.shuffle(edit yarns)
+  var loaded = copy yarns[..carriers], order = List.filled_by(carriers, carrier => carrier)
   for _ in 0..height {
-    rng.shuffle(edit yarns)
-    loaded = reload(loaded, yarns[..carriers])
+    var absent = yarns.filter(yarn => not loaded.has(yarn))
+    rng.shuffle(edit absent)
+    rng.shuffle(edit order)
+    for carrier in order {
+      if rng.below(rarity) == 0 { loaded[carrier] = absent.pop() else break }
+    }
+
     rows.push(Row { loaded, stitches: List.filled_by(width, _ => u8(rng.below(carriers))) })
   }
 
-  Program.of(setup, rows) else panic("the sample is valid")
+  Program.of(Setup { width, stitch: square, carriers, stock }, rows)
+    else panic("the sample is valid")
 }
 
 // Makes shades that range from flat runs, through grainy gradients, to noise. A small `spread`

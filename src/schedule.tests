@@ -1,13 +1,5 @@
 import ./machine { set_of }
-
-fn cheapest_of(rows: [Candidates], swap_cost: SwapCost) -> Schedule {
-  var stages = rows.map(row => Stage.new(row, swap_cost, none))
-  cheapest(edit stages)
-}
-
-fn single_yarns(errors: [u32]) -> Candidates {
-  List.filled_by(errors.size, yarn => Candidate { yarns: set_of([u16(yarn)]), error: errors[yarn] })
-}
+import ./samples { cheapest_of, single_yarns }
 
 test "a stripe gets its own yarn only if that's worth the swap in and the swap out" {
   rows = [single_yarns([0, 500]), single_yarns([100, 0]), single_yarns([0, 500])]

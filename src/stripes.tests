@@ -7,11 +7,8 @@ import ./color { Shade }
 import ./limits { Limits }
 import ./machine { CarrierCount, Extent }
 import ./plain
-import ./planner { Plan }
-import ./samples { row_of, square }
-import ./schedule { SwapCost }
+import ./samples { planned, row_of, square }
 import ./stock { Stock }
-import ./survey { Survey }
 
 const example_yarns: [u8] = embed "../example/yarns.txt"
 
@@ -40,11 +37,6 @@ fn tiled(tile: Str, width: Extent, height: Extent, pale_names: [Text] = pales) -
   Chart { width, stitch: square, rows }
 }
 
-fn planned(chart: Chart, carriers: CarrierCount, swap_cost: SwapCost, limits: Limits) -> Plan {
-  yarns = example_stock()
-  planner.plan(Survey.of(chart, yarns, carriers, []), yarns, swap_cost, limits)
-}
-
 test "stripes keep their pale stitches" {
   set_time_limit(120s)
   (no_swaps, dear) = (Limits { max_swaps: 0 }, 1_000_000_000)
@@ -58,7 +50,7 @@ test "stripes keep their pale stitches" {
   chart = tiled(tile, width, height, pales[..pale_count])
   expect most == 2 * least_error_without_swaps(chart, 4)
 
-  plan = planned(chart, 4, swap_cost, limits)
+  plan = planned(chart, example_stock(), 4, swap_cost, limits)
   expect plan.cost <= most and plan.program.swap_count() == 0
   threaded = plan.program.rows[0].loaded.map(yarn => plan.program.setup.stock[yarn].color.shade())
   expect threaded.any(shade => shade.lightness > 100)
@@ -108,9 +100,10 @@ fn random_tile(edit rng: random.Rng) -> Text {
 
 fn expect_within_twice_the_best(chart: Chart, carriers: CarrierCount) {
   most = 2 * least_error_without_swaps(chart, carriers)
-  expect planned(chart, carriers, 1_000_000_000, Limits {}).cost <= most
-  expect planned(chart, carriers, 10_000, Limits { max_swaps: 0 }).cost <= most
-  expect planned(chart, carriers, 10_000, Limits { max_yarns: carriers }).cost <= most
+  expect planned(chart, example_stock(), carriers, 1_000_000_000).cost <= most
+  expect planned(chart, example_stock(), carriers, 10_000, Limits { max_swaps: 0 }).cost <= most
+  expect planned(chart, example_stock(), carriers, 10_000, Limits { max_yarns: carriers }).cost
+    <= most
 }
 
 test "a small repeat costs at most twice the best program without swaps" (

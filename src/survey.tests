@@ -1,6 +1,6 @@
-import crc
 import gzip
 import random
+import ./png_samples { chunk, file }
 import ./samples { four_yarns, random_kept, random_stock, square }
 
 type Stored { bytes: List<u8> }
@@ -11,17 +11,6 @@ Stored is Source {
   fn read(self, at: Size, size: Size) -> List<u8> fails Unusual {
     @bytes.slice(at, at + size) else fail Unusual {}
   }
-}
-
-fn chunk(kind: Str, contents: [u8]) -> List<u8> {
-  body = concat([kind, contents])
-  concat([u32(contents.size).be_bytes(), body, crc.crc32(0, body).be_bytes()])
-}
-
-// `format` is the header's depth and color type.
-fn file(width: Size, height: Size, format: [u8; 2], chunks: [u8]) -> List<u8> {
-  header = concat([u32(width).be_bytes(), u32(height).be_bytes(), format, [0, 0, 0]])
-  concat([[0x89], "PNG\r\n\u{1a}\n", chunk("IHDR", header), chunks, chunk("IEND", [])])
 }
 
 fn random_file(edit rng: random.Rng) -> List<u8> {
@@ -43,7 +32,7 @@ fn random_file(edit rng: random.Rng) -> List<u8> {
   file(
     width,
     height,
-    [u8(depth), u8(color_type)],
+    [u8(depth), u8(color_type), 0],
     chunks + chunk("IDAT", []) + chunk("tEXt", "after"),
   )
 }
@@ -76,7 +65,7 @@ fn streams(bytes: [u8]) -> Bool {
 }
 
 fn two_grays(pixels: [u8], after: [u8] = []) -> List<u8> {
-  file(1, 2, [8, 0], chunk("IDAT", pixels) + after)
+  file(1, 2, [8, 0, 0], chunk("IDAT", pixels) + after)
 }
 
 test "streaming leaves a damaged or unusual file to the plain reader" {
@@ -94,9 +83,9 @@ test "streaming leaves a damaged or unusual file to the plain reader" {
       two_grays(gzip.compress([0, 7, 2], :zlib)),
       two_grays(gzip.compress([0, 7, 2, 7, 0], :zlib)),
       two_grays(gzip.compress([0, 7, 5, 7], :zlib)),
-      file(1, 1, [8, 0], []),
-      file(0x7fff_ffff, 0x7fff_ffff, [16, 6], chunk("IDAT", good)),
-      file(1 << 18, 1 << 30, [16, 6], chunk("IDAT", good)),
+      file(1, 1, [8, 0, 0], []),
+      file(0x7fff_ffff, 0x7fff_ffff, [16, 6, 0], chunk("IDAT", good)),
+      file(1 << 18, 1 << 30, [16, 6, 0], chunk("IDAT", good)),
     )
   )
 }
@@ -125,7 +114,7 @@ test "a file with good checksums streams only if it reads whole, and to the same
   chunks = chunk("PLTE", List.filled_by(3 * rng.below(400), i => u8.wrap(i)))
     + chunk("tRNS", List.filled(rng.below(8), u8(0)))
     + chunk("IDAT", gzip.compress(lines, :zlib))
-  bytes = file(width, height, [u8(depth), u8(color_type)], chunks)
+  bytes = file(width, height, [u8(depth), u8(color_type), 0], chunks)
 
   stock = four_yarns()
   request = Request { width: 1 + rng.below(12), stitch: square, stock, carriers: 2, kept: [] }
