@@ -6,6 +6,7 @@ import server/scenarios {
 }
 import ./program { Row, Setup }
 import ./color { Rgb }
+import ./stock { Yarn }
 import ./samples { picture_of, small_program }
 
 // From the bottom up, its three lines are KWK, KRR and BBW.
@@ -39,6 +40,51 @@ fn refusal(message: Str) -> CommandResult {
 }
 
 fn saved(path: Str) -> List<u8> { read_file_bytes(path) else panic("the file wasn't written") }
+
+// Runs a command that has to report a program of this size, and returns the rest of its report on
+// one line.
+fn short_report(command: Str, width: Int, rows: Int) -> Text {
+  result = run_command(command)
+  expect result.exit_code == 0
+  sizes = "width{"{width}".pad_start(15)}\nrows{"{rows}".pad_start(16)}\n"
+  expect result.stdout.starts_with(sizes)
+  lines = result.stdout.lines()[2..].filter(line => not line.is_empty())
+  lines.map(line => line.words().list().join(" ")).join(", ")
+}
+
+const named_colors = """
+  #16161a Black
+  #1b2447 Navy
+  #2f6b3a Fern
+  #6e1a2c Claret
+  #1d5f6e Petrol
+  #45291e Peat
+  #77743a Olive
+  #777445 Dark olive
+  """
+
+// Packs a program whose stock has these of the named colors. A row such as "Navy Fern: 1 2 2" has
+// the yarn on each carrier, and then each stitch's carrier, from 1.
+fn packed_program(names: [Str], rows: [Str]) -> List<u8> {
+  known = stock.parse(named_colors) catch _ { panic("the named colors are a stock list") }
+  yarns = names.map(name => known.first_where(yarn => yarn.name == name) else panic("it's named"))
+  knitted = rows.map(row => {
+    (loaded, some(stitches)) = row.cut(':') else panic("a row has a colon")
+    Row {
+      loaded: loaded.words().map(name => YarnId(names.find(name) else panic("it's in stock"))),
+      stitches: stitches.words().map(carrier => carrier[0] - '1'),
+    }
+  })
+
+  setup = Setup {
+    width: knitted[0].stitches.size,
+    stitch: StitchShape { width: 4, height: 3 },
+    carriers: knitted[0].loaded.size,
+    stock: yarns,
+  }
+
+  packing.encode(Program.of(setup, knitted) else panic("the sample is valid"))
+}
 
 test "knit writes a program, and reports its counts" with scenarios {
   with_tool(() => {
@@ -77,9 +123,11 @@ test "show gives knit's counts and preview from the file alone, and lists the sw
 }
 
 test "an idle yarn is counted, one that comes back counts once, and the rest don't" with scenarios {
-  packed = "KNT1\u{2}\0\u{3}\0\u{1}\u{1}\u{2}\u{4}\0"
-    + "\u{16}\u{16}\u{1a}\u{5}Black\u{1b}$G\u{4}Navy/k:\u{4}FernE).\u{4}Peat"
-    + "\0\0\u{1}\0\0\0\u{1}\u{2}\0\0\u{1}\0\0\0YHA["
+  packed = packed_program(
+    ["Black", "Navy", "Fern", "Peat"],
+    ["Black Navy: 1 1", "Fern Navy: 1 1", "Black Navy: 1 1"],
+  )
+
   printed = """
     width              2
     rows               3
@@ -112,17 +160,14 @@ test "show refuses a damaged program, and won't draw over a good one" with scena
   })
 }
 
-// Knits the ticket's stripes, which are Black, Black, Black, White, White, Red and Black from the
+// Knits stripes that are Black, Black, Black, White, White, Red and Black from the
 // bottom up, and returns the report's lines from the carriers on.
 fn knit_stripes(options: Str) -> Text {
   write_file("four", "#000000 Black\n#ffffff White\n#ff0000 Red\n#0000ff Blue\n")
   lines = ["#000000", "#ff0000", "#ffffff", "#ffffff", "#000000", "#000000", "#000000"]
   pixels = lines.flat_map(line => List.filled(4, Rgb.parse(line) else panic("it's a color")))
   write_file("stripes.png", png.encode(picture_of(4, pixels)))
-  result = run_command("knit stripes.png --yarns four -o out --width 4 --stitch 1:1 {options}")
-  expect result.exit_code == 0
-  expect result.stdout.starts_with("width              4\nrows               7\n")
-  result.stdout.lines()[2..].map(line => line.words().list().join(" ")).join(", ")
+  short_report("knit stripes.png --yarns four -o out --width 4 --stitch 1:1 {options}", 4, 7)
 }
 
 fn loading_sheet() -> Text {
@@ -313,10 +358,23 @@ test "reading back refuses bytes that hold any other program" {
 }
 
 // Peat is threaded but idle, and Petrol and Dark olive are only in the stock.
-const approved = "KNT1\u{4}\0\u{4}\0\u{4}\u{3}\u{3}\u{6}\0"
-  + "\u{1b}$G\u{4}Navy/k:\u{4}Fernn\u{1a},\u{6}Claret\u{1d}_n\u{6}Petrol"
-  + "E)\u{1e}\u{4}PeatwtE\nDark olive"
-  + "\0\0\u{1}\0\u{4}\0\0\u{14}\0\u{5}\u{2}\u{2}\0T\u{2}\u{1}\0\u{10}v^ \u{11}"
+fn approved() -> List<u8> {
+  packed_program(
+    ["Navy", "Fern", "Claret", "Petrol", "Peat", "Dark olive"],
+    [
+      "Navy Fern Peat: 1 2 2 1",
+      "Navy Fern Peat: 2 2 1 1",
+      "Navy Claret Peat: 1 2 2 2",
+      "Navy Fern Peat: 1 1 2 1",
+    ],
+  )
+}
+
+// The checksum is that of a file from an earlier version, so these tests show that those still
+// open.
+test "the approved program has the bytes that it was first saved with" {
+  expect approved().last_items(4) == [0x76, 0x5e, 0x20, 0x11]
+}
 
 const approved_listing = """
   width              4
@@ -341,7 +399,7 @@ const fern_to_petrol = "recolor p.knit --from Fern --to Petrol"
 
 fn with_approved(scene: fn()) {
   with_tool(() => {
-    write_file("p.knit", approved)
+    write_file("p.knit", approved())
     scene()
   })
 }
@@ -385,7 +443,7 @@ test "changing a yarn that's never on a carrier writes the same program" with sc
   with_approved(() => {
     expect run_command("recolor p.knit --from Petrol --to 'Dark olive' --out q.knit")
       == CommandResult { stdout: approved_listing }
-    expect saved("q.knit") == approved.bytes
+    expect saved("q.knit") == approved()
   })
 }
 
@@ -448,7 +506,9 @@ test "recolor refuses the files that show does, in the same words" with scenario
   )
 
   with_tool(() => {
-    write_file("damaged", approved.replace("\0\u{10}", "\u{1}\u{10}"))
+    var damaged = approved()
+    damaged[damaged.size - 6] ^= 1
+    write_file("damaged", damaged)
     expect run_command("show {file}") == refusal("{file}: {problem}")
     expect run_command("recolor {file} --from Fern --to Petrol --out q.knit")
       == refusal("{file}: {problem}")
@@ -463,7 +523,7 @@ test "recolor's outputs are refused as knit's are" with scenarios {
         == refusal("./p.knit: writing this would overwrite p.knit")
     }
 
-    expect saved("p.knit") == approved.bytes and read_file_bytes("q.knit") is none
+    expect saved("p.knit") == approved() and read_file_bytes("q.knit") is none
 
     // The program is saved first, so it stays if its preview is refused or can't be written.
     expect run_command("{fern_to_petrol} -o q.knit --preview ./q.knit")
@@ -479,31 +539,28 @@ test "recolor's outputs are refused as knit's are" with scenarios {
 
 test "whatever fails, a recolored program is the old one or the new one" with scenarios {
   with_approved(() => {
-    write_file("q.knit", approved)
+    write_file("q.knit", approved())
     check_all_or_nothing("{fern_to_petrol} -o q.knit")
   })
 }
 
 // Fern, Navy and Peat are threaded, with no swaps. Olive and Claret are only in the stock.
-const steady = "KNT1\u{3}\0\u{2}\0\u{4}\u{3}\u{3}\u{5}\0"
-  + "/k:\u{4}Fern\u{1b}$G\u{4}NavyE)\u{1e}\u{4}PeatwtH\u{5}Oliven\u{1a},\u{6}Claret"
-  + "\0\0\u{1}\0\u{2}\0\0$\0\u{10}%IPO"
-
-// Returns what recolor prints from the carriers on.
-fn recolored(arguments: Str) -> Text {
-  result = run_command("recolor {arguments}")
-  expect result.exit_code == 0
-  expect result.stdout.starts_with("width              3\nrows               2\n")
-  lines = result.stdout.lines()[2..].filter(line => not line.is_empty())
-  lines.map(line => line.words().list().join(" ")).join(", ")
+fn steady() -> List<u8> {
+  packed_program(
+    ["Fern", "Navy", "Peat", "Olive", "Claret"],
+    ["Fern Navy Peat: 1 2 3", "Fern Navy Peat: 1 1 2"],
+  )
 }
+
+// Returns what recolor prints from the carriers on, for a program of two rows of three stitches.
+fn recolored(arguments: Str) -> Text { short_report("recolor {arguments}", width: 3, rows: 2) }
 
 test "a merge in a program with no swaps drops a carrier, and brings back no yarn" with scenarios {
   with_tool(() => {
-    write_file("p.knit", steady)
+    write_file("p.knit", steady())
     expect recolored("p.knit --from Fern --to Olive --out q.knit")
       == "carriers 3, swaps 0, yarns 3, stitches 6, 2 #1b2447 Navy, 1 #45291e Peat, "
-        + "3 #777448 Olive, thread carrier 1: Olive, thread carrier 2: Navy, thread carrier 3: Peat"
+        + "3 #77743a Olive, thread carrier 1: Olive, thread carrier 2: Navy, thread carrier 3: Peat"
     expect recolored("q.knit --from Olive --to Navy --out r.knit")
       == "carriers 2, swaps 0, yarns 2, stitches 6, 5 #1b2447 Navy, 1 #45291e Peat, "
         + "thread carrier 1: Peat, thread carrier 2: Navy"
@@ -514,9 +571,11 @@ test "a merge in a program with no swaps drops a carrier, and brings back no yar
 }
 
 test "a merge in a program with a swap threads that swap's yarn from the start" with scenarios {
-  packed = "KNT1\u{3}\0\u{2}\0\u{4}\u{3}\u{3}\u{5}\0"
-    + "/k:\u{4}Fern\u{1b}$G\u{4}NavyE)\u{1e}\u{4}Peatwt;\u{5}Oliven\u{1a},\u{6}Claret"
-    + "\0\0\u{1}\0\u{2}\0\0$\u{4}\u{4}\0\u{12}:]OB"
+  packed = packed_program(
+    ["Fern", "Navy", "Peat", "Olive", "Claret"],
+    ["Fern Navy Peat: 1 2 3", "Fern Navy Claret: 3 1 2"],
+  )
+
   with_tool(() => {
     write_file("p.knit", packed)
     expect recolored("p.knit --from Fern --to Navy --out q.knit")
@@ -526,9 +585,7 @@ test "a merge in a program with a swap threads that swap's yarn from the start" 
 }
 
 test "a name that two yarns that are never loaded share stays refused" with scenarios {
-  packed = "KNT1\u{3}\0\u{1}\0\u{4}\u{3}\u{3}\u{5}\0"
-    + "/k:\u{4}Fern\u{1b}$G\u{4}NavyE)\u{1e}\u{4}Peatwti\u{5}Oliven\u{1a},\u{5}Olive"
-    + "\0\0\u{1}\0\u{2}\0\0$\u{12}mTF"
+  packed = packed_program(["Fern", "Navy", "Peat", "Olive", "Olive"], ["Fern Navy Peat: 1 2 3"])
   with_tool(() => {
     write_file("p.knit", packed)
     expect run_command("recolor p.knit --from Fern --to Olive --out q.knit")
@@ -545,7 +602,7 @@ test "a second --from, --to or --yarns is refused, and nothing is written" with 
   )
 
   with_tool(() => {
-    write_file("p.knit", steady)
+    write_file("p.knit", steady())
     write_file("wool.txt", "#000000 Black\n#ffffff White\n")
     write_file("cotton.txt", "#ff0000 Red\n#0000ff Blue\n")
     expect run_command("{command} --out q.knit") == refusal("{option} can only be given once")
@@ -573,7 +630,7 @@ test "a run either names a repeated --from, --to or --yarns, or does as if nothi
   rng.shuffle(edit words)
   line = "{command} {words.join(" ")}"
   with_tool(() => {
-    write_file("p.knit", steady)
+    write_file("p.knit", steady())
     if repeated.first() is some(option) and ["--from", "--to", "--yarns"].has(option) {
       // The file is missing, so reading it first would give a different message.
       for given in [line, line.replace(source, "missing")] {
