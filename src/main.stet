@@ -1,23 +1,24 @@
-// The command line, and all reading and writing of files.
+// The command line.
 
 import cli
 import io
-import parallel
 import system
 import ./carriers { changed_carriers }
-import ./chart { Chart }
+import ./failure { Failure, bad_file }
+import ./inputs { read_artwork, read_program, read_stock, stream_artwork }
 import ./limits { Limits, SwapLimit, allows }
 import ./machine { CarrierCount, Extent, YarnId, max_count }
+import ./outputs {
+  check_apart, check_apart_from_report, print_report, read_back, save_preview, save_program,
+}
 import ./packing
 import ./planner { Plan }
-import ./png
-import ./preview
 import ./program { Program, StitchShape, yarns_loaded_in }
 import ./recoloring { Change }
 import ./report
 import ./schedule { SwapCost }
 import ./stock { Stock }
-import ./survey { Request, Survey }
+import ./survey { Request }
 
 // Reduces artwork to stocked yarns, with only a few in each row.
 type Command =
@@ -57,9 +58,6 @@ Knit is cli.Cli {
 
 Recolor is cli.Cli { from as "--from NAME", to as "--to NAME", out as "-o --out" }
 
-// The ways that a run can fail, each with its message for the user.
-type Failure = bad_input(Text) | write_failed(Text)
-
 // Nothing is saved until it has been found to be none of the files that this run has read.
 claim before io.save(output, _, _) {
   every io.read(input, _) returned _ { io.is_same_file(output, input) returned false }
@@ -67,13 +65,13 @@ claim before io.save(output, _, _) {
 }
 
 // The same goes for a preview that's printed.
-claim before print_preview(file, _) {
+claim before outputs.print_preview(file, _) {
   every io.read(input, _) returned _ { io.is_same_file(file.path(), input) returned false }
     and every io.open(input) returned _ { io.is_same_file(file.path(), input) returned false }
 }
 
 // Nothing is saved over the file where the report is printed, which would lose the report.
-claim before io.save(output, _, _) { is_standard_output(output) returned false }
+claim before io.save(output, _, _) { outputs.is_standard_output(output) returned false }
 
 claim never uses files except [io.save, io.is_same_file, io.read, stream_artwork]
 
@@ -108,8 +106,8 @@ spec fn reports(output: [u8], packed: [u8]) -> Bool {
 
 fn run(command: Command) {
   // Nothing is printed but a preview that was asked for there, and then one report.
-  claim never uses Stdout except [print_preview, print_report]
-  claim before print_preview(_, _) { print_report never called }
+  claim never uses Stdout except [outputs.print_preview, print_report]
+  claim before outputs.print_preview(_, _) { print_report never called }
   claim print_report.calls.size <= 1
 
   // That report is whole, and begins with the counts of the program that was saved, or that was
@@ -120,7 +118,7 @@ fn run(command: Command) {
         and reports(output, packed)
         and last knit returned whole
         and output == whole.bytes
-      :show(source, _) => last read(source) returned packed
+      :show(source, _) => last inputs.read(source) returned packed
         and reports(output, packed)
         and last show returned whole
         and output == whole.bytes
@@ -138,14 +136,6 @@ fn run(command: Command) {
   }
 
   print_report(text)
-}
-
-fn print_report(text: [u8]) {
-  claim if succeeds { io.printed() == text }
-
-  io.with_stdout(add => add(text)) catch e {
-    fail Failure.write_failed("the report is incomplete: {e}")
-  }
 }
 
 fn knit(artwork: cli.File, options: Knit) -> Text {
@@ -259,27 +249,15 @@ fn limits_of(options: Knit, yarns: Stock) -> Limits {
   Limits { max_swaps: options.max_swaps, max_yarns: options.max_yarns, kept }
 }
 
-// Returns none unless the bytes hold exactly the planned program.
-fn read_back(packed: [u8], take planned: Program) -> Program? {
-  claim (result is not none) == (packing.decode(packed) returns program and program == old planned)
-  claim if result is some(program) { program == old planned }
-
-  program = packing.decode(packed) catch _ { return none }
-  is_same = program.setup == planned.setup
-    and program.rows.size == planned.rows.size
-    and parallel
-      .filled_by(program.rows.size, at => program.rows[at] == planned.rows[at])
-      .all(it => it)
-  if is_same { program } else { none }
-}
-
 fn show(source: cli.File, options: Show) -> Text {
   claim if succeeds {
-    last read(source) returned packed and reports(result.bytes, packed)
+    last inputs.read(source) returned packed and reports(result.bytes, packed)
   }
 
   claim before save_preview(_, shown, _) {
-    last read(source) returned packed and packing.decode(packed) returns saved and saved == shown
+    last inputs.read(source) returned packed
+      and packing.decode(packed) returns saved
+      and saved == shown
   }
 
   claim if succeeds and options.preview is some(file) { save_preview(file, _, source) returned _ }
@@ -292,7 +270,7 @@ fn show(source: cli.File, options: Show) -> Text {
 fn recolor(source: cli.File, options: Recolor) -> Text {
   // The bytes that are saved hold the program that was read, with the named yarn changed.
   claim before save_program(_, packed) {
-    last read(source) returned bytes
+    last inputs.read(source) returned bytes
       and packing.decode(bytes) returns original
       and packing.decode(packed) returns program
       and is_as_asked(program, original, options)
@@ -336,7 +314,7 @@ spec fn is_as_asked(program: Program, original: Program, options: Recolor) -> Bo
 // The original is dropped when this returns, which leaves room to read the new program back.
 fn read_recolored(source: cli.File, options: Recolor) -> Program {
   claim if succeeds {
-    last read(source) returned bytes
+    last inputs.read(source) returned bytes
       and packing.decode(bytes) returns original
       and is_as_asked(result, original, options)
   }
@@ -365,144 +343,6 @@ fn yarn_named(name: Str, option: Str, yarns: Stock, source: cli.File) -> YarnId 
 fn listing(program: Program) -> Text {
   report.summary(program) + "\n" + report.loading_sheet(program)
 }
-
-fn read_program(file: cli.File) -> Program {
-  packed = read(file)
-  packing.decode(packed) catch e { fail bad_file(file, "{e}") }
-}
-
-// This has its own name so that claims can tell it from saving a preview.
-fn save_program(file: cli.File, packed: [u8]) {
-  claim if succeeds { save(file, packed) returned _ }
-
-  save(file, packed)
-}
-
-// The program's file has to exist by now, or a link to it wouldn't be noticed.
-fn save_preview(file: cli.File, program: Program, program_file: cli.File) {
-  claim before save(_, bytes) {
-    last preview.png_of(program) returned drawn and bytes == drawn
-  }
-
-  claim before io.save(path, _, _) { io.is_same_file(path, program_file.path()) returned false }
-  claim before print_preview(_, bytes) {
-    last preview.png_of(program) returned drawn
-      and bytes == drawn
-      and io.is_same_file(file.path(), program_file.path()) returned false
-      and is_standard_output(file.path()) returned true
-  }
-
-  claim if succeeds {
-    save(file, _) returned _ or print_preview(file, _) returned _
-  }
-
-  check_apart(file, [program_file])
-  image = preview.png_of(program)
-  if is_standard_output(file.path()) { print_preview(file, image) } else { save(file, image) }
-}
-
-fn print_preview(file: cli.File, bytes: [u8]) {
-  claim if succeeds { io.printed() == bytes }
-
-  io.write_stdout(bytes) catch e { fail Failure.write_failed("{file.text()}: {e.reason}") }
-}
-
-fn read_stock(file: cli.File) -> Stock {
-  bytes = read(file)
-  text = bytes.utf8() else fail bad_file(file, "this isn't UTF-8 text")
-  stock.parse(text) catch e { fail bad_file(file, "{e}") }
-}
-
-type OpenPng { file: io.File, file_size: Size }
-
-OpenPng is png.Source {
-  fn size(self) -> Size { @file_size }
-
-  fn read(self, at: Size, size: Size) -> List<u8> fails png.Unusual {
-    if at + size > @file_size { fail png.Unusual {} }
-    (@file.read_exact(at, size) catch _ { none }) else fail png.Unusual {}
-  }
-}
-
-// Returns none if anything is unusual or wrong, which `read_artwork` then deals with.
-fn stream_artwork(artwork: cli.File, request: Request) -> Survey? {
-  claim never uses files except [files.read]
-  claim if result is some(survey) { survey.answers(request) }
-
-  {
-    // Opening a pipe here would lose what's in it.
-    if (try io.stat(artwork.path())).kind is not :file { return none }
-    opened = io.open(artwork.path())
-    source = OpenPng { file_size: opened.size(), file: opened }
-    source.file.fail_if_changed(() => Survey.of_png(source, request))
-  } catch _ {
-    none
-  }
-}
-
-fn read_artwork(file: cli.File, request: Request) -> Survey {
-  claim if succeeds { result.answers(request) }
-
-  // A picture can be thousands of times the size of its file, so it's only decoded if it will fit.
-  claim before png.decode(bytes) {
-    last png.sides_of(bytes) returned (width, height)
-      and chart.rows_for(width, height, request.width, request.stitch) <= max_count
-  }
-
-  bytes = read(file)
-  (width, height) = png.sides_of(bytes) catch e { fail bad_file(file, "{e}") }
-  rows = chart.rows_for(width, height, request.width, request.stitch)
-  if rows > max_count {
-    fail bad_file(file, "this needs {rows} rows, and a program holds {max_count}")
-  }
-
-  picture = png.decode(bytes) catch e { fail bad_file(file, "{e}") }
-  charted = Chart.of(picture, request.width, rows, request.stitch)
-  Survey.of(charted, request.stock, request.carriers, request.kept)
-}
-
-// Fails if writing the output would replace one of the other files.
-fn check_apart(output: cli.File, others: [cli.File]) {
-  claim if succeeds {
-    every other in others { io.is_same_file(output.path(), other.path()) returned false }
-  }
-
-  for other in others {
-    is_same = io.is_same_file(output.path(), other.path()) catch e {
-      fail Failure.write_failed("{e.unquoted()}")
-    }
-
-    if is_same {
-      fail bad_file(output, "writing this would overwrite {other.text()}")
-    }
-  }
-}
-
-// Fails if the report would be printed into the program's file, which would spoil one or the other.
-fn check_apart_from_report(output: cli.File) {
-  if is_standard_output(output.path()) { fail bad_file(output, "the report is printed there") }
-}
-
-// /dev/null doesn't count, since it keeps nothing.
-fn is_standard_output(path: Path) -> Bool {
-  (io.is_same_file(path, "/dev/stdout") and not io.is_same_file(path, "/dev/null")) catch e {
-    fail Failure.write_failed("{e.unquoted()}")
-  }
-}
-
-fn read(file: cli.File) -> List<u8> {
-  claim if succeeds { last io.read(file.path()) returned bytes and result == bytes }
-
-  io.read(file.path()) catch e { fail Failure.bad_input("{e.unquoted()}") }
-}
-
-fn save(file: cli.File, bytes: [u8]) {
-  claim if succeeds { io.save(file.path(), bytes) returned _ }
-
-  io.save(file.path(), bytes) catch e { fail Failure.write_failed("{e.unquoted()}") }
-}
-
-fn bad_file(file: cli.File, problem: Str) -> Failure { :bad_input("{file.text()}: {problem}") }
 
 fn report_error(exit_code: u8, message: Str) -> u8 {
   io.report(exit_code, "yarnfit: {system.unquoted_line(message)}")

@@ -6,6 +6,8 @@ import server/scenarios {
 }
 import ./program { Row, Setup }
 import ./color { Rgb }
+import ./png
+import ./preview
 import ./stock { Yarn }
 import ./samples { picture_of, small_program }
 
