@@ -8,9 +8,7 @@ import ./failure { Failure, bad_file }
 import ./inputs { read_artwork, read_program, read_stock, stream_artwork }
 import ./limits { Limits, SwapLimit, allows }
 import ./machine { CarrierCount, Extent, YarnId, max_count }
-import ./outputs {
-  check_apart, check_apart_from_report, print_report, read_back, save_preview, save_program,
-}
+import ./outputs
 import ./packing
 import ./planner { Plan }
 import ./program { Program, StitchShape, yarns_loaded_in }
@@ -100,47 +98,67 @@ fn repeated_option() -> Text? {
   none
 }
 
-spec fn reports(output: [u8], packed: [u8]) -> Bool {
-  packing.decode(packed) returns program and report.summary_of(program).is_prefix_of(output)
-}
-
 fn run(command: Command) {
-  // Nothing is printed but a preview that was asked for there, and then one report.
-  claim never uses Stdout except [outputs.print_preview, print_report]
-  claim before outputs.print_preview(_, _) { print_report never called }
-  claim print_report.calls.size <= 1
-
-  // That report is whole, and begins with the counts of the program that was saved, or that was
-  // read.
-  claim if succeeds {
-    last print_report(output) returned _ and match command {
-      :knit(_, _) => last save_program(_, packed) returned _
-        and reports(output, packed)
-        and last knit returned whole
-        and output == whole.bytes
-      :show(source, _) => last inputs.read(source) returned packed
-        and reports(output, packed)
-        and last show returned whole
-        and output == whole.bytes
-      :recolor(_, _) => last save_program(_, packed) returned _
-        and reports(output, packed)
-        and last recolor returned whole
-        and output == whole.bytes
-    }
+  // Each file that the user asked for is written, and the preview is kept off the program's.
+  claim if succeeds and command is not :show(_, _) {
+    outputs.save_program(command.program_file(), _) returned _
   }
 
-  text = match command {
+  claim if succeeds and command.preview_file() is some(file) {
+    outputs.save_preview(file, _, command.program_file()) returned _
+  }
+
+  // Nothing is printed but a preview that was asked for there, and then one report.
+  claim never uses Stdout except [outputs.print_preview, outputs.print_report]
+  claim before outputs.print_preview(_, _) { outputs.print_report never called }
+  claim outputs.print_report.calls.size <= 1
+
+  // The preview and the whole report are of the program in the file.
+  claim before outputs.save_preview(_, shown, _) { is_in_its_file(shown, command) }
+  claim if succeeds {
+    last outputs.print_report(output) returned _
+      and last report.whole(reported, _) returned whole
+      and output == whole.bytes
+      and report.summary_of(reported).is_prefix_of(output)
+      and is_in_its_file(reported, command)
+  }
+
+  match command {
     :knit(artwork, options) => knit(artwork, options)
     :show(source, options) => show(source, options)
     :recolor(source, options) => recolor(source, options)
   }
-
-  print_report(text)
 }
 
-fn knit(artwork: cli.File, options: Knit) -> Text {
+spec fn Command.program_file(self) -> cli.File {
+  match self {
+    :knit(_, options) => options.out
+    :show(source, _) => source
+    :recolor(_, options) => options.out
+  }
+}
+
+spec fn Command.preview_file(self) -> cli.File? {
+  match self {
+    :knit(_, options) => options.preview
+    :show(_, options) => options.preview
+    :recolor(_, options) => options.preview
+  }
+}
+
+// Whether this is the program that `show` read, or that another command saved.
+spec fn is_in_its_file(program: Program, command: Command) -> Bool {
+  if command is :show(_, _) {
+    last inputs.read(command.program_file()) returned packed and outputs.holds(packed, program)
+  } else {
+    last outputs.save_program(command.program_file(), packed) returned _
+      and outputs.holds(packed, program)
+  }
+}
+
+fn knit(artwork: cli.File, options: Knit) {
   // The bytes that are saved hold a program for the user's machine and the user's stock.
-  claim before save_program(_, packed) {
+  claim before outputs.save_program(_, packed) {
     packing.decode(packed) returns program
       and last read_stock returned yarns
       and program.setup.stock == yarns
@@ -151,7 +169,7 @@ fn knit(artwork: cli.File, options: Knit) -> Text {
   }
 
   // That program keeps to the user's limits.
-  claim before save_program(_, packed) {
+  claim before outputs.save_program(_, packed) {
     packing.decode(packed) returns program and is_within_limits(program, options)
   }
 
@@ -161,27 +179,16 @@ fn knit(artwork: cli.File, options: Knit) -> Text {
     last planner.plan(_, _, price, given) returned plan
       and price == options.swap_cost
       and given.max_swaps == options.max_swaps
-      and last save_program(_, packed) returned _
+      and last outputs.save_program(_, packed) returned _
       and packing.decode(packed) returns program
       and program == plan.program
       and given.kept.size == options.keep.size
       and have_names(given.kept, options.keep, program.setup.stock)
-      and result.bytes
+      and last outputs.print_report(output) returned _
+      and output
         == report.summary_of(program)
           + report.line_of("error", plan.error)
           + report.line_of("cost", plan.cost)
-  }
-
-  claim before save_preview(_, shown, _) {
-    last save_program(_, packed) returned _
-      and packing.decode(packed) returns saved
-      and saved == shown
-  }
-
-  // Each file that the user asked for is written, and the preview is kept off the program's.
-  claim if succeeds { save_program(options.out, _) returned _ }
-  claim if succeeds and options.preview is some(file) {
-    save_preview(file, _, options.out) returned _
   }
 
   yarns = read_stock(options.yarns)
@@ -195,19 +202,9 @@ fn knit(artwork: cli.File, options: Knit) -> Text {
   }
 
   wanted = stream_artwork(artwork, request) else read_artwork(artwork, request)
-  check_apart(options.out, [artwork, options.yarns])
-  check_apart_from_report(options.out)
-  if options.preview is some(file) { check_apart(file, [artwork, options.yarns]) }
-
-  Plan { program: planned, error, cost, .. } = planner.plan(wanted, yarns, options.swap_cost, job)
-
-  // The report and the preview come from the packed bytes, since those are what the machine gets.
-  packed = packing.encode(planned)
-  program = read_back(packed, planned) else panic("a packed program reads back the same")
-
-  save_program(options.out, packed)
-  if options.preview is some(file) { save_preview(file, program, options.out) }
-  report.summary(program) + report.line("error", error) + report.line("cost", cost)
+  outputs.check(options.out, options.preview, [artwork, options.yarns])
+  Plan { program, error, cost, .. } = planner.plan(wanted, yarns, options.swap_cost, job)
+  outputs.deliver(program, options.out, options.preview, :costs(error, cost))
 }
 
 // Whether a program is within the limits as the user gave them.
@@ -249,58 +246,22 @@ fn limits_of(options: Knit, yarns: Stock) -> Limits {
   Limits { max_swaps: options.max_swaps, max_yarns: options.max_yarns, kept }
 }
 
-fn show(source: cli.File, options: Show) -> Text {
-  claim if succeeds {
-    last inputs.read(source) returned packed and reports(result.bytes, packed)
-  }
-
-  claim before save_preview(_, shown, _) {
-    last inputs.read(source) returned packed
-      and packing.decode(packed) returns saved
-      and saved == shown
-  }
-
-  claim if succeeds and options.preview is some(file) { save_preview(file, _, source) returned _ }
-
-  program = read_program(source)
-  if options.preview is some(file) { save_preview(file, program, source) }
-  listing(program)
+fn show(source: cli.File, options: Show) {
+  outputs.present(read_program(source), source, options.preview, :loading_sheet)
 }
 
-fn recolor(source: cli.File, options: Recolor) -> Text {
+fn recolor(source: cli.File, options: Recolor) {
   // The bytes that are saved hold the program that was read, with the named yarn changed.
-  claim before save_program(_, packed) {
+  claim before outputs.save_program(_, packed) {
     last inputs.read(source) returned bytes
       and packing.decode(bytes) returns original
       and packing.decode(packed) returns program
       and is_as_asked(program, original, options)
   }
 
-  claim if succeeds {
-    last save_program(options.out, packed) returned _ and reports(result.bytes, packed)
-  }
-
-  claim before save_preview(_, shown, _) {
-    last save_program(_, packed) returned _
-      and packing.decode(packed) returns saved
-      and saved == shown
-  }
-
-  claim if succeeds and options.preview is some(file) {
-    save_preview(file, _, options.out) returned _
-  }
-
-  planned = read_recolored(source, options)
-  check_apart(options.out, [source])
-  check_apart_from_report(options.out)
-  if options.preview is some(file) { check_apart(file, [source]) }
-
-  packed = packing.encode(planned)
-  program = read_back(packed, planned) else panic("a packed program reads back the same")
-
-  save_program(options.out, packed)
-  if options.preview is some(file) { save_preview(file, program, options.out) }
-  listing(program)
+  program = read_recolored(source, options)
+  outputs.check(options.out, options.preview, [source])
+  outputs.deliver(program, options.out, options.preview, :loading_sheet)
 }
 
 spec fn is_as_asked(program: Program, original: Program, options: Recolor) -> Bool {
@@ -338,10 +299,6 @@ fn yarn_named(name: Str, option: Str, yarns: Stock, source: cli.File) -> YarnId 
   }
 
   YarnId(id)
-}
-
-fn listing(program: Program) -> Text {
-  report.summary(program) + "\n" + report.loading_sheet(program)
 }
 
 fn report_error(exit_code: u8, message: Str) -> u8 {

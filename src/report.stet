@@ -4,6 +4,21 @@ import ./carriers { changed_carriers }
 import ./program { Program, stitches_in, yarns_loaded_in }
 import ./stock { Yarn }
 
+// What follows the summary in a report: a new plan's error and cost, or the yarns to load.
+pub type Ending = costs(error: Int, cost: Int) | loading_sheet
+
+pub fn whole(program: Program, ending: Ending) -> Text {
+  claim summary_of(program).is_prefix_of(result.bytes)
+  claim if ending is :costs(error, cost) {
+    result.bytes == summary_of(program) + line_of("error", error) + line_of("cost", cost)
+  }
+
+  match ending {
+    :costs(error, cost) => summary(program) + line("error", error) + line("cost", cost)
+    :loading_sheet => summary(program) + "\n" + loading_sheet(program)
+  }
+}
+
 // What a summary has to say, with each count taken straight from the rows.
 pub spec fn summary_of(program: Program) -> [u8] {
   rows = program.rows
@@ -37,7 +52,7 @@ spec fn right_aligned(number: Int, width: Int) -> [u8] {
 }
 
 // Lists the program's size and counts, and the stitches in each yarn that it uses.
-pub fn summary(program: Program) -> Text {
+fn summary(program: Program) -> Text {
   claim result.bytes == summary_of(program)
 
   setup = program.setup
@@ -65,7 +80,7 @@ fn yarn_line(yarn: Yarn, count: Int) -> Text {
 }
 
 // Lists each yarn that the operator loads, in order. Rows and carriers are numbered from 1.
-pub fn loading_sheet(program: Program) -> Text {
+fn loading_sheet(program: Program) -> Text {
   stock = program.setup.stock
   var text = ""
   for carrier, yarn in program.rows[0].loaded {
@@ -85,7 +100,7 @@ pub fn loading_sheet(program: Program) -> Text {
 
 const line_width = 20
 
-pub fn line(label: Str, number: Int) -> Text {
+fn line(label: Str, number: Int) -> Text {
   claim result.bytes == line_of(label, number)
 
   "{label} {padded(number, line_width - label.size - 1)}\n"
