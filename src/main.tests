@@ -4,8 +4,10 @@ import random
 import server/scenarios {
   CommandResult, check_all_or_nothing, check_concurrent, read_file_bytes, run_command, write_file,
 }
-import ./program { Row, Setup }
+import ./program { Row, Setup, StitchShape }
 import ./color { Rgb }
+import ./machine { YarnId }
+import ./packing
 import ./png
 import ./preview
 import ./stock { Yarn }

@@ -1,0 +1,123 @@
+// Turns a PNG into a stitch program.
+
+import cli
+import ../carriers { changed_carriers }
+import ../failure { Failure, bad_file }
+import ../inputs { read_artwork, read_stock, stream_artwork }
+import ../limits { Limits, SwapLimit, allows }
+import ../machine { CarrierCount, Extent, YarnId, max_count }
+import ../outputs
+import ../packing
+import ../planner { Plan }
+import ../program { Program, StitchShape, yarns_loaded_in }
+import ../report
+import ../schedule { SwapCost }
+import ../stock { Stock }
+import ../survey { Request }
+
+pub data Knit {
+  yarns: cli.File,  // the stock, with a line such as `#b3202c Holly red` for each yarn
+  out: cli.File,  // where to write the packed program
+  preview: cli.File?,  // where to write a PNG of the knitted fabric
+  width: Extent = 200,  // the stitches in a row
+  stitch: StitchShape = StitchShape { width: 4, height: 3 },  // a stitch's width to its height
+  carriers: CarrierCount = 4,  // the yarns that the machine can carry at once
+  swap_cost: SwapCost = 10_000,  // the color error that a swap is worth; black for white is 19600
+  max_swaps: SwapLimit?,  // the most swaps that the program may make
+  max_yarns: Extent?,  // the most yarns that may ever be on a carrier
+  keep: List<Text>,  // a yarn that stays on a carrier from the first row to the last
+}
+
+pub Knit is cli.Cli {
+  out as "-o --out", stitch as "--stitch W:H", keep as "--keep NAME"
+}
+
+pub fn run(artwork: cli.File, options: Knit) {
+  // The bytes that are saved hold a program for the user's machine and the user's stock.
+  claim before outputs.save_program(_, packed) {
+    packing.decode(packed) returns program
+      and last read_stock returned yarns
+      and program.setup.stock == yarns
+      and program.setup.carriers
+        == min(min(options.carriers, yarns.size), options.max_yarns else max_count)
+      and program.setup.width == options.width
+      and program.setup.stitch == options.stitch
+  }
+
+  // That program keeps to the user's limits.
+  claim before outputs.save_program(_, packed) {
+    packing.decode(packed) returns program and is_within_limits(program, options)
+  }
+
+  // It's the one that was planned with the user's price, limit on swaps and kept yarns, and the
+  // report is of just those bytes.
+  claim if succeeds {
+    last planner.plan(_, _, price, given) returned plan
+      and price == options.swap_cost
+      and given.max_swaps == options.max_swaps
+      and last outputs.save_program(_, packed) returned _
+      and packing.decode(packed) returns program
+      and program == plan.program
+      and given.kept.size == options.keep.size
+      and have_names(given.kept, options.keep, program.setup.stock)
+      and last outputs.print_report(output) returned _
+      and output
+        == report.summary_of(program)
+          + report.line_of("error", plan.error)
+          + report.line_of("cost", plan.cost)
+  }
+
+  yarns = read_stock(options.yarns)
+  job = limits_of(options, yarns)
+  request = Request {
+    width: options.width,
+    stitch: options.stitch,
+    stock: yarns,
+    carriers: min(options.carriers, options.max_yarns else options.carriers),
+    kept: job.kept,
+  }
+
+  wanted = stream_artwork(artwork, request) else read_artwork(artwork, request)
+  outputs.check(options.out, options.preview, [artwork, options.yarns])
+  Plan { program, error, cost, .. } = planner.plan(wanted, yarns, options.swap_cost, job)
+  outputs.deliver(program, options.out, options.preview, :costs(error, cost))
+}
+
+// Whether a program is within the limits as the user gave them.
+spec fn is_within_limits(program: Program, options: Knit) -> Bool {
+  rows = program.rows
+  swaps = range_list(1, rows.size).sum(at => changed_carriers(rows[at - 1].loaded, rows[at].loaded))
+  allows(options.max_swaps, swaps)
+    and allows(options.max_yarns, yarns_loaded_in(rows, program.setup.stock.size))
+    and every row in rows { have_names(row.loaded, options.keep, program.setup.stock) }
+}
+
+// Whether the first yarns have these names, in order.
+spec fn have_names(yarns: [YarnId], names: [Text], stock: Stock) -> Bool {
+  names.size <= yarns.size
+    and every at, name in names { yarns[at] < stock.size and stock[yarns[at]].name == name }
+}
+
+fn limits_of(options: Knit, yarns: Stock) -> Limits {
+  claim if succeeds {
+    result.kept.size == options.keep.size and have_names(result.kept, options.keep, yarns)
+  }
+
+  var kept = List<YarnId>()
+  for name in options.keep {
+    id = yarns.find_where(yarn => yarn.name == name)
+      else fail bad_file(options.yarns, "--keep names {name}, which isn't in this stock")
+    if kept.has(YarnId(id)) { fail Failure.bad_input("--keep names {name} twice") }
+    kept.push(YarnId(id))
+  }
+
+  if kept.size > options.carriers {
+    fail Failure.bad_input("{kept.size} yarns are kept, but --carriers is {options.carriers}")
+  }
+
+  if options.max_yarns is some(most) and kept.size > most {
+    fail Failure.bad_input("{kept.size} yarns are kept, but --max-yarns is {most}")
+  }
+
+  Limits { max_swaps: options.max_swaps, max_yarns: options.max_yarns, kept }
+}
