@@ -37,7 +37,7 @@ claim before io.save(output, _, _) { outputs.is_standard_output(output) returned
 
 claim never uses files except [io.save, io.is_same_file, io.read, inputs.stream_artwork]
 
-fn main() -> u8 {
+pub fn main() -> u8 {
   if repeated_option() is some(name) { return report_error(2, "{name} can only be given once") }
   command = cli.read<Command>("yarnfit") catch e { return cli.report(e) }
   run(command) catch failure {
