@@ -83,3 +83,31 @@ pub fn packed_program(names: [Str], rows: [Str]) -> List<u8> {
 
   packing.encode(Program.of(setup, knitted) else panic("the sample is valid"))
 }
+
+// Peat is threaded but idle, and Petrol and Dark olive are only in the stock.
+pub fn approved() -> List<u8> {
+  packed_program(
+    ["Navy", "Fern", "Claret", "Petrol", "Peat", "Dark olive"],
+    [
+      "Navy Fern Peat: 1 2 2 1",
+      "Navy Fern Peat: 2 2 1 1",
+      "Navy Claret Peat: 1 2 2 2",
+      "Navy Fern Peat: 1 1 2 1",
+    ],
+  )
+}
+
+pub fn with_approved(scene: fn()) {
+  with_tool(() => {
+    write_file("p.knit", approved())
+    scene()
+  })
+}
+
+// Fern, Navy and Peat are threaded, with no swaps. Olive and Claret are only in the stock.
+pub fn steady() -> List<u8> {
+  packed_program(
+    ["Fern", "Navy", "Peat", "Olive", "Claret"],
+    ["Fern Navy Peat: 1 2 3", "Fern Navy Peat: 1 1 2"],
+  )
+}

@@ -1,3 +1,9 @@
+import server/scenarios {
+  check_all_or_nothing, check_concurrent, read_file_bytes, run_command, write_file,
+}
+import ./harness {
+  approved, artwork, knit_small, refusal, saved, stock_text, with_approved, with_tool,
+}
 import ./program { Row, Setup, StitchShape }
 import ./samples { small_program }
 
@@ -20,4 +26,67 @@ test "reading back refuses bytes that hold any other program" {
 
   other = Program.of(other_setup, other_rows) else panic("the other program is valid too")
   expect read_back(packing.encode(other), planned) is none
+}
+
+test "an input is never overwritten" with scenarios {
+  with_tool(() => {
+    expect run_command("{knit_small} -o ./art.png")
+      == refusal("./art.png: writing this would overwrite art.png")
+    expect run_command("{knit_small} -o stock")
+      == refusal("stock: writing this would overwrite stock")
+    for other in ["art.png", "stock", "out"] {
+      expect run_command("{knit_small} -o out --preview ./{other}")
+        == refusal("./{other}: writing this would overwrite {other}")
+    }
+
+    expect saved("art.png") == artwork and saved("stock") == stock_text.bytes
+  })
+}
+
+test "a program that can't be saved isn't reported" with scenarios {
+  with_tool(() => {
+    result = run_command("{knit_small} -o nowhere/out")
+    expect result.exit_code == 3 and result.stdout == ""
+  })
+}
+
+test "whatever fails, the program is the old one or the new one" with scenarios {
+  with_tool(() => {
+    expect run_command("{knit_small} -o out").exit_code == 0
+    check_all_or_nothing("{knit_small} --swap-cost 5 -o out")
+  })
+}
+
+test "two runs at once leave one whole program" with scenarios {
+  with_tool(() => check_concurrent("{knit_small} -o out", "{knit_small} --swap-cost 5 -o out"))
+}
+
+const fern_to_petrol = "recolor p.knit --from Fern --to Petrol"
+
+test "recolor's outputs are refused as knit's are" with scenarios {
+  with_approved(() => {
+    for outputs in ["-o ./p.knit", "-o q.knit --preview ./p.knit"] {
+      expect run_command("{fern_to_petrol} {outputs}")
+        == refusal("./p.knit: writing this would overwrite p.knit")
+    }
+
+    expect saved("p.knit") == approved() and read_file_bytes("q.knit") is none
+
+    // The program is saved first, so it stays if its preview is refused or can't be written.
+    expect run_command("{fern_to_petrol} -o q.knit --preview ./q.knit")
+      == refusal("./q.knit: writing this would overwrite q.knit")
+    for outputs in ["-o nowhere/q.knit", "-o r.knit --preview nowhere/r.png"] {
+      result = run_command("{fern_to_petrol} {outputs}")
+      expect result.exit_code == 3 and result.stdout == ""
+    }
+
+    expect run_command("show q.knit").exit_code == 0 and saved("r.knit") == saved("q.knit")
+  })
+}
+
+test "whatever fails, a recolored program is the old one or the new one" with scenarios {
+  with_approved(() => {
+    write_file("q.knit", approved())
+    check_all_or_nothing("{fern_to_petrol} -o q.knit")
+  })
 }
