@@ -2,7 +2,8 @@ import server/scenarios {
   check_all_or_nothing, check_concurrent, read_file_bytes, run_command, write_file,
 }
 import ./harness {
-  approved, artwork, knit_small, refusal, saved, stock_text, with_approved, with_tool,
+  approved, artwork, knit_small, packed_program, refusal, saved, short_report, stock_text,
+  with_approved, with_tool,
 }
 import ./program { Row, Setup, StitchShape }
 import ./samples { small_program }
@@ -77,10 +78,27 @@ test "recolor's outputs are refused as knit's are" with scenarios {
       == refusal("./q.knit: writing this would overwrite q.knit")
     for outputs in ["-o nowhere/q.knit", "-o r.knit --preview nowhere/r.png"] {
       result = run_command("{fern_to_petrol} {outputs}")
-      expect result.exit_code == 3 and result.stdout == ""
+      expect result.exit_code == 3 and result.stdout == "" and result.stderr.contains("nowhere")
     }
 
     expect run_command("show q.knit").exit_code == 0 and saved("r.knit") == saved("q.knit")
+  })
+}
+
+test "only the last --out counts, and the program that was read is left as it was" with scenarios {
+  navy_to_fern = "recolor p.knit --from Navy --to Fern"
+  with_tool(() => {
+    write_file(
+      "p.knit",
+      packed_program(["Navy", "Fern", "Peat"], ["Navy Fern: 1 2 2", "Navy Fern: 2 1 1"]),
+    )
+    expect short_report("{navy_to_fern} --out p.knit --out q.knit", width: 3, rows: 2)
+      == "carriers 1, swaps 0, yarns 1, stitches 6, 6 #2f6b3a Fern, thread carrier 1: Fern"
+    expect run_command("{navy_to_fern} --out ./p.knit")
+      == refusal("./p.knit: writing this would overwrite p.knit")
+    expect short_report("show p.knit", width: 3, rows: 2)
+      == "carriers 2, swaps 0, yarns 2, stitches 6, 3 #1b2447 Navy, 3 #2f6b3a Fern, "
+        + "thread carrier 1: Navy, thread carrier 2: Fern"
   })
 }
 

@@ -158,6 +158,14 @@ test "bad input is refused, and nothing is written" with scenarios {
   })
 }
 
+test "a repeated name in the stock is refused by its line, whatever the spacing" with scenarios {
+  with_tool(() => {
+    write_file("yarns.txt", "#1B2447 Navy\r\n\r\n#1b2447 navy\r\n  #2f6b3a  Navy \r\n")
+    expect run_command("knit missing.png --yarns yarns.txt --out p.knit")
+      == refusal("yarns.txt: line 4: an earlier yarn has the same name")
+  })
+}
+
 // It has no pixels, so reading them first would give a different message.
 test "artwork that needs too many rows is refused before its pixels are read" with scenarios {
   with_tool(() => {

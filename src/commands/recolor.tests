@@ -174,6 +174,21 @@ test "a merge in a program with a swap threads that swap's yarn from the start" 
   })
 }
 
+test "a new yarn that would have moved stays on its carrier, which saves swaps" with scenarios {
+  packed = packed_program(
+    ["Navy", "Fern", "Peat", "Claret", "Petrol"],
+    ["Navy Fern: 1 2 1", "Claret Peat: 1 2 2", "Claret Navy: 2 1 1"],
+  )
+
+  with_tool(() => {
+    write_file("p.knit", packed)
+    expect short_report("recolor p.knit --from Navy --to Peat -o q.knit", width: 3, rows: 3)
+      == "carriers 2, swaps 1, yarns 3, stitches 9, 1 #2f6b3a Fern, 5 #45291e Peat, "
+        + "3 #6e1a2c Claret, thread carrier 1: Peat, thread carrier 2: Fern, "
+        + "row 2, carrier 2: Fern -> Claret"
+  })
+}
+
 test "a name that two yarns that are never loaded share stays refused" with scenarios {
   packed = packed_program(["Fern", "Navy", "Peat", "Olive", "Olive"], ["Fern Navy Peat: 1 2 3"])
   with_tool(() => {

@@ -1,5 +1,8 @@
+import crc
 import server/scenarios { CommandResult, run_command, write_file }
-import ../harness { knit_small, packed_program, refusal, saved, small_summary, with_tool }
+import ../harness {
+  knit_small, packed_program, short_report, refusal, saved, small_summary, with_tool,
+}
 
 test "show gives knit's counts and preview from the file alone, and lists the swaps"
     with scenarios {
@@ -45,6 +48,41 @@ test "an idle yarn is counted, one that comes back counts once, and the rest don
   with_tool(() => {
     write_file("p.knit", packed)
     expect run_command("show p.knit") == CommandResult { stdout: printed }
+  })
+}
+
+test "swaps in one row are listed by carrier, and a stitch may take three bits" with scenarios {
+  packed = packed_program(
+    ["Navy", "Fern", "Peat", "Claret", "Petrol", "Black", "Olive"],
+    [
+      "Navy Fern Peat Claret Petrol: 5 1 2 3",
+      "Navy Olive Peat Black Petrol: 2 4 1 5",
+      "Navy Olive Peat Black Petrol: 3 1 2 1",
+    ],
+  )
+
+  with_tool(() => {
+    write_file("p.knit", packed)
+    expect short_report("show p.knit", width: 4, rows: 3)
+      == "carriers 5, swaps 2, yarns 7, stitches 12, 4 #1b2447 Navy, 1 #2f6b3a Fern, "
+        + "2 #45291e Peat, 2 #1d5f6e Petrol, 1 #16161a Black, 2 #77743a Olive, "
+        + "thread carrier 1: Navy, thread carrier 2: Fern, thread carrier 3: Peat, "
+        + "thread carrier 4: Claret, thread carrier 5: Petrol, "
+        + "row 2, carrier 2: Fern -> Olive, row 2, carrier 4: Claret -> Black"
+  })
+}
+
+test "show refuses a program in which a yarn moves to another carrier" with scenarios {
+  packed =
+    packed_program(["Navy", "Fern", "Peat", "Claret"], ["Navy Fern: 1 2 1", "Claret Peat: 1 2 2"])
+
+  // The last row ends with two bytes for each new yarn, and one of stitches. Claret becomes Fern.
+  var body = copy packed[..packed.size - 4]
+  body[body.size - 5] = 1
+  with_tool(() => {
+    write_file("p.knit", concat([body, crc.crc32(0, body).le_bytes()]))
+    expect run_command("show p.knit")
+      == refusal("p.knit: the program has a row that the machine can't knit")
   })
 }
 
