@@ -1,6 +1,6 @@
 // Decides which carrier holds each yarn. A list of loaded yarns has one for each carrier, in order.
 
-import ./machine { YarnId, swaps_between }
+import ./machine { YarnId, missing_yarns }
 
 // Whether each yarn that's loaded in both rows is in the same carrier in both.
 pub fn keeps_carriers(before: [YarnId], after: [YarnId]) -> Bool {
@@ -15,10 +15,14 @@ pub fn has_no_repeats(yarns: [YarnId]) -> Bool {
   }
 }
 
-// Returns how many carriers have a different yarn in the second row.
-pub fn changed_carriers(before: [YarnId], after: [YarnId]) -> Size {
+// How many carriers have a different yarn in the second row.
+pub spec fn carrier_swaps(before: [YarnId], after: [YarnId]) -> Int {
+  range_list(0, after.size).count(carrier => before.get(carrier) != after[carrier])
+}
+
+pub fn count_carrier_swaps(before: [YarnId], after: [YarnId]) -> Size {
   require before.size == after.size
-  claim result == range_list(0, after.size).count(carrier => before[carrier] != after[carrier])
+  claim result == carrier_swaps(before, after)
 
   var changed: Size = 0
   for carrier, yarn in after {
@@ -39,7 +43,7 @@ pub fn reload(loaded: [YarnId], wanted: [YarnId]) -> List<YarnId> {
   claim keeps_carriers(loaded, result)
 
   // The machine makes just the swaps that the schedule paid for.
-  claim changed_carriers(loaded, result) == swaps_between(loaded, wanted)
+  claim carrier_swaps(loaded, result) == missing_yarns(loaded, wanted)
 
   var next = copy loaded
   for at, yarn in wanted {
@@ -53,7 +57,7 @@ pub fn reload(loaded: [YarnId], wanted: [YarnId]) -> List<YarnId> {
     }
 
     invariant range_list(0, loaded.size).count(carrier => loaded[carrier] != next[carrier])
-      == swaps_between(loaded, wanted[..at])
+      == missing_yarns(loaded, wanted[..at])
 
     if loaded.has(yarn) { continue }
     free =
@@ -89,7 +93,7 @@ pub fn top_up(loaded: [YarnId], wanted: [YarnId]) -> List<YarnId> {
     result[carrier] == held or (not wanted.has(held) and wanted.has(result[carrier]))
   }
 
-  claim changed_carriers(loaded, result) <= swaps_between(loaded, wanted)
+  claim carrier_swaps(loaded, result) <= missing_yarns(loaded, wanted)
 
   // If the machine can go straight to the wanted list, it does.
   spec is_reachable =
@@ -106,7 +110,7 @@ pub fn top_up(loaded: [YarnId], wanted: [YarnId]) -> List<YarnId> {
     }
 
     invariant range_list(0, loaded.size).count(at => loaded[at] != next[at])
-      <= swaps_between(loaded, wanted[..carrier])
+      <= missing_yarns(loaded, wanted[..carrier])
     invariant if is_reachable {
       every at, held in next {
         held == if at < carrier { wanted[at] } else { loaded[at] }

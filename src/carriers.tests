@@ -39,7 +39,7 @@ test "topping up loads every wanted yarn, with one swap for each that's missing"
       next = top_up(loaded, wanted)
       expect wanted.all(yarn => next.has(yarn))
       expect has_no_repeats(next) and keeps_carriers(loaded, next)
-      expect changed_carriers(loaded, next) == Set.of(wanted).difference(Set.of(loaded)).size
+      expect count_carrier_swaps(loaded, next) == Set.of(wanted).difference(Set.of(loaded)).size
       if has_no_repeats(wanted) and keeps_carriers(loaded, wanted) { expect next == wanted }
     }
   }

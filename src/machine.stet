@@ -72,35 +72,39 @@ pub spec fn holds_set(loaded: [YarnId], set: YarnSet) -> Bool {
   every yarn: YarnId { loaded.has(yarn) == (yarn != no_yarn and set.has(yarn)) }
 }
 
-// The swaps that it takes to get from one set of yarns to another: one for each new yarn.
-pub spec fn swaps_between(before: [YarnId], after: [YarnId]) -> Int {
-  after.count(yarn => not before.has(yarn))
-}
+// Swaps are counted between sets while a program is planned, between picks of candidates inside the
+// schedule, and between carriers once the yarns have those. Each name says which. One that starts
+// with `total` is for many rows, and one that starts with `count` is the code for a spec function.
 
-// The same, for two sets.
-pub spec fn swaps_to(before: YarnSet, after: YarnSet) -> Int {
+// The swaps that it takes to get from one set of yarns to another: one for each new yarn.
+pub spec fn set_swaps(before: YarnSet, after: YarnSet) -> Int {
   after.count(yarn => yarn != no_yarn and not before.has(yarn))
 }
 
-// The schedule pays for `swaps_to`, and reloading the carriers makes `swaps_between`.
+// How many of the wanted yarns aren't loaded.
+pub spec fn missing_yarns(loaded: [YarnId], wanted: [YarnId]) -> Int {
+  wanted.count(yarn => not loaded.has(yarn))
+}
+
+// The schedule pays for `set_swaps`, and reloading the carriers swaps in the `missing_yarns`.
 pub proof fn swap_counts_agree(before: YarnSet, after: YarnSet, loaded: [YarnId]) {
   require holds_set(loaded, before)
-  claim swaps_between(loaded, yarns_in(after)) == swaps_to(before, after)
+  claim missing_yarns(loaded, yarns_in(after)) == set_swaps(before, after)
 }
 
 // Going by way of a third set never saves a swap.
 pub proof fn detours_save_nothing(first: YarnSet, middle: YarnSet, last: YarnSet) {
-  claim swaps_to(first, last) <= swaps_to(first, middle) + swaps_to(middle, last)
+  claim set_swaps(first, last) <= set_swaps(first, middle) + set_swaps(middle, last)
 
   kept = last.filter(yarn => yarn != no_yarn and not first.has(yarn) and middle.has(yarn))
   loaded = middle.filter(yarn => yarn != no_yarn and not first.has(yarn))
 
   pigeonhole(kept, yarn => yarn, loaded)
-  prove swaps_to(first, last) <= kept.size + swaps_to(middle, last)
+  prove set_swaps(first, last) <= kept.size + set_swaps(middle, last)
 }
 
-pub inline fn count_swaps(before: YarnSet, after: YarnSet) -> u16 {
-  claim result == swaps_to(before, after)
+pub inline fn count_set_swaps(before: YarnSet, after: YarnSet) -> u16 {
+  claim result == set_swaps(before, after)
 
   var is_new = [u16(0); max_carriers]
   for lane in 0..max_carriers {
@@ -119,9 +123,9 @@ pub inline fn count_swaps(before: YarnSet, after: YarnSet) -> u16 {
 }
 
 test "a swap is counted for each new yarn" {
-  expect count_swaps(set_of([2, 0, 1]), set_of([0, 1, 2])) == 0
-  expect count_swaps(set_of([0, 2, 3]), set_of([2, 3, 4])) == 1
-  expect count_swaps(set_of([8]), set_of([0, 1, 2, 3, 4, 5, 6, 7])) == 8
+  expect count_set_swaps(set_of([2, 0, 1]), set_of([0, 1, 2])) == 0
+  expect count_set_swaps(set_of([0, 2, 3]), set_of([2, 3, 4])) == 1
+  expect count_set_swaps(set_of([8]), set_of([0, 1, 2, 3, 4, 5, 6, 7])) == 8
 }
 
 test "a set keeps its yarns in order" {

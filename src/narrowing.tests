@@ -1,6 +1,6 @@
 import random
 import ./chart { Chart }
-import ./machine { CarrierCount, count_swaps }
+import ./machine { CarrierCount, count_set_swaps }
 import ./samples { chart_of, four_shades, random_kept, random_palette, row_of, sets_of, square }
 import ./strip { Strip }
 
@@ -17,8 +17,8 @@ test "a yarn is traded for a better one that isn't in use, unless it's kept" {
   expect better_yarns(Draft { sets, kept: [3], chart, palette }) == sets_of("RB WB")
 }
 
-fn swaps_along(sets: [YarnSet]) -> Int {
-  List.filled_by(sets.size - 1, row => Int(count_swaps(sets[row], sets[row + 1]))).sum()
+fn total_set_swaps(sets: [YarnSet]) -> Int {
+  List.filled_by(sets.size - 1, row => Int(count_set_swaps(sets[row], sets[row + 1]))).sum()
 }
 
 // The planner relies on this for there to be a sequence within its limits.
@@ -42,7 +42,7 @@ test "neither change adds a swap or a yarn, empties a carrier or loses a kept ya
   is_narrowing = each(false, true) and count > carriers
   changed = if is_narrowing { fewer_yarns(draft, carriers) } else { better_yarns(draft) }
   expect yarns_along(changed).size <= count - Int(is_narrowing)
-  expect swaps_along(changed) <= swaps_along(sets)
+  expect total_set_swaps(changed) <= total_set_swaps(sets)
   for set in changed {
     expect yarns_in(set).size == carriers and kept.all(yarn => set.has(yarn))
   }

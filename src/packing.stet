@@ -18,7 +18,7 @@ import crc
 import cursor { Cursor }
 import leb128
 import parallel
-import ./carriers { changed_carriers }
+import ./carriers { count_carrier_swaps }
 import ./color { Rgb }
 import ./machine { CarrierCount, Extent, YarnId, max_carriers }
 import ./program { Program, Proportion, Row, Setup, StitchShape }
@@ -113,7 +113,7 @@ fn row_starts(program: Program, first: Size) -> List<Int> {
     invariant every i, start in starts { start <= first + i * max_row_size }
     invariant every i, start in starts { start == first + rows_bytes(program, i).size }
 
-    swaps = changed_carriers(rows[max(at - 1, 0)].loaded, row.loaded)
+    swaps = count_carrier_swaps(rows[max(at - 1, 0)].loaded, row.loaded)
     proof each_swap_takes_two_bytes(rows[max(at - 1, 0)].loaded, row.loaded, row.loaded.size)
     starts.push(starts[at] + 1 + 2 * swaps + packed_size(row.stitches.size, bits))
   }
@@ -426,7 +426,7 @@ fn read_swaps(edit input: Cursor, before: [YarnId]) -> List<YarnId> {
   // Each swap in the bytes changes one carrier's yarn, so counting changes counts the swaps.
   claim if succeeds {
     result.size == before.size
-      and old input.rest.size - input.rest.size == 1 + 2 * changed_carriers(before, result)
+      and old input.rest.size - input.rest.size == 1 + 2 * count_carrier_swaps(before, result)
   }
 
   claim every next: List<YarnId> {

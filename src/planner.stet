@@ -5,15 +5,17 @@ part proofs/planner
 import parallel
 import ./bands { Proposals }
 import ./borrowing { Surroundings }
-import ./carriers { changed_carriers, reload }
+import ./carriers { carrier_swaps, reload }
 import ./chart { Chart, Shades }
 import ./fit {
   are_nearest, nearest_yarns_give_the_row_error, row_error, same_yarns_fit_alike, yarn_error,
 }
 import ./limits { Limits, SwapLimit, allows }
-import ./machine { YarnId, YarnSet, count_swaps, holds_set, swap_counts_agree, swaps_to, yarns_in }
+import ./machine {
+  YarnId, YarnSet, count_set_swaps, holds_set, swap_counts_agree, set_swaps, yarns_in,
+}
 import ./narrowing { better_yarns, fewer_yarns, yarns_along }
-import ./program { Program, Row, Setup }
+import ./program { Program, Row, Setup, total_carrier_swaps }
 import ./rationing
 import ./schedule { Candidate, Stage, SwapCost, cost_of, is_sequence }
 import ./scoring { error_of_stitches, errors_of_sets, nearest_carriers }
@@ -57,20 +59,20 @@ spec fn cost_before(
   require row <= sets.size, row <= chart.size
 
   if row <= 0 { return 0 }
-  swaps = if row == 1 { 0 } else { swaps_to(sets[row - 2], sets[row - 1]) }
+  swaps = if row == 1 { 0 } else { set_swaps(sets[row - 2], sets[row - 1]) }
   cost_before(row - 1, sets, chart, palette, swap_cost)
     + swap_cost * swaps
     + row_error(chart[row - 1], palette, sets[row - 1])
 }
 
 // The swaps that it takes to load these sets, before some row.
-pub spec fn swaps_before(row: Int, sets: [YarnSet]) -> Int {
+pub spec fn total_set_swaps(row: Int, sets: [YarnSet]) -> Int {
   require row <= sets.size
 
   if row <= 1 {
     0
   } else {
-    swaps_before(row - 1, sets) + swaps_to(sets[row - 2], sets[row - 1])
+    total_set_swaps(row - 1, sets) + set_swaps(sets[row - 2], sets[row - 1])
   }
 }
 
@@ -120,7 +122,7 @@ pub fn plan(take survey: Survey, stock: Stock, swap_cost: SwapCost, limits: Limi
 
   claim every other: List<YarnSet> {
     if are_offered(other, result.offered)
-        and allows(limits.max_swaps, swaps_before(other.size, other)) {
+        and allows(limits.max_swaps, total_set_swaps(other.size, other)) {
       result.cost <= true_cost(other, charted, shades, swap_cost)
     }
   }
@@ -182,7 +184,7 @@ fn choose_sets(job: Job, proposals: Proposals) -> Choice {
   }
 
   // Swaps come first, so that each yarn is judged by what it can do with those that are allowed.
-  if limits.max_swaps is some(most) and swaps_along(best.sets) > most {
+  if limits.max_swaps is some(most) and count_total_set_swaps(best.sets) > most {
     first = choose_among(row => proposals.for_row(row), best.sets, swap_cost, job)
     best = improved(first, :any_yarns, job)
   }
@@ -199,9 +201,9 @@ fn choose_sets(job: Job, proposals: Proposals) -> Choice {
   best
 }
 
-fn swaps_along(sets: [YarnSet]) -> Int {
+fn count_total_set_swaps(sets: [YarnSet]) -> Int {
   var swaps = 0
-  for row in 1..sets.size { swaps += count_swaps(sets[row - 1], sets[row]) }
+  for row in 1..sets.size { swaps += count_set_swaps(sets[row - 1], sets[row]) }
   swaps
 }
 
@@ -217,7 +219,7 @@ fn pick(edit stages: [Stage], max_swaps: SwapLimit?, guess: SwapCost, _job: Job)
   best = rationing.cheapest(edit stages, max_swaps, edit price)
   spec (chart, palette, swap_cost) = (_job.chart.rows, _job.palette, _job.swap_cost)
   prove every other: List<YarnSet> {
-    if are_offered(other, stages) and allows(max_swaps, swaps_before(other.size, other)) {
+    if are_offered(other, stages) and allows(max_swaps, total_set_swaps(other.size, other)) {
       best.cost <= true_cost(other, chart, palette, swap_cost)
     }
   } by {
@@ -392,7 +394,7 @@ spec fn are_loads_for(loads: [List<YarnId>], sets: [YarnSet]) -> Bool {
     and every row in 0..loads.size { holds_set(loads[row], sets[row]) }
     and every row in 1..loads.size {
       loads[row].size == loads[row - 1].size
-        and changed_carriers(loads[row - 1], loads[row]) == swaps_to(sets[row - 1], sets[row])
+        and carrier_swaps(loads[row - 1], loads[row]) == set_swaps(sets[row - 1], sets[row])
     }
 }
 

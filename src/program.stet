@@ -1,6 +1,6 @@
 // A stitch program: what the machine has loaded for each row, and which carrier knits each stitch.
 
-import ./carriers { changed_carriers, has_no_repeats, keeps_carriers }
+import ./carriers { carrier_swaps, count_carrier_swaps, has_no_repeats, keeps_carriers }
 import ./machine { CarrierCount, Extent, YarnId, max_carriers, max_count }
 import ./stock { Stock }
 
@@ -105,14 +105,17 @@ pub fn Program.stitch_count(self) -> Int {
   @rows.size * @setup.width
 }
 
-// Threading the machine for the first row isn't counted.
+// A program's swaps. Threading the machine for the first row isn't counted.
+pub spec fn total_carrier_swaps(rows: [Row]) -> Int {
+  range_list(1, rows.size).sum(at => carrier_swaps(rows[at - 1].loaded, rows[at].loaded))
+}
+
 pub fn Program.swap_count(self) -> Int {
-  claim result
-    == range_list(1, @rows.size).sum(at => changed_carriers(@rows[at - 1].loaded, @rows[at].loaded))
+  claim result == total_carrier_swaps(@rows)
 
   var swaps = 0
   for at in 1..@rows.size {
-    swaps += changed_carriers(@rows[at - 1].loaded, @rows[at].loaded)
+    swaps += count_carrier_swaps(@rows[at - 1].loaded, @rows[at].loaded)
   }
 
   swaps

@@ -11,10 +11,10 @@ part proofs/rationing
 
 import parallel
 import ./limits { SwapLimit, allows }
-import ./machine { YarnSet, count_swaps, swaps_to }
+import ./machine { YarnSet, count_set_swaps, set_swaps }
 import ./schedule {
   Candidate, Schedule, Stage, SwapCost, cost_of, have_one_swap_cost, have_same_candidates,
-  is_sequence, max_swap_cost, swaps_in,
+  is_sequence, max_swap_cost, total_pick_swaps,
 }
 
 // Whether a schedule costs what it says, and no sequence within the limit is cheaper.
@@ -22,7 +22,7 @@ pub spec fn is_cheapest_within(best: Schedule, rows: [Stage], max_swaps: Int?) -
   is_sequence(rows, best.picks)
     and best.cost == cost_of(rows, best.picks, rows.size)
     and every other: List<Size> {
-      if is_sequence(rows, other) and allows(max_swaps, swaps_in(rows, other, rows.size)) {
+      if is_sequence(rows, other) and allows(max_swaps, total_pick_swaps(rows, other, rows.size)) {
         best.cost <= cost_of(rows, other, rows.size)
       }
     }
@@ -36,7 +36,7 @@ pub fn cheapest(edit rows: [Stage], max_swaps: SwapLimit?, edit price: SwapCost)
 
   free = schedule.cheapest(edit rows)
   limit = max_swaps else return free
-  if swaps_of(rows, free.picks) <= limit { return free }
+  if count_total_pick_swaps(rows, free.picks) <= limit { return free }
 
   price = fair_price(rows, free, limit, price)
   cheapest_with_toll(rows, limit, price)
@@ -54,7 +54,7 @@ fn cheapest_with_toll(rows: [Stage], limit: SwapLimit, price: SwapCost) -> Sched
   } by {
     prove every row in 0..rows.size {
       floors[row][picks[row]]
-        <= cost_of(rows, picks, row + 1) + toll * swaps_in(rows, picks, row + 1)
+        <= cost_of(rows, picks, row + 1) + toll * total_pick_swaps(rows, picks, row + 1)
     } by {
       tolls_add_up(rows, priced, picks, swap_cost, toll, row + 1)
     }
@@ -69,11 +69,11 @@ fn cheapest_with_toll(rows: [Stage], limit: SwapLimit, price: SwapCost) -> Sched
   }
 }
 
-fn swaps_of(rows: [Stage], picks: [Size]) -> Int {
+fn count_total_pick_swaps(rows: [Stage], picks: [Size]) -> Int {
   var swaps = 0
   for row in 1..rows.size {
     before = rows[row - 1].candidates[picks[row - 1]]
-    swaps += count_swaps(before.yarns, rows[row].candidates[picks[row]].yarns)
+    swaps += count_set_swaps(before.yarns, rows[row].candidates[picks[row]].yarns)
   }
 
   swaps
@@ -88,7 +88,7 @@ fn cost_along(rows: [Stage], picks: [Size]) -> Int {
     own = stage.candidates[picks[row]]
     if row > 0 {
       cost += stage.swap_cost
-        * count_swaps(rows[row - 1].candidates[picks[row - 1]].yarns, own.yarns)
+        * count_set_swaps(rows[row - 1].candidates[picks[row - 1]].yarns, own.yarns)
     }
 
     cost += own.error
@@ -103,7 +103,7 @@ fn cost_along(rows: [Stage], picks: [Size]) -> Int {
 data Trial { price: SwapCost, swaps: Int, error: Int }
 
 fn Trial.of(rows: [Stage], best: Schedule) -> Trial {
-  (price, swaps) = (rows[0].swap_cost, swaps_of(rows, best.picks))
+  (price, swaps) = (rows[0].swap_cost, count_total_pick_swaps(rows, best.picks))
   Trial { price, swaps, error: best.cost - price * swaps }
 }
 
@@ -293,7 +293,7 @@ inline fn costs_above(
       every at in 0..done.costs.size { takes_in(start, costs, done, at, yarns, room, terms) }
     }
 
-    swaps = Int(count_swaps(yarns, front.yarns))
+    swaps = Int(count_set_swaps(yarns, front.yarns))
     fewest = front.fewest + swaps
     if fewest > terms.limit or front.least + (terms.swap_cost + terms.toll) * swaps > room {
       continue
@@ -376,7 +376,7 @@ fn trace_up(
 
     for fronts in reverse tables[1..] {
       ways = fronts.filter_map(front => {
-        swaps = loaded.map(it => Int(count_swaps(it, front.yarns))) else 0
+        swaps = loaded.map(it => Int(count_set_swaps(it, front.yarns))) else 0
         cost = try front.costs.first_items(max(left - swaps - front.fewest + 1, 0)).min()
         (cost + terms.swap_cost * swaps, swaps, front.pick)
       })

@@ -3,9 +3,9 @@
 
 part proofs/recoloring
 
-import ./carriers { has_no_repeats, keeps_carriers, top_up }
-import ./machine { YarnId, max_carriers, no_yarn, swaps_between }
-import ./program { Program, Row, Setup, is_loaded_in, yarns_loaded_in }
+import ./carriers { carrier_swaps, has_no_repeats, keeps_carriers, top_up }
+import ./machine { YarnId, max_carriers, no_yarn, missing_yarns }
+import ./program { Program, Row, Setup, is_loaded_in, total_carrier_swaps, yarns_loaded_in }
 
 pub data Change { from: YarnId, to: YarnId } where from != to
 
@@ -20,7 +20,7 @@ pub spec fn is_recoloring(after: Program, before: Program, change: Change) -> Bo
     and (every row in after.rows {
       every yarn in row.loaded { yarn == change.to or is_loaded_in(before.rows, yarn) }
     })
-    and swaps_in(after.rows) <= swaps_in(before.rows)
+    and total_carrier_swaps(after.rows) <= total_carrier_swaps(before.rows)
     and yarns_loaded_in(after.rows, stock.size) <= yarns_loaded_in(before.rows, stock.size)
     and (is_loaded_in(before.rows, change.from) or after == before)
 }
@@ -42,14 +42,6 @@ spec fn recolored(yarn: YarnId, change: Change) -> YarnId {
 spec fn yarn_at(column: Int, row: Row) -> YarnId {
   carrier = row.stitches.get(column) else return no_yarn
   row.loaded.get(carrier) else no_yarn
-}
-
-spec fn swaps_in(rows: [Row]) -> Int {
-  range_list(1, rows.size).sum(at => swaps_at(rows[at - 1].loaded, rows[at].loaded))
-}
-
-spec fn swaps_at(before: [YarnId], after: [YarnId]) -> Int {
-  range_list(0, after.size).count(carrier => before.get(carrier) != after[carrier])
 }
 
 // A carrier is dropped just if the two yarns are merged in a program that has no swaps.
@@ -100,8 +92,8 @@ pub fn recolor(program: Program, change: Change) -> Program {
 
     invariant every i in 1..at { keeps_carriers(rows[i - 1].loaded, rows[i].loaded) }
     invariant every i in 1..at {
-      swaps_at(rows[i - 1].loaded, rows[i].loaded)
-        <= swaps_at(program.rows[i - 1].loaded, program.rows[i].loaded)
+      carrier_swaps(rows[i - 1].loaded, rows[i].loaded)
+        <= carrier_swaps(program.rows[i - 1].loaded, program.rows[i].loaded)
     }
 
     invariant is_loaded_in(program.rows, change.from) or rows == program.rows[..at]
@@ -115,7 +107,7 @@ pub fn recolor(program: Program, change: Change) -> Program {
     spec earlier = loaded
     loaded = top_up(loaded, wanted)
     prove if at > 0 {
-      swaps_at(earlier, loaded) <= swaps_at(program.rows[at - 1].loaded, row.loaded)
+      carrier_swaps(earlier, loaded) <= carrier_swaps(program.rows[at - 1].loaded, row.loaded)
     } by {
       only_a_swap_needs_a_swap(earlier, wanted, program.rows[at - 1].loaded, row.loaded, change)
     }

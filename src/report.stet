@@ -1,7 +1,6 @@
 // What the command prints about a program.
 
-import ./carriers { changed_carriers }
-import ./program { Program, stitches_in, yarns_loaded_in }
+import ./program { Program, stitches_in, total_carrier_swaps, yarns_loaded_in }
 import ./stock { Yarn }
 
 // What follows the summary in a report: a new plan's error and cost, or the yarns to load.
@@ -22,11 +21,10 @@ pub fn whole(program: Program, ending: Ending) -> Text {
 // What a summary has to say, with each count taken straight from the rows.
 pub spec fn summary_of(program: Program) -> [u8] {
   rows = program.rows
-  swaps = range_list(1, rows.size).sum(at => changed_carriers(rows[at - 1].loaded, rows[at].loaded))
   line_of("width", program.setup.width)
     + line_of("rows", rows.size)
     + line_of("carriers", program.setup.carriers)
-    + line_of("swaps", swaps)
+    + line_of("swaps", total_carrier_swaps(rows))
     + line_of("yarns", yarns_loaded_in(rows, program.setup.stock.size))
     + line_of("stitches", rows.sum(row => row.stitches.size))
     + yarn_lines_before(program.setup.stock.size, program)

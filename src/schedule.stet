@@ -6,7 +6,7 @@
 // over the cheapest, so a change to one row is usually forgotten a few rows later. That lets each
 // core work on its own rows, and a later round skip the rows that it hasn't touched.
 
-import ./machine { YarnSet, count_swaps, detours_save_nothing, swaps_to }
+import ./machine { YarnSet, count_set_swaps, detours_save_nothing, set_swaps }
 
 // At this price, swapping every carrier in every row of the longest program still fits in an Int.
 pub const max_swap_cost = 1_000_000_000_000
@@ -50,19 +50,19 @@ pub spec fn cost_of(rows: [Stage], picks: [Size], count: Int) -> Int {
   if count == 1 { return last.error }
   before = rows[count - 2].candidates[picks[count - 2]]
   cost_of(rows, picks, count - 1)
-    + rows[count - 1].swap_cost * swaps_to(before.yarns, last.yarns)
+    + rows[count - 1].swap_cost * set_swaps(before.yarns, last.yarns)
     + last.error
 }
 
-// The swaps between the first `count` rows.
-pub spec fn swaps_in(rows: [Stage], picks: [Size], count: Int) -> Int {
+// The swaps between the picked candidates of the first `count` rows.
+pub spec fn total_pick_swaps(rows: [Stage], picks: [Size], count: Int) -> Int {
   require is_sequence(rows, picks), count <= rows.size
   claim result >= 0
 
   if count <= 1 { return 0 }
   before = rows[count - 2].candidates[picks[count - 2]]
-  swaps_in(rows, picks, count - 1)
-    + swaps_to(before.yarns, rows[count - 1].candidates[picks[count - 1]].yarns)
+  total_pick_swaps(rows, picks, count - 1)
+    + set_swaps(before.yarns, rows[count - 1].candidates[picks[count - 1]].yarns)
 }
 
 // Whether a schedule costs what it says, and no other sequence of these candidates is cheaper.
@@ -229,7 +229,7 @@ simd fn find_routes(
     }
 
     yarns = candidates[pick].yarns
-    if cost - rise < swap_cost * count_swaps(leading, yarns) {
+    if cost - rise < swap_cost * count_set_swaps(leading, yarns) {
       routes.push(Route { yarns, pick, extra: cost - rise, previous })
     }
   }
@@ -247,7 +247,7 @@ inline fn best_way(earlier: [Route], candidate: Candidate, swap_cost: SwapCost) 
     invariant previous < max(at, 1)
     invariant at == 0 or least == arrival(earlier, previous, candidate.yarns, swap_cost)
 
-    cost = route.extra + swap_cost * count_swaps(route.yarns, candidate.yarns)
+    cost = route.extra + swap_cost * count_set_swaps(route.yarns, candidate.yarns)
     if at == 0 or cost < least { (least, previous) = (cost, at) }
   }
 
@@ -259,7 +259,7 @@ inline fn best_way(earlier: [Route], candidate: Candidate, swap_cost: SwapCost) 
 // The cost of taking one of the earlier routes, and then swapping to some yarns.
 spec fn arrival(earlier: [Route], previous: Size, yarns: YarnSet, swap_cost: Int) -> Int {
   if previous >= earlier.size { return 0 }
-  earlier[previous].extra + swap_cost * swaps_to(earlier[previous].yarns, yarns)
+  earlier[previous].extra + swap_cost * set_swaps(earlier[previous].yarns, yarns)
 }
 
 spec fn is_best_way(
@@ -293,7 +293,7 @@ spec fn is_route(
 
 // Whether one of the routes, with the swaps from it to some yarns, costs no more than `limit`.
 spec fn can_reach(routes: [Route], yarns: YarnSet, limit: Int, swap_cost: Int) -> Bool {
-  routes.any(route => route.extra + swap_cost * swaps_to(route.yarns, yarns) <= limit)
+  routes.any(route => route.extra + swap_cost * set_swaps(route.yarns, yarns) <= limit)
 }
 
 // Whether the routes are real, and are as good as any way to go on from the earlier ones.
@@ -375,12 +375,12 @@ proof fn routes_are_cheapest(rows: [Stage], picks: [Size], row: Int) {
   before = rows[row - 1].candidates[picks[row - 1]]
   spare = cost_of(rows, picks, row) - least_cost(rows, row)
   previous = stage.earlier.find_where(route => {
-    route.extra + stage.swap_cost * swaps_to(route.yarns, before.yarns) <= spare
+    route.extra + stage.swap_cost * set_swaps(route.yarns, before.yarns) <= spare
   }) else never
 
   detours_save_nothing(stage.earlier[previous].yarns, before.yarns, last.yarns)
   prove arrival(stage.earlier, previous, last.yarns, stage.swap_cost)
-    <= spare + stage.swap_cost * swaps_to(before.yarns, last.yarns)
+    <= spare + stage.swap_cost * set_swaps(before.yarns, last.yarns)
 }
 
 // Whether no earlier route gets to any of a row's candidates for less than these costs.
@@ -408,7 +408,7 @@ proof fn no_way_is_under_its_least_cost(rows: [Stage], picks: [Size], row: Int, 
   before = rows[row - 1].candidates[picks[row - 1]]
   spare = cost_of(rows, picks, row) - least_cost(rows, row)
   previous = stage.earlier.find_where(route => {
-    route.extra + stage.swap_cost * swaps_to(route.yarns, before.yarns) <= spare
+    route.extra + stage.swap_cost * set_swaps(route.yarns, before.yarns) <= spare
   }) else never
 
   detours_save_nothing(stage.earlier[previous].yarns, before.yarns, last.yarns)

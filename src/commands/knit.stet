@@ -1,7 +1,6 @@
 // Turns a PNG into a stitch program.
 
 import cli
-import ../carriers { changed_carriers }
 import ../failure { Failure, bad_file }
 import ../inputs { read_artwork, read_stock, stream_artwork }
 import ../limits { Limits, SwapLimit, allows }
@@ -9,7 +8,7 @@ import ../machine { CarrierCount, Extent, YarnId, max_count }
 import ../outputs
 import ../packing
 import ../planner { Plan }
-import ../program { Program, StitchShape, yarns_loaded_in }
+import ../program { Program, StitchShape, total_carrier_swaps, yarns_loaded_in }
 import ../report
 import ../schedule { SwapCost }
 import ../stock { Stock }
@@ -86,8 +85,7 @@ pub fn run(artwork: cli.File, options: Knit) {
 // Whether a program is within the limits as the user gave them.
 spec fn is_within_limits(program: Program, options: Knit) -> Bool {
   rows = program.rows
-  swaps = range_list(1, rows.size).sum(at => changed_carriers(rows[at - 1].loaded, rows[at].loaded))
-  allows(options.max_swaps, swaps)
+  allows(options.max_swaps, total_carrier_swaps(rows))
     and allows(options.max_yarns, yarns_loaded_in(rows, program.setup.stock.size))
     and every row in rows { have_names(row.loaded, options.keep, program.setup.stock) }
 }

@@ -36,7 +36,8 @@ spec fn is_best(choice: Choice, job: Job, max_swaps: Int?) -> Bool {
     and are_offered(choice.sets, choice.offered)
     and choice.cost == true_cost(choice.sets, job.chart.rows, job.palette, job.swap_cost)
     and every other: List<YarnSet> {
-      if are_offered(other, choice.offered) and allows(max_swaps, swaps_before(other.size, other)) {
+      if are_offered(other, choice.offered)
+          and allows(max_swaps, total_set_swaps(other.size, other)) {
         choice.cost <= true_cost(other, job.chart.rows, job.palette, job.swap_cost)
       }
     }
@@ -87,8 +88,7 @@ proof fn a_program_costs_what_its_sets_do(
   require are_loads_for(rows.map(row => row.loaded), sets)
   claim cost_before(count, sets, chart, palette, swap_cost)
     == range_list(0, count).sum(at => row_error(chart[at], palette, rows[at].loaded))
-      + swap_cost * range_list(1, count)
-        .sum(at => changed_carriers(rows[at - 1].loaded, rows[at].loaded))
+      + swap_cost * total_carrier_swaps(rows[..count])
 
   if count > 1 {
     a_program_costs_what_its_sets_do(rows, sets, chart, palette, swap_cost, count - 1)

@@ -15,7 +15,7 @@ spec fn are_repriced(priced: [Stage], rows: [Stage], price: Int) -> Bool {
 // Whether a sequence is within the limit and under the ceiling.
 spec fn is_contender(picks: [Size], rows: [Stage], terms: Terms) -> Bool {
   is_sequence(rows, picks)
-    and swaps_in(rows, picks, rows.size) <= terms.limit
+    and total_pick_swaps(rows, picks, rows.size) <= terms.limit
     and cost_of(rows, picks, rows.size) <= terms.ceiling
 }
 
@@ -24,7 +24,7 @@ spec fn is_above_floors(picks: [Size], floors: [List<Int>], rows: [Stage], toll:
   is_sequence(rows, picks) and floors.size == rows.size and every row in 0..rows.size {
     picks[row] < floors[row].size
       and floors[row][picks[row]]
-        <= cost_of(rows, picks, row + 1) + toll * swaps_in(rows, picks, row + 1)
+        <= cost_of(rows, picks, row + 1) + toll * total_pick_swaps(rows, picks, row + 1)
   }
 }
 
@@ -48,7 +48,7 @@ spec fn takes_in(
   room: Int,
   terms: Terms,
 ) -> Bool {
-  swaps = swaps_to(yarns, front.yarns)
+  swaps = set_swaps(yarns, front.yarns)
   route = front.costs.get(at) else return true
   (total, cost) = (front.fewest + at + swaps, route + terms.swap_cost * swaps)
   not front.has_least(terms.toll)
@@ -61,7 +61,7 @@ spec fn takes_in(
 spec fn Front.covers(self, picks: [Size], row: Int, rows: [Stage], toll: Int) -> Bool {
   if not is_sequence(rows, picks) or not (0 <= row < rows.size) { return false }
   candidate = rows[row].candidates[picks[row]]
-  swaps = swaps_in(rows, picks, rows.size) - swaps_in(rows, picks, row + 1)
+  swaps = total_pick_swaps(rows, picks, rows.size) - total_pick_swaps(rows, picks, row + 1)
   cost = cost_of(rows, picks, rows.size) - cost_of(rows, picks, row + 1) + candidate.error
   @yarns == candidate.yarns and @has_least(toll) and has_cost(@fewest, @costs, swaps, cost)
 }
@@ -100,7 +100,7 @@ proof fn tolls_add_up(
   require all_have_price(rows, price), all_have_price(priced, price + toll)
   require is_sequence(rows, picks), count <= rows.size
   claim cost_of(priced, picks, count)
-    == cost_of(rows, picks, count) + toll * swaps_in(rows, picks, count)
+    == cost_of(rows, picks, count) + toll * total_pick_swaps(rows, picks, count)
 
   if count > 1 { tolls_add_up(rows, priced, picks, price, toll, count - 1) }
 }

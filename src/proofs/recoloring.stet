@@ -13,7 +13,7 @@ proof fn only_a_swap_needs_a_swap(
   require before.size == after.size == wanted.size
   require every yarn in before { loaded.has(recolored(yarn, change)) }
   require every at, yarn in after { wanted[at] == recolored(yarn, change) }
-  claim swaps_between(loaded, wanted) <= swaps_at(before, after)
+  claim missing_yarns(loaded, wanted) <= carrier_swaps(before, after)
 }
 
 spec fn may_be_loaded(yarn: YarnId, program: Program, change: Change) -> Bool {
