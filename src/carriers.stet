@@ -32,7 +32,7 @@ pub fn count_carrier_swaps(before: [YarnId], after: [YarnId]) -> Size {
   changed
 }
 
-// Loads the wanted yarns. Each new one takes the first carrier whose yarn is no longer wanted.
+// Loads a planned set, whose order says nothing about carriers. It has a yarn for each of them.
 pub fn reload(loaded: [YarnId], wanted: [YarnId]) -> List<YarnId> {
   require loaded.size == wanted.size, has_no_repeats(loaded), has_no_repeats(wanted)
 
@@ -45,32 +45,7 @@ pub fn reload(loaded: [YarnId], wanted: [YarnId]) -> List<YarnId> {
   // The machine makes just the swaps that the schedule paid for.
   claim carrier_swaps(loaded, result) == missing_yarns(loaded, wanted)
 
-  var next = copy loaded
-  for at, yarn in wanted {
-    invariant next.size == loaded.size and has_no_repeats(next)
-    invariant every done in 0..at { next.has(wanted[done]) }
-    invariant every carrier in 0..next.size {
-      next[carrier] == loaded[carrier]
-        or (not wanted.has(loaded[carrier])
-          and not loaded.has(next[carrier])
-          and wanted[..at].has(next[carrier]))
-    }
-
-    invariant range_list(0, loaded.size).count(carrier => loaded[carrier] != next[carrier])
-      == missing_yarns(loaded, wanted[..at])
-
-    if loaded.has(yarn) { continue }
-    free =
-      next.find_where(held => not wanted.has(held)) else panic("each new yarn displaces an old one")
-    spec earlier = next
-    next[free] = yarn
-    proof count_differs_at(
-      range_list(0, loaded.size),
-      free,
-      carrier => loaded[carrier] != earlier[carrier],
-      carrier => loaded[carrier] != next[carrier],
-    )
-  }
+  next = swap_in(loaded, wanted, :first_free)
 
   // The wanted yarns fill every carrier, which leaves no room for another.
   prove every held in next { wanted.has(held) } by {
@@ -80,9 +55,8 @@ pub fn reload(loaded: [YarnId], wanted: [YarnId]) -> List<YarnId> {
   next
 }
 
-// Loads the wanted yarns that are missing, and leaves the other carriers alone. `wanted` has a yarn
-// for each carrier, and may repeat one. A missing yarn takes that carrier if its yarn is no longer
-// wanted, and otherwise the first such carrier.
+// Loads a row of a finished program, which lists a yarn for each carrier. It may repeat one, and a
+// carrier that isn't needed is left alone.
 pub fn top_up(loaded: [YarnId], wanted: [YarnId]) -> List<YarnId> {
   proved require has_no_repeats(loaded)
   proved require wanted.size == loaded.size or every yarn in wanted { loaded.has(yarn) }
@@ -96,9 +70,37 @@ pub fn top_up(loaded: [YarnId], wanted: [YarnId]) -> List<YarnId> {
   claim carrier_swaps(loaded, result) <= missing_yarns(loaded, wanted)
 
   // If the machine can go straight to the wanted list, it does.
-  spec is_reachable =
-    wanted.size == loaded.size and has_no_repeats(wanted) and keeps_carriers(loaded, wanted)
-  claim if is_reachable { result == wanted }
+  claim if is_reachable(wanted, loaded) { result == wanted }
+
+  swap_in(loaded, wanted, :as_listed)
+}
+
+spec fn is_reachable(wanted: [YarnId], loaded: [YarnId]) -> Bool {
+  wanted.size == loaded.size and has_no_repeats(wanted) and keeps_carriers(loaded, wanted)
+}
+
+// Which carrier a missing yarn takes. A free one is one whose yarn is no longer wanted.
+type Placing =
+  | first_free
+  | as_listed  // The one that it's listed for if that's free, and otherwise the first that is.
+
+// Swaps in each wanted yarn that's missing, and leaves the other carriers alone.
+inline fn swap_in(loaded: [YarnId], wanted: [YarnId], placing: Placing) -> List<YarnId> {
+  proved require has_no_repeats(loaded)
+  proved require wanted.size == loaded.size or every yarn in wanted { loaded.has(yarn) }
+  claim never panics
+  claim result.size == loaded.size and has_no_repeats(result) and keeps_carriers(loaded, result)
+  claim every yarn in wanted { result.has(yarn) }
+  claim every carrier, held in loaded {
+    result[carrier] == held or (not wanted.has(held) and wanted.has(result[carrier]))
+  }
+
+  claim carrier_swaps(loaded, result) <= missing_yarns(loaded, wanted)
+  claim if has_no_repeats(wanted) {
+    carrier_swaps(loaded, result) == missing_yarns(loaded, wanted)
+  }
+
+  claim if placing is :as_listed and is_reachable(wanted, loaded) { result == wanted }
 
   var next = copy loaded
   for carrier, yarn in wanted {
@@ -111,7 +113,12 @@ pub fn top_up(loaded: [YarnId], wanted: [YarnId]) -> List<YarnId> {
 
     invariant range_list(0, loaded.size).count(at => loaded[at] != next[at])
       <= missing_yarns(loaded, wanted[..carrier])
-    invariant if is_reachable {
+    invariant if has_no_repeats(wanted) {
+      range_list(0, loaded.size).count(at => loaded[at] != next[at])
+        == missing_yarns(loaded, wanted[..carrier])
+    }
+
+    invariant if placing is :as_listed and is_reachable(wanted, loaded) {
       every at, held in next {
         held == if at < carrier { wanted[at] } else { loaded[at] }
       }
@@ -122,10 +129,10 @@ pub fn top_up(loaded: [YarnId], wanted: [YarnId]) -> List<YarnId> {
       if every held in next { wanted.has(held) } { pigeonhole(next + [yarn], it => it, wanted) }
     }
 
-    free = if wanted.has(next[carrier]) {
-      next.find_where(held => not wanted.has(held)) else panic("each new yarn displaces an old one")
-    } else {
+    free = if placing is :as_listed and not wanted.has(next[carrier]) {
       carrier
+    } else {
+      next.find_where(held => not wanted.has(held)) else panic("each new yarn displaces an old one")
     }
 
     spec earlier = next
