@@ -1,11 +1,11 @@
 // Slow, plain versions of the tuned code, for the tests to compare it with. They share none of its
 // loops, and have to give exactly the same answers, even in a tie.
 
-import ./bands { across, rise }
 import ./chart { Shades }
 import ./color { Light, Rgb, Shade }
 import ./machine { CarrierCount, YarnId }
 import ./picture { Picture }
+import ./sampling { across, rise }
 
 pub fn shades_of(row: Shades) -> List<Shade> { List.filled_by(row.size(), i => row.at(i)) }
 

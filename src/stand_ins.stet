@@ -4,11 +4,11 @@
 // come and go. So the best one for the job is often in none of the sets that borrowing draws on.
 
 import parallel
-import ./bands { across, row_of_spot, sample_size }
 import ./carriers { reload }
 import ./chart { Chart }
 import ./color { error_between }
 import ./machine { YarnId, YarnSet, no_yarn, replaced, yarns_in }
+import ./sampling { for_each_spot }
 import ./scoring { block_errors }
 import ./strip { Strip, lanes }
 
@@ -101,15 +101,8 @@ pub fn Draft.best_stand_in(self, places: [Place], pool: Pool) -> YarnId? {
 // Returns the error of a sample of the places' rows, with each of some shades in those places.
 simd fn Draft.sampled_errors(self, places: [Place], shades: Strip) -> List<[u32; lanes]> {
   var totals = List.filled(shades.blocks.size, [u32(0); lanes])
-  width = @chart.width
-  count = min(places.size * width, sample_size)
-  for spot in 0..count {
-    (place, column) = if count < sample_size {
-      (places[spot / width], spot % width)
-    } else {
-      (places[row_of_spot(spot, places.size)], (Int(across[spot]) * width) >> 16)
-    }
-
+  for_each_spot(places.size, @chart.width, (at, column) => {
+    place = places[at]
     shade = @chart.rows[place.row].at(column)
     var fit = u16.max_value()
     for other in yarns_in(@sets[place.row]) {
@@ -121,7 +114,7 @@ simd fn Draft.sampled_errors(self, places: [Place], shades: Strip) -> List<[u32;
       errors = block_errors(shades.blocks[block], shade)
       for k in 0..lanes { sums[k] +%= min(fit, errors[k]) }
     }
-  }
+  })
 
   totals
 }
