@@ -1,14 +1,12 @@
 // Proposes yarn sets for each row. There are far too many sets to try them all, so this finds a
-// good one for each band of 1, 2, 4… rows, up to the whole picture. Thin bands offer the best
-// colors, and thick ones offer long stretches with no swaps.
+// good one for each band of 1, 2, 4… rows. Thin bands offer the best colors, and thick ones offer
+// long stretches with no swaps. The whole picture isn't a band, and has whole_picture.stet.
 
 import parallel
-import ./census
 import ./chart { Shades }
 import ./machine { CarrierCount, Extent, YarnId, YarnSet }
 import ./sampling { sample, tally_of_sample }
-import ./search { better_set, good_set, good_set_for_tally, suits_tallies }
-import ./spares
+import ./search { good_set, good_set_for_tally, suits_tallies }
 import ./strip { Strip }
 
 data Band { start: Int, end: Int }
@@ -36,13 +34,12 @@ fn Level.band(self, number: Size, rows: Extent) -> Band {
 pub fn Proposals.new(rows: Extent, carriers: CarrierCount, kept: [YarnId]) -> Proposals {
   claim result.carriers == carriers
 
-  var levels = List<Level>(), height = 1
+  var levels: List<Level> = [Level { height: 1, count: rows }], height = 2
   while height < rows {
-    levels.push(Level { height, count: (rows - height / 2).ceil_div(height.ceil_div(2)) })
+    levels.push(Level { height, count: (rows - height / 2).ceil_div(height / 2) })
     height *= 2
   }
 
-  levels.push(Level { height, count: 1 })
   Proposals { rows, carriers, kept, levels }
 }
 
@@ -67,23 +64,10 @@ pub fn Proposals.advance(edit self, top_rows: [Shades], palette: Strip) {
 
   for i, (at, _) in ready { @levels[at].sets.push(sets[i]) }
   @known_rows = top_rows.size
-  if @is_complete() and @rows > 1 { @revise_whole_picture(top_rows, palette) }
-}
-
-// Only the whole picture's set is sure to be loaded without a swap, so it isn't left to a sample
-// alone. A single row isn't sampled.
-fn Proposals.revise_whole_picture(edit self, rows: [Shades], palette: Strip) {
-  whole = @levels.size - 1
-  (set, own_sets) = (@levels[whole].sets[0], @levels[0].sets[..])
-  @levels[whole].sets[0] = if census.of(rows) is some(runs) {
-    better_set(runs, palette, @carriers, @kept)
-  } else {
-    spares.put_to_use(set, @kept, :stitches(sample(rows)), rows, own_sets, palette)
-  }
 }
 
 // A band's rows go from the top down.
-fn set_for(rows: [Shades], palette: Strip, carriers: CarrierCount, kept: [YarnId]) -> YarnSet {
+pub fn set_for(rows: [Shades], palette: Strip, carriers: CarrierCount, kept: [YarnId]) -> YarnSet {
   if rows.size == 1 { return good_set(rows[0], palette, carriers, kept) }
   if suits_tallies(palette) and tally_of_sample(rows) is some(tally) {
     return good_set_for_tally(tally, palette, carriers, kept)
@@ -105,4 +89,5 @@ pub fn Proposals.for_row(self, row: Size) -> List<YarnSet> {
   sets
 }
 
-pub fn Proposals.for_whole_picture(self) -> YarnSet { @levels[@levels.size - 1].sets[0] }
+// Returns the set that was found for each row by itself, from the top down.
+pub fn Proposals.own_sets(self) -> [YarnSet] { @levels[0].sets }

@@ -6,10 +6,10 @@ fn bands_over(rows: Extent) -> List<Band> {
     .flat_map(level => List.filled_by(level.count, i => level.band(i, rows)))
 }
 
-test "bands double in height, overlap by half, and end with the whole picture" {
+test "bands double in height, and overlap by half" {
   expect bands_over(1) == [Band { start: 0, end: 1 }]
   expect bands_over(5).map(band => "{band.start}-{band.end}").join(" ")
-    == "0-1 1-2 2-3 3-4 4-5 0-2 1-3 2-4 3-5 0-4 2-5 0-5"
+    == "0-1 1-2 2-3 3-4 4-5 0-2 1-3 2-4 3-5 0-4 2-5"
 }
 
 test "a row is offered its own best set, and its neighbors'" {

@@ -6,15 +6,16 @@ import parallel
 import ./chart { Shades }
 import ./color { Shade, error_between }
 import ./machine { max_count }
-import ./runs { Runs }
 import ./strip { Strip, lanes }
+import ./tally { Counter, Tally }
 
 // Each shade takes a pass over its rows, so many more would slow a job down.
 const most_shades = 16
 
-// Returns one row with a run for each of the picture's shades, or none if it has too many. If a row
-// can't hold all the stitches, the runs are in proportion, and rounded up.
-pub fn of(rows: [Shades]) -> Runs? {
+// Returns how many stitches have each of the picture's shades, or none if it has too many. A tally
+// holds no more stitches than a row, so a larger picture's counts are in proportion, and rounded
+// up.
+pub fn of(rows: [Shades]) -> Tally? {
   counts = parallel.fold(
     rows.size,
     16,
@@ -28,13 +29,12 @@ pub fn of(rows: [Shades]) -> Runs? {
   if counts.size > most_shades { return none }
 
   scale = counts.values().sum().ceil_div(max_count - most_shades)
-  var columns = List<u16>(), size = 0
-  for _, count in counts {
-    columns.push(u16(size))
-    size += count.ceil_div(scale)
+  var counter = Counter.new()
+  for shade, count in counts {
+    if not counter.add(shade, u16(count.ceil_div(scale))) { panic("a tally holds so few shades") }
   }
 
-  Runs.of(size, Strip.of(counts.keys()).blocks, columns)
+  counter.tally()
 }
 
 // Gives up as soon as there are too many shades.

@@ -1,11 +1,10 @@
 import random
-import ./plain
 import ./samples { chart_of, four_shades, random_palette, row_of }
 
-// Returns each run's shade and length.
+// Returns each shade and its count.
 fn counted(rows: [Shades]) -> List<(Shade, Int)>? {
-  stitches = plain.shades_of(:runs(try of(rows)))
-  stitches.chunks_by(shade => shade).map(run => (run[0], Int(run.size)))
+  tally = try of(rows)
+  List.filled_by(tally.shades.size, at => (tally.shades.at(at), Int(tally.counts[0][at])))
 }
 
 test "every stitch is counted, unless there are too many shades" (seed: u64) {

@@ -3,7 +3,6 @@
 part proofs/planner
 
 import parallel
-import ./bands { Proposals }
 import ./borrowing { Surroundings }
 import ./carriers { carrier_swaps, reload }
 import ./chart { Chart, Shades }
@@ -127,12 +126,18 @@ pub fn plan(take survey: Survey, stock: Stock, swap_cost: SwapCost, limits: Limi
     }
   }
 
-  Survey { chart, proposals } = take survey
-  setup = Setup { width: chart.width, stitch: chart.stitch, carriers: proposals.carriers, stock }
+  setup = Setup {
+    width: survey.chart.width,
+    stitch: survey.chart.stitch,
+    carriers: survey.proposals.carriers,
+    stock,
+  }
+
   palette = palette_of(stock)
   Choice { sets, cost, offered, .. } =
-    choose_sets(Job { chart, palette, swap_cost, limits }, proposals)
-  (rows, error) = knit(take chart.rows, palette, assign_carriers(sets, limits.kept), limits.kept)
+    choose_sets(Job { chart: survey.chart, palette, swap_cost, limits }, survey)
+  (rows, error) =
+    knit(take survey.chart.rows, palette, assign_carriers(sets, limits.kept), limits.kept)
 
   program = Program.of(setup, rows) else panic("the planned rows can be knitted")
   if not limits.are_met_by(program) { panic("the plan is within its limits") }
@@ -160,11 +165,11 @@ fn Job.draft(self, sets: read List<YarnSet>) -> Draft {
   Draft { sets, kept: @limits.kept, chart: @chart, palette: @palette }
 }
 
-fn choose_sets(job: Job, proposals: Proposals) -> Choice {
+fn choose_sets(job: Job, survey: Survey) -> Choice {
   claim is_best(result, job, job.limits.max_swaps)
 
   Job { chart, palette, swap_cost, limits } = job
-  var stages = first_stages(chart, row => proposals.for_row(row), palette, swap_cost)
+  var stages = first_stages(chart, row => survey.sets_for(row), palette, swap_cost)
 
   // A limit that isn't needed mustn't change the program, so it's first planned without one.
   var best = pick(edit stages, none, swap_cost, job), tried = List<Surroundings>()
@@ -185,7 +190,7 @@ fn choose_sets(job: Job, proposals: Proposals) -> Choice {
 
   // Swaps come first, so that each yarn is judged by what it can do with those that are allowed.
   if limits.max_swaps is some(most) and count_total_set_swaps(best.sets) > most {
-    first = choose_among(row => proposals.for_row(row), best.sets, swap_cost, job)
+    first = choose_among(row => survey.sets_for(row), best.sets, swap_cost, job)
     best = improved(first, :any_yarns, job)
   }
 
@@ -193,7 +198,7 @@ fn choose_sets(job: Job, proposals: Proposals) -> Choice {
     best = improved(narrowed(best, most, job), :no_more_yarns, job)
 
     // With hardly more yarns than carriers, it can be better to start from no swaps at all.
-    steady = List.filled(chart.rows.size, proposals.for_whole_picture())
+    steady = List.filled(chart.rows.size, survey.whole_set)
     other = choose_again(steady, swap_cost, :no_more_yarns, job)
     if other.cost < best.cost { best = other }
   }

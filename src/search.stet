@@ -1,11 +1,10 @@
-// Finds a good set of yarns for one strip of stitches. It always has the kept yarns.
+// Finds a good set of yarns for one strip of stitches. A search is given some yarns to hold, which
+// are always in its set. Those are the user's kept yarns, and sometimes one more to start from.
 
-import parallel
 import ./box_search { BoxSearch }
 import ./chart { Shades }
-import ./machine { CarrierCount, YarnId, YarnSet, set_of, yarns_in }
-import ./runs { Runs }
-import ./scoring { errors_of_sets }
+import ./machine { CarrierCount, YarnId, YarnSet, set_of }
+import ./runs
 import ./strip { Strip }
 import ./tally { Tally }
 import ./tally_search { TallySearch }
@@ -13,16 +12,16 @@ import ./tally_search { TallySearch }
 // A TallySearch keeps an error for each shade in each yarn, so it doesn't suit a huge stock.
 pub fn suits_tallies(palette: Strip) -> Bool { palette.size <= 2048 }
 
-pub fn good_set(shades: Shades, palette: Strip, carriers: CarrierCount, kept: [YarnId]) -> YarnSet {
-  require kept.size <= carriers <= palette.size
+pub fn good_set(shades: Shades, palette: Strip, carriers: CarrierCount, held: [YarnId]) -> YarnSet {
+  require held.size <= carriers <= palette.size
 
   if shades is :runs(runs) and suits_tallies(palette) {
-    return good_set_for_tally(runs.tally, palette, carriers, kept)
+    return good_set_for_tally(runs.tally, palette, carriers, held)
   }
 
   shades.with_stitches(strip => {
     var by_boxes = BoxSearch.new(strip, palette)
-    search(carriers, kept, (yarns, favorite) => by_boxes.best_addition(yarns, favorite))
+    search(carriers, held, (yarns, favorite) => by_boxes.best_addition(yarns, favorite))
   })
 }
 
@@ -30,28 +29,12 @@ pub fn good_set_for_tally(
   tally: Tally,
   palette: Strip,
   carriers: CarrierCount,
-  kept: [YarnId],
+  held: [YarnId],
 ) -> YarnSet {
-  require kept.size <= carriers <= palette.size
+  require held.size <= carriers <= palette.size
 
   var by_tally = TallySearch.new(tally, palette)
-  search(carriers, kept, (yarns, favorite) => by_tally.best_addition(yarns, favorite))
-}
-
-// A search can settle for a yarn between two shades, if it would take two replacements at once to
-// do better. So this also searches with each shade's nearest yarn held, and returns the best set of
-// all. It's for a row of only a few runs.
-pub fn better_set(runs: Runs, palette: Strip, carriers: CarrierCount, kept: [YarnId]) -> YarnSet {
-  if kept.size == carriers { return set_of(kept) }
-  var starts: List<List<YarnId>> = [kept]
-  for at in 0..runs.tally.shades.size {
-    stitch = Strip.of([runs.tally.shades.at(at)])
-    starts.push(yarns_in(good_set(:stitches(stitch), palette, kept.size + 1, kept)))
-  }
-
-  sets = parallel.map(starts, held => good_set_for_tally(runs.tally, palette, carriers, held))
-  errors = errors_of_sets(:runs(runs), palette, sets)
-  sets[errors.find_min_by(error => error) else never]
+  search(carriers, held, (yarns, favorite) => by_tally.best_addition(yarns, favorite))
 }
 
 // Adds whichever yarn helps most until the carriers are full. Then replaces one yarn at a time,
@@ -61,19 +44,19 @@ pub fn better_set(runs: Runs, palette: Strip, carriers: CarrierCount, kept: [Yar
 // it's given, and otherwise to the first in the stock.
 inline fn search(
   carriers: CarrierCount,
-  kept: [YarnId],
+  held: [YarnId],
   best_addition: fn([YarnId], YarnId) -> YarnId,
 ) -> YarnSet {
-  var yarns = copy kept, first_unused: YarnId = 0
-  for _ in kept.size..carriers {
+  var yarns = copy held, first_unused: YarnId = 0
+  for _ in held.size..carriers {
     while yarns.has(first_unused) { first_unused += 1 }
     yarns.push(best_addition(yarns, first_unused))
   }
 
   // The others are in the order that they were last checked, and the newest needs no check.
   var settled = 1
-  while settled < carriers - kept.size {
-    oldest = yarns.remove(kept.size)
+  while settled < carriers - held.size {
+    oldest = yarns.remove(held.size)
     best = best_addition(yarns, oldest)
     yarns.push(best)
     settled = if best == oldest { settled + 1 } else { 1 }

@@ -1,18 +1,28 @@
-// All that the planner needs from the artwork: its chart, and a good set of yarns for each band.
+// All that the planner needs from the artwork: its chart, and a good set of yarns for each band and
+// for the whole picture.
 //
 // Inflating a PNG can't be shared between cores, so everything else is done while that goes on.
 
 import parallel
 import ./bands { Proposals }
 import ./chart { Chart, Shades, rows_for }
-import ./machine { CarrierCount, Extent, YarnId, max_count }
+import ./machine { CarrierCount, Extent, YarnId, YarnSet, max_count }
 import ./png { Source, Unusual }
 import ./program { StitchShape }
 import ./scaling { Grid }
 import ./stock { Stock }
 import ./strip { Strip }
+import ./whole_picture
 
-pub data Survey { chart: Chart, proposals: Proposals }
+pub data Survey { chart: Chart, proposals: Proposals, whole_set: YarnSet }
+
+// Returns a row's first candidates. Those of thinner bands come first, and the whole picture's
+// last.
+pub fn Survey.sets_for(self, row: Size) -> List<YarnSet> {
+  var sets = @proposals.for_row(row)
+  sets.push_unique(@whole_set)
+  sets
+}
 
 pub data Request {
   width: Extent,
@@ -48,8 +58,10 @@ pub fn Survey.of(
   claim result.chart == old chart and result.proposals.carriers == min(carriers, stock.size)
 
   var proposals = Proposals.new(chart.rows.size, min(carriers, stock.size), kept)
-  proposals.advance(chart.rows.reversed(), palette_of(stock))
-  Survey { chart, proposals }
+  (rows, palette) = (chart.rows.reversed(), palette_of(stock))
+  proposals.advance(rows, palette)
+  whole_set = whole_picture.set_for(rows, proposals.own_sets(), palette, proposals.carriers, kept)
+  Survey { chart, proposals, whole_set }
 }
 
 // Fails unless the source is an ordinary PNG that fits in a program.
@@ -90,8 +102,14 @@ pub fn Survey.of_png(source: any Source, request: Request, pace: Pace = Pace {})
     window.add(replace(edit filtered, inflated))
   }
 
+  whole_set =
+    whole_picture.set_for(rows, proposals.own_sets(), palette, proposals.carriers, request.kept)
   rows.reverse()
-  Survey { chart: Chart { width: request.width, stitch: request.stitch, rows }, proposals }
+  Survey {
+    chart: Chart { width: request.width, stitch: request.stitch, rows },
+    proposals,
+    whole_set,
+  }
 }
 
 // The decoded lines from `start` to `end`, which are all that are still needed.

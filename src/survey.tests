@@ -1,7 +1,8 @@
 import gzip
 import random
 import ./png_samples { chunk, file }
-import ./samples { four_yarns, random_kept, random_stock, square }
+import ./machine { set_of }
+import ./samples { chart_of, four_yarns, random_kept, random_stock, square }
 
 type Stored { bytes: List<u8> }
 
@@ -35,6 +36,13 @@ fn random_file(edit rng: random.Rng) -> List<u8> {
     [u8(depth), u8(color_type), 0],
     chunks + chunk("IDAT", []) + chunk("tEXt", "after"),
   )
+}
+
+test "every row is offered the whole picture's set, after those of its bands" {
+  survey = Survey.of(chart_of("R R R R W W W W W"), four_yarns(), 1, [])
+  expect survey.whole_set == set_of([1])
+  for row in 0..9 { expect survey.sets_for(row).has(set_of([1])) }
+  expect survey.sets_for(0) == [set_of([2]), set_of([1])]
 }
 
 fn read_whole(bytes: [u8], request: Request) -> Survey {
