@@ -4,22 +4,16 @@
 
 import parallel
 import ./chart { Shades }
-import ./machine { CarrierCount, Extent, YarnId, YarnSet }
+import ./job { Job }
+import ./machine { Extent, YarnSet }
 import ./sampling { sample, tally_of_sample }
 import ./search { good_set, good_set_for_tally, suits_tallies }
-import ./strip { Strip }
 
 data Band { start: Int, end: Int }
 
 // The sets that have been found so far. A picture is read from the top, and a band's set can be
 // found as soon as its lowest row is known.
-pub type Proposals {
-  rows: Extent,
-  pub readonly carriers: CarrierCount,
-  pub readonly kept: List<YarnId>,  // These are in every set.
-  levels: List<Level>,
-  known_rows: Size = 0,
-}
+pub type Bands { rows: Extent, levels: List<Level>, known_rows: Size = 0 }
 
 // The bands of one height, and the sets of the top ones, from the top down. They overlap by half,
 // so a motif that one of them cuts lies within another.
@@ -31,24 +25,21 @@ fn Level.band(self, number: Size, rows: Extent) -> Band {
   Band { start: number * @step(), end: min(number * @step() + @height, rows) }
 }
 
-pub fn Proposals.new(rows: Extent, carriers: CarrierCount, kept: [YarnId]) -> Proposals {
-  claim result.carriers == carriers
-
+pub fn Bands.new(rows: Extent) -> Bands {
   var levels: List<Level> = [Level { height: 1, count: rows }], height = 2
   while height < rows {
     levels.push(Level { height, count: (rows - height / 2).ceil_div(height / 2) })
     height *= 2
   }
 
-  Proposals { rows, carriers, kept, levels }
+  Bands { rows, levels }
 }
 
-pub fn Proposals.is_complete(self) -> Bool { @known_rows == @rows }
+pub fn Bands.is_complete(self) -> Bool { @known_rows == @rows }
 
 // Finds the sets of the bands that lie within these rows, which go from the picture's top down.
-pub fn Proposals.advance(edit self, top_rows: [Shades], palette: Strip) {
-  require @carriers <= palette.size, top_rows.size <= @rows
-  claim @carriers == old @carriers
+pub fn Bands.advance(edit self, top_rows: [Shades], job: Job) {
+  require top_rows.size <= @rows
 
   var ready = List<(Size, Band)>()
   for at, level in reverse @levels {
@@ -59,7 +50,7 @@ pub fn Proposals.advance(edit self, top_rows: [Shades], palette: Strip) {
   }
 
   sets = parallel.map(ready, ((_, band)) => {
-    set_for(top_rows[@rows - band.end..@rows - band.start], palette, @carriers, @kept)
+    set_for(top_rows[@rows - band.end..@rows - band.start], job)
   })
 
   for i, (at, _) in ready { @levels[at].sets.push(sets[i]) }
@@ -67,7 +58,8 @@ pub fn Proposals.advance(edit self, top_rows: [Shades], palette: Strip) {
 }
 
 // A band's rows go from the top down.
-pub fn set_for(rows: [Shades], palette: Strip, carriers: CarrierCount, kept: [YarnId]) -> YarnSet {
+pub fn set_for(rows: [Shades], job: Job) -> YarnSet {
+  (palette, carriers, kept) = (job.palette, job.setup.carriers, job.limits.kept)
   if rows.size == 1 { return good_set(rows[0], palette, carriers, kept) }
   if suits_tallies(palette) and tally_of_sample(rows) is some(tally) {
     return good_set_for_tally(tally, palette, carriers, kept)
@@ -77,7 +69,7 @@ pub fn set_for(rows: [Shades], palette: Strip, carriers: CarrierCount, kept: [Ya
 }
 
 // Returns a row's sets, which all fill every carrier. Those of thinner and lower bands come first.
-pub fn Proposals.for_row(self, row: Size) -> List<YarnSet> {
+pub fn Bands.for_row(self, row: Size) -> List<YarnSet> {
   var sets = List<YarnSet>()
   for level in @levels {
     last = row / level.step()
@@ -90,4 +82,4 @@ pub fn Proposals.for_row(self, row: Size) -> List<YarnSet> {
 }
 
 // Returns the set that was found for each row by itself, from the top down.
-pub fn Proposals.own_sets(self) -> [YarnSet] { @levels[0].sets }
+pub fn Bands.own_sets(self) -> [YarnSet] { @levels[0].sets }

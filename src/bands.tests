@@ -1,9 +1,8 @@
 import ./machine { set_of }
-import ./samples { chart_of, four_shades }
+import ./samples { chart_of, four_yarns, job_for }
 
 fn bands_over(rows: Extent) -> List<Band> {
-  Proposals.new(rows, 1, []).levels
-    .flat_map(level => List.filled_by(level.count, i => level.band(i, rows)))
+  Bands.new(rows).levels.flat_map(level => List.filled_by(level.count, i => level.band(i, rows)))
 }
 
 test "bands double in height, and overlap by half" {
@@ -13,8 +12,8 @@ test "bands double in height, and overlap by half" {
 }
 
 test "a row is offered its own best set, and its neighbors'" {
-  var proposals = Proposals.new(8, 2, [])
+  var bands = Bands.new(8)
   chart = chart_of("KWKW KWKW KWKW KRKR KWKW KWKW KWKW KWKW")
-  proposals.advance(chart.rows.reversed(), Strip.of(four_shades()))
-  expect proposals.for_row(3) == [set_of([0, 2]), set_of([0, 1])]
+  bands.advance(chart.rows.reversed(), job_for(4, four_yarns(), 2))
+  expect bands.for_row(3) == [set_of([0, 2]), set_of([0, 1])]
 }

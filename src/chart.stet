@@ -45,7 +45,7 @@ pub inline fn Shades.with_stitches<T: Owned>(self, use: fn(Strip) -> T) -> T {
 }
 
 // The rows are in knitting order, from the bottom of the picture up.
-pub data Chart { width: Extent, stitch: StitchShape, rows: List<Shades> }
+pub data Chart { width: Extent, rows: List<Shades> }
   where 1 <= rows.size <= max_count and rows.all(row => row.size() == width)
 
 // Returns the number of rows that best keeps the picture's proportions once it's knitted.
@@ -68,9 +68,9 @@ pub fn rows_for(
   max((2 * fabric_height + row_height) / (2 * row_height), 1)
 }
 
-pub fn Chart.of(picture: Picture, width: Extent, height: Extent, stitch: StitchShape) -> Chart {
+pub fn Chart.of(picture: Picture, width: Extent, height: Extent) -> Chart {
   grid = Grid.new(picture.width, picture.height, width, height)
   var rows = grid.scale(0, height, y => picture.line(y))
   rows.reverse()
-  Chart { width, stitch, rows }
+  Chart { width, rows }
 }

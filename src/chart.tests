@@ -7,7 +7,7 @@ fn gray(level: u8) -> Rgb { Rgb { red: level, green: level, blue: level } }
 fn grays(levels: [u8]) -> List<Shade> { levels.map(level => gray(level).shade()) }
 
 fn scaled(picture: Picture, width: Extent, height: Extent) -> List<List<Shade>> {
-  Chart.of(picture, width, height, square).rows.map(row => plain.shades_of(row))
+  Chart.of(picture, width, height).rows.map(row => plain.shades_of(row))
 }
 
 fn blank(width: Extent, height: Extent, color: Rgb = gray(0)) -> Picture {

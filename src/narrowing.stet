@@ -18,8 +18,8 @@ pub fn yarns_along(sets: [YarnSet]) -> List<YarnId> {
 pub fn fewer_yarns(draft: Draft, max_yarns: Size) -> List<YarnSet> {
   (yarns, stints) = (yarns_along(draft.sets), draft.stints().flatten())
   count = (yarns.size - max_yarns).ceil_div(4)
-  dropped = least_missed(draft, stints, Pool.of(yarns, draft.palette), count)
-  rest = Pool.of(yarns.filter(yarn => not dropped.has(yarn)), draft.palette)
+  dropped = least_missed(draft, stints, Pool.of(yarns, draft.job.palette), count)
+  rest = Pool.of(yarns.filter(yarn => not dropped.has(yarn)), draft.job.palette)
   leaving = stints.filter(stint => dropped.has(stint[0].yarn))
   found =
     parallel.map(leaving, stint => draft.best_stand_in(stint, rest) else panic("a yarn is left"))
@@ -77,9 +77,10 @@ pub fn better_yarns(draft: Draft) -> List<YarnSet> {
   for stint in draft.stints().flatten() { places.get_or_insert(stint[0].yarn, []).extend(stint) }
 
   var taken = Set.of(yarns_along(draft.sets)), sets = copy draft.sets
-  unused = List.filled_by(draft.palette.size, yarn => YarnId(yarn)).filter(it => not taken.has(it))
+  unused =
+    List.filled_by(draft.job.palette.size, yarn => YarnId(yarn)).filter(it => not taken.has(it))
   if unused.is_empty() { return sets }
-  (pool, groups) = (Pool.of(unused, draft.palette), places.values())
+  (pool, groups) = (Pool.of(unused, draft.job.palette), places.values())
   trades = parallel.filled_by(groups.size, at => {
     yarn = draft.best_stand_in(groups[at], pool) else panic("the pool's yarns are all others")
     (added_error(draft, groups[at], yarn), at, yarn)
@@ -101,7 +102,7 @@ fn added_error(draft: Draft, places: [Place], yarn: YarnId) -> Int {
   places.sum(place => {
     set = draft.sets[place.row]
     errors =
-      errors_of_sets(draft.chart.rows[place.row], draft.palette, [set, place.filled(set, yarn)])
+      errors_of_sets(draft.chart.rows[place.row], draft.job.palette, [set, place.filled(set, yarn)])
     Int(errors[1]) - errors[0]
   })
 }

@@ -9,19 +9,19 @@ import ./chart { Chart, Shades }
 import ./fit {
   are_nearest, nearest_yarns_give_the_row_error, row_error, same_yarns_fit_alike, yarn_error,
 }
-import ./limits { Limits, SwapLimit, allows }
+import ./job { Job }
+import ./limits { SwapLimit, allows }
 import ./machine {
   YarnId, YarnSet, count_set_swaps, holds_set, swap_counts_agree, set_swaps, yarns_in,
 }
 import ./narrowing { better_yarns, fewer_yarns, yarns_along }
-import ./program { Program, Row, Setup, total_carrier_swaps }
+import ./program { Program, Row, total_carrier_swaps }
 import ./rationing
 import ./schedule { Candidate, Stage, SwapCost, cost_of, is_sequence }
 import ./scoring { error_of_stitches, errors_of_sets, nearest_carriers }
 import ./stand_ins { Draft, Pool }
-import ./stock { Stock }
 import ./strip { Strip }
-import ./survey { Survey, palette_of }
+import ./survey { Survey }
 
 // Borrowing has usually stopped finding anything cheaper by this many rounds.
 const max_rounds = 8
@@ -42,26 +42,20 @@ pub spec fn are_offered(sets: [YarnSet], stages: [Stage]) -> Bool {
 }
 
 // What it costs to knit a chart with these sets, whatever their scores say.
-pub spec fn true_cost(sets: [YarnSet], chart: [Shades], palette: Strip, swap_cost: Int) -> Int {
+pub spec fn true_cost(sets: [YarnSet], chart: [Shades], job: Job) -> Int {
   require sets.size == chart.size
 
-  cost_before(sets.size, sets, chart, palette, swap_cost)
+  cost_before(sets.size, sets, chart, job)
 }
 
-spec fn cost_before(
-  row: Int,
-  sets: [YarnSet],
-  chart: [Shades],
-  palette: Strip,
-  swap_cost: Int,
-) -> Int {
+spec fn cost_before(row: Int, sets: [YarnSet], chart: [Shades], job: Job) -> Int {
   require row <= sets.size, row <= chart.size
 
   if row <= 0 { return 0 }
   swaps = if row == 1 { 0 } else { set_swaps(sets[row - 2], sets[row - 1]) }
-  cost_before(row - 1, sets, chart, palette, swap_cost)
-    + swap_cost * swaps
-    + row_error(chart[row - 1], palette, sets[row - 1])
+  cost_before(row - 1, sets, chart, job)
+    + job.swap_cost * swaps
+    + row_error(chart[row - 1], job.palette, sets[row - 1])
 }
 
 // The swaps that it takes to load these sets, before some row.
@@ -88,27 +82,23 @@ pub spec fn fabric_error(rows: [Row], chart: [Shades], palette: Strip) -> Int {
   range_list(0, rows.size).sum(at => row_error(chart[at], palette, rows[at].loaded))
 }
 
-pub fn plan(take survey: Survey, stock: Stock, swap_cost: SwapCost, limits: Limits) -> Plan {
+pub fn plan(take survey: Survey, job: Job) -> Plan {
   // So the rules that every Program keeps are about the user's machine and the user's stock.
-  claim result.program.setup.carriers == old survey.proposals.carriers
-  claim result.program.setup.stock == stock
-  claim result.program.setup.width == old survey.chart.width
-  claim result.program.setup.stitch == old survey.chart.stitch
-  claim limits.are_met_by(result.program)
+  claim result.program.setup == job.setup
+  claim job.limits.are_met_by(result.program)
 
   // Each stitch has its nearest loaded yarn, and `error` is what those stitches' errors come to.
   spec charted = old survey.chart.rows
-  spec shades = palette_of(stock)
-  claim are_knitted(result.program.rows, charted, shades, limits.kept)
-  claim result.error == fabric_error(result.program.rows, charted, shades)
-  claim result.cost == result.error + swap_cost * result.program.swap_count()
+  claim are_knitted(result.program.rows, charted, job.palette, job.limits.kept)
+  claim result.error == fabric_error(result.program.rows, charted, job.palette)
+  claim result.cost == result.error + job.swap_cost * result.program.swap_count()
 
   // A kept yarn loses a stitch only to another kept yarn, or to one that's nearer.
   claim every at, row in result.program.rows {
     every column, carrier in row.stitches {
       (shade, yarn) = (charted[at].shade(column), row.loaded[carrier])
-      limits.kept.has(yarn) or every kept in limits.kept {
-        yarn_error(shade, shades, yarn) < yarn_error(shade, shades, kept)
+      job.limits.kept.has(yarn) or every kept in job.limits.kept {
+        yarn_error(shade, job.palette, yarn) < yarn_error(shade, job.palette, kept)
       }
     }
   }
@@ -121,33 +111,23 @@ pub fn plan(take survey: Survey, stock: Stock, swap_cost: SwapCost, limits: Limi
 
   claim every other: List<YarnSet> {
     if are_offered(other, result.offered)
-        and allows(limits.max_swaps, total_set_swaps(other.size, other)) {
-      result.cost <= true_cost(other, charted, shades, swap_cost)
+        and allows(job.limits.max_swaps, total_set_swaps(other.size, other)) {
+      result.cost <= true_cost(other, charted, job)
     }
   }
 
-  setup = Setup {
-    width: survey.chart.width,
-    stitch: survey.chart.stitch,
-    carriers: survey.proposals.carriers,
-    stock,
-  }
+  Choice { sets, cost, offered, .. } = choose_sets(survey, job)
+  (rows, error) = knit(take survey.chart.rows, assign_carriers(sets, job.limits.kept), job)
 
-  palette = palette_of(stock)
-  Choice { sets, cost, offered, .. } =
-    choose_sets(Job { chart: survey.chart, palette, swap_cost, limits }, survey)
-  (rows, error) =
-    knit(take survey.chart.rows, palette, assign_carriers(sets, limits.kept), limits.kept)
-
-  program = Program.of(setup, rows) else panic("the planned rows can be knitted")
-  if not limits.are_met_by(program) { panic("the plan is within its limits") }
+  program = Program.of(job.setup, rows) else panic("the planned rows can be knitted")
+  if not job.limits.are_met_by(program) { panic("the plan is within its limits") }
 
   // The proof doesn't rest on the check below, which is kept since it costs next to nothing.
-  prove cost == error + swap_cost * program.swap_count() by {
-    a_program_costs_what_its_sets_do(program.rows, sets, charted, palette, swap_cost, sets.size)
+  prove cost == error + job.swap_cost * program.swap_count() by {
+    a_program_costs_what_its_sets_do(program.rows, sets, charted, job, sets.size)
   }
 
-  if error + swap_cost * program.swap_count() != cost {
+  if error + job.swap_cost * program.swap_count() != cost {
     panic("a program costs what its schedule did")
   }
 
@@ -158,48 +138,41 @@ pub fn plan(take survey: Survey, stock: Stock, swap_cost: SwapCost, limits: Limi
 // `price` is the one that rationed its swaps, which is a good guess for the next choice.
 data Choice { sets: List<YarnSet>, cost: Int, price: SwapCost, offered: ProofOnly<List<Stage>> }
 
-// All that a choice is made for.
-data Job { chart: read Chart, palette: read Strip, swap_cost: SwapCost, limits: read Limits }
+fn choose_sets(survey: Survey, job: Job) -> Choice {
+  claim is_best(result, survey.chart, job, job.limits.max_swaps)
 
-fn Job.draft(self, sets: read List<YarnSet>) -> Draft {
-  Draft { sets, kept: @limits.kept, chart: @chart, palette: @palette }
-}
-
-fn choose_sets(job: Job, survey: Survey) -> Choice {
-  claim is_best(result, job, job.limits.max_swaps)
-
-  Job { chart, palette, swap_cost, limits } = job
-  var stages = first_stages(chart, row => survey.sets_for(row), palette, swap_cost)
+  (chart, limits) = (survey.chart, job.limits)
+  var stages = first_stages(row => survey.sets_for(row), chart, job)
 
   // A limit that isn't needed mustn't change the program, so it's first planned without one.
-  var best = pick(edit stages, none, swap_cost, job), tried = List<Surroundings>()
+  var best = pick(edit stages, none, job.swap_cost, chart, job), tried = List<Surroundings>()
 
   // Candidates are only ever added, so the last schedule is the cheapest among all of them.
   for _ in 0..max_rounds {
     // Every score is its row's true error, and `best` is the cheapest by those scores.
     invariant stages.size == chart.rows.size
-      and are_scored(stages, 0, chart.rows, palette, swap_cost)
-      and is_best(best, job, none)
+      and are_scored(stages, 0, chart.rows, job)
+      and is_best(best, chart, job, none)
 
     around = borrowing.surroundings(best.sets)
-    offer_variations(edit stages, around, tried, limits.kept, chart, palette)
+    offer_variations(edit stages, around, tried, chart, job)
     last_cost = best.cost
-    (best, tried) = (pick(edit stages, none, swap_cost, job), around)
+    (best, tried) = (pick(edit stages, none, job.swap_cost, chart, job), around)
     if best.cost == last_cost { break }
   }
 
   // Swaps come first, so that each yarn is judged by what it can do with those that are allowed.
   if limits.max_swaps is some(most) and count_total_set_swaps(best.sets) > most {
-    first = choose_among(row => survey.sets_for(row), best.sets, swap_cost, job)
-    best = improved(first, :any_yarns, job)
+    first = choose_among(row => survey.sets_for(row), best.sets, job.swap_cost, chart, job)
+    best = improved(first, :any_yarns, chart, job)
   }
 
   if limits.max_yarns is some(most) and yarns_along(best.sets).size > most {
-    best = improved(narrowed(best, most, job), :no_more_yarns, job)
+    best = improved(narrowed(best, most, chart, job), :no_more_yarns, chart, job)
 
     // With hardly more yarns than carriers, it can be better to start from no swaps at all.
     steady = List.filled(chart.rows.size, survey.whole_set)
-    other = choose_again(steady, swap_cost, :no_more_yarns, job)
+    other = choose_again(steady, job.swap_cost, :no_more_yarns, chart, job)
     if other.cost < best.cost { best = other }
   }
 
@@ -212,60 +185,59 @@ fn count_total_set_swaps(sets: [YarnSet]) -> Int {
   swaps
 }
 
-// Chooses among these candidates. The job is only for the claims.
-fn pick(edit stages: [Stage], max_swaps: SwapLimit?, guess: SwapCost, _job: Job) -> Choice {
-  proved require stages.size == _job.chart.rows.size
-  proved require are_scored(stages, 0, _job.chart.rows, _job.palette, _job.swap_cost)
-  claim schedule.have_same_candidates(stages, old stages) and is_best(result, _job, max_swaps)
+// Chooses among these candidates. The chart and the job are only for the claims.
+fn pick(
+  edit stages: [Stage],
+  max_swaps: SwapLimit?,
+  guess: SwapCost,
+  _chart: Chart,
+  _job: Job,
+) -> Choice {
+  proved require stages.size == _chart.rows.size
+  proved require are_scored(stages, 0, _chart.rows, _job)
+  claim schedule.have_same_candidates(stages, old stages)
+    and is_best(result, _chart, _job, max_swaps)
 
   var price: SwapCost = guess
 
   // allow(slow-guard): it's one comparison for each row
   best = rationing.cheapest(edit stages, max_swaps, edit price)
-  spec (chart, palette, swap_cost) = (_job.chart.rows, _job.palette, _job.swap_cost)
   prove every other: List<YarnSet> {
     if are_offered(other, stages) and allows(max_swaps, total_set_swaps(other.size, other)) {
-      best.cost <= true_cost(other, chart, palette, swap_cost)
+      best.cost <= true_cost(other, _chart.rows, _job)
     }
   } by {
-    scores_add_up_to_the_true_cost(
-      other,
-      stages,
-      picks_of(other, stages),
-      chart,
-      palette,
-      swap_cost,
-    )
+    scores_add_up_to_the_true_cost(other, stages, picks_of(other, stages), _chart.rows, _job)
   }
 
   sets = picked_sets(stages, best.picks)
-  proof scores_add_up_to_the_true_cost(sets, stages, best.picks, chart, palette, swap_cost)
+  proof scores_add_up_to_the_true_cost(sets, stages, best.picks, _chart.rows, _job)
   Choice { sets, cost: best.cost, price, offered: proof_only(stages) }
 }
 
 // Gives up a few yarns at a time, and chooses again with the rest.
-fn narrowed(take choice: Choice, max_yarns: Size, job: Job) -> Choice {
-  proved require is_best(choice, job, job.limits.max_swaps)
-  claim is_best(result, job, job.limits.max_swaps)
+fn narrowed(take choice: Choice, max_yarns: Size, chart: Chart, job: Job) -> Choice {
+  proved require is_best(choice, chart, job, job.limits.max_swaps)
+  claim is_best(result, chart, job, job.limits.max_swaps)
 
   var best = choice
   while yarns_along(best.sets).size > max_yarns {
-    best =
-      choose_again(fewer_yarns(job.draft(best.sets), max_yarns), best.price, :no_more_yarns, job)
+    fewer = fewer_yarns(Draft { sets: best.sets, chart, job }, max_yarns)
+    best = choose_again(fewer, best.price, :no_more_yarns, chart, job)
   }
 
   best
 }
 
 // Chooses among variations on a choice, again and again, until that gains next to nothing.
-fn improved(take choice: Choice, scope: Scope, job: Job) -> Choice {
-  proved require is_best(choice, job, job.limits.max_swaps)
-  claim is_best(result, job, job.limits.max_swaps)
+fn improved(take choice: Choice, scope: Scope, chart: Chart, job: Job) -> Choice {
+  proved require is_best(choice, chart, job, job.limits.max_swaps)
+  claim is_best(result, chart, job, job.limits.max_swaps)
 
   var best = choice
   for _ in 0..max_limited_rounds {
     last_cost = best.cost
-    best = choose_again(best.sets, best.price, scope, job)
+    best = choose_again(best.sets, best.price, scope, chart, job)
     if last_cost - best.cost <= last_cost / 10_000 { break }
   }
 
@@ -275,17 +247,23 @@ fn improved(take choice: Choice, scope: Scope, job: Job) -> Choice {
 // Whether variations may add to a sequence's yarns, or only trade one for another.
 type Scope = any_yarns | no_more_yarns
 
-fn choose_again(sets: List<YarnSet>, guess: SwapCost, scope: Scope, job: Job) -> Choice {
-  claim is_best(result, job, job.limits.max_swaps)
+fn choose_again(
+  sets: List<YarnSet>,
+  guess: SwapCost,
+  scope: Scope,
+  chart: Chart,
+  job: Job,
+) -> Choice {
+  claim is_best(result, chart, job, job.limits.max_swaps)
 
-  start = if scope is :any_yarns { copy sets } else { better_yarns(job.draft(sets)) }
+  start = if scope is :any_yarns { copy sets } else { better_yarns(Draft { sets, chart, job }) }
   pool = match scope {
     :any_yarns => Pool.whole(job.palette)
     :no_more_yarns => Pool.of(yarns_along(start), job.palette)
   }
 
-  near = job.draft(start).variations(pool)
-  choose_among(row => near[row], start, guess, job)
+  near = Draft { sets: start, chart, job }.variations(pool)
+  choose_among(row => near[row], start, guess, chart, job)
 }
 
 // The candidates are the given ones, a sequence, and what each row can borrow from that sequence.
@@ -294,14 +272,14 @@ fn choose_among(
   sets_for: pure fn(Size) -> List<YarnSet>,
   sets: [YarnSet],
   guess: SwapCost,
+  chart: Chart,
   job: Job,
 ) -> Choice {
-  claim is_best(result, job, job.limits.max_swaps)
+  claim is_best(result, chart, job, job.limits.max_swaps)
 
-  Job { chart, palette, swap_cost, limits } = job
-  var stages = first_stages(chart, row => [sets[row]] + sets_for(row), palette, swap_cost)
-  offer_variations(edit stages, borrowing.surroundings(sets), [], limits.kept, chart, palette)
-  pick(edit stages, limits.max_swaps, guess, job)
+  var stages = first_stages(row => [sets[row]] + sets_for(row), chart, job)
+  offer_variations(edit stages, borrowing.surroundings(sets), [], chart, job)
+  pick(edit stages, job.limits.max_swaps, guess, chart, job)
 }
 
 // Lets each row borrow from its surroundings, unless it has already tried the same ones.
@@ -309,13 +287,12 @@ fn offer_variations(
   edit stages: [Stage],
   around: [Surroundings],
   tried: [Surroundings],
-  kept: [YarnId],
   chart: Chart,
-  palette: Strip,
+  job: Job,
 ) {
   require stages.size == chart.rows.size
   claim every row, stage in stages {
-    adds_true_scores(stage, (old stages)[row], chart.rows[row], palette)
+    adds_true_scores(stage, (old stages)[row], chart.rows[row], job.palette)
   }
 
   stages.parallel_chunks(batch_size, (start, edit batch) => {
@@ -324,7 +301,7 @@ fn offer_variations(
       more: List<Candidate> = if tried.get(row) == around[row] {
         []
       } else {
-        around[row].variations(batch[at].candidates, kept, chart.rows[row], palette)
+        around[row].variations(batch[at].candidates, job.limits.kept, chart.rows[row], job.palette)
       }
 
       batch.edit_item(at, (edit below, edit stage, edit _) => stage.offer(more, below.last()))
@@ -332,16 +309,11 @@ fn offer_variations(
   })
 }
 
-fn first_stages(
-  chart: Chart,
-  sets_for: pure fn(Size) -> List<YarnSet>,
-  palette: Strip,
-  swap_cost: SwapCost,
-) -> List<Stage> {
-  claim result.size == chart.rows.size and are_scored(result, 0, chart.rows, palette, swap_cost)
+fn first_stages(sets_for: pure fn(Size) -> List<YarnSet>, chart: Chart, job: Job) -> List<Stage> {
+  claim result.size == chart.rows.size and are_scored(result, 0, chart.rows, job)
 
   batches = parallel.filled_by(chart.rows.size.ceil_div(batch_size), number => {
-    first_batch(number * batch_size, chart, sets_for, palette, swap_cost)
+    first_batch(number * batch_size, sets_for, chart, job)
   })
 
   var stages = List<Stage>()
@@ -357,21 +329,20 @@ fn first_stages(
 
 fn first_batch(
   start: Size,
-  chart: Chart,
   sets_for: pure fn(Size) -> List<YarnSet>,
-  palette: Strip,
-  swap_cost: SwapCost,
+  chart: Chart,
+  job: Job,
 ) -> List<Stage> {
   require start < chart.rows.size
   claim result.size == min(batch_size, chart.rows.size - start)
-  claim are_scored(result, start, chart.rows, palette, swap_cost)
+  claim are_scored(result, start, chart.rows, job)
 
   var batch = List<Stage>()
   for row in start..min(start + batch_size, chart.rows.size) {
-    invariant batch.size == row - start and are_scored(batch, start, chart.rows, palette, swap_cost)
+    invariant batch.size == row - start and are_scored(batch, start, chart.rows, job)
 
-    candidates = scored(sets_for(row), chart.rows[row], palette)
-    stage = Stage.new(candidates, swap_cost, batch.last())
+    candidates = scored(sets_for(row), chart.rows[row], job.palette)
+    stage = Stage.new(candidates, job.swap_cost, batch.last())
     batch.push(stage)
   }
 
@@ -422,17 +393,13 @@ fn assign_carriers(sets: [YarnSet], kept: [YarnId]) -> List<List<YarnId>> {
 }
 
 // Returns the rows and their color error. Each row's shades are freed as its stitches are made.
-fn knit(
-  take chart: List<Shades>,
-  palette: Strip,
-  take loads: List<List<YarnId>>,
-  kept: [YarnId],
-) -> (List<Row>, Int) {
+fn knit(take chart: List<Shades>, take loads: List<List<YarnId>>, job: Job) -> (List<Row>, Int) {
   proved require chart.size == loads.size
   claim result.0.map(row => row.loaded) == old loads
-    and are_knitted(result.0, old chart, palette, kept)
-  claim result.1 == fabric_error(result.0, old chart, palette)
+    and are_knitted(result.0, old chart, job.palette, job.limits.kept)
+  claim result.1 == fabric_error(result.0, old chart, job.palette)
 
+  (palette, kept) = (job.palette, job.limits.kept)
   spec (charted, assigned) = (chart, loads)
   var wanted = List<Shades?>(), rows = List<Row>(), errors = List.filled(loads.size, 0)
   for shades in take chart { wanted.push(shades) }

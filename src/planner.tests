@@ -1,10 +1,12 @@
 import random
 import ./color { Shade, error_between }
+import ./job { palette_of }
+import ./limits { Limits }
 import ./machine { CarrierCount, set_of }
 import ./plain
 import ./samples {
   chart_of, cheapest_of, four_shades, four_yarns, planned, random_color, random_kept,
-  random_picture, random_stock, row_of, square,
+  random_picture, random_stock, row_of,
 }
 
 // Returns what's knitted, in the notation of `chart_of`, and the number of swaps.
@@ -31,7 +33,7 @@ fn random_chart(edit rng: random.Rng) -> Chart {
     1 + rng.below(10),
     _ => row_of(List.filled_by(width, _ => random_color(edit rng).shade())),
   )
-  Chart { width, stitch: square, rows }
+  Chart { width, rows }
 }
 
 test "a plan keeps the budget, and costs what it says" (
@@ -129,7 +131,7 @@ test "the sets are exactly those of the plain planner" (seed: u64, carriers: Car
   var rng = random.new(seed)
   (width, height) = [(4, 140), (12, 30), (70, 10)][rng.below(3)]
   picture = random_picture(edit rng, 30, 20)
-  chart = Chart.of(picture, 1 + rng.below(width), 1 + rng.below(height), square)
+  chart = Chart.of(picture, 1 + rng.below(width), 1 + rng.below(height))
   var stock = random_stock(edit rng, carriers + 5)
   stock[3].color = stock[0].color
   swap_cost = 1 + rng.below([3, 1000, 30_000][rng.below(3)])
@@ -156,7 +158,7 @@ test "so does a small detail of many shades" {
     rows[at][column] = Shade { ..shades[2], lightness: u8(80 + at) }
   }
 
-  chart = Chart { width: 2000, stitch: square, rows: rows.map(row => row_of(row)) }
+  chart = Chart { width: 2000, rows: rows.map(row => row_of(row)) }
   program = planned(chart, four_yarns(), 2, 1_000_000_000).program
   expect program.stitches_by_yarn() == [0, 79_980, 20, 0]
 }
@@ -173,7 +175,7 @@ fn patched_chart(edit rng: random.Rng, shades: [Shade], width: Size, height: Siz
     }
   }
 
-  Chart { width, stitch: square, rows: rows.map(row => row_of(row)) }
+  Chart { width, rows: rows.map(row => row_of(row)) }
 }
 
 test "artwork in no more stocked colors than carriers is knitted exactly, with no swaps" (

@@ -3,6 +3,7 @@
 import random
 import ./chart { Chart, Shades }
 import ./color { Rgb, Shade }
+import ./job { Job }
 import ./limits { Limits, SwapLimit }
 import ./machine { CarrierCount, Extent, YarnId, YarnSet, set_of }
 import ./picture { Picture }
@@ -36,7 +37,7 @@ pub fn chart_of(text: Str) -> Chart {
   shades = four_shades()
   rows =
     text.words().map(word => row_of(word.bytes.map(name => shades["KWRB".find(name) else never])))
-  Chart { width: rows[0].size(), stitch: square, rows }
+  Chart { width: rows[0].size(), rows }
 }
 
 // Makes a set from each word, in the same notation.
@@ -67,7 +68,18 @@ pub fn planned(
   swap_cost: SwapCost,
   limits: Limits = Limits {},
 ) -> Plan {
-  planner.plan(Survey.of(chart, stock, carriers, limits.kept), stock, swap_cost, limits)
+  job = Job.new(Setup { width: chart.width, stitch: square, carriers, stock }, swap_cost, limits)
+  planner.plan(Survey.of(chart, job), job)
+}
+
+// Makes a job of square stitches, whose price and limits don't matter.
+pub fn job_for(width: Extent, stock: Stock, carriers: CarrierCount, kept: [YarnId] = []) -> Job {
+  Job.new(Setup { width, stitch: square, carriers, stock }, 1, Limits { kept })
+}
+
+// Makes a job for code that only reads its palette and its kept yarns, so any shades will do.
+pub fn job_with(palette: Strip, kept: [YarnId] = []) -> Job {
+  Job { ..job_for(1, four_yarns(), 1), palette, limits: Limits { kept } }
 }
 
 // From the bottom up, this knits KWK, then KRR after one swap, and then BBW after two more.

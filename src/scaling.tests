@@ -2,7 +2,7 @@ import random
 import ./chart { Chart }
 import ./picture { Picture }
 import ./plain
-import ./samples { picture_of, random_color, random_picture, square }
+import ./samples { picture_of, random_color, random_picture }
 
 test "the light of a stitch of many pixels is within its bound" (seed: u64) {
   var rng = random.new(seed)
@@ -40,12 +40,12 @@ test "borderline colors get their exact shades, however many pixels a stitch cov
   var rng = random.new(1)
   colors = List.filled_by(24, i => borderline_color(edit rng, 0.0003 * F64(i + 1)))
   (columns, lines) = each((15, 40), (6, 12_000), (12_000, 1))
-  row = Chart.of(stripes(colors, columns, lines), colors.size, 1, square).rows[0]
+  row = Chart.of(stripes(colors, columns, lines), colors.size, 1).rows[0]
   expect plain.shades_of(row) == colors.map(color => color.shade())
 
   // A flat row is estimated by other code. One doubt ends that, so each color gets a row to itself.
   for color in colors {
-    flat = Chart.of(stripes([color], 4 * columns, lines), 4, 1, square).rows[0]
+    flat = Chart.of(stripes([color], 4 * columns, lines), 4, 1).rows[0]
     expect plain.shades_of(flat) == List.filled(4, color.shade())
   }
 }
@@ -54,5 +54,5 @@ test "a run that even double precision can't be sure of is worked out a stitch a
   var rng = random.new(1)
   colors = [borderline_color(edit rng, 0.000_01)]
   picture = stripes(colors, 31, 600)
-  expect Chart.of(picture, 9, 1, square).rows.map(plain.shades_of) == plain.chart(picture, 9, 1)
+  expect Chart.of(picture, 9, 1).rows.map(plain.shades_of) == plain.chart(picture, 9, 1)
 }

@@ -3,6 +3,7 @@
 
 import parallel
 import ./chart { Shades }
+import ./job { Job }
 import ./machine { YarnId, YarnSet, set_of, yarns_in }
 import ./scoring { errors_of_sets }
 import ./strip { Strip }
@@ -11,21 +12,20 @@ import ./strip { Strip }
 // They're picked from `own_sets`, which has the set that was found for each row by itself.
 pub fn put_to_use(
   set: YarnSet,
-  kept: [YarnId],
   sample: Shades,
   rows: [Shades],
   own_sets: [YarnSet],
-  palette: Strip,
+  job: Job,
 ) -> YarnSet {
   require own_sets.size == rows.size
 
   held = yarns_in(set)
-  var yarns = needed_yarns(set, kept, sample, palette)
+  var yarns = needed_yarns(set, sample, job)
   if yarns.size == held.size { return set }
 
-  wanted = parallel.filled_by(rows.size, at => needed_yarns(own_sets[at], kept, rows[at], palette))
+  wanted = parallel.filled_by(rows.size, at => needed_yarns(own_sets[at], rows[at], job))
   while yarns.size < held.size {
-    yarns.push(most_helpful(yarns, rows, wanted, palette) else break)
+    yarns.push(most_helpful(yarns, rows, wanted, job.palette) else break)
   }
 
   for yarn in held {
@@ -37,13 +37,13 @@ pub fn put_to_use(
 
 // Leaves out each yarn that isn't kept and makes no difference to the error, starting with the
 // last.
-fn needed_yarns(set: YarnSet, kept: [YarnId], shades: Shades, palette: Strip) -> List<YarnId> {
+fn needed_yarns(set: YarnSet, shades: Shades, job: Job) -> List<YarnId> {
   var yarns = copy yarns_in(set)
   for lane in reverse 0..yarns_in(set).size {
     if yarns.size == 1 { break }
-    if kept.has(yarns[lane]) { continue }
+    if job.limits.kept.has(yarns[lane]) { continue }
     others = yarns[..lane] + yarns[lane + 1..]
-    errors = errors_of_sets(shades, palette, [set_of(yarns), set_of(others)])
+    errors = errors_of_sets(shades, job.palette, [set_of(yarns), set_of(others)])
     if errors[0] == errors[1] { yarns = others }
   }
 

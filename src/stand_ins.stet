@@ -7,6 +7,7 @@ import parallel
 import ./carriers { reload }
 import ./chart { Chart }
 import ./color { error_between }
+import ./job { Job }
 import ./machine { YarnId, YarnSet, no_yarn, replaced, yarns_in }
 import ./sampling { for_each_spot }
 import ./scoring { block_errors }
@@ -36,7 +37,7 @@ pub fn Place.filled(self, set: YarnSet, yarn: YarnId) -> YarnSet {
 pub type Stint = List<Place>
 
 // A sequence of sets, and what it's for.
-pub data Draft { sets: read List<YarnSet>, kept: [YarnId], chart: read Chart, palette: read Strip }
+pub data Draft { sets: read List<YarnSet>, chart: read Chart, job: read Job }
 
 // Returns the stints on each carrier that has no kept yarn, in order.
 pub fn Draft.stints(self) -> List<List<Stint>> {
@@ -51,7 +52,7 @@ pub fn Draft.stints(self) -> List<List<Stint>> {
     loaded = next
   }
 
-  stints.retain(own => not @kept.has(own[0][0].yarn))
+  stints.retain(own => not @job.limits.kept.has(own[0][0].yarn))
   stints
 }
 
@@ -106,7 +107,7 @@ simd fn Draft.sampled_errors(self, places: [Place], shades: Strip) -> List<[u32;
     shade = @chart.rows[place.row].at(column)
     var fit = u16.max_value()
     for other in yarns_in(@sets[place.row]) {
-      if other != place.yarn { fit = min(fit, error_between(shade, @palette.at(other))) }
+      if other != place.yarn { fit = min(fit, error_between(shade, @job.palette.at(other))) }
     }
 
     // So few errors of 16 bits can't wrap.

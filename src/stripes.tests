@@ -7,7 +7,7 @@ import ./color { Shade }
 import ./limits { Limits }
 import ./machine { CarrierCount, Extent }
 import ./plain
-import ./samples { planned, row_of, square }
+import ./samples { planned, row_of }
 import ./stock { Stock }
 
 const example_yarns: [u8] = embed "../example/yarns.txt"
@@ -34,7 +34,7 @@ fn tiled(tile: Str, width: Extent, height: Extent, pale_names: [Text] = pales) -
     row_of(List.filled_by(width, x => if word[x % word.size] == 'p' { high } else { low }))
   })
 
-  Chart { width, stitch: square, rows }
+  Chart { width, rows }
 }
 
 test "stripes keep their pale stitches" {

@@ -4,84 +4,55 @@
 // Inflating a PNG can't be shared between cores, so everything else is done while that goes on.
 
 import parallel
-import ./bands { Proposals }
+import ./bands { Bands }
 import ./chart { Chart, Shades, rows_for }
-import ./machine { CarrierCount, Extent, YarnId, YarnSet, max_count }
+import ./job { Job }
+import ./machine { YarnSet, max_count }
 import ./png { Source, Unusual }
-import ./program { StitchShape }
 import ./scaling { Grid }
-import ./stock { Stock }
-import ./strip { Strip }
 import ./whole_picture
 
-pub data Survey { chart: Chart, proposals: Proposals, whole_set: YarnSet }
+pub data Survey { chart: Chart, bands: Bands, whole_set: YarnSet }
 
 // Returns a row's first candidates. Those of thinner bands come first, and the whole picture's
 // last.
 pub fn Survey.sets_for(self, row: Size) -> List<YarnSet> {
-  var sets = @proposals.for_row(row)
+  var sets = @bands.for_row(row)
   sets.push_unique(@whole_set)
   sets
-}
-
-pub data Request {
-  width: Extent,
-  stitch: StitchShape,
-  stock: read Stock,
-  carriers: CarrierCount,
-  kept: [YarnId],
 }
 
 // How many bytes the stages handle at a time. Tests make these small.
 pub data Pace { piece: png.PieceSize = 1 << 18, group: Size = 1 << 17, step: Size = 1 << 19 }
 
-pub fn palette_of(stock: Stock) -> Strip {
-  claim result.size == stock.size
-  claim every id, yarn in stock { result.at(id) == yarn.color.shade() }
+pub fn Survey.of(take chart: Chart, job: Job) -> Survey {
+  claim result.chart == old chart
 
-  Strip.of(stock.map(yarn => yarn.color.shade()))
-}
-
-// Whether a survey is for the stitches and the machine that were asked for.
-pub spec fn Survey.answers(self, request: Request) -> Bool {
-  @chart.width == request.width
-    and @chart.stitch == request.stitch
-    and @proposals.carriers == min(request.carriers, request.stock.size)
-}
-
-pub fn Survey.of(
-  take chart: Chart,
-  stock: Stock,
-  carriers: CarrierCount,
-  kept: [YarnId],
-) -> Survey {
-  claim result.chart == old chart and result.proposals.carriers == min(carriers, stock.size)
-
-  var proposals = Proposals.new(chart.rows.size, min(carriers, stock.size), kept)
-  (rows, palette) = (chart.rows.reversed(), palette_of(stock))
-  proposals.advance(rows, palette)
-  whole_set = whole_picture.set_for(rows, proposals.own_sets(), palette, proposals.carriers, kept)
-  Survey { chart, proposals, whole_set }
+  top_rows = chart.rows.reversed()
+  var bands = Bands.new(top_rows.size)
+  bands.advance(top_rows, job)
+  whole_set = whole_picture.set_for(top_rows, bands.own_sets(), job)
+  Survey { chart, bands, whole_set }
 }
 
 // Fails unless the source is an ordinary PNG that fits in a program.
-pub fn Survey.of_png(source: any Source, request: Request, pace: Pace = Pace {}) -> Survey {
-  claim if succeeds { result.answers(request) }
+pub fn Survey.of_png(source: any Source, job: Job, pace: Pace = Pace {}) -> Survey {
+  claim if succeeds { result.chart.width == job.setup.width }
 
+  width = job.setup.width
   var reader = png.Reader.new(source)
-  height = rows_for(reader.width(), reader.height(), request.width, request.stitch)
+  height = rows_for(reader.width(), reader.height(), width, job.setup.stitch)
   if height > max_count { fail Unusual {} }
 
   var inflater = png.Inflater.new(reader, pace.group), decoder = png.Decoder.new(reader)
-  grid = Grid.new(reader.width(), reader.height(), request.width, height)
+  grid = Grid.new(reader.width(), reader.height(), width, height)
   var filtered = List<List<u8>>()
   var window = Window { group_lines: inflater.group_lines, line_size: 1 + 3 * reader.width() }
-  palette = palette_of(request.stock)
   var rows = List<Shades>()
-  var proposals = Proposals.new(height, min(request.carriers, palette.size), request.kept)
+  var bands = Bands.new(height)
 
   // In each step, each stage works on what the one before it made in the last step.
-  while not proposals.is_complete() {
+  while not bands.is_complete() {
     // The decoder only ever gets whole lines, which is why it can't panic.
     invariant inflater.line_size == decoder.line_size()
       and png.are_whole_lines(filtered, inflater.line_size)
@@ -92,7 +63,7 @@ pub fn Survey.of_png(source: any Source, request: Request, pace: Pace = Pace {})
         () => decoder.decode(edit filtered),
         () => parallel.both_complete(
           () => grid.scale(rows.size, grid.rows_within(window.end), y => window.line(y)),
-          () => proposals.advance(rows, palette),
+          () => bands.advance(rows, job),
         ),
       ),
     )
@@ -102,14 +73,9 @@ pub fn Survey.of_png(source: any Source, request: Request, pace: Pace = Pace {})
     window.add(replace(edit filtered, inflated))
   }
 
-  whole_set =
-    whole_picture.set_for(rows, proposals.own_sets(), palette, proposals.carriers, request.kept)
+  whole_set = whole_picture.set_for(rows, bands.own_sets(), job)
   rows.reverse()
-  Survey {
-    chart: Chart { width: request.width, stitch: request.stitch, rows },
-    proposals,
-    whole_set,
-  }
+  Survey { chart: Chart { width, rows }, bands, whole_set }
 }
 
 // The decoded lines from `start` to `end`, which are all that are still needed.

@@ -2,7 +2,7 @@ import gzip
 import random
 import ./png_samples { chunk, file }
 import ./machine { set_of }
-import ./samples { chart_of, four_yarns, random_kept, random_stock, square }
+import ./samples { chart_of, four_yarns, job_for, random_kept, random_stock }
 
 type Stored { bytes: List<u8> }
 
@@ -39,17 +39,16 @@ fn random_file(edit rng: random.Rng) -> List<u8> {
 }
 
 test "every row is offered the whole picture's set, after those of its bands" {
-  survey = Survey.of(chart_of("R R R R W W W W W"), four_yarns(), 1, [])
+  survey = Survey.of(chart_of("R R R R W W W W W"), job_for(1, four_yarns(), 1))
   expect survey.whole_set == set_of([1])
   for row in 0..9 { expect survey.sets_for(row).has(set_of([1])) }
   expect survey.sets_for(0) == [set_of([2]), set_of([1])]
 }
 
-fn read_whole(bytes: [u8], request: Request) -> Survey {
+fn read_whole(bytes: [u8], job: Job) -> Survey {
   picture = png.decode(bytes)
-  rows = rows_for(picture.width, picture.height, request.width, request.stitch)
-  chart = Chart.of(picture, request.width, rows, request.stitch)
-  Survey.of(chart, request.stock, request.carriers, request.kept)
+  rows = rows_for(picture.width, picture.height, job.setup.width, job.setup.stitch)
+  Survey.of(Chart.of(picture, job.setup.width, rows), job)
 }
 
 test "streaming gives what reading the whole file does, at any pace" (seed: u64) {
@@ -57,17 +56,15 @@ test "streaming gives what reading the whole file does, at any pace" (seed: u64)
   bytes = random_file(edit rng)
   stock = random_stock(edit rng, 5)
   kept = random_kept(edit rng, stock.size, 2)
-  request = Request { width: 1 + rng.below(12), stitch: square, stock, carriers: 2, kept }
+  job = job_for(1 + rng.below(12), stock, 2, kept)
   pace = Pace { piece: 12 + rng.below(500), group: 1 + rng.below(500), step: 1 + rng.below(5000) }
-  expect Survey.of_png(Stored { bytes }, request, pace) == read_whole(bytes, request)
+  expect Survey.of_png(Stored { bytes }, job, pace) == read_whole(bytes, job)
 }
 
 fn streams(bytes: [u8]) -> Bool {
   stock = four_yarns()
-  request = Request { width: 2, stitch: square, stock, carriers: 2, kept: [] }
-  _ = Survey.of_png(Stored { bytes }, request, Pace { piece: each(12, 1000) }) catch _ {
-    return false
-  }
+  job = job_for(2, stock, 2)
+  _ = Survey.of_png(Stored { bytes }, job, Pace { piece: each(12, 1000) }) catch _ { return false }
 
   true
 }
@@ -125,9 +122,9 @@ test "a file with good checksums streams only if it reads whole, and to the same
   bytes = file(width, height, [u8(depth), u8(color_type), 0], chunks)
 
   stock = four_yarns()
-  request = Request { width: 1 + rng.below(12), stitch: square, stock, carriers: 2, kept: [] }
+  job = job_for(1 + rng.below(12), stock, 2)
   pace = Pace { piece: 12 + rng.below(500), group: 1 + rng.below(500), step: 1 + rng.below(5000) }
-  streamed: Survey? = Survey.of_png(Stored { bytes }, request, pace) catch _ { none }
-  whole: Survey? = read_whole(bytes, request) catch _ { none }
+  streamed: Survey? = Survey.of_png(Stored { bytes }, job, pace) catch _ { none }
+  whole: Survey? = read_whole(bytes, job) catch _ { none }
   expect streamed == whole
 }

@@ -6,7 +6,8 @@ import ./bands
 import ./census
 import ./chart { Shades }
 import ./color { error_between }
-import ./machine { CarrierCount, YarnId, YarnSet, set_of, yarns_in }
+import ./job { Job }
+import ./machine { YarnId, YarnSet, set_of, yarns_in }
 import ./sampling { sample }
 import ./search { good_set, good_set_for_tally }
 import ./spares
@@ -14,19 +15,11 @@ import ./strip { Strip, lanes }
 import ./tally { Tally }
 
 // The rows go from the top down, and `own_sets` has the set that was found for each by itself.
-pub fn set_for(
-  rows: [Shades],
-  own_sets: [YarnSet],
-  palette: Strip,
-  carriers: CarrierCount,
-  kept: [YarnId],
-) -> YarnSet {
+pub fn set_for(rows: [Shades], own_sets: [YarnSet], job: Job) -> YarnSet {
   // A single row isn't sampled, so its own set has missed nothing.
   if rows.size == 1 { return own_sets[0] }
-  if census.of(rows) is some(tally) { return best_of_many_starts(tally, palette, carriers, kept) }
-
-  sampled = bands.set_for(rows, palette, carriers, kept)
-  spares.put_to_use(sampled, kept, :stitches(sample(rows)), rows, own_sets, palette)
+  if census.of(rows) is some(tally) { return best_of_many_starts(tally, job) }
+  spares.put_to_use(bands.set_for(rows, job), :stitches(sample(rows)), rows, own_sets, job)
 }
 
 // A search can settle for a yarn between two shades, if it would take two replacements at once to
@@ -35,12 +28,8 @@ pub fn set_for(
 //
 // It needn't ask `suits_tallies`. A census has so few shades that their errors take at most 4 MB,
 // even in the largest stock.
-fn best_of_many_starts(
-  tally: Tally,
-  palette: Strip,
-  carriers: CarrierCount,
-  kept: [YarnId],
-) -> YarnSet {
+fn best_of_many_starts(tally: Tally, job: Job) -> YarnSet {
+  (palette, carriers, kept) = (job.palette, job.setup.carriers, job.limits.kept)
   if kept.size == carriers { return set_of(kept) }
   var starts: List<List<YarnId>> = [kept]
   for at in 0..tally.shades.size {

@@ -2,17 +2,17 @@
 
 import cli
 import ../failure { Failure, bad_file }
-import ../inputs { read_artwork, read_stock, stream_artwork }
+import ../inputs { read_artwork, read_stock }
+import ../job { Job, palette_of }
 import ../limits { Limits, SwapLimit, allows }
 import ../machine { CarrierCount, Extent, YarnId, max_count }
 import ../outputs
 import ../packing
 import ../planner { Plan }
-import ../program { Program, StitchShape, total_carrier_swaps, yarns_loaded_in }
+import ../program { Program, Setup, StitchShape, total_carrier_swaps, yarns_loaded_in }
 import ../report
 import ../schedule { SwapCost }
 import ../stock { Stock }
-import ../survey { Request }
 
 pub data Knit {
   yarns: cli.File,  // the stock, with a line such as `#b3202c Holly red` for each yarn
@@ -48,17 +48,18 @@ pub fn run(artwork: cli.File, options: Knit) {
     packing.decode(packed) returns program and is_within_limits(program, options)
   }
 
-  // It's the one that was planned with the user's price, limit on swaps and kept yarns, and the
-  // report is of just those bytes.
+  // It's the one that was planned with the user's price, limit on swaps, shades and kept yarns, and
+  // the report is of just those bytes.
   claim if succeeds {
-    last planner.plan(_, _, price, given) returned plan
-      and price == options.swap_cost
-      and given.max_swaps == options.max_swaps
+    last planner.plan(_, given) returned plan
+      and given.swap_cost == options.swap_cost
+      and given.limits.max_swaps == options.max_swaps
       and last outputs.save_program(_, packed) returned _
       and packing.decode(packed) returns program
       and program == plan.program
-      and given.kept.size == options.keep.size
-      and have_names(given.kept, options.keep, program.setup.stock)
+      and identical(given.palette, palette_of(program.setup.stock))
+      and given.limits.kept.size == options.keep.size
+      and have_names(given.limits.kept, options.keep, program.setup.stock)
       and last outputs.print_report(output) returned _
       and output
         == report.summary_of(program)
@@ -66,19 +67,10 @@ pub fn run(artwork: cli.File, options: Knit) {
           + report.line_of("cost", plan.cost)
   }
 
-  yarns = read_stock(options.yarns)
-  job = limits_of(options, yarns)
-  request = Request {
-    width: options.width,
-    stitch: options.stitch,
-    stock: yarns,
-    carriers: min(options.carriers, options.max_yarns else options.carriers),
-    kept: job.kept,
-  }
-
-  wanted = stream_artwork(artwork, request) else read_artwork(artwork, request)
+  job = job_of(options, read_stock(options.yarns))
+  survey = read_artwork(artwork, job)
   outputs.check(options.out, options.preview, [artwork, options.yarns])
-  Plan { program, error, cost, .. } = planner.plan(wanted, yarns, options.swap_cost, job)
+  Plan { program, error, cost, .. } = planner.plan(survey, job)
   outputs.deliver(program, options.out, options.preview, :costs(error, cost))
 }
 
@@ -94,6 +86,22 @@ spec fn is_within_limits(program: Program, options: Knit) -> Bool {
 spec fn have_names(yarns: [YarnId], names: [Text], stock: Stock) -> Bool {
   names.size <= yarns.size
     and every at, name in names { yarns[at] < stock.size and stock[yarns[at]].name == name }
+}
+
+fn job_of(options: Knit, take yarns: Stock) -> Job {
+  claim if succeeds {
+    result.swap_cost == options.swap_cost and result.limits.max_swaps == options.max_swaps
+  }
+
+  limits = limits_of(options, yarns)
+  asked = Setup {
+    width: options.width,
+    stitch: options.stitch,
+    carriers: options.carriers,
+    stock: yarns,
+  }
+
+  Job.new(asked, options.swap_cost, limits)
 }
 
 fn limits_of(options: Knit, yarns: Stock) -> Limits {
