@@ -4,22 +4,19 @@ part proofs/planner
 
 import parallel
 import ./borrowing { Surroundings }
-import ./carriers { carrier_swaps, reload }
 import ./chart { Chart, Shades }
-import ./fit {
-  are_nearest, nearest_yarns_give_the_row_error, row_error, same_yarns_fit_alike, yarn_error,
-}
+import ./cost { cost_before, count_total_set_swaps, fabric_error, total_set_swaps, true_cost }
+import ./fit { row_error, same_yarns_fit_alike, yarn_error }
 import ./job { Job }
 import ./limits { SwapLimit, allows }
-import ./machine {
-  YarnId, YarnSet, count_set_swaps, holds_set, swap_counts_agree, set_swaps, yarns_in,
-}
+import ./machine { YarnId, YarnSet, holds_set }
 import ./narrowing { better_yarns, fewer_yarns, yarns_along }
 import ./program { Program, Row, total_carrier_swaps }
 import ./rationing
 import ./schedule { Candidate, Stage, SwapCost, cost_of, is_sequence }
-import ./scoring { error_of_stitches, errors_of_sets, nearest_carriers }
+import ./scoring { errors_of_sets }
 import ./stand_ins { Draft, Pool }
+import ./stitching { are_knitted, are_loads_for, assign_carriers, knit_rows }
 import ./strip { Strip }
 import ./survey { Survey }
 
@@ -39,47 +36,6 @@ pub data Plan { program: Program, error: Int, cost: Int, offered: ProofOnly<List
 pub spec fn are_offered(sets: [YarnSet], stages: [Stage]) -> Bool {
   sets.size == stages.size
     and every row, set in sets { stages[row].candidates.any(it => it.yarns == set) }
-}
-
-// What it costs to knit a chart with these sets, whatever their scores say.
-pub spec fn true_cost(sets: [YarnSet], chart: [Shades], job: Job) -> Int {
-  require sets.size == chart.size
-
-  cost_before(sets.size, sets, chart, job)
-}
-
-spec fn cost_before(row: Int, sets: [YarnSet], chart: [Shades], job: Job) -> Int {
-  require row <= sets.size, row <= chart.size
-
-  if row <= 0 { return 0 }
-  swaps = if row == 1 { 0 } else { set_swaps(sets[row - 2], sets[row - 1]) }
-  cost_before(row - 1, sets, chart, job)
-    + job.swap_cost * swaps
-    + row_error(chart[row - 1], job.palette, sets[row - 1])
-}
-
-// The swaps that it takes to load these sets, before some row.
-pub spec fn total_set_swaps(row: Int, sets: [YarnSet]) -> Int {
-  require row <= sets.size
-
-  if row <= 1 {
-    0
-  } else {
-    total_set_swaps(row - 1, sets) + set_swaps(sets[row - 2], sets[row - 1])
-  }
-}
-
-// Whether every stitch has the loaded yarn that's nearest to its shade in the chart.
-pub spec fn are_knitted(rows: [Row], chart: [Shades], palette: Strip, kept: [YarnId]) -> Bool {
-  rows.size == chart.size and every at, row in rows {
-    are_nearest(row.stitches, chart[at], palette, row.loaded, kept)
-  }
-}
-
-pub spec fn fabric_error(rows: [Row], chart: [Shades], palette: Strip) -> Int {
-  require rows.size == chart.size
-
-  range_list(0, rows.size).sum(at => row_error(chart[at], palette, rows[at].loaded))
 }
 
 pub fn plan(take survey: Survey, job: Job) -> Plan {
@@ -117,7 +73,7 @@ pub fn plan(take survey: Survey, job: Job) -> Plan {
   }
 
   Choice { sets, cost, offered, .. } = choose_sets(survey, job)
-  (rows, error) = knit(take survey.chart.rows, assign_carriers(sets, job.limits.kept), job)
+  (rows, error) = knit_rows(take survey.chart.rows, assign_carriers(sets, job.limits.kept), job)
 
   program = Program.of(job.setup, rows) else panic("the planned rows can be knitted")
   if not job.limits.are_met_by(program) { panic("the plan is within its limits") }
@@ -177,12 +133,6 @@ fn choose_sets(survey: Survey, job: Job) -> Choice {
   }
 
   best
-}
-
-fn count_total_set_swaps(sets: [YarnSet]) -> Int {
-  var swaps = 0
-  for row in 1..sets.size { swaps += count_set_swaps(sets[row - 1], sets[row]) }
-  swaps
 }
 
 // Chooses among these candidates. The chart and the job are only for the claims.
@@ -362,72 +312,4 @@ fn picked_sets(stages: [Stage], picks: [Size]) -> List<YarnSet> {
   claim are_picked(result, stages, picks)
 
   List.filled_by(stages.size, row => stages[row].candidates[picks[row]].yarns)
-}
-
-// Whether each load has its row's set, and the carriers make just the swaps that were paid for.
-spec fn are_loads_for(loads: [List<YarnId>], sets: [YarnSet]) -> Bool {
-  loads.size <= sets.size
-    and every row in 0..loads.size { holds_set(loads[row], sets[row]) }
-    and every row in 1..loads.size {
-      loads[row].size == loads[row - 1].size
-        and carrier_swaps(loads[row - 1], loads[row]) == set_swaps(sets[row - 1], sets[row])
-    }
-}
-
-// Returns each row's yarns in the order of their carriers. The kept yarns come first.
-fn assign_carriers(sets: [YarnSet], kept: [YarnId]) -> List<List<YarnId>> {
-  claim result.size == sets.size and are_loads_for(result, sets)
-
-  var threaded = copy yarns_in(sets[0])
-  threaded.sort_by(yarn => kept.find(yarn) else kept.size)
-  var loads: List<List<YarnId>> = [threaded]
-  for row in 1..sets.size {
-    invariant loads.size == row and are_loads_for(loads, sets)
-
-    below = loads[row - 1]
-    proof swap_counts_agree(sets[row - 1], sets[row], below)
-    loads.push(if sets[row] == sets[row - 1] { below } else { reload(below, yarns_in(sets[row])) })
-  }
-
-  loads
-}
-
-// Returns the rows and their color error. Each row's shades are freed as its stitches are made.
-fn knit(take chart: List<Shades>, take loads: List<List<YarnId>>, job: Job) -> (List<Row>, Int) {
-  proved require chart.size == loads.size
-  claim result.0.map(row => row.loaded) == old loads
-    and are_knitted(result.0, old chart, job.palette, job.limits.kept)
-  claim result.1 == fabric_error(result.0, old chart, job.palette)
-
-  (palette, kept) = (job.palette, job.limits.kept)
-  spec (charted, assigned) = (chart, loads)
-  var wanted = List<Shades?>(), rows = List<Row>(), errors = List.filled(loads.size, 0)
-  for shades in take chart { wanted.push(shades) }
-  for loaded in take loads { rows.push(Row { loaded, stitches: [] }) }
-  parallel.each_index(rows.size, at => {
-    invariant every i in 0..rows.size { rows[i].loaded == assigned[i] }
-    invariant every i in at..rows.size { wanted[i] is some(it) and identical(it, charted[i]) }
-    invariant every i in 0..at {
-      are_nearest(rows[i].stitches, charted[i], palette, assigned[i], kept)
-        and errors[i] == row_error(charted[i], palette, assigned[i])
-    }
-
-    shades = wanted[at].take() else panic("a row is knitted once")
-    errors[at] = knit_row(edit rows[at], shades, palette, kept)
-  })
-
-  (rows, errors.sum())
-}
-
-// Fills in a row's stitches, and returns their error.
-fn knit_row(edit row: Row, shades: Shades, palette: Strip, kept: [YarnId]) -> Int {
-  claim row.loaded == old row.loaded
-    and are_nearest(row.stitches, shades, palette, row.loaded, kept)
-  claim result == row_error(shades, palette, row.loaded)
-
-  shades.with_stitches(strip => {
-    row.stitches = nearest_carriers(strip, palette, row.loaded, kept)
-    proof nearest_yarns_give_the_row_error(row.stitches, shades, strip, palette, row.loaded, kept)
-    error_of_stitches(strip, palette, row.loaded, row.stitches)
-  })
 }
