@@ -1,13 +1,17 @@
 import random
+import ./chart { Chart }
 import ./color { Shade, error_between }
 import ./job { palette_of }
-import ./limits { Limits }
-import ./machine { CarrierCount, set_of }
+import ./limits { Limits, SwapLimit }
+import ./machine { CarrierCount, YarnId, set_of }
+import ./offers { scored }
 import ./plain
 import ./samples {
   chart_of, cheapest_of, four_shades, four_yarns, planned, random_color, random_kept,
   random_picture, random_stock, row_of,
 }
+import ./schedule { SwapCost }
+import ./strip { Strip }
 
 // Returns what's knitted, in the notation of `chart_of`, and the number of swaps.
 fn knitted(chart: Text, carriers: CarrierCount, swap_cost: SwapCost) -> (Text, Int) {
