@@ -1,4 +1,9 @@
 // Chooses each row's set of yarns, within the job's limits.
+//
+// Every choice ends in `cheapest_offered`, and they differ in the candidates that they offer it.
+// `choose_without_limits` keeps adding to the survey's. If its choice breaks a limit, the others
+// each start afresh from a sequence: `choose_with_borrowing` offers yarns from the rows around each
+// row, and `choose_with_stand_ins` offers yarns from elsewhere too.
 
 part proofs/choosing
 
@@ -44,14 +49,40 @@ pub spec fn is_best(choice: Choice, chart: Chart, job: Job, max_swaps: Int?) -> 
     }
 }
 
-pub fn choose_sets(survey: Survey, job: Job) -> Choice {
+pub fn choose_within_limits(survey: Survey, job: Job) -> Choice {
   claim is_best(result, survey.chart, job, job.limits.max_swaps)
 
   (chart, limits) = (survey.chart, job.limits)
-  var stages = first_stages(row => survey.sets_for(row), chart, job)
 
   // A limit that isn't needed mustn't change the program, so it's first planned without one.
-  var best = pick(edit stages, none, job.swap_cost, chart, job), tried = List<Surroundings>()
+  var best = choose_without_limits(survey, job)
+
+  // Swaps come first, so that each yarn is judged by what it can do with those that are allowed.
+  if limits.max_swaps is some(most) and count_total_set_swaps(best.sets) > most {
+    first = choose_with_borrowing(row => survey.sets_for(row), best.sets, job.swap_cost, chart, job)
+    best = improved(first, :any_yarns, chart, job)
+  }
+
+  if limits.max_yarns is some(most) and yarns_along(best.sets).size > most {
+    best = improved(narrowed(best, most, chart, job), :no_more_yarns, chart, job)
+
+    // With hardly more yarns than carriers, it can be better to start from no swaps at all.
+    steady = List.filled(chart.rows.size, survey.whole_set)
+    other = choose_with_stand_ins(steady, job.swap_cost, :no_more_yarns, chart, job)
+    if other.cost < best.cost { best = other }
+  }
+
+  best
+}
+
+// Starts from the survey's sets, and lets rows borrow until that gains nothing.
+fn choose_without_limits(survey: Survey, job: Job) -> Choice {
+  claim is_best(result, survey.chart, job, none)
+
+  chart = survey.chart
+  var stages = first_stages(row => survey.sets_for(row), chart, job)
+  var best = cheapest_offered(edit stages, none, job.swap_cost, chart, job)
+  var tried = List<Surroundings>()
 
   // Candidates are only ever added, so the last schedule is the cheapest among all of them.
   for _ in 0..max_rounds {
@@ -63,30 +94,15 @@ pub fn choose_sets(survey: Survey, job: Job) -> Choice {
     around = borrowing.surroundings(best.sets)
     offer_variations(edit stages, around, tried, chart, job)
     last_cost = best.cost
-    (best, tried) = (pick(edit stages, none, job.swap_cost, chart, job), around)
+    (best, tried) = (cheapest_offered(edit stages, none, job.swap_cost, chart, job), around)
     if best.cost == last_cost { break }
-  }
-
-  // Swaps come first, so that each yarn is judged by what it can do with those that are allowed.
-  if limits.max_swaps is some(most) and count_total_set_swaps(best.sets) > most {
-    first = choose_among(row => survey.sets_for(row), best.sets, job.swap_cost, chart, job)
-    best = improved(first, :any_yarns, chart, job)
-  }
-
-  if limits.max_yarns is some(most) and yarns_along(best.sets).size > most {
-    best = improved(narrowed(best, most, chart, job), :no_more_yarns, chart, job)
-
-    // With hardly more yarns than carriers, it can be better to start from no swaps at all.
-    steady = List.filled(chart.rows.size, survey.whole_set)
-    other = choose_again(steady, job.swap_cost, :no_more_yarns, chart, job)
-    if other.cost < best.cost { best = other }
   }
 
   best
 }
 
-// Chooses among these candidates. The chart and the job are only for the claims.
-fn pick(
+// Picks among the stages' candidates, and adds none. The chart and the job are only for the claims.
+fn cheapest_offered(
   edit stages: [Stage],
   max_swaps: SwapLimit?,
   guess: SwapCost,
@@ -123,7 +139,7 @@ fn narrowed(take choice: Choice, max_yarns: Size, chart: Chart, job: Job) -> Cho
   var best = choice
   while yarns_along(best.sets).size > max_yarns {
     fewer = fewer_yarns(Draft { sets: best.sets, chart, job }, max_yarns)
-    best = choose_again(fewer, best.price, :no_more_yarns, chart, job)
+    best = choose_with_stand_ins(fewer, best.price, :no_more_yarns, chart, job)
   }
 
   best
@@ -137,7 +153,7 @@ fn improved(take choice: Choice, scope: Scope, chart: Chart, job: Job) -> Choice
   var best = choice
   for _ in 0..max_limited_rounds {
     last_cost = best.cost
-    best = choose_again(best.sets, best.price, scope, chart, job)
+    best = choose_with_stand_ins(best.sets, best.price, scope, chart, job)
     if last_cost - best.cost <= last_cost / 10_000 { break }
   }
 
@@ -147,7 +163,8 @@ fn improved(take choice: Choice, scope: Scope, chart: Chart, job: Job) -> Choice
 // Whether variations may add to a sequence's yarns, or only trade one for another.
 type Scope = any_yarns | no_more_yarns
 
-fn choose_again(
+// The candidates are a sequence, its variations with stand-ins, and what each row can borrow.
+fn choose_with_stand_ins(
   sets: List<YarnSet>,
   guess: SwapCost,
   scope: Scope,
@@ -163,12 +180,12 @@ fn choose_again(
   }
 
   near = Draft { sets: start, chart, job }.variations(pool)
-  choose_among(row => near[row], start, guess, chart, job)
+  choose_with_borrowing(row => near[row], start, guess, chart, job)
 }
 
 // The candidates are the given ones, a sequence, and what each row can borrow from that sequence.
-// Earlier rounds' candidates aren't kept, since rationing is slow with many.
-fn choose_among(
+// Earlier rounds' candidates are left out, since rationing is slow with many.
+fn choose_with_borrowing(
   sets_for: pure fn(Size) -> List<YarnSet>,
   sets: [YarnSet],
   guess: SwapCost,
@@ -179,7 +196,7 @@ fn choose_among(
 
   var stages = first_stages(row => [sets[row]] + sets_for(row), chart, job)
   offer_variations(edit stages, borrowing.surroundings(sets), [], chart, job)
-  pick(edit stages, job.limits.max_swaps, guess, chart, job)
+  cheapest_offered(edit stages, job.limits.max_swaps, guess, chart, job)
 }
 
 fn picked_sets(stages: [Stage], picks: [Size]) -> List<YarnSet> {

@@ -2,7 +2,7 @@
 // stitching.stet makes the rows.
 
 import ./chart { Shades }
-import ./choosing { Choice, are_offered, choose_sets }
+import ./choosing { Choice, are_offered, choose_within_limits }
 import ./cost { cost_before, fabric_error, total_set_swaps, true_cost }
 import ./fit { row_error, same_yarns_fit_alike, yarn_error }
 import ./job { Job }
@@ -50,13 +50,13 @@ pub fn plan(take survey: Survey, job: Job) -> Plan {
     }
   }
 
-  Choice { sets, cost, offered, .. } = choose_sets(survey, job)
+  Choice { sets, cost, offered, .. } = choose_within_limits(survey, job)
   (rows, error) = knit_rows(take survey.chart.rows, assign_carriers(sets, job.limits.kept), job)
 
   program = Program.of(job.setup, rows) else panic("the planned rows can be knitted")
   if not job.limits.are_met_by(program) { panic("the plan is within its limits") }
 
-  // The proof doesn't rest on the check below, which is kept since it costs next to nothing.
+  // The proof doesn't rest on the check below, which stays since it costs next to nothing.
   prove cost == error + job.swap_cost * program.swap_count() by {
     a_program_costs_what_its_sets_do(program.rows, sets, charted, job, sets.size)
   }
