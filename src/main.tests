@@ -4,6 +4,16 @@ import random
 import server/scenarios { read_file_bytes, run_command, write_file }
 import ./harness { steady, refusal, with_tool }
 
+// An option's comment is only its help if its record says `is cli.Cli` in its own module.
+test "each command's help describes its options" with scenarios {
+  command = each("knit", "show", "recolor")
+  with_tool(() => {
+    result = run_command("{command} --help")
+    expect result.exit_code == 0
+    expect result.stdout.contains("--preview PATH  where to write a PNG of the knitted fabric")
+  })
+}
+
 test "a second --from, --to or --yarns is refused, and nothing is written" with scenarios {
   (command, option) = each(
     ("recolor p.knit --from Fern --to Olive --from Navy --to Claret", "--from"),
