@@ -116,15 +116,15 @@ fn colors_of(program: Program, row: Size) -> List<Rgb> {
 }
 
 // Where a stitch is in a History, and where its first pixel is in the bytes.
-data Place { stitch: u32 = 0, byte: u32 = 0 }
+data Position { stitch: u32 = 0, byte: u32 = 0 }
 
-// The lines so far, with the latest place of each carrier and of each hash of four stitches.
+// The lines so far, with the latest position of each carrier and of each hash of four stitches.
 type History {
   width: Size,
   zoom: Size,
   carriers: List<u8>,
-  by_carrier: [Place; max_carriers] = [Place {}; max_carriers],
-  by_hash: [Place; 1024] = [Place {}; 1024],
+  by_carrier: [Position; max_carriers] = [Position {}; max_carriers],
+  by_hash: [Position; 1024] = [Position {}; 1024],
   cells: ProofOnly<List<Cell>>,
 }
   claim @zoom > 0 and are_lines(@cells, @width)
@@ -169,10 +169,10 @@ simd fn History.forget_swapped(edit self, y: Size, before: Row, after: Row) {
 simd fn History.add_line(edit self, y: Size, stitches: [u8], colors: [Rgb], edit part: Part) {
   proved require stitches.size == @width and is_line(@cells, @start_of(y), stitches, colors)
   proved require are_written(@carriers, @horizon(y), @start_of(y), @cells, colors)
-  proved require @has_places_before(@start_of(y) + 1)
+  proved require @has_positions_before(@start_of(y) + 1)
   proved require part.bytes == bytes_of(@cells[..@start_of(y)], @zoom)
   claim are_written(@carriers, @horizon(y + 1), @start_of(y + 1), @cells, colors)
-  claim @has_places_before(@start_of(y + 1) + 1)
+  claim @has_positions_before(@start_of(y + 1) + 1)
   claim part.bytes == bytes_of(@cells[..@start_of(y + 1)], @zoom)
 
   start = y * (1 + @width) + 1
@@ -195,7 +195,7 @@ simd fn History.add_line(edit self, y: Size, stitches: [u8], colors: [Rgb], edit
   line = Line { y, end, size: line_size, longest: (max_match / stitch_size).clamp(1, tile), colors }
   var at = start, byte = y * line_size + 1
   while at < end {
-    invariant start <= at <= end and @carriers == written and @has_places_before(at)
+    invariant start <= at <= end and @carriers == written and @has_positions_before(at)
     invariant byte == offset_of(at, @cells, @zoom)
       and byte <= all.size
       and part.bytes == all[..byte]
@@ -235,9 +235,9 @@ inline fn add_block(edit part: Part, color: Rgb, size: Size) {
 
 // Returns how many stitches can be repeated, which may be none, and from how many bytes back.
 inline fn History.best_match(edit self, at: Size, byte: Size, line: Line) -> (Size, Int) {
-  proved require @is_in_line(at, line.y, line.colors) and @has_places_before(at)
+  proved require @is_in_line(at, line.y, line.colors) and @has_positions_before(at)
   proved require byte == offset_of(at, @cells, @zoom) and line.size == 1 + @width * (3 * @zoom)
-  claim @carriers == old @carriers and @has_places_before(at + 1)
+  claim @carriers == old @carriers and @has_positions_before(at + 1)
   claim @is_good_match(at, result.0, result.1, line.y)
 
   // Repeating the last pixel takes the fewest bits, so the others have to beat it clearly.
@@ -262,21 +262,21 @@ inline fn History.best_match(edit self, at: Size, byte: Size, line: Line) -> (Si
   }
 
   if to_beat >= line.longest { return (length, distance) }
-  earlier = @swap_places(at, byte, length == 0)
+  earlier = @remember(at, byte, length == 0)
   found = min(shared_length(@carriers, earlier.stitch, at), line.longest)
   if found <= to_beat or byte - earlier.byte > max_distance { return (length, distance) }
   proof same_carriers_are_a_match(self, earlier.stitch, at, found, line.y, line.colors)
   (found, byte - earlier.byte)
 }
 
-// Remembers this place, and returns the latest one that may start with the same stitches. If
+// Remembers this position, and returns the latest one that may start with the same stitches. If
 // `needs_any` is true, that may be just the first of them.
-inline fn History.swap_places(edit self, at: Size, byte: Size, needs_any: Bool) -> Place {
-  proved require @has_places_before(at) and byte == offset_of(at, @cells, @zoom)
-  claim @carriers == old @carriers and @has_places_before(at + 1)
+inline fn History.remember(edit self, at: Size, byte: Size, needs_any: Bool) -> Position {
+  proved require @has_positions_before(at) and byte == offset_of(at, @cells, @zoom)
+  claim @carriers == old @carriers and @has_positions_before(at + 1)
   claim result.stitch < at and result.byte == offset_of(result.stitch, @cells, @zoom)
 
-  here = Place { stitch: u32(at), byte: u32(byte) }
+  here = Position { stitch: u32(at), byte: u32(byte) }
   hash = (@carriers.load_le32(at) *% 0x9e37_79b1) >> 22
   earlier = replace(edit @by_hash[hash], here)
   if not needs_any { return earlier }
@@ -285,7 +285,7 @@ inline fn History.swap_places(edit self, at: Size, byte: Size, needs_any: Bool) 
   if is_useless { latest } else { earlier }
 }
 
-// Returns how many stitches from two places are the same, up to a tile.
+// Returns how many stitches from two positions are the same, up to a tile.
 inline fn shared_length(carriers: [u8], first: Size, second: Size) -> Size {
   claim are_same(carriers, first, second, result)
 

@@ -46,7 +46,7 @@ pub simd fn BoxSearch.new(strip: Strip, palette: Strip) -> BoxSearch {
   }
 
   var cache = Cache { strip, palette, starts: List.filled(palette.size, u16(0)) }
-  cache.errors.reserve(min(min(palette.size, 96) * strip.blocks.size, max_kept_blocks))
+  cache.errors.reserve(min(min(palette.size, usual_tries) * strip.blocks.size, max_cached_blocks))
   fit = List.filled(strip.blocks.size, [u16.max_value(); lanes])
   ceilings = List.filled(palette.blocks.size, [u32.max_value(); lanes])
   BoxSearch {
@@ -122,11 +122,11 @@ inline fn BoxSearch.refit(edit self, yarns: [YarnId]) {
   var starts = [Size(0); max_carriers]
   added = if is_growing { yarns.last_items(1) } else { yarns }
   for at, yarn in added { starts[at] = @cache.start_of(yarn) }
-  (first, kept) = (@cache.errors[starts[0]..starts[0] + @fit.size], @cache.errors[..])
+  (first, cached) = (@cache.errors[starts[0]..starts[0] + @fit.size], @cache.errors[..])
   for at, edit fit in @fit {
     var least = first[at]
     if is_growing { lower(edit least, fit) }
-    for start in starts[1..added.size] { lower(edit least, kept[start + at]) }
+    for start in starts[1..added.size] { lower(edit least, cached[start + at]) }
     fit = least
   }
 }
@@ -220,9 +220,13 @@ inline fn gain_with(fit: [Lanes], errors: [Lanes]) -> u32 {
   sum_of(totals)
 }
 
-// The most blocks of errors that are kept, which take a megabyte. That's enough for the widest
+// The cache starts with room for this many yarns, so that it hardly ever has to grow. In a
+// photograph with a stock of 120, 99 searches in 100 try no more than 60.
+const usual_tries = 96
+
+// The most blocks of errors that are cached, which take a megabyte. That's enough for the widest
 // strip in a yarn for each carrier.
-const max_kept_blocks = 16_384
+const max_cached_blocks = 16_384
 
 // Each stitch's error with the yarns that have been tried, and 0 for the strip's padding.
 type Cache {
@@ -233,7 +237,7 @@ type Cache {
 }
 
 inline fn Cache.make_room(edit self, yarns: Size) {
-  if @errors.size + yarns * @strip.blocks.size > max_kept_blocks {
+  if @errors.size + yarns * @strip.blocks.size > max_cached_blocks {
     @errors.clear()
     @starts.fill(0)
   }

@@ -20,8 +20,9 @@ pub inline fn Rgb.put(self, edit levels: [u8], x: Int) {
 // lightness.
 pub const lightness_steps = 140
 pub const chroma_steps = 2 * lightness_steps
+pub const max_chroma = 150
 pub type Lightness = u8 where it <= lightness_steps
-pub type Chroma = u8 where it <= 150
+pub type Chroma = u8 where it <= max_chroma
 
 // Where gray lies on the two chroma axes, which are shifted so that no sRGB color is negative.
 pub const gray_redness = 68

@@ -2,8 +2,7 @@
 // rounded to the wrong step. The others are certain to be what `Light.shade` gives.
 
 import masks
-import ./color { Rgb, chroma_steps, gray_redness, gray_yellowness }
-import ./color { lightness_steps }
+import ./color { Rgb, chroma_steps, gray_redness, gray_yellowness, lightness_steps, max_chroma }
 import ./strip { Block, lanes }
 
 // The most that one rounding can change a single-precision number by, as a share of it.
@@ -126,10 +125,10 @@ pub inline fn shades_of(lights: [Lights], uncertainty: F32) -> (Block, u32) {
   var block = Block {}
   for k in 0..lanes {
     (lightness, redness, yellowness) = (steps[0][k], steps[1][k], steps[2][k])
-    fits = lightness <= 140 and max(redness, yellowness) <= 150
-    block.lightness[k] = if lightness <= 140 { u8(lightness) } else { 0 }
-    block.redness[k] = if redness <= 150 { u8(redness) } else { 0 }
-    block.yellowness[k] = if yellowness <= 150 { u8(yellowness) } else { 0 }
+    fits = lightness <= lightness_steps and max(redness, yellowness) <= max_chroma
+    block.lightness[k] = if lightness <= lightness_steps { u8(lightness) } else { 0 }
+    block.redness[k] = if redness <= max_chroma { u8(redness) } else { 0 }
+    block.yellowness[k] = if yellowness <= max_chroma { u8(yellowness) } else { 0 }
     margins[k] = if fits { margins[k] } else { 1.0 }
   }
 

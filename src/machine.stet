@@ -96,11 +96,11 @@ pub proof fn swap_counts_agree(before: YarnSet, after: YarnSet, loaded: [YarnId]
 pub proof fn detours_save_nothing(first: YarnSet, middle: YarnSet, last: YarnSet) {
   claim set_swaps(first, last) <= set_swaps(first, middle) + set_swaps(middle, last)
 
-  kept = last.filter(yarn => yarn != no_yarn and not first.has(yarn) and middle.has(yarn))
+  stayed = last.filter(yarn => yarn != no_yarn and not first.has(yarn) and middle.has(yarn))
   loaded = middle.filter(yarn => yarn != no_yarn and not first.has(yarn))
 
-  pigeonhole(kept, yarn => yarn, loaded)
-  prove set_swaps(first, last) <= kept.size + set_swaps(middle, last)
+  pigeonhole(stayed, yarn => yarn, loaded)
+  prove set_swaps(first, last) <= stayed.size + set_swaps(middle, last)
 }
 
 pub inline fn count_set_swaps(before: YarnSet, after: YarnSet) -> u16 {

@@ -63,7 +63,7 @@ fn repeated_option() -> Text? {
 }
 
 fn run(command: Command) {
-  // Each file that the user asked for is written, and the preview is kept off the program's.
+  // Each file that the user asked for is written, and the preview isn't put in the program's.
   claim if succeeds and command is not :show(_, _) {
     outputs.save_program(command.program_file(), _) returned _
   }

@@ -26,7 +26,7 @@ pub spec fn are_scored(stages: [Stage], start: Int, chart: [Shades], job: Job) -
     and every at, stage in stages { is_scored(stage, chart[start + at], job) }
 }
 
-// Whether a row has kept its candidates, and any new ones have their true errors as scores.
+// Whether a row still has its candidates, and any new ones have their true errors as scores.
 pub spec fn adds_true_scores(stage: Stage, earlier: Stage, row: Shades, palette: Strip) -> Bool {
   stage.swap_cost == earlier.swap_cost
     and earlier.candidates.is_prefix_of(stage.candidates)

@@ -42,6 +42,11 @@ pub fn cheapest(edit rows: [Stage], max_swaps: SwapLimit?, edit price: SwapCost)
   cheapest_with_toll(rows, limit, price)
 }
 
+// The first ceiling is over the floor by the toll divided by this. A low ceiling is quick to try,
+// since few routes fit under it, and each one that fails is raised fourfold. So this only has to be
+// small beside the price of a swap. Any number gives the same cost.
+const first_slack_divisor = 64
+
 fn cheapest_with_toll(rows: [Stage], limit: SwapLimit, price: SwapCost) -> Schedule {
   require rows.size > 0, have_one_swap_cost(rows), price >= rows[0].swap_cost
   claim is_cheapest_within(result, rows, limit)
@@ -61,7 +66,7 @@ fn cheapest_with_toll(rows: [Stage], limit: SwapLimit, price: SwapCost) -> Sched
   }
 
   least = (floors[rows.size - 1].min() else panic("a row has candidates")) - toll * limit
-  var slack = toll / 64
+  var slack = toll / first_slack_divisor
   loop {
     terms = Terms { swap_cost, toll, limit, ceiling: least + slack }
     if cheapest_under(rows, floors, terms) is some(found) { return found }
@@ -183,7 +188,7 @@ const no_route = 1 << 60
 // `fewest` swaps, then in one more, and so on. With their tolls, none of these is under `least`.
 data Front { pick: Size, yarns: YarnSet, fewest: Size, costs: List<Int>, least: Int }
 
-// Every row's fronts could take gigabytes, so they're only kept for one row in this many. The rest
+// Every row's fronts could take gigabytes, so they're only saved for one row in this many. The rest
 // are worked out again when they're needed.
 const span = 256
 

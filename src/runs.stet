@@ -1,4 +1,4 @@
-// A line of stitches as runs of equal shades, which is how flat colors are kept and scored.
+// A line of stitches as runs of equal shades, which is how flat colors are stored and scored.
 
 import masks
 import ./color { Shade }
@@ -47,21 +47,21 @@ pub spec fn Runs.shade(self, column: Int) -> Shade {
 pub simd fn Runs.of(size: Extent, shades: [Block], columns: [u16]) -> Runs {
   require 1 <= columns.size <= min(max_shades, shades.size * lanes), columns[0] == 0
 
-  var kept = [Block {}; max_shades / lanes], firsts = [u16(0); max_shades + 1], count: Size = 0
+  var distinct = [Block {}; max_shades / lanes], firsts = [u16(0); max_shades + 1], count: Size = 0
   for number in 0..columns.size.ceil_div(lanes) {
     var changes = changes_in(shades, number)
     while changes != 0 {
       lane = changes.trailing_zeros()
       changes &= changes - 1
       if number * lanes + lane >= columns.size { break }
-      kept[count / lanes].set(count % lanes, shades[number].at(lane))
+      distinct[count / lanes].set(count % lanes, shades[number].at(lane))
       firsts[count] = columns[number * lanes + lane]
       count += 1
     }
   }
 
   firsts[count] = u16(size)
-  Runs.between(firsts[..=count], Strip.padded(count, copy kept[..count.ceil_div(lanes)]))
+  Runs.between(firsts[..=count], Strip.padded(count, copy distinct[..count.ceil_div(lanes)]))
 }
 
 // Each run goes from one of the edges to the next.

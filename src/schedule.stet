@@ -2,9 +2,9 @@
 // swaps together cost as little as they can.
 //
 // A route to a candidate is dropped if it's no dearer to take the cheapest route instead, and then
-// swap to that candidate's yarns. That leaves about three in a row. Their costs are kept as extras
-// over the cheapest, so a change to one row is usually forgotten a few rows later. That lets each
-// core work on its own rows, and a later round skip the rows that it hasn't touched.
+// swap to that candidate's yarns. That leaves about three in a row. Their costs are stored as
+// extras over the cheapest, so a change to one row is usually forgotten a few rows later. That lets
+// each core work on its own rows, and a later round skip the rows that it hasn't touched.
 
 import ./machine { YarnSet, count_set_swaps, detours_save_nothing, set_swaps }
 
@@ -354,7 +354,7 @@ proof fn following_routes_costs(rows: [Stage], picks: [Size], path: [Size], row:
   if row > 0 { following_routes_costs(rows, picks, path, row - 1) }
 }
 
-// However a sequence gets to a row's candidate, one of the kept routes and some swaps do as well.
+// However a sequence gets to a row's candidate, one of its routes and some swaps do as well.
 proof fn routes_are_cheapest(rows: [Stage], picks: [Size], row: Int) {
   require are_linked(rows, rows.size), have_one_swap_cost(rows), 0 <= row < rows.size
   claim if is_sequence(rows, picks) {

@@ -96,7 +96,7 @@ inline fn add_counted(edit sums: Sums, numbers: Lanes, counts: Lanes?) {
 }
 
 // Where each of a set's yarns is in a list of them. A lane with no yarn repeats the first.
-type Places = [u16; max_carriers]
+type Indexes = [u16; max_carriers]
 
 // Returns a row's error with each of some sets of yarns.
 pub simd fn errors_of_sets(row: Shades, palette: Strip, sets: [YarnSet]) -> List<u32> {
@@ -104,7 +104,7 @@ pub simd fn errors_of_sets(row: Shades, palette: Strip, sets: [YarnSet]) -> List
   claim every at, set in sets { result[at] == row_error(row, palette, set) }
 
   // The sets share most of their yarns, so each yarn's errors are only worked out once.
-  (yarns, places) = list_yarns(sets)
+  (yarns, indexes) = list_yarns(sets)
   shades = yarns.map(yarn => palette.at(yarn))
   var errors = List.filled(yarns.size, [u16(0); lanes])
   var sums = List.filled(sets.size, [u32(0); lanes / 2])
@@ -112,7 +112,7 @@ pub simd fn errors_of_sets(row: Shades, palette: Strip, sets: [YarnSet]) -> List
     invariant every i, set in sets { is_total(sums[i], number, row, palette, set) }
 
     for at, shade in shades { errors[at] = block_errors(block, shade) }
-    for at, members in places {
+    for at, members in indexes {
       invariant every i, set in sets { is_total(sums[i], number + Int(i < at), row, palette, set) }
 
       least = least_at(members, errors)
@@ -129,21 +129,21 @@ pub simd fn errors_of_sets(row: Shades, palette: Strip, sets: [YarnSet]) -> List
   sums.map(totals => sum_of(totals))
 }
 
-inline fn list_yarns(sets: [YarnSet]) -> (List<YarnId>, List<Places>) {
+inline fn list_yarns(sets: [YarnSet]) -> (List<YarnId>, List<Indexes>) {
   claim result.1.size == sets.size
-    and every at, set in sets { are_places(result.1[at], result.0, set) }
+    and every at, set in sets { are_indexes(result.1[at], result.0, set) }
 
-  var yarns = List<YarnId>(), places = List<Places>()
+  var yarns = List<YarnId>(), indexes = List<Indexes>()
   yarns.reserve(sets.size * max_carriers)
-  places.reserve(sets.size)
-  for set in sets { places.push(find_or_add(set, edit yarns)) }
+  indexes.reserve(sets.size)
+  for set in sets { indexes.push(find_or_add(set, edit yarns)) }
 
-  (yarns, places)
+  (yarns, indexes)
 }
 
-inline fn find_or_add(set: YarnSet, edit yarns: List<YarnId>) -> Places {
+inline fn find_or_add(set: YarnSet, edit yarns: List<YarnId>) -> Indexes {
   require set[0] != no_yarn
-  claim are_places(result, yarns, set) and (old yarns).is_prefix_of(yarns)
+  claim are_indexes(result, yarns, set) and (old yarns).is_prefix_of(yarns)
 
   var found = [u16(0); max_carriers]
   for lane, yarn in set {
@@ -159,12 +159,12 @@ inline fn find_or_add(set: YarnSet, edit yarns: List<YarnId>) -> Places {
   found
 }
 
-inline fn least_at(places: Places, errors: [Lanes]) -> Lanes {
-  claim is_least_at(result, places, errors)
+inline fn least_at(indexes: Indexes, errors: [Lanes]) -> Lanes {
+  claim is_least_at(result, indexes, errors)
 
-  var least = copy errors[places[0]]
+  var least = copy errors[indexes[0]]
   for lane in 1..max_carriers {
-    other = errors[places[lane]]
+    other = errors[indexes[lane]]
     for k in 0..lanes { least[k] = min(least[k], other[k]) }
   }
 
@@ -484,22 +484,22 @@ inline fn nearest_in_block(block: Block, shades: [Shade], carriers: [u8]) -> [u8
   claim every k in 0..lanes { is_first_nearest(result[k], block.at(k), shades, carriers) }
 
   var least = [u16.max_value(); lanes], nearest = [u16(0); lanes]
-  spec var places = [0; lanes]
+  spec var ranks = [0; lanes]
   for at, shade in shades {
     invariant every k in 0..lanes {
       if at == 0 {
         least[k] == no_fit
       } else {
-        is_first_least(places[k], block.at(k), shades[..at])
-          and nearest[k] == carriers[places[k]]
-          and least[k] == error_between(block.at(k), shades[places[k]])
+        is_first_least(ranks[k], block.at(k), shades[..at])
+          and nearest[k] == carriers[ranks[k]]
+          and least[k] == error_between(block.at(k), shades[ranks[k]])
       }
     }
 
     errors = block_errors(block, shade)
     carrier = u16(carriers[at])
     for k in 0..lanes {
-      spec places[k] = if errors[k] < least[k] { at } else { places[k] }
+      spec ranks[k] = if errors[k] < least[k] { at } else { ranks[k] }
       nearest[k] = if errors[k] < least[k] { carrier } else { nearest[k] }
       least[k] = min(least[k], errors[k])
     }
@@ -510,14 +510,14 @@ inline fn nearest_in_block(block: Block, shades: [Shade], carriers: [u8]) -> [u8
   narrow
 }
 
-spec fn is_first_least(place: Int, shade: Shade, shades: [Shade]) -> Bool {
-  0 <= place < shades.size and every at, other in shades {
-    error_between(shade, shades[place]) + Int(at < place) <= error_between(shade, other)
+spec fn is_first_least(rank: Int, shade: Shade, shades: [Shade]) -> Bool {
+  0 <= rank < shades.size and every at, other in shades {
+    error_between(shade, shades[rank]) + Int(at < rank) <= error_between(shade, other)
   }
 }
 
 spec fn is_first_nearest(carrier: u8, shade: Shade, shades: [Shade], carriers: [u8]) -> Bool {
-  any place in 0..carriers.size {
-    carriers[place] == carrier and is_first_least(place, shade, shades)
+  any rank in 0..carriers.size {
+    carriers[rank] == carrier and is_first_least(rank, shade, shades)
   }
 }

@@ -159,14 +159,14 @@ spec fn are_written(carriers: [u8], start: Int, end: Int, cells: [Cell], colors:
     }
 }
 
-spec fn are_places(places: [Place], end: Int, cells: [Cell], zoom: Size) -> Bool {
-  every place in places {
-    place.stitch < end and place.byte == offset_of(place.stitch, cells, zoom)
+spec fn are_positions(positions: [Position], end: Int, cells: [Cell], zoom: Size) -> Bool {
+  every position in positions {
+    position.stitch < end and position.byte == offset_of(position.stitch, cells, zoom)
   }
 }
 
-spec fn History.has_places_before(self, end: Int) -> Bool {
-  are_places(@by_carrier, end, @cells, @zoom) and are_places(@by_hash, end, @cells, @zoom)
+spec fn History.has_positions_before(self, end: Int) -> Bool {
+  are_positions(@by_carrier, end, @cells, @zoom) and are_positions(@by_hash, end, @cells, @zoom)
 }
 
 // Whether a line's stitches have been written, and `at` is one of them.

@@ -120,14 +120,14 @@ proof fn runs_add_up(count: Int, row: Shades, runs: Runs, palette: Strip, yarns:
 
 // ## Sets that share their yarns
 
-spec fn is_place(place: u16, yarns: [YarnId], set: YarnSet, lane: Int) -> Bool {
+spec fn is_index(index: u16, yarns: [YarnId], set: YarnSet, lane: Int) -> Bool {
   0 <= lane < max_carriers
-    and place < yarns.size
-    and yarns[place] == if set[lane] == no_yarn { set[0] } else { set[lane] }
+    and index < yarns.size
+    and yarns[index] == if set[lane] == no_yarn { set[0] } else { set[lane] }
 }
 
-spec fn are_places(places: Places, yarns: [YarnId], set: YarnSet) -> Bool {
-  every lane in 0..max_carriers { is_place(places[lane], yarns, set, lane) }
+spec fn are_indexes(indexes: Indexes, yarns: [YarnId], set: YarnSet) -> Bool {
+  every lane in 0..max_carriers { is_index(indexes[lane], yarns, set, lane) }
 }
 
 spec fn are_yarn_errors(errors: [Lanes], block: Block, palette: Strip, yarns: [YarnId]) -> Bool {
@@ -136,23 +136,23 @@ spec fn are_yarn_errors(errors: [Lanes], block: Block, palette: Strip, yarns: [Y
   }
 }
 
-spec fn is_least_at(least: Lanes, places: [u16], errors: [Lanes]) -> Bool {
-  places.all(place => place < errors.size) and every k in 0..lanes {
-    places.all(place => least[k] <= errors[place][k])
-      and places.any(place => least[k] == errors[place][k])
+spec fn is_least_at(least: Lanes, indexes: [u16], errors: [Lanes]) -> Bool {
+  indexes.all(index => index < errors.size) and every k in 0..lanes {
+    indexes.all(index => least[k] <= errors[index][k])
+      and indexes.any(index => least[k] == errors[index][k])
   }
 }
 
 proof fn the_least_is_the_nearest(
   least: Lanes,
-  places: Places,
+  indexes: Indexes,
   errors: [Lanes],
   block: Block,
   palette: Strip,
   yarns: [YarnId],
   set: YarnSet,
 ) {
-  require is_least_at(least, places, errors), are_places(places, yarns, set)
+  require is_least_at(least, indexes, errors), are_indexes(indexes, yarns, set)
   require are_yarn_errors(errors, block, palette, yarns)
   claim are_least_errors(least, block, palette, set)
 }
