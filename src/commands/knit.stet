@@ -36,11 +36,7 @@ pub fn run(artwork: cli.File, options: Knit) {
   claim before outputs.save_program(_, packed) {
     packing.decode(packed) returns program
       and last read_stock returned yarns
-      and program.setup.stock == yarns
-      and program.setup.carriers
-        == min(min(options.carriers, yarns.size), options.max_yarns else max_count)
-      and program.setup.width == options.width
-      and program.setup.stitch == options.stitch
+      and is_as_asked(program.setup, options, yarns)
   }
 
   // That program keeps to the user's limits.
@@ -71,7 +67,19 @@ pub fn run(artwork: cli.File, options: Knit) {
   survey = read_artwork(artwork, job)
   outputs.check(options.out, options.preview, [artwork, options.yarns])
   Plan { program, error, cost, .. } = planner.plan(survey, job)
+
+  // This is quicker to prove of the plan than of the bytes that it's packed into.
+  prove is_within_limits(program, options)
   outputs.deliver(program, options.out, options.preview, :costs(error, cost))
+}
+
+// Whether a setup has the user's stock, width and stitch, and as many of their carriers as it can
+// fill.
+spec fn is_as_asked(setup: Setup, options: Knit, yarns: Stock) -> Bool {
+  setup.stock == yarns
+    and setup.carriers == min(min(options.carriers, yarns.size), options.max_yarns else max_count)
+    and setup.width == options.width
+    and setup.stitch == options.stitch
 }
 
 // Whether a program is within the limits as the user gave them.
@@ -90,7 +98,13 @@ spec fn have_names(yarns: [YarnId], names: [Text], stock: Stock) -> Bool {
 
 fn job_of(options: Knit, take yarns: Stock) -> Job {
   claim if succeeds {
-    result.swap_cost == options.swap_cost and result.limits.max_swaps == options.max_swaps
+    is_as_asked(result.setup, options, old yarns)
+      and identical(result.palette, palette_of(result.setup.stock))
+      and result.swap_cost == options.swap_cost
+      and result.limits.max_swaps == options.max_swaps
+      and result.limits.max_yarns == options.max_yarns
+      and result.limits.kept.size == options.keep.size
+      and have_names(result.limits.kept, options.keep, result.setup.stock)
   }
 
   limits = limits_of(options, yarns)
