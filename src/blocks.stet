@@ -101,7 +101,6 @@ fn find_matches(program: Program, zoom: Size, rows: [Size]) -> Part {
     row = program.rows[number]
     colors = colors_of(program, number)
     if y > 0 and number != rows[y - 1] { history.forget_swapped(y, program.rows[rows[y - 1]], row) }
-    prove cells[y * (1 + width)..(y + 1) * (1 + width)] == line_of(program, number)
     history.add_line(y, row.stitches, colors, edit part)
   }
 

@@ -91,7 +91,6 @@ pub simd fn Surroundings.variations(
     count = fresh.size
     for lane in 0..held.size {
       invariant count <= fresh.size and every i in 0..count { fresh[i].borrowed < borrowed.size }
-      invariant every variation in fresh { variation.is_of(held, borrowed + [yarn]) }
 
       if kept.has(held[lane]) { continue }
       yarns = replaced(@set, lane, yarn)

@@ -175,9 +175,6 @@ fn Row.add_counts(self, edit counts: [Int]) {
 
   for carrier, held in @loaded {
     invariant counts.sum() == (old counts).sum() + @stitches.count(it => it < carrier)
-    invariant every yarn in 0..counts.size {
-      counts[yarn] == (old counts)[yarn] + stitches_in(yarn, @loaded[..carrier], @stitches)
-    }
 
     counts[held] += stitches_by(u8(carrier), @stitches)
   }

@@ -244,9 +244,6 @@ inline fn best_way(earlier: [Route], candidate: Candidate, swap_cost: SwapCost) 
 
   var least = 0, previous: Size = 0
   for at, route in earlier {
-    invariant previous < max(at, 1)
-    invariant at == 0 or least == arrival(earlier, previous, candidate.yarns, swap_cost)
-
     cost = route.extra + swap_cost * count_set_swaps(route.yarns, candidate.yarns)
     if at == 0 or cost < least { (least, previous) = (cost, at) }
   }

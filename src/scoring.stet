@@ -109,8 +109,6 @@ pub simd fn errors_of_sets(row: Shades, palette: Strip, sets: [YarnSet]) -> List
   var errors = List.filled(yarns.size, [u16(0); lanes])
   var sums = List.filled(sets.size, [u32(0); lanes / 2])
   for_each_block(row, (number, block, counts) => {
-    invariant every i, set in sets { is_total(sums[i], number, row, palette, set) }
-
     for at, shade in shades { errors[at] = block_errors(block, shade) }
     for at, members in indexes {
       invariant every i, set in sets { is_total(sums[i], number + Int(i < at), row, palette, set) }

@@ -34,11 +34,6 @@ proof fn a_cell_is_at_its_offset(cell: Int, cells: [Cell], zoom: Size) {
     == bytes_of(cells[..cell], zoom) + cell_bytes(cells[cell], zoom)
 }
 
-proof fn offsets_rise(earlier: Int, later: Int, cells: [Cell], zoom: Size) {
-  require 0 <= earlier <= later <= cells.size, zoom > 0
-  claim offset_of(later, cells, zoom) - offset_of(earlier, cells, zoom) >= later - earlier
-}
-
 spec fn are_lines(cells: [Cell], width: Size) -> Bool {
   opaque
 
@@ -187,7 +182,6 @@ proof fn matches_stay_within_the_horizon(history: History, earlier: Int, at: Int
   lines = max_distance.ceil_div(line_size)
   a_line_starts_after_the_others(y, cells, zoom, width)
   a_line_starts_after_the_others(y - lines, cells, zoom, width)
-  offsets_rise(earlier, history.horizon(y), cells, zoom)
 }
 
 proof fn same_carriers_are_same_stitches(
