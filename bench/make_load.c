@@ -1,5 +1,5 @@
-// Writes the load for time_load.py into the working folder: ten pictures like photographs, ten
-// flat illustrations and a stock of 120 yarns. The PNGs have libpng's usual filters and compression.
+// Writes the load for time_load.py into the working folder: ten pictures like photographs, ten flat
+// illustrations and a stock of 120 yarns. The PNGs have libpng's usual filters and compression.
 //
 //   cc -O2 make_load.c -lpng -lm -o make_load
 

@@ -9,7 +9,7 @@ import ./program { Program, Row, Setup, is_loaded_in, total_carrier_swaps, yarns
 
 pub data Change { from: YarnId, to: YarnId } where from != to
 
-// What the owner asks of a recolored program.
+// What a recolored program has to be.
 pub spec fn is_recoloring(after: Program, before: Program, change: Change) -> Bool {
   stock = before.setup.stock
   after.setup.width == before.setup.width
