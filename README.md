@@ -1,38 +1,53 @@
 # yarnfit
 
-Turns a PNG into a stitch program for a knitting machine that carries only a few yarns at a time. It
-picks each row's yarns from your stock, and swaps one only where the picture gains enough to pay for
-the stop.
+yarnfit turns a picture into a stitch program for a knitting machine that can hold only a few yarns
+at a time. You give it a PNG and a list of the yarns that you have in stock, and it decides which
+yarn knits each stitch.
+
+The machine holds each yarn on a *carrier*, so a row can only use as many yarns as there are
+carriers. Between two rows, the operator can stop the machine and put a different yarn on a carrier,
+which is called a *swap*. Swaps give the picture more colors, but they slow the work down. So
+yarnfit puts a price on each swap, and makes one only where the picture gains enough to pay for it.
+
+## Knitting a picture
+From the top of this project, build the program and knit the example:
 
     stet build -o tmp/yarnfit
     tmp/yarnfit knit example/lighthouse.png --yarns example/yarns.txt \
       --out tmp/lighthouse.knit --preview tmp/lighthouse.png
-    tmp/yarnfit show tmp/lighthouse.knit
-    tmp/yarnfit recolor tmp/lighthouse.knit --from Fern --to Olive --out tmp/olive.knit
 
-`knit` writes the packed program and a preview that's decoded from it. It prints the swaps, how
-many yarns are ever on a carrier, the stitches in each yarn, the color error and the total cost.
-`show` reads a saved program, prints its counts and a list of its swaps, and takes `--preview` too.
-`recolor` changes one yarn in a saved program. All three exit with 2 for bad input, and with 3 if
-they can't write their output. A closed pipe ends them with 141, as it does other commands.
+This saves the program for the machine in tmp/lighthouse.knit, and a picture of the knitted fabric
+in tmp/lighthouse.png. It also prints a report, which starts like this:
 
-| `knit`'s option | Default | Meaning |
+    width            200
+    rows             267
+    carriers           4
+    swaps             39
+    yarns             22
+    stitches       53400
+                     207  #16161a Black
+                     877  #8b8f96 Pewter
+
+`yarns` counts those that are ever on a carrier, and the lines after `stitches` give the stitches in
+each yarn. The report ends with the color `error`, which says how far the fabric is from the
+artwork, and the `cost`, which is that error plus the price of the swaps. Knitting a black stitch
+for a white one is 19,600 points of error, and a near miss is about 100.
+
+| Option | Default | Meaning |
 |-|-|-|
-| `--yarns FILE` | | The stock, with a line such as `#b3202c Holly red` for each yarn. A second list is refused |
-| `--width N` | 200 | Stitches in a row. The number of rows follows from the proportions |
-| `--stitch W:H` | 4:3 | A stitch's width to its height. A gauge of 28 stitches by 36 rows is `36:28` |
-| `--carriers N` | 4 | Yarns that the machine carries at once, up to 8 |
-| `--swap-cost N` | 10000 | The color error that one swap is worth. Raise it for fewer swaps |
-| `--max-swaps N` | | The most swaps, from 0 to 1000. One that doesn't pay still isn't made |
-| `--max-yarns N` | | The most yarns that are ever on a carrier, knitted or idle, from 1 to 65535. They're chosen from the whole stock |
-| `--keep NAME` | | A yarn that stays on a carrier from the first row to the last. Repeat it for more. They take carriers 1, 2 and so on, and count toward `--max-yarns` |
+| `--yarns FILE` | | This is the stock, with a line such as `#b3202c Holly red` for each yarn. |
+| `--width N` | 200 | A row has this many stitches. The number of rows follows from the proportions. |
+| `--stitch W:H` | 4:3 | This is a stitch's width to its height. A gauge of 28 stitches by 36 rows is `36:28`. |
+| `--carriers N` | 4 | The machine has this many carriers, up to 8. If the stock or `--max-yarns` has fewer yarns, the program uses one carrier for each. |
+| `--swap-cost N` | 10000 | One swap is worth this much color error. Raise it for fewer swaps. |
+| `--max-swaps N` | | The program makes at most this many swaps, from 0 to 1000. |
+| `--max-yarns N` | | At most this many yarns, from 1 to 65535, are ever on a carrier, knitted or idle. They're chosen from the whole stock. |
+| `--keep NAME` | | This yarn is *kept* on its carrier from the first row to the last. Repeat the option to keep more. They take carriers 1, 2 and so on, and count toward `--max-yarns`. |
 
-A stitch's error is its squared distance from the artwork in Oklab, with the two chroma axes doubled.
-Black for white is 19,600 points, and a near miss is about 100. To knit pixel art one stitch to a
+The artwork can have any number of pixels, and isn't dithered. To knit pixel art one stitch to a
 pixel, give its width and `--stitch 1:1`.
 
-The limits work alone or together. The yarns that they lead to are good, but may not be the best.
-The example costs:
+The limits work alone or together, and they cost the example this much:
 
 | Limits | Swaps | Yarns | Cost |
 |-|-|-|-|
@@ -41,52 +56,88 @@ The example costs:
 | `--max-swaps 8` | 8 | 12 | 8,609,517 |
 | `--max-yarns 12 --max-swaps 12` | 12 | 12 | 7,856,109 |
 
-## Changing one yarn
-    yarnfit recolor PROGRAM --from NAME --to NAME --out FILE [--preview FILE]
+## Working with a saved program
+    tmp/yarnfit show tmp/lighthouse.knit
+    tmp/yarnfit recolor tmp/lighthouse.knit --from Fern --to Olive --out tmp/olive.knit
 
-Every stitch in the old yarn is knitted in the new one, and every other stitch keeps its yarn. The
-operator loads the new yarn instead of the old, even where it was idle. Nothing is planned again, so
-the artwork isn't needed. It prints and draws what `show` would for the new program, which can't be
-written over the old one.
+`show` prints a program's counts, and then tells the operator which yarn to thread on each carrier
+and when to swap it.
 
-The new yarn is any other in the program's own stock, even one that it already uses. The two are then
-merged, which can save swaps and change which carrier a yarn is on, so load the machine from the new
-list. If the program has no swaps, a merge leaves it with one carrier fewer. A run changes one yarn,
-so a second `--from` or `--to` is refused. NOTES.md has the details, and src/recoloring.stet the code.
+`recolor` changes one yarn to any other in the program's own stock, and prints what `show` would for
+the new program. Nothing is planned again, so the artwork isn't needed. The new yarn is loaded
+wherever the old one was, even if it was idle, and if the old one was never loaded, the program
+stays the same. If the program already uses the new yarn, the two are merged. That can save swaps,
+move yarns to other carriers or leave one carrier fewer, so load the machine from the new list.
 
-## How it works
-1. The artwork is averaged onto the grid of stitches (src/chart.stet, src/scaling.stet). Shades are
-   estimated in single precision, and any that's in doubt is worked out exactly (src/estimate.stet).
-2. A good set of yarns is found for each band of 1, 2, 4… rows (src/bands.stet, src/search.stet),
-   and scored on each row of that band (src/scoring.stet). A band of several rows is judged by a
-   scattered sample of 512 stitches. But if the whole picture has at most 16 shades, its own set is
-   found from a count of every stitch (src/census.stet). Otherwise, carriers that its sample doesn't
-   need go to the details that it missed (src/spares.stet).
-3. Dynamic programming picks the sequence with the least error plus swap cost (src/schedule.stet).
-4. Rows get more candidates by borrowing yarns from the rows around them, and the sequence is picked
-   again, for up to eight rounds (src/borrowing.stet).
-5. If that has too many swaps, the cheapest sequence within the limit is picked (src/rationing.stet).
-   It's picked again among variations on itself, in which other yarns stand in for its own
-   (src/stand_ins.stet), until that gains next to nothing.
-6. If it has too many yarns, those that are missed least are given up a few at a time, and the rest
-   are traded for better ones from the stock (src/narrowing.stet). Each time, the sequence is picked
-   again from sets of just the yarns that are left.
-7. Yarns get their carriers, and each stitch gets the nearest loaded yarn. The top of
-   src/packing.stet describes the file.
-8. The preview is drawn (src/preview.stet). If its stitches are plain blocks, it's compressed
-   straight from them instead (src/blocks.stet).
+Both take `--preview FILE`, as `knit` does. Every command exits with 2 for bad input, and with 3 if
+it can't write its output. A pipe that's closed while the report is printed ends the run with 141,
+as it does other commands. But if the preview goes to that pipe too, and can't be written, the code
+is 3. NOTES.md has the finer rules.
 
-The averaging and the search run while the PNG is still being inflated, so the picture isn't held
-whole (src/survey.stet). It needs 3 bytes for each pixel under the rows that are being averaged. An
-interlaced, piped or otherwise unusual file is read whole first, and needs at least that for all of
-its pixels.
+## What's sure
+Some things here are *proved*, which means that the compiler has shown them for every input. Some
+are *checked on every run*, before the file in question is written, and it's proved that no run can
+skip the check. The rest are *only tested*, on examples and on random inputs. This account follows a
+job from start to end.
 
-The candidates aren't all possible sets. On the example at 140 stitches and seven swap costs, the
-result was within 2% of the best over all 35,960 sets. When the artwork has more than 16
-shades, a detail that a sample misses can lose its yarn to a smaller one that it hits.
+**Reading your files.** It's proved that no stock list, PNG or saved program can crash the code that
+parses it, short of running out of memory. It's only tested that your options and stock are read
+correctly, that bad ones are refused, and that the artwork gives the right color for each stitch and
+the right number of rows. The proofs below take those as given. It's also only tested that nothing
+crashes in scaling, planning or drawing.
+
+**Choosing the yarns.** There are too many sets of yarns to try them all, so `knit` first searches
+for some promising sets for each row, its *candidates*. It's proved that each row loads one of its
+candidates, and that no sequence of them within `--max-swaps` costs less. (When that limit rules out
+the cheapest sequence, the least cost is proved, and each run checks that its sequence comes to
+that.)
+
+The search for candidates is only tested, and so is the choice of yarns under `--max-yarns`. These
+rules are among those that are tested:
+- Valid limits always give a program. If the one that's made without `--max-swaps` and `--max-yarns`
+  already meets them, that very program is written.
+- Artwork whose stitches have only stocked colors is knitted exactly and without swaps, if those and
+  the kept yarns fit the carriers that are used.
+- Stripes, checks and dots in the example's Navy, Cobalt, Petrol, Aubergine, Snow, Butter and Blush,
+  with repeats of up to eight, cost at most twice the cheapest program without swaps, whatever their
+  size and the number of carriers.
+
+So a program is good, but may not be the best. On the example at 140 stitches, the cost was within
+2% of the best over all 35,960 sets. But in artwork of more than 16 shades, the search can miss a
+small detail and give its carrier to a smaller one. And adding `--max-swaps` to a job with
+`--max-yarns` can give a slightly dearer program, even if the first one made few enough swaps.
+
+**The program.** It's proved that `knit`'s program has your stock, width and stitch, and as many of
+your carriers as it can fill. It's also proved that each stitch gets the nearest loaded yarn, and
+that the reported error and cost are those of its stitches and swaps. Every run checks that it's
+within your limits, and that each kept yarn is on its own carrier in every row.
+
+Every program, whether it's made or read, is also checked against the machine. No row uses more
+yarns than there are carriers, every stitch uses a stocked yarn that's loaded at that moment, and a
+yarn that stays keeps its carrier.
+
+**Recoloring.** It's proved that the new program knits the same picture with only the named yarn
+changed, and has the same size, stitch and stock. It has no more swaps or yarns than before, never
+loads the old yarn, and loads no others but the new one and those that the old program loaded. It
+has one carrier fewer just when two loaded yarns are merged in a program with no swaps, and any
+other yarn that never left its carrier stays there, unless that's the one that goes. Where the rest
+of the yarns end up is only tested, and so is which names are refused.
+
+**What's written.** It's proved that a run that succeeds has written each file that you asked for
+and printed its whole report, that the saved program reads back the same, and that the report's
+counts are exactly those of that file. Every run checks that no output is one of its inputs, and
+that the program, the preview and the report don't overwrite each other. Another program could still
+move a file there between the check and the save.
+
+The preview is proved to be drawn from the saved program, but that it shows each stitch in its place
+and color is only tested. So is the list of swaps. It's also only tested that the machine could read
+the program from the description of its format, that a file is recognized by each of its names and
+replaced whole or not at all, and that the output is the same on any number of cores. The preview's
+compression may vary between versions, but its pixels don't.
 
 ## Speed
-These are on four cores with AVX-512, for artwork of 3,000 by 4,000 pixels, 120 yarns and a preview.
+These times are on four cores with AVX-512, for artwork of 3,000 by 4,000 pixels, 120 yarns and a
+preview.
 
 | Stitches in a row | Carriers | Photograph | Flat illustration | Memory |
 |-|-|-|-|-|
@@ -94,95 +145,46 @@ These are on four cores with AVX-512, for artwork of 3,000 by 4,000 pixels, 120 
 | 1,000 | 6 | 70 ms | 35 ms | 19 MB |
 | 3,000 | 8 | 220 ms | | 80 MB |
 
-Most of a small job from a photograph is inflating its PNG, which only one core can do. A large job
-needs about 5 bytes of memory for each stitch. A preview whose stitches are drawn as Vs needs 6 for
-each pixel, and is most of the example's 35 ms.
+Limits take longer. With `--max-yarns 16 --max-swaps 100`, those photographs take about 0.2 s at
+1,000 stitches and 6 carriers, and one that needs 400 swaps without the limits takes 2 s.
 
-With `--max-yarns 16 --max-swaps 100`, those photographs take about 0.2 s at 1,000 stitches and 6
-carriers, and one that needs 400 swaps without them takes 2 s. The slowest job that was tried is
-65,535 rows of noise on 8 carriers, cut down to 1,000 swaps and 16 yarns, in a minute and 1 GB.
+Some jobs are much slower, and these may not be the worst:
+- Tall stripes are slow under `--max-swaps 1000`. On 8 carriers, 20,000 rows of 200 stitches have
+  taken 49 s, though they take under a second without the limit.
+- Cutting 65,535 rows of stripes or noise down to 1,000 swaps and a few yarns takes a minute or
+  more, and 1 GB.
+- A dithered picture of 3,000 by 4,000 stitches, with a stock of 65,535 yarns, has taken four
+  minutes.
 
-`recolor` takes 60 ms for 3,000 by 4,000 stitches. The largest program that the format holds, of
-65,535 by 65,535, takes 11 s and 10 GB.
+A large job needs about 5 bytes of memory for each stitch, and a preview whose stitches are drawn as
+Vs needs 6 for each pixel. An interlaced, piped or otherwise unusual PNG is read whole, which takes
+at least 3 bytes for each of its pixels. `recolor` takes 60 ms for 3,000 by 4,000 stitches, and 11 s
+and 10 GB for the largest program that the format holds, which is 65,535 by 65,535.
 
-bench/make_load.c writes such artwork. bench/time_load.py times builds on it, and checks that they
-give the same answers.
+## For programmers
+src/main.stet reads the command line, and runs one of src/commands/. Files are read in
+src/inputs.stet, and src/outputs.stet says what may be written where, and in what order. `knit`
+makes its options into a job (src/job.stet), and takes these steps:
 
-## What's sure
-The proofs take it that the stock list and options were read correctly, and that the artwork gave the
-right color for each stitch. That's only tested. So is the search for each row's candidate sets of
-yarns: a program can be the cheapest among its candidates and still be a poor picture. Running out of
-memory isn't counted as a crash.
+1. It averages the artwork onto the grid of stitches (src/scaling.stet). A stitch's shade is a point
+   in Oklab with the two chroma axes doubled, and its error is a squared distance (src/color.stet).
+   Shades are estimated in single precision, and any that's in doubt is worked out exactly. The
+   bound on that estimate is argued in src/estimate.stet and tested, but isn't proved.
+2. It finds a good set of yarns for each band of 1, 2, 4… rows (src/bands.stet), from a sample of
+   the band's stitches (src/sampling.stet), and one for the whole picture (src/whole_picture.stet).
+   The bands are searched while the PNG is still being inflated (src/survey.stet).
+3. It scores those sets on each row (src/offers.stet), and picks the cheapest sequence by dynamic
+   programming (src/schedule.stet, src/cost.stet). Rows then borrow yarns from the rows around them
+   (src/borrowing.stet), and it picks again. src/choosing.stet directs this step and the next.
+4. If there are too many swaps, it picks the cheapest sequence within the limit
+   (src/rationing.stet), and tries other yarns in it (src/stand_ins.stet). If there are too many
+   yarns, it gives up those that are missed least (src/narrowing.stet).
+5. It gives each yarn a carrier and each stitch a yarn (src/stitching.stet), packs the program in
+   the format that's described at the top of src/packing.stet, and draws the preview
+   (src/preview.stet).
 
-**Proved**
-- A run that succeeds has saved the program under the name that you gave, and printed its whole report.
-  Any preview was saved under its name too, or printed first if that names the report's file.
-- Every program is packed in the format of src/packing_format.stet, and reads back the same.
-- The printed counts of stitches, swaps, yarns and stitches by yarn are those of the file that was
-  saved, or that `show` read. The list of swaps is only tested.
-- The preview is drawn from that file's program too. That it shows every stitch in its place and its
-  color is only tested, apart from one step in compressing a preview of plain blocks.
-- No stock list, packed program or PNG can crash the code that parses it. That there's no crash in
-  passing the pixels on, scaling, planning or drawing is only tested.
-
-For `knit`:
-- The program has your stock, your width and your stitch. It has as many carriers as you gave, unless
-  the stock or `--max-yarns` has fewer yarns, and then one for each. Its number of rows is only tested.
-- Each row loads one of its candidate sets, and no sequence of them within `--max-swaps` costs less.
-  If that limit rules out the cheapest sequence, the least cost within it is proved, and each run
-  checks that its sequence comes to just that.
-- Each stitch gets the nearest loaded yarn. A tie goes to a kept yarn, and then to the one that's
-  earlier in the stock. So a yarn that isn't kept only gets a stitch if it's nearer than every kept one.
-- Changing from one row's set to the next moves no yarn that stays, and takes one swap for each new
-  yarn.
-- The reported error and cost are those of the finished stitches and swaps. src/fit.stet defines the
-  error.
-
-For `recolor`:
-- The saved program knits the same picture with only the named yarn changed, and has the same width,
-  rows, stitch and stock. If the old yarn was never on a carrier, it's the same program.
-- It never has the old yarn on a carrier, and has the new one in every row that had the old.
-- It has no more swaps or yarns than before, and loads no yarn but the new one and those that the old
-  program loaded.
-- Changing one yarn to another can't crash once the two names are accepted. Which names are accepted
-  is only tested.
-- It has one carrier fewer if the old program had both yarns loaded and no swaps, and otherwise just
-  as many. Any other yarn that never left its carrier, such as a kept one, stays on it unless that
-  carrier is dropped.
-
-**Checked on every run,** before the file in question is written. It's proved that no run can skip
-these checks.
-- No row uses more yarns than there are carriers, every stitch uses a stocked yarn that's loaded at
-  that moment, and a yarn that stays keeps its carrier. That covers a program that's read, too.
-- `knit`'s program has no more swaps or yarns than you allowed, and each yarn that you named with
-  `--keep` is on its own carrier in every row.
-- An output isn't one of the files that the run has read, and the preview isn't the program's file.
-  Another program could still move a file there between the check and the save.
-- Nothing is saved over the file where the report is printed.
-
-A run also checks its cost and reads its packed bytes back, though both are proved.
-
-**Only tested,** besides what's named above
-- That a stock list gives the right colors and names.
-- That the report's file is recognized by each of its names (test/outputs.sh, test/run.sh).
-- That `recolor` moves nothing else where it's enough to put one yarn in the other's place, and
-  which carriers the yarns get where it isn't.
-- That a PNG gives the right pixels, and the same ones whether it's streamed or read whole.
-- Scaling, the shades of colors, and the search for candidates. The shortcuts in scaling and
-  searching are compared with the plain versions in src/plain.tests.
-- That artwork whose stitches have only stocked colors is knitted exactly and with no swaps, if those
-  and the kept yarns fit the carriers that are used.
-- That stripes, checks and dots in seven of the example's colors, with repeats of up to eight, cost at
-  most twice the cheapest program without swaps (src/stripes.tests).
-- That a repeated `--from`, `--to` or `--yarns` is refused.
-- That valid limits always give a program, that limits which are already met don't change it, and
-  that invalid ones are refused. So is the choice of yarns, and that the candidates then hold no
-  others. slow/time_limits.py checks the time that a large job takes under limits.
-- The bound on an estimate's error, which is argued in a comment. The sums are tested against it on
-  stitches of hundreds of lines or columns, the rounding on light that's as far off as it allows,
-  and the two together on borderline colors, with up to 12,000 lines or columns to a stitch.
-- That the output is the same on any number of cores (test/cores.sh), and that a file is replaced
-  whole or not at all.
-- That the format is the one that's described at the top of src/packing.stet. test/machine.py knits
-  the built program's output on its own model of the machine, and checks the report, the preview and
-  the list of swaps.
+`stet prove` proves the claims, and `stet test --scripts` runs the tests. Each module's tests are
+beside it. src/plain.tests has slow, plain versions of the tuned code to compare it with, and
+test/machine.py knits the built program's output on its own model of the machine.
+slow/time_limits.py times a large job under limits. bench/make_load.c writes the artwork for the
+table above, and bench/time_load.py times builds on it and checks that they give the same answers.
